@@ -1,0 +1,183 @@
+// Exact numbers, held as scaled integers. A number is `units / scale`, so 12.50 is 1250 / 100. The
+// scale is a power of ten until a division that doesn't come out even, which is also kept exactly.
+//
+// Most numbers fit in machine words. An operation that would overflow them is done again on
+// integers of any length, so no result depends on which form its operands had.
+import big { Integer }
+
+const word_limit: i128 = 1 << 126
+
+// The limit leaves room to negate a word, double it or add two of them.
+pub type Word = i128 where -word_limit < it < word_limit
+pub type Scale = Word where it > 0
+
+pub data Short { units: Word, scale: Scale }
+pub data Long { units: Integer, scale: Integer } where scale.sign() > 0
+
+// Fractions aren't reduced, so compare numbers with `equals` and never with `==`.
+pub type Number = short(Short) | long(Frozen<Long>)
+
+pub fn Number.whole(n: Int) -> Number { :short(Short { units: n, scale: 1 }) }
+
+// Returns `units / scale`, in the short form if it fits.
+pub fn Number.scaled(take units: Integer, take scale: Integer) -> Number {
+  require scale.sign() > 0
+
+  if to_word(units) is some(word) and to_word(scale) is some(divisor) and divisor > 0 {
+    return :short(Short { units: word, scale: divisor })
+  }
+
+  :long(Frozen.of(Long { units, scale }))
+}
+
+fn to_word(n: Integer) -> Word? { Word.of(try n.to_i128()) }
+
+pub fn Number.to_long(self) -> Frozen<Long> {
+  match self {
+    :short(short) => Frozen.of(Long {
+      units: Integer.from_i128(short.units),
+      scale: Integer.from_i128(short.scale),
+    })
+    :long(long) => long
+  }
+}
+
+// Returns none if the product doesn't fit.
+pub inline fn word_product(a: Word, b: Word) -> Word? {
+  if Int.of(a) is some(x) and Int.of(b) is some(y) { return Word.of(i128(x) * y) }
+  Word.of(try a.checked_mul(b))
+}
+
+// Returns the quotient and the remainder, by a 64-bit division where that's enough.
+pub inline fn word_division(a: Word, b: Scale) -> (Word, Word) {
+  require a >= 0
+
+  if u64.of(a) is some(x) and u64.of(b) is some(y) { return (x / y, x % y) }
+  quotient = a / b
+  (quotient, a - quotient * b)
+}
+
+pub fn Number.sign(self) -> Int {
+  match self {
+    :short(short) => Int(short.units.sign())
+    :long(long) => long.units.sign()
+  }
+}
+
+pub fn Number.negated(self) -> Number {
+  match self {
+    :short(short) => :short(Short { ..short, units: -short.units })
+    :long(long) => Number.scaled(long.units.neg(), long.scale)
+  }
+}
+
+pub fn Number.abs(self) -> Number {
+  if @sign() < 0 { @negated() } else { self }
+}
+
+pub inline fn Number.plus(self, other: Number) -> Number {
+  if self is :short(a) and other is :short(b) and short_sum(a, b) is some(sum) {
+    return :short(sum)
+  }
+
+  long_sum(self, other)
+}
+
+pub inline fn Number.minus(self, other: Number) -> Number { @plus(other.negated()) }
+
+inline fn short_sum(a: Short, b: Short) -> Short? {
+  if a.scale == b.scale {
+    return Short { units: try Word.of(a.units + b.units), scale: a.scale }
+  }
+
+  // Between decimals, the finer scale is a multiple of the other, and serves for both.
+  (fine, coarse) = if a.scale > b.scale { (a, b) } else { (b, a) }
+  (factor, remainder) = word_division(fine.scale, coarse.scale)
+  if remainder == 0 {
+    units = fine.units + try word_product(coarse.units, factor)
+    return Short { units: try Word.of(units), scale: fine.scale }
+  }
+
+  units = (try word_product(a.units, b.scale)) + (try word_product(b.units, a.scale))
+  Short { units: try Word.of(units), scale: try word_product(a.scale, b.scale) }
+}
+
+// This uses the least common scale. With the product of the scales, a chain of unrounded steps
+// could double its numbers' length at each one.
+fn long_sum(left: Number, right: Number) -> Number {
+  (a, b) = (left.to_long(), right.to_long())
+  common = a.scale.magnitude.gcd(b.scale.magnitude).to_integer()
+  (a_factor, b_factor) = (exact_quotient(b.scale, common), exact_quotient(a.scale, common))
+  Number.scaled(a.units.mul(a_factor).add(b.units.mul(b_factor)), a.scale.mul(a_factor))
+}
+
+fn exact_quotient(n: Integer, divisor: Integer) -> Integer {
+  division = n.div_rem_floor(divisor) else panic("a common divisor of scales isn't zero")
+  if not division.remainder.is_zero() { panic("a common divisor leaves no remainder") }
+  division.quotient
+}
+
+pub inline fn Number.times(self, other: Number) -> Number {
+  if self is :short(a)
+      and other is :short(b)
+      and word_product(a.units, b.units) is some(units)
+      and word_product(a.scale, b.scale) is some(scale) {
+    return :short(Short { units, scale })
+  }
+
+  long_product(self, other)
+}
+
+fn long_product(left: Number, right: Number) -> Number {
+  (a, b) = (left.to_long(), right.to_long())
+  Number.scaled(a.units.mul(b.units), a.scale.mul(b.scale))
+}
+
+// Returns none for zero.
+pub fn Number.reciprocal(self) -> Number? {
+  if @sign() == 0 { return none }
+  match self {
+    :short(short) => {
+      units = if short.units < 0 { -short.scale } else { short.scale }
+      :short(Short { units, scale: short.units.abs() })
+    }
+    :long(long) => {
+      units = if long.units.negative { long.scale.neg() } else { long.scale }
+      Number.scaled(units, long.units.abs())
+    }
+  }
+}
+
+pub fn Number.power(self, exponent: Size) -> Number {
+  // Every common factor that's left in would be raised to the power too.
+  base = @to_long()
+  common = base.units.magnitude.gcd(base.scale.magnitude).to_integer()
+  (units, scale) = (exact_quotient(base.units, common), exact_quotient(base.scale, common))
+  Number.scaled(units.pow(exponent), scale.pow(exponent))
+}
+
+// Returns none if the number has a fraction.
+pub fn Number.to_integer(self) -> Integer? {
+  long = @to_long()
+  division = long.units.div_rem_floor(long.scale) else panic("a scale isn't zero")
+  if division.remainder.is_zero() { division.quotient } else { none }
+}
+
+// Returns -1, 0 or 1, as this number is less than, equal to or greater than the other.
+pub inline fn Number.compare(self, other: Number) -> Int {
+  if self is :short(a) and other is :short(b) {
+    if a.scale == b.scale { return Int((a.units - b.units).sign()) }
+    if word_product(a.units, b.scale) is some(x) and word_product(b.units, a.scale) is some(y) {
+      return Int((x - y).sign())
+    }
+  }
+
+  long_comparison(self, other)
+}
+
+fn long_comparison(left: Number, right: Number) -> Int {
+  (a, b) = (left.to_long(), right.to_long())
+  a.units.mul(b.scale).compare(b.units.mul(a.scale))
+}
+
+pub inline fn Number.equals(self, other: Number) -> Bool { @compare(other) == 0 }
