@@ -2,6 +2,7 @@
 // the program's.
 import big { Integer }
 import ./number { Number }
+import ./rounding { Mode }
 
 pub data Fraction { top: Integer, bottom: Integer }
 
@@ -40,6 +41,18 @@ pub fn Fraction.div(self, other: Fraction) -> Fraction? {
 }
 
 pub fn Fraction.compare(self, other: Fraction) -> Int { @sub(other).top.sign() }
+
+// Leaves the rounding to the library, which has every mode but one.
+pub fn Fraction.rounded(self, unit: Fraction, mode: Mode) -> Fraction {
+  count = @div(unit) else panic("a zero unit")
+  (shifted, how) = match mode {
+    :half_ceiling => (count.add(fraction(1, 2)), Round.floor)
+    else => (count, Round.from_name(mode.name) else panic("the library lacks {mode.name}"))
+  }
+
+  whole = shifted.top.div_rounded(shifted.bottom, how) else panic("a zero denominator")
+  reduced(whole, Integer.from_int(1)).mul(unit)
+}
 
 // An integer near a power of two, so that generated numbers fall on both sides of every overflow.
 table Magnitude | bits: Size {
