@@ -1,0 +1,189 @@
+// Parses expressions into one flat list of nodes, in which each node comes after its operands.
+import scan { Scanner }
+import ./digits
+import ./number { Number }
+import ./value { Operator, Value, apply, choose }
+
+// A node's position, which is also where its value is kept during a replay.
+pub type Slot = Size
+
+pub type Node =
+  | constant(Number)
+  | named  // an input or a step, whose value is filled in from outside
+  | operation(Operator, Slot, Slot)
+  | choice(condition: Slot, if_true: Slot, if_false: Slot)
+
+pub fn Node.operands(self) -> List<Slot> {
+  match self {
+    :constant(_) | :named => []
+    :operation(_, left, right) => [left, right]
+    :choice(condition, if_true, if_false) => [condition, if_true, if_false]
+  }
+}
+
+pub inline fn Node.evaluate(self, values: [Value]) -> Value {
+  match self {
+    :constant(number) => :number(number)
+    :named => panic("a name's value is given, and not computed")
+    :operation(operator, left, right) => apply(operator, values[left], values[right])
+    :choice(condition, if_true, if_false) => {
+      choose(values[condition], values[if_true], values[if_false])
+    }
+  }
+}
+
+pub type Graph { pub readonly nodes: List<Node> = [], pub readonly names: Map<Text, Slot> = Map() }
+
+pub fn Graph.new() -> Graph { Graph {} }
+
+fn Graph.add(edit self, take node: Node) -> Slot {
+  @nodes.push(node)
+  @nodes.size - 1
+}
+
+// Returns the name's slot, adding one if the name is new.
+pub fn Graph.slot_for(edit self, name: Str) -> Slot {
+  if @names.get(name) is some(slot) { return slot }
+  slot = @add(:named)
+  @names[name] = slot
+  slot
+}
+
+pub const word_bytes = ascii_set_where(c => c is 'a'..='z' | 'A'..='Z' | '0'..='9' | '_')
+const number_bytes = ascii_set("0123456789.")
+const keywords: List<Text> = ["if", "then", "else", "round", "input"]
+
+pub fn parse_name(edit input: Scanner, wanted: Str = "a name") -> Text {
+  _ = input.skip_to_token()
+  start = input.offset()
+  name = input.eat_word(word_bytes)
+  if name.is_empty() or name[0].is_digit() or keywords.has(name) {
+    fail input.error_at(start, "expected {wanted}")
+  }
+
+  name
+}
+
+// Reads a number that has no sign.
+pub fn parse_number(edit input: Scanner) -> digits.Written {
+  _ = input.skip_to_token()
+  start = input.offset()
+  digits.parse(input.eat_word(number_bytes)) else fail input.error_at(start, "expected a number")
+}
+
+pub fn expect_keyword(edit input: Scanner, keyword: Str) {
+  if not input.eat_keyword(keyword, word_bytes) { fail input.error("expected `{keyword}`") }
+}
+
+// Adds an expression's nodes, and returns the slot of its value.
+pub fn Graph.parse(edit self, edit input: Scanner) -> Slot {
+  var left = @parse_product(edit input)
+  while eat_operator(edit input, [("+", :add), ("-", :subtract)]) is some(operator) {
+    right = @parse_product(edit input)
+    left = @add(:operation(operator, left, right))
+  }
+
+  left
+}
+
+fn Graph.parse_product(edit self, edit input: Scanner) -> Slot {
+  var left = @parse_factor(edit input)
+  while eat_operator(edit input, [("*", :multiply), ("/", :divide)]) is some(operator) {
+    right = @parse_factor(edit input)
+    left = @add(:operation(operator, left, right))
+  }
+
+  left
+}
+
+fn eat_operator(edit input: Scanner, operators: [(Str, Operator)]) -> Operator? {
+  for (symbol, operator) in operators {
+    if input.eat_token(symbol) { return operator }
+  }
+
+  none
+}
+
+// As in algebra, -x ^ 2 is -(x ^ 2), and x ^ y ^ z is x ^ (y ^ z).
+fn Graph.parse_factor(edit self, edit input: Scanner) -> Slot {
+  max_depth 1000  // Every recursion passes through here, so this keeps it within the stack.
+
+  if input.eat_token("-") {
+    operand = @parse_factor(edit input)
+    return @add_negation(operand)
+  }
+
+  base = @parse_term(edit input)
+  if not input.eat_token("^") { return base }
+  exponent = @parse_factor(edit input)
+  @add(:operation(:power, base, exponent))
+}
+
+fn Graph.add_negation(edit self, operand: Slot) -> Slot {
+  zero = @add(:constant(Number.whole(0)))
+  @add(:operation(:subtract, zero, operand))
+}
+
+fn Graph.parse_term(edit self, edit input: Scanner) -> Slot {
+  if input.eat_keyword("if", word_bytes) { return @parse_choice(edit input) }
+  if input.skip_to_token() is some(byte) and number_bytes.has(byte) {
+    return @add(:constant(parse_number(edit input).number))
+  }
+
+  if input.eat_token("(") {
+    inner = @parse(edit input)
+    input.expect_token(")")
+    return inner
+  }
+
+  start = input.offset()
+  name = parse_name(edit input, "a number, a name or `(`")
+  if not input.eat_token("(") { return @slot_for(name) }
+  if name != "min" and name != "max" and name != "abs" {
+    fail input.error_at(start, "the functions are min, max and abs")
+  }
+
+  @parse_call(edit input, name)
+}
+
+fn Graph.parse_call(edit self, edit input: Scanner, function: Str) -> Slot {
+  var left = @parse(edit input)
+  if function == "abs" {
+    negated = @add_negation(left)
+    left = @add(:operation(:max, left, negated))
+  } else {
+    while input.eat_token(",") {
+      right = @parse(edit input)
+      left = @add(:operation(if function == "min" { :min } else { :max }, left, right))
+    }
+  }
+
+  input.expect_token(")")
+  left
+}
+
+fn Graph.parse_choice(edit self, edit input: Scanner) -> Slot {
+  condition = @parse_comparison(edit input)
+  expect_keyword(edit input, "then")
+  if_true = @parse(edit input)
+  expect_keyword(edit input, "else")
+  if_false = @parse(edit input)
+  @add(:choice(condition, if_true, if_false))
+}
+
+fn Graph.parse_comparison(edit self, edit input: Scanner) -> Slot {
+  left = @parse(edit input)
+  if eat_operator(edit input, [(">=", :at_most), (">", :less)]) is some(mirrored) {
+    right = @parse(edit input)
+    return @add(:operation(mirrored, right, left))
+  }
+
+  operator = eat_operator(edit input, [
+    ("<=", :at_most),
+    ("<", :less),
+    ("==", :equal),
+    ("!=", :unequal),
+  ]) else fail input.error("expected one of < <= == != >= >")
+  right = @parse(edit input)
+  @add(:operation(operator, left, right))
+}
