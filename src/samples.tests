@@ -1,0 +1,41 @@
+fn invoice() -> Formula { formula.parse("net = price * count\ntotal = net * 1.2") }
+
+test "columns are found by name, and a blank result is unknown" {
+  samples = parse("total, count ,net,price\n3.6,2,,1.5\n\n\"7.200\",1,6,6\n,,,\n", invoice())
+  expect samples.lines == [2, 4] and samples.result_count() == 3
+  expect samples.inputs_of(0).map(n => digits.format_exact(n)) == ["1.5", "2"]
+  expect samples.results_of(0)[0] is none
+  expect samples.results_of(1).filter_map(n => digits.format_exact(try n)) == ["6", "7.2"]
+  expect samples.result_columns.map(column => column.places) == [0, 3]
+}
+
+test "an ignored column may hold anything" {
+  samples = parse("id,price,count,net,total\nA-1,1,2,n/a,3", invoice(), ["id", "net"])
+  expect samples.result_columns.map(column => column.index) == [1]
+}
+
+fn mistake_in(text: Str) -> Text {
+  _ = parse(text, invoice()) catch Mistake(e) { return "{e.line}: {e.message}" }
+  "none"
+}
+
+test "a misspelled result column is refused, and not passed over" {
+  expect mistake_in("price,count,Net,total\n1,2,2,2.4")
+    == `1: the column "Net" is neither an input nor a step: rename it, or pass --ignore`
+}
+
+test mistake_in {
+  ""                                 => "1: there's no column for the input price"
+  "price,total\n1,2"                 => "1: there's no column for the input count"
+  "price,count\n1,2"                 => "1: no column is named after a step, so there are no results"
+  "price,count,total\n"              => "1: no row has a result"
+  "price,count,total\n1,2,"          => "1: no row has a result"
+  "price,count,total\n1,2,3\n1,,3"   => `3: count should be a number such as -1234.50, but is ""`
+  "price,count,total\n1,2,\"1,000\"" => `2: total should be a number such as -1234.50, but is "1,000"`
+}
+
+test "a repeated column or a row of the wrong length is refused" {
+  expect mistake_in("price,count,total, total\n1,2,3,4").starts_with("1: ")
+  expect mistake_in("price,count,total\n1,2,3\n1,2,1,000").starts_with("3: ")
+  expect mistake_in("price,count,total\n1,2").starts_with("2: ")
+}
