@@ -1,0 +1,56 @@
+// Orders a formula's work for a replay. Each node is computed as soon as the last step that it
+// depends on has been rounded, so all the roundings of later steps share it.
+import ./expression { Slot }
+import ./formula { Formula, Step }
+import ./samples { Column }
+
+pub data Stage {
+  step: Step,
+  is_needed: Bool,    // whether any result depends on the step
+  column: Size?,      // which result column it has
+  nodes: List<Slot>,  // what to compute once it's rounded
+}
+
+pub data Plan {
+  formula: Formula,
+  first_nodes: List<Slot>,  // those that depend on no step
+  stages: List<Stage>,
+  result_slots: List<Slot>,
+}
+
+pub fn Plan.new(formula: Formula, result_columns: [Column]) -> Plan {
+  result_slots = result_columns.map(column => formula.steps[column.index].slot)
+  is_needed = needed_nodes(formula, result_slots)
+  var first_nodes = List<Slot>()
+  var stages = formula.steps.map(step => Stage {
+    step,
+    is_needed: is_needed[step.slot],
+    column: result_slots.find(step.slot),
+    nodes: [],
+  })
+
+  // A node's depth is how many steps have to be rounded before its value is known.
+  var depths = List.filled(formula.nodes.size, 0)
+  for index, step in formula.steps { depths[step.slot] = index + 1 }
+  for slot, node in formula.nodes {
+    if node is :named or not is_needed[slot] { continue }
+    depth = node.operands().map(operand => depths[operand]).max() else 0
+    depths[slot] = depth
+    if depth == 0 { first_nodes.push(slot) } else { stages[depth - 1].nodes.push(slot) }
+  }
+
+  Plan { formula, first_nodes, stages, result_slots }
+}
+
+fn needed_nodes(formula: Formula, result_slots: [Slot]) -> List<Bool> {
+  unrounded = Map.of(formula.steps, step => (step.slot, step.unrounded))
+  var is_needed = List.filled(formula.nodes.size, false)
+  for slot in result_slots { is_needed[slot] = true }
+  for slot, node in reverse formula.nodes {
+    if not is_needed[slot] { continue }
+    for operand in node.operands() { is_needed[operand] = true }
+    if unrounded.get(slot) is some(source) { is_needed[source] = true }
+  }
+
+  is_needed
+}

@@ -1,0 +1,54 @@
+import ./digits
+import ./formula
+import ./samples
+
+// Replays the first row under every candidate, and describes each part in a line.
+fn parts(formula_text: Str, csv: Str, max_failures: Size) -> List<Text> {
+  parsed = formula.parse(formula_text)
+  rows = samples.parse(csv, parsed)
+  plan = Plan.new(parsed, rows.result_columns)
+  row = Row { inputs: rows.inputs_of(0), results: rows.results_of(0), max_failures }
+  var replay = Replay.new(plan), lines = List<Text>()
+  replay.run(plan, Batch.of(plan, [family.every_candidate(parsed)]), row, part => {
+    roundings = parsed.steps.map(step => family.describe(parsed, part.family, step))
+    answers = part.answers(plan).map(answer => match answer {
+      :number(number) => digits.format(number, 0, 6)
+      :undefined(fault) => "{fault.message}"
+    })
+
+    lines.push("{roundings.join("; ")} gives {answers.join(", ")}, failing {part.failures}")
+  })
+
+  lines
+}
+
+const doubled = "a = x round none or up, down to 1..2 places\nb = a * 2"
+
+test "a family is split only where its roundings give different values" {
+  expect parts(doubled, "x,b\n1.25,2.5", 1) == [
+    "none or down, up to 2 places; none gives 2.5, failing 0",
+    "down to 1 place; none gives 2.4, failing 1",
+    "up to 1 place; none gives 2.6, failing 1",
+  ]
+}
+
+test "a part is dropped at its first mismatch, even if the last step matches" {
+  expect parts(doubled, "x,b\n1.25,2.6", 0) == ["up to 1 place; none gives 2.6, failing 0"]
+  expect parts(doubled, "x,a,b\n1.25,1.2,2.6", 0).is_empty()
+}
+
+test "a row with two mismatches is one failure" {
+  expect parts("a = x\nb = a", "x,a,b\n1,2,3", 1) == ["none; none gives 1, 1, failing 1"]
+}
+
+test "a rounding that leads to a division by zero fails the row" {
+  expect parts("a = x round up, down to 0 places\nb = 1 / a", "x,b\n0.5,1", 1) == [
+    "down to 0 places; none gives division by zero, failing 1",
+    "up to 0 places; none gives 1, failing 0",
+  ]
+}
+
+test "a step that no result depends on splits nothing" {
+  expect parts("a = x / 3 round any to 1..2 places\nb = x", "x,b\n1,1", 0)
+    == ["any to 1..2 places; none gives 1, failing 0"]
+}
