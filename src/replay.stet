@@ -31,6 +31,14 @@ pub fn Batch.push(edit self, family: [Modes], failures: Size) {
   @failures.push(failures)
 }
 
+pub fn Batch.slice(self, start: Size, end: Size) -> Batch {
+  Batch {
+    width: @width,
+    modes: @modes[start * @width..end * @width],
+    failures: @failures[start..end],
+  }
+}
+
 pub fn Batch.clear(edit self) {
   @modes.clear()
   @failures.clear()
