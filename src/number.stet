@@ -67,7 +67,7 @@ pub fn Number.sign(self) -> Int {
 pub fn Number.negated(self) -> Number {
   match self {
     :short(short) => :short(Short { ..short, units: -short.units })
-    :long(long) => Number.scaled(long.units.neg(), long.scale)
+    :long(long) => Number.scaled(long.units.neg(), copy long.scale)
   }
 }
 
@@ -142,7 +142,7 @@ pub fn Number.reciprocal(self) -> Number? {
       :short(Short { units, scale: short.units.abs() })
     }
     :long(long) => {
-      units = if long.units.negative { long.scale.neg() } else { long.scale }
+      units = if long.units.negative { long.scale.neg() } else { copy long.scale }
       Number.scaled(units, long.units.abs())
     }
   }

@@ -69,8 +69,8 @@ fn long_neighbors(number: Number, unit: Number) -> Neighbors {
   toward = division.quotient.mul(step)
   versus_half = division.remainder.mul_int(2).compare(divisor)
   Neighbors {
-    toward: Number.scaled(toward, size.scale),
-    away: Number.scaled(toward.add(step), size.scale),
+    toward: Number.scaled(copy toward, copy size.scale),
+    away: Number.scaled(toward.add(step), copy size.scale),
     away_modes: if division.remainder.is_zero() {
       0
     } else {

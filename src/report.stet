@@ -1,0 +1,83 @@
+// Puts what was found into words.
+import big { Nat }
+import unicode
+import ./choices
+import ./family { Family }
+import ./formula { Formula, Step }
+import ./samples { Samples }
+
+// Unless the user asks for everything, a list stops after this many items.
+const usual_list_size = 10
+
+pub data Report { formula: read Formula, samples: read Samples, shows_all: Bool }
+
+pub fn Report.heading(self) -> Text {
+  candidates = family.candidate_count(@formula, [family.every_candidate(@formula)])
+  results = @samples.result_count().with_noun("result")
+  rows = @samples.row_count().with_noun("row")
+  "Replayed {counted(candidates, "candidate")} against {results} in {rows}.\n"
+}
+
+pub fn Report.survivors(self, families: [Family]) -> Text {
+  count = family.candidate_count(@formula, families)
+  verb = if is_one(count) { "reproduces" } else { "reproduce" }
+  steps = @rounded_steps()
+  var text = "\n{counted(count, "explanation")} {verb} every result:\n"
+  text.add(@family_list(families, steps))
+  if families.size > 1 {
+    text.add("\nEach of them has one of these roundings at each step:\n")
+    text.add(@step_table(family.hull(@formula, families), steps))
+  }
+
+  text
+}
+
+// Leaves out the steps that have no rounding to choose.
+fn Report.rounded_steps(self) -> List<Step> {
+  @formula.steps.filter(step => @formula.choices[step.first..step.end] != [choices.no_rounding()])
+}
+
+// Lists the largest families first.
+fn Report.family_list(self, families: [Family], steps: [Step]) -> Text {
+  if families is [only] { return @step_table(only, steps) }
+
+  var sized = families.map(one => (family.candidate_count(@formula, [one]), one))
+  sized.sort_with((a, b) => a.0.compare(b.0) > 0)
+  var text = ""
+  for index, (count, one) in sized.first_items(@shown(sized.size)) {
+    text.add("  Group {index + 1}, with {with_commas(count)}:\n")
+    text.add(indented(@step_table(one, steps)))
+  }
+
+  text + @omission(sized.size, "group")
+}
+
+fn Report.step_table(self, one: Family, steps: [Step]) -> Text {
+  if steps.is_empty() { return "  Nothing is rounded.\n" }
+  table(steps.map(step => [step.name, family.describe(@formula, one, step)]))
+}
+
+fn Report.shown(self, count: Size) -> Size {
+  if @shows_all { count } else { min(count, usual_list_size) }
+}
+
+fn Report.omission(self, count: Size, noun: Str) -> Text {
+  hidden = count - @shown(count)
+  if hidden == 0 {
+    ""
+  } else {
+    "  ... and {hidden.with_noun("more {noun}")}. --all shows them.\n"
+  }
+}
+
+fn table(rows: [List<Text>]) -> Text { indented(unicode.format_table(rows, [])) }
+
+fn indented(text: Str) -> Text { text.lines().map(line => "  {line}\n").join("") }
+
+fn is_one(count: Nat) -> Bool { count.to_u64() == 1 }
+
+fn with_commas(count: Nat) -> Text { count.decimal().with_commas() }
+
+fn counted(count: Nat, noun: Str) -> Text {
+  "{with_commas(count)} {noun}{if is_one(count) { "" } else { "s" }}"
+}
