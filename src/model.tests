@@ -60,16 +60,33 @@ pub fn Case.answers(self, candidate: Candidate, inputs: [Fraction]) -> List<Frac
   @printed.map(step => values[step + 2])
 }
 
-pub fn Case.failing_rows(self, candidate: Candidate) -> List<Int> {
-  var failing = List<Int>()
+pub data Miss { row: Int, column: Int, got: Fraction? }
+
+pub fn Case.misses(self, candidate: Candidate) -> List<Miss> {
+  var misses = List<Miss>()
   for index, row in @rows {
-    answers = @answers(candidate, row.inputs)
-    if answers.size.any_below(i => row.results[i] is not none and row.results[i] != answers[i]) {
-      failing.push(index)
+    for column, got in @answers(candidate, row.inputs) {
+      if row.results[column] is not none and row.results[column] != got {
+        misses.push(Miss { row: index, column, got })
+      }
     }
   }
 
-  failing
+  misses
+}
+
+// Fewer failing rows are closer, and then a smaller worst miss. An undefined answer is the worst.
+pub fn Case.is_closer(self, a: [Miss], b: [Miss]) -> Bool {
+  (a_rows, b_rows) = (Set.of(a.map(miss => miss.row)).size, Set.of(b.map(miss => miss.row)).size)
+  if a_rows != b_rows { return a_rows < b_rows }
+  b.any(worse => a.all(miss => {
+    @distance(miss) is some(near) and (@distance(worse)?.compare(near) else 1) > 0
+  }))
+}
+
+fn Case.distance(self, miss: Miss) -> Fraction? {
+  difference = (try miss.got).sub(try @rows[miss.row].results[miss.column])
+  Fraction { ..difference, top: difference.top.abs() }
 }
 
 pub fn Case.candidates(self) -> List<Candidate> {

@@ -52,9 +52,9 @@ inline fn Batch.run_end(self, stage: Stage, start: Size, limit: Size) -> Size {
   end
 }
 
-// `results` has an item for each result column. A family that has already failed `max_failures`
-// rows is dropped at its first mismatch.
-pub data Row { inputs: [Number], results: [Number?], max_failures: Size = 0 }
+// `results` has an item for each result column, or is none if nothing is to be checked. A family
+// that has already failed `max_failures` rows is dropped at its first mismatch.
+pub data Row { inputs: [Number], results: [Number?]? = none, max_failures: Size = 0 }
 
 // Part of a family, all of whose candidates gave the same values, which are listed by slot.
 // `failures` includes this row.
@@ -134,7 +134,8 @@ fn Replay.walk(edit self, plan: Plan, batch: Batch, row: Row, branch: Branch, vi
 
 inline fn is_mismatch(stage: Stage, row: Row, value: Value) -> Bool {
   stage.column is some(column)
-    and row.results[column] is some(expected)
+    and row.results is some(results)
+    and results[column] is some(expected)
     and not value.is_number(expected)
 }
 

@@ -3,6 +3,7 @@
 import parallel
 import ./family { Family }
 import ./plan { Plan }
+import ./ranking { Fit, Ranking }
 import ./replay { Batch, Replay, Row }
 import ./samples { Samples }
 
@@ -12,7 +13,7 @@ pub const usual_chunk_size = 128
 // One row can split a family into millions of parts, so only this many chunks are held at a time.
 const chunks_held = 128
 
-data Search { plan: read Plan, samples: read Samples, chunk_size: Size }
+data Search { plan: read Plan, samples: read Samples, fit_count: Size, chunk_size: Size }
 
 // Returns the candidates that reproduce every result. No two of the families overlap.
 pub fn survivors(
@@ -22,19 +23,47 @@ pub fn survivors(
 ) -> List<Family> {
   require chunk_size > 0
 
-  everything = Batch.of(plan, [family.every_candidate(plan.formula)])
-  Search { plan, samples, chunk_size }.sift(everything, 0)
+  found = Search { plan, samples, fit_count: 1, chunk_size }.run(0)
+  found.fits.first()?.families else []
+}
+
+// Returns the closest fits in order, which are fewer than `fit_count` only if there are no others.
+pub fn closest(
+  plan: Plan,
+  samples: Samples,
+  fit_count: Size,
+  chunk_size: Size = usual_chunk_size,
+) -> List<Fit> {
+  require fit_count > 0, chunk_size > 0
+
+  // A search costs more for each failing row that it allows, so this begins by allowing few.
+  var max_failures = 2
+  loop {
+    found = Search { plan, samples, fit_count, chunk_size }.run(max_failures)
+    if found.is_full() or max_failures >= samples.row_count() { return found.fits }
+    max_failures *= 4
+  }
+}
+
+fn Search.run(self, max_failures: Size) -> Ranking {
+  @sift(Batch.of(@plan, [family.every_candidate(@plan.formula)]), 0, max_failures)
 }
 
 // Takes a batch through the rows from `first_row` on.
-fn Search.sift(self, take start: Batch, first_row: Size) -> List<Family> {
-  var batch = start, next = Batch.new(@plan), replay = Replay.new(@plan), found = List<Family>()
+fn Search.sift(self, take start: Batch, first_row: Size, max_failures: Size) -> Ranking {
+  var batch = start, next = Batch.new(@plan), replay = Replay.new(@plan)
+  var found = Ranking.new(@fit_count)
   for index in first_row..@samples.row_count() {
-    row = Row { inputs: @samples.inputs_of(index), results: @samples.results_of(index) }
+    row = Row {
+      inputs: @samples.inputs_of(index),
+      results: @samples.results_of(index),
+      max_failures,
+    }
+
     replay.run(@plan, batch, row, part => {
       next.push(part.family, part.failures)
       if next.size() == chunks_held * @chunk_size {
-        found.append(@sift_in_chunks(next, index + 1))
+        @sift_in_chunks(next, index + 1, max_failures, edit found)
         next.clear()
       }
     })
@@ -42,22 +71,30 @@ fn Search.sift(self, take start: Batch, first_row: Size) -> List<Family> {
     swap(edit batch, edit next)
     next.clear()
     if batch.size() >= 2 * @chunk_size {
-      found.append(@sift_in_chunks(batch, index + 1))
+      @sift_in_chunks(batch, index + 1, max_failures, edit found)
       batch.clear()
     }
 
     if batch.size() == 0 { break }
   }
 
-  for index in 0..batch.size() { found.push(copy batch.family(index)) }
-  family.merge(@plan.formula, found)
+  found.add_batch(@plan, @samples, batch)
+  found.merge_families(@plan)
+  found
 }
 
-fn Search.sift_in_chunks(self, batch: Batch, first_row: Size) -> List<Family> {
+fn Search.sift_in_chunks(
+  self,
+  batch: Batch,
+  first_row: Size,
+  max_failures: Size,
+  edit found: Ranking,
+) {
+  allowed = found.max_failures() else max_failures
   results = parallel.filled_by(batch.size().ceil_div(@chunk_size), chunk => {
     start = chunk * @chunk_size
-    @sift(batch.slice(start, min(start + @chunk_size, batch.size())), first_row)
+    @sift(batch.slice(start, min(start + @chunk_size, batch.size())), first_row, allowed)
   })
 
-  family.merge(@plan.formula, results.flat_map(families => families))
+  for ranking in take results { found.absorb(ranking) }
 }

@@ -1,10 +1,11 @@
 import ./formula
 import ./model
+import ./plain { value_of }
 
 test "the survivors are exactly the candidates that fail no row" (seed: Int) {
   case = model.random_case(seed, 0.03)
   (plan, samples) = case.load()
-  fitting = case.candidates().filter(candidate => case.failing_rows(candidate).is_empty())
+  fitting = case.candidates().filter(candidate => case.misses(candidate).is_empty())
   for chunk_size in [1, usual_chunk_size] {
     found = survivors(plan, samples, chunk_size)
     expect fitting.all(candidate => model.holders(plan.formula, found, candidate) == 1)
@@ -19,4 +20,44 @@ test "nothing is lost when a row makes more parts than are held at a time" {
   rows = samples.parse("x,total\n0.5,5\n1.5,15\n1,10", parsed)
   found = survivors(Plan.new(parsed, rows.result_columns), rows, chunk_size: 1)
   expect family.candidate_count(parsed, found).decimal() == "252"
+}
+
+fn plain_misses(fit: Fit) -> List<model.Miss> {
+  fit.misses.map(miss => model.Miss {
+    row: miss.row,
+    column: miss.column,
+    got: if miss.got is :number(number) { value_of(number) } else { none },
+  })
+}
+
+test "the closest fits have their real misses, and nothing else is closer" (seed: Int, more: u8) {
+  case = model.random_case(seed, 0.4)
+  (plan, samples) = case.load()
+  fit_count = 1 + more % 4
+  all = case.candidates().map(candidate => (candidate, case.misses(candidate)))
+  for chunk_size in [1, usual_chunk_size] {
+    fits = closest(plan, samples, fit_count, chunk_size)
+    shown = fits.map(fit => plain_misses(fit))
+    for i, fit in fits {
+      alike = all.filter(((_, misses)) => misses == shown[i])
+      expect alike.all(((one, _)) => model.holders(plan.formula, fit.families, one) == 1)
+      expect family.candidate_count(plan.formula, fit.families).to_u64() == u64(alike.size)
+      expect fit.failing_rows == Set.of(shown[i].map(miss => miss.row)).size
+      expect shown[i + 1..].all(later => later != shown[i] and not case.is_closer(later, shown[i]))
+    }
+
+    expect 1 <= fits.size <= fit_count
+    for (_, misses) in all {
+      if shown.has(misses) { continue }
+      expect fits.size == fit_count and not case.is_closer(misses, shown[fits.size - 1])
+    }
+  }
+}
+
+test "the closest candidate is found even if it fails many rows" {
+  parsed = formula.parse("y = x round down, up to 0 places")
+  rows = samples.parse("x,y\n{"0.5,0\n".repeat(50)}{"0.5,1\n".repeat(51)}", parsed)
+  fits = closest(Plan.new(parsed, rows.result_columns), rows, 3)
+  expect fits.map(fit => fit.failing_rows) == [50, 51]
+  expect family.describe(parsed, fits[0].families[0], parsed.steps[0]) == "up to 0 places"
 }
