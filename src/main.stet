@@ -20,9 +20,12 @@ import ./search
 data Options {
   formula: cli.File,
   samples: cli.File,
-  ignore: List<Text>,  // pass over this column of the samples
-  all: Bool,           // don't shorten long lists
+  ignore: List<Text>,     // pass over this column of the samples
+  closest: Positive = 3,  // if nothing fits, show the N closest
+  all: Bool,              // don't shorten long lists
 }
+
+type Positive = Size where it > 0
 
 Options is cli.Cli {
   formula as "FORMULA", samples as "SAMPLES", ignore as "--ignore COLUMN"
@@ -58,10 +61,10 @@ fn load(options: Options) -> (Plan, Samples) {
 fn run(options: Options) -> Exit {
   (plan, rows) = load(options)
   report = Report { formula: plan.formula, samples: rows, shows_all: options.all }
-  survivors = search.survivors(plan, rows)
   io.write_stdout(report.heading())
+  survivors = search.survivors(plan, rows)
   if survivors.is_empty() {
-    io.write_stdout("\nNo candidate reproduces every result.\n")
+    io.write_stdout(report.closest(search.closest(plan, rows, options.closest)))
     return :unexplained
   }
 

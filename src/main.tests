@@ -70,6 +70,42 @@ test "a long list is shortened unless --all is given" with scenarios {
   })
 }
 
+test "when nothing fits, the closest candidates are shown with their failing rows" with scenarios {
+  with_files(sales_tax, "price,count,tax\n1.99,10,1.49\n1.99,1,0.15\n\n4,1,0.80\n", () => {
+    expect run_command("f s --closest 2") == CommandResult {
+      exit_code: 1,
+      stdout: """
+        Replayed 6 candidates against 3 results in 3 rows.
+
+        No candidate reproduces every result. These come closest.
+
+        1. 1 candidate fails 1 of 3 rows:
+          unit_tax  none
+          tax       half_up to 2 places
+
+          line  step  expected  got   inputs
+          5     tax   0.80      0.30  price = 4.00, count = 1
+
+        2. 2 candidates fail 2 of 3 rows:
+          unit_tax  half_up to 2 places
+          tax       half_up, down to 2 places
+
+          line  step  expected  got   inputs
+          2     tax   1.49      1.50  price = 1.99, count = 10
+          5     tax   0.80      0.30  price = 4.00, count = 1
+
+        """,
+    }
+  })
+}
+
+test "a failing row shows a fault, or enough digits to see the miss" with scenarios {
+  with_files("y = 1 / x", "x,y\n0,1\n0.99999999999999999999,1\n", () => {
+    output = run_command("f s").stdout
+    expect output.contains("division by zero") and output.contains("1.00000000000000000001...")
+  })
+}
+
 fn refusal(message: Str) -> CommandResult {
   CommandResult { exit_code: 2, stderr: "whichround: {message}\n" }
 }

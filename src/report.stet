@@ -2,8 +2,11 @@
 import big { Nat }
 import unicode
 import ./choices
+import ./digits
 import ./family { Family }
 import ./formula { Formula, Step }
+import ./number { Number }
+import ./ranking { Fit, Miss }
 import ./samples { Samples }
 
 // Unless the user asks for everything, a list stops after this many items.
@@ -30,6 +33,51 @@ pub fn Report.survivors(self, families: [Family]) -> Text {
   }
 
   text
+}
+
+pub fn Report.closest(self, fits: [Fit]) -> Text {
+  var text = "\nNo candidate reproduces every result. These come closest.\n"
+  for index, fit in fits {
+    count = family.candidate_count(@formula, fit.families)
+    verb = if is_one(count) { "fails" } else { "fail" }
+    rows = "{fit.failing_rows.with_commas()} of {@samples.row_count().with_noun("row")}"
+    text.add("\n{index + 1}. {counted(count, "candidate")} {verb} {rows}:\n")
+    text.add(@family_list(fit.families, @rounded_steps()))
+    text.add("\n{@miss_table(fit.misses)}")
+  }
+
+  text
+}
+
+fn Report.miss_table(self, misses: [Miss]) -> Text {
+  var rows: List<List<Text>> = [["line", "step", "expected", "got", "inputs"]]
+  for miss in misses.first_items(@shown(misses.size)) {
+    column = @samples.result_columns[miss.column]
+    expected = miss.expected(@samples)
+    got = match miss.got {
+      :number(number) => digits.format_apart([number, expected], column.places)[0]
+      :undefined(fault) => "{fault.message}"
+    }
+
+    rows.push([
+      "{@samples.lines[miss.row]}",
+      @formula.steps[column.index].name,
+      digits.format_exact(expected, column.places),
+      got,
+      @input_list(@samples.inputs_of(miss.row)),
+    ])
+  }
+
+  table(rows) + @omission(misses.size, "failing result")
+}
+
+fn Report.input_list(self, inputs: [Number]) -> Text {
+  @samples.input_columns
+    .map(column => {
+      name = @formula.inputs[column.index].name
+      "{name} = {digits.format_exact(inputs[column.index], column.places)}"
+    })
+    .join(", ")
 }
 
 // Leaves out the steps that have no rounding to choose.
