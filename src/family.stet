@@ -1,6 +1,7 @@
 // A candidate is one rounding for each step. A family is a set of roundings for each step, and
 // stands for every combination of them, so one family can hold billions of candidates.
 import big { Nat }
+import random { Rng }
 import ./choices { Choice }
 import ./formula { Formula, Step }
 import ./rounding { Modes }
@@ -27,6 +28,22 @@ pub fn candidate_count(formula: Formula, families: [Family]) -> Nat {
   }
 
   total
+}
+
+// Returns one of the family's candidates at random, as a family of its own.
+pub fn pick_candidate(formula: Formula, family: [Modes], edit rng: Rng) -> Family {
+  var picked = List.filled(family.size, Modes(0))
+  for step in formula.steps {
+    var skipped = rng.below(rounding_count(family, step)), choice = step.first
+    while skipped >= family[choice].count_ones() {
+      skipped -= family[choice].count_ones()
+      choice += 1
+    }
+
+    picked[choice] = rounding.modes_in(family[choice])[skipped].bit()
+  }
+
+  picked
 }
 
 // Returns the smallest family that holds all of these. It may hold other candidates too.

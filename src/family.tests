@@ -43,3 +43,9 @@ test "merging neither adds, loses nor repeats a candidate" (picks: List<(u8, u8)
     }
   }
 }
+
+test "any of a family's candidates can be picked, and no other" {
+  var rng = random.new(1)
+  picked = List.filled_by(100, _ => pick_candidate(two_steps(), [1, 0b110, 0b1001], edit rng))
+  expect Set.of(picked) == Set.of([8, 1, 2].flat_map(a => [0, 3].map(b => candidate(a, b))))
+}

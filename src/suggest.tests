@@ -1,0 +1,88 @@
+import ./formula
+import ./model
+import ./plain { Fraction, value_of }
+import ./search
+
+test "each explanation really gives the answers of the outcome that it's in" (seed: Int) {
+  case = model.random_case(seed, 0.0)
+  (plan, rows) = case.load()
+  survivors = search.survivors(plan, rows)
+  suggestion = find(plan, rows, survivors, 16) else return
+
+  // The model's inputs are v0 and v1, which the formula may mention in either order.
+  inputs = ["v0", "v1"].map(name => {
+    at = plan.formula.inputs.find_where(input => input.name == name) else panic("no {name}")
+    value_of(suggestion.inputs[at])
+  })
+
+  answers = suggestion.outcomes.map(outcome => outcome.answers.map(n => some(value_of(n))))
+  expect answers.size >= 2 and answers.all(one => answers.count(other => other == one) == 1)
+  expect case.rows.all(row => row.inputs != inputs)
+  expect suggestion.outcomes.all(outcome => not outcome.families.is_empty())
+  for candidate in case.candidates() {
+    is_survivor = case.misses(candidate).is_empty()
+    for i, outcome in suggestion.outcomes {
+      belongs = is_survivor and case.answers(candidate, inputs) == answers[i]
+      expect model.holders(plan.formula, outcome.families, candidate) == Int(belongs)
+    }
+  }
+}
+
+fn suggestion_for(formula_text: Str, csv: Str, tries: Size = 2000) -> Suggestion? {
+  parsed = formula.parse(formula_text)
+  rows = samples.parse(csv, parsed)
+  plan = Plan.new(parsed, rows.result_columns)
+  find(plan, rows, search.survivors(plan, rows), tries)
+}
+
+test "a tie is found, though hardly any input leads to one" {
+  found = suggestion_for(
+    "fee = balance * rate / 100 * days / 365 round half_up, half_even to 2 places",
+    "balance,rate,days,fee\n100.01,1.125,1,0.00\n90000.00,9.000,90,1997.26\n",
+    20_000,
+  )
+
+  expect found?.outcomes.size == 2 and found?.is_beyond_samples == false
+}
+
+test "the input that tells the most apart is preferred" {
+  found = suggestion_for("y = x / 7 round down to 1..4 places", "x,y\n7,1\n700,100\n")
+  expect found?.outcomes.size == 4
+}
+
+test "the search goes beyond the samples only if it has to" {
+  found = suggestion_for("y = x / 7 round down, up to 1 place", "x,y\n7,1\n")
+  expect found?.is_beyond_samples == true
+}
+
+test "down and floor are told apart only if negative inputs are allowed" {
+  step = "y = x / 7 round down, floor to 1 place"
+  expect suggestion_for(step, "x,y\n7,1\n") is none
+  expect suggestion_for("input x from -9 to 9\n{step}", "x,y\n7,1\n")?.inputs[0].sign() == -1
+}
+
+test "a difference that the old system doesn't print is no use" {
+  hidden = "a = x / 3 round down, up to 2 places\nb = min(a, 0)"
+  expect suggestion_for(hidden, "x,b\n3,0\n9,0\n") is none
+  expect suggestion_for(hidden, "x,a,b\n3,1,0\n9,3,0\n") is not none
+}
+
+test "a sample whose result is blank isn't suggested as new" {
+  halves = "input x from 1 to 2\ny = x / 2 round down, up to 0 places"
+  expect suggestion_for(halves, "x,y\n2,1\n")?.inputs[0].equals(Number.whole(1)) == true
+  expect suggestion_for(halves, "x,y\n2,1\n1,\n") is none
+}
+
+test "an input that makes an explanation divide by zero isn't suggested" {
+  steps = "input x from 1 to 2\na = x / 2 round down, up to 0 places\nb = 1 / a"
+  expect suggestion_for(steps, "x,b\n2,1\n") is none
+}
+
+test "the outcomes cover every explanation, when only a few are probed" {
+  steps = "a = x / 7 round any to 1..3 places\nb = a / 3 round any to 1..3 places"
+  outcomes = suggestion_for(steps, "x,b\n21,1\n210,10\n")?.outcomes else []
+  all = outcomes.flat_map(outcome => outcome.families)
+  parsed = formula.parse(steps)
+  expect outcomes.size > 2 and family.candidate_count(parsed, all).decimal() == "576"
+  expect family.hull(parsed, all) == family.every_candidate(parsed)
+}
