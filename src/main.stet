@@ -4,11 +4,13 @@
 import cli
 import io
 import system
+import ./family
 import ./formula
 import ./plan { Plan }
 import ./report { Report }
 import ./samples { Samples }
 import ./search
+import ./suggest
 
 // Works out where and how an old system rounded, from its formula and a CSV file of its results.
 // The formula has a step on each line, with the roundings that it might have used:
@@ -22,6 +24,7 @@ data Options {
   samples: cli.File,
   ignore: List<Text>,     // pass over this column of the samples
   closest: Positive = 3,  // if nothing fits, show the N closest
+  tries: Size = 100_000,  // try N inputs to tell the explanations apart
   all: Bool,              // don't shorten long lists
 }
 
@@ -60,15 +63,23 @@ fn load(options: Options) -> (Plan, Samples) {
 
 fn run(options: Options) -> Exit {
   (plan, rows) = load(options)
-  report = Report { formula: plan.formula, samples: rows, shows_all: options.all }
-  io.write_stdout(report.heading())
+  writer = Report { formula: plan.formula, samples: rows, shows_all: options.all }
+  io.write_stdout(writer.heading())
   survivors = search.survivors(plan, rows)
   if survivors.is_empty() {
-    io.write_stdout(report.closest(search.closest(plan, rows, options.closest)))
+    io.write_stdout(writer.closest(search.closest(plan, rows, options.closest)))
     return :unexplained
   }
 
-  io.write_stdout(report.survivors(survivors))
+  io.write_stdout(writer.survivors(survivors))
+  is_settled = family.candidate_count(plan.formula, survivors).to_u64() == 1
+  if is_settled or options.tries == 0 { return :explained }
+
+  io.write_stdout(match suggest.find(plan, rows, survivors, options.tries) {
+    some(suggestion) => writer.suggestion(suggestion, survivors)
+    none => report.no_suggestion(options.tries)
+  })
+
   :explained
 }
 

@@ -70,6 +70,39 @@ test "a long list is shortened unless --all is given" with scenarios {
   })
 }
 
+test "a suggested input is shown with what each answer would mean" with scenarios {
+  formula_text = "input x from 0.0 to 0.9\ny = x round half_up, half_even to 0 places\nz = y * 3"
+  with_files(formula_text, "x,y,z\n0.7,1,3.00\n", () => {
+    expect run_command("f s") == CommandResult {
+      stdout: """
+        Replayed 2 candidates against 2 results in 1 row.
+
+        2 explanations reproduce every result:
+          y  half_up, half_even to 0 places
+
+        To tell them apart, run the old system on this input:
+          x = 0.5
+
+        If it gives y = 0 and z = 0.00, that leaves 1 explanation:
+          y  half_even to 0 places
+
+        If it gives y = 1 and z = 3.00, that leaves 1 explanation:
+          y  half_up to 0 places
+
+        """,
+    }
+  })
+}
+
+test "a search that finds no input doesn't say that there is none" with scenarios {
+  with_files("y = x / 3 round down, floor to 2 places", "x,y\n1,0.33\n", () => {
+    result = run_command("f s --tries 50")
+    expect result.exit_code == 0
+    expect result.stdout.contains("was found in 50 tries, though there may be one.")
+    expect run_command("f s --tries 0").stdout.ends_with("y  down, floor to 2 places\n")
+  })
+}
+
 test "when nothing fits, the closest candidates are shown with their failing rows" with scenarios {
   with_files(sales_tax, "price,count,tax\n1.99,10,1.49\n1.99,1,0.15\n\n4,1,0.80\n", () => {
     expect run_command("f s --closest 2") == CommandResult {

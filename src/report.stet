@@ -8,6 +8,7 @@ import ./formula { Formula, Step }
 import ./number { Number }
 import ./ranking { Fit, Miss }
 import ./samples { Samples }
+import ./suggest { Outcome, Suggestion }
 
 // Unless the user asks for everything, a list stops after this many items.
 const usual_list_size = 10
@@ -33,6 +34,45 @@ pub fn Report.survivors(self, families: [Family]) -> Text {
   }
 
   text
+}
+
+pub fn Report.suggestion(self, suggestion: Suggestion, survivors: [Family]) -> Text {
+  var text = "\nTo tell them apart, run the old system on this input:\n"
+  text.add("  {@input_list(suggestion.inputs, suggestion.places)}\n")
+  if suggestion.is_beyond_samples { text.add("  This is outside the range of the samples.\n") }
+
+  // Only the steps that are still in doubt are worth repeating.
+  possible = family.hull(@formula, survivors)
+  steps = @formula.steps.filter(step => family.rounding_count(possible, step) > 1)
+  outcomes = suggestion.outcomes.first_items(@shown(suggestion.outcomes.size))
+  for i, answers in @answer_lists(outcomes) {
+    count = family.candidate_count(@formula, outcomes[i].families)
+    text.add("\nIf it gives {answers}, that leaves {counted(count, "explanation")}:\n")
+    text.add(@family_list(outcomes[i].families, steps))
+  }
+
+  text + @omission(suggestion.outcomes.size, "answer")
+}
+
+fn Report.answer_lists(self, outcomes: [Outcome]) -> List<Text> {
+  var lists = List.filled(outcomes.size, List<Text>())
+  for at, column in @samples.result_columns {
+    texts = digits.format_apart(outcomes.map(outcome => outcome.answers[at]), column.places)
+    for i, text in texts {
+      lists[i].push("{@formula.steps[column.index].name} = {text}")
+    }
+  }
+
+  lists.map(list => list.join(" and "))
+}
+
+pub fn no_suggestion(tries: Size) -> Text {
+  """
+
+    No input that tells them apart was found in {tries.with_noun("try", "tries")}, though there may be one.
+    Raise --tries, or allow other values by a line such as `input x from -500.00 to 500.00`.
+
+    """
 }
 
 pub fn Report.closest(self, fits: [Fit]) -> Text {
@@ -64,18 +104,17 @@ fn Report.miss_table(self, misses: [Miss]) -> Text {
       @formula.steps[column.index].name,
       digits.format_exact(expected, column.places),
       got,
-      @input_list(@samples.inputs_of(miss.row)),
+      @input_list(@samples.inputs_of(miss.row), @samples.input_columns.map(input => input.places)),
     ])
   }
 
   table(rows) + @omission(misses.size, "failing result")
 }
 
-fn Report.input_list(self, inputs: [Number]) -> Text {
-  @samples.input_columns
-    .map(column => {
-      name = @formula.inputs[column.index].name
-      "{name} = {digits.format_exact(inputs[column.index], column.places)}"
+fn Report.input_list(self, inputs: [Number], places: [Size]) -> Text {
+  List
+    .filled_by(inputs.size, i => {
+      "{@formula.inputs[i].name} = {digits.format_exact(inputs[i], places[i])}"
     })
     .join(", ")
 }
