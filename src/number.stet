@@ -17,11 +17,29 @@ pub data Long { units: Integer, scale: Integer } where scale.sign() > 0
 // Fractions aren't reduced, so compare numbers with `equals` and never with `==`.
 pub type Number = short(Short) | long(Frozen<Long>)
 
+// In claims, a number is the fraction top / bottom, whichever form it has.
+pub spec fn Number.top(self) -> Int {
+  match self {
+    :short(short) => short.units
+    :long(long) => long.units.value()
+  }
+}
+
+pub spec fn Number.bottom(self) -> Int {
+  claim result > 0
+
+  match self {
+    :short(short) => short.scale
+    :long(long) => long.scale.value()
+  }
+}
+
 pub fn Number.whole(n: Int) -> Number { :short(Short { units: n, scale: 1 }) }
 
 // Returns `units / scale`, in the short form if it fits.
 pub fn Number.scaled(take units: Integer, take scale: Integer) -> Number {
   require scale.sign() > 0
+  claim result.top() == (old units).value() and result.bottom() == (old scale).value()
 
   if to_word(units) is some(word) and to_word(scale) is some(divisor) and divisor > 0 {
     return :short(Short { units: word, scale: divisor })
@@ -33,6 +51,8 @@ pub fn Number.scaled(take units: Integer, take scale: Integer) -> Number {
 fn to_word(n: Integer) -> Word? { Word.of(try n.to_i128()) }
 
 pub fn Number.to_long(self) -> Frozen<Long> {
+  claim result.units.value() == @top() and result.scale.value() == @bottom()
+
   match self {
     :short(short) => Frozen.of(Long {
       units: Integer.from_i128(short.units),
@@ -44,6 +64,8 @@ pub fn Number.to_long(self) -> Frozen<Long> {
 
 // Returns none if the product doesn't fit.
 pub inline fn word_product(a: Word, b: Word) -> Word? {
+  claim if result is some(product) { product == a * b }
+
   if Int.of(a) is some(x) and Int.of(b) is some(y) { return Word.of(i128(x) * y) }
   Word.of(try a.checked_mul(b))
 }
@@ -51,6 +73,7 @@ pub inline fn word_product(a: Word, b: Word) -> Word? {
 // Returns the quotient and the remainder, by a 64-bit division where that's enough.
 pub inline fn word_division(a: Word, b: Scale) -> (Word, Word) {
   require a >= 0
+  claim result.0 * b + result.1 == a and 0 <= result.1 < b and result.0 >= 0
 
   if u64.of(a) is some(x) and u64.of(b) is some(y) { return (x / y, x % y) }
   quotient = a / b
@@ -65,6 +88,8 @@ pub fn Number.sign(self) -> Int {
 }
 
 pub fn Number.negated(self) -> Number {
+  claim result.top() == -@top() and result.bottom() == @bottom()
+
   match self {
     :short(short) => :short(Short { ..short, units: -short.units })
     :long(long) => Number.scaled(long.units.neg(), copy long.scale)
@@ -75,7 +100,14 @@ pub fn Number.abs(self) -> Number {
   if @sign() < 0 { @negated() } else { self }
 }
 
+spec fn is_sum(sum: Number, a: Number, b: Number) -> Bool {
+  sum.top() * a.bottom() * b.bottom()
+    == (a.top() * b.bottom() + b.top() * a.bottom()) * sum.bottom()
+}
+
 pub inline fn Number.plus(self, other: Number) -> Number {
+  claim is_sum(result, self, other)
+
   if self is :short(a) and other is :short(b) and short_sum(a, b) is some(sum) {
     return :short(sum)
   }
@@ -83,9 +115,16 @@ pub inline fn Number.plus(self, other: Number) -> Number {
   long_sum(self, other)
 }
 
-pub inline fn Number.minus(self, other: Number) -> Number { @plus(other.negated()) }
+pub inline fn Number.minus(self, other: Number) -> Number {
+  claim result.top() * @bottom() * other.bottom()
+    == (@top() * other.bottom() - other.top() * @bottom()) * result.bottom()
+
+  @plus(other.negated())
+}
 
 inline fn short_sum(a: Short, b: Short) -> Short? {
+  claim if result is some(sum) { is_sum(:short(sum), :short(a), :short(b)) }
+
   if a.scale == b.scale {
     return Short { units: try Word.of(a.units + b.units), scale: a.scale }
   }
@@ -105,6 +144,8 @@ inline fn short_sum(a: Short, b: Short) -> Short? {
 // This uses the least common scale. With the product of the scales, a chain of unrounded steps
 // could double its numbers' length at each one.
 fn long_sum(left: Number, right: Number) -> Number {
+  claim is_sum(result, left, right)
+
   (a, b) = (left.to_long(), right.to_long())
   common = a.scale.magnitude.gcd(b.scale.magnitude).to_integer()
   (a_factor, b_factor) = (exact_quotient(b.scale, common), exact_quotient(a.scale, common))
@@ -112,12 +153,16 @@ fn long_sum(left: Number, right: Number) -> Number {
 }
 
 fn exact_quotient(n: Integer, divisor: Integer) -> Integer {
+  claim result.value() * divisor.value() == n.value()
+
   division = n.div_rem_floor(divisor) else panic("a common divisor of scales isn't zero")
   if not division.remainder.is_zero() { panic("a common divisor leaves no remainder") }
   division.quotient
 }
 
 pub inline fn Number.times(self, other: Number) -> Number {
+  claim result.top() == @top() * other.top() and result.bottom() == @bottom() * other.bottom()
+
   if self is :short(a)
       and other is :short(b)
       and word_product(a.units, b.units) is some(units)
@@ -135,6 +180,9 @@ fn long_product(left: Number, right: Number) -> Number {
 
 // Returns none for zero.
 pub fn Number.reciprocal(self) -> Number? {
+  claim (result is none) == (@top() == 0)
+  claim if result is some(inverse) { inverse.top() * @top() == inverse.bottom() * @bottom() }
+
   if @sign() == 0 { return none }
   match self {
     :short(short) => {
@@ -165,6 +213,9 @@ pub fn Number.to_integer(self) -> Integer? {
 
 // Returns -1, 0 or 1, as this number is less than, equal to or greater than the other.
 pub inline fn Number.compare(self, other: Number) -> Int {
+  claim (result < 0) == (@top() * other.bottom() < other.top() * @bottom())
+  claim (result > 0) == (@top() * other.bottom() > other.top() * @bottom())
+
   if self is :short(a) and other is :short(b) {
     if a.scale == b.scale { return Int((a.units - b.units).sign()) }
     if word_product(a.units, b.scale) is some(x) and word_product(b.units, a.scale) is some(y) {
@@ -180,4 +231,8 @@ fn long_comparison(left: Number, right: Number) -> Int {
   a.units.mul(b.scale).compare(b.units.mul(a.scale))
 }
 
-pub inline fn Number.equals(self, other: Number) -> Bool { @compare(other) == 0 }
+pub inline fn Number.equals(self, other: Number) -> Bool {
+  claim result == (@top() * other.bottom() == other.top() * @bottom())
+
+  @compare(other) == 0
+}
