@@ -61,3 +61,15 @@ test "the closest candidate is found even if it fails many rows" {
   expect fits.map(fit => fit.failing_rows) == [50, 51]
   expect family.describe(parsed, fits[0].families[0], parsed.steps[0]) == "up to 0 places"
 }
+
+test "a full ranking narrows the search without losing any of a fit's candidates" {
+  steps = List.filled_by(10, i => "s{i} = x round up, down to 0 places").join("\n")
+  parsed = formula.parse("{steps}\ntotal = s0 + s1 + s2 + s3 + s4 + s5 + s6 + s7 + s8 + s9")
+  rows = samples.parse("x,total\n0.5,3\n0.5,3\n0.5,7\n", parsed)
+  fits = closest(Plan.new(parsed, rows.result_columns), rows, 3, chunk_size: 1)
+
+  // In these fits three, seven and then five of the ten steps round up.
+  expect fits.map(fit => fit.failing_rows) == [1, 2, 3]
+  expect fits.map(fit => family.candidate_count(parsed, fit.families).decimal())
+    == ["120", "120", "252"]
+}

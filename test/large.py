@@ -1,0 +1,131 @@
+#!/usr/bin/env python3
+"""Runs the built program on large inputs, whose results come from Python's decimal module."""
+import decimal
+import os
+import random
+import re
+import subprocess
+from decimal import Decimal
+
+decimal.getcontext().prec = 3000
+random.seed(1)
+
+
+def to(value, places, mode=decimal.ROUND_HALF_UP):
+    return value.quantize(Decimal(1).scaleb(-places), mode)
+
+
+def between(low, high, places):
+    return Decimal(random.randint(low, high)).scaleb(-places)
+
+
+def run(formula, header, rows, exit_code=0):
+    with open("formula", "w") as file:
+        file.write(formula)
+    with open("samples.csv", "w") as file:
+        file.write(header + "\n")
+        file.writelines(",".join(map(str, row)) + "\n" for row in rows)
+    command = [os.environ["PROGRAM"], "formula", "samples.csv", "--all"]
+    done = subprocess.run(command, capture_output=True, text=True)
+    assert done.returncode == exit_code, (done.returncode, done.stdout[:2000], done.stderr)
+    return done.stdout
+
+
+def allows(roundings, mode, places):
+    """Says whether a description such as `none or up, down to 2..4 places` has this rounding."""
+    for modes, counts in re.findall(r"(?:^| or )(?!none)([a-z_, ]+) to ([\d., ]+) place", roundings):
+        ranges = [[int(n) for n in run.split("..")] for run in counts.split(", ")]
+        if modes == "any" or mode in modes.split(", "):
+            if any(ends[0] <= places <= ends[-1] for ends in ranges):
+                return True
+    return False
+
+
+def lists(text, truth):
+    """Says whether a group in the first paragraph of this text holds the true roundings."""
+    for group in re.split(r"Group \d+.*", text.split("\n\n")[0]):
+        steps = re.findall(r"^ +(\w+)  +(.*)$", group, re.MULTILINE)
+        if steps and all(allows(roundings, *truth[name]) for name, roundings in steps):
+            return True
+    return False
+
+
+def check_suggestion(report, system, result, truth):
+    """Runs the suggested input through the system, whose answer has to lead back to the truth."""
+    line = report.split("run the old system on this input:\n")[1].splitlines()[0]
+    answer = system(**{name: Decimal(n) for name, n in re.findall(r"(\w+) = ([-\d.]+)", line)})
+    assert report.count("If it gives") >= 2, report
+    assert lists(report.split(f"If it gives {result} = {answer},")[1], truth), report
+
+
+def billions_of_candidates():
+    formula = """
+        daily = rate / 36500        round none or any to 5..9 places
+        per_day = balance * daily   round none or any to 2..6 places
+        interest = per_day * days   round none or any to 2..6 places
+        local = interest * exchange round none or any to 2..6 places
+        tax = local * 0.0825        round none or any to 2..6 places
+        total = local + tax         round any to 2..3 places
+    """
+    truth = {
+        "daily": ("down", 7),
+        "per_day": ("half_up", 4),
+        "interest": ("half_even", 3),
+        "local": ("half_up", 5),
+        "tax": ("up", 3),
+        "total": ("half_up", 2),
+    }
+
+    def system(rate, balance, days, exchange):
+        per_day = to(balance * to(rate / 36500, 7, decimal.ROUND_DOWN), 4)
+        local = to(to(per_day * days, 3, decimal.ROUND_HALF_EVEN) * exchange, 5)
+        return to(local + to(local * Decimal("0.0825"), 3, decimal.ROUND_UP), 2)
+
+    rows = []
+    for _ in range(1000):
+        inputs = [between(1000, 19999, 3), between(5000, 2000000, 2), between(1, 90, 0)]
+        inputs.append(between(5000, 20000, 4))
+        rows.append(inputs + [system(*inputs)])
+
+    header = "rate,balance,days,exchange,total"
+    report = run(formula, header, rows)
+    assert report.startswith("Replayed 1,853,699,216 candidates"), report
+    assert lists(report.split("every result:")[1], truth), report
+    check_suggestion(report, system, "total", truth)
+
+    # With one result mistyped, the truth is among the closest, and fails just that row.
+    rows[500][-1] += 1
+    closest = run(formula, header, rows, exit_code=1).split("\n1. ")[1].split("\n2. ")[0]
+    assert "fail 1 of 1,000 rows" in closest and lists(closest, truth), closest
+    assert re.search(rf"502 +total +{rows[500][-1]} +{rows[500][-1] - 1} ", closest), closest
+
+
+def thousands_of_digits():
+    formula = """
+        monthly = rate / 1200            round none or any to 6..14 places
+        growth = (1 + monthly) ^ months  round none or any to 6..14 places
+        payment = principal * monthly * growth / (growth - 1)  round any to 2 places
+    """
+    truth = {"monthly": ("half_up", 9), "growth": ("down", 8), "payment": ("half_up", 2)}
+
+    def system(rate, months, principal):
+        monthly = to(rate / 1200, 9)
+        growth = to((1 + monthly) ** months, 8, decimal.ROUND_DOWN)
+        return to(principal * monthly * growth / (growth - 1), 2)
+
+    loans = [[between(2000, 9000, 3), between(12, 360, 0), between(9, 900, -3) + 1] for _ in range(200)]
+    report = run(formula, "rate,months,principal,payment", [row + [system(*row)] for row in loans])
+    assert lists(report.split("every result:")[1], truth), report
+    check_suggestion(report, system, "payment", truth)
+
+
+def a_million_rows():
+    amounts = (between(-1000000, 1000000, 2) for _ in range(1000000))
+    rows = ([amount, to(amount * Decimal("0.015"), 2, decimal.ROUND_HALF_EVEN)] for amount in amounts)
+    report = run("fee = amount * 0.015 round any to 0..4 places", "amount,fee", rows)
+    assert report.endswith("1 explanation reproduces every result:\n  fee  half_even to 2 places\n"), report
+
+
+billions_of_candidates()
+thousands_of_digits()
+a_million_rows()
