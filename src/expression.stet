@@ -146,20 +146,19 @@ fn Graph.parse_term(edit self, edit input: Scanner) -> Slot {
   @parse_call(edit input, name)
 }
 
+// min and max take just two values, or a cap written as min(fee, 1,500) would quietly become 1.
+// abs(x) is max(x, -x).
 fn Graph.parse_call(edit self, edit input: Scanner, function: Str) -> Slot {
-  var left = @parse(edit input)
-  if function == "abs" {
-    negated = @add_negation(left)
-    left = @add(:operation(:max, left, negated))
+  left = @parse(edit input)
+  right = if function == "abs" {
+    @add_negation(left)
   } else {
-    while input.eat_token(",") {
-      right = @parse(edit input)
-      left = @add(:operation(if function == "min" { :min } else { :max }, left, right))
-    }
+    input.expect_token(",")
+    @parse(edit input)
   }
 
   input.expect_token(")")
-  left
+  @add(:operation(if function == "min" { :min } else { :max }, left, right))
 }
 
 fn Graph.parse_choice(edit self, edit input: Scanner) -> Slot {

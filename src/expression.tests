@@ -33,7 +33,7 @@ test "nothing is rounded along the way" {
 }
 
 test "functions and conditions" {
-  expect calculate("min(9, x, 8) + max(1, 2.5) + abs(3 - x) + abs(1)") == "14.5"
+  expect calculate("min(9, min(x, 8)) + max(1, 2.5) + abs(3 - x) + abs(1)") == "14.5"
   expect calculate("if x > 7 then 1 else if x > 6 then 2 else 3") == "2"
   expect calculate("iffy + 1") == "8"
 }
@@ -65,6 +65,7 @@ test "a mistake is reported with its column" {
   expect calculate("1 + ") == "5: expected a number, a name or `(`"
   expect calculate("1 + 1.2.3") == "5: expected a number"
   expect calculate("2 * sqrt(2)") == "5: the functions are min, max and abs"
+  expect calculate("min(x, 1,500)") == "9: expected `)`"
   expect calculate("if x then 1 else 2") == "6: expected one of < <= == != >= >"
   expect calculate("if x > 1 then 1") == "16: expected `else`"
   expect calculate("(".repeat(5000)) fails TooDeep {}
