@@ -15,3 +15,20 @@
    are the rows that they really fail.
 6. A file that can't be understood is refused with the place of the mistake, and no result in it is
    silently skipped.
+
+## Other rules
+- A result is compared by its value: 1.5 reproduces 1.50, and 1.504 doesn't.
+- A column that's neither an input nor a step is refused unless it's named by `--ignore`. Names are
+  case-sensitive. A row with only blank cells is skipped.
+- A rounding that's listed twice, even as both `2 places` and `multiples of 0.01`, counts once.
+- A candidate fails a row if a result there depends on a division by zero, or on an exponent that
+  isn't whole or is 2^32 or more in size. A branch of an `if` that isn't taken doesn't count.
+- A row with several wrong results is one failing row. An undefined answer is the worst miss.
+- Candidates that fail in exactly the same way are one entry among the closest.
+- A suggested input is never one of the sample rows, and never makes an explanation undefined. It
+  separates explanations only by the steps that have a column in the samples.
+- An input with no range in the formula is first tried within its samples' range and places. Then
+  it's tried from zero to twice that range's ends, and the report says if it's outside the samples.
+- The same files and options always give the same report.
+- A number that goes on is cut off and ends with `...`. It's never rounded for display.
+- An expression nested more than 1,000 deep, or more than 65,535 places, is refused.

@@ -1,5 +1,5 @@
 // These tests run the real main on a simulated machine.
-import server/scenarios { CommandResult, run_command, start_command, write_file }
+import server/scenarios { CommandResult, run_command, start_command, write_file, read_file }
 
 fn with_files(formula_text: Str, csv: Str, scene: fn()) {
   scenarios.run(main, autostart: false, () => {
@@ -161,5 +161,15 @@ test "a report that can't be written ends the command with 3" with scenarios {
     process = start_command("f s")
     process.close_output()
     expect process.wait_for_exit(1m) == 3
+  })
+}
+
+const examples = embed "../examples/"
+
+test "the README's example gives the report that's kept beside it" with scenarios {
+  scenarios.run(main, autostart: false, () => {
+    for (name, contents) in examples { write_file(name, contents) }
+    result = run_command("late_fee.formula late_fee.csv")
+    expect result.exit_code == 0 and result.stdout == read_file("late_fee.txt")
   })
 }
