@@ -87,7 +87,7 @@ million rows took 0.5 s. Finding the closest is slower, as a candidate then outl
 ## What's proved, and what's tested
 **Proved,** for numbers of any length:
 - Adding, subtracting, multiplying, taking a reciprocal (which is how it divides) and comparing are
-  exact.
+  exact. A long sum uses a common divisor from the library, which is checked on every call.
 - Each of the eight modes rounds a number as the table says, to any unit.
 
 **Only tested:**
@@ -96,6 +96,7 @@ million rows took 0.5 s. Finding the closest is slower, as a candidate then outl
   under for a suggested input, and those answers differ. These are compared with a plain model that
   tries one candidate at a time, on generated cases. Large cases are spot-checked against Python's
   `decimal`.
-- Powers, reading and evaluating formulas, reading the samples, and writing numbers and the report.
+- Powers, reading formulas and applying the right operation or rounding at each step, reading
+  the samples, and writing numbers and the report.
 
 The search for a new input is a seeded random one. If it finds none, there may still be one.
