@@ -44,8 +44,7 @@ pub fn wider_domains(formula: Formula, usual: [Domain]) -> List<Domain> {
 fn sample_range(samples: Samples, column: Column) -> Range {
   first = samples.inputs_of(0)[column.index]
   var range = Range { low: first, high: first, places: column.places }
-  for row in 1..samples.row_count() {
-    value = samples.inputs_of(row)[column.index]
+  for value in samples.pages.flat_map(page => page.columns[column.index].extremes()) {
     if value.compare(range.low) < 0 { range.low = value }
     if value.compare(range.high) > 0 { range.high = value }
   }

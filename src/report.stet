@@ -100,7 +100,7 @@ fn Report.miss_table(self, misses: [Miss]) -> Text {
     }
 
     rows.push([
-      "{@samples.lines[miss.row]}",
+      "{@samples.line_of(miss.row)}",
       @formula.steps[column.index].name,
       digits.format_exact(expected, column.places),
       got,

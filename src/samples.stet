@@ -1,7 +1,8 @@
 // Sample rows, read from CSV. A column that's named after an input holds its values, and one that's
 // named after a step holds what the old system printed for it.
 import csv
-import ./digits
+import ./cells { Cells }
+import ./digits { Written }
 import ./formula { Formula }
 import ./number { Number }
 
@@ -9,47 +10,89 @@ import ./number { Number }
 // the column's cells has.
 pub data Column { index: Size, cell: Size, places: Size = 0 }
 
-// The numbers are stored row after row.
+// A run of rows. It has the cells of each input column, and then those of each result column.
+pub data Page { row_count: Size, columns: List<Cells>, lines: Lines }
+
+// Where a page's rows are in the file.
+pub type Lines = consecutive(first: Size) | listed(List<Size>)
+
 pub type Samples {
   pub readonly input_columns: List<Column>,   // in the order of the formula's inputs
   pub readonly result_columns: List<Column>,  // in the order of its steps
-  pub readonly lines: List<Size> = [],        // where each row is in the file
-  inputs: List<Number> = [],
-  results: List<Number?> = [],
+  pub readonly pages: List<Page> = [],
+  pub readonly starts: List<Size> = [0],  // the first row of each page, and then the row count
 }
 
 pub data Mistake { line: Int, message: Text }
 
-pub fn Samples.row_count(self) -> Size { @lines.size }
+const rows_per_page = 4096
 
-pub fn Samples.result_count(self) -> Size { @results.count(result => result is not none) }
+pub fn Samples.row_count(self) -> Size { @starts[@pages.size] }
 
-pub fn Samples.inputs_of(self, row: Size) -> [Number] {
-  @inputs[row * @input_columns.size..][..@input_columns.size]
+pub fn Samples.result_count(self) -> Size {
+  @pages.sum(page => {
+    page.columns[@input_columns.size..].sum(cells => page.row_count - cells.blank_count())
+  })
+}
+
+pub fn Samples.page_of(self, row: Size) -> Size {
+  @starts.partition_point(start => start <= row) - 1
+}
+
+pub fn Samples.line_of(self, row: Size) -> Size {
+  page = @page_of(row)
+  match @pages[page].lines {
+    :consecutive(first) => first + row - @starts[page]
+    :listed(lines) => lines[row - @starts[page]]
+  }
+}
+
+pub fn Samples.inputs_of(self, row: Size) -> List<Number> {
+  page = @page_of(row)
+  @pages[page].columns[..@input_columns.size].map(cells => {
+    cells.get(row - @starts[page]) else panic("an input isn't blank")
+  })
 }
 
 // Has an item for each result column, which is none if the cell was blank.
-pub fn Samples.results_of(self, row: Size) -> [Number?] {
-  @results[row * @result_columns.size..][..@result_columns.size]
+pub fn Samples.results_of(self, row: Size) -> List<Number?> {
+  page = @page_of(row)
+  @pages[page].columns[@input_columns.size..].map(cells => cells.get(row - @starts[page]))
 }
 
+pub fn Samples.add_page(edit self, take page: Page) {
+  for i, cells in page.columns {
+    if i < @input_columns.size {
+      @input_columns[i].allow_for(cells)
+    } else {
+      @result_columns[i - @input_columns.size].allow_for(cells)
+    }
+  }
+
+  @starts.push(@row_count() + page.row_count)
+  @pages.push(page)
+}
+
+fn Column.allow_for(edit self, cells: Cells) { @places = max(@places, cells.places()) }
+
 pub fn parse(text: Str, formula: Formula, ignored: [Text] = []) -> Samples {
-  read_rows(text, formula, ignored) catch csv.ParseError(e) {
+  samples = read_rows(text, formula, ignored)
+  if samples.result_count() == 0 { fail Mistake { line: 1, message: "no row has a result" } }
+  samples
+}
+
+// Reads a header and any number of rows.
+pub fn read_rows(text: Str, formula: Formula, ignored: [Text]) -> Samples {
+  read_pages(text, formula, ignored) catch csv.ParseError(e) {
     fail Mistake { line: e.line, message: "{e.kind.message()}" }
   }
 }
 
-fn read_rows(text: Str, formula: Formula, ignored: [Text]) -> Samples {
+fn read_pages(text: Str, formula: Formula, ignored: [Text]) -> Samples {
   var reader = csv.named_reader(text, ',')
   reader.rename_columns(name => name.trim())
   var samples = match_columns(reader.names, formula, ignored, reader.line)
-  while reader.next() {
-    // A spreadsheet often leaves rows of bare commas at the end.
-    if reader.row.all(cell => cell.is_blank()) { continue }
-    samples.add_row(reader.row, reader.names, reader.line)
-  }
-
-  if samples.result_count() == 0 { fail Mistake { line: 1, message: "no row has a result" } }
+  while samples.read_page(edit reader) is some(page) { samples.add_page(page) }
   samples
 }
 
@@ -86,23 +129,37 @@ fn match_columns(names: [Text], formula: Formula, ignored: [Text], line: Int) ->
   Samples { input_columns, result_columns }
 }
 
-fn Samples.add_row(edit self, cells: [Text], names: [Text], line: Size) {
-  for edit column in @input_columns { @inputs.push(column.read(cells, names, line)) }
-  for edit column in @result_columns {
-    @results.push(
-      if cells[column.cell].is_blank() { none } else { column.read(cells, names, line) }
-    )
+// Returns none if there are no more rows.
+fn Samples.read_page(self, edit reader: csv.Reader) -> Page? {
+  columns = @input_columns + @result_columns
+  var numbers = List.filled(columns.size, List<Written?>()), lines = List<Size>()
+  while lines.size < rows_per_page and reader.next() {
+    // A spreadsheet often leaves rows of bare commas at the end.
+    if reader.row.all(cell => cell.is_blank()) { continue }
+    for i, column in columns {
+      is_unknown = i >= @input_columns.size and reader.row[column.cell].is_blank()
+      numbers[i].push(if is_unknown { none } else { column.read(reader) })
+    }
+
+    lines.push(reader.line)
   }
 
-  @lines.push(line)
+  first = try lines.first()
+  Page {
+    row_count: lines.size,
+    columns: numbers.map(cells => Cells.of(cells)),
+    lines: if lines.last() == first + lines.size - 1 {
+      :consecutive(first)
+    } else {
+      :listed(lines)
+    },
+  }
 }
 
-fn Column.read(edit self, cells: [Text], names: [Text], line: Size) -> Number {
-  written = digits.parse(cells[@cell].trim()) else {
-    message = "{names[@cell]} should be a number such as -1234.50, but is \"{cells[@cell]}\""
-    fail Mistake { line, message }
+fn Column.read(self, reader: csv.Reader) -> Written {
+  (name, cell) = (reader.names[@cell][..], reader.row[@cell][..])
+  digits.parse(cell.trim()) else {
+    message = "{name} should be a number such as -1234.50, but is \"{cell}\""
+    fail Mistake { line: reader.line, message }
   }
-
-  @places = max(@places, written.places)
-  written.number
 }

@@ -2,7 +2,8 @@ fn invoice() -> Formula { formula.parse("net = price * count\ntotal = net * 1.2"
 
 test "columns are found by name, and a blank result is unknown" {
   samples = parse("total, count ,net,price\n3.6,2,,1.5\n\n\"7.200\",1,6,6\n,,,\n", invoice())
-  expect samples.lines == [2, 4] and samples.result_count() == 3
+  expect [0, 1].map(row => samples.line_of(row)) == [2, 4] and samples.row_count() == 2
+  expect samples.result_count() == 3
   expect samples.inputs_of(0).map(n => digits.format_exact(n)) == ["1.5", "2"]
   expect samples.results_of(0)[0] is none
   expect samples.results_of(1).filter_map(n => digits.format_exact(try n)) == ["6", "7.2"]
@@ -38,4 +39,17 @@ test "a repeated column or a row of the wrong length is refused" {
   expect mistake_in("price,count,total, total\n1,2,3,4").starts_with("1: ")
   expect mistake_in("price,count,total\n1,2,3\n1,2,1,000").starts_with("3: ")
   expect mistake_in("price,count,total\n1,2").starts_with("2: ")
+}
+
+test "rows keep their numbers and lines across pages" {
+  count = rows_per_page + 2
+  samples = parse(
+    "price,count,total\n{List.filled_by(count, i => "{i},1,2\n").join("")}\n0.5,1,",
+    invoice(),
+  )
+  expect samples.row_count() == count + 1 and samples.result_count() == count
+  expect [0, rows_per_page, count].map(row => samples.line_of(row))
+    == [2, rows_per_page + 2, count + 3]
+  expect samples.inputs_of(rows_per_page)[0].equals(Number.whole(rows_per_page))
+  expect samples.input_columns[0].places == 1
 }

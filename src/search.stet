@@ -54,13 +54,8 @@ fn Search.sift(self, take start: Batch, first_row: Size, max_failures: Size) -> 
   var batch = start, next = Batch.new(@plan), replay = Replay.new(@plan)
   var found = Ranking.new(@fit_count)
   for index in first_row..@samples.row_count() {
-    row = Row {
-      inputs: @samples.inputs_of(index),
-      results: @samples.results_of(index),
-      max_failures,
-    }
-
-    replay.run(@plan, batch, row, part => {
+    (inputs, results) = (@samples.inputs_of(index), @samples.results_of(index))
+    replay.run(@plan, batch, Row { inputs, results, max_failures }, part => {
       next.push(part.family, part.failures)
       if next.size() == chunks_held * @chunk_size {
         @sift_in_chunks(next, index + 1, max_failures, edit found)

@@ -97,9 +97,9 @@ fn Hunt.draw_inputs(self, domains: [Domain], edit rng: Rng) -> List<Number> {
 }
 
 fn Hunt.is_new(self, inputs: [Number]) -> Bool {
-  @samples.row_count().all_below(row => {
-    inputs.size.any_below(i => not inputs[i].equals(@samples.inputs_of(row)[i]))
-  })
+  @samples.pages.all(page => page.row_count.all_below(row => {
+    inputs.size.any_below(i => page.columns[i].get(row)?.equals(inputs[i]) == false)
+  }))
 }
 
 fn Hunt.probes(self, edit rng: Rng) -> List<Family> {
