@@ -5,7 +5,8 @@ import cli
 import io
 import system
 import ./family
-import ./formula
+import ./formula { Formula }
+import ./pieces
 import ./plan { Plan }
 import ./report { Report }
 import ./samples { Samples }
@@ -47,17 +48,21 @@ fn read_text(file: cli.File) -> Text {
   io.read_text(file.path()) catch e { fail BadInput { message: "{e.unquoted()}" } }
 }
 
+fn read_whole(options: Options, parsed: Formula) -> Samples {
+  text = read_text(options.samples)
+  samples.parse(text, parsed, options.ignore) catch e {
+    fail BadInput { message: "{options.samples.text()}:{e.line}: {e.message}" }
+  }
+}
+
 fn load(options: Options) -> (Plan, Samples) {
   formula_text = read_text(options.formula)
   parsed = formula.parse(formula_text) catch e {
     fail BadInput { message: "{options.formula.text()}:{e.line}:{e.column}: {e.message}" }
   }
 
-  samples_text = read_text(options.samples)
-  rows = samples.parse(samples_text, parsed, options.ignore) catch e {
-    fail BadInput { message: "{options.samples.text()}:{e.line}: {e.message}" }
-  }
-
+  rows =
+    pieces.read(options.samples.path(), parsed, options.ignore) else read_whole(options, parsed)
   (Plan.new(parsed, rows.result_columns), rows)
 }
 

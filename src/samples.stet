@@ -16,6 +16,14 @@ pub data Page { row_count: Size, columns: List<Cells>, lines: Lines }
 // Where a page's rows are in the file.
 pub type Lines = consecutive(first: Size) | listed(List<Size>)
 
+// Returns the lines as they'd be numbered with `count` more before them.
+pub fn Lines.after(self, count: Size) -> Lines {
+  match self {
+    :consecutive(first) => :consecutive(first + count)
+    :listed(lines) => :listed(lines.map(line => line + count))
+  }
+}
+
 pub type Samples {
   pub readonly input_columns: List<Column>,   // in the order of the formula's inputs
   pub readonly result_columns: List<Column>,  // in the order of its steps
