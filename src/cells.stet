@@ -1,4 +1,5 @@
 // One column's numbers, for a run of rows. Ordinary numbers take two or three bytes each.
+import cpu/simd512
 import ./digits { Written }
 import ./number { Number, Short }
 
@@ -45,6 +46,7 @@ pub fn small_form(cell: Written?) -> (Int, i8)? {
 
 // Brings the draft's numbers to the same places, and packs them. Returns none if one is too long.
 pub simd fn Draft.pack(edit self) -> Packed? {
+  simd512.enable()
   var fewest = i8(18), places = i8(0)
   for count in @places { (fewest, places) = (min(fewest, count), max(places, count)) }
   if fewest != places {

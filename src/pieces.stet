@@ -5,6 +5,7 @@
 import cores
 import io
 import ./formula { Formula }
+import ./grid
 import ./samples { Page, Samples }
 
 const usual_piece_size = 128 << 10
@@ -12,7 +13,14 @@ const usual_piece_size = 128 << 10
 // How much is read at a time while looking for the end of a line.
 const line_size = 512
 
-data Source { file: read io.File, size: Size, header: Str, formula: read Formula, ignored: [Text] }
+data Source {
+  file: read io.File,
+  size: Size,
+  header: Str,
+  layout: read Samples,
+  formula: read Formula,
+  ignored: [Text],
+}
 
 // The pages' lines are numbered as if the piece came just after the header.
 data Piece { pages: List<Page>, line_count: Size }
@@ -42,8 +50,9 @@ fn read_file(file: io.File, formula: Formula, ignored: [Text], piece_size: Size)
   size = file.size()
   first_line = file.read_exact(0, line_end(file, size, 0)) else fail Unreadable {}
   header = first_line.utf8() else fail Unreadable {}
-  var all = samples.read_rows(header, formula, ignored), lines_before = 0
-  source = Source { file, size, header, formula, ignored }
+  layout = samples.read_rows(header, formula, ignored)
+  var all = copy layout, lines_before = 0
+  source = Source { file, size, header, layout, formula, ignored }
   starts =
     List.filled_by((size - header.size).ceil_div(piece_size), i => header.size + i * piece_size)
   for piece in take cores.map(
@@ -75,8 +84,14 @@ fn line_end(file: io.File, size: Size, start: Size) -> Size {
 // Reads the lines that begin in `from..to`.
 fn Source.read_piece(self, from: Size, to: Size) -> Piece {
   (start, end) = (line_end(@file, @size, from - 1), line_end(@file, @size, to - 1))
-  bytes = @file.read_exact(start, end - start) else fail Unreadable {}
-  text = bytes.utf8() else fail Unreadable {}
+  var padded = List.filled(end - start + 2 * grid.margin, u8(0))
+  text_end = padded.size - grid.margin
+  if @file.read_at(start, edit padded[grid.margin..text_end]) != end - start { fail Unreadable {} }
+  if grid.read(padded, @layout) is some(page) {
+    return Piece { line_count: page.row_count, pages: [page] }
+  }
+
+  text = padded[grid.margin..text_end].utf8() else fail Unreadable {}
   pages = samples.read_rows("{@header}{text}", @formula, @ignored).pages
   Piece { pages, line_count: text.count("\n") }
 }

@@ -25,8 +25,9 @@ pub fn Lines.after(self, count: Size) -> Lines {
 }
 
 pub type Samples {
-  pub readonly input_columns: List<Column>,   // in the order of the formula's inputs
+  pub readonly input_columns: List<Column>,  // in the order of the formula's inputs
   pub readonly result_columns: List<Column>,  // in the order of its steps
+  pub readonly width: Size,  // how many cells a row has, with those that are ignored
   pub readonly pages: List<Page> = [],
   pub readonly starts: List<Size> = [0],  // the first row of each page, and then the row count
 }
@@ -134,7 +135,7 @@ fn match_columns(names: [Text], formula: Formula, ignored: [Text], line: Int) ->
     fail Mistake { line, message: "no column is named after a step, so there are no results" }
   }
 
-  Samples { input_columns, result_columns }
+  Samples { input_columns, result_columns, width: names.size }
 }
 
 // Returns none if there are no more rows.
