@@ -1,0 +1,329 @@
+// A number for each of up to 64 rows, as integers on one scale.
+//
+// A number that fits in a word is exact. One that doesn't, such as a power with a thousand digits,
+// is kept as two integers that it lies strictly between. That nearly always settles how it rounds.
+// The same arithmetic bounds what a whole family of candidates can give, and then the ends are
+// possible too. A lane that can't be bounded is lost, and its row has to be replayed on Numbers.
+part power
+
+import cpu/simd512
+import ./cells { tens }
+import ./lanes {
+  Groups, Lane, Lanes, Mask, bracket, fill, fill_pair, lane_count, mask_where, max_quotient,
+  max_size,
+}
+import ./number { Number, Short }
+import ./value { Operator }
+
+// A lane's number is its units over `divisor * 10^places`. Dividing by a constant only changes
+// `divisor`, so it's exact.
+pub data Span {
+  ends: [Lanes; 2] = [[0; lane_count]; 2],
+  top: Int where 0 <= it <= 1 = 0,  // which of `ends` is the high one: 0 if every lane is exact
+  places: Int = 0,
+  divisor: Int = 1,
+  size: F64 = 0.0,               // no lane's units are larger than this, unless it's lost
+  lost: Mask = u64.max_value(),  // these lanes may hold anything
+  is_constant: Bool = false,
+}
+
+// A number as `units / 10^places`, with no zero at the end of its units.
+pub data Trimmed { units: Int, places: Int }
+
+pub fn trimmed(number: Number) -> Trimmed? {
+  :short(short) = number else return none
+  var units = try Int.of(short.units), places: Int = try tens.find(try Int.of(short.scale))
+  while units != 0 and units % 10 == 0 { (units, places) = (units / 10, places - 1) }
+  if F64(units).abs() > max_size { none } else { Trimmed { units, places } }
+}
+
+pub fn Span.constant(number: Number) -> Span {
+  Trimmed { units, places } = trimmed(number) else return Span {}
+  Span {
+    ends: [[units; lane_count]; 2],
+    places,
+    size: F64(units).abs(),
+    lost: 0,
+    is_constant: true,
+  }
+}
+
+pub inline fn Span.low(self, lane: Lane) -> Int { @ends[0][lane] }
+
+pub inline fn Span.high(self, lane: Lane) -> Int { @ends[@top][lane] }
+
+// Returns the number that these units stand for.
+pub fn Span.number(self, units: Int) -> Number {
+  if 0 <= @places <= 18 {
+    return :short(Short { units, scale: i128(@divisor) * tens[@places] })
+  }
+
+  power = Number.whole(10).power(@places.abs())
+  scale = if @places < 0 {
+    power
+  } else {
+    power.reciprocal() else panic("a power of ten isn't zero")
+  }
+
+  scale.times(:short(Short { units, scale: @divisor }))
+}
+
+// Returns the lanes whose number isn't known exactly.
+pub inline fn Span.inexact(self, groups: Groups) -> Mask {
+  if @top == 0 { @lost } else { @lost | mask_where(groups, k => @ends[0][k] != @ends[1][k]) }
+}
+
+inline fn Span.is_never_negative(self, groups: Groups) -> Bool {
+  mask_where(groups, k => @low(k) < 0) == 0
+}
+
+pub fn Span.lose(edit self) {
+  @describe(0, 1, 0.0, u64.max_value())
+  @top = 0
+}
+
+pub inline fn Span.describe(edit self, places: Int, divisor: Int, size: F64, lost: Mask) {
+  (@places, @divisor, @size, @lost) = (places, divisor, size, lost)
+}
+
+// Returns `factor * 10^power`, or none if that's too large for a lane.
+pub inline fn times_ten_to(factor: Int, power: Int) -> Int? {
+  lane_product(factor, try tens.get(power))
+}
+
+pub inline fn lane_product(a: Int, b: Int) -> Int? {
+  product = try a.checked_mul(b)
+  if product <= 1 << 61 { product } else { none }
+}
+
+// Returns how many digits have to go from a number of this size for it to be within `limit`.
+fn excess_digits(size: F64, limit: F64) -> Size {
+  var count = 0, allowed = limit
+  while size > allowed { (count, allowed) = (count + 1, allowed * 10.0) }
+  count
+}
+
+pub inline fn Span.set_copy(edit self, a: Span, groups: Groups) {
+  for end in 0..=a.top { fill(edit @ends[end], groups, k => a.ends[end][k]) }
+  @top = a.top
+  @describe(a.places, a.divisor, a.size, a.lost)
+}
+
+// Returns wider bounds, with at least one digit fewer.
+simd fn Span.shortened(self, groups: Groups) -> Span {
+  simd512.enable()
+  if @size < 10.0 { return Span {} }
+  dropped = max(excess_digits(@size, max_quotient), 1)
+  (divisor, inverse) = (tens[dropped], 1.0 / F64(tens[dropped]))
+  var short = Span { top: 1 }
+  short.describe(@places - dropped, @divisor, @size * inverse + 1.0, @lost)
+  fill_pair(
+    edit short.ends,
+    groups,
+    k => (
+      bracket(@low(k), F64(@low(k)) * inverse, divisor).0,
+      bracket(@high(k), F64(@high(k)) * inverse, divisor).1,
+    ),
+  )
+  short
+}
+
+pub inline fn Span.apply(edit self, operator: Operator, a: Span, b: Span, groups: Groups) {
+  match operator {
+    :multiply => @set_product(a, b, groups)
+    :divide => @set_quotient(a, b, groups)
+    :power => @set_power(a, b, groups)
+    :add | :subtract | :min | :max | :less | :at_most | :equal | :unequal => {
+      @set_on_common_scale(operator, a, b, groups)
+    }
+  }
+}
+
+// A scale that serves for two spans, and what each one's units are multiplied by to get there.
+pub data CommonScale { places: Int, divisor: Int, a_factor: Int, b_factor: Int, size: F64 }
+
+pub inline fn common_scale(a: Span, b: Span) -> CommonScale? {
+  places = max(a.places, b.places)
+  (a_share, b_share) = if a.divisor == b.divisor { (1, 1) } else { (b.divisor, a.divisor) }
+  a_factor = try times_ten_to(a_share, places - a.places)
+  b_factor = try times_ten_to(b_share, places - b.places)
+  size = a.size * F64(a_factor) + b.size * F64(b_factor) + 1.0
+  if size > max_size { return none }
+  CommonScale { places, divisor: try lane_product(a.divisor, a_share), a_factor, b_factor, size }
+}
+
+simd fn Span.set_on_common_scale(edit self, operator: Operator, a: Span, b: Span, groups: Groups) {
+  simd512.enable()
+  lost = a.lost | b.lost
+  if lost == u64.max_value() { return @lose() }
+  scale = common_scale(a, b) else {
+    if (a.places, a.size) >= (b.places, b.size) {
+      return @set_on_common_scale(operator, a.shortened(groups), b, groups)
+    }
+
+    return @set_on_common_scale(operator, a, b.shortened(groups), groups)
+  }
+
+  (x, y) = (scale.a_factor, scale.b_factor)
+  @top = max(a.top, b.top)
+  @describe(scale.places, scale.divisor, scale.size, lost)
+  if operator is :add | :subtract {
+    (signed, flip) = if operator is :add { (y, 0) } else { (-y, 1) }
+    for end in 0..=@top {
+      (i, j) = (min(end, a.top), if end == flip { 0 } else { b.top })
+      fill(edit @ends[end], groups, k => a.ends[i][k] *% x +% b.ends[j][k] *% signed)
+    }
+
+    return
+  }
+
+  fill_pair(edit @ends, groups, k => {
+    compared(operator, a.low(k) *% x, a.high(k) *% x, b.low(k) *% y, b.high(k) *% y)
+  })
+
+  if operator is not :min | :max { @describe(0, 1, 1.0, lost) }
+}
+
+// A comparison that might go either way gives 0 and 1.
+inline fn compared(
+  operator: Operator,
+  a_low: Int,
+  a_high: Int,
+  b_low: Int,
+  b_high: Int,
+) -> (Int, Int) {
+  // Where the bounds overlap, the answer could be at one of their ends, so those move out.
+  slack = Int((a_low < b_high) & (b_low < a_high))
+  (is_same, may_be_same) =
+    ((a_low >= b_high) & (b_low >= a_high), (a_low <= b_high) & (b_low <= a_high))
+  match operator {
+    :min => (min(a_low, b_low) -% slack, min(a_high, b_high) +% slack)
+    :max => (max(a_low, b_low) -% slack, max(a_high, b_high) +% slack)
+    :less => (Int(a_high < b_low), Int(a_low < b_high))
+    :at_most => (Int(a_high <= b_low), Int(a_low <= b_high))
+    :equal => (Int(is_same), Int(may_be_same))
+    else => (Int(not may_be_same), Int(not is_same))
+  }
+}
+
+pub simd fn Span.set_choice(edit self, condition: Span, a: Span, b: Span, groups: Groups) {
+  simd512.enable()
+  may_hold = mask_where(groups, k => condition.high(k) != 0)
+  may_fail = mask_where(groups, k => condition.low(k) == 0)
+  scale = common_scale(a, b) else {
+    if max(a.lost, b.lost) == u64.max_value() { return @lose() }
+    if (a.places, a.size) >= (b.places, b.size) {
+      return @set_choice(condition, a.shortened(groups), b, groups)
+    }
+
+    return @set_choice(condition, a, b.shortened(groups), groups)
+  }
+
+  @top = max(condition.top, max(a.top, b.top))
+  @describe(
+    scale.places,
+    scale.divisor,
+    scale.size,
+    condition.lost | (may_hold & a.lost) | (may_fail & b.lost),
+  )
+  fill_pair(edit @ends, groups, k => {
+    (a_low, a_high) = (a.low(k) *% scale.a_factor, a.high(k) *% scale.a_factor)
+    (b_low, b_high) = (b.low(k) *% scale.b_factor, b.high(k) *% scale.b_factor)
+    (is_true, is_false) = (condition.low(k) != 0, condition.high(k) == 0)
+    (
+      if is_true { a_low } else if is_false { b_low } else { min(a_low, b_low) -% 1 },
+      if is_true { a_high } else if is_false { b_high } else { max(a_high, b_high) +% 1 },
+    )
+  })
+}
+
+// Bounds a product or a quotient by its values at the ends of `a` and `b`. `at` returns the floor
+// and the ceiling of one of those. `flip` is 1 if a greater `b` gives a lesser value.
+inline fn Span.set_by_corners(
+  edit self,
+  a: Span,
+  b: Span,
+  flip: Int,
+  groups: Groups,
+  at: fn(Int, Int) -> (Int, Int),
+) {
+  @top = 1
+  if a.top + b.top == 0 {
+    fill_pair(edit @ends, groups, k => at(a.low(k), b.low(k)))
+  } else if a.is_never_negative(groups) and b.is_never_negative(groups) {
+    (least, most) = if flip == 0 { (0, b.top) } else { (b.top, 0) }
+    fill_pair(
+      edit @ends,
+      groups,
+      k => (at(a.low(k), b.ends[least][k]).0, at(a.high(k), b.ends[most][k]).1),
+    )
+  } else {
+    fill_pair(edit @ends, groups, k => {
+      (p, q) = (at(a.low(k), b.low(k)), at(a.low(k), b.high(k)))
+      (r, s) = (at(a.high(k), b.low(k)), at(a.high(k), b.high(k)))
+      (min(min(p.0, q.0), min(r.0, s.0)), max(max(p.1, q.1), max(r.1, s.1)))
+    })
+  }
+}
+
+simd fn Span.set_product(edit self, a: Span, b: Span, groups: Groups) {
+  simd512.enable()
+  (size, lost) = (a.size * b.size, a.lost | b.lost)
+  if lost == u64.max_value() { return @lose() }
+  divisor = lane_product(a.divisor, b.divisor) else return @lose()
+  places = a.places + b.places
+  if places.abs() > max_places { return @lose() }
+  if size <= max_size {
+    @describe(places, divisor, size, lost)
+    if a.top + b.top != 0 {
+      return @set_by_corners(a, b, 0, groups, (x, y) => (x *% y, x *% y))
+    }
+
+    @top = 0
+    return fill(edit @ends[0], groups, k => a.low(k) *% b.low(k))
+  }
+
+  dropped = excess_digits(size, max_quotient)
+  power = tens.get(dropped) else {
+    if a.size >= b.size { return @set_product(a.shortened(groups), b, groups) }
+    return @set_product(a, b.shortened(groups), groups)
+  }
+
+  inverse = 1.0 / F64(power)
+  @describe(places - dropped, divisor, size * inverse + 1.0, lost)
+  @set_by_corners(a, b, 0, groups, (x, y) => bracket(x *% y, F64(x) * F64(y) * inverse, power))
+}
+
+// Numbers on a scale beyond this are left to Numbers, so that a chain of squares can't overflow it.
+const max_places = 100
+
+simd fn Span.set_quotient(edit self, a: Span, b: Span, groups: Groups) {
+  simd512.enable()
+  if (a.places - b.places).abs() > max_places { return @lose() }
+  if b.is_constant and b.low(0) > 0 and lane_product(a.divisor, b.low(0)) is some(divisor) {
+    @set_copy(a, groups)
+    return @describe(a.places - b.places, divisor, a.size, a.lost)
+  }
+
+  lost = a.lost | b.lost | mask_where(groups, k => (b.low(k) <= 0) & (b.high(k) >= 0))
+  if lost == u64.max_value() { return @lose() }
+  var least = Int.max_value()
+  for k in 0..8 * groups {
+    gap = max(b.low(k), 0 -% b.high(k))
+    least = min(least, if gap > 0 { gap } else { Int.max_value() })
+  }
+
+  // The quotient gets as many digits as `divide` can find.
+  var factor = b.divisor, places = a.places - b.places, size = a.size * F64(factor) / F64(least)
+  if size > max_quotient { return @set_quotient(a.shortened(groups), b, groups) }
+  while size * 10.0 <= max_quotient and factor <= (1 << 61) / 10 {
+    (factor, places, size) = (factor * 10, places + 1, size * 10.0)
+  }
+
+  @describe(places, a.divisor, size + 1.0, lost)
+  @set_by_corners(a, b, 1, groups, (x, y) => {
+    dividend = x *% factor
+    estimate = F64(x) * F64(factor) / F64(y)
+    bracket(if y < 0 { 0 -% dividend } else { dividend }, estimate, max(y, 0 -% y))
+  })
+}
