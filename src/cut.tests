@@ -1,0 +1,60 @@
+import random { Rng }
+import ./lanes { is_in }
+import ./number { Number }
+import ./spans { any_sample, holds }
+
+fn any_unit(edit rng: Rng, near: Int) -> Trimmed {
+  Trimmed { units: [1, 1, 5, 3][rng.below(4)], places: near - [0, 1, 1, 2, 5, -2][rng.below(6)] }
+}
+
+fn rounded(number: Number, unit: Trimmed, mode: Mode) -> Number {
+  found = rounding.neighbors(number, Span { places: unit.places }.number(unit.units))
+  if found.away_modes & mode.bit() != 0 { found.away } else { found.toward }
+}
+
+test "a lane that isn't unsure rounds as its exact number does" (seed: Int) {
+  var rng = random.new(seed), found = Cut.new(), out = Span {}
+  sample = any_sample(edit rng)
+  unit = any_unit(edit rng, sample.span.places)
+  found.set(sample.span, unit, 1)
+  for mode in Mode.all {
+    found.round(found.rising(mode.bit()), edit out, 1)
+    for lane, number in sample.numbers {
+      if is_in(out.lost, lane) { continue }
+      expect holds(out, lane, rounded(number, unit, mode))
+      expect is_in(found.between, lane) != number.equals(rounded(number, unit, mode))
+    }
+  }
+}
+
+test "the bounds for a set of modes are the least and the most that they give" (
+  seed: Int,
+  some_modes: u8,
+) {
+  var rng = random.new(seed), out = Span {}
+  value = any_sample(edit rng).span
+  (unit, modes) = (any_unit(edit rng, value.places), max(some_modes, 1))
+  bound(value, unit, modes, edit out, 1)
+  for lane in 0..8 {
+    if is_in(out.lost, lane) { continue }
+    lows = rounding.modes_in(modes).map(
+      mode => rounded(value.number(value.low(lane)), unit, mode).compare(out.number(out.low(lane)))
+    )
+    highs = rounding.modes_in(modes).map(
+      mode => rounded(value.number(value.high(lane)), unit, mode)
+        .compare(out.number(out.high(lane)))
+    )
+    expect lows.min() == 0 and highs.max() == 0
+  }
+}
+
+test "bounds that end on a multiple or a midpoint still settle the rounding" {
+  var value = Span { top: 1, places: 1, size: 100.0, lost: 0 }, found = Cut.new()
+  for lane, (low, high) in [(20, 21), (24, 25), (25, 26), (29, 30), (24, 26), (29, 31), (25, 25)] {
+    (value.ends[0][lane], value.ends[1][lane]) = (low, high)
+  }
+
+  found.set(value, Trimmed { units: 1, places: 0 }, 1)
+  expect found.unsure == 0b011_0000
+  expect found.rising(Mode.half_even.bit()) & ~found.unsure == 0b000_1100
+}
