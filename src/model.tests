@@ -120,19 +120,28 @@ fn random_ways(edit rng: Rng) -> List<Way?> {
 }
 
 // Short numbers make ties and zeros common. Now and then, one is too long for a machine word.
-fn random_input(edit rng: Rng) -> Fraction {
+fn random_input(edit rng: Rng, long_chance: F64) -> Fraction {
   small = fraction(rng.below(61) - 15, 10.pow(rng.below(3)))
-  if rng.chance(0.1) { small.add(reduced(Integer.from_int(10).pow(36), one())) } else { small }
+  if rng.chance(long_chance) {
+    small.add(reduced(Integer.from_int(10).pow(36), one()))
+  } else {
+    small
+  }
 }
 
 fn one() -> Integer { Integer.from_int(1) }
 
 const cell_places = 6
 
+// How large a case may be, and how often an input is too long for a word.
+pub data Style { max_steps: Size = 3, max_rows: Size = 5, long_chance: F64 = 0.1 }
+
+pub const short_rows = Style { max_steps: 4, max_rows: 40, long_chance: 0.0 }
+
 // The results come from one of the candidates, and each is then spoiled with this probability.
-pub fn random_case(seed: Int, spoiled: F64) -> Case {
+pub fn random_case(seed: Int, spoiled: F64, style: Style = Style {}) -> Case {
   var rng = random.new(seed), case = Case { steps: [], printed: [], rows: [] }
-  count = 1 + rng.below(3)
+  count = 1 + rng.below(style.max_steps)
   for i in 0..count {
     (a, b) = if i == 0 { (0, 1) } else { (rng.below(i + 2), i + 1 - Int(rng.chance(0.2))) }
     shape = Shape.all[rng.below(Shape.all.size)]
@@ -141,8 +150,8 @@ pub fn random_case(seed: Int, spoiled: F64) -> Case {
   }
 
   truth = case.steps.map(step => step.ways[rng.below(step.ways.size)])
-  for index in 0..1 + rng.below(5) {
-    inputs: List<Fraction> = [random_input(edit rng), random_input(edit rng)]
+  for index in 0..1 + rng.below(style.max_rows) {
+    inputs: List<Fraction> = List.filled_by(2, _ => random_input(edit rng, style.long_chance))
     var results = List<Fraction?>()
     for answer in case.answers(truth, inputs) {
       error = if rng.chance(spoiled) { fraction(1 + rng.below(3), 100) } else { fraction(0) }

@@ -109,6 +109,17 @@ pub inline fn Span.set_copy(edit self, a: Span, groups: Groups) {
   @describe(a.places, a.divisor, a.size, a.lost)
 }
 
+// Moves each end out by this many units.
+pub fn Span.widen(edit self, units: Int, groups: Groups) {
+  @size += F64(units)
+  if @size > max_size { return @lose() }
+  for k in 0..8 * groups {
+    (@ends[0][k], @ends[1][k]) = (@low(k) -% units, @high(k) +% units)
+  }
+
+  @top = 1
+}
+
 // Returns wider bounds, with at least one digit fewer.
 simd fn Span.shortened(self, groups: Groups) -> Span {
   simd512.enable()

@@ -1,0 +1,49 @@
+import random
+import ./family
+import ./formula
+import ./lanes { is_in }
+import ./model
+import ./replay { Batch, Replay, Row }
+
+test "a family's bounds hold whatever its candidates give" (seed: Int) {
+  (plan, rows) = model.random_case(seed, 0.3, model.short_rows).load()
+  var rng = random.new(seed), block = Block.new(plan) else panic("these units are short")
+  var replay = Replay.new(plan)
+  var some_family =
+    family.pick_candidate(plan.formula, family.every_candidate(plan.formula), edit rng)
+  for i, choice in plan.formula.choices {
+    if rng.chance(0.4) { some_family[i] |= choice.modes & u8.wrap(rng.next()) }
+  }
+
+  block.load_run(plan, rows, 0, rows.row_count())
+  verdict = block.bound(plan, some_family)
+  for lane in 0..rows.row_count() {
+    (inputs, results) = (rows.inputs_of(lane), rows.results_of(lane))
+    replay.run(
+      plan,
+      Batch.of(plan, [some_family]),
+      Row { inputs, results, max_failures: 1 },
+      part => {
+        expect is_in(verdict.unsure, lane) or is_in(verdict.missed, lane) == (part.failures == 1)
+        for slot in plan.result_slots {
+          bounds = block.spans[slot]
+          if is_in(bounds.lost, lane) { continue }
+          :number(number) = part.values[slot] else panic("an undefined value is lost")
+          expect bounds.number(bounds.low(lane)).compare(number)
+            <= 0
+            <= bounds.number(bounds.high(lane)).compare(number)
+        }
+      },
+    )
+  }
+}
+
+test "rows are loaded from pages with different places" {
+  parsed = formula.parse("y = x round half_up to 1 place")
+  rows = samples.parse("x,y\n{"2,2\n".repeat(4095)}3,4\n0.25,0.3\n0.24,0.3\n0.1,\n", parsed)
+  plan = Plan.new(parsed, rows.result_columns)
+  var block = Block.new(plan) else panic("this unit is short")
+  block.load_run(plan, rows, 4094, 5)
+  expect rows.pages.size == 2
+  expect block.bound(plan, family.every_candidate(parsed)) == Verdict { missed: 0b0_1010 }
+}
