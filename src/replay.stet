@@ -45,7 +45,7 @@ pub fn Batch.clear(edit self) {
 }
 
 // Returns the end of the run of families that have the same roundings for this stage as `start`.
-inline fn Batch.run_end(self, stage: Stage, start: Size, limit: Size) -> Size {
+pub inline fn Batch.run_end(self, stage: Stage, start: Size, limit: Size) -> Size {
   modes = @family(start)[stage.step.first..stage.step.end]
   var end = start + 1
   while end < limit and @family(end)[stage.step.first..stage.step.end] == modes { end += 1 }
