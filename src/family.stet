@@ -53,8 +53,15 @@ pub fn hull(formula: Formula, families: [Family]) -> Family {
   all
 }
 
-fn add_modes(edit target: [Modes], source: [Modes]) {
+pub fn add_modes(edit target: [Modes], source: [Modes]) {
   for i, modes in source { target[i] |= modes }
+}
+
+// Says whether the two families have a candidate in common.
+pub fn overlap(formula: Formula, a: [Modes], b: [Modes]) -> Bool {
+  formula.steps.all(
+    step => (step.end - step.first).any_below(i => a[step.first + i] & b[step.first + i] != 0)
+  )
 }
 
 // Returns the same candidates in fewer families, by joining those that differ in just one step.

@@ -11,6 +11,7 @@ import ./plan { Plan }
 import ./report { Report }
 import ./samples { Samples }
 import ./search
+import ./solve
 import ./suggest
 
 // Works out where and how an old system rounded, from its formula and a CSV file of its results.
@@ -70,7 +71,7 @@ fn run(options: Options) -> Exit {
   (plan, rows) = load(options)
   writer = Report { formula: plan.formula, samples: rows, shows_all: options.all }
   io.write_stdout(writer.heading())
-  survivors = search.survivors(plan, rows)
+  survivors = solve.survivors(plan, rows)
   if survivors.is_empty() {
     io.write_stdout(writer.closest(search.closest(plan, rows, options.closest)))
     return :unexplained

@@ -136,6 +136,7 @@ const cell_places = 6
 // How large a case may be, and how often an input is too long for a word.
 pub data Style { max_steps: Size = 3, max_rows: Size = 5, long_chance: F64 = 0.1 }
 
+pub const long_rows = Style { max_steps: 4, max_rows: 40, long_chance: 0.03 }
 pub const short_rows = Style { max_steps: 4, max_rows: 40, long_chance: 0.0 }
 
 // The results come from one of the candidates, and each is then spoiled with this probability.

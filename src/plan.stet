@@ -42,6 +42,14 @@ pub fn Plan.new(formula: Formula, result_columns: [Column]) -> Plan {
   Plan { formula, first_nodes, stages, result_slots }
 }
 
+// Returns a plan that splits families at only the first `depth` steps, and checks no result.
+pub fn Plan.up_to(self, depth: Size) -> Plan {
+  var plan = copy self
+  for edit stage in plan.stages { stage.column = none }
+  for edit stage in plan.stages[depth..] { (stage.is_needed, stage.nodes) = (false, []) }
+  plan
+}
+
 fn needed_nodes(formula: Formula, result_slots: [Slot]) -> List<Bool> {
   unrounded = Map.of(formula.steps, step => (step.slot, step.unrounded))
   var is_needed = List.filled(formula.nodes.size, false)

@@ -39,6 +39,17 @@ pub fn Batch.slice(self, start: Size, end: Size) -> Batch {
   }
 }
 
+// Returns the smallest family that holds all of the batch's.
+pub fn Batch.hull(self) -> Family {
+  var all = List.filled(@width, Modes(0))
+  for index in 0..@size() { family.add_modes(edit all, @family(index)) }
+  all
+}
+
+pub fn Batch.overlaps(self, plan: Plan, other: [Modes]) -> Bool {
+  @size().any_below(index => family.overlap(plan.formula, @family(index), other))
+}
+
 pub fn Batch.clear(edit self) {
   @modes.clear()
   @failures.clear()

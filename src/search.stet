@@ -11,7 +11,7 @@ import ./samples { Samples }
 pub const usual_chunk_size = 128
 
 // One row can split a family into millions of parts, so only this many chunks are held at a time.
-const chunks_held = 128
+pub const chunks_held = 128
 
 data Search { plan: read Plan, samples: read Samples, fit_count: Size, chunk_size: Size }
 

@@ -1,0 +1,110 @@
+// Takes families through rows: in lanes where those settle the row, and otherwise on Numbers.
+import random
+import ./block { Block }
+import ./family
+import ./lanes { lane_count }
+import ./plan { Plan }
+import ./replay { Batch, Replay, Row }
+import ./rounding { Modes }
+import ./samples { Samples }
+import ./walk { Walk }
+
+// Scratch space for one core.
+pub type Engine { pub walk: Walk, replay: Replay }
+
+// Returns none if lanes would hardly help, as when the samples' numbers are too long for them.
+pub fn Engine.new(plan: Plan, samples: Samples) -> Engine? {
+  var block = try Block.new(plan), rng = random.new(0), unsure = 0
+  count = min(samples.row_count(), lane_count)
+  block.load_run(plan, samples, 0, count)
+  all = family.every_candidate(plan.formula)
+  for _ in 0..trial_candidates {
+    _ = block.bound(plan, family.pick_candidate(plan.formula, all, edit rng))
+    for column, slot in plan.result_slots {
+      unsure += (block.known[column] & block.spans[slot].lost).count_ones()
+      unsure += (block.known[column] & block.expected[column].lost).count_ones()
+    }
+  }
+
+  if 4 * unsure > trial_candidates * count { return none }
+  Engine { walk: Walk.new(block), replay: Replay.new(plan) }
+}
+
+const trial_candidates = 4
+
+// Puts the parts that are left after these rows in `out`. Returns false if the lanes don't settle
+// them all, or if there might have been more than `max_parts` on the way.
+pub fn Engine.try_rows(
+  edit self,
+  plan: Plan,
+  samples: Samples,
+  batch: Batch,
+  rows: Rows,
+  max_parts: Size,
+  edit out: Batch,
+) -> Bool {
+  out.clear()
+  @walk.block.load_run(plan, samples, rows.first, rows.count)
+  fits = @walk.run(plan, batch, rows.max_failures, max_parts, part => {
+    if part.failures <= rows.max_failures { out.push(part.family, part.failures) }
+  })
+
+  fits and @walk.unsure == 0
+}
+
+// A family that fails more than `max_failures` rows in all is dropped.
+pub data Rows { first: Size, count: Size = 1, max_failures: Size }
+
+// Says how many parts one row leaves, and whether lanes settle it.
+pub data Tally { count: Size, is_settled: Bool }
+
+// The row has to be the one that's loaded.
+pub fn Engine.count_parts(
+  edit self,
+  plan: Plan,
+  samples: Samples,
+  batch: Batch,
+  row: Rows,
+) -> Tally {
+  var count = 0
+  _ = @walk.run(plan, batch, row.max_failures, Size.largest(), _ => { count += 1 })
+  if @walk.unsure == 0 { return Tally { count, is_settled: true } }
+  count = 0
+  @replay_exactly(plan, samples, batch, row, _ => { count += 1 })
+  Tally { count, is_settled: false }
+}
+
+pub fn Engine.replay_exactly(
+  edit self,
+  plan: Plan,
+  samples: Samples,
+  batch: Batch,
+  row: Rows,
+  visit: fn(replay.Part),
+) {
+  (inputs, results) = (samples.inputs_of(row.first), samples.results_of(row.first))
+  @replay.run(plan, batch, Row { inputs, results, max_failures: row.max_failures }, visit)
+}
+
+// Visits the parts that `count_parts` counted, with their failures.
+pub fn Engine.each_part(
+  edit self,
+  plan: Plan,
+  samples: Samples,
+  batch: Batch,
+  row: Rows,
+  tally: Tally,
+  visit: fn([Modes], Size),
+) {
+  if tally.is_settled {
+    _ = @walk.run(
+      plan,
+      batch,
+      row.max_failures,
+      tally.count,
+      part => visit(part.family, part.failures),
+    )
+  } else {
+    @replay_exactly(plan, samples, batch, row, part => visit(part.family, part.failures))
+  }
+}

@@ -1,0 +1,144 @@
+// Puts wanted candidates in the very groups that the plain search in ./search would give them.
+//
+// That search splits families, deals the parts into chunks and merges what each chunk leaves. So
+// its groups depend on where the chunks' edges fall, and that depends on the candidates that lose
+// too. This follows the same course, but only through the chunks that hold a wanted candidate.
+import parallel
+import ./engine { Engine, Rows }
+import ./family { Family }
+import ./lanes { lane_count }
+import ./plan { Plan }
+import ./replay { Batch }
+import ./samples { Samples }
+import ./search { chunks_held }
+import ./stems
+
+// Candidates that are wanted for one of the fits, unless they fail too many rows.
+pub data Target { fit: Size, family: Family }
+
+pub data Sift {
+  plan: read Plan,
+  samples: read Samples,
+  engine: read Engine,
+  chunk_size: Size,
+  fit_count: Size,
+}
+
+// Returns the families of each fit.
+pub fn Sift.run(self, targets: [Target], max_failures: Size) -> List<List<Family>> {
+  start = Batch.of(@plan, [family.every_candidate(@plan.formula)])
+  @sift(Chunk { batch: start, targets, first_row: 0, max_failures })
+}
+
+// A batch that has been through the rows before `first_row`, and the targets that it overlaps.
+data Chunk { batch: Batch, targets: List<Target>, first_row: Size, max_failures: Size }
+
+// What one call of `sift` has dealt out so far.
+data Dealt { found: List<List<Family>>, waiting: List<Chunk> = [], max_failures: Size }
+
+// A row that makes more chunks than this is split by way of stems.
+const chunks_made_directly = 16
+
+fn Sift.sift(self, chunk: Chunk) -> List<List<Family>> {
+  var batch = copy chunk.batch, next = Batch.new(@plan), engine = copy @engine
+  var dealt = Dealt { found: List.filled(@fit_count, []), max_failures: chunk.max_failures }
+  var row = chunk.first_row, length = 1
+  while row < @samples.row_count() and batch.size() > 0 {
+    rows = Rows {
+      first: row,
+      count: min(length, @samples.row_count() - row),
+      max_failures: chunk.max_failures,
+    }
+
+    if rows.count == 1 {
+      @split(edit engine, batch, rows, chunk.targets, edit dealt, edit next)
+    } else if not engine.try_rows(@plan, @samples, batch, rows, 2 * @chunk_size - 1, edit next) {
+      // The batch may have to be dealt at one of these rows, or one may need Numbers.
+      length = max(min(rows.count / 2, engine.walk.unsure.trailing_zeros()), 1)
+      continue
+    }
+
+    swap(edit batch, edit next)
+    (row, length) = (row + rows.count, min(2 * length, lane_count))
+  }
+
+  @sift_waiting(edit dealt)
+  for i in 0..batch.size() {
+    target = chunk.targets.first_where(
+      target => family.overlap(@plan.formula, target.family, batch.family(i))
+    ) else continue
+    dealt.found[target.fit].push(copy batch.family(i))
+  }
+
+  for edit families in dealt.found {
+    families = family.merge(@plan.formula, replace(edit families, []))
+  }
+
+  take dealt.found
+}
+
+// Takes the batch through one row. The parts are dealt out if there are enough, and any that aren't
+// are left in `rest`.
+fn Sift.split(
+  self,
+  edit engine: Engine,
+  batch: Batch,
+  row: Rows,
+  targets: [Target],
+  edit dealt: Dealt,
+  edit rest: Batch,
+) {
+  if engine.try_rows(@plan, @samples, batch, row, chunks_made_directly * @chunk_size, edit rest) {
+    if rest.size() >= 2 * @chunk_size { @deal(edit rest, row, targets, edit dealt) }
+    return
+  }
+
+  // The plain search deals out a full hand as soon as it has one, and then any two chunks or more.
+  (pair, hand) = (2 * @chunk_size, chunks_held * @chunk_size)
+  row_stems = stems.find(@plan, @samples, @engine, batch, row)
+  total = row_stems.part_count()
+  kept_from = if total % hand < pair { total - total % hand } else { total }
+  rest.clear()
+  row_stems.each_part_near(
+    edit engine,
+    targets.map(target => target.family),
+    pair,
+    (index, part, failures) => {
+      rest.push(part, failures)
+      if index < kept_from and ((index + 1) % pair == 0 or index + 1 == total) {
+        @deal(edit rest, row, targets, edit dealt)
+      }
+    },
+  )
+}
+
+// Moves the parts into chunks, and keeps those that have a target.
+fn Sift.deal(self, edit parts: Batch, row: Rows, targets: [Target], edit dealt: Dealt) {
+  for start in 0..parts.size() by @chunk_size {
+    batch = parts.slice(start, min(start + @chunk_size, parts.size()))
+    hull = batch.hull()
+    held = targets.filter(target => {
+      family.overlap(@plan.formula, target.family, hull) and batch.overlaps(@plan, target.family)
+    })
+
+    if held.is_empty() { continue }
+    dealt.waiting.push(Chunk {
+      batch,
+      targets: held,
+      first_row: row.first + 1,
+      max_failures: dealt.max_failures,
+    })
+
+    if dealt.waiting.size == chunks_held { @sift_waiting(edit dealt) }
+  }
+
+  parts.clear()
+}
+
+fn Sift.sift_waiting(self, edit dealt: Dealt) {
+  for found in take parallel.map(dealt.waiting, chunk => @sift(chunk)) {
+    for fit, families in take found { dealt.found[fit].append(families) }
+  }
+
+  dealt.waiting.clear()
+}
