@@ -143,7 +143,7 @@ inline fn modes_going_away(is_negative: Bool, is_odd: Bool, versus_half: Int) ->
   directed | Mode.half_up.bit() | to_even | to_greater
 }
 
-const nearest_modes: Modes =
+pub const nearest_modes: Modes =
   Mode.half_up.bit() | Mode.half_down.bit() | Mode.half_even.bit() | Mode.half_ceiling.bit()
 
 // Both forms of `neighbors` divide the number's magnitude by the unit, and go on in this way.

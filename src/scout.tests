@@ -1,0 +1,27 @@
+import ./model
+
+test "the finalists fail just their rows, and no other candidate fails as few" (
+  seed: Int,
+  count: u8,
+  limit: u8,
+) {
+  case = model.random_case(seed, 0.1, model.Style { max_rows: 12, long_chance: 0.02 })
+  (plan, samples) = case.load()
+  engine = Engine.new(plan, samples) else return
+  splitter = Splitter.new(plan, samples, engine.walk.block)
+  (wanted, max_failures) = (1 + count % 3, limit % 8)
+  scout = Scout { plan, samples, engine, splitter, row_count: samples.row_count() }
+  found = scout.finalists([family.every_candidate(plan.formula)], wanted, max_failures)
+
+  cutoff = found.get(wanted - 1)?.rows.size else max_failures
+  expect found.all(finalist => finalist.rows.size <= cutoff)
+  for candidate in case.candidates() {
+    var rows: List<Size> = case.misses(candidate).map(miss => Size(miss.row))
+    rows.dedup()
+    for finalist in found {
+      expect model.holders(plan.formula, finalist.families, candidate) == Int(finalist.rows == rows)
+    }
+
+    expect rows.size > cutoff or found.any(finalist => finalist.rows == rows)
+  }
+}
