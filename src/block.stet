@@ -5,6 +5,7 @@ import ./choices { Choice }
 import ./expression { Slot }
 import ./formula { Step }
 import ./lanes { Groups, Lane, Mask, lane_count, mask_where }
+import ./number { Number }
 import ./plan { Plan, Stage }
 import ./rounding { Mode, Modes }
 import ./samples { Samples }
@@ -207,6 +208,23 @@ pub simd fn Block.judge(self, column: Size, value: Span) -> Verdict {
 
   missed = known & apart & ~value.lost & ~expected.lost
   Verdict { missed, unsure: known & ~missed & (value.inexact(@groups) | expected.lost) }
+}
+
+// Returns the most that the value is sure to miss a result by, in lanes that `judge` says it
+// misses.
+pub fn Block.least_worst_miss(self, column: Size, value: Span, missed: Mask) -> Number {
+  expected = @expected[column]
+  scale = span.common_scale(value, expected) else panic("a miss was found on a common scale")
+  var worst = 0
+  lanes.for_each_in(missed, k => {
+    wanted = expected.low(k) * scale.b_factor
+    worst = max(
+      worst,
+      max(value.low(k) * scale.a_factor - wanted, wanted - value.high(k) * scale.a_factor),
+    )
+  })
+
+  span.number_on_scale(worst, scale.places, scale.divisor)
 }
 
 // Bounds each step from `first_stage` on, for all of the family's candidates at once.

@@ -10,7 +10,6 @@ import ./pieces
 import ./plan { Plan }
 import ./report { Report }
 import ./samples { Samples }
-import ./search
 import ./solve
 import ./suggest
 
@@ -73,7 +72,7 @@ fn run(options: Options) -> Exit {
   io.write_stdout(writer.heading())
   survivors = solve.survivors(plan, rows)
   if survivors.is_empty() {
-    io.write_stdout(writer.closest(search.closest(plan, rows, options.closest)))
+    io.write_stdout(writer.closest(solve.closest(plan, rows, options.closest)))
     return :unexplained
   }
 

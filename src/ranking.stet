@@ -2,7 +2,7 @@
 import ./family { Family }
 import ./number { Number }
 import ./plan { Plan }
-import ./replay { Batch, Replay, Row }
+import ./replay { Batch, Part, Replay, Row }
 import ./samples { Samples }
 import ./value { Value }
 
@@ -27,6 +27,17 @@ pub fn Ranking.is_full(self) -> Bool { @fits.size == @capacity }
 // Says how many rows a candidate can fail and still get in, or none while there's room for any.
 pub fn Ranking.max_failures(self) -> Size? {
   if @is_full() { @fits.last()?.failing_rows } else { none }
+}
+
+// Returns the fit that a new one has to match or beat, or none while there's room for any.
+pub fn Ranking.bar(self) -> read Fit? {
+  if @is_full() { @fits.last() } else { none }
+}
+
+pub fn Fit.is_beyond(self, bar: read Fit?) -> Bool { bar is some(fit) and compare(self, fit) > 0 }
+
+pub fn Fit.allow_for(edit self, take miss_size: Value) {
+  if miss_size.compare(@worst_miss) > 0 { @worst_miss = miss_size }
 }
 
 // Adds families that have been through every row, so that each one's candidates all behave alike.
@@ -63,7 +74,7 @@ pub fn Ranking.merge_families(edit self, plan: Plan) {
   }
 }
 
-fn Ranking.add(edit self, take fit: Fit) {
+pub fn Ranking.add(edit self, take fit: Fit) {
   at = @fits.partition_point(other => compare(other, fit) < 0)
   if edit @fits.get(at) is some(other) and compare(other, fit) == 0 {
     other.families.append(fit.families)
@@ -124,15 +135,24 @@ fn misses_in_row(
   row: Size,
 ) -> List<Miss> {
   var misses = List<Miss>()
-  unchecked = Row { inputs: samples.inputs_of(row) }
-  replay.run(plan, single, unchecked, part => {
-    for column, result in samples.results_of(row) {
-      got = part.values[plan.result_slots[column]]
-      if result is some(expected) and not got.is_number(expected) {
-        misses.push(Miss { row, column, got })
-      }
+  inputs = samples.inputs_of(row)
+  replay.run(
+    plan,
+    single,
+    Row { inputs },
+    part => misses.append(misses_of(part, plan, samples, row)),
+  )
+  misses
+}
+
+pub fn misses_of(part: Part, plan: Plan, samples: Samples, row: Size) -> List<Miss> {
+  var misses = List<Miss>()
+  for column, result in samples.results_of(row) {
+    got = part.values[plan.result_slots[column]]
+    if result is some(expected) and not got.is_number(expected) {
+      misses.push(Miss { row, column, got })
     }
-  })
+  }
 
   misses
 }
@@ -142,7 +162,7 @@ pub fn Miss.expected(self, samples: Samples) -> Number {
 }
 
 // An undefined answer is worse than any number.
-fn Miss.size(self, samples: Samples) -> Value {
+pub fn Miss.size(self, samples: Samples) -> Value {
   :number(got) = @got else return @got
   :number(got.minus(@expected(samples)).abs())
 }

@@ -13,6 +13,10 @@ pub const usual_chunk_size = 128
 // One row can split a family into millions of parts, so only this many chunks are held at a time.
 pub const chunks_held = 128
 
+// A search costs more for each failing row that it allows, so `closest` begins by allowing few.
+pub const first_allowance = 2
+pub const allowance_growth = 4
+
 data Search { plan: read Plan, samples: read Samples, fit_count: Size, chunk_size: Size }
 
 // Returns the candidates that reproduce every result. No two of the families overlap.
@@ -36,12 +40,11 @@ pub fn closest(
 ) -> List<Fit> {
   require fit_count > 0, chunk_size > 0
 
-  // A search costs more for each failing row that it allows, so this begins by allowing few.
-  var max_failures = 2
+  var max_failures = first_allowance
   loop {
     found = Search { plan, samples, fit_count, chunk_size }.run(max_failures)
     if found.is_full() or max_failures >= samples.row_count() { return found.fits }
-    max_failures *= 4
+    max_failures *= allowance_growth
   }
 }
 

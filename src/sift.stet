@@ -7,52 +7,61 @@ import parallel
 import ./engine { Engine, Rows }
 import ./family { Family }
 import ./lanes { lane_count }
-import ./plan { Plan }
 import ./replay { Batch }
-import ./samples { Samples }
+import ./scout { Scout }
 import ./search { chunks_held }
-import ./stems
+import ./stems { Stems }
+import ./weigh
 
 // Candidates that are wanted for one of the fits, unless they fail too many rows.
 pub data Target { fit: Size, family: Family }
 
-pub data Sift {
-  plan: read Plan,
-  samples: read Samples,
-  engine: read Engine,
-  chunk_size: Size,
-  fit_count: Size,
-}
+// No allowance of failing rows is ever below `least_allowance`.
+pub data Sift { scout: Scout, chunk_size: Size, fit_count: Size, least_allowance: Size = 0 }
 
 // Returns the families of each fit.
 pub fn Sift.run(self, targets: [Target], max_failures: Size) -> List<List<Family>> {
-  start = Batch.of(@plan, [family.every_candidate(@plan.formula)])
+  start = Batch.of(@scout.plan, [family.every_candidate(@scout.plan.formula)])
   @sift(Chunk { batch: start, targets, first_row: 0, max_failures })
 }
 
 // A batch that has been through the rows before `first_row`, and the targets that it overlaps.
 data Chunk { batch: Batch, targets: List<Target>, first_row: Size, max_failures: Size }
 
-// What one call of `sift` has dealt out so far.
-data Dealt { found: List<List<Family>>, waiting: List<Chunk> = [], max_failures: Size }
+// What one call of `sift` has dealt out so far. Once the plain search has enough fits from earlier
+// hands, it allows later ones only as many failing rows as the last of those fits has.
+data Dealt {
+  found: List<List<Family>>,
+  waiting: List<Chunk> = [],
+  max_failures: Size,
+  earlier_hands: List<Family> = [],
+  is_stale: Bool = false,  // whether `max_failures` has yet to take in all of the earlier hands
+}
 
 // A row that makes more chunks than this is split by way of stems.
 const chunks_made_directly = 16
 
 fn Sift.sift(self, chunk: Chunk) -> List<List<Family>> {
-  var batch = copy chunk.batch, next = Batch.new(@plan), engine = copy @engine
+  var batch = copy chunk.batch, next = Batch.new(@scout.plan), engine = copy @scout.engine
   var dealt = Dealt { found: List.filled(@fit_count, []), max_failures: chunk.max_failures }
   var row = chunk.first_row, length = 1
-  while row < @samples.row_count() and batch.size() > 0 {
+  while row < @scout.samples.row_count() and batch.size() > 0 {
     rows = Rows {
       first: row,
-      count: min(length, @samples.row_count() - row),
+      count: min(length, @scout.samples.row_count() - row),
       max_failures: chunk.max_failures,
     }
 
     if rows.count == 1 {
       @split(edit engine, batch, rows, chunk.targets, edit dealt, edit next)
-    } else if not engine.try_rows(@plan, @samples, batch, rows, 2 * @chunk_size - 1, edit next) {
+    } else if not engine.try_rows(
+      @scout.plan,
+      @scout.samples,
+      batch,
+      rows,
+      2 * @chunk_size - 1,
+      edit next,
+    ) {
       // The batch may have to be dealt at one of these rows, or one may need Numbers.
       length = max(min(rows.count / 2, engine.walk.unsure.trailing_zeros()), 1)
       continue
@@ -65,13 +74,13 @@ fn Sift.sift(self, chunk: Chunk) -> List<List<Family>> {
   @sift_waiting(edit dealt)
   for i in 0..batch.size() {
     target = chunk.targets.first_where(
-      target => family.overlap(@plan.formula, target.family, batch.family(i))
+      target => family.overlap(@scout.plan.formula, target.family, batch.family(i))
     ) else continue
     dealt.found[target.fit].push(copy batch.family(i))
   }
 
   for edit families in dealt.found {
-    families = family.merge(@plan.formula, replace(edit families, []))
+    families = family.merge(@scout.plan.formula, replace(edit families, []))
   }
 
   take dealt.found
@@ -88,16 +97,24 @@ fn Sift.split(
   edit dealt: Dealt,
   edit rest: Batch,
 ) {
-  if engine.try_rows(@plan, @samples, batch, row, chunks_made_directly * @chunk_size, edit rest) {
+  if engine.try_rows(
+    @scout.plan,
+    @scout.samples,
+    batch,
+    row,
+    chunks_made_directly * @chunk_size,
+    edit rest,
+  ) {
     if rest.size() >= 2 * @chunk_size { @deal(edit rest, row, targets, edit dealt) }
     return
   }
 
   // The plain search deals out a full hand as soon as it has one, and then any two chunks or more.
   (pair, hand) = (2 * @chunk_size, chunks_held * @chunk_size)
-  row_stems = stems.find(@plan, @samples, @engine, batch, row)
+  row_stems = stems.find(@scout.plan, @scout.samples, @scout.engine, batch, row)
   total = row_stems.part_count()
   kept_from = if total % hand < pair { total - total % hand } else { total }
+  var passed = 0
   rest.clear()
   row_stems.each_part_near(
     edit engine,
@@ -106,10 +123,31 @@ fn Sift.split(
     (index, part, failures) => {
       rest.push(part, failures)
       if index < kept_from and ((index + 1) % pair == 0 or index + 1 == total) {
+        @pass_hands(row_stems, passed, index - index % hand, edit dealt)
+        passed = index - index % hand
         @deal(edit rest, row, targets, edit dealt)
       }
     },
   )
+
+  if rest.size() > 0 { @pass_hands(row_stems, passed, kept_from, edit dealt) }
+}
+
+fn Sift.pass_hands(self, row_stems: Stems, from: Size, to: Size, edit dealt: Dealt) {
+  if from == to or dealt.max_failures == @least_allowance { return }
+  all = replace(edit dealt.earlier_hands, []) + row_stems.between(@scout.engine, from, to)
+  (dealt.earlier_hands, dealt.is_stale) = (family.merge(@scout.plan.formula, all), true)
+}
+
+fn Sift.allowance(self, edit dealt: Dealt) -> Size {
+  if dealt.is_stale {
+    finalists = @scout.finalists(dealt.earlier_hands, @fit_count, dealt.max_failures)
+    dealt.max_failures =
+      weigh.closest(@scout, finalists, @fit_count).max_failures() else dealt.max_failures
+    dealt.is_stale = false
+  }
+
+  dealt.max_failures
 }
 
 // Moves the parts into chunks, and keeps those that have a target.
@@ -118,17 +156,13 @@ fn Sift.deal(self, edit parts: Batch, row: Rows, targets: [Target], edit dealt: 
     batch = parts.slice(start, min(start + @chunk_size, parts.size()))
     hull = batch.hull()
     held = targets.filter(target => {
-      family.overlap(@plan.formula, target.family, hull) and batch.overlaps(@plan, target.family)
+      family.overlap(@scout.plan.formula, target.family, hull)
+        and batch.overlaps(@scout.plan, target.family)
     })
 
     if held.is_empty() { continue }
-    dealt.waiting.push(Chunk {
-      batch,
-      targets: held,
-      first_row: row.first + 1,
-      max_failures: dealt.max_failures,
-    })
-
+    max_failures = @allowance(edit dealt)
+    dealt.waiting.push(Chunk { batch, targets: held, first_row: row.first + 1, max_failures })
     if dealt.waiting.size == chunks_held { @sift_waiting(edit dealt) }
   }
 

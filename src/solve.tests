@@ -1,5 +1,8 @@
+import random
 import ./formula
 import ./model
+import ./value
+import ./plain
 
 test "the survivors are the plain search's, in the same groups" (seed: Int, is_long: Bool) {
   (plan, rows) =
@@ -24,4 +27,53 @@ test "a row that makes more than a hand of parts gives the same groups" {
   (plan, rows) = loaded(ten_halves(), "x,total\n0.5,{each("", "5")}\n1.5,15\n1,10")
   chunk_size = each(1, 2)
   expect survivors(plan, rows, chunk_size) == search.survivors(plan, rows, chunk_size)
+}
+
+fn describe(fits: [Fit]) -> List<Text> {
+  fits.map(fit => {
+    misses = fit.misses.map(miss => (miss.row, miss.column, describe_value(miss.got)))
+    "{fit.failing_rows} {describe_value(fit.worst_miss)} {misses} {fit.families}"
+  })
+}
+
+fn describe_value(got: value.Value) -> Text {
+  match got {
+    :number(number) => "{plain.value_of(number)}"
+    :undefined(fault) => fault.message
+  }
+}
+
+test "the closest fits are the plain search's, in the same groups" (
+  seed: Int,
+  more: u8,
+  is_long: Bool,
+) {
+  spoiled = [0.05, 0.3, 1.0][seed.floor_mod(3)]
+  (plan, rows) = model.random_case(
+    seed,
+    spoiled,
+    if is_long { model.long_rows } else { model.short_rows },
+  ).load()
+  for chunk_size in [1, 3, usual_chunk_size] {
+    expect describe(closest(plan, rows, 1 + more % 4, chunk_size))
+      == describe(search.closest(plan, rows, 1 + more % 4, chunk_size))
+  }
+}
+
+test "a hand of parts narrows the search for the next, as it does in the plain one" (seed: Int) {
+  var rng = random.new(seed), csv = "x,total\n"
+  steps = """
+    a = x / 7    round none or half_up, down, up to 1..3 places
+    b = a * 1.3  round none or half_up, down, up to 1..2 places
+    c = b * 0.9  round half_even, down, up to 1..3 places
+    total = c    round half_up, down to 1 place
+    """
+  for _ in 0..12 {
+    x = rng.below(1000)
+    tenths = (117 * x + 35) / 70 + Int(rng.chance(0.2))
+    csv.add("{x},{tenths / 10}.{tenths % 10}\n")
+  }
+
+  (plan, rows) = loaded(steps, csv)
+  expect describe(closest(plan, rows, 3, 1)) == describe(search.closest(plan, rows, 3, 1))
 }

@@ -53,19 +53,21 @@ pub inline fn Span.low(self, lane: Lane) -> Int { @ends[0][lane] }
 pub inline fn Span.high(self, lane: Lane) -> Int { @ends[@top][lane] }
 
 // Returns the number that these units stand for.
-pub fn Span.number(self, units: Int) -> Number {
-  if 0 <= @places <= 18 {
-    return :short(Short { units, scale: i128(@divisor) * tens[@places] })
+pub fn Span.number(self, units: Int) -> Number { number_on_scale(units, @places, @divisor) }
+
+pub fn number_on_scale(units: Int, places: Int, divisor: Int) -> Number {
+  if 0 <= places <= 18 {
+    return :short(Short { units, scale: i128(divisor) * tens[places] })
   }
 
-  power = Number.whole(10).power(@places.abs())
-  scale = if @places < 0 {
+  power = Number.whole(10).power(places.abs())
+  scale = if places < 0 {
     power
   } else {
     power.reciprocal() else panic("a power of ten isn't zero")
   }
 
-  scale.times(:short(Short { units, scale: @divisor }))
+  scale.times(:short(Short { units, scale: divisor }))
 }
 
 // Returns the lanes whose number isn't known exactly.

@@ -99,3 +99,26 @@ pub fn Stems.each_part_near(
     })
   }
 }
+
+// Returns families that hold the parts numbered `from..to`. Any other candidate in them is one that
+// the row drops.
+pub fn Stems.between(self, engine: Engine, from: Size, to: Size) -> List<Family> {
+  var families = List<Family>(), own = copy engine, start = 0
+  own.walk.block.load_run(@plan, @samples, @row.first, 1)
+  for i, tally in @tallies {
+    (stem, end) = (@stems[i], start + tally.count)
+    if from <= start < end <= to {
+      for k in 0..stem.size() { families.push(copy stem.family(k)) }
+    } else if max(start, from) < min(end, to) {
+      var index = start
+      own.each_part(@plan, @samples, stem, @row, tally, (part, _) => {
+        if from <= index < to { families.push(copy part) }
+        index += 1
+      })
+    }
+
+    start = end
+  }
+
+  families
+}
