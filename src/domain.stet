@@ -1,9 +1,10 @@
 // The values that a suggested input may have, and how to draw one.
 import big { Integer, Nat }
 import random { Rng }
+import ./cells { Cells, Places, tens }
 import ./digits { ten_to }
 import ./formula { Formula, Range }
-import ./number { Number }
+import ./number { Number, Short }
 import ./samples { Column, Samples }
 
 // A range's ends, counted in its last place.
@@ -94,4 +95,63 @@ fn lesser(a: Integer, b: Integer) -> Integer {
 
 fn greater(a: Integer, b: Integer) -> Integer {
   if a.compare(b) >= 0 { a } else { b }
+}
+
+// A domain whose ends are small enough to work with in words. It makes the same draws as the Domain
+// that it came from, with the same random numbers.
+pub type SmallDomain { low: Int, high: Int, pub readonly places: Places, digit_count: Size }
+
+// This keeps a count of multiples below 2^39, so that one draw of 64 bits picks among them.
+const small_limit = 1 << 37
+
+pub fn Domain.small(self) -> SmallDomain? {
+  (low, high) = (try @low.to_int(), try @high.to_int())
+  if low < -small_limit or high > small_limit { return none }
+  SmallDomain { low, high, places: try Places.of(@places), digit_count: @digit_count() }
+}
+
+pub fn SmallDomain.size(self) -> F64 { F64(max(-@low, @high)) }
+
+pub fn SmallDomain.number(self, units: Int) -> Number {
+  :short(Short { units, scale: tens[@places] })
+}
+
+// Returns a cell's number in the domain's last place, if the domain has it.
+pub fn SmallDomain.units_of(self, cells: Cells, index: Size) -> Int? {
+  units = if cells is :packed(packed) and packed.places == @places {
+    packed.units(index)
+  } else {
+    try (try in_last_place(try cells.get(index), @places)).to_int()
+  }
+
+  if @low <= units <= @high { units } else { none }
+}
+
+// Returns a value in the domain's last place.
+pub fn SmallDomain.draw(self, edit rng: Rng) -> Int {
+  var low = @low, high = @high, digit_count = @digit_count
+  if rng.below(4) == 0 {
+    power = rng.below(@digit_count + 1)
+    (near_low, near_high) = (max(@low, -tens[power]), min(@high, tens[power]))
+    if near_low <= near_high {
+      (low, high, digit_count) = (near_low, near_high, min(power + 1, @digit_count))
+    }
+  }
+
+  if rng.below(3) != 0 {
+    granule = tens[rng.below(digit_count)] * [1, 1, 5, 25][rng.below(4)]
+    first = low.ceil_div(granule)
+    if draw_below(high.floor_div(granule) - first + 1, edit rng) is some(offset) {
+      return (first + offset) * granule
+    }
+  }
+
+  low + (draw_below(high - low + 1, edit rng) else panic("a range isn't empty"))
+}
+
+// `Rng.bytes` gives a draw's bytes from the lowest up, and the first is the most significant here.
+inline fn draw_below(count: Int, edit rng: Rng) -> Int? {
+  byte_count = u64(count).bit_width() / 8 + 4
+  bits = rng.next().swap_bytes() >> (64 - 8 * byte_count)
+  if count == 0 { none } else { Int(bits % u64(count)) }
 }

@@ -30,3 +30,15 @@ test "a range can be longer than a machine word" {
   huge = "1{"0".repeat(50)}"
   expect drawn("", [huge, "{huge}.1"], false) == "{huge} {huge}.1"
 }
+
+test "a small domain makes the same draws" (seed: Int, a: Int, b: Int, shift: u8) {
+  (x, y) = (a.floor_mod(1 << 38) - (1 << 37), b.floor_mod(1 << 38) - (1 << 37))
+  (low, high) = (min(x, y >> (shift % 40)), max(x, y >> (shift % 40)))
+  ends = if shift < 128 { (low, high) } else { (low >> (shift % 37), high >> (shift % 37)) }
+  domain = Domain { low: Integer.from_int(ends.0), high: Integer.from_int(ends.1), places: 2 }
+  small = domain.small() else panic("these ends are small")
+  var plain_rng = random.new(seed), rng = random.new(seed)
+  for _ in 0..50 {
+    expect small.number(small.draw(edit rng)).equals(domain.draw(edit plain_rng))
+  }
+}
