@@ -89,6 +89,19 @@ pub fn Cells.get(self, index: Size) -> Number? {
   }
 }
 
+// Says whether `holds` is true of any of the `count` cells that are this number. None may be blank.
+pub inline fn Cells.any_row_with(
+  self,
+  number: Number,
+  count: Size,
+  holds: fn(Size) -> Bool,
+) -> Bool {
+  :packed(packed) =
+    self else return count.any_below(i => @get(i)?.equals(number) == true and holds(i))
+  units = number.times(Number.whole(tens[packed.places])).to_integer()?.to_int() else return false
+  count.any_below(i => packed.units(i) == units and holds(i))
+}
+
 // Returns the most places that any cell was written with.
 pub fn Cells.places(self) -> Size {
   match self {

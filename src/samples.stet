@@ -1,6 +1,7 @@
 // Sample rows, read from CSV. A column that's named after an input holds its values, and one that's
 // named after a step holds what the old system printed for it.
 import csv
+import parallel
 import ./cells { Cells }
 import ./digits { Written }
 import ./formula { Formula }
@@ -67,6 +68,17 @@ pub fn Samples.inputs_of(self, row: Size) -> List<Number> {
 pub fn Samples.results_of(self, row: Size) -> List<Number?> {
   page = @page_of(row)
   @pages[page].columns[@input_columns.size..].map(cells => cells.get(row - @starts[page]))
+}
+
+pub fn Samples.has_inputs(self, inputs: [Number]) -> Bool {
+  parallel.find_where(@pages, page => page.has_inputs(inputs)) is not none
+}
+
+fn Page.has_inputs(self, inputs: [Number]) -> Bool {
+  first = inputs.first() else return true
+  @columns[0].any_row_with(first, @row_count, row => {
+    inputs.size.all_below(i => @columns[i].get(row)?.equals(inputs[i]) == true)
+  })
 }
 
 pub fn Samples.add_page(edit self, take page: Page) {

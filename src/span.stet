@@ -165,6 +165,14 @@ pub inline fn common_scale(a: Span, b: Span) -> CommonScale? {
   CommonScale { places, divisor: try lane_product(a.divisor, a_share), a_factor, b_factor, size }
 }
 
+// Returns lanes in which the two are surely the same number.
+pub simd fn Span.same_lanes(self, other: Span, groups: Groups) -> Mask {
+  simd512.enable()
+  scale = common_scale(self, other) else return 0
+  same = mask_where(groups, k => @low(k) *% scale.a_factor == other.low(k) *% scale.b_factor)
+  same & ~@inexact(groups) & ~other.inexact(groups)
+}
+
 simd fn Span.set_on_common_scale(edit self, operator: Operator, a: Span, b: Span, groups: Groups) {
   simd512.enable()
   lost = a.lost | b.lost

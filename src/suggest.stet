@@ -5,12 +5,15 @@
 import parallel
 import random { Rng }
 import ./digits
-import ./domain { Domain }
+import ./domain { Domain, SmallDomain }
+import ./engine { Engine }
 import ./family { Family }
 import ./number { Number }
 import ./plan { Plan }
 import ./replay { Batch, Replay, Row }
 import ./samples { Samples }
+import ./trials { Tries }
+import ./walk { Walk }
 
 // The explanations that give these answers, of which there's one for each result column.
 pub data Outcome { answers: List<Number>, families: List<Family> }
@@ -23,9 +26,11 @@ pub data Suggestion {
   outcomes: List<Outcome>,
 }
 
-// A round is one core's job. The search ends with the first wave of rounds that finds anything.
+// A round has its own random numbers. The search ends with the first wave of rounds that finds
+// anything.
 const tries_per_round = 64
 const rounds_per_wave = 16
+const max_waves_at_once = 16
 
 // If there are more explanations than this, each round tries its inputs on a few that it picks.
 const max_probed_whole = 256
@@ -35,13 +40,33 @@ const probes_picked = 64
 // together, and then by how long they are to type.
 data Trial { inputs: List<Number>, overlap: Int, length: Int }
 
-data Hunt { plan: read Plan, samples: read Samples, survivors: [Family], is_probed_whole: Bool }
+// With no engine, each input is tried by itself on Numbers. The suggestion is the same.
+data Hunt {
+  plan: read Plan,
+  samples: read Samples,
+  engine: Engine?,
+  survivors: [Family],
+  batch: Batch,  // of the survivors
+  hull: Family,
+  is_probed_whole: Bool,
+}
 
 // Spends half of the tries in the inputs' usual ranges, and then the rest in wider ones.
 pub fn find(plan: Plan, samples: Samples, survivors: [Family], tries: Size) -> Suggestion? {
+  find_with(Engine.new(plan, samples), plan, samples, survivors, tries)
+}
+
+fn find_with(
+  take engine: Engine?,
+  plan: Plan,
+  samples: Samples,
+  survivors: [Family],
+  tries: Size,
+) -> Suggestion? {
   count = family.candidate_count(plan.formula, survivors).to_u64()
   is_probed_whole = count is some(n) and n <= max_probed_whole
-  hunt = Hunt { plan, samples, survivors, is_probed_whole }
+  batch = Batch.of(plan, survivors.sorted())
+  hunt = Hunt { plan, samples, engine, survivors, hull: batch.hull(), batch, is_probed_whole }
   usual = domain.usual_domains(plan.formula, samples)
   wider = domain.wider_domains(plan.formula, usual)
   (inputs, outcomes) =
@@ -50,37 +75,104 @@ pub fn find(plan: Plan, samples: Samples, survivors: [Family], tries: Size) -> S
   Suggestion { inputs, places: usual.map(range => range.places), is_beyond_samples, outcomes }
 }
 
+// Waves that find nothing are short, so more and more of them are run at a time.
 fn Hunt.search(self, domains: [Domain], tries: Size) -> (List<Number>, List<Outcome>)? {
   rounds = tries.ceil_div(tries_per_round)
-  for first in 0..rounds by rounds_per_wave {
-    trials = parallel.filled_by(min(rounds_per_wave, rounds - first), offset => {
-      round = first + offset
-      @best_trial(domains, round, min(tries_per_round, tries - round * tries_per_round))
+  var first = 0, wave_count = 1
+  while first < rounds {
+    end = min(first + wave_count * rounds_per_wave, rounds)
+    jobs = parallel.filled_by((end - first).ceil_div(wave_count), job => {
+      start = first + job * wave_count
+      @run_rounds(domains, start, min(start + wave_count, end), tries)
     })
 
-    found = trials.filter_map(trial => trial)
-    best = found.min_by(trial => (trial.overlap, trial.length)) else continue
-    var replay = Replay.new(@plan)
-    all = outcomes_of(edit replay, @plan, Batch.of(@plan, @survivors), best.inputs) else continue
-    return (best.inputs, all.map(outcome => outcome.merged(@plan)))
+    for wave in jobs.flatten().chunks(rounds_per_wave) {
+      if @best_of(wave.flatten()) is some(found) { return found }
+    }
+
+    (first, wave_count) = (end, min(2 * wave_count, max_waves_at_once))
   }
 
   none
 }
 
-fn Hunt.best_trial(self, domains: [Domain], round: Size, tries: Size) -> Trial? {
-  var rng = random.stream(0, round), replay = Replay.new(@plan), trials = List<Trial>()
-  probes = Batch.of(@plan, @probes(edit rng).sorted())
-  for _ in 0..tries {
+fn Hunt.best_of(self, take trials: List<Trial>) -> (List<Number>, List<Outcome>)? {
+  trials.sort_by(trial => (trial.overlap, trial.length))
+  best = try trials.first_where(trial => not @samples.has_inputs(trial.inputs))
+  var replay = Replay.new(@plan)
+  all = try outcomes_of(edit replay, @plan, Batch.of(@plan, @survivors), best.inputs)
+  (best.inputs, all.map(outcome => outcome.merged(@plan)))
+}
+
+// Returns the trials of each round that tell some probes apart.
+fn Hunt.run_rounds(
+  self,
+  domains: [Domain],
+  first: Size,
+  end: Size,
+  tries: Size,
+) -> List<List<Trial>> {
+  small = domains.filter_map(domain => domain.small())
+  var engine = copy @engine
+  List.filled_by(end - first, i => {
+    rng = random.stream(0, first + i)
+    count = min(tries_per_round, tries - (first + i) * tries_per_round)
+    if small.size == domains.size and edit engine is some(own) {
+      @quick_round(edit own.walk, small, rng, count)
+    } else {
+      @plain_round(domains, rng, count)
+    }
+  })
+}
+
+fn Hunt.plain_round(self, domains: [Domain], start: Rng, count: Size) -> List<Trial> {
+  var rng = copy start, replay = Replay.new(@plan), trials = List<Trial>()
+  probes = @probes(edit rng)
+  for _ in 0..count {
     inputs = @draw_inputs(domains, edit rng)
-    outcomes = outcomes_of(edit replay, @plan, probes, inputs) else continue
-    if outcomes.size < 2 { continue }
-    overlap = outcomes.sum(outcome => outcome.size(@plan).pow(2))
-    trials.push(Trial { inputs, overlap, length: inputs.sum(n => digits.format_exact(n).size) })
+    if Trial.of(inputs, @shares(edit replay, probes, inputs)) is some(trial) { trials.push(trial) }
   }
 
-  trials.sort_by(trial => (trial.overlap, trial.length))
-  trials.first_where(trial => @is_new(trial.inputs))
+  trials
+}
+
+// Most inputs tell no survivors apart, and then the probes aren't needed.
+fn Hunt.quick_round(
+  self,
+  edit walk: Walk,
+  domains: [SmallDomain],
+  start: Rng,
+  count: Size,
+) -> List<Trial> {
+  var rng = copy start, trials = List<Trial>()
+  @skip_probes(edit rng)
+  var tries = Tries.draw(@samples, domains, count, edit rng)
+  tries.drop_by_bounds(@plan, edit walk, @hull)
+  tries.drop_by_replay(@plan, edit walk, @batch, max_probed_whole)
+  if tries.count == 0 { return trials }
+
+  rng = start
+  var replay = Replay.new(@plan)
+  probes = @probes(edit rng)
+  for lane, settled in tries.shares(@plan, edit walk, probes) {
+    inputs = tries.inputs(lane)
+    if Trial.of(inputs, settled else @shares(edit replay, probes, inputs)) is some(trial) {
+      trials.push(trial)
+    }
+  }
+
+  trials
+}
+
+// Returns how many of the probes give each answer, or nothing if an answer is undefined.
+fn Hunt.shares(self, edit replay: Replay, probes: Batch, inputs: [Number]) -> List<Int> {
+  (outcomes_of(edit replay, @plan, probes, inputs) else []).map(outcome => outcome.size(@plan))
+}
+
+fn Trial.of(inputs: [Number], shares: [Int]) -> Trial? {
+  if shares.size < 2 { return none }
+  overlap = shares.sum(share => share * share)
+  Trial { inputs, overlap, length: inputs.sum(n => digits.format_exact(n).size) }
 }
 
 // A sample's own value is sometimes the only one that matters, as with a code for a kind of
@@ -96,17 +188,22 @@ fn Hunt.draw_inputs(self, domains: [Domain], edit rng: Rng) -> List<Number> {
   })
 }
 
-fn Hunt.is_new(self, inputs: [Number]) -> Bool {
-  @samples.pages.all(page => page.row_count.all_below(row => {
-    inputs.size.any_below(i => page.columns[i].get(row)?.equals(inputs[i]) == false)
-  }))
-}
-
-fn Hunt.probes(self, edit rng: Rng) -> List<Family> {
-  if @is_probed_whole { return copy @survivors }
-  List.filled_by(probes_picked, _ => {
+fn Hunt.probes(self, edit rng: Rng) -> Batch {
+  if @is_probed_whole { return @batch }
+  picked = List.filled_by(probes_picked, _ => {
     family.pick_candidate(@plan.formula, @survivors[rng.below(@survivors.size)], edit rng)
   })
+
+  Batch.of(@plan, picked.sorted())
+}
+
+// Uses up the random numbers that `probes` would.
+fn Hunt.skip_probes(self, edit rng: Rng) {
+  if @is_probed_whole { return }
+  for _ in 0..probes_picked {
+    picked = @survivors[rng.below(@survivors.size)]
+    for step in @plan.formula.steps { _ = rng.below(family.rounding_count(picked, step)) }
+  }
 }
 
 // Sorts the batch's candidates by their answers. Returns none if any answer is undefined, as

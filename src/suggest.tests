@@ -86,3 +86,27 @@ test "the outcomes cover every explanation, when only a few are probed" {
   expect outcomes.size > 2 and family.candidate_count(parsed, all).decimal() == "576"
   expect family.hull(parsed, all) == family.every_candidate(parsed)
 }
+
+fn describe(found: Suggestion?) -> Text {
+  suggestion = found else return "none"
+  outcomes =
+    suggestion.outcomes.map(outcome => (outcome.answers.map(n => value_of(n)), outcome.families))
+  "{suggestion.inputs.map(n => value_of(n))} {suggestion.is_beyond_samples} {outcomes}"
+}
+
+test "lanes lead to the same suggestion as Numbers do" (seed: Int, tries: u8) {
+  (plan, rows) =
+    model.random_case(seed, 0.0, model.Style { max_steps: 4, long_chance: 0.01 }).load()
+  survivors = search.survivors(plan, rows)
+  expect describe(find(plan, rows, survivors, tries))
+    == describe(find_with(none, plan, rows, survivors, tries))
+}
+
+test "lanes lead to the same suggestion when only a few are probed" {
+  parsed = formula.parse("a = x / 7 round any to 1..3 places\nb = a / 3 round any to 1..3 places")
+  rows = samples.parse("x,b\n21,1\n210,10\n", parsed)
+  plan = Plan.new(parsed, rows.result_columns)
+  survivors = search.survivors(plan, rows)
+  expect describe(find(plan, rows, survivors, 100))
+    == describe(find_with(none, plan, rows, survivors, 100))
+}
