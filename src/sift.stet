@@ -6,6 +6,7 @@
 import parallel
 import ./engine { Engine, Rows }
 import ./family { Family }
+import ./forecast { Forecast }
 import ./lanes { lane_count }
 import ./replay { Batch }
 import ./scout { Scout }
@@ -41,18 +42,26 @@ data Dealt {
 // A row that makes more chunks than this is split by way of stems.
 const chunks_made_directly = 16
 
+const max_blocks_ahead = 2048
+
 fn Sift.sift(self, chunk: Chunk) -> List<List<Family>> {
   var batch = copy chunk.batch, next = Batch.new(@scout.plan), engine = copy @scout.engine
   var dealt = Dealt { found: List.filled(@fit_count, []), max_failures: chunk.max_failures }
-  var row = chunk.first_row, length = 1
-  while row < @scout.samples.row_count() and batch.size() > 0 {
-    rows = Rows {
-      first: row,
-      count: min(length, @scout.samples.row_count() - row),
-      max_failures: chunk.max_failures,
+  var row = chunk.first_row, length = 1, last_split = chunk.first_row, forecast: Forecast? = none
+  row_count = @scout.samples.row_count()
+  while row < row_count and batch.size() > 0 {
+    if not (forecast is some(ahead) and row < ahead.end()) {
+      forecast = @forecast(batch, row, row - last_split)
     }
 
-    if rows.count == 1 {
+    if forecast is some(ahead) {
+      row = ahead.advance(@scout.plan, edit batch, row, chunk.max_failures)
+      if row == ahead.end() or batch.size() == 0 { continue }
+    }
+
+    count = min(length, forecast?.rest_of_block(row) else row_count - row)
+    rows = Rows { first: row, count, max_failures: chunk.max_failures }
+    if count == 1 {
       @split(edit engine, batch, rows, chunk.targets, edit dealt, edit next)
     } else if not engine.try_rows(
       @scout.plan,
@@ -63,12 +72,13 @@ fn Sift.sift(self, chunk: Chunk) -> List<List<Family>> {
       edit next,
     ) {
       // The batch may have to be dealt at one of these rows, or one may need Numbers.
-      length = max(min(rows.count / 2, engine.walk.unsure.trailing_zeros()), 1)
+      length = max(min(count / 2, engine.walk.unsure.trailing_zeros()), 1)
       continue
     }
 
+    if next.size() > batch.size() { last_split = row }
     swap(edit batch, edit next)
-    (row, length) = (row + rows.count, min(2 * length, lane_count))
+    (row, length) = (row + count, min(2 * length, lane_count))
   }
 
   @sift_waiting(edit dealt)
@@ -84,6 +94,15 @@ fn Sift.sift(self, chunk: Chunk) -> List<List<Family>> {
   }
 
   take dealt.found
+}
+
+// The longer a batch has gone without being split, the farther ahead it's worth looking.
+fn Sift.forecast(self, batch: Batch, row: Size, calm_rows: Size) -> Forecast? {
+  if calm_rows < 2 * @chunk_size { return none }
+  block_count =
+    min(min(8 * calm_rows, @scout.samples.row_count() - row) / lane_count, max_blocks_ahead)
+  if block_count == 0 { return none }
+  Forecast.new(@scout.plan, @scout.samples, @scout.engine, batch, row, block_count)
 }
 
 // Takes the batch through one row. The parts are dealt out if there are enough, and any that aren't

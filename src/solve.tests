@@ -77,3 +77,19 @@ test "a hand of parts narrows the search for the next, as it does in the plain o
   (plan, rows) = loaded(steps, csv)
   expect describe(closest(plan, rows, 3, 1)) == describe(search.closest(plan, rows, 3, 1))
 }
+
+test "rows that are replayed ahead give the same groups, though a few split families" (seed: Int) {
+  var rng = random.new(seed), csv = "x,total\n"
+  for _ in 0..400 {
+    // Most rows are exact at every step, and a few are ties or are wrong.
+    x = if rng.chance(0.015) { rng.below(100) } else { 8 * rng.below(100) }
+    csv.add("{x},{(3 * x + 4) / 8 + Int(rng.chance(0.002))}\n")
+  }
+
+  (plan, rows) =
+    loaded("a = x / 8 round none or any to 2 places\ntotal = a * 3 round any to 0 places", csv)
+  chunk_size = 4 + rng.below(12)
+  expect survivors(plan, rows, chunk_size) == search.survivors(plan, rows, chunk_size)
+  expect describe(closest(plan, rows, 3, chunk_size))
+    == describe(search.closest(plan, rows, 3, chunk_size))
+}

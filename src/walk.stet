@@ -23,7 +23,7 @@ data Member {
 }
 
 // Part of a family, all of whose candidates gave the same spans. `failures` includes these rows.
-pub data Part { family: [Modes], spans: [Span], failures: Size }
+pub data Part { family: [Modes], spans: [Span], missed: Mask, failures: Size }
 
 // Scratch space, which is reused from block to block.
 pub type Walk {
@@ -104,7 +104,12 @@ inline fn Walk.finish(edit self, before: Size, missed: Mask, visit: fn(Part)) {
   if before + Int(is_in(missed, 0)) > @max_failures { return }
   @room -= 1
   if @room >= 0 {
-    visit(Part { family: @family, spans: @block.spans, failures: before + missed.count_ones() })
+    visit(Part {
+      family: @family,
+      spans: @block.spans,
+      missed,
+      failures: before + missed.count_ones(),
+    })
   }
 }
 
