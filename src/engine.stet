@@ -12,25 +12,25 @@ import ./walk { Walk }
 // Scratch space for one core.
 pub type Engine { pub walk: Walk, replay: Replay }
 
-// Returns none if lanes would hardly help, as when the samples' numbers are too long for them.
+// Returns none if lanes would often leave a row unsettled, as when the samples' numbers are too
+// long for them. The plain search is then quicker. This tries a few candidates, on rows from all
+// over.
 pub fn Engine.new(plan: Plan, samples: Samples) -> Engine? {
-  var block = try Block.new(plan), rng = random.new(0), unsure = 0
-  count = min(samples.row_count(), lane_count)
-  block.load_run(plan, samples, 0, count)
+  var walk = Walk.new(try Block.new(plan)), rng = random.new(0), tried = 0, unsure = 0
   all = family.every_candidate(plan.formula)
-  for _ in 0..trial_candidates {
-    _ = block.bound(plan, family.pick_candidate(plan.formula, all, edit rng))
-    for column, slot in plan.result_slots {
-      unsure += (block.known[column] & block.spans[slot].lost).count_ones()
-      unsure += (block.known[column] & block.expected[column].lost).count_ones()
-    }
+  picked = List.filled_by(trial_candidates, _ => family.pick_candidate(plan.formula, all, edit rng))
+  (batch, row_count) = (Batch.of(plan, picked.sorted()), samples.row_count())
+  for first in 0..row_count by max(row_count.ceil_div(trial_blocks), lane_count) {
+    walk.block.load_run(plan, samples, first, min(row_count - first, lane_count))
+    _ = walk.run(plan, batch, Size.largest(), Size.largest(), _ => {})
+    (tried, unsure) = (tried + walk.block.live.count_ones(), unsure + walk.unsure.count_ones())
   }
 
-  if 4 * unsure > trial_candidates * count { return none }
-  Engine { walk: Walk.new(block), replay: Replay.new(plan) }
+  if unsure > 1 + tried / 16 { none } else { Engine { walk, replay: Replay.new(plan) } }
 }
 
-const trial_candidates = 4
+const trial_candidates = 8
+const trial_blocks = 4
 
 // Puts the parts that are left after these rows in `out`. Returns false if the lanes don't settle
 // them all, or if there might have been more than `max_parts` on the way.

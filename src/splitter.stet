@@ -70,7 +70,8 @@ pub fn Splitter.consider(
       continue
     }
 
-    if block.spans[stage.step.slot].inexact(block.groups) & open != 0 {
+    bounds = block.spans[stage.step.slot]
+    if bounds.inexact(block.groups) & ~bounds.lost & open != 0 {
       best = Split { stage: index, weight }
     }
   }
