@@ -21,8 +21,9 @@ pub type Block {
   pub readonly grains: List<Grain?>,  // none for a choice that doesn't round
   pub readonly live: Mask = 0,        // the lanes that have a row
   pub readonly groups: Groups = 1,
-  pub readonly expected: List<Span>,  // for each result column
-  pub readonly known: List<Mask>,     // the lanes that have a result there
+  pub readonly is_checked: Bool = false,  // whether the rows are samples, with results
+  pub readonly expected: List<Span>,      // for each result column
+  pub readonly known: List<Mask>,         // the lanes that have a result there
 }
 
 // Returns none if the formula has a unit that's too long for a lane.
@@ -143,12 +144,14 @@ inline fn Block.load_columns(
     @known[i] = lanes.first_lanes(count) & ~blanks
   }
 
+  @is_checked = true
   @set_inputs(plan, count, (i, edit out) => { _ = read(i, edit out) })
 }
 
 // Loads rows that have no results. `read` fills the first `count` lanes of an input.
 pub inline fn Block.load_unchecked(edit self, plan: Plan, count: Size, read: fn(Size, edit Span)) {
   @known.fill(0)
+  @is_checked = false
   @set_inputs(plan, count, read)
 }
 

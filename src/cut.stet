@@ -113,6 +113,28 @@ pub inline fn Cut.modes_with(self, rising: Mask, live: Mask) -> Modes {
   group_bits(mode => (@risings[mode] ^ rising) & live == 0)
 }
 
+// The lanes where the lower and the higher multiple are the expected number.
+pub data Matches { lower: Mask = 0, higher: Mask = 0 }
+
+// Returns none if the two have no common scale. `expected` has to be exact, with no divisor.
+pub inline fn Cut.matches(self, expected: Span, groups: Groups) -> Matches? {
+  step = try times_ten_to(@unit.units, max(expected.places - @unit.places, 0))
+  factor = try times_ten_to(1, max(@unit.places - expected.places, 0))
+  if @size * F64(step) + expected.size * F64(factor) > max_size { return none }
+  var found = Matches {}
+  for group in 0..groups {
+    var gaps = [0; 8]
+    for k in 0..8 {
+      gaps[k] = expected.low(8 * group + k) *% factor -% @floors[8 * group + k] *% step
+    }
+
+    found.lower |= u64(group_bits(k => gaps[k] == 0)) << (8 * group)
+    found.higher |= u64(group_bits(k => gaps[k] == step)) << (8 * group)
+  }
+
+  found
+}
+
 pub simd fn Cut.round(self, rising: Mask, edit out: Span, groups: Groups) {
   simd512.enable()
   for group in 0..groups {

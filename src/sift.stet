@@ -130,24 +130,20 @@ fn Sift.split(
 
   // The plain search deals out a full hand as soon as it has one, and then any two chunks or more.
   (pair, hand) = (2 * @chunk_size, chunks_held * @chunk_size)
-  row_stems = stems.find(@scout.plan, @scout.samples, @scout.engine, batch, row)
+  wanted = targets.map(target => target.family)
+  row_stems = stems.find(@scout.plan, @scout.samples, @scout.engine, batch, row, wanted, pair)
   total = row_stems.part_count()
   kept_from = if total % hand < pair { total - total % hand } else { total }
   var passed = 0
   rest.clear()
-  row_stems.each_part_near(
-    edit engine,
-    targets.map(target => target.family),
-    pair,
-    (index, part, failures) => {
-      rest.push(part, failures)
-      if index < kept_from and ((index + 1) % pair == 0 or index + 1 == total) {
-        @pass_hands(row_stems, passed, index - index % hand, edit dealt)
-        passed = index - index % hand
-        @deal(edit rest, row, targets, edit dealt)
-      }
-    },
-  )
+  row_stems.each_wanted_part(edit engine, (index, part, failures) => {
+    rest.push(part, failures)
+    if index < kept_from and ((index + 1) % pair == 0 or index + 1 == total) {
+      @pass_hands(row_stems, passed, index - index % hand, edit dealt)
+      passed = index - index % hand
+      @deal(edit rest, row, targets, edit dealt)
+    }
+  })
 
   if rest.size() > 0 { @pass_hands(row_stems, passed, kept_from, edit dealt) }
 }

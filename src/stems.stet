@@ -18,27 +18,53 @@ pub type Stems {
   plan: read Plan,
   samples: read Samples,
   row: Rows,
+  window: Size where it > 0,
   stems: List<Batch>,
-  tallies: List<Tally>,
+  is_wanted: List<Bool>,
+  tallies: List<Tally> = [],  // for the stems that have been counted
 }
 
-pub fn find(plan: Plan, samples: Samples, engine: Engine, batch: Batch, row: Rows) -> Stems {
-  stems = split_first_steps(plan, samples, batch, row)
-  tallies = parallel.map(stems.chunks(stems_per_job).list(), job => {
+// Counts the parts as far as the last window that may have a wanted candidate, and leaves out the
+// rest.
+pub fn find(
+  plan: Plan,
+  samples: Samples,
+  engine: Engine,
+  batch: Batch,
+  row: Rows,
+  wanted: [Family],
+  window: Size,
+) -> Stems {
+  require window > 0
+
+  all = split_first_steps(plan, samples, batch, row)
+  is_wanted = all.map(stem => wanted.any(one => stem.overlaps(plan, one)))
+  var stems = Stems { plan, samples, row, window, stems: all, is_wanted }
+  stems.count_more(engine, (is_wanted.find_last_where(is_so => is_so) else -1) + 1)
+  needed = stems.part_count().round_up(window)
+  while stems.part_count() < needed and stems.tallies.size < stems.stems.size {
+    stems.count_more(engine, min(4 * stems_per_job, stems.stems.size - stems.tallies.size))
+  }
+
+  stems
+}
+
+fn Stems.count_more(edit self, engine: Engine, count: Size) {
+  more = parallel.map(@stems[@tallies.size..][..count].chunks(stems_per_job).list(), job => {
     var own = copy engine
-    own.walk.block.load_run(plan, samples, row.first, 1)
+    own.walk.block.load_run(@plan, @samples, @row.first, 1)
     job.map(stem => {
-      is_dropped = stem.failures.all(failures => failures >= row.max_failures)
-        and own.walk.block.bound(plan, stem.hull()).missed != 0
+      is_dropped = stem.failures.all(failures => failures >= @row.max_failures)
+        and own.walk.block.bound(@plan, stem.hull()).missed != 0
       if is_dropped {
         Tally { count: 0, is_settled: true }
       } else {
-        own.count_parts(plan, samples, stem, row)
+        own.count_parts(@plan, @samples, stem, @row)
       }
     })
   })
 
-  Stems { plan, samples, row, stems, tallies: tallies.flatten() }
+  @tallies.extend(more.flatten())
 }
 
 fn split_first_steps(plan: Plan, samples: Samples, batch: Batch, row: Rows) -> List<Batch> {
@@ -64,20 +90,13 @@ fn split_first_steps(plan: Plan, samples: Samples, batch: Batch, row: Rows) -> L
 
 pub fn Stems.part_count(self) -> Size { @tallies.sum(tally => tally.count) }
 
-// Visits parts in order, each with its number and its failures. They come in windows of `size`,
-// and only a window that has no wanted candidate may be left out.
-pub fn Stems.each_part_near(
-  self,
-  edit engine: Engine,
-  wanted: [Family],
-  size: Size,
-  visit: fn(Size, [Modes], Size),
-) {
-  require size > 0
-
+// Visits parts in order, each with its number and its failures. They come in whole windows, and
+// only a window that has no wanted candidate may be left out.
+pub fn Stems.each_wanted_part(self, edit engine: Engine, visit: fn(Size, [Modes], Size)) {
+  size = @window
   var is_wanted = List.filled(@part_count().ceil_div(size), false), start = 0
   for i, tally in @tallies {
-    if tally.count > 0 and wanted.any(one => @stems[i].overlaps(@plan, one)) {
+    if tally.count > 0 and @is_wanted[i] {
       is_wanted[start / size..(start + tally.count).ceil_div(size)].fill(true)
     }
 

@@ -2,7 +2,7 @@
 // after taking the rows one at a time, and in the same order.
 import cpu/simd512
 import ./block { Block, Grain }
-import ./cut { Cut }
+import ./cut { Cut, Matches }
 import ./family { Family }
 import ./lanes { Lane, Mask, is_in }
 import ./plan { Plan, Stage }
@@ -23,6 +23,7 @@ data Member {
 }
 
 // Part of a family, all of whose candidates gave the same spans. `failures` includes these rows.
+// The last step's span is only set if the rows have no results to check.
 pub data Part { family: [Modes], spans: [Span], missed: Mask, failures: Size }
 
 // Scratch space, which is reused from block to block.
@@ -31,6 +32,7 @@ pub type Walk {
   pub readonly unsure: Mask = 0,  // the lanes that the last run couldn't settle
   cuts: List<Cut>,                // for each choice
   is_current: List<Bool>,         // whether its cut is of the step's present value
+  matches: List<Matches>,         // for each cut of a step that has results
   family: Family,                 // the part being followed, as far as the current step
   members: List<Member> = [],     // a stack, with the members of each step on the way down
   max_failures: Size = 0,
@@ -42,6 +44,7 @@ pub fn Walk.new(take block: Block) -> Walk {
   Walk {
     block,
     cuts: List.filled(count, Cut.new()),
+    matches: List.filled(count, Matches {}),
     is_current: List.filled(count, false),
     family: List.filled(count, Modes(0)),
   }
@@ -82,12 +85,17 @@ simd fn Walk.walk(edit self, plan: Plan, batch: Batch, branch: Branch, visit: fn
       first = at
       at = @follow_class(stage, first)
       var missed = branch.missed
-      if stage.is_needed { missed |= @set_value(stage, @members[first]) }
+      if stage.is_needed { missed |= @missed_lanes(stage, @members[first]) }
       if is_in(missed, 0) and batch.failures[start..end].all(before => before >= @max_failures) {
         continue
       }
 
-      if branch.depth + 1 == plan.stages.size {
+      is_last = branch.depth + 1 == plan.stages.size
+      if stage.is_needed and not (is_last and @block.is_checked) {
+        @set_value(stage, @members[first])
+      }
+
+      if is_last {
         for before in batch.failures[start..end] { @finish(before, missed, visit) }
       } else {
         @block.compute(plan, stage.nodes)
@@ -123,9 +131,19 @@ inline fn Walk.push_members(edit self, stage: Stage, family: [Modes]) {
     grain = if stage.is_needed { @block.grains[choice] } else { none }
     if grain is some(Grain { unit, .. }) and not (value.top == 0 and cut.is_multiple(value, unit)) {
       edit found = @cuts[choice]
-      if not @is_current[choice] { found.set(value, unit, @block.groups) }
-      @is_current[choice] = true
-      @unsure |= found.unsure & @block.live
+      if not @is_current[choice] {
+        @is_current[choice] = true
+        found.set(value, unit, @block.groups)
+        @unsure |= found.unsure & @block.live
+        if stage.column is some(column) and @block.known[column] != 0 {
+          expected = @block.expected[column]
+          matches = found.matches(expected, @block.groups)
+          @matches[choice] = matches else Matches {}
+          @unsure |= @block.known[column]
+            & if matches is none { @block.live } else { expected.lost }
+        }
+      }
+
       live = @block.live & ~@unsure
       while modes != 0 {
         rising = found.rising(modes)
@@ -230,8 +248,19 @@ inline fn Walk.follow_class(edit self, stage: Stage, start: Size) -> Size {
   }
 }
 
-// Gives the step this member's value, and returns the lanes where that misses a result.
-inline fn Walk.set_value(edit self, stage: Stage, member: Member) -> Mask {
+inline fn Walk.missed_lanes(edit self, stage: Stage, member: Member) -> Mask {
+  column = stage.column else return 0
+  if member.is_cut {
+    Matches { lower, higher } = @matches[member.choice]
+    return @block.known[column] & ~((lower & ~member.rising) | (higher & member.rising))
+  }
+
+  verdict = @block.judge(column, @block.spans[stage.step.unrounded])
+  @unsure |= verdict.unsure
+  verdict.missed
+}
+
+inline fn Walk.set_value(edit self, stage: Stage, member: Member) {
   groups = @block.groups
   @block.set_step(stage.step, (value, edit out) => {
     if member.is_cut {
@@ -240,8 +269,4 @@ inline fn Walk.set_value(edit self, stage: Stage, member: Member) -> Mask {
       out.set_copy(value, groups)
     }
   })
-
-  verdict = @block.judge(stage.column else return 0, @block.spans[stage.step.slot])
-  @unsure |= verdict.unsure
-  verdict.missed
 }
