@@ -232,12 +232,7 @@ pub fn Block.least_worst_miss(self, column: Size, value: Span, missed: Mask) -> 
 
 // Bounds each step from `first_stage` on, for all of the family's candidates at once.
 pub fn Block.bound(edit self, plan: Plan, family: [Modes], first_stage: Size = 0) -> Verdict {
-  for stage in plan.stages[first_stage..] {
-    if not stage.is_needed { continue }
-    @bound_step(stage.step, family)
-    @compute(plan, stage.nodes)
-  }
-
+  @bound_stages(plan, plan.stages[first_stage..], family)
   var all = Verdict {}
   for column, slot in plan.result_slots {
     one = @judge(column, @spans[slot])
@@ -245,6 +240,21 @@ pub fn Block.bound(edit self, plan: Plan, family: [Modes], first_stage: Size = 0
   }
 
   Verdict { ..all, unsure: all.unsure & ~all.missed }
+}
+
+// Gives the last step an unrounded span that's true of each of the family's candidates.
+pub fn Block.bound_last_value(edit self, plan: Plan, family: [Modes]) {
+  last = plan.stages.size - 1
+  @bound_stages(plan, plan.stages[..last], family)
+  @spans[plan.stages[last].step.unrounded].enclose(@groups)
+}
+
+fn Block.bound_stages(edit self, plan: Plan, stages: [Stage], family: [Modes]) {
+  for stage in stages {
+    if not stage.is_needed { continue }
+    @bound_step(stage.step, family)
+    @compute(plan, stage.nodes)
+  }
 }
 
 // Returns the coarsest of the family's choices that round this step.

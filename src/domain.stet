@@ -8,7 +8,12 @@ import ./number { Number, Short }
 import ./samples { Column, Samples }
 
 // A range's ends, counted in its last place.
-pub type Domain { low: Integer, high: Integer, pub readonly places: Size }
+pub type Domain {
+  low: Integer,
+  high: Integer,
+  pub readonly places: Size,
+  has_every_sample: Bool = false,
+}
 
 fn Domain.of(range: Range) -> Domain {
   Domain {
@@ -25,7 +30,8 @@ fn in_last_place(number: Number, places: Size) -> Integer? {
 // Each input has the range that the formula gives it, or else that of its samples.
 pub fn usual_domains(formula: Formula, samples: Samples) -> List<Domain> {
   samples.input_columns.map(column => {
-    Domain.of(formula.inputs[column.index].range else sample_range(samples, column))
+    if formula.inputs[column.index].range is some(range) { return Domain.of(range) }
+    Domain { ..Domain.of(sample_range(samples, column)), has_every_sample: true }
   })
 }
 
@@ -38,6 +44,7 @@ pub fn wider_domains(formula: Formula, usual: [Domain]) -> List<Domain> {
       low: lesser(usual[i].low.mul_int(2), Integer.from_int(0)),
       high: greater(usual[i].high.mul_int(2), Integer.from_int(0)),
       places: usual[i].places,
+      has_every_sample: true,
     }
   })
 }
@@ -99,7 +106,13 @@ fn greater(a: Integer, b: Integer) -> Integer {
 
 // A domain whose ends are small enough to work with in words. It makes the same draws as the Domain
 // that it came from, with the same random numbers.
-pub type SmallDomain { low: Int, high: Int, pub readonly places: Places, digit_count: Size }
+pub type SmallDomain {
+  low: Int,
+  high: Int,
+  pub readonly places: Places,
+  digit_count: Size,
+  pub readonly has_every_sample: Bool,
+}
 
 // This keeps a count of multiples below 2^39, so that one draw of 64 bits picks among them.
 const small_limit = 1 << 37
@@ -107,7 +120,13 @@ const small_limit = 1 << 37
 pub fn Domain.small(self) -> SmallDomain? {
   (low, high) = (try @low.to_int(), try @high.to_int())
   if low < -small_limit or high > small_limit { return none }
-  SmallDomain { low, high, places: try Places.of(@places), digit_count: @digit_count() }
+  SmallDomain {
+    low,
+    high,
+    places: try Places.of(@places),
+    digit_count: @digit_count(),
+    has_every_sample: @has_every_sample,
+  }
 }
 
 pub fn SmallDomain.size(self) -> F64 { F64(max(-@low, @high)) }
@@ -117,7 +136,7 @@ pub fn SmallDomain.number(self, units: Int) -> Number {
 }
 
 // Returns a cell's number in the domain's last place, if the domain has it.
-pub fn SmallDomain.units_of(self, cells: Cells, index: Size) -> Int? {
+pub inline fn SmallDomain.units_of(self, cells: Cells, index: Size) -> Int? {
   units = if cells is :packed(packed) and packed.places == @places {
     packed.units(index)
   } else {

@@ -4,13 +4,18 @@
 // block does to a family, it also does to any part that an earlier block splits from that family.
 import parallel
 import ./engine { Engine }
-import ./lanes { lane_count }
+import ./lanes { Mask, lane_count }
+import ./walk { Walk }
 import ./plan { Plan }
 import ./replay { Batch }
 import ./samples { Samples }
-import ./family
+import ./family { Family }
 
-const blocks_per_job = 8
+const min_jobs = 16
+const max_blocks_per_job = 32
+
+// With fewer families, bounding the last step takes longer than working it out for each of them.
+const families_for_shortcut = 12
 
 // A block that splits no family is calm, and says how many of its rows each one fails.
 type Outlook = flawless | calm(failures: List<u8>) | unsettled
@@ -29,22 +34,67 @@ pub fn Forecast.new(
   first_row: Size,
   block_count: Size,
 ) -> Forecast {
-  jobs = parallel.filled_by(block_count.ceil_div(blocks_per_job), job => {
-    var walk = copy engine.walk, failures = List<u8>()
-    first = job * blocks_per_job
-    List.filled_by(min(blocks_per_job, block_count - first), i => {
-      failures.clear()
-      walk.block.load_run(plan, samples, first_row + (first + i) * lane_count, lane_count)
-      is_whole = walk.run(plan, batch, Size.largest(), batch.size(), part => {
-        failures.push(u8(part.missed.count_ones()))
-      })
-
-      if not is_whole or walk.unsure != 0 { return Outlook.unsettled }
-      if failures.all(count => count == 0) { Outlook.flawless } else { :calm(failures) }
-    })
+  shortcut = if batch.size() >= families_for_shortcut { plan.with_last_given() } else { none }
+  ahead = Lookahead { plan, samples, batch, hull: batch.hull(), shortcut }
+  per_job = (block_count / min_jobs).clamp(1, max_blocks_per_job)
+  jobs = parallel.filled_by(block_count.ceil_div(per_job), job => {
+    first = job * per_job
+    ahead.outlooks(
+      copy engine.walk,
+      first_row + first * lane_count,
+      min(per_job, block_count - first),
+    )
   })
 
   Forecast { first_row, batch, outlooks: jobs.flatten() }
+}
+
+data Lookahead {
+  plan: read Plan,
+  samples: read Samples,
+  batch: read Batch,
+  hull: Family,
+  shortcut: Plan?,
+}
+
+// Families that have come this far differ little by the last step. So one pair of bounds on that
+// step's value settles most rows for all of them, and it's worked out for each only in the others.
+fn Lookahead.outlooks(self, take walk: Walk, first_row: Size, count: Size) -> List<Outlook> {
+  var failures = List.filled(@batch.size(), u8(0)), is_shortcut_useful = true
+  List.filled_by(count, i => {
+    first = first_row + i * lane_count
+    failures.fill(0)
+    walk.block.load_run(@plan, @samples, first, lane_count)
+    if is_shortcut_useful and @shortcut is some(shortcut) {
+      walk.block.bound_last_value(@plan, @hull)
+      if not @add_failures(edit walk, shortcut, edit failures) { return Outlook.unsettled }
+      if walk.unsure == 0 { return outlook_of(failures) }
+
+      var rows = List<Size>()
+      lanes.for_each_in(walk.unsure, k => rows.push(first + k))
+      is_shortcut_useful = rows.size <= lane_count / 4
+      walk.block.load(@plan, @samples, rows)
+    }
+
+    is_calm = @add_failures(edit walk, @plan, edit failures) and walk.unsure == 0
+    if is_calm { outlook_of(failures) } else { :unsettled }
+  })
+}
+
+// Counts each family's failures in the lanes that aren't unsure. Returns false if one is split.
+fn Lookahead.add_failures(self, edit walk: Walk, plan: Plan, edit failures: [u8]) -> Bool {
+  var missed = List<Mask>()
+  missed.reserve(failures.size)
+  if not walk.run(plan, @batch, Size.largest(), @batch.size(), part => missed.push(part.missed)) {
+    return false
+  }
+
+  for i, rows in missed { failures[i] += u8((rows & ~walk.unsure).count_ones()) }
+  true
+}
+
+fn outlook_of(failures: [u8]) -> Outlook {
+  if failures.all(count => count == 0) { :flawless } else { :calm(failures) }
 }
 
 pub fn Forecast.end(self) -> Size { @first_row + @outlooks.size * lane_count }

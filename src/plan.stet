@@ -16,6 +16,7 @@ pub data Plan {
   first_nodes: List<Slot>,  // those that depend on no step
   stages: List<Stage>,
   result_slots: List<Slot>,
+  is_last_given: Bool = false,  // whether the last step's unrounded value is filled in from outside
 }
 
 pub fn Plan.new(formula: Formula, result_columns: [Column]) -> Plan {
@@ -47,6 +48,20 @@ pub fn Plan.up_to(self, depth: Size) -> Plan {
   var plan = copy self
   for edit stage in plan.stages { stage.column = none }
   for edit stage in plan.stages[depth..] { (stage.is_needed, stage.nodes) = (false, []) }
+  plan
+}
+
+// Returns a plan that leaves out the last step's expression, or none if that would save nothing.
+pub fn Plan.with_last_given(self) -> Plan? {
+  last = try @stages.last()
+  if not last.is_needed or not @stages.any(stage => stage.nodes.has(last.step.unrounded)) {
+    return none
+  }
+
+  // A step's nodes all come after the step before it.
+  boundary = @stages[@stages.size - 2].step.slot
+  var plan = Plan { ..self, is_last_given: true }
+  for edit stage in plan.stages { stage.nodes.retain(slot => slot < boundary) }
   plan
 }
 

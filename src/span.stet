@@ -122,6 +122,19 @@ pub fn Span.widen(edit self, units: Int, groups: Groups) {
   @top = 1
 }
 
+// Moves apart the ends that differ, so that neither is possible. Where they're equal, so is the
+// number.
+pub simd fn Span.enclose(edit self, groups: Groups) {
+  simd512.enable()
+  if @top == 0 { return }
+  for k in 0..8 * groups {
+    slack = Int(@ends[0][k] != @ends[1][k])
+    (@ends[0][k], @ends[1][k]) = (@ends[0][k] -% slack, @ends[1][k] +% slack)
+  }
+
+  @size += 1.0
+}
+
 // Returns wider bounds, with at least one digit fewer.
 simd fn Span.shortened(self, groups: Groups) -> Span {
   simd512.enable()

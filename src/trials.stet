@@ -19,19 +19,32 @@ pub type Tries { domains: [SmallDomain], units: List<Lanes>, pub readonly count:
 pub fn Tries.draw(samples: Samples, domains: [SmallDomain], count: Size, edit rng: Rng) -> Tries {
   require count <= lane_count
 
-  var units = List.filled(domains.size, [0; lane_count])
+  // A sample is slow to fetch. If its value is sure to be in the domain, the draws needn't wait for
+  // it.
+  var units = List.filled(domains.size, [0; lane_count]), later = List<(Size, Size, Size)>()
+  later.reserve(count * domains.size / 2)
   for lane in 0..count {
     row = rng.below(samples.row_count())
     for i, domain in domains {
-      own = if rng.below(4) == 0 { sample_units(samples, row, i, domain) } else { none }
-      units[i][lane] = own else domain.draw(edit rng)
+      if rng.below(4) != 0 {
+        units[i][lane] = domain.draw(edit rng)
+      } else if domain.has_every_sample {
+        later.push((i, lane, row))
+      } else {
+        units[i][lane] = sample_units(samples, row, i, domain) else domain.draw(edit rng)
+      }
     }
+  }
+
+  for (i, lane, row) in later {
+    units[i][lane] =
+      sample_units(samples, row, i, domains[i]) else panic("the domain has every sample")
   }
 
   Tries { domains, units, count }
 }
 
-fn sample_units(samples: Samples, row: Size, input: Size, domain: SmallDomain) -> Int? {
+inline fn sample_units(samples: Samples, row: Size, input: Size, domain: SmallDomain) -> Int? {
   page = samples.page_of(row)
   domain.units_of(samples.pages[page].columns[input], row - samples.starts[page])
 }

@@ -62,6 +62,7 @@ pub fn Walk.run(
   visit: fn(Part),
 ) -> Bool {
   (@unsure, @max_failures, @room) = (0, max_failures, max_parts)
+  @is_current.fill(false)
   @walk(plan, batch, Branch { depth: 0, start: 0, end: batch.size(), missed: 0 }, visit)
   @room >= 0
 }
@@ -72,7 +73,11 @@ data Branch { depth: Size, start: Size, end: Size, missed: Mask }
 simd fn Walk.walk(edit self, plan: Plan, batch: Batch, branch: Branch, visit: fn(Part)) {
   simd512.enable()
   stage = plan.stages[branch.depth]
-  for choice in stage.step.first..stage.step.end { @is_current[choice] = false }
+  is_last = branch.depth + 1 == plan.stages.size
+  if not (is_last and plan.is_last_given) {
+    for choice in stage.step.first..stage.step.end { @is_current[choice] = false }
+  }
+
   var start = branch.start
   while start < branch.end and @room >= 0 {
     end = batch.run_end(stage, start, branch.end)
@@ -90,7 +95,6 @@ simd fn Walk.walk(edit self, plan: Plan, batch: Batch, branch: Branch, visit: fn
         continue
       }
 
-      is_last = branch.depth + 1 == plan.stages.size
       if stage.is_needed and not (is_last and @block.is_checked) {
         @set_value(stage, @members[first])
       }
