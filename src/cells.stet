@@ -77,6 +77,10 @@ pub inline fn Packed.is_blank(self, index: Size) -> Bool {
 
 fn Packed.number(self, units: Int) -> Number { :short(Short { units, scale: tens[@places] }) }
 
+pub inline fn Cells.prefetch(self, index: Size) {
+  if self is :packed(packed) { packed.bytes.prefetch(index * packed.width) }
+}
+
 // Returns none for a blank cell.
 pub fn Cells.get(self, index: Size) -> Number? {
   match self {

@@ -9,6 +9,7 @@ part of span
 // Eight numbers, each in four limbs of 30 bits. The first limb is the whole part.
 type Fixed = [[u64; 8]; 4]
 
+const zero: Fixed = [[0; 8]; 4]
 const limb_bits = 30
 const limb_mask: u64 = (1 << limb_bits) - 1
 const limb_base = F64(1 << limb_bits)
@@ -26,23 +27,26 @@ simd fn Span.set_power(edit self, base: Span, exponent: Span, groups: Groups) {
     | exponent.whole_numbers(edit counts, groups)
 
   // A negative exponent turns the base over, and then its high end gives the lesser power.
-  var powers = [[[[u64(0); 8]; 4]; 8]; 2], most: u64 = 0
+  var powers = [[zero; 8]; 2], bases = [zero; 8], overflows = [[u64(0); 8]; 8], most: u64 = 0
   for end in 0..=base.top {
     (same, other) = (end, if end == 0 { base.top } else { 0 })
-    for group in 0..groups {
-      var tops = [0; 8], bottoms = [0; 8], times = [u64(0); 8]
-      for k in 0..8 {
-        lane = 8 * group + k
-        tops[k] = if counts[lane] < 0 { scale } else { base.ends[same][lane] *% shift }
-        bottoms[k] = if counts[lane] < 0 { base.ends[other][lane] *% shift } else { scale }
-        times[k] = u64.wrap(max(counts[lane], 0 -% counts[lane]))
+    var fraction = [[0; lane_count]; 2]
+    fill_pair(edit fraction, groups, k => {
+      if counts[k] < 0 {
+        (scale, base.ends[other][k] *% shift)
+      } else {
+        (base.ends[same][k] *% shift, scale)
       }
+    })
 
-      var overflow = [u64(0); 8]
-      power = raise(fixed_quotient(tops, bottoms, edit overflow), times, edit overflow)
-      lost |= u64(lanes.group_bits(k => overflow[k] >> limb_bits != 0)) << (8 * group)
-      for k in 0..8 { most = max(most, power[0][k]) }
-      powers[end][group] = power
+    set_fixed(edit bases, edit fraction, edit overflows, groups)
+    raise(edit powers[end], bases, counts, edit overflows, groups)
+  }
+
+  for group in 0..groups {
+    lost |= u64(lanes.group_bits(k => overflows[group][k] >> limb_bits != 0)) << (8 * group)
+    for k in 0..8 {
+      most = max(most, max(powers[0][group][0][k], powers[base.top][group][0][k]))
     }
   }
 
@@ -80,58 +84,87 @@ inline fn Span.whole_numbers(self, edit out: Lanes, groups: Groups) -> Mask {
   @inexact(groups) | mask_where(groups, k => out[k] *% scale != @low(k) *% shift)
 }
 
-// `overflow` gathers the bits of each whole part, so any beyond a limb's show that it didn't fit.
-inline fn fixed_quotient(tops: [Int; 8], bottoms: [Int; 8], edit overflow: [u64; 8]) -> Fixed {
-  var limbs = [[u64(0); 8]; 4], rests = [0; 8], inverses = [0.0; 8]
-  for k in 0..8 { inverses[k] = 1.0 / F64(bottoms[k]) }
-  for k in 0..8 {
-    estimate = F64(tops[k]) * inverses[k]
-    (whole, rest) = lanes.divide(tops[k], estimate, bottoms[k])
-    overflow[k] = if estimate < limb_base { u64.wrap(whole) } else { u64.max_value() }
-    (limbs[0][k], rests[k]) = (u64.wrap(whole) & limb_mask, rest)
-  }
-
-  for i in 1..4 {
+// Divides the first of the fraction's lanes by the second, a limb at a time. `overflows` gathers
+// the bits of each whole part, so any beyond a limb's show that it didn't fit.
+inline fn set_fixed(
+  edit out: [Fixed; 8],
+  edit fraction: [Lanes; 2],
+  edit overflows: [[u64; 8]; 8],
+  groups: Groups,
+) {
+  var inverses = [[0.0; 8]; 8]
+  for group in 0..groups {
+    for k in 0..8 { inverses[group][k] = 1.0 / F64(fraction[1][8 * group + k]) }
     for k in 0..8 {
-      estimate = F64(rests[k]) * limb_base * inverses[k]
-      (limb, rest) = lanes.divide(rests[k] *% (1 << limb_bits), estimate, bottoms[k])
-      (limbs[i][k], rests[k]) = (u64.wrap(limb) & limb_mask, rest)
+      is_too_large = F64(fraction[0][8 * group + k]) * inverses[group][k] >= limb_base - 1.0
+      overflows[group][k] |= if is_too_large { u64.max_value() } else { 0 }
     }
   }
 
-  limbs
+  for i in 0..4 {
+    shift = if i == 0 { 1 } else { 1 << limb_bits }
+    for group in 0..groups {
+      var limbs = [0; 8], rests = [0; 8]
+      for k in 0..8 {
+        rest = fraction[0][8 * group + k]
+        estimate = F64(rest) * (F64(shift) * inverses[group][k])
+        (limbs[k], rests[k]) = lanes.divide(rest *% shift, estimate, fraction[1][8 * group + k])
+      }
+
+      for k in 0..8 { out[group][i][k] = u64.wrap(limbs[k]) & limb_mask }
+      for k in 0..8 { fraction[0][8 * group + k] = rests[k] }
+    }
+  }
 }
 
 // Goes through the exponents' bits from the top, so no number on the way is larger than the answer.
-inline fn raise(base: Fixed, times: [u64; 8], edit overflow: [u64; 8]) -> Fixed {
-  var all_bits: u64 = 0, power = [[u64(0); 8]; 4]
-  for k in 0..8 { all_bits |= times[k] }
-  top_bit = (all_bits | 1).bit_width() - 1
-  for bit in reverse 0..=top_bit {
-    var factor = [[u64(0); 8]; 4]
+// Each bit is done for all the groups, since one group's products would wait for each other.
+inline fn raise(
+  edit powers: [Fixed; 8],
+  bases: [Fixed; 8],
+  counts: Lanes,
+  edit overflows: [[u64; 8]; 8],
+  groups: Groups,
+) {
+  var times = [0; lane_count], all_bits = 1
+  fill(edit times, groups, k => max(counts[k], 0 -% counts[k]))
+  for k in 0..8 * groups { all_bits |= times[k] }
+  var bit = 1 << (u64(all_bits).bit_width() - 1)
+  for group in 0..groups {
     for i in 0..4 {
       for k in 0..8 {
-        factor[i][k] = if (times[k] >> bit) & 1 != 0 { base[i][k] } else { u64(i == 0) }
+        powers[group][i][k] = limb_or_one(bases[group][i][k], i, times[8 * group + k] & bit)
       }
-    }
-
-    power = if bit == top_bit {
-      factor
-    } else {
-      fixed_product(fixed_product(power, power, edit overflow), factor, edit overflow)
     }
   }
 
-  power
+  while bit > 1 {
+    bit >>= 1
+    for group in 0..groups {
+      multiply(edit powers[group], edit overflows[group], (own, _, _) => own)
+    }
+
+    for group in 0..groups {
+      multiply(edit powers[group], edit overflows[group], (_, i, k) => {
+        limb_or_one(bases[group][i][k], i, times[8 * group + k] & bit)
+      })
+    }
+  }
+}
+
+// Returns the base's limb if the exponent has this bit, and otherwise that limb of 1.
+inline fn limb_or_one(limb: u64, index: Int, bit: Int) -> u64 {
+  if bit != 0 { limb } else { u64(index == 0) }
 }
 
 inline fn limb_product(a: u64, b: u64) -> u64 { (a & 0xffff_ffff) * (b & 0xffff_ffff) }
 
-inline fn fixed_product(a: Fixed, b: Fixed, edit overflow: [u64; 8]) -> Fixed {
-  var product = [[u64(0); 8]; 4]
+// `other` gives a limb of the other factor, from this one's own limb, its index and its lane.
+inline fn multiply(edit x: Fixed, edit overflow: [u64; 8], other: fn(u64, Int, Int) -> u64) {
+  var wholes = [u64(0); 8], firsts = [u64(0); 8], seconds = [u64(0); 8], thirds = [u64(0); 8]
   for k in 0..8 {
-    (a0, a1, a2, a3) = (a[0][k], a[1][k], a[2][k], a[3][k])
-    (b0, b1, b2, b3) = (b[0][k], b[1][k], b[2][k], b[3][k])
+    (a0, a1, a2, a3) = (x[0][k], x[1][k], x[2][k], x[3][k])
+    (b0, b1, b2, b3) = (other(a0, 0, k), other(a1, 1, k), other(a2, 2, k), other(a3, 3, k))
     fourth = limb_product(a1, b3) +% limb_product(a3, b1) +% limb_product(a2, b2)
     third = limb_product(a0, b3)
       +% limb_product(a3, b0)
@@ -141,15 +174,15 @@ inline fn fixed_product(a: Fixed, b: Fixed, edit overflow: [u64; 8]) -> Fixed {
     second =
       limb_product(a0, b2) +% limb_product(a2, b0) +% limb_product(a1, b1) +% (third >> limb_bits)
     first = limb_product(a0, b1) +% limb_product(a1, b0) +% (second >> limb_bits)
-    whole = limb_product(a0, b0) +% (first >> limb_bits)
-    overflow[k] |= whole
-    product[0][k] = whole & limb_mask
-    product[1][k] = first & limb_mask
-    product[2][k] = second & limb_mask
-    product[3][k] = third & limb_mask
+    wholes[k] = limb_product(a0, b0) +% (first >> limb_bits)
+    (firsts[k], seconds[k], thirds[k]) = (first, second, third)
   }
 
-  product
+  for k in 0..8 { overflow[k] |= wholes[k] }
+  for k in 0..8 { x[0][k] = wholes[k] & limb_mask }
+  for k in 0..8 { x[1][k] = firsts[k] & limb_mask }
+  for k in 0..8 { x[2][k] = seconds[k] & limb_mask }
+  for k in 0..8 { x[3][k] = thirds[k] & limb_mask }
 }
 
 // Returns the floor of `x * scale`, and the first 30 bits of what's left.

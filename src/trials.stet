@@ -21,33 +21,37 @@ pub fn Tries.draw(samples: Samples, domains: [SmallDomain], count: Size, edit rn
 
   // A sample is slow to fetch. If its value is sure to be in the domain, the draws needn't wait for
   // it.
-  var units = List.filled(domains.size, [0; lane_count]), later = List<(Size, Size, Size)>()
-  later.reserve(count * domains.size / 2)
+  var units = List.filled(domains.size, [0; lane_count]), fetches = List<Fetch>()
+  fetches.reserve(count * domains.size / 2)
   for lane in 0..count {
     row = rng.below(samples.row_count())
-    for i, domain in domains {
+    for input, domain in domains {
       if rng.below(4) != 0 {
-        units[i][lane] = domain.draw(edit rng)
-      } else if domain.has_every_sample {
-        later.push((i, lane, row))
+        units[input][lane] = domain.draw(edit rng)
+        continue
+      }
+
+      page = samples.page_of(row)
+      cells = samples.pages[page].columns[input]
+      index = row - samples.starts[page]
+      if domain.has_every_sample {
+        cells.prefetch(index)
+        fetches.push(Fetch { input, lane, page, index })
       } else {
-        units[i][lane] = sample_units(samples, row, i, domain) else domain.draw(edit rng)
+        units[input][lane] = domain.units_of(cells, index) else domain.draw(edit rng)
       }
     }
   }
 
-  for (i, lane, row) in later {
-    units[i][lane] =
-      sample_units(samples, row, i, domains[i]) else panic("the domain has every sample")
+  for Fetch { input, lane, page, index } in fetches {
+    units[input][lane] = domains[input].units_of(samples.pages[page].columns[input], index)
+      else panic("the domain has every sample")
   }
 
   Tries { domains, units, count }
 }
 
-inline fn sample_units(samples: Samples, row: Size, input: Size, domain: SmallDomain) -> Int? {
-  page = samples.page_of(row)
-  domain.units_of(samples.pages[page].columns[input], row - samples.starts[page])
-}
+data Fetch { input: Size, lane: Size, page: Size, index: Size }
 
 pub fn Tries.inputs(self, lane: Size) -> List<Number> {
   List.filled_by(@domains.size, i => @domains[i].number(@units[i][lane]))
