@@ -2,7 +2,7 @@
 import random
 import ./block { Block }
 import ./family
-import ./lanes { lane_count }
+import ./lanes { Lane, Mask, lane_count }
 import ./plan { Plan }
 import ./replay { Batch, Replay, Row }
 import ./rounding { Modes }
@@ -32,24 +32,51 @@ pub fn Engine.new(plan: Plan, samples: Samples) -> Engine? {
 const trial_candidates = 8
 const trial_blocks = 4
 
-// Puts the parts that are left after these rows in `out`. Returns false if the lanes don't settle
-// them all, or if there might have been more than `max_parts` on the way.
+// Takes the batch through these rows, and puts the parts that are left in `out`. It stops early
+// before a row that lanes don't settle, or after one that leaves `limits.full` parts or more.
+// Returns how many rows it took, which is 0 if there were more than `limits.max_parts` to look at.
 pub fn Engine.try_rows(
   edit self,
   plan: Plan,
   samples: Samples,
   batch: Batch,
   rows: Rows,
-  max_parts: Size,
+  limits: Limits,
   edit out: Batch,
-) -> Bool {
+) -> Size {
   out.clear()
   @walk.block.load_run(plan, samples, rows.first, rows.count)
-  fits = @walk.run(plan, batch, rows.max_failures, max_parts, part => {
-    if part.failures <= rows.max_failures { out.push(part.family, part.failures) }
+  var growth = [0; lane_count]
+  is_whole = @walk.run(plan, batch, rows.max_failures, limits.max_parts, part => {
+    if part.failures <= rows.max_failures {
+      out.push(part.family, part.failures)
+      growth[part.born] += 1
+      return
+    }
+
+    dropped = lane_of_last(part.missed, part.failures - rows.max_failures)
+    if dropped > part.born {
+      (growth[part.born], growth[dropped]) = (growth[part.born] + 1, growth[dropped] - 1)
+    }
   })
 
-  fits and @walk.unsure == 0
+  if not is_whole { return 0 }
+  var count = 0, size = 0
+  while count < min(rows.count, @walk.unsure.trailing_zeros()) and size < limits.full {
+    (count, size) = (count + 1, size + growth[count])
+  }
+
+  if count == rows.count or count == 0 { return count }
+  @try_rows(plan, samples, batch, Rows { ..rows, count }, limits, edit out)
+}
+
+pub data Limits { full: Size, max_parts: Size }
+
+// Returns the lane that's `count` from the top of the mask.
+fn lane_of_last(mask: Mask, count: Size) -> Lane {
+  var rest = mask
+  for _ in count..mask.count_ones() { rest &= rest - 1 }
+  lanes.first_in(rest)
 }
 
 // A family that fails more than `max_failures` rows in all is dropped.

@@ -4,7 +4,7 @@
 // its groups depend on where the chunks' edges fall, and that depends on the candidates that lose
 // too. This follows the same course, but only through the chunks that hold a wanted candidate.
 import parallel
-import ./engine { Engine, Rows }
+import ./engine { Engine, Limits, Rows }
 import ./family { Family }
 import ./forecast { Forecast }
 import ./lanes { lane_count }
@@ -42,12 +42,18 @@ data Dealt {
 // A row that makes more chunks than this is split by way of stems.
 const chunks_made_directly = 16
 
+// If a block of rows makes more chunks than this, a shorter block is tried.
+const chunks_tried_ahead = 6
+
 const max_blocks_ahead = 2048
 
 fn Sift.sift(self, chunk: Chunk) -> List<List<Family>> {
   var batch = copy chunk.batch, next = Batch.new(@scout.plan), engine = copy @scout.engine
   var dealt = Dealt { found: List.filled(@fit_count, []), max_failures: chunk.max_failures }
-  var row = chunk.first_row, length = 1, last_split = chunk.first_row, forecast: Forecast? = none
+  var row = chunk.first_row
+  var length = (chunk.first_row / 2).clamp(1, lane_count)
+  var last_split = chunk.first_row
+  var forecast: Forecast? = none
   row_count = @scout.samples.row_count()
   while row < row_count and batch.size() > 0 {
     if not (forecast is some(ahead) and row < ahead.end()) {
@@ -61,24 +67,15 @@ fn Sift.sift(self, chunk: Chunk) -> List<List<Family>> {
 
     count = min(length, forecast?.rest_of_block(row) else row_count - row)
     rows = Rows { first: row, count, max_failures: chunk.max_failures }
-    if count == 1 {
-      @split(edit engine, batch, rows, chunk.targets, edit dealt, edit next)
-    } else if not engine.try_rows(
-      @scout.plan,
-      @scout.samples,
-      batch,
-      rows,
-      2 * @chunk_size - 1,
-      edit next,
-    ) {
-      // The batch may have to be dealt at one of these rows, or one may need Numbers.
-      length = max(min(count / 2, engine.walk.unsure.trailing_zeros()), 1)
+    taken = @take_rows(edit engine, batch, rows, chunk.targets, edit dealt, edit next)
+    if taken == 0 {
+      length = max(count / 4, 1)
       continue
     }
 
     if next.size() > batch.size() { last_split = row }
     swap(edit batch, edit next)
-    (row, length) = (row + count, min(2 * length, lane_count))
+    (row, length) = (row + taken, min(3 * length, lane_count))
   }
 
   @sift_waiting(edit dealt)
@@ -105,9 +102,30 @@ fn Sift.forecast(self, batch: Batch, row: Size, calm_rows: Size) -> Forecast? {
   Forecast.new(@scout.plan, @scout.samples, @scout.engine, batch, row, block_count)
 }
 
-// Takes the batch through one row. The parts are dealt out if there are enough, and any that aren't
-// are left in `rest`.
-fn Sift.split(
+// Takes the batch through some of these rows, and returns how many, which is only 0 if there were
+// several. The parts are dealt out if there are enough, and any that aren't are left in `rest`.
+fn Sift.take_rows(
+  self,
+  edit engine: Engine,
+  batch: Batch,
+  rows: Rows,
+  targets: [Target],
+  edit dealt: Dealt,
+  edit rest: Batch,
+) -> Size {
+  chunk_count = if rows.count == 1 { chunks_made_directly } else { chunks_tried_ahead }
+  limits = Limits { full: 2 * @chunk_size, max_parts: chunk_count * @chunk_size }
+  taken = engine.try_rows(@scout.plan, @scout.samples, batch, rows, limits, edit rest)
+  if taken > 0 and rest.size() >= limits.full {
+    @deal(edit rest, Rows { ..rows, first: rows.first + taken - 1, count: 1 }, targets, edit dealt)
+  }
+
+  if taken > 0 or rows.count > 1 { return taken }
+  @split_by_stems(edit engine, batch, rows, targets, edit dealt, edit rest)
+  1
+}
+
+fn Sift.split_by_stems(
   self,
   edit engine: Engine,
   batch: Batch,
@@ -116,18 +134,6 @@ fn Sift.split(
   edit dealt: Dealt,
   edit rest: Batch,
 ) {
-  if engine.try_rows(
-    @scout.plan,
-    @scout.samples,
-    batch,
-    row,
-    chunks_made_directly * @chunk_size,
-    edit rest,
-  ) {
-    if rest.size() >= 2 * @chunk_size { @deal(edit rest, row, targets, edit dealt) }
-    return
-  }
-
   // The plain search deals out a full hand as soon as it has one, and then any two chunks or more.
   (pair, hand) = (2 * @chunk_size, chunks_held * @chunk_size)
   wanted = targets.map(target => target.family)

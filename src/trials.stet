@@ -107,7 +107,20 @@ data Share { answers: List<Number>, count: Int }
 
 // For each try, returns how many of the probes give each answer, or none if lanes don't settle
 // that.
+// Lanes share a scale, so a try that's unsettled beside larger numbers may be settled by itself.
 pub fn Tries.shares(self, plan: Plan, edit walk: Walk, probes: Batch) -> List<List<Int>?> {
+  var shares = @shares_together(plan, edit walk, probes)
+  for lane, edit found in shares {
+    if found is not none or @count == 1 { continue }
+    var alone = copy self
+    alone.keep(u64(1) << lane)
+    found = alone.shares_together(plan, edit walk, probes)[0]
+  }
+
+  shares
+}
+
+fn Tries.shares_together(self, plan: Plan, edit walk: Walk, probes: Batch) -> List<List<Int>?> {
   @load(plan, edit walk)
   var shares = List.filled(@count, List<Share>()), inexact: Mask = 0, answers = List<Number>()
   groups = walk.block.groups

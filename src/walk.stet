@@ -18,13 +18,15 @@ data Member {
   rising: Mask = 0,
   is_cut: Bool = false,
   ends_class: Bool = false,
+  born: Lane = 0,  // if it ends a class, the lane that parted that from the class before it
   key: i128 = 0,
   rank: Int = 0,
 }
 
 // Part of a family, all of whose candidates gave the same spans. `failures` includes these rows.
+// `born` is the lane that parted it from the part before it, or 0 if they were never together.
 // The last step's span is only set if the rows have no results to check.
-pub data Part { family: [Modes], spans: [Span], missed: Mask, failures: Size }
+pub data Part { family: [Modes], spans: [Span], missed: Mask, failures: Size, born: Lane }
 
 // Scratch space, which is reused from block to block.
 pub type Walk {
@@ -63,12 +65,12 @@ pub fn Walk.run(
 ) -> Bool {
   (@unsure, @max_failures, @room) = (0, max_failures, max_parts)
   @is_current.fill(false)
-  @walk(plan, batch, Branch { depth: 0, start: 0, end: batch.size(), missed: 0 }, visit)
+  @walk(plan, batch, Branch { depth: 0, start: 0, end: batch.size(), missed: 0, born: 0 }, visit)
   @room >= 0
 }
 
 // The families at `start..end` in the batch, which agree on the first `depth` steps.
-data Branch { depth: Size, start: Size, end: Size, missed: Mask }
+data Branch { depth: Size, start: Size, end: Size, missed: Mask, born: Lane }
 
 simd fn Walk.walk(edit self, plan: Plan, batch: Batch, branch: Branch, visit: fn(Part)) {
   simd512.enable()
@@ -83,12 +85,13 @@ simd fn Walk.walk(edit self, plan: Plan, batch: Batch, branch: Branch, visit: fn
     end = batch.run_end(stage, start, branch.end)
     base = @members.size
     @push_members(stage, batch.family(start))
-    @sort_members(base, @members.size, @block.live & ~@unsure)
+    @sort_members(base, @members.size, @block.live & ~@unsure, 0)
 
     var at = base
     while at < @members.size {
       first = at
       at = @follow_class(stage, first)
+      born = max(branch.born, @members[at - 1].born)
       var missed = branch.missed
       if stage.is_needed { missed |= @missed_lanes(stage, @members[first]) }
       if is_in(missed, 0) and batch.failures[start..end].all(before => before >= @max_failures) {
@@ -100,10 +103,10 @@ simd fn Walk.walk(edit self, plan: Plan, batch: Batch, branch: Branch, visit: fn
       }
 
       if is_last {
-        for before in batch.failures[start..end] { @finish(before, missed, visit) }
+        for before in batch.failures[start..end] { @finish(before, missed, born, visit) }
       } else {
         @block.compute(plan, stage.nodes)
-        @walk(plan, batch, Branch { depth: branch.depth + 1, start, end, missed }, visit)
+        @walk(plan, batch, Branch { depth: branch.depth + 1, start, end, missed, born }, visit)
       }
     }
 
@@ -112,7 +115,7 @@ simd fn Walk.walk(edit self, plan: Plan, batch: Batch, branch: Branch, visit: fn
   }
 }
 
-inline fn Walk.finish(edit self, before: Size, missed: Mask, visit: fn(Part)) {
+inline fn Walk.finish(edit self, before: Size, missed: Mask, born: Lane, visit: fn(Part)) {
   if before + Int(is_in(missed, 0)) > @max_failures { return }
   @room -= 1
   if @room >= 0 {
@@ -120,6 +123,7 @@ inline fn Walk.finish(edit self, before: Size, missed: Mask, visit: fn(Part)) {
       family: @family,
       spans: @block.spans,
       missed,
+      born,
       failures: before + missed.count_ones(),
     })
   }
@@ -163,15 +167,15 @@ inline fn Walk.push_members(edit self, stage: Stage, family: [Modes]) {
 
 // Sorts `start..end` into classes that give the same value in all of these lanes. The first lane
 // that tells members apart decides their order, as that row would have for a Replay.
-inline fn Walk.sort_members(edit self, start: Size, end: Size, among: Mask) {
-  if end - start == 1 {
-    @members[start].ends_class = true
-  } else {
-    @sort_several(start, end, among)
-  }
+inline fn Walk.sort_members(edit self, start: Size, end: Size, among: Mask, born: Lane) {
+  if end - start == 1 { @end_class(end, born) } else { @sort_several(start, end, among, born) }
 }
 
-fn Walk.sort_several(edit self, start: Size, end: Size, among: Mask) {
+inline fn Walk.end_class(edit self, end: Size, born: Lane) {
+  (@members[end - 1].ends_class, @members[end - 1].born) = (true, born)
+}
+
+fn Walk.sort_several(edit self, start: Size, end: Size, among: Mask, born: Lane) {
   var telling: Mask = 0
   is_one_choice = @members[start..end].all(member => member.choice == @members[start].choice)
   for member in @members[start..end] {
@@ -195,14 +199,14 @@ fn Walk.sort_several(edit self, start: Size, end: Size, among: Mask) {
     var at = start
     while at < end {
       class_end = at + bring_first_value_forward(edit @members[at..end])
-      @sort_members(at, class_end, telling)
+      @sort_members(at, class_end, telling, if at == start { born } else { lane })
       at = class_end
     }
 
     return
   }
 
-  @members[end - 1].ends_class = true
+  @end_class(end, born)
 }
 
 inline fn Walk.changed_lanes(self, member: Member) -> Mask {
