@@ -128,7 +128,7 @@ pub fn Engine.each_part(
       plan,
       batch,
       row.max_failures,
-      tally.count,
+      Size.largest(),
       part => visit(part.family, part.failures),
     )
   } else {

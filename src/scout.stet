@@ -89,6 +89,23 @@ pub fn Scout.finalists(self, among: [Family], count: Size, max_failures: Size) -
   list.families.map((rows, families) => Finalist { rows, families }).sorted_by(one => one.rows.size)
 }
 
+// Says whether all of the family's candidates surely fail some row from `row_count` up to `end`.
+pub fn Scout.finds_sure_miss(self, family: Family, end: Size) -> Bool {
+  per_job = 16 * lane_count
+  misses = parallel.filled_by((end - @row_count).ceil_div(per_job), job => {
+    var block = copy @engine.walk.block
+    start = @row_count + job * per_job
+    for first in start..min(start + per_job, end) by lane_count {
+      block.load_run(@plan, @samples, first, min(lane_count, end - first))
+      if block.bound(@plan, family).missed != 0 { return true }
+    }
+
+    false
+  })
+
+  misses.has(true)
+}
+
 // The lower this is, the more promising the lead.
 fn Lead.doubt(self) -> Int { 4 * @failed.size + @open.size }
 

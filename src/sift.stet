@@ -162,9 +162,8 @@ fn Sift.pass_hands(self, row_stems: Stems, from: Size, to: Size, edit dealt: Dea
 
 fn Sift.allowance(self, edit dealt: Dealt) -> Size {
   if dealt.is_stale {
-    finalists = @scout.finalists(dealt.earlier_hands, @fit_count, dealt.max_failures)
-    dealt.max_failures =
-      weigh.closest(@scout, finalists, @fit_count).max_failures() else dealt.max_failures
+    finalists = @scout.finalists(dealt.earlier_hands, @fit_count, dealt.max_failures - 1)
+    dealt.max_failures = weigh.last_failures(@scout, finalists, @fit_count) else dealt.max_failures
     dealt.is_stale = false
   }
 

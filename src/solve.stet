@@ -14,6 +14,9 @@ import ./sift { Sift, Target }
 // anyway.
 const rows_scouted = 2048
 
+// A mistyped row rules out all of those at once, which is far quicker to see than to sift up to it.
+const rows_screened = 8 * rows_scouted
+
 pub fn survivors(
   plan: Plan,
   samples: Samples,
@@ -33,6 +36,13 @@ pub fn survivors(
 
   finalists = scout.finalists([family.every_candidate(plan.formula)], 1, 0)
   likely = (finalists.first() else return []).families
+  if scout.finds_sure_miss(
+    family.hull(plan.formula, likely),
+    min(samples.row_count(), rows_screened),
+  ) {
+    return []
+  }
+
   targets = family.merge(plan.formula, likely).map(family => Target { fit: 0, family })
   Sift { scout, chunk_size, fit_count: 1 }.run(targets, 0).flatten()
 }

@@ -93,3 +93,11 @@ test "rows that are replayed ahead give the same groups, though a few split fami
   expect describe(closest(plan, rows, 3, chunk_size))
     == describe(search.closest(plan, rows, 3, chunk_size))
 }
+
+test "a late row that's mistyped leaves no survivor" {
+  late = each("3,2", "3,7")
+  (plan, rows) =
+    loaded("y = x / 2 round any to 0 places", "x,y\n{"4,2\n".repeat(rows_scouted + 70)}{late}\n")
+  expect survivors(plan, rows) == search.survivors(plan, rows)
+  expect survivors(plan, rows).is_empty() == (late == "3,7")
+}

@@ -53,8 +53,8 @@ pub fn Walk.new(take block: Block) -> Walk {
 }
 
 // Calls `visit` on each part that's within `max_failures` after the first row, even if later rows
-// take it beyond that. Stops and returns false if there are more than `max_parts`. The parts are
-// only right for the lanes that aren't `unsure`.
+// take it beyond that. Stops and returns false if there are more than `max_parts`, counting those
+// that are dropped. The parts are only right for the lanes that aren't `unsure`.
 pub fn Walk.run(
   edit self,
   plan: Plan,
@@ -95,6 +95,7 @@ simd fn Walk.walk(edit self, plan: Plan, batch: Batch, branch: Branch, visit: fn
       var missed = branch.missed
       if stage.is_needed { missed |= @missed_lanes(stage, @members[first]) }
       if is_in(missed, 0) and batch.failures[start..end].all(before => before >= @max_failures) {
+        @room -= 1
         continue
       }
 

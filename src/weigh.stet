@@ -51,6 +51,19 @@ pub fn closest(scout: Scout, finalists: [Finalist], count: Size) -> Ranking {
   ranking
 }
 
+// Returns how many rows the last of the `count` closest fits fails, or none if there are fewer
+// fits.
+pub fn last_failures(scout: Scout, finalists: [Finalist], count: Size) -> Size? {
+  var wanted = count
+  for tier in finalists.chunks_by(finalist => finalist.rows.size) {
+    // Each finalist has at least one fit, so there may be no need to tell its fits apart.
+    wanted -= if tier.size >= wanted { wanted } else { closest(scout, tier, wanted).fits.size }
+    if wanted == 0 { return tier[0].rows.size }
+  }
+
+  none
+}
+
 fn weigh(
   scout: Scout,
   edit engine: Engine,
