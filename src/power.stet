@@ -27,7 +27,7 @@ simd fn Span.set_power(edit self, base: Span, exponent: Span, groups: Groups) {
     | exponent.whole_numbers(edit counts, groups)
 
   // A negative exponent turns the base over, and then its high end gives the lesser power.
-  var powers = [[zero; 8]; 2], bases = [zero; 8], overflows = [[u64(0); 8]; 8], most: u64 = 0
+  var powers = [[zero; 8]; 2], bases = [zero; 8], overflows = [[u64(0); 8]; 8]
   for end in 0..=base.top {
     (same, other) = (end, if end == 0 { base.top } else { 0 })
     var fraction = [[0; lane_count]; 2]
@@ -43,13 +43,16 @@ simd fn Span.set_power(edit self, base: Span, exponent: Span, groups: Groups) {
     raise(edit powers[end], bases, counts, edit overflows, groups)
   }
 
+  var wholes = [u64(0); lane_count], most: u64 = 0
   for group in 0..groups {
     lost |= u64(lanes.group_bits(k => overflows[group][k] >> limb_bits != 0)) << (8 * group)
     for k in 0..8 {
-      most = max(most, max(powers[0][group][0][k], powers[base.top][group][0][k]))
+      wholes[8 * group + k] = max(powers[0][group][0][k], powers[base.top][group][0][k])
     }
   }
 
+  for_each_in(lost & first_lanes(8 * groups), k => { wholes[k] = 0 })
+  for k in 0..8 * groups { most = max(most, wholes[k]) }
   var places = 18
   while F64(most + 2) * F64(tens[places]) > max_size { places -= 1 }
   @top = 1
@@ -68,6 +71,13 @@ simd fn Span.set_power(edit self, base: Span, exponent: Span, groups: Groups) {
       @ends[1][8 * group + k] = Int.wrap(high[k] +% ((high_rest[k] +% slack) >> limb_bits) +% 1)
     }
   }
+
+  // A rate of zero, or a term of zero, is common enough to be worth an exact answer.
+  ones = mask_where(groups, k => {
+    (counts[k] == 0) | ((base.low(k) *% shift == scale) & (base.high(k) *% shift == scale))
+  })
+
+  for_each_in(ones, k => { (@ends[0][k], @ends[1][k]) = (tens[places], tens[places]) })
 }
 
 // Writes each lane's number to `out`, and returns the lanes where it isn't a usable exponent.

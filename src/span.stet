@@ -9,8 +9,8 @@ part power
 import cpu/simd512
 import ./cells { tens }
 import ./lanes {
-  Groups, Lane, Lanes, Mask, bracket, fill, fill_pair, lane_count, mask_where, max_quotient,
-  max_size,
+  Groups, Lane, Lanes, Mask, bracket, fill, fill_pair, first_lanes, for_each_in, lane_count,
+  mask_where, max_quotient, max_size,
 }
 import ./number { Number, Short }
 import ./value { Operator }
@@ -341,23 +341,28 @@ simd fn Span.set_quotient(edit self, a: Span, b: Span, groups: Groups) {
 
   lost = a.lost | b.lost | mask_where(groups, k => (b.low(k) <= 0) & (b.high(k) >= 0))
   if lost == u64.max_value() { return @lose() }
-  var least = Int.max_value()
-  for k in 0..8 * groups {
-    gap = max(b.low(k), 0 -% b.high(k))
-    least = min(least, if gap > 0 { gap } else { Int.max_value() })
-  }
+  var gaps = [0; lane_count], least = Int.max_value()
+  fill(edit gaps, groups, k => max(b.low(k), 0 -% b.high(k)))
+  for_each_in(lost & first_lanes(8 * groups), k => { gaps[k] = Int.max_value() })
+  for k in 0..8 * groups { least = min(least, gaps[k]) }
 
-  // The quotient gets as many digits as `divide` can find.
-  var factor = b.divisor, places = a.places - b.places, size = a.size * F64(factor) / F64(least)
+  // The quotient gets as many digits as `divide` can find. That can take a factor of two words.
+  var factor = b.divisor, more = 0, places = a.places - b.places
+  var size = a.size * F64(factor) / F64(least)
   if size > max_quotient { return @set_quotient(a.shortened(groups), b, groups) }
-  while size * 10.0 <= max_quotient and factor <= (1 << 61) / 10 {
-    (factor, places, size) = (factor * 10, places + 1, size * 10.0)
+  while size * 10.0 <= max_quotient and places < max_quotient_places and more < 18 {
+    if factor <= (1 << 61) / 10 { factor *= 10 } else { more += 1 }
+    (places, size) = (places + 1, size * 10.0)
   }
 
+  (low_bits, whole_factor) = (factor *% tens[more], F64(factor) * F64(tens[more]))
   @describe(places, a.divisor, size + 1.0, lost)
   @set_by_corners(a, b, 1, groups, (x, y) => {
-    dividend = x *% factor
-    estimate = F64(x) * F64(factor) / F64(y)
+    dividend = x *% low_bits
+    estimate = F64(x) * whole_factor / F64(y)
     bracket(if y < 0 { 0 -% dividend } else { dividend }, estimate, max(y, 0 -% y))
   })
 }
+
+// A tiny quotient with more places than this couldn't be rounded or added to.
+const max_quotient_places = 18

@@ -85,6 +85,8 @@ test ends_of {
   :multiply, "1.0000000001", "3.0000000001" => "3.0000000004 3.00000000040001"
   :divide, "1", "3"                         => "0.33333333333333333333... 0.33333333333333333333..."
   :divide, "1", "-3"                        => "-0.333333333333334 -0.333333333333333"
+  :divide, "1", "-1.23456789012345678"      => "-0.81000000729001 -0.81000000729"
+  :power, "1.000", "360"                    => "1 1"
   :divide, "1", "0"                         => "lost"
   :power, "1.005", "360"                    => "6.02257521226321618 6.02257521226321619"
   :power, "1.005", "-360"                   => "0.166041928038323529 0.16604192803832353"
