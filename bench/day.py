@@ -130,10 +130,9 @@ def run(program, folder, job):
     """Returns the report, the seconds that it took, and the peak memory in MB."""
     files = [f"{folder}/{JOBS[job]}.formula", f"{folder}/{job}.csv"]
     start = time.perf_counter()
-    child = subprocess.Popen([program, *files], stdout=subprocess.PIPE)
-    report = child.stdout.read()
-    usage = os.wait4(child.pid, 0)[2]
-    return report, time.perf_counter() - start, usage.ru_maxrss / 1024
+    # A child of Python's would count Python's own memory in its peak, so GNU time starts it.
+    done = subprocess.run(["time", "-f", "%M", program, *files], capture_output=True)
+    return done.stdout, time.perf_counter() - start, int(done.stderr.split()[-1]) / 1024
 
 
 def time_all(folder, *programs):

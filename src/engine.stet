@@ -16,6 +16,7 @@ pub type Engine { pub walk: Walk, replay: Replay }
 // long for them. The plain search is then quicker. This tries a few candidates, on rows from all
 // over.
 pub fn Engine.new(plan: Plan, samples: Samples) -> Engine? {
+  if plan.stages.size > max_steps { return none }
   var walk = Walk.new(try Block.new(plan)), rng = random.new(0), tried = 0, unsure = 0
   all = family.every_candidate(plan.formula)
   picked = List.filled_by(trial_candidates, _ => family.pick_candidate(plan.formula, all, edit rng))
@@ -28,6 +29,10 @@ pub fn Engine.new(plan: Plan, samples: Samples) -> Engine? {
 
   if unsure > 1 + tried / 16 { none } else { Engine { walk, replay: Replay.new(plan) } }
 }
+
+// A Walk takes more stack and memory for each step than a Replay, so longer formulas are left to
+// that.
+const max_steps = 10_000
 
 const trial_candidates = 8
 const trial_blocks = 4
