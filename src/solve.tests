@@ -60,7 +60,7 @@ test "the closest fits are the plain search's, in the same groups" (
   }
 }
 
-test "a hand of parts narrows the search for the next, as it does in the plain one" (seed: Int) {
+fn narrows_as_plain_search(seed: Int, chunk_size: Size) -> Bool {
   var rng = random.new(seed), csv = "x,total\n"
   steps = """
     a = x / 7    round none or half_up, down, up to 1..3 places
@@ -75,7 +75,15 @@ test "a hand of parts narrows the search for the next, as it does in the plain o
   }
 
   (plan, rows) = loaded(steps, csv)
-  expect describe(closest(plan, rows, 3, 1)) == describe(search.closest(plan, rows, 3, 1))
+  describe(closest(plan, rows, 3, chunk_size))
+    == describe(search.closest(plan, rows, 3, chunk_size))
+}
+
+test "a hand of parts narrows the search for the next, as it does in the plain one" (
+  seed: Int,
+  size: u8,
+) {
+  expect narrows_as_plain_search(seed, 1 + size % 3)
 }
 
 test "rows that are replayed ahead give the same groups, though a few split families" (seed: Int) {

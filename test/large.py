@@ -100,6 +100,30 @@ def billions_of_candidates():
     assert re.search(rf"502 +total +{rows[500][-1]} +{rows[500][-1] - 1} ", closest), closest
 
 
+def groups_of_the_plain_search():
+    """Here the plain search's groups depend on how its first hands narrow the later ones."""
+    formula = """
+        daily = rate / 36500        round none or any to 5..9 places
+        per_day = balance * daily   round none or any to 2..6 places
+        interest = per_day * days   round none or any to 2..6 places
+        local = interest * exchange round none or any to 2..6 places
+        tax = local * 0.0825        round none or any to 2..6 places
+        total = local + tax         round any to 2 places
+    """
+    rows = """
+        18.259,7718.64,59,1.7462,430.60 5.262,7375.86,83,0.7732,73.85
+        2.208,7341.26,78,0.5496,20.60 13.729,13646.37,75,0.8109,337.93
+        5.873,6787.98,56,1.2305,81.46 4.190,19254.52,85,0.5342,108.64
+        9.183,12717.23,19,0.7555,49.72 9.080,16990.77,66,1.0812,326.52
+        10.761,12179.19,3,0.9116,10.63 12.504,4419.81,51,0.5479,45.81
+        3.271,2096.14,32,0.6608,4.30 10.681,2967.61,54,1.2825,65.08
+    """
+    report = run(formula, "rate,balance,days,exchange,total", [[row] for row in rows.split()], exit_code=1)
+    sizes = re.findall(r"Group \d+, with ([\d,]+):", report.split("\n2. ")[1])
+    expected = "150,480 51,840 16,320 7,680 6,400 5,120 1,824 1,792 1,664 960 960 512 448"
+    assert sizes == expected.split(), sizes
+
+
 def thousands_of_digits():
     formula = """
         monthly = rate / 1200            round none or any to 6..14 places
@@ -127,5 +151,6 @@ def a_million_rows():
 
 
 billions_of_candidates()
+groups_of_the_plain_search()
 thousands_of_digits()
 a_million_rows()

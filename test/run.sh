@@ -23,6 +23,10 @@ printf 'amount,fee\n3,0.04\n5,0.08\n1.10,0.02\n0.10,0.00\n' > fits.csv
 expect_exit 0 fee.formula fits.csv
 expect_text 'fee  half_even to 2 places'
 
+# A pipe can't be read in pieces.
+cat fits.csv | expect_exit 0 fee.formula /dev/stdin
+expect_text 'fee  half_even to 2 places'
+
 printf 'amount,fee\n3,0.07\n' > wrong.csv
 expect_exit 1 fee.formula wrong.csv
 expect_text 'No candidate reproduces every result'
