@@ -1,6 +1,5 @@
 // Reads the usual kind of CSV quickly: no quotes, no blank lines, and one kind of line break.
 // It finds all the cells first, and then converts a column at a time, eight cells side by side.
-import hint
 import masks
 import cpu/simd512
 import ./cells { Cells, Draft, blank }
@@ -175,7 +174,6 @@ inline fn top_bytes(count: u64) -> u64 {
 }
 
 fn read_slowly(cell: [u8]) -> (Int, i8)? {
-  hint.no_inline()
   text = try cell.utf8()
   if text.is_blank() { (0, blank) } else { cells.small_form(try digits.parse(text.trim())) }
 }
