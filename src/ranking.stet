@@ -36,8 +36,11 @@ pub fn Ranking.bar(self) -> read Fit? {
 
 pub fn Fit.is_beyond(self, bar: read Fit?) -> Bool { bar is some(fit) and compare(self, fit) > 0 }
 
-pub fn Fit.allow_for(edit self, take miss_size: Value) {
-  if miss_size.compare(@worst_miss) > 0 { @worst_miss = miss_size }
+// Says whether only the misses themselves could tell the two apart.
+pub fn Fit.ties_with(self, bar: read Fit?) -> Bool {
+  bar is some(fit)
+    and @failing_rows == fit.failing_rows
+    and @worst_miss.compare(fit.worst_miss) == 0
 }
 
 // Adds families that have been through every row, so that each one's candidates all behave alike.

@@ -10,16 +10,18 @@ import ./ranking { Fit, Miss, Ranking }
 import ./replay { Batch }
 import ./samples { Samples }
 import ./scout { Finalist, Scout }
+import ./value { Value }
 import ./splitter { Split }
 import ./rounding { Modes }
 
-// A family, with its misses in some of its failing rows, and the rest of those rows. No candidate
-// in it is closer than `best_case`.
+// A family, and the failing rows in which its answers may yet differ. No candidate in it has a
+// smaller worst miss than `worst`. `replayed` has its misses in the rows that took Numbers to
+// settle.
 data Entry {
   family: Family,
-  settled: List<Miss> = [],
   open: List<Size>,
-  best_case: Fit,
+  worst: Value = :number(Number.whole(0)),
+  replayed: List<Miss> = [],
   split: Split? = none,
 }
 
@@ -72,66 +74,55 @@ fn weigh(
   bar: read Fit?,
   edit found: Ranking,
 ) {
-  no_miss = Fit {
-    misses: [],
-    failing_rows: rows.size,
-    worst_miss: :number(Number.whole(0)),
-    families: [],
-  }
-
-  var entries: List<Entry> = [Entry { family, open: rows, best_case: no_miss }]
+  var entries: List<Entry> = [Entry { family, open: rows }]
   tighten(scout, edit engine.walk.block, edit entries[0])
   while entries.pop() is some(entry) {
-    if entry.best_case.is_beyond(bar) or entry.best_case.is_beyond(found.bar()) { continue }
+    var best_case = Fit {
+      misses: [],
+      failing_rows: rows.size,
+      worst_miss: entry.worst,
+      families: [],
+    }
+
+    if best_case.is_beyond(bar) or best_case.is_beyond(found.bar()) { continue }
+
+    // A list of misses is long, and is only needed to break a tie or to be reported.
+    if entry.open.is_empty() or best_case.ties_with(bar) or best_case.ties_with(found.bar()) {
+      best_case.misses = lowest_misses(scout, edit engine, entry, rows) else []
+      if best_case.is_beyond(bar) or best_case.is_beyond(found.bar()) { continue }
+    }
+
     if entry.open.is_empty() {
-      found.add(Fit { ..entry.best_case, families: [entry.family] })
+      best_case.families.push(entry.family)
+      found.add(best_case)
       continue
     }
 
     var parts = divide(scout, edit engine, entry)
     for edit part in parts { tighten(scout, edit engine.walk.block, edit part) }
-    parts.sort_with((a, b) => a.best_case.is_beyond(b.best_case))
+    parts.sort_with((a, b) => a.worst.compare(b.worst) > 0)
     entries.append(parts)
   }
 }
 
 fn divide(scout: Scout, edit engine: Engine, entry: Entry) -> List<Entry> {
-  // The worst miss of a part can't be less than that of the whole.
-  var whole = Entry {
-    family: entry.family,
-    settled: entry.settled,
-    open: entry.open,
-    best_case: Fit { ..entry.best_case, misses: [] },
-  }
-
   if entry.split is some(split) {
     return scout.splitter.divide(scout.plan, engine.walk.block, entry.family, split)
-      .map(family => Entry { ..whole, family })
+      .map(family => Entry { ..entry, family, split: none })
   }
 
   // Bounds can do no more, so the rows are replayed on Numbers until one of them splits the family.
-  batch = Batch.of(scout.plan, [entry.family])
-  whole.open.clear()
+  var whole = Entry { ..entry, open: [] }
   for done, row in entry.open {
-    var outcomes = List<(Family, List<Miss>)>()
-    engine.replay_exactly(
-      scout.plan,
-      scout.samples,
-      batch,
-      Rows { first: row, max_failures: 1 },
-      part => {
-        outcomes.push((copy part.family, ranking.misses_of(part, scout.plan, scout.samples, row)))
-      },
-    )
-
-    if outcomes is [(_, misses)] {
-      whole.settle(misses, scout.samples)
+    outcomes = outcomes_of(scout, edit engine, entry.family, row)
+    if outcomes is [only] {
+      whole.settle(only.misses, scout.samples)
       continue
     }
 
-    return outcomes.map(((family, misses)) => {
-      var part = Entry { ..whole, family, open: entry.open[done + 1..] }
-      part.settle(misses, scout.samples)
+    return outcomes.map(outcome => {
+      var part = Entry { ..whole, family: outcome.family, open: entry.open[done + 1..] }
+      part.settle(outcome.misses, scout.samples)
       part
     })
   }
@@ -139,49 +130,95 @@ fn divide(scout: Scout, edit engine: Engine, entry: Entry) -> List<Entry> {
   [whole]
 }
 
-fn Entry.settle(edit self, misses: [Miss], samples: Samples) {
-  for miss in misses { @best_case.allow_for(miss.size(samples)) }
-  @settled.extend(misses)
+data Outcome { family: Family, misses: List<Miss> }
+
+fn outcomes_of(scout: Scout, edit engine: Engine, family: Family, row: Size) -> List<Outcome> {
+  var outcomes = List<Outcome>()
+  batch = Batch.of(scout.plan, [family])
+  engine.replay_exactly(
+    scout.plan,
+    scout.samples,
+    batch,
+    Rows { first: row, max_failures: 1 },
+    part => {
+      misses = ranking.misses_of(part, scout.plan, scout.samples, row)
+      outcomes.push(Outcome { family: part.family, misses })
+    },
+  )
+
+  outcomes
 }
 
-// Settles the open rows that the family's bounds allow, and works out its best case.
-fn tighten(scout: Scout, edit block: Block, edit entry: Entry) {
-  var lowest = List<Miss>(), are_misses_known = true
-  all_rows = replace(edit entry.open, [])
-  for rows in all_rows.chunks(lane_count) {
-    block.load(scout.plan, scout.samples, rows)
-    _ = block.bound(scout.plan, entry.family)
-    verdicts = List.filled_by(
-      block.known.size,
-      column => block.judge(column, block.spans[scout.plan.result_slots[column]]),
-    )
-    var open: Mask = 0
-    for column, slot in scout.plan.result_slots {
-      open |= verdicts[column].unsure
-        | (verdicts[column].missed & block.spans[slot].inexact(block.groups))
-      if verdicts[column].unsure != 0 { are_misses_known = false }
-    }
+fn Entry.settle(edit self, misses: [Miss], samples: Samples) {
+  for miss in misses { @allow_for(miss.size(samples)) }
+  @replayed.extend(misses)
+}
 
-    for column, slot in scout.plan.result_slots {
-      got = block.spans[slot]
-      if verdicts[column].missed == 0 { continue }
-      entry.best_case.allow_for(
-        :number(block.least_worst_miss(column, got, verdicts[column].missed))
-      )
-      for_each_in(verdicts[column].missed, k => {
-        miss = Miss { row: rows[k], column, got: :number(got.number(got.low(k))) }
-        if is_in(open, k) { lowest.push(miss) } else { entry.settled.push(miss) }
-      })
-    }
+fn Entry.allow_for(edit self, take miss_size: Value) {
+  if miss_size.compare(@worst) > 0 { @worst = miss_size }
+}
 
-    for_each_in(open, k => entry.open.push(rows[k]))
-    scout.splitter.consider(scout.plan, block, entry.family, open, edit entry.split)
+// For each result column, the lanes that surely miss it. In the `unsure` lanes there may be other
+// misses, and in the `open` ones, which include those, the answers may differ.
+data Survey { missed: List<Mask> = [], unsure: Mask = 0, open: Mask = 0 }
+
+fn Survey.of(scout: Scout, edit block: Block, family: Family, rows: [Size]) -> Survey {
+  block.load(scout.plan, scout.samples, rows)
+  _ = block.bound(scout.plan, family)
+  var survey = Survey {}
+  for column, slot in scout.plan.result_slots {
+    verdict = block.judge(column, block.spans[slot])
+    survey.missed.push(verdict.missed)
+    survey.unsure |= verdict.unsure
+    survey.open |= verdict.unsure | (verdict.missed & block.spans[slot].inexact(block.groups))
   }
 
-  // Ties are broken by the misses' values, so the lowest of those are the best case. But if it
-  // isn't known which results are missed, then only an empty list is sure to come first.
-  if not are_misses_known { return }
-  lowest.extend(entry.settled)
-  lowest.sort_by_int(miss => miss.row * block.known.size + miss.column)
-  entry.best_case.misses = lowest
+  survey
+}
+
+// Closes the rows that the family's bounds settle, and raises its worst miss to what they show.
+fn tighten(scout: Scout, edit block: Block, edit entry: Entry) {
+  all_rows = replace(edit entry.open, [])
+  for rows in all_rows.chunks(lane_count) {
+    survey = Survey.of(scout, edit block, entry.family, rows)
+    for column, missed in survey.missed {
+      if missed == 0 { continue }
+      got = block.spans[scout.plan.result_slots[column]]
+      entry.allow_for(:number(block.least_worst_miss(column, got, missed)))
+    }
+
+    for_each_in(survey.open, k => entry.open.push(rows[k]))
+    scout.splitter.consider(scout.plan, block, entry.family, survey.open, edit entry.split)
+  }
+}
+
+// Returns the misses with the lowest answer that each could have, which is its only one once no row
+// is open. Returns none if it isn't yet known which results are missed.
+fn lowest_misses(scout: Scout, edit engine: Engine, entry: Entry, all_rows: [Size]) -> List<Miss>? {
+  var misses = List<Miss>(), replayed = entry.replayed[..]
+  misses.reserve(all_rows.size)
+  for rows in all_rows.chunks(lane_count) {
+    survey = Survey.of(scout, edit engine.walk.block, entry.family, rows)
+    for k, row in rows {
+      count = replayed.partition_point(miss => miss.row <= row)
+      if count > 0 {
+        misses.extend(replayed[..count])
+        replayed = replayed[count..]
+      } else if entry.open.is_empty() and is_in(survey.open, k) {
+        // The row was settled beside other rows, on a finer scale.
+        misses.extend(outcomes_of(scout, edit engine, entry.family, row)[0].misses)
+      } else if is_in(survey.unsure, k) {
+        return none
+      } else {
+        for column, slot in scout.plan.result_slots {
+          got = engine.walk.block.spans[slot]
+          if is_in(survey.missed[column], k) {
+            misses.push(Miss { row, column, got: :number(got.number(got.low(k))) })
+          }
+        }
+      }
+    }
+  }
+
+  misses
 }
