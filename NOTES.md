@@ -5,6 +5,9 @@
   worst miss.
 - SPEC.md doesn't say which inputs the old system accepts. Here a suggested input stays near the
   samples, unless the formula gives a range for it.
+- SPEC.md doesn't say how explanations are grouped. Here the groups are those that the plain search
+  happens to make, so that reports stay the same. If any grouping would do, most of src/sift.stet and
+  src/stems.stet could go, and with them about half of the time to find the closest.
 
 ## Rules that must always hold
 1. An explanation that's listed reproduces every result that I supplied, to the last digit.

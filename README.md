@@ -79,18 +79,38 @@ printed, which can include steps in the middle. A blank result is unknown. Numbe
 decimals of any length, such as `-1234.50`.
 
 ## Speed
-Candidates that give the same values are replayed as one, and dropped at their first mismatch. On
-four cores, 38 billion candidates (seven steps) against 1,000 rows took 0.1 s, and 648 against a
-million rows took 0.5 s. Finding the closest is slower, as a candidate then outlives a mismatch: the
-38 billion took 3 s with one wrong row, and 28 s against 20 rows that were all wrong.
+Rows are replayed 64 at a time, as scaled integers in machine words, on all cores. A number that's
+too long for a word is held between two such integers, and its row is replayed at full length if
+they don't settle how it rounds. Bounds on what a whole family of candidates can give rule out most
+of them without trying each one.
+
+`bench/day.py` writes and times these jobs. The times are for four cores with AVX-512.
+
+| Candidates | Rows | Time | Memory | Before tuning |
+|-|-|-:|-:|-:|
+| 927 million, for interest and tax | 1,000,000 that fit | 35 ms | 18 MB | 1.0 s, 235 MB |
+| | 5,000, with 10 mistyped | 10 ms | 5 MB | 2.5 s, 6 MB |
+| | 200, with 50 a cent out | 10 ms | 6 MB | 9.9 s, 8 MB |
+| | 50 that are all wrong | 13 ms | 5 MB | 6.1 s, 8 MB |
+| 42,632, for a loan's payment | 100,000 that fit | 13 ms | 6 MB | 0.57 s, 23 MB |
+| | 10,000, with 10 mistyped | 16 ms | 5 MB | 5.9 s, 7 MB |
+
+It takes longer when many explanations are left, since each is checked against every row. A million
+rows from a system that rounded only its last step, which left 1,916, took 2 s. If words would often
+fail to settle a row, as with cells of more than 16 digits, the whole job goes to the plain search,
+at about the speed in the last column.
 
 ## What's proved, and what's tested
-**Proved,** for numbers of any length:
+**Proved,** for the full-length numbers that the plain search uses:
 - Adding, subtracting, multiplying, taking a reciprocal (which is how it divides) and comparing are
   exact. A long sum uses a common divisor from the library, which is checked on every call.
 - Each of the eight modes rounds a number as the table says, to any unit.
 
 **Only tested:**
+- The arithmetic, bounds and rounding in machine words, which decide nearly every row of an ordinary
+  job. They're compared with the full-length numbers, on generated cases.
+- The quick search gives just what the plain one does: the same explanations in the same groups, the
+  same closest candidates and the same suggested input. This too is on generated cases.
 - The survivors are exactly the candidates that reproduce every result. Nothing is closer than the
   closest, and their failing rows are right. Each explanation gives the answer that it's listed
   under for a suggested input, and those answers differ. These are compared with a plain model that

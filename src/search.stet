@@ -1,4 +1,6 @@
-// Takes every candidate through the rows. They start as one family, which each row splits and
+// The plain search, which ./solve has to agree with and falls back on.
+//
+// It takes every candidate through the rows. They start as one family, which each row splits and
 // prunes. Once there are enough parts, they go through the remaining rows in chunks, on all cores.
 import parallel
 import ./family { Family }
