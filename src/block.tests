@@ -47,3 +47,14 @@ test "rows are loaded from pages with different places" {
   expect rows.pages.size == 2
   expect block.bound(plan, family.every_candidate(parsed)) == Verdict { missed: 0b0_1010 }
 }
+
+test "a column is lost if one page's places would make another's numbers too long" {
+  parsed = formula.parse("y = x round half_up to 1 place")
+  fine = each("0.25", "0.000000000000000001")
+  rows = samples.parse("x,y\n{"2,2\n".repeat(4095)}36028797018963967,4\n{fine},0.3\n", parsed)
+  plan = Plan.new(parsed, rows.result_columns)
+  var block = Block.new(plan) else panic("this unit is short")
+  block.load_run(plan, rows, 4095, 2)
+  expect block.spans[parsed.inputs[0].slot].lost & block.live == 0b11
+  expect block.bound(plan, family.every_candidate(parsed)) == Verdict { unsure: 0b11 }
+}

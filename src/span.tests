@@ -1,12 +1,13 @@
-import random
+import big { Integer }
+import random { Rng }
 import ./digits
 import ./lanes { is_in }
-import ./spans { Sample, any_sample, holds }
+import ./spans { Sample, any_groups, any_sample, holds, rubbish }
 import ./value { Value }
 
-fn applied(operator: Operator, a: Span, b: Span) -> Span {
-  var out = Span {}
-  out.apply(operator, a, b, 1)
+fn applied(operator: Operator, a: Span, b: Span, groups: Groups = 1) -> Span {
+  var rng = random.new(a.low(0)), out = rubbish(edit rng)
+  out.apply(operator, a, b, groups)
   out
 }
 
@@ -14,32 +15,71 @@ fn exact(operator: Operator, a: Sample, b: Sample, lane: Lane) -> Value {
   value.apply(operator, :number(a.numbers[lane]), :number(b.numbers[lane]))
 }
 
-fn bounds_all(span: Span, values: fn(Lane) -> Value) -> Bool {
-  8.all_below(
-    lane => is_in(span.lost, lane) or (values(lane) is :number(n) and holds(span, lane, n))
-  )
+fn bounds_all(span: Span, groups: Groups, is_strict: Bool, values: fn(Lane) -> Value) -> Bool {
+  (8 * groups).all_below(lane => {
+    is_in(span.lost, lane) or (values(lane) is :number(n) and holds(span, lane, n, is_strict))
+  })
 }
 
-test "a lane that isn't lost holds the exact answer" (seed: Int) {
+fn constant_sample(edit rng: Rng) -> Sample {
+  number = number_on_scale(rng.below(10.pow(rng.below(19))) - 2, rng.below(6), 1)
+  Sample { span: Span.constant(number), numbers: List.filled(lane_count, number) }
+}
+
+test "a lane that isn't lost holds the exact answer" (seed: Int, is_strict: Bool) {
   var rng = random.new(seed)
-  for _ in 0..10 {
-    (a, b) = (any_sample(edit rng), any_sample(edit rng))
+  for _ in 0..3 {
+    groups = any_groups(edit rng)
+    a = any_sample(edit rng, groups, is_strict)
+    b = if rng.chance(0.2) {
+      constant_sample(edit rng)
+    } else {
+      any_sample(edit rng, groups, is_strict)
+    }
+
     for operator in [Operator.add, :subtract, :multiply, :divide, :min, :max] {
-      expect bounds_all(applied(operator, a.span, b.span), lane => exact(operator, a, b, lane))
+      out = applied(operator, a.span, b.span, groups)
+      expect bounds_all(out, groups, is_strict, lane => exact(operator, a, b, lane))
     }
   }
 }
 
-test "a choice holds the branch that's taken" (seed: Int) {
-  var rng = random.new(seed), chosen = Span {}
-  (a, c, d) = (any_sample(edit rng), any_sample(edit rng), any_sample(edit rng))
-  b = if rng.chance(0.5) { any_sample(edit rng) } else { Sample { ..a, numbers: a.numbers } }
+test "a choice holds the branch that's taken" (seed: Int, is_strict: Bool) {
+  var rng = random.new(seed), chosen = rubbish(edit rng)
+  groups = any_groups(edit rng)
+  [a, other, c, d] =
+    List.filled_by(4, _ => any_sample(edit rng, groups, is_strict)) else panic("there are four")
+  b = if rng.chance(0.5) { other } else { a }
   for operator in [Operator.less, :at_most, :equal, :unequal] {
-    chosen.set_choice(applied(operator, a.span, b.span), c.span, d.span, 1)
-    expect bounds_all(chosen, lane => {
+    chosen.set_choice(applied(operator, a.span, b.span, groups), c.span, d.span, groups)
+    expect bounds_all(chosen, groups, is_strict, lane => {
       value.choose(exact(operator, a, b, lane), :number(c.numbers[lane]), :number(d.numbers[lane]))
     })
   }
+}
+
+test "bounds that are moved apart hold their old ends strictly" (seed: Int) {
+  var rng = random.new(seed)
+  groups = any_groups(edit rng)
+  sample = any_sample(edit rng, groups, is_strict: false)
+  var enclosed = copy sample.span, widened = copy sample.span
+  enclosed.enclose(groups)
+  widened.widen(5, groups)
+  expect bounds_all(enclosed, groups, true, lane => :number(sample.numbers[lane]))
+  step = sample.span.number(each(-5, 5))
+  expect bounds_all(widened, groups, false, lane => :number(sample.numbers[lane].plus(step)))
+}
+
+test "lanes are the same only if their numbers are" (seed: Int) {
+  var rng = random.new(seed)
+  groups = any_groups(edit rng)
+  a = any_sample(edit rng, groups)
+
+  // These have one more place, and are the same as a's in every other lane unless they wrap around.
+  var b = Span { places: a.span.places + 1, divisor: a.span.divisor, size: max_size, lost: 0 }
+  for k in 0..lane_count { b.ends[0][k] = (a.span.low(k) *% 10 +% k % 2) % (1 << 61) }
+  same = a.span.same_lanes(b, groups)
+  expect (8 * groups).all_below(k => not is_in(same, k) or a.numbers[k].equals(b.number(b.low(k))))
 }
 
 fn constant(text: Str) -> Span {
@@ -47,11 +87,13 @@ fn constant(text: Str) -> Span {
 }
 
 test "a power holds the exact answer" (seed: Int) {
-  var rng = random.new(seed), base = any_sample(edit rng)
+  var rng = random.new(seed)
+  groups = any_groups(edit rng)
+  var base = any_sample(edit rng, groups)
   if rng.chance(0.7) {
     // These are near 1, so that high powers of them fit.
     base.span.describe(12, 3, 4e12, 0)
-    for lane in 0..8 {
+    for lane in 0..8 * groups {
       low = 3 * 10.pow(12) + rng.below(10.pow(11)) - 10.pow(10)
       (base.span.ends[0][lane], base.span.ends[1][lane]) = (low, low + 2)
       base.numbers[lane] = base.span.number(low + base.span.top)
@@ -59,17 +101,75 @@ test "a power holds the exact answer" (seed: Int) {
   }
 
   var exponent = Sample { span: Span { places: 1, size: 4000.0, lost: 0 }, numbers: [] }
-  for lane in 0..8 {
+  for lane in 0..8 * groups {
     tenths =
       10 * (rng.below([4, 400][rng.below(2)]) * [1, 1, -1][rng.below(3)]) + Int(rng.chance(0.1))
     exponent.span.ends[0][lane] = tenths
     exponent.numbers.push(exponent.span.number(tenths))
   }
 
-  expect bounds_all(
-    applied(:power, base.span, exponent.span),
-    lane => exact(:power, base, exponent, lane),
+  out = applied(:power, base.span, exponent.span, groups)
+  expect bounds_all(out, groups, true, lane => exact(:power, base, exponent, lane))
+}
+
+const fine_bits = 200
+
+// An exact power would have millions of digits. This has `fine_bits` after the point, and rounds
+// each step the same way, so it's surely on that side of the exact one.
+fn fine_power(top: Int, bottom: Int, exponent: Int, way: Round) -> Integer {
+  one = Integer.from_int(1).shl(fine_bits)
+  var power = copy one, rest = exponent
+  var square = one.mul_int(top).div_rounded(Integer.from_int(bottom), way) else panic("zero")
+  while rest > 0 {
+    if rest % 2 == 1 {
+      power = power.mul(square).div_rounded(one, way) else panic("zero")
+    }
+
+    (square, rest) = (square.mul(square).div_rounded(one, way) else panic("zero"), rest / 2)
+  }
+
+  power
+}
+
+// Raises `units / 10^15` to each lane's exponent.
+fn holds_high_powers(bases: [Int], exponents: [Int]) -> Bool {
+  var base = Span { places: 15, size: 2e15, lost: 0 }, exponent = Span { size: 2e6, lost: 0 }
+  for k in 0..lane_count {
+    (base.ends[0][k], exponent.ends[0][k]) = (bases[k], exponents[k])
+  }
+
+  out = applied(:power, base, exponent, 8)
+  out.lost == 0 and lane_count.all_below(k => {
+    (top, bottom) = if exponents[k] < 0 { (tens[15], bases[k]) } else { (bases[k], tens[15]) }
+    [Round.floor, :ceiling].all(way => {
+      fine = fine_power(top, bottom, exponents[k].abs(), way)
+      holds(out, k, Number.scaled(fine, Integer.from_int(1).shl(fine_bits)))
+    })
+  })
+}
+
+test "a power's bounds allow for all that's lost with an exponent near a million" (seed: Int) {
+  var rng = random.new(seed)
+  reach = 10.pow(7 + rng.below(3))
+  expect holds_high_powers(
+    List.filled_by(lane_count, _ => tens[15] + (1 + rng.below(reach)) * [1, -1][rng.below(2)]),
+    List.filled_by(
+      lane_count,
+      _ => (max_exponent - 1 - rng.below(1 << 19)) * [1, -1][rng.below(2)],
+    ),
   )
+}
+
+// What's lost takes each of these just below a whole number of units.
+test "a power that's barely above a whole number of units is within its bounds" {
+  (base, exponent) = each(
+    (999_999_990_387_688, 1_000_000),
+    (1_000_000_010_348_241, -1_000_000),
+    (1_000_001_000_483_420, 1_000_000),
+    (999_999_000_191_795, 20_000),
+  )
+
+  expect holds_high_powers(List.filled(lane_count, base), List.filled(lane_count, exponent))
 }
 
 // Returns the first lane's ends.
