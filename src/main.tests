@@ -1,5 +1,7 @@
 // These tests run the real main on a simulated machine.
 import server/scenarios { CommandResult, run_command, start_command, write_file, read_file }
+import ./auditor
+import ./model
 
 fn with_files(formula_text: Str, csv: Str, scene: fn()) {
   scenarios.run(main, autostart: false, () => {
@@ -136,6 +138,35 @@ test "a failing row shows a fault, or enough digits to see the miss" with scenar
   with_files("y = 1 / x", "x,y\n0,1\n0.99999999999999999999,1\n", () => {
     output = run_command("f s").stdout
     expect output.contains("division by zero") and output.contains("1.00000000000000000001...")
+  })
+}
+
+fn check_against_model(case: model.Case, closest: Size) {
+  with_files(case.formula_text(), case.csv_text(), () => {
+    result = run_command("f s --all --tries 200 --closest {closest}")
+    auditor.check_report(case, result.stdout, result.exit_code, closest)
+  })
+}
+
+test "the explanations and the input that are printed are the plain model's" (seed: Int)
+    with scenarios {
+  set_time_limit(120s)
+  check_against_model(model.random_case(seed, 0.0, model.wide_style(seed)), 3)
+}
+
+test "the closest that are printed are the plain model's, with their failing rows" (
+  seed: Int,
+  more: u8,
+) with scenarios {
+  set_time_limit(120s)
+  case = model.random_case(seed, [0.03, 0.2, 1.0][more % 3], model.wide_style(seed))
+  check_against_model(case, 1 + more % 4)
+}
+
+test "a result isn't taken for one that has the same low 64 bits" with scenarios {
+  // Counted in the result's last place, the answer is 2^48 * 10^16 too large.
+  with_files("y = x round down to 0 places", "x,y\n281474976710657.2,1.0000000000000000\n", () => {
+    expect run_command("f s").exit_code == 1
   })
 }
 

@@ -14,20 +14,36 @@ pub data Way { unit: Fraction, mode: Mode, text: Text }
 
 pub type Candidate = List<Way?>
 
-table Shape | text: Str {
-  sum       | "A + B"
-  less_half | "A - B * 0.5"
-  product   | "A * B"
-  quotient  | "A / B"
-  capped    | "min(A * 1.25, B)"
-  guarded   | "if B > 0 then A / B else A ^ 2"
+pub table Shape | text: Str {
+  sum           | "A + B"
+  less_half     | "A - B * 0.5"
+  product       | "A * B"
+  quotient      | "A / B"
+  capped        | "min(A * 1.25, B)"
+  guarded       | "if B > 0 then A / B else A ^ 2"
+  daily         | "A / 36500 * B"
+  marked_up     | "A * 1.0825 + -B"
+  floored       | "if A == B then 1 else max(A, -B)"
+  tiered        | "if A <= 10 then abs(B) else if B != 0 then A / 7 else 0"
+  discounted    | "A * 1.0125 ^ (if A >= B then 60 else -7)"
+  compounded    | "B * (1 + min(abs(A), 12) / 1200) ^ 12"
 }
 
 // The operands are positions in the list of values: the two inputs, and then the steps.
-data Step { shape: Shape, a: Size, b: Size, ways: List<Way?> }
+pub data Step { shape: Shape, a: Size, b: Size, ways: List<Way?> }
 
 pub data Row { inputs: List<Fraction>, results: List<Fraction?> }
-pub data Case { steps: List<Step>, printed: List<Size>, rows: List<Row> }
+
+// `layout` says which of the rows is on each line, so a long file needn't take long to model.
+pub data Case { steps: List<Step>, printed: List<Size>, rows: List<Row>, layout: List<Size> }
+
+fn least(a: Fraction, b: Fraction) -> Fraction {
+  if a.compare(b) < 0 { a } else { b }
+}
+
+fn greatest(a: Fraction, b: Fraction) -> Fraction {
+  if a.compare(b) > 0 { a } else { b }
+}
 
 fn Shape.apply(self, a: Fraction, b: Fraction) -> Fraction? {
   match self {
@@ -35,8 +51,20 @@ fn Shape.apply(self, a: Fraction, b: Fraction) -> Fraction? {
     :less_half => a.sub(b.mul(fraction(1, 2)))
     :product => a.mul(b)
     :quotient => a.div(b)
-    :capped => if a.mul(fraction(5, 4)).compare(b) < 0 { a.mul(fraction(5, 4)) } else { b }
+    :capped => least(a.mul(fraction(5, 4)), b)
     :guarded => if b.top.sign() > 0 { a.div(b) } else { a.mul(a) }
+    :daily => a.mul(b).mul(fraction(1, 36_500))
+    :marked_up => a.mul(fraction(10_825, 10_000)).sub(b)
+    :floored => if a == b { fraction(1) } else { greatest(a, fraction(0).sub(b)) }
+    :tiered => if a.compare(fraction(10)) <= 0 {
+      b.abs()
+    } else {
+      a.mul(fraction(b.top.sign().abs(), 7))
+    }
+    :discounted =>
+      a.mul(if a.compare(b) >= 0 { fraction(81, 80).pow(60) } else { fraction(80, 81).pow(7) })
+    :compounded =>
+      b.mul(least(a.abs(), fraction(12)).mul(fraction(1, 1200)).add(fraction(1)).pow(12))
   }
 }
 
@@ -63,31 +91,58 @@ pub fn Case.answers(self, candidate: Candidate, inputs: [Fraction]) -> List<Frac
 pub data Miss { row: Int, column: Int, got: Fraction? }
 
 pub fn Case.misses(self, candidate: Candidate) -> List<Miss> {
-  var misses = List<Miss>()
-  for index, row in @rows {
+  by_row = @rows.map(row => {
+    var misses = List<Miss>()
     for column, got in @answers(candidate, row.inputs) {
-      if row.results[column] is not none and row.results[column] != got {
-        misses.push(Miss { row: index, column, got })
+      if row.results[column] is some(expected) and got != expected {
+        misses.push(Miss { row: 0, column, got })
       }
     }
+
+    misses
+  })
+
+  var misses = List<Miss>()
+  for row, index in @layout {
+    for miss in by_row[index] { misses.push(Miss { ..miss, row }) }
   }
 
   misses
 }
 
-// Fewer failing rows are closer, and then a smaller worst miss. An undefined answer is the worst.
-pub fn Case.is_closer(self, a: [Miss], b: [Miss]) -> Bool {
-  (a_rows, b_rows) = (Set.of(a.map(miss => miss.row)).size, Set.of(b.map(miss => miss.row)).size)
-  if a_rows != b_rows { return a_rows < b_rows }
-  b.any(worse => a.all(miss => {
-    @distance(miss) is some(near) and (@distance(worse)?.compare(near) else 1) > 0
-  }))
+pub fn Case.fits(self, candidate: Candidate) -> Bool {
+  @rows.all(row => {
+    answers = @answers(candidate, row.inputs)
+    answers.size.all_below(i => row.results[i] is none or row.results[i] == answers[i])
+  })
 }
 
-fn Case.distance(self, miss: Miss) -> Fraction? {
-  difference = (try miss.got).sub(try @rows[miss.row].results[miss.column])
-  Fraction { ..difference, top: difference.top.abs() }
+// `worst` is none if an answer is undefined.
+pub data Distance { rows: Size, worst: Fraction? }
+
+pub fn Case.distance(self, misses: [Miss]) -> Distance {
+  var distance = Distance { rows: Set.of(misses.map(miss => miss.row)).size, worst: fraction(0) }
+  for (index, column, answer) in Set.of(
+    misses.map(miss => (@layout[miss.row], miss.column, miss.got))
+  ) {
+    expected = @rows[index].results[column] else panic("a blank isn't missed")
+    distance.worst = if distance.worst is some(worst) and answer is some(got) {
+      greatest(worst, got.sub(expected).abs())
+    } else {
+      none
+    }
+  }
+
+  distance
 }
+
+// Fewer failing rows are closer, and then a smaller worst miss. An undefined answer is the worst.
+pub fn Distance.is_less(self, other: Distance) -> Bool {
+  if @rows != other.rows { return @rows < other.rows }
+  @worst is some(near) and (other.worst?.compare(near) else 1) > 0
+}
+
+pub fn Case.is_closer(self, a: [Miss], b: [Miss]) -> Bool { @distance(a).is_less(@distance(b)) }
 
 pub fn Case.candidates(self) -> List<Candidate> {
   var all: List<Candidate> = [[]]
@@ -104,6 +159,10 @@ const units: List<(Text, Int, Int)> = [
   ("2 places", 1, 100),
   ("3 places", 1, 1000),
   ("multiples of 0.05", 1, 20),
+  ("multiples of 0.25", 1, 4),
+  ("multiples of 0.03", 3, 100),
+  ("multiples of 10", 10, 1),
+  ("6 places", 1, 1_000_000),
 ]
 
 fn random_ways(edit rng: Rng) -> List<Way?> {
@@ -120,9 +179,15 @@ fn random_ways(edit rng: Rng) -> List<Way?> {
 }
 
 // Short numbers make ties and zeros common. Now and then, one is too long for a machine word.
-fn random_input(edit rng: Rng, long_chance: F64) -> Fraction {
-  small = fraction(rng.below(61) - 15, 10.pow(rng.below(3)))
-  if rng.chance(long_chance) {
+fn random_input(edit rng: Rng, style: Style) -> Fraction {
+  small = if style.digits > 2 and rng.chance(0.8) {
+    most = 10.pow(1 + rng.below(style.digits))
+    fraction(rng.below(most) - most / 8, 10.pow(rng.below(min(style.digits / 2, 5))))
+  } else {
+    fraction(rng.below(61) - 15, 10.pow(rng.below(3)))
+  }
+
+  if rng.chance(style.long_chance) {
     small.add(reduced(Integer.from_int(10).pow(36), one()))
   } else {
     small
@@ -133,26 +198,61 @@ fn one() -> Integer { Integer.from_int(1) }
 
 const cell_places = 6
 
-// How large a case may be, and how often an input is too long for a word.
-pub data Style { max_steps: Size = 3, max_rows: Size = 5, long_chance: F64 = 0.1 }
+// How large a case may be.
+pub data Style {
+  max_steps: Size = 3,
+  max_candidates: Size = 2401,
+  max_rows: Size = 5,
+  max_repeats: Size = 0,   // how many more lines may repeat those rows
+  digits: Size = 2,        // of an input
+  long_chance: F64 = 0.1,  // how often an input is too long for a word
+}
 
 pub const long_rows = Style { max_steps: 4, max_rows: 40, long_chance: 0.03 }
 pub const short_rows = Style { max_steps: 4, max_rows: 40, long_chance: 0.0 }
 
+const wide = Style { max_steps: 7, max_candidates: 300, long_chance: 0.0 }
+
+pub fn wide_style(seed: Int) -> Style { wide_styles[seed.floor_mod(wide_styles.size)] }
+
+// Ordinary money over several blocks, numbers that fill a word, and a file of several pages.
+pub const wide_styles: List<Style> = [
+  Style { ..wide, max_rows: 4 },
+  Style { ..wide, max_rows: 150, max_candidates: 100, digits: 7 },
+  Style { ..wide, max_rows: 12, max_steps: 4, digits: 11 },
+  Style { ..wide, max_rows: 20, max_repeats: 500, digits: 5, long_chance: 0.005 },
+  Style { ..wide, max_rows: 20, max_repeats: 6000, max_candidates: 60, digits: 6 },
+]
+
 // The results come from one of the candidates, and each is then spoiled with this probability.
 pub fn random_case(seed: Int, spoiled: F64, style: Style = Style {}) -> Case {
-  var rng = random.new(seed), case = Case { steps: [], printed: [], rows: [] }
+  var rng = random.new(seed), case = Case { steps: [], printed: [], rows: [], layout: [] }
   count = 1 + rng.below(style.max_steps)
   for i in 0..count {
     (a, b) = if i == 0 { (0, 1) } else { (rng.below(i + 2), i + 1 - Int(rng.chance(0.2))) }
-    shape = Shape.all[rng.below(Shape.all.size)]
+
+    // A power of a power would be too long to model.
+    has_power = case.steps.any(step => step.shape is :compounded)
+    shape = Shape.all[rng.below(Shape.all.size - Int(has_power))]
     case.steps.push(Step { shape, a, b, ways: random_ways(edit rng) })
     if i == count - 1 or rng.chance(0.25) { case.printed.push(i) }
   }
 
-  truth = case.steps.map(step => step.ways[rng.below(step.ways.size)])
+  while case.candidate_count() > style.max_candidates {
+    edit step = case.steps[rng.below(count)]
+    if step.ways.size > 1 { _ = step.ways.remove(rng.below(step.ways.size)) }
+  }
+
+  var truth = case.steps.map(step => step.ways[rng.below(step.ways.size)])
+  for step in case.printed {
+    // A result that isn't rounded seldom fits in its cell, and then nothing reproduces it.
+    if truth[step] is none and rng.chance(0.8) {
+      truth[step] = case.steps[step].ways.last() else none
+    }
+  }
+
   for index in 0..1 + rng.below(style.max_rows) {
-    inputs: List<Fraction> = List.filled_by(2, _ => random_input(edit rng, style.long_chance))
+    inputs: List<Fraction> = List.filled_by(2, _ => random_input(edit rng, style))
     var results = List<Fraction?>()
     for answer in case.answers(truth, inputs) {
       error = if rng.chance(spoiled) { fraction(1 + rng.below(3), 100) } else { fraction(0) }
@@ -163,7 +263,20 @@ pub fn random_case(seed: Int, spoiled: F64, style: Style = Style {}) -> Case {
     case.rows.push(Row { inputs, results })
   }
 
+  // Each row first appears after some repeats of those before it, so late lines still matter.
+  gap = rng.below(2 * style.max_repeats / case.rows.size + 1)
+  for index in 0..case.rows.size {
+    case.layout.push(index)
+    for _ in 0..rng.below(gap + 1) { case.layout.push(rng.below(index + 1)) }
+  }
+
   case
+}
+
+pub fn Case.candidate_count(self) -> Size {
+  var count = 1
+  for step in @steps { count *= step.ways.size }
+  count
 }
 
 fn cell_text(value: Fraction) -> Text {
@@ -186,12 +299,13 @@ pub fn Case.formula_text(self) -> Text {
 }
 
 pub fn Case.csv_text(self) -> Text {
-  var text = "v0,v1,{@printed.map(step => "v{step + 2}").join(",")}\n"
-  for row in @rows {
+  lines = @rows.map(row => {
     results = row.results.map(result => if result is some(x) { cell_text(x) } else { "" })
-    text.add("{(row.inputs.map(x => cell_text(x)) + results).join(",")}\n")
-  }
+    (row.inputs.map(x => cell_text(x)) + results).join(",")
+  })
 
+  var text = "v0,v1,{@printed.map(step => "v{step + 2}").join(",")}\n"
+  for index in @layout { text.add("{lines[index]}\n") }
   text
 }
 

@@ -40,6 +40,12 @@ pub fn Fraction.div(self, other: Fraction) -> Fraction? {
   if other.top.is_zero() { none } else { reduced(@top.mul(other.bottom), @bottom.mul(other.top)) }
 }
 
+pub fn Fraction.abs(self) -> Fraction { Fraction { ..self, top: @top.abs() } }
+
+pub fn Fraction.pow(self, n: Size) -> Fraction {
+  Fraction { top: @top.pow(n), bottom: @bottom.pow(n) }
+}
+
 pub fn Fraction.compare(self, other: Fraction) -> Int { @sub(other).top.sign() }
 
 // Leaves the rounding to the library, which has every mode but one.

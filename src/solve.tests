@@ -1,6 +1,6 @@
 import random
 import ./formula
-import ./model
+import ./model { Style }
 import ./value
 import ./plain
 
@@ -58,6 +58,27 @@ test "the closest fits are the plain search's, in the same groups" (
     expect describe(closest(plan, rows, 1 + more % 4, chunk_size))
       == describe(search.closest(plan, rows, 1 + more % 4, chunk_size))
   }
+}
+
+test "longer formulas, numbers and files give what the plain search gives" (seed: Int, more: u8) {
+  set_time_limit(120s)
+  style = model.wide_style(seed)
+  (plan, rows) = model.random_case(seed, [0.0, 0.0, 0.02, 0.3][more % 4], style).load()
+  (chunk_size, count) = ([2, 8, usual_chunk_size][more % 3], 1 + more % 5)
+  expect survivors(plan, rows, chunk_size) == search.survivors(plan, rows, chunk_size)
+  expect describe(closest(plan, rows, count, chunk_size))
+    == describe(search.closest(plan, rows, count, chunk_size))
+}
+
+// Otherwise the tests above would compare the plain search with itself.
+test "lanes take a good share of the generated cases" {
+  style = each(model.wide_styles)
+  taken = List.filled_by(40, seed => {
+    (plan, rows) = model.random_case(seed, 0.0, Style { ..style, max_repeats: 0 }).load()
+    Engine.new(plan, rows) is not none
+  })
+
+  expect taken.count(is_taken => is_taken) >= 15
 }
 
 fn narrows_as_plain_search(seed: Int, chunk_size: Size) -> Bool {
