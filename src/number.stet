@@ -81,6 +81,8 @@ pub inline fn word_division(a: Word, b: Scale) -> (Word, Word) {
 }
 
 pub fn Number.sign(self) -> Int {
+  claim (result < 0) == (@top() < 0) and (result > 0) == (@top() > 0)
+
   match self {
     :short(short) => Int(short.units.sign())
     :long(long) => long.units.sign()
@@ -97,10 +99,12 @@ pub fn Number.negated(self) -> Number {
 }
 
 pub fn Number.abs(self) -> Number {
+  claim result.top() == max(@top(), -@top()) and result.bottom() == @bottom()
+
   if @sign() < 0 { @negated() } else { self }
 }
 
-spec fn is_sum(sum: Number, a: Number, b: Number) -> Bool {
+pub spec fn is_sum(sum: Number, a: Number, b: Number) -> Bool {
   sum.top() * a.bottom() * b.bottom()
     == (a.top() * b.bottom() + b.top() * a.bottom()) * sum.bottom()
 }
@@ -197,15 +201,33 @@ pub fn Number.reciprocal(self) -> Number? {
 }
 
 pub fn Number.power(self, exponent: Size) -> Number {
+  claim result.top() * @bottom().power(exponent) == @top().power(exponent) * result.bottom()
+
   // Every common factor that's left in would be raised to the power too.
   base = @to_long()
   common = base.units.magnitude.gcd(base.scale.magnitude).to_integer()
   (units, scale) = (exact_quotient(base.units, common), exact_quotient(base.scale, common))
+  proof powers_agree(units.value(), exponent)
+  proof powers_agree(scale.value(), exponent)
+  proof common_factor_cancels(units.value(), scale.value(), common.value(), exponent)
   Number.scaled(units.pow(exponent), scale.pow(exponent))
+}
+
+// The library states its powers in a word of its own.
+pub proof fn powers_agree(base: Int, n: Int) { claim big.power(base, n) == base.power(n) }
+
+proof fn common_factor_cancels(top: Int, bottom: Int, common: Int, n: Int) {
+  claim top.power(n) * (bottom * common).power(n) == (top * common).power(n) * bottom.power(n)
+
+  power_of_product(top, common, n)
+  power_of_product(bottom, common, n)
 }
 
 // Returns none if the number has a fraction.
 pub fn Number.to_integer(self) -> Integer? {
+  claim (result is none) == (@top() % @bottom() != 0)
+  claim if result is some(whole) { whole.value() * @bottom() == @top() }
+
   long = @to_long()
   division = long.units.div_rem_floor(long.scale) else panic("a scale isn't zero")
   if division.remainder.is_zero() { division.quotient } else { none }

@@ -24,7 +24,52 @@ pub type Operator =
   | equal
   | unequal
 
+// What each operator means, as a school book would define it on fractions.
+pub spec fn is_answer(answer: Value, operator: Operator, a: Number, b: Number) -> Bool {
+  // These are a and b over a common denominator.
+  (x, y, common) = (a.top() * b.bottom(), b.top() * a.bottom(), a.bottom() * b.bottom())
+  match operator {
+    :add => is_fraction(answer, x + y, common)
+    :subtract => is_fraction(answer, x - y, common)
+    :multiply => is_fraction(answer, a.top() * b.top(), common)
+    :divide => is_fraction(answer, x, y)
+    :power => is_power(answer, a, b)
+    :min => is_fraction(answer, min(x, y), common)
+    :max => is_fraction(answer, max(x, y), common)
+    :less => is_fraction(answer, Int(x < y), 1)
+    :at_most => is_fraction(answer, Int(x <= y), 1)
+    :equal => is_fraction(answer, Int(x == y), 1)
+    :unequal => is_fraction(answer, Int(x != y), 1)
+  }
+}
+
+pub spec fn is_fraction(answer: Value, top: Int, bottom: Int) -> Bool {
+  match answer {
+    :number(number) => bottom != 0 and number.top() * bottom == top * number.bottom()
+    :undefined(fault) => bottom == 0 and fault is :division_by_zero
+  }
+}
+
+spec fn is_power(answer: Value, base: Number, exponent: Number) -> Bool {
+  if exponent.top() % exponent.bottom() != 0 { return answer is :undefined(:fractional_exponent) }
+  n = exponent.top() / exponent.bottom()
+  if n <= -(1 << 32) or n >= 1 << 32 { return answer is :undefined(:huge_exponent) }
+  if n >= 0 {
+    is_fraction(answer, base.top().power(n), base.bottom().power(n))
+  } else {
+    is_fraction(answer, base.bottom().power(-n), base.top().power(-n))
+  }
+}
+
 pub inline fn apply(operator: Operator, left: Value, right: Value) -> Value {
+  claim if left is :number(a) and right is :number(b) {
+    is_answer(result, operator, a, b)
+  } else {
+    result is :undefined(_)
+  } by {
+    cases operator
+  }
+
   :number(a) = left else return left
   :number(b) = right else return right
   match operator {
@@ -45,6 +90,8 @@ pub inline fn apply(operator: Operator, left: Value, right: Value) -> Value {
 fn truth(holds: Bool) -> Value { :number(Number.whole(Int(holds))) }
 
 fn raise(base: Number, exponent: Number) -> Value {
+  claim is_power(result, base, exponent)
+
   whole = exponent.to_integer() else return :undefined(:fractional_exponent)
   count = whole.abs().to_int() else return :undefined(:huge_exponent)
   power = base.power(u32.of(count) else return :undefined(:huge_exponent))
@@ -53,12 +100,19 @@ fn raise(base: Number, exponent: Number) -> Value {
 }
 
 pub fn choose(condition: Value, if_true: Value, if_false: Value) -> Value {
+  claim match condition {
+    :number(holds) => result == if holds.top() != 0 { if_true } else { if_false }
+    :undefined(_) => result is :undefined(_)
+  }
+
   :number(holds) = condition else return condition
   if holds.sign() != 0 { if_true } else { if_false }
 }
 
 // An undefined value is no number, so it never reproduces a result.
 pub inline fn Value.is_number(self, expected: Number) -> Bool {
+  claim result == is_fraction(self, expected.top(), expected.bottom())
+
   self is :number(number) and number.equals(expected)
 }
 
