@@ -58,6 +58,7 @@ pub fn small_form(cell: Written?) -> (Int, i8)? {
 
 // Brings the draft's numbers to the same places, and packs them. Returns none if one is too long.
 pub simd fn Draft.pack(edit self) -> Packed? {
+  claim @places == (old self).places
   claim if result is some(packed) and (old self).is_whole() {
     every i in 0..@places.size { packed.has(i, (old self).units[i], @places[i]) }
   }

@@ -26,11 +26,11 @@ pub spec fn units_of(text: [u8]) -> Int {
   if text.starts_with("-") { -magnitude } else { magnitude }
 }
 
-spec fn unsigned_part(text: [u8]) -> [u8] {
+pub spec fn unsigned_part(text: [u8]) -> [u8] {
   if text.starts_with("-") or text.starts_with("+") { text[1..] } else { text }
 }
 
-spec fn whole_part(text: [u8]) -> [u8] { unsigned_part(text).cut('.').0 }
+pub spec fn whole_part(text: [u8]) -> [u8] { unsigned_part(text).cut('.').0 }
 
 pub spec fn fraction_part(text: [u8]) -> [u8] { unsigned_part(text).cut('.').1 else [] }
 

@@ -43,6 +43,8 @@ pub inline fn for_each_in(mask: Mask, visit: fn(Lane)) {
 }
 
 pub inline fn fill(edit out: Lanes, groups: Groups, value: fn(Lane) -> Int) {
+  claim every k in 0..8 * groups { out[k] == value(k) }
+
   for group in 0..groups {
     var row = [0; 8]
     for k in 0..8 { row[k] = value(8 * group + k) }
@@ -51,32 +53,73 @@ pub inline fn fill(edit out: Lanes, groups: Groups, value: fn(Lane) -> Int) {
 }
 
 pub inline fn fill_pair(edit out: [Lanes; 2], groups: Groups, value: fn(Lane) -> (Int, Int)) {
+  claim every k in 0..8 * groups { out[0][k] == value(k).0 and out[1][k] == value(k).1 }
+
   for group in 0..groups {
+    invariant every k in 0..8 * group { out[0][k] == value(k).0 and out[1][k] == value(k).1 }
+
     var firsts = [0; 8], seconds = [0; 8]
-    for k in 0..8 { (firsts[k], seconds[k]) = value(8 * group + k) }
-    for k in 0..8 { out[0][8 * group + k] = firsts[k] }
-    for k in 0..8 { out[1][8 * group + k] = seconds[k] }
+    for k in 0..8 {
+      invariant every j in 8 * group..8 * group + k {
+        firsts[j - 8 * group] == value(j).0 and seconds[j - 8 * group] == value(j).1
+      }
+
+      (firsts[k], seconds[k]) = value(8 * group + k)
+    }
+
+    store(edit out[0], group, firsts)
+    store(edit out[1], group, seconds)
   }
 }
 
+pub inline fn store(edit out: Lanes, group: Int, row: [Int; 8]) {
+  require 0 <= group < 8
+  claim every k in 0..lane_count {
+    out[k] == if 8 * group <= k < 8 * group + 8 { row[k - 8 * group] } else { (old out)[k] }
+  }
+
+  for k in 0..8 { out[8 * group + k] = row[k] }
+}
+
+pub spec fn has_bit(bits: u8, k: Int) -> Bool { 0 <= k < 8 and (bits >> k) & 1 != 0 }
+
 pub inline fn group_bits(holds: fn(Int) -> Bool) -> u8 {
+  claim every k in 0..8 { has_bit(result, k) == holds(k) }
+
   var bits: u8 = 0
   for k in 0..8 {
+    invariant every j in 0..8 { has_bit(bits, j) == (j < k and holds(j)) }
+
     bits |= if holds(k) { u8(1) << k } else { 0 }
   }
 
   bits
 }
 
+pub inline fn with_group(mask: Mask, group: Int, bits: u8) -> Mask {
+  require 0 <= group < 8
+  claim every k in 0..lane_count {
+    is_in(result, k) == (is_in(mask, k) or has_bit(bits, k - 8 * group))
+  }
+
+  mask | (u64(bits) << (8 * group))
+}
+
 pub inline fn mask_where(groups: Groups, holds: fn(Lane) -> Bool) -> Mask {
+  claim every k in 0..lane_count { is_in(result, k) == (k < 8 * groups and holds(k)) }
+
   var mask: Mask = 0
   for group in 0..groups {
+    invariant every k in 0..lane_count { is_in(mask, k) == (k < 8 * group and holds(k)) }
+
     var bits: u8 = 0
     for k in 0..8 {
+      invariant every j in 0..8 { has_bit(bits, j) == (j < k and holds(8 * group + j)) }
+
       bits |= if holds(8 * group + k) { u8(1) << k } else { 0 }
     }
 
-    mask |= u64(bits) << (8 * group)
+    mask = with_group(mask, group, bits)
   }
 
   mask
