@@ -4,7 +4,7 @@ import ./cells { Packed, tens }
 import ./choices { Choice }
 import ./expression { Slot }
 import ./formula { Step }
-import ./lanes { Groups, Lane, Mask, lane_count, mask_where }
+import ./lanes { Groups, Lane, Magnitude, Mask, lane_count, mask_where }
 import ./number { Number }
 import ./plan { Plan, Stage }
 import ./rounding { Mode, Modes }
@@ -96,7 +96,7 @@ pub fn Block.load(edit self, plan: Plan, samples: Samples, rows: [Size]) {
   }
 
   @load_columns(plan, rows.size, (column, edit out) => {
-    var places = 0, size = 0.0, blanks: Mask = 0, start = 0
+    var places = 0, size = 0, blanks: Mask = 0, start = 0
     for (page, _) in runs {
       :packed(packed) = samples.pages[page].columns[column] else return lose_all(edit out)
       places = max(places, packed.places)
@@ -105,8 +105,7 @@ pub fn Block.load(edit self, plan: Plan, samples: Samples, rows: [Size]) {
     for (page, end) in runs {
       :packed(packed) = samples.pages[page].columns[column] else panic("these pages are packed")
       (factor, first_row) = (tens[places - packed.places], samples.starts[page])
-      size = max(size, size_of(packed) * F64(factor))
-      if size > lanes.max_size { return lose_all(edit out) }
+      size = max(size, Magnitude.of(i128(size_of(packed)) * factor) else return lose_all(edit out))
       for k in start..end { out.ends[0][k] = packed.units(rows[k] - first_row) * factor }
       blanks |= blank_lanes(packed, start, end, k => rows[k] - first_row)
       start = end
@@ -117,7 +116,7 @@ pub fn Block.load(edit self, plan: Plan, samples: Samples, rows: [Size]) {
   })
 }
 
-fn size_of(packed: Packed) -> F64 { F64(max(-packed.least, packed.most)) }
+fn size_of(packed: Packed) -> Magnitude { max(-packed.least, packed.most) }
 
 // A result that's lost counts as known, so that its row gets replayed.
 fn lose_all(edit out: Span) -> Mask {

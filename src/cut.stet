@@ -1,11 +1,13 @@
 // Rounds spans. A Cut says how every mode rounds each lane, and `bound` covers a set of modes.
 import cpu/simd512
-import ./lanes { Groups, Lanes, Mask, group_bits, lane_count, max_quotient, max_size }
+import ./lanes {
+  Factor, Groups, Lanes, Magnitude, Mask, group_bits, lane_count, max_quotient, max_size,
+}
 import ./rounding { Mode, Modes }
 import ./span { Span, Trimmed, times_ten_to }
 
 // How to count a span in units: multiply by `factor`, and divide by `divisor`.
-data Division { factor: Int, divisor: Int, inverse: F64, size: F64 }
+data Division { factor: Factor, divisor: Factor, inverse: F64, size: Magnitude }
 
 // Says whether the span's scale is so coarse that whatever is on it is a multiple of the unit.
 pub inline fn is_multiple(value: Span, unit: Trimmed) -> Bool {
@@ -17,10 +19,10 @@ inline fn division_by(unit: Trimmed, value: Span) -> Division? {
   factor = try times_ten_to(1, max(unit.places - value.places, 0))
   scale = try span.lane_product(value.divisor, unit.units)
   divisor = try times_ten_to(scale, max(value.places - unit.places, 0))
-  inverse = 1.0 / F64(divisor)
-  size = (value.size * F64(factor) * inverse + 1.0) * F64(unit.units)
-  if size > max_size or (size > max_quotient and F64(divisor) > max_quotient) { return none }
-  Division { factor, divisor, inverse, size }
+  count = try Magnitude.of(span.quotient_size(i128(value.size) * factor, divisor))
+  size = try span.lane_product(count, unit.units)
+  if size > max_quotient and divisor > max_quotient { return none }
+  Division { factor, divisor, inverse: 1.0 / F64(divisor), size }
 }
 
 // Returns the quotients and the remainders of one group of lanes.
@@ -52,7 +54,7 @@ pub type Cut {
   pub readonly unsure: Mask = 0,  // the lanes whose bounds don't settle where they lie
   risings: [Mask; 8] = [0; 8],    // for each mode, the lanes that it takes to the higher multiple
   unit: Trimmed = Trimmed { units: 1, places: 0 },
-  size: F64 = 0.0,
+  size: Magnitude = 0,
 }
 
 pub fn Cut.new() -> Cut { Cut {} }
@@ -120,7 +122,7 @@ pub data Matches { lower: Mask = 0, higher: Mask = 0 }
 pub inline fn Cut.matches(self, expected: Span, groups: Groups) -> Matches? {
   step = try times_ten_to(@unit.units, max(expected.places - @unit.places, 0))
   factor = try times_ten_to(1, max(@unit.places - expected.places, 0))
-  if @size * F64(step) + expected.size * F64(factor) > max_size { return none }
+  if i128(@size) * step + i128(expected.size) * factor > max_size { return none }
   var found = Matches {}
   for group in 0..groups {
     var gaps = [0; 8]

@@ -51,7 +51,7 @@ test "the bounds for a set of modes are the least and the most that they give" (
 }
 
 test "bounds that end on a multiple or a midpoint still settle the rounding" {
-  var value = Span { top: 1, places: 1, size: 100.0, lost: 0 }, found = Cut.new()
+  var value = Span { top: 1, places: 1, size: 100, lost: 0 }, found = Cut.new()
   for lane, (low, high) in [(20, 21), (24, 25), (25, 26), (29, 30), (24, 26), (29, 31), (25, 25)] {
     (value.ends[0][lane], value.ends[1][lane]) = (low, high)
   }
@@ -76,7 +76,7 @@ test "a lane matches a result only if it's that number, and not if they just sha
   for k in 0..8 * groups {
     wrapped = (found.floors[k] +% rng.below(4) -% 1) *% unit.units *% 10.pow(more)
     expected.ends[0][k] = wrapped % (1 << 60)
-    expected.size = max(expected.size, F64(expected.low(k).abs()))
+    expected.size = max(expected.size, expected.low(k).abs())
   }
 
   matches = found.matches(expected, groups) else return

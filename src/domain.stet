@@ -129,7 +129,7 @@ pub fn Domain.small(self) -> SmallDomain? {
   }
 }
 
-pub fn SmallDomain.size(self) -> F64 { F64(max(-@low, @high)) }
+pub fn SmallDomain.size(self) -> Int { max(-@low, @high) }
 
 pub fn SmallDomain.number(self, units: Int) -> Number {
   :short(Short { units, scale: tens[@places] })

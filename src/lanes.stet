@@ -14,11 +14,14 @@ pub type Mask = u64
 // How many groups of eight lanes are in use.
 pub type Groups = Int where 1 <= it <= 8
 
-// This leaves room to add two numbers, and for the error in a size that's worked out as a float.
-pub const max_size = F64(1 << 61)
+// This leaves room to add two numbers.
+pub const max_size = 1 << 61
+
+pub type Magnitude = Int where 0 <= it <= max_size
+pub type Factor = Int where 1 <= it <= max_size
 
 // The largest quotient that `divide` can find.
-pub const max_quotient = F64(1 << 49)
+pub const max_quotient = 1 << 49
 
 pub fn first_lanes(count: Size) -> Mask {
   require 1 <= count <= lane_count

@@ -20,7 +20,7 @@ simd fn Span.set_power(edit self, base: Span, exponent: Span, groups: Groups) {
   simd512.enable()
   scale = times_ten_to(base.divisor, max(base.places, 0)) else return @lose()
   shift = times_ten_to(1, max(-base.places, 0)) else return @lose()
-  if base.size * F64(shift) > max_size { return @lose() }
+  if i128(base.size) * shift > max_size { return @lose() }
   var counts = [0; lane_count]
   var lost = base.lost
     | mask_where(groups, k => base.low(k) <= 0)
@@ -54,9 +54,9 @@ simd fn Span.set_power(edit self, base: Span, exponent: Span, groups: Groups) {
   for_each_in(lost & first_lanes(8 * groups), k => { wholes[k] = 0 })
   for k in 0..8 * groups { most = max(most, wholes[k]) }
   var places = 18
-  while F64(most + 2) * F64(tens[places]) > max_size { places -= 1 }
+  while i128(most + 2) * tens[places] > max_size { places -= 1 }
   @top = 1
-  @describe(places, 1, F64(most + 2) * F64(tens[places]), lost)
+  @describe(places, 1, Int(most + 2) * tens[places], lost)
   for group in 0..groups {
     (low, low_rest) = in_units(powers[0][group], u64(tens[places]))
     (high, high_rest) = in_units(powers[base.top][group], u64(tens[places]))
@@ -85,7 +85,7 @@ inline fn Span.whole_numbers(self, edit out: Lanes, groups: Groups) -> Mask {
   scale = times_ten_to(@divisor, max(@places, 0)) else return u64.max_value()
   shift = times_ten_to(1, max(-@places, 0)) else return u64.max_value()
   ratio = F64(shift) / F64(scale)
-  if @size * F64(shift) > max_size { return u64.max_value() }
+  if i128(@size) * shift > max_size { return u64.max_value() }
   fill(edit out, groups, k => {
     estimate = F64(@low(k)) * ratio
     if estimate.abs() < F64(max_exponent) { lanes.nearest(estimate) } else { 0 }

@@ -9,8 +9,8 @@ part power
 import cpu/simd512
 import ./cells { tens }
 import ./lanes {
-  Groups, Lane, Lanes, Mask, bracket, fill, fill_pair, first_lanes, for_each_in, lane_count,
-  mask_where, max_quotient, max_size,
+  Factor, Groups, Lane, Lanes, Magnitude, Mask, bracket, fill, fill_pair, first_lanes, for_each_in,
+  lane_count, mask_where, max_quotient, max_size,
 }
 import ./number { Number, Short }
 import ./value { Operator }
@@ -21,8 +21,8 @@ pub data Span {
   ends: [Lanes; 2] = [[0; lane_count]; 2],
   top: Int where 0 <= it <= 1 = 0,  // which of `ends` is the high one: 0 if every lane is exact
   places: Int = 0,
-  divisor: Int = 1,
-  size: F64 = 0.0,               // no lane's units are larger than this, unless it's lost
+  divisor: Factor = 1,
+  size: Magnitude = 0,           // no lane's units are larger than this, unless it's lost
   lost: Mask = u64.max_value(),  // these lanes may hold anything
   is_constant: Bool = false,
 }
@@ -34,18 +34,12 @@ pub fn trimmed(number: Number) -> Trimmed? {
   :short(short) = number else return none
   var units = try Int.of(short.units), places: Int = try tens.find(try Int.of(short.scale))
   while units != 0 and units % 10 == 0 { (units, places) = (units / 10, places - 1) }
-  if F64(units).abs() > max_size { none } else { Trimmed { units, places } }
+  if -max_size <= units <= max_size { Trimmed { units, places } } else { none }
 }
 
 pub fn Span.constant(number: Number) -> Span {
   Trimmed { units, places } = trimmed(number) else return Span {}
-  Span {
-    ends: [[units; lane_count]; 2],
-    places,
-    size: F64(units).abs(),
-    lost: 0,
-    is_constant: true,
-  }
+  Span { ends: [[units; lane_count]; 2], places, size: units.abs(), lost: 0, is_constant: true }
 }
 
 pub inline fn Span.low(self, lane: Lane) -> Int { @ends[0][lane] }
@@ -80,29 +74,31 @@ inline fn Span.is_never_negative(self, groups: Groups) -> Bool {
 }
 
 pub fn Span.lose(edit self) {
-  @describe(0, 1, 0.0, u64.max_value())
+  @describe(0, 1, 0, u64.max_value())
   @top = 0
 }
 
-pub inline fn Span.describe(edit self, places: Int, divisor: Int, size: F64, lost: Mask) {
-  (@places, @divisor, @size, @lost) = (places, divisor, size, lost)
+pub inline fn Span.describe(edit self, places: Int, divisor: Factor, size: Magnitude, lost: Mask) {
+  (@places, @divisor, @size, @lost, @is_constant) = (places, divisor, size, lost, false)
 }
 
 // Returns `factor * 10^power`, or none if that's too large for a lane.
-pub inline fn times_ten_to(factor: Int, power: Int) -> Int? {
+pub inline fn times_ten_to(factor: Int, power: Int) -> Factor? {
   lane_product(factor, try tens.get(power))
 }
 
-pub inline fn lane_product(a: Int, b: Int) -> Int? {
-  product = try a.checked_mul(b)
-  if product <= 1 << 61 { product } else { none }
+pub inline fn lane_product(a: Int, b: Int) -> Factor? { Factor.of(try a.checked_mul(b)) }
+
+// Returns how many digits have to go from a number of this size for `divide` to find what's left.
+fn excess_digits(size: i128) -> Size {
+  var count = 0, allowed = i128(max_quotient)
+  while size > allowed { (count, allowed) = (count + 1, allowed * 10) }
+  count
 }
 
-// Returns how many digits have to go from a number of this size for it to be within `limit`.
-fn excess_digits(size: F64, limit: F64) -> Size {
-  var count = 0, allowed = limit
-  while size > allowed { (count, allowed) = (count + 1, allowed * 10.0) }
-  count
+// Returns a size for a quotient, whichever way it's rounded.
+pub inline fn quotient_size(size: i128, divisor: Factor) -> i128 {
+  if Int.of(size) is some(short) { i128(short / divisor) + 1 } else { size / divisor + 1 }
 }
 
 pub inline fn Span.set_copy(edit self, a: Span, groups: Groups) {
@@ -113,13 +109,13 @@ pub inline fn Span.set_copy(edit self, a: Span, groups: Groups) {
 
 // Moves each end out by this many units.
 pub fn Span.widen(edit self, units: Int, groups: Groups) {
-  @size += F64(units)
-  if @size > max_size { return @lose() }
+  size = Magnitude.of(@size + units) else return @lose()
   for k in 0..8 * groups {
     (@ends[0][k], @ends[1][k]) = (@low(k) -% units, @high(k) +% units)
   }
 
   @top = 1
+  @describe(@places, @divisor, size, @lost)
 }
 
 // Moves apart the ends that differ, so that neither is possible. Where they're equal, so is the
@@ -127,22 +123,23 @@ pub fn Span.widen(edit self, units: Int, groups: Groups) {
 pub simd fn Span.enclose(edit self, groups: Groups) {
   simd512.enable()
   if @top == 0 { return }
+  size = Magnitude.of(@size + 1) else return @lose()
   for k in 0..8 * groups {
     slack = Int(@ends[0][k] != @ends[1][k])
     (@ends[0][k], @ends[1][k]) = (@ends[0][k] -% slack, @ends[1][k] +% slack)
   }
 
-  @size += 1.0
+  @describe(@places, @divisor, size, @lost)
 }
 
 // Returns wider bounds, with at least one digit fewer.
 simd fn Span.shortened(self, groups: Groups) -> Span {
   simd512.enable()
-  if @size < 10.0 { return Span {} }
-  dropped = max(excess_digits(@size, max_quotient), 1)
+  if @size < 10 { return Span {} }
+  dropped = max(excess_digits(@size), 1)
   (divisor, inverse) = (tens[dropped], 1.0 / F64(tens[dropped]))
   var short = Span { top: 1 }
-  short.describe(@places - dropped, @divisor, @size * inverse + 1.0, @lost)
+  short.describe(@places - dropped, @divisor, @size / divisor + 1, @lost)
   fill_pair(
     edit short.ends,
     groups,
@@ -166,15 +163,20 @@ pub inline fn Span.apply(edit self, operator: Operator, a: Span, b: Span, groups
 }
 
 // A scale that serves for two spans, and what each one's units are multiplied by to get there.
-pub data CommonScale { places: Int, divisor: Int, a_factor: Int, b_factor: Int, size: F64 }
+pub data CommonScale {
+  places: Int,
+  divisor: Factor,
+  a_factor: Factor,
+  b_factor: Factor,
+  size: Magnitude,
+}
 
 pub inline fn common_scale(a: Span, b: Span) -> CommonScale? {
   places = max(a.places, b.places)
   (a_share, b_share) = if a.divisor == b.divisor { (1, 1) } else { (b.divisor, a.divisor) }
   a_factor = try times_ten_to(a_share, places - a.places)
   b_factor = try times_ten_to(b_share, places - b.places)
-  size = a.size * F64(a_factor) + b.size * F64(b_factor) + 1.0
-  if size > max_size { return none }
+  size = try Magnitude.of(i128(a.size) * a_factor + i128(b.size) * b_factor + 1)
   CommonScale { places, divisor: try lane_product(a.divisor, a_share), a_factor, b_factor, size }
 }
 
@@ -215,7 +217,7 @@ simd fn Span.set_on_common_scale(edit self, operator: Operator, a: Span, b: Span
     compared(operator, a.low(k) *% x, a.high(k) *% x, b.low(k) *% y, b.high(k) *% y)
   })
 
-  if operator is not :min | :max { @describe(0, 1, 1.0, lost) }
+  if operator is not :min | :max { @describe(0, 1, 1, lost) }
 }
 
 // A comparison that might go either way gives 0 and 1.
@@ -302,13 +304,13 @@ inline fn Span.set_by_corners(
 
 simd fn Span.set_product(edit self, a: Span, b: Span, groups: Groups) {
   simd512.enable()
-  (size, lost) = (a.size * b.size, a.lost | b.lost)
+  (size, lost) = (i128(a.size) * b.size, a.lost | b.lost)
   if lost == u64.max_value() { return @lose() }
   divisor = lane_product(a.divisor, b.divisor) else return @lose()
   places = a.places + b.places
   if places.abs() > max_places { return @lose() }
   if size <= max_size {
-    @describe(places, divisor, size, lost)
+    @describe(places, divisor, Int(size), lost)
     if a.top + b.top != 0 {
       return @set_by_corners(a, b, 0, groups, (x, y) => (x *% y, x *% y))
     }
@@ -317,14 +319,14 @@ simd fn Span.set_product(edit self, a: Span, b: Span, groups: Groups) {
     return fill(edit @ends[0], groups, k => a.low(k) *% b.low(k))
   }
 
-  dropped = excess_digits(size, max_quotient)
+  dropped = excess_digits(size)
   power = tens.get(dropped) else {
     if a.size >= b.size { return @set_product(a.shortened(groups), b, groups) }
     return @set_product(a, b.shortened(groups), groups)
   }
 
   inverse = 1.0 / F64(power)
-  @describe(places - dropped, divisor, size * inverse + 1.0, lost)
+  @describe(places - dropped, divisor, Int(quotient_size(size, power)), lost)
   @set_by_corners(a, b, 0, groups, (x, y) => bracket(x *% y, F64(x) * F64(y) * inverse, power))
 }
 
@@ -341,22 +343,23 @@ simd fn Span.set_quotient(edit self, a: Span, b: Span, groups: Groups) {
 
   lost = a.lost | b.lost | mask_where(groups, k => (b.low(k) <= 0) & (b.high(k) >= 0))
   if lost == u64.max_value() { return @lose() }
-  var gaps = [0; lane_count], least = Int.max_value()
+  var gaps = [0; lane_count], least = max_size
   fill(edit gaps, groups, k => max(b.low(k), 0 -% b.high(k)))
-  for_each_in(lost & first_lanes(8 * groups), k => { gaps[k] = Int.max_value() })
+  for_each_in(lost & first_lanes(8 * groups), k => { gaps[k] = max_size })
   for k in 0..8 * groups { least = min(least, gaps[k]) }
 
   // The quotient gets as many digits as `divide` can find. That can take a factor of two words.
-  var factor = b.divisor, more = 0, places = a.places - b.places
-  var size = a.size * F64(factor) / F64(least)
-  if size > max_quotient { return @set_quotient(a.shortened(groups), b, groups) }
-  while size * 10.0 <= max_quotient and places < max_quotient_places and more < 18 {
-    if factor <= (1 << 61) / 10 { factor *= 10 } else { more += 1 }
-    (places, size) = (places + 1, size * 10.0)
+  var factor = Int(b.divisor), more = 0, places = a.places - b.places
+  var size = i128(a.size) * factor
+  limit = i128(max_quotient) * least
+  if size > limit { return @set_quotient(a.shortened(groups), b, groups) }
+  while size * 10 <= limit and places < max_quotient_places and more < 18 {
+    if factor <= max_size / 10 { factor *= 10 } else { more += 1 }
+    (places, size) = (places + 1, size * 10)
   }
 
   (low_bits, whole_factor) = (factor *% tens[more], F64(factor) * F64(tens[more]))
-  @describe(places, a.divisor, size + 1.0, lost)
+  @describe(places, a.divisor, Int(quotient_size(size, least)), lost)
   @set_by_corners(a, b, 1, groups, (x, y) => {
     dividend = x *% low_bits
     estimate = F64(x) * whole_factor / F64(y)

@@ -92,7 +92,7 @@ test "a power holds the exact answer" (seed: Int) {
   var base = any_sample(edit rng, groups)
   if rng.chance(0.7) {
     // These are near 1, so that high powers of them fit.
-    base.span.describe(12, 3, 4e12, 0)
+    base.span.describe(12, 3, 4 * tens[12], 0)
     for lane in 0..8 * groups {
       low = 3 * 10.pow(12) + rng.below(10.pow(11)) - 10.pow(10)
       (base.span.ends[0][lane], base.span.ends[1][lane]) = (low, low + 2)
@@ -100,7 +100,7 @@ test "a power holds the exact answer" (seed: Int) {
     }
   }
 
-  var exponent = Sample { span: Span { places: 1, size: 4000.0, lost: 0 }, numbers: [] }
+  var exponent = Sample { span: Span { places: 1, size: 4000, lost: 0 }, numbers: [] }
   for lane in 0..8 * groups {
     tenths =
       10 * (rng.below([4, 400][rng.below(2)]) * [1, 1, -1][rng.below(3)]) + Int(rng.chance(0.1))
@@ -133,7 +133,8 @@ fn fine_power(top: Int, bottom: Int, exponent: Int, way: Round) -> Integer {
 
 // Raises `units / 10^15` to each lane's exponent.
 fn holds_high_powers(bases: [Int], exponents: [Int]) -> Bool {
-  var base = Span { places: 15, size: 2e15, lost: 0 }, exponent = Span { size: 2e6, lost: 0 }
+  var base = Span { places: 15, size: 2 * tens[15], lost: 0 }
+  var exponent = Span { size: max_exponent, lost: 0 }
   for k in 0..lane_count {
     (base.ends[0][k], exponent.ends[0][k]) = (bases[k], exponents[k])
   }

@@ -32,7 +32,7 @@ pub fn any_sample(edit rng: Rng, groups: Groups, is_strict: Bool = true) -> Samp
   size = 1 << [4, 11, 31, 1 + rng.below(58) + 3, 49, 50, 60, 61][rng.below(8)]
   var span = Span { ..rubbish(edit rng), top: Int(rng.chance(0.4)) }, numbers = List<Number>()
   lost = if rng.chance(0.2) { rng.next() & rng.next() & rng.next() } else { 0 }
-  span.describe(rng.below(18) - 2, [1, 1, 3, 365][rng.below(4)], F64(size), lost)
+  span.describe(rng.below(18) - 2, [1, 1, 3, 365][rng.below(4)], size, lost)
   is_signed = rng.chance(0.4)
   for lane in 0..8 * groups {
     units = any_units(edit rng, size - 7)
@@ -55,7 +55,6 @@ fn thousandths(count: Int) -> Number { span.number_on_scale(count, 3, 1) }
 pub fn holds(span: Span, lane: Int, number: Number, is_strict: Bool = true) -> Bool {
   (low, high) = (span.low(lane), span.high(lane))
   order = (span.number(low).compare(number), span.number(high).compare(number))
-  max(F64(low).abs(), F64(high).abs()) <= span.size * 1.000001
-    and span.size <= lanes.max_size * 1.000001
+  -span.size <= low <= high <= span.size
     and if is_strict and low != high { order == (-1, 1) } else { order.0 <= 0 <= order.1 }
 }
