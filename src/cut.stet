@@ -1,13 +1,13 @@
 // Rounds spans. A Cut says how every mode rounds each lane, and `bound` covers a set of modes.
 import cpu/simd512
 import ./lanes {
-  Factor, Groups, Lanes, Magnitude, Mask, group_bits, lane_count, max_quotient, max_size,
+  Divisor, Factor, Groups, Lanes, Magnitude, Mask, group_bits, lane_count, max_quotient, max_size,
 }
 import ./rounding { Mode, Modes }
 import ./span { Span, Trimmed, times_ten_to }
 
 // How to count a span in units: multiply by `factor`, and divide by `divisor`.
-data Division { factor: Factor, divisor: Factor, inverse: F64, size: Magnitude }
+data Division { factor: Factor, divisor: Divisor, size: Magnitude }
 
 // Says whether the span's scale is so coarse that whatever is on it is a multiple of the unit.
 pub inline fn is_multiple(value: Span, unit: Trimmed) -> Bool {
@@ -22,7 +22,7 @@ inline fn division_by(unit: Trimmed, value: Span) -> Division? {
   count = try Magnitude.of(span.quotient_size(i128(value.size) * factor, divisor))
   size = try span.lane_product(count, unit.units)
   if size > max_quotient and divisor > max_quotient { return none }
-  Division { factor, divisor, inverse: 1.0 / F64(divisor), size }
+  Division { factor, divisor: Divisor.new(divisor), size }
 }
 
 // Returns the quotients and the remainders of one group of lanes.
@@ -30,16 +30,13 @@ inline fn Division.of(self, units: Lanes, group: Int) -> ([Int; 8], [Int; 8]) {
   require 0 <= group < 8
 
   var floors = [0; 8], rests = [0; 8]
-  ratio = F64(@factor) * @inverse
   if @size > max_quotient {
     for k in 0..8 {
-      x = units[8 * group + k]
-      (floors[k], rests[k]) = lanes.divide_long(x *% @factor, F64(x) * ratio, @divisor, @inverse)
+      (floors[k], rests[k]) = @divisor.divide_long(units[8 * group + k], @factor)
     }
   } else {
     for k in 0..8 {
-      x = units[8 * group + k]
-      (floors[k], rests[k]) = lanes.divide(x *% @factor, F64(x) * ratio, @divisor)
+      (floors[k], rests[k]) = @divisor.divide(units[8 * group + k], @factor)
     }
   }
 
@@ -66,7 +63,7 @@ pub simd fn Cut.set(edit self, value: Span, unit: Trimmed, groups: Groups) {
     return
   }
 
-  (divisor, half) = (division.divisor, division.divisor / 2)
+  (divisor, half) = (division.divisor.value, division.divisor.value / 2)
   var between: Mask = 0, past_half: Mask = 0, tied: Mask = 0, negative: Mask = 0, unsure: Mask = 0
   for group in 0..groups {
     (floors, rests) = division.of(value.ends[0], group)
@@ -201,7 +198,7 @@ pub simd fn bound(value: Span, unit: Trimmed, modes: Modes, edit out: Span, grou
   for end in 0..2 {
     [plus, minus] = extreme_leans[modes][end]
     (plus_limit, minus_limit) =
-      (plus.threshold(division.divisor), minus.threshold(division.divisor))
+      (plus.threshold(division.divisor.value), minus.threshold(division.divisor.value))
     (plus_odd, minus_odd) = (Int(plus is :tie_even), Int(minus is :tie_even))
     for group in 0..groups {
       (floors, rests) = division.of(value.ends[min(end, value.top)], group)

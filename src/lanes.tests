@@ -14,14 +14,19 @@ test "a quotient is exact, though its dividend is longer than a word" (seed: Int
     limit = if divisor <= 1 << 49 and rng.chance(0.5) { 1 << 61 } else { 1 << 49 }
     b = Int(min(i128(limit) * divisor / (a.abs() + 1), 1 << 61)) / (1 + rng.below(3))
 
-    inverse = 1.0 / F64(divisor)
-    estimate = F64(a) * F64(b) * inverse
     (quotient, remainder) = if limit == 1 << 49 {
-      divide(a *% b, estimate, divisor)
+      Divisor.new(divisor).divide(a, b)
     } else {
-      divide_long(a *% b, estimate, divisor, inverse)
+      Divisor.new(divisor).divide_long(a, b)
     }
 
     expect i128(quotient) * divisor + remainder == i128(a) * b and 0 <= remainder < divisor
   }
+}
+
+// The proofs about division suppose this.
+test "a float of any size that's used goes to the nearest integer" (raw: u64, bits: u8) {
+  whole = of_bits(raw, bits % 51) * each(1, -1)
+  for eighths in -3..=3 { expect nearest(F64(whole) + F64(eighths) / 8.0) == whole }
+  expect nearest(F64(whole) + 0.5) == whole + (whole & 1)
 }

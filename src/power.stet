@@ -116,9 +116,8 @@ inline fn set_fixed(
     for group in 0..groups {
       var limbs = [0; 8], rests = [0; 8]
       for k in 0..8 {
-        rest = fraction[0][8 * group + k]
-        estimate = F64(rest) * (F64(shift) * inverses[group][k])
-        (limbs[k], rests[k]) = lanes.divide(rest *% shift, estimate, fraction[1][8 * group + k])
+        (rest, divisor) = (fraction[0][8 * group + k], fraction[1][8 * group + k])
+        (limbs[k], rests[k]) = lanes.divide_by(rest, shift, divisor, inverses[group][k])
       }
 
       for k in 0..8 { out[group][i][k] = u64.wrap(limbs[k]) & limb_mask }

@@ -9,8 +9,8 @@ part power
 import cpu/simd512
 import ./cells { tens }
 import ./lanes {
-  Factor, Groups, Lane, Lanes, Magnitude, Mask, bracket, fill, fill_pair, first_lanes, for_each_in,
-  lane_count, mask_where, max_quotient, max_size,
+  Divisor, Factor, Groups, Lane, Lanes, Magnitude, Mask, bracket, fill, fill_pair, first_lanes,
+  for_each_in, lane_count, mask_where, max_quotient, max_size,
 }
 import ./number { Number, Short }
 import ./value { Operator }
@@ -137,16 +137,13 @@ simd fn Span.shortened(self, groups: Groups) -> Span {
   simd512.enable()
   if @size < 10 { return Span {} }
   dropped = max(excess_digits(@size), 1)
-  (divisor, inverse) = (tens[dropped], 1.0 / F64(tens[dropped]))
+  divisor = Divisor.new(tens[dropped])
   var short = Span { top: 1 }
-  short.describe(@places - dropped, @divisor, @size / divisor + 1, @lost)
+  short.describe(@places - dropped, @divisor, @size / divisor.value + 1, @lost)
   fill_pair(
     edit short.ends,
     groups,
-    k => (
-      bracket(@low(k), F64(@low(k)) * inverse, divisor).0,
-      bracket(@high(k), F64(@high(k)) * inverse, divisor).1,
-    ),
+    k => (bracket(divisor.divide(@low(k), 1)).0, bracket(divisor.divide(@high(k), 1)).1),
   )
   short
 }
@@ -325,9 +322,9 @@ simd fn Span.set_product(edit self, a: Span, b: Span, groups: Groups) {
     return @set_product(a, b.shortened(groups), groups)
   }
 
-  inverse = 1.0 / F64(power)
+  shift = Divisor.new(power)
   @describe(places - dropped, divisor, Int(quotient_size(size, power)), lost)
-  @set_by_corners(a, b, 0, groups, (x, y) => bracket(x *% y, F64(x) * F64(y) * inverse, power))
+  @set_by_corners(a, b, 0, groups, (x, y) => bracket(shift.divide(x, y)))
 }
 
 // Numbers on a scale beyond this are left to Numbers, so that a chain of squares can't overflow it.
@@ -351,19 +348,17 @@ simd fn Span.set_quotient(edit self, a: Span, b: Span, groups: Groups) {
   // The quotient gets as many digits as `divide` can find. That can take a factor of two words.
   var factor = Int(b.divisor), more = 0, places = a.places - b.places
   var size = i128(a.size) * factor
-  limit = i128(max_quotient) * least
+  limit = i128(lanes.max_scaled_quotient) * least
   if size > limit { return @set_quotient(a.shortened(groups), b, groups) }
   while size * 10 <= limit and places < max_quotient_places and more < 18 {
     if factor <= max_size / 10 { factor *= 10 } else { more += 1 }
     (places, size) = (places + 1, size * 10)
   }
 
-  (low_bits, whole_factor) = (factor *% tens[more], F64(factor) * F64(tens[more]))
+  (first, second) = (factor, tens[more])
   @describe(places, a.divisor, Int(quotient_size(size, least)), lost)
   @set_by_corners(a, b, 1, groups, (x, y) => {
-    dividend = x *% low_bits
-    estimate = F64(x) * whole_factor / F64(y)
-    bracket(if y < 0 { 0 -% dividend } else { dividend }, estimate, max(y, 0 -% y))
+    bracket(lanes.divide_scaled(if y < 0 { 0 -% x } else { x }, first, second, max(y, 0 -% y)))
   })
 }
 
