@@ -4,16 +4,18 @@
 // is kept as two integers that it lies strictly between. That nearly always settles how it rounds.
 // The same arithmetic bounds what a whole family of candidates can give, and then the ends are
 // possible too. A lane that can't be bounded is lost, and its row has to be replayed on Numbers.
-part power
+part power, proofs/span
 
 import cpu/simd512
-import ./cells { tens }
+import ./cells { tens, tens_are_powers }
 import ./lanes {
   Divisor, Factor, Groups, Lane, Lanes, Magnitude, Mask, bracket, fill, fill_pair, first_lanes,
-  for_each_in, lane_count, mask_where, max_quotient, max_size,
+  for_each_in, is_division, is_in, is_within, nearest_works, lane_count, mask_where, max_quotient,
+  max_size,
 }
 import ./number { Number, Short }
-import ./value { Operator }
+import ./ratio { Box, Ratio, Saddle }
+import ./value { Operator, Value }
 
 // A lane's number is its units over `divisor * 10^places`. Dividing by a constant only changes
 // `divisor`, so it's exact.
@@ -26,6 +28,31 @@ pub data Span {
   lost: Mask = u64.max_value(),  // these lanes may hold anything
   is_constant: Bool = false,
 }
+
+// The lane is lost, or else the number lies between its ends, which are within the span's size.
+pub spec fn Span.holds(self, lane: Lane, x: Ratio, is_strict: Bool) -> Bool {
+  opaque
+  is_in(@lost, lane) or (@fits(lane) and @units(x).lies(@low(lane), @high(lane), is_strict))
+}
+
+pub spec fn Span.fits(self, lane: Lane) -> Bool {
+  -@size <= @low(lane) <= @high(lane) <= @size
+    and (not @is_constant or (@top == 0 and @divisor == 1 and @low(lane) == @low(0)))
+}
+
+pub spec fn Span.units(self, x: Ratio) -> Ratio { x.on_scale(@places, @divisor) }
+
+// Two numbers that a claim follows through one lane.
+pub spec data Trial { lane: Lane, x: Ratio, y: Ratio, is_strict: Bool }
+
+pub spec fn Trial.is_held(self, a: Span, b: Span, groups: Groups) -> Bool {
+  nearest_works()
+    and @lane < 8 * groups
+    and a.holds(@lane, @x, @is_strict)
+    and b.holds(@lane, @y, @is_strict)
+}
+
+pub spec fn Span.loses(self, lanes: Mask) -> Bool { lanes & ~@lost == 0 }
 
 // A number as `units / 10^places`, with no zero at the end of its units.
 pub data Trimmed { units: Int, places: Int }
@@ -74,6 +101,9 @@ inline fn Span.is_never_negative(self, groups: Groups) -> Bool {
 }
 
 pub fn Span.lose(edit self) {
+  claim @lost == u64.max_value()
+  claim every lane: Lane, x: Ratio, is_strict: Bool { @holds(lane, x, is_strict) }
+
   @describe(0, 1, 0, u64.max_value())
   @top = 0
 }
@@ -84,25 +114,43 @@ pub inline fn Span.describe(edit self, places: Int, divisor: Factor, size: Magni
 
 // Returns `factor * 10^power`, or none if that's too large for a lane.
 pub inline fn times_ten_to(factor: Int, power: Int) -> Factor? {
-  lane_product(factor, try tens.get(power))
+  claim if result is some(product) { power >= 0 and product == factor * 10.power(power) }
+
+  ten_power = try tens.get(power)
+  proof tens_are_powers(power)
+  lane_product(factor, ten_power)
 }
 
 pub inline fn lane_product(a: Int, b: Int) -> Factor? { Factor.of(try a.checked_mul(b)) }
 
 // Returns how many digits have to go from a number of this size for `divide` to find what's left.
 fn excess_digits(size: i128) -> Size {
+  claim size <= max_quotient * 10.power(result)
+
   var count = 0, allowed = i128(max_quotient)
-  while size > allowed { (count, allowed) = (count + 1, allowed * 10) }
+  while size > allowed {
+    invariant count >= 0 and allowed == max_quotient * 10.power(count)
+
+    (count, allowed) = (count + 1, allowed * 10)
+  }
+
   count
 }
 
 // Returns a size for a quotient, whichever way it's rounded.
 pub inline fn quotient_size(size: i128, divisor: Factor) -> i128 {
+  claim if size >= 0 { size < result * divisor }
+
   if Int.of(size) is some(short) { i128(short / divisor) + 1 } else { size / divisor + 1 }
 }
 
 pub inline fn Span.set_copy(edit self, a: Span, groups: Groups) {
-  for end in 0..=a.top { fill(edit @ends[end], groups, k => a.ends[end][k]) }
+  claim (@places, @divisor, @size, @lost, @is_constant)
+    == (a.places, a.divisor, a.size, a.lost, false)
+  claim every k in 0..8 * groups { @low(k) == a.low(k) and @high(k) == a.high(k) }
+
+  fill(edit @ends[0], groups, k => a.ends[0][k])
+  if a.top == 1 { fill(edit @ends[1], groups, k => a.ends[1][k]) }
   @top = a.top
   @describe(a.places, a.divisor, a.size, a.lost)
 }
@@ -134,10 +182,20 @@ pub simd fn Span.enclose(edit self, groups: Groups) {
 
 // Returns wider bounds, with at least one digit fewer.
 simd fn Span.shortened(self, groups: Groups) -> Span {
+  claim result.loses(@lost)
+  claim every lane: Lane, x: Ratio, is_strict: Bool {
+    if nearest_works() and lane < 8 * groups and @holds(lane, x, is_strict) {
+      result.holds(lane, x, is_strict)
+    }
+  }
+
   simd512.enable()
   if @size < 10 { return Span {} }
-  dropped = max(excess_digits(@size), 1)
+  excess = excess_digits(@size)
+  dropped = max(excess, 1)
   divisor = Divisor.new(tens[dropped])
+  proof tens_are_powers(dropped)
+  prove @size <= max_quotient * divisor.value
   var short = Span { top: 1 }
   short.describe(@places - dropped, @divisor, @size / divisor.value + 1, @lost)
   fill_pair(
@@ -145,6 +203,14 @@ simd fn Span.shortened(self, groups: Groups) -> Span {
     groups,
     k => (bracket(divisor.divide(@low(k), 1)).0, bracket(divisor.divide(@high(k), 1)).1),
   )
+  prove every lane: Lane, x: Ratio, is_strict: Bool {
+    if nearest_works() and lane < 8 * groups and @holds(lane, x, is_strict) {
+      short.holds(lane, x, is_strict)
+    }
+  } by {
+    shortened_holds(self, short, lane, x, is_strict, divisor)
+  }
+
   short
 }
 
@@ -168,7 +234,15 @@ pub data CommonScale {
   size: Magnitude,
 }
 
+pub spec fn CommonScale.serves(self, a: Span, b: Span) -> Bool {
+  ratio.converts(@a_factor, 1, (a.places, a.divisor), (@places, @divisor))
+    and ratio.converts(@b_factor, 1, (b.places, b.divisor), (@places, @divisor))
+    and a.size * @a_factor + b.size * @b_factor < @size
+}
+
 pub inline fn common_scale(a: Span, b: Span) -> CommonScale? {
+  claim if result is some(scale) { scale.serves(a, b) }
+
   places = max(a.places, b.places)
   (a_share, b_share) = if a.divisor == b.divisor { (1, 1) } else { (b.divisor, a.divisor) }
   a_factor = try times_ten_to(a_share, places - a.places)
@@ -185,10 +259,40 @@ pub simd fn Span.same_lanes(self, other: Span, groups: Groups) -> Mask {
   same & ~@inexact(groups) & ~other.inexact(groups)
 }
 
+// A comparison's answer is 0 or 1, and may be at either end.
+pub spec fn Span.holds_truth(self, lane: Lane, is_true: Bool) -> Bool {
+  is_in(@lost, lane) or 0 <= @low(lane) <= Int(is_true) <= @high(lane) <= 1
+}
+
+spec fn Span.holds_linear(self, operator: Operator, t: Trial) -> Bool {
+  opaque
+  match operator {
+    :add => @holds(t.lane, t.x.plus(t.y), t.is_strict)
+    :subtract => @holds(t.lane, t.x.plus(t.y.negated()), t.is_strict)
+    :min => @holds(t.lane, if t.y.is_below(t.x) { t.y } else { t.x }, t.is_strict)
+    :max => @holds(t.lane, if t.x.is_below(t.y) { t.y } else { t.x }, t.is_strict)
+    :less | :at_most | :equal | :unequal => @holds_truth(t.lane, is_true(operator, t.x, t.y))
+    :multiply | :divide | :power => true
+  }
+}
+
+spec fn is_true(comparison: Operator, x: Ratio, y: Ratio) -> Bool {
+  match comparison {
+    :less => x.is_below(y)
+    :at_most => not y.is_below(x)
+    :equal => x.equals(y)
+    else => not x.equals(y)
+  }
+}
+
 simd fn Span.set_on_common_scale(edit self, operator: Operator, a: Span, b: Span, groups: Groups) {
+  claim @loses(a.lost | b.lost)
+  claim every t: Trial {
+    if t.is_held(a, b, groups) { @holds_linear(operator, t) }
+  }
+
   simd512.enable()
-  lost = a.lost | b.lost
-  if lost == u64.max_value() { return @lose() }
+  if a.lost | b.lost == u64.max_value() { return @lose() }
   scale = common_scale(a, b) else {
     if (a.places, a.size) >= (b.places, b.size) {
       return @set_on_common_scale(operator, a.shortened(groups), b, groups)
@@ -197,24 +301,81 @@ simd fn Span.set_on_common_scale(edit self, operator: Operator, a: Span, b: Span
     return @set_on_common_scale(operator, a, b.shortened(groups), groups)
   }
 
+  if operator is :add | :subtract {
+    @set_sum(operator, a, b, scale, groups)
+  } else {
+    @set_compared(operator, a, b, scale, groups)
+  }
+}
+
+inline fn Span.set_sum(
+  edit self,
+  operator: Operator,
+  a: Span,
+  b: Span,
+  scale: CommonScale,
+  groups: Groups,
+) {
+  proved require scale.serves(a, b), operator is :add | :subtract
+  claim @lost == a.lost | b.lost
+  claim every t: Trial {
+    if t.is_held(a, b, groups) { @holds_linear(operator, t) }
+  }
+
+  x = scale.a_factor
+  (y, first, second) = if operator is :add {
+    (Int(scale.b_factor), 0, Int(b.top))
+  } else {
+    (-scale.b_factor, Int(b.top), 0)
+  }
+
+  @top = max(a.top, b.top)
+  @describe(scale.places, scale.divisor, scale.size, a.lost | b.lost)
+  fill(edit @ends[0], groups, k => a.low(k) *% x +% b.ends[first][k] *% y)
+  if @top == 1 {
+    fill(edit @ends[1], groups, k => a.high(k) *% x +% b.ends[second][k] *% y)
+  }
+
+  prove every t: Trial {
+    if t.is_held(a, b, groups) { @holds_linear(operator, t) }
+  } by {
+    prove @low(t.lane) == a.low(t.lane) *% x +% b.ends[first][t.lane] *% y
+    prove @high(t.lane) == a.high(t.lane) *% x +% b.ends[second][t.lane] *% y
+    sum_holds(self, operator, a, b, scale, t)
+  }
+}
+
+inline fn Span.set_compared(
+  edit self,
+  operator: Operator,
+  a: Span,
+  b: Span,
+  scale: CommonScale,
+  groups: Groups,
+) {
+  proved require scale.serves(a, b), operator is not :add | :subtract
+  claim @lost == a.lost | b.lost
+  claim every t: Trial {
+    if t.is_held(a, b, groups) { @holds_linear(operator, t) }
+  }
+
   (x, y) = (scale.a_factor, scale.b_factor)
   @top = max(a.top, b.top)
-  @describe(scale.places, scale.divisor, scale.size, lost)
-  if operator is :add | :subtract {
-    (signed, flip) = if operator is :add { (y, 0) } else { (-y, 1) }
-    for end in 0..=@top {
-      (i, j) = (min(end, a.top), if end == flip { 0 } else { b.top })
-      fill(edit @ends[end], groups, k => a.ends[i][k] *% x +% b.ends[j][k] *% signed)
-    }
-
-    return
+  if operator is :min | :max {
+    @describe(scale.places, scale.divisor, scale.size, a.lost | b.lost)
+  } else {
+    @describe(0, 1, 1, a.lost | b.lost)
   }
 
   fill_pair(edit @ends, groups, k => {
     compared(operator, a.low(k) *% x, a.high(k) *% x, b.low(k) *% y, b.high(k) *% y)
   })
 
-  if operator is not :min | :max { @describe(0, 1, 1, lost) }
+  prove every t: Trial {
+    if t.is_held(a, b, groups) { @holds_linear(operator, t) }
+  } by {
+    compared_holds(self, operator, a, b, scale, t)
+  }
 }
 
 // A comparison that might go either way gives 0 and 1.

@@ -1,0 +1,336 @@
+// Exact fractions for claims to speak of, and what it means for one to lie between two integers.
+import ./number { Number }
+
+pub spec data Ratio { top: Int, bottom: Int } where bottom > 0
+
+pub spec fn of(number: Number) -> Ratio { Ratio { top: number.top(), bottom: number.bottom() } }
+
+pub spec fn whole(n: Int) -> Ratio { Ratio { top: n, bottom: 1 } }
+
+pub spec fn Ratio.plus(self, other: Ratio) -> Ratio {
+  Ratio { top: @top * other.bottom + other.top * @bottom, bottom: @bottom * other.bottom }
+}
+
+pub spec fn Ratio.negated(self) -> Ratio { Ratio { top: -@top, bottom: @bottom } }
+
+pub spec fn Ratio.times(self, other: Ratio) -> Ratio {
+  Ratio { top: @top * other.top, bottom: @bottom * other.bottom }
+}
+
+// Leaves zero as it is, so a claim has to rule that out by itself.
+pub spec fn Ratio.inverse(self) -> Ratio {
+  if @top > 0 {
+    Ratio { top: @bottom, bottom: @top }
+  } else if @top < 0 {
+    Ratio { top: -@bottom, bottom: -@top }
+  } else {
+    self
+  }
+}
+
+// Returns `self * factor / divisor`.
+pub spec fn Ratio.scaled(self, factor: Int, divisor: Int) -> Ratio {
+  Ratio { top: @top * factor, bottom: @bottom * max(divisor, 1) }
+}
+
+pub spec fn Ratio.equals(self, other: Ratio) -> Bool { @top * other.bottom == other.top * @bottom }
+
+pub spec fn Ratio.is_below(self, other: Ratio) -> Bool { @top * other.bottom < other.top * @bottom }
+
+// If `is_strict`, it isn't at either end unless the two are the same.
+pub spec fn Ratio.lies(self, low: Int, high: Int, is_strict: Bool) -> Bool {
+  if is_strict and low != high {
+    low * @bottom < @top < high * @bottom
+  } else {
+    low * @bottom <= @top <= high * @bottom
+  }
+}
+
+// Counts it in units of 1 / (divisor * 10^places), where `places` may be negative.
+pub spec fn Ratio.on_scale(self, places: Int, divisor: Int) -> Ratio {
+  opaque
+  Ratio { top: @top * divisor * 10.power(places), bottom: @bottom * 10.power(-places) }
+}
+
+pub proof fn equal_ones_lie_alike(x: Ratio, y: Ratio, low: Int, high: Int, is_strict: Bool) {
+  require x.equals(y), x.lies(low, high, is_strict)
+  claim y.lies(low, high, is_strict)
+
+  sides_agree(x, y, low)
+  sides_agree(x, y, high)
+}
+
+pub proof fn sides_agree(x: Ratio, y: Ratio, n: Int) {
+  require x.equals(y)
+  claim (n * x.bottom < x.top) == (n * y.bottom < y.top)
+  claim (n * x.bottom > x.top) == (n * y.bottom > y.top)
+
+  prove (x.top - n * x.bottom) * y.bottom == (y.top - n * y.bottom) * x.bottom
+}
+
+pub proof fn equals_is_transitive(x: Ratio, y: Ratio, z: Ratio) {
+  require x.equals(y), y.equals(z)
+  claim x.equals(z)
+
+  prove (x.top * z.bottom - z.top * x.bottom) * y.bottom == 0
+}
+
+pub proof fn places_add(p: Int, q: Int) {
+  claim 10.power(p + q) * 10.power(-p) * 10.power(-q)
+    == 10.power(p) * 10.power(q) * 10.power(-p - q)
+
+  if p >= 0 and q >= 0 { power_of_sum(10, p, q) }
+  if p < 0 and q < 0 { power_of_sum(10, -p, -q) }
+  if p >= 0 and q < 0 {
+    if p + q >= 0 { power_of_sum(10, p + q, -q) } else { power_of_sum(10, -p - q, p) }
+  }
+
+  if p < 0 and q >= 0 {
+    if p + q >= 0 { power_of_sum(10, p + q, -p) } else { power_of_sum(10, -p - q, q) }
+  }
+}
+
+// Says that multiplying by `factor / divisor` takes units from the first scale to the second.
+pub spec fn converts(factor: Int, divisor: Int, from: (Int, Int), to: (Int, Int)) -> Bool {
+  divisor > 0
+    and factor * from.1 * 10.power(from.0 - to.0) == divisor * to.1 * 10.power(to.0 - from.0)
+}
+
+pub proof fn scale_changes(x: Ratio, factor: Int, divisor: Int, from: (Int, Int), to: (Int, Int)) {
+  require converts(factor, divisor, from, to)
+  claim x.on_scale(from.0, from.1).scaled(factor, divisor).equals(x.on_scale(to.0, to.1))
+
+  places_add(from.0, to.0 - from.0)
+  (gain, loss) = (10.power(to.0 - from.0), 10.power(from.0 - to.0))
+  left = factor * from.1 * 10.power(from.0) * 10.power(-to.0)
+  right = divisor * to.1 * 10.power(to.0) * 10.power(-from.0)
+  prove left * loss == divisor * to.1 * (10.power(from.0) * gain * 10.power(-to.0))
+  prove left * loss == right * loss
+  prove left == right
+  both_sides_times(left, right, x.top * x.bottom)
+  unfold x.on_scale(from.0, from.1)
+  unfold x.on_scale(to.0, to.1)
+}
+
+proof fn both_sides_times(left: Int, right: Int, factor: Int) {
+  require left == right
+  claim left * factor == right * factor
+}
+
+pub proof fn scales_multiply(x: Ratio, y: Ratio, p: Int, d: Int, q: Int, e: Int) {
+  claim x.on_scale(p, d).times(y.on_scale(q, e)).equals(x.times(y).on_scale(p + q, d * e))
+
+  places_add(p, q)
+  factors_cancel(
+    x.top * y.top * d * e,
+    x.bottom * y.bottom,
+    10.power(p) * 10.power(q),
+    10.power(-p) * 10.power(-q),
+    10.power(p + q),
+    10.power(-(p + q)),
+  )
+  prove x.on_scale(p, d).times(y.on_scale(q, e)) == Ratio {
+    top: x.top * y.top * d * e * (10.power(p) * 10.power(q)),
+    bottom: x.bottom * y.bottom * (10.power(-p) * 10.power(-q)),
+  }
+
+  prove x.times(y).on_scale(p + q, d * e) == Ratio {
+    top: x.top * y.top * d * e * 10.power(p + q),
+    bottom: x.bottom * y.bottom * 10.power(-(p + q)),
+  }
+
+  unfold x.on_scale(p, d)
+  unfold y.on_scale(q, e)
+  unfold x.times(y).on_scale(p + q, d * e)
+}
+
+proof fn factors_cancel(top: Int, bottom: Int, a: Int, b: Int, c: Int, d: Int) {
+  require bottom > 0, b > 0, d > 0, a * d == c * b
+  claim Ratio { top: top * a, bottom: bottom * b }.equals(Ratio {
+    top: top * c,
+    bottom: bottom * d,
+  })
+
+  both_sides_times(a * d, c * b, top * bottom)
+}
+
+// An inverse is on the opposite scale, but for the divisor.
+pub proof fn scales_invert(y: Ratio, q: Int, e: Int) {
+  require e > 0, y.on_scale(q, e).top != 0
+  claim y.top != 0
+  claim y.on_scale(q, e).inverse().scaled(e, 1).equals(y.inverse().on_scale(-q, 1))
+
+  unfold y.on_scale(q, e)
+  unfold y.inverse().on_scale(-q, 1)
+  prove (y.on_scale(q, e).top > 0) == (y.top > 0) and y.top != 0
+  cases y.top > 0
+}
+
+pub proof fn scales_divide(x: Ratio, y: Ratio, p: Int, d: Int, q: Int, e: Int) {
+  require e > 0, y.on_scale(q, e).top != 0
+  claim y.top != 0
+  claim x.on_scale(p, d)
+    .times(y.on_scale(q, e).inverse())
+    .scaled(e, 1)
+    .equals(x.times(y.inverse()).on_scale(p - q, d))
+
+  (units, inverse) = (x.on_scale(p, d), y.on_scale(q, e).inverse())
+  scales_invert(y, q, e)
+  scales_multiply(x, y.inverse(), p, d, -q, 1)
+  equal_factors(inverse.scaled(e, 1), y.inverse().on_scale(-q, 1), units)
+  prove units.times(inverse).scaled(e, 1) == inverse.scaled(e, 1).times(units)
+  prove y.inverse().on_scale(-q, 1).times(units) == units.times(y.inverse().on_scale(-q, 1))
+  equals_is_transitive(
+    units.times(inverse).scaled(e, 1),
+    units.times(y.inverse().on_scale(-q, 1)),
+    x.times(y.inverse()).on_scale(p - q, d),
+  )
+}
+
+pub proof fn equal_factors(x: Ratio, y: Ratio, factor: Ratio) {
+  require x.equals(y)
+  claim x.times(factor).equals(y.times(factor))
+
+  both_sides_times(x.top * y.bottom, y.top * x.bottom, factor.top * factor.bottom)
+}
+
+// If `units` is `x` on one scale, this is how it lies on another.
+pub proof fn lies_rescaled(
+  x: Ratio,
+  units: Ratio,
+  factor: Int,
+  divisor: Int,
+  from: (Int, Int),
+  to: (Int, Int),
+  low: Int,
+  high: Int,
+  is_strict: Bool,
+) {
+  require converts(factor, divisor, from, to), units.equals(x.on_scale(from.0, from.1))
+  require units.scaled(factor, divisor).lies(low, high, is_strict)
+  claim x.on_scale(to.0, to.1).lies(low, high, is_strict)
+
+  (first, second) = (x.on_scale(from.0, from.1), x.on_scale(to.0, to.1))
+  equal_factors(units, first, Ratio { top: factor, bottom: divisor })
+  equal_ones_lie_alike(
+    units.scaled(factor, divisor),
+    first.scaled(factor, divisor),
+    low,
+    high,
+    is_strict,
+  )
+  scale_changes(x, factor, divisor, from, to)
+  equal_ones_lie_alike(first.scaled(factor, divisor), second, low, high, is_strict)
+}
+
+pub proof fn scale_keeps_order(x: Ratio, y: Ratio, places: Int, divisor: Int) {
+  spec (a, b) = (x.on_scale(places, divisor), y.on_scale(places, divisor))
+
+  require divisor > 0
+
+  claim a.is_below(b) == x.is_below(y) and b.is_below(a) == y.is_below(x)
+  claim a.equals(b) == x.equals(y)
+
+  unfold x.on_scale(places, divisor)
+  unfold y.on_scale(places, divisor)
+  factor = divisor * 10.power(places) * 10.power(-places)
+  prove factor > 0
+  prove a.top * b.bottom - b.top * a.bottom == factor * (x.top * y.bottom - y.top * x.bottom)
+}
+
+pub proof fn scale_keeps_sums(x: Ratio, y: Ratio, places: Int, divisor: Int) {
+  claim x.on_scale(places, divisor)
+    .plus(y.on_scale(places, divisor))
+    .equals(x.plus(y).on_scale(places, divisor))
+  claim y.on_scale(places, divisor).negated() == y.negated().on_scale(places, divisor)
+
+  unfold x.on_scale(places, divisor)
+  unfold y.on_scale(places, divisor)
+  unfold y.negated().on_scale(places, divisor)
+  unfold x.plus(y).on_scale(places, divisor)
+}
+
+// Over a common denominator, the two numbers and their ends are all integers.
+pub proof fn lies_over_both(x: Ratio, y: Ratio, low: Int, high: Int, is_strict: Bool) {
+  require x.lies(low, high, is_strict)
+  claim x.scaled(y.bottom, y.bottom).lies(low, high, is_strict)
+
+  equal_ones_lie_alike(x, x.scaled(y.bottom, y.bottom), low, high, is_strict)
+}
+
+// What's linear in a number is never less than at both of its ends.
+pub proof fn line_is_above_zero(
+  x: Ratio,
+  low: Int,
+  high: Int,
+  is_strict: Bool,
+  slope: Int,
+  base: Int,
+) {
+  spec height = slope * x.top + base * x.bottom
+
+  require x.lies(low, high, is_strict), slope * low + base >= 0, slope * high + base >= 0
+
+  claim height >= 0
+  claim if is_strict and height == 0 { slope * low + base == 0 and slope * high + base == 0 }
+
+  prove height == slope * (x.top - low * x.bottom) + (slope * low + base) * x.bottom
+  prove height == -slope * (high * x.bottom - x.top) + (slope * high + base) * x.bottom
+  cases slope > 0, slope < 0
+}
+
+// The ends of two numbers, which make four corners.
+pub spec data Box { x_low: Int, x_high: Int, y_low: Int, y_high: Int, is_strict: Bool }
+
+pub spec fn Box.has(self, x: Ratio, y: Ratio) -> Bool {
+  x.lies(@x_low, @x_high, @is_strict) and y.lies(@y_low, @y_high, @is_strict)
+}
+
+// A function that's linear in each of two numbers.
+pub spec data Saddle { xy: Int = 0, x: Int = 0, y: Int = 0, base: Int = 0 }
+
+pub spec fn Saddle.at(self, x: Int, y: Int) -> Int { @xy * x * y + @x * x + @y * y + @base }
+
+pub proof fn saddle_is_above_zero(f: Saddle, box: Box, x: Ratio, y: Ratio) {
+  spec height = f.xy * x.top * y.top
+    + f.x * x.top * y.bottom
+    + f.y * y.top * x.bottom
+    + f.base * x.bottom * y.bottom
+
+  require box.has(x, y)
+  require f.at(box.x_low, box.y_low) >= 0, f.at(box.x_low, box.y_high) >= 0
+  require f.at(box.x_high, box.y_low) >= 0, f.at(box.x_high, box.y_high) >= 0
+
+  claim height >= 0
+  claim if box.is_strict and height == 0 {
+    f.at(box.x_low, box.y_low) == 0
+      and f.at(box.x_low, box.y_high) == 0
+      and f.at(box.x_high, box.y_low) == 0
+      and f.at(box.x_high, box.y_high) == 0
+  }
+
+  line_is_above_zero(
+    x,
+    box.x_low,
+    box.x_high,
+    box.is_strict,
+    f.xy * box.y_low + f.x,
+    f.y * box.y_low + f.base,
+  )
+  line_is_above_zero(
+    x,
+    box.x_low,
+    box.x_high,
+    box.is_strict,
+    f.xy * box.y_high + f.x,
+    f.y * box.y_high + f.base,
+  )
+  line_is_above_zero(
+    y,
+    box.y_low,
+    box.y_high,
+    box.is_strict,
+    f.xy * x.top + f.y * x.bottom,
+    f.x * x.top + f.base * x.bottom,
+  )
+}
