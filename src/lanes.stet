@@ -259,6 +259,19 @@ pub spec fn is_quotient(x: Int, y: Int, divisor: Int, size: Int) -> Bool {
   is_within(x, max_size) and is_within(y, max_size) and is_within(x * y, size * divisor)
 }
 
+// The floor and the ceiling of `top / bottom`.
+pub spec fn is_bracket(ends: (Int, Int), top: Int, bottom: Int) -> Bool {
+  0 <= top - ends.0 * bottom < bottom and ends.1 == ends.0 + Int(top != ends.0 * bottom)
+}
+
+pub inline fn Divisor.bracket(self, x: Int, y: Int) -> (Int, Int) {
+  claim if nearest_works() and is_quotient(x, y, @value, max_quotient) {
+    is_bracket(result, x * y, @value)
+  }
+
+  bracket(@divide(x, y))
+}
+
 // Turns a floor and a remainder into a floor and a ceiling.
 pub inline fn bracket(division: (Int, Int)) -> (Int, Int) {
   (division.0, if division.1 != 0 { division.0 +% 1 } else { division.0 })

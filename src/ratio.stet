@@ -291,11 +291,22 @@ pub spec data Saddle { xy: Int = 0, x: Int = 0, y: Int = 0, base: Int = 0 }
 
 pub spec fn Saddle.at(self, x: Int, y: Int) -> Int { @xy * x * y + @x * x + @y * y + @base }
 
+// Its value at two fractions, times both of their bottoms.
+pub spec fn Saddle.height(self, x: Ratio, y: Ratio) -> Int {
+  @xy * x.top * y.top + @x * x.top * y.bottom + @y * y.top * x.bottom + @base * x.bottom * y.bottom
+}
+
+pub spec fn Saddle.less(self, count: Int, other: Saddle) -> Saddle {
+  Saddle {
+    xy: @xy - count * other.xy,
+    x: @x - count * other.x,
+    y: @y - count * other.y,
+    base: @base - count * other.base,
+  }
+}
+
 pub proof fn saddle_is_above_zero(f: Saddle, box: Box, x: Ratio, y: Ratio) {
-  spec height = f.xy * x.top * y.top
-    + f.x * x.top * y.bottom
-    + f.y * y.top * x.bottom
-    + f.base * x.bottom * y.bottom
+  spec height = f.height(x, y)
 
   require box.has(x, y)
   require f.at(box.x_low, box.y_low) >= 0, f.at(box.x_low, box.y_high) >= 0

@@ -4,14 +4,14 @@
 // is kept as two integers that it lies strictly between. That nearly always settles how it rounds.
 // The same arithmetic bounds what a whole family of candidates can give, and then the ends are
 // possible too. A lane that can't be bounded is lost, and its row has to be replayed on Numbers.
-part power, proofs/span
+part power, proofs/span, proofs/corners
 
 import cpu/simd512
 import ./cells { tens, tens_are_powers }
 import ./lanes {
   Divisor, Factor, Groups, Lane, Lanes, Magnitude, Mask, bracket, fill, fill_pair, first_lanes,
-  for_each_in, is_division, is_in, is_within, nearest_works, lane_count, mask_where, max_quotient,
-  max_size,
+  for_each_in, is_bracket, is_in, is_within, nearest_works, lane_count, mask_where, max_quotient,
+  max_scaled_quotient, max_size,
 }
 import ./number { Number, Short }
 import ./ratio { Box, Ratio, Saddle }
@@ -201,7 +201,7 @@ simd fn Span.shortened(self, groups: Groups) -> Span {
   fill_pair(
     edit short.ends,
     groups,
-    k => (bracket(divisor.divide(@low(k), 1)).0, bracket(divisor.divide(@high(k), 1)).1),
+    k => (divisor.bracket(@low(k), 1).0, divisor.bracket(@high(k), 1).1),
   )
   prove every lane: Lane, x: Ratio, is_strict: Bool {
     if nearest_works() and lane < 8 * groups and @holds(lane, x, is_strict) {
@@ -441,6 +441,17 @@ inline fn Span.set_by_corners(
   groups: Groups,
   at: fn(Int, Int) -> (Int, Int),
 ) {
+  claim every k in 0..8 * groups {
+    corners = Corners {
+      p: at(a.low(k), b.low(k)),
+      q: at(a.low(k), b.high(k)),
+      r: at(a.high(k), b.low(k)),
+      s: at(a.high(k), b.high(k)),
+    }
+
+    corners.give(@low(k), @high(k), flip, a.low(k) >= 0 and b.low(k) >= 0)
+  }
+
   @top = 1
   if a.top + b.top == 0 {
     fill_pair(edit @ends, groups, k => at(a.low(k), b.low(k)))
@@ -460,7 +471,14 @@ inline fn Span.set_by_corners(
   }
 }
 
+spec fn Span.holds_product(self, t: Trial) -> Bool { @holds(t.lane, t.x.times(t.y), t.is_strict) }
+
 simd fn Span.set_product(edit self, a: Span, b: Span, groups: Groups) {
+  claim @loses(a.lost | b.lost)
+  claim every t: Trial {
+    if t.is_held(a, b, groups) { @holds_product(t) }
+  }
+
   simd512.enable()
   (size, lost) = (i128(a.size) * b.size, a.lost | b.lost)
   if lost == u64.max_value() { return @lose() }
@@ -470,11 +488,19 @@ simd fn Span.set_product(edit self, a: Span, b: Span, groups: Groups) {
   if size <= max_size {
     @describe(places, divisor, Int(size), lost)
     if a.top + b.top != 0 {
-      return @set_by_corners(a, b, 0, groups, (x, y) => (x *% y, x *% y))
+      @set_by_corners(a, b, 0, groups, (x, y) => (x *% y, x *% y))
+    } else {
+      @top = 0
+      fill(edit @ends[0], groups, k => a.low(k) *% b.low(k))
     }
 
-    @top = 0
-    return fill(edit @ends[0], groups, k => a.low(k) *% b.low(k))
+    prove every t: Trial {
+      if t.is_held(a, b, groups) { @holds_product(t) }
+    } by {
+      short_product_holds(self, a, b, t)
+    }
+
+    return
   }
 
   dropped = excess_digits(size)
@@ -484,43 +510,106 @@ simd fn Span.set_product(edit self, a: Span, b: Span, groups: Groups) {
   }
 
   shift = Divisor.new(power)
+  proof tens_are_powers(dropped)
   @describe(places - dropped, divisor, Int(quotient_size(size, power)), lost)
-  @set_by_corners(a, b, 0, groups, (x, y) => bracket(shift.divide(x, y)))
+  @set_by_corners(a, b, 0, groups, (x, y) => shift.bracket(x, y))
+  prove every t: Trial {
+    if t.is_held(a, b, groups) { @holds_product(t) }
+  } by {
+    long_product_holds(self, a, b, t, shift)
+  }
 }
 
 // Numbers on a scale beyond this are left to Numbers, so that a chain of squares can't overflow it.
 const max_places = 100
 
+spec fn Span.holds_quotient(self, t: Trial) -> Bool {
+  @holds(t.lane, t.x.times(t.y.inverse()), t.is_strict) and (t.y.top != 0 or is_in(@lost, t.lane))
+}
+
 simd fn Span.set_quotient(edit self, a: Span, b: Span, groups: Groups) {
+  claim @loses(a.lost | b.lost)
+  claim every t: Trial {
+    if t.is_held(a, b, groups) { @holds_quotient(t) }
+  }
+
   simd512.enable()
   if (a.places - b.places).abs() > max_places { return @lose() }
   if b.is_constant and b.low(0) > 0 and lane_product(a.divisor, b.low(0)) is some(divisor) {
     @set_copy(a, groups)
-    return @describe(a.places - b.places, divisor, a.size, a.lost)
+    @describe(a.places - b.places, divisor, a.size, a.lost | b.lost)
+    prove every t: Trial {
+      if t.is_held(a, b, groups) { @holds_quotient(t) }
+    } by {
+      constant_quotient_holds(self, a, b, t)
+    }
+
+    return
   }
 
   lost = a.lost | b.lost | mask_where(groups, k => (b.low(k) <= 0) & (b.high(k) >= 0))
   if lost == u64.max_value() { return @lose() }
-  var gaps = [0; lane_count], least = max_size
-  fill(edit gaps, groups, k => max(b.low(k), 0 -% b.high(k)))
-  for_each_in(lost & first_lanes(8 * groups), k => { gaps[k] = max_size })
-  for k in 0..8 * groups { least = min(least, gaps[k]) }
+  least = b.least_gap(lost, groups)
+  scale = quotient_scale(a, b, least) else return @set_quotient(a.shortened(groups), b, groups)
+  @describe(scale.places, a.divisor, scale.size, lost)
+  @set_by_corners(a, b, 1, groups, (x, y) => scale.bracket(x, y))
+  prove every t: Trial {
+    if t.is_held(a, b, groups) { @holds_quotient(t) }
+  } by {
+    prove is_in(lost, t.lane)
+      == (is_in(a.lost, t.lane) or is_in(b.lost, t.lane) or b.low(t.lane) <= 0 <= b.high(t.lane))
+    quotient_holds(self, a, b, t, scale, least)
+  }
+}
 
-  // The quotient gets as many digits as `divide` can find. That can take a factor of two words.
-  var factor = Int(b.divisor), more = 0, places = a.places - b.places
-  var size = i128(a.size) * factor
-  limit = i128(lanes.max_scaled_quotient) * least
-  if size > limit { return @set_quotient(a.shortened(groups), b, groups) }
-  while size * 10 <= limit and places < max_quotient_places and more < 18 {
-    if factor <= max_size / 10 { factor *= 10 } else { more += 1 }
-    (places, size) = (places + 1, size * 10)
+// Returns how near to zero the span comes, outside these lanes.
+inline fn Span.least_gap(self, skipped: Mask, groups: Groups) -> Factor {
+  claim every k in 0..8 * groups { is_in(skipped, k) or result <= max(@low(k), 0 -% @high(k)) }
+
+  var gaps = [0; lane_count], least = max_size
+  fill(edit gaps, groups, k => if is_in(skipped, k) {
+    max_size
+  } else {
+    max(@low(k), 0 -% @high(k))
+  })
+
+  for k in 0..8 * groups { least = min(least, gaps[k]) }
+  least
+}
+
+// A dividend is multiplied by `first * second`, which may take two words.
+data QuotientScale { first: Factor, second: Factor, places: Int, size: Magnitude }
+
+spec fn QuotientScale.serves(self, a: Span, b: Span, least: Int) -> Bool {
+  more = @places - (a.places - b.places)
+  more >= 0
+    and @first * @second == b.divisor * 10.power(more)
+    and a.size * @first * @second <= max_scaled_quotient * least
+    and a.size * @first * @second <= @size * least
+}
+
+// Gives the quotient as many digits as a division can find. Returns none if it has too many
+// already.
+inline fn quotient_scale(a: Span, b: Span, least: Factor) -> QuotientScale? {
+  claim if result is some(scale) { scale.serves(a, b, least) }
+
+  var first = Int(b.divisor), second = 1, more = 0
+  var size = i128(a.size) * first
+  (limit, places) = (i128(max_scaled_quotient) * least, a.places - b.places)
+  if size > limit { return none }
+  while size * 10 <= limit and places + more < max_quotient_places and second <= max_size / 10 {
+    invariant more >= 0 and first * second == b.divisor * 10.power(more)
+    invariant size == a.size * first * second and 0 <= size <= limit
+
+    if first <= max_size / 10 { first *= 10 } else { second *= 10 }
+    (more, size) = (more + 1, size * 10)
   }
 
-  (first, second) = (factor, tens[more])
-  @describe(places, a.divisor, Int(quotient_size(size, least)), lost)
-  @set_by_corners(a, b, 1, groups, (x, y) => {
-    bracket(lanes.divide_scaled(if y < 0 { 0 -% x } else { x }, first, second, max(y, 0 -% y)))
-  })
+  QuotientScale { first, second, places: places + more, size: Int(quotient_size(size, least)) }
+}
+
+inline fn QuotientScale.bracket(self, x: Int, y: Int) -> (Int, Int) {
+  bracket(lanes.divide_scaled(if y < 0 { 0 -% x } else { x }, @first, @second, max(y, 0 -% y)))
 }
 
 // A tiny quotient with more places than this couldn't be rounded or added to.

@@ -1,17 +1,9 @@
 // Why each operation's ends bound its answer, one lane at a time.
 part of span
 
-// The floor and the ceiling of `top / bottom`.
-spec fn is_bracket(ends: (Int, Int), top: Int, bottom: Int) -> Bool {
-  0 <= top - ends.0 * bottom < bottom and ends.1 == ends.0 + Int(top != ends.0 * bottom)
-}
-
-proof fn bracket_is_right(division: (Int, Int), top: Int, bottom: Int, size: Int) {
-  require is_division(division, top, bottom), -size * bottom < top < size * bottom, size <= max_size
-  claim is_bracket(bracket(division), top, bottom)
-  claim -size <= bracket(division).0 and bracket(division).1 <= size
-
-  prove -size <= division.0 < size
+proof fn bracket_is_within(ends: (Int, Int), top: Int, bottom: Int, size: Int) {
+  require is_bracket(ends, top, bottom), is_within(top, size * bottom)
+  claim -size <= ends.0 <= ends.1 <= size
 }
 
 proof fn shortened_holds(
@@ -28,24 +20,24 @@ proof fn shortened_holds(
   require short.places < long.places, divisor.value == 10.power(long.places - short.places)
   require short.divisor == long.divisor, short.lost == long.lost, not short.is_constant
   require short.size == long.size / divisor.value + 1
-  require short.low(lane) == bracket(divisor.divide(low, 1)).0
-  require short.high(lane) == bracket(divisor.divide(high, 1)).1
+  require short.low(lane) == divisor.bracket(low, 1).0
+  require short.high(lane) == divisor.bracket(high, 1).1
 
   claim short.holds(lane, x, is_strict)
 
   unfold long.holds(lane, x, is_strict)
   unfold short.holds(lane, x, is_strict)
   if is_in(long.lost, lane) { return }
-  bracket_is_right(divisor.divide(low, 1), low, divisor.value, short.size)
-  bracket_is_right(divisor.divide(high, 1), high, divisor.value, short.size)
+  bracket_is_within(divisor.bracket(low, 1), low, divisor.value, short.size)
+  bracket_is_within(divisor.bracket(high, 1), high, divisor.value, short.size)
   brackets_enclose(
     long.units(x),
     low,
     high,
     is_strict,
     divisor.value,
-    bracket(divisor.divide(low, 1)),
-    bracket(divisor.divide(high, 1)),
+    divisor.bracket(low, 1),
+    divisor.bracket(high, 1),
   )
   ratio.lies_rescaled(
     x,
