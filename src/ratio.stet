@@ -75,6 +75,8 @@ pub proof fn equals_is_transitive(x: Ratio, y: Ratio, z: Ratio) {
   prove (x.top * z.bottom - z.top * x.bottom) * y.bottom == 0
 }
 
+pub proof fn one_stays_one(n: Int) { claim 1.power(n) == 1 }
+
 pub proof fn places_add(p: Int, q: Int) {
   claim 10.power(p + q) * 10.power(-p) * 10.power(-q)
     == 10.power(p) * 10.power(q) * 10.power(-p - q)
@@ -112,7 +114,7 @@ pub proof fn scale_changes(x: Ratio, factor: Int, divisor: Int, from: (Int, Int)
   unfold x.on_scale(to.0, to.1)
 }
 
-proof fn both_sides_times(left: Int, right: Int, factor: Int) {
+pub proof fn both_sides_times(left: Int, right: Int, factor: Int) {
   require left == right
   claim left * factor == right * factor
 }
@@ -221,6 +223,22 @@ pub proof fn lies_rescaled(
   )
   scale_changes(x, factor, divisor, from, to)
   equal_ones_lie_alike(first.scaled(factor, divisor), second, low, high, is_strict)
+}
+
+pub proof fn exact_rescaled(
+  x: Ratio,
+  before: Int,
+  after: Int,
+  factor: Int,
+  divisor: Int,
+  from: (Int, Int),
+  to: (Int, Int),
+) {
+  require converts(factor, divisor, from, to), before * factor == after * divisor
+  require x.on_scale(from.0, from.1).equals(whole(before))
+  claim x.on_scale(to.0, to.1).equals(whole(after))
+
+  lies_rescaled(x, whole(before), factor, divisor, from, to, after, after, false)
 }
 
 pub proof fn scale_keeps_order(x: Ratio, y: Ratio, places: Int, divisor: Int) {

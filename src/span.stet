@@ -40,6 +40,10 @@ pub spec fn Span.fits(self, lane: Lane) -> Bool {
     and (not @is_constant or (@top == 0 and @divisor == 1 and @low(lane) == @low(0)))
 }
 
+pub spec fn Span.is_exact(self, lane: Lane) -> Bool {
+  not is_in(@lost, lane) and @low(lane) == @high(lane)
+}
+
 pub spec fn Span.units(self, x: Ratio) -> Ratio { x.on_scale(@places, @divisor) }
 
 // Two numbers that a claim follows through one lane.
@@ -57,14 +61,40 @@ pub spec fn Span.loses(self, lanes: Mask) -> Bool { lanes & ~@lost == 0 }
 // A number as `units / 10^places`, with no zero at the end of its units.
 pub data Trimmed { units: Int, places: Int }
 
+pub spec fn Trimmed.is_of(self, x: Ratio) -> Bool {
+  x.on_scale(@places, 1).equals(ratio.whole(@units))
+}
+
 pub fn trimmed(number: Number) -> Trimmed? {
+  claim if result is some(found) {
+    found.is_of(ratio.of(number)) and is_within(found.units, max_size)
+  }
+
   :short(short) = number else return none
   var units = try Int.of(short.units), places: Int = try tens.find(try Int.of(short.scale))
-  while units != 0 and units % 10 == 0 { (units, places) = (units / 10, places - 1) }
+  proof tens_are_powers(places)
+  proof { unfold ratio.of(number).on_scale(places, 1) }
+  while units != 0 and units % 10 == 0 {
+    invariant Trimmed { units, places }.is_of(ratio.of(number))
+
+    proof ratio.exact_rescaled(
+      ratio.of(number),
+      units,
+      units / 10,
+      1,
+      10,
+      (places, 1),
+      (places - 1, 1),
+    )
+    (units, places) = (units / 10, places - 1)
+  }
+
   if -max_size <= units <= max_size { Trimmed { units, places } } else { none }
 }
 
 pub fn Span.constant(number: Number) -> Span {
+  claim every lane: Lane { result.holds(lane, ratio.of(number), true) }
+
   Trimmed { units, places } = trimmed(number) else return Span {}
   Span { ends: [[units; lane_count]; 2], places, size: units.abs(), lost: 0, is_constant: true }
 }
@@ -76,23 +106,37 @@ pub inline fn Span.high(self, lane: Lane) -> Int { @ends[@top][lane] }
 // Returns the number that these units stand for.
 pub fn Span.number(self, units: Int) -> Number { number_on_scale(units, @places, @divisor) }
 
-pub fn number_on_scale(units: Int, places: Int, divisor: Int) -> Number {
+pub fn number_on_scale(units: Int, places: Int, divisor: Factor) -> Number {
+  claim ratio.of(result).on_scale(places, divisor).equals(ratio.whole(units)) by {
+    unfold ratio.of(result).on_scale(places, divisor)
+  }
+
   if 0 <= places <= 18 {
+    proof tens_are_powers(places)
     return :short(Short { units, scale: i128(divisor) * tens[places] })
   }
 
   power = Number.whole(10).power(places.abs())
+  proof ratio.one_stays_one(places.abs())
   scale = if places < 0 {
     power
   } else {
     power.reciprocal() else panic("a power of ten isn't zero")
   }
 
+  prove scale.top() * 10.power(places) == scale.bottom() * 10.power(-places)
+  proof ratio.both_sides_times(
+    scale.top() * 10.power(places),
+    scale.bottom() * 10.power(-places),
+    units * divisor,
+  )
   scale.times(:short(Short { units, scale: divisor }))
 }
 
 // Returns the lanes whose number isn't known exactly.
 pub inline fn Span.inexact(self, groups: Groups) -> Mask {
+  claim every k in 0..8 * groups { is_in(result, k) == (is_in(@lost, k) or @low(k) != @high(k)) }
+
   if @top == 0 { @lost } else { @lost | mask_where(groups, k => @ends[0][k] != @ends[1][k]) }
 }
 
@@ -156,23 +200,67 @@ pub inline fn Span.set_copy(edit self, a: Span, groups: Groups) {
 }
 
 // Moves each end out by this many units.
-pub fn Span.widen(edit self, units: Int, groups: Groups) {
+pub fn Span.widen(edit self, units: Magnitude, groups: Groups) {
+  spec before = old self
+  claim @loses(before.lost)
+  claim every t: Trial {
+    if t.lane < 8 * groups
+        and before.holds(t.lane, t.x, false)
+        and before.is_near(t.x, t.y, units) {
+      @holds(t.lane, t.y, false)
+    }
+  }
+
   size = Magnitude.of(@size + units) else return @lose()
   for k in 0..8 * groups {
+    invariant every j in 0..k {
+      @ends[0][j] == before.low(j) -% units and @ends[1][j] == before.high(j) +% units
+    }
+
+    invariant every j in k..lane_count { @low(j) == before.low(j) and @high(j) == before.high(j) }
+
     (@ends[0][k], @ends[1][k]) = (@low(k) -% units, @high(k) +% units)
   }
 
   @top = 1
   @describe(@places, @divisor, size, @lost)
+  prove every t: Trial {
+    if t.lane < 8 * groups
+        and before.holds(t.lane, t.x, false)
+        and before.is_near(t.x, t.y, units) {
+      @holds(t.lane, t.y, false)
+    }
+  } by {
+    widened_holds(self, before, t, units)
+  }
+}
+
+pub spec fn Span.is_near(self, x: Ratio, y: Ratio, units: Int) -> Bool {
+  opaque
+  @units(y).plus(@units(x).negated()).lies(-units, units, false)
 }
 
 // Moves apart the ends that differ, so that neither is possible. Where they're equal, so is the
 // number.
 pub simd fn Span.enclose(edit self, groups: Groups) {
+  spec before = old self
+  claim @loses(before.lost)
+  claim every lane: Lane, x: Ratio {
+    if lane < 8 * groups and before.holds(lane, x, false) { @holds(lane, x, true) }
+  } by {
+    unfold before.holds(lane, x, false)
+    unfold @holds(lane, x, true)
+  }
+
   simd512.enable()
   if @top == 0 { return }
   size = Magnitude.of(@size + 1) else return @lose()
   for k in 0..8 * groups {
+    invariant every j in 0..lane_count {
+      moved = Int(j < k and before.low(j) != before.high(j))
+      @low(j) == before.low(j) -% moved and @high(j) == before.high(j) +% moved
+    }
+
     slack = Int(@ends[0][k] != @ends[1][k])
     (@ends[0][k], @ends[1][k]) = (@ends[0][k] -% slack, @ends[1][k] +% slack)
   }
@@ -214,7 +302,41 @@ simd fn Span.shortened(self, groups: Groups) -> Span {
   short
 }
 
+// An undefined value has to be lost.
+pub spec fn Span.holds_value(self, lane: Lane, value: Value, is_strict: Bool) -> Bool {
+  match value {
+    :number(number) => @holds(lane, ratio.of(number), is_strict)
+    :undefined(_) => is_in(@lost, lane)
+  }
+}
+
+// Says that if `a` and `b` hold the two operands, this holds what ./value makes of them.
+pub spec fn Span.follows(self, operator: Operator, a: Span, b: Span, e: Example) -> Bool {
+  opaque
+  if not (a.holds_value(e.lane, e.left, e.is_strict)
+      and b.holds_value(e.lane, e.right, e.is_strict)) {
+    return true
+  }
+
+  if not value.is_result(e.answer, operator, e.left, e.right) { return true }
+  if operator is :less | :at_most | :equal | :unequal and e.answer is :number(truth) {
+    @holds_truth(e.lane, truth.top() != 0)
+  } else {
+    @holds_value(e.lane, e.answer, e.is_strict)
+  }
+}
+
+pub spec data Example { lane: Lane, left: Value, right: Value, answer: Value, is_strict: Bool }
+
 pub inline fn Span.apply(edit self, operator: Operator, a: Span, b: Span, groups: Groups) {
+  claim every e: Example {
+    if nearest_works() and e.lane < 8 * groups and operator is not :power {
+      @follows(operator, a, b, e)
+    }
+  } by {
+    answer_is_followed(self, operator, a, b, groups, e)
+  }
+
   match operator {
     :multiply => @set_product(a, b, groups)
     :divide => @set_quotient(a, b, groups)
@@ -253,9 +375,24 @@ pub inline fn common_scale(a: Span, b: Span) -> CommonScale? {
 
 // Returns lanes in which the two are surely the same number.
 pub simd fn Span.same_lanes(self, other: Span, groups: Groups) -> Mask {
+  claim every t: Trial {
+    if t.is_held(self, other, groups) and is_in(result, t.lane) { t.x.equals(t.y) }
+  }
+
   simd512.enable()
   scale = common_scale(self, other) else return 0
   same = mask_where(groups, k => @low(k) *% scale.a_factor == other.low(k) *% scale.b_factor)
+  prove every t: Trial {
+    if t.is_held(self, other, groups)
+        and is_in(same, t.lane)
+        and @is_exact(t.lane)
+        and other.is_exact(t.lane) {
+      t.x.equals(t.y)
+    }
+  } by {
+    ends_decide_order(self, other, scale, t)
+  }
+
   same & ~@inexact(groups) & ~other.inexact(groups)
 }
 
@@ -400,19 +537,53 @@ inline fn compared(
   }
 }
 
+// A lane that's lost in the branch that isn't taken doesn't count.
+pub spec fn Span.holds_choice(
+  self,
+  condition: Span,
+  a: Span,
+  b: Span,
+  t: Trial,
+  is_true: Bool,
+) -> Bool {
+  opaque
+  not condition.holds_truth(t.lane, is_true)
+    or (@holds(t.lane, if is_true { t.x } else { t.y }, t.is_strict)
+      and (is_in(@lost, t.lane)
+        or not is_in(condition.lost | if is_true { a.lost } else { b.lost }, t.lane)))
+}
+
 pub simd fn Span.set_choice(edit self, condition: Span, a: Span, b: Span, groups: Groups) {
+  claim every t: Trial, is_true: Bool {
+    if t.is_held(a, b, groups) { @holds_choice(condition, a, b, t, is_true) }
+  }
+
   simd512.enable()
-  may_hold = mask_where(groups, k => condition.high(k) != 0)
-  may_fail = mask_where(groups, k => condition.low(k) == 0)
   scale = common_scale(a, b) else {
     if max(a.lost, b.lost) == u64.max_value() { return @lose() }
     if (a.places, a.size) >= (b.places, b.size) {
-      return @set_choice(condition, a.shortened(groups), b, groups)
+      short = a.shortened(groups)
+      @set_choice(condition, short, b, groups)
+      prove every t: Trial, is_true: Bool {
+        if t.is_held(a, b, groups) { @holds_choice(condition, a, b, t, is_true) }
+      } by {
+        prove @holds_choice(condition, short, b, t, is_true)
+      }
+    } else {
+      short = b.shortened(groups)
+      @set_choice(condition, a, short, groups)
+      prove every t: Trial, is_true: Bool {
+        if t.is_held(a, b, groups) { @holds_choice(condition, a, b, t, is_true) }
+      } by {
+        prove @holds_choice(condition, a, short, t, is_true)
+      }
     }
 
-    return @set_choice(condition, a, b.shortened(groups), groups)
+    return
   }
 
+  may_hold = mask_where(groups, k => condition.high(k) != 0)
+  may_fail = mask_where(groups, k => condition.low(k) == 0)
   @top = max(condition.top, max(a.top, b.top))
   @describe(
     scale.places,
@@ -420,15 +591,22 @@ pub simd fn Span.set_choice(edit self, condition: Span, a: Span, b: Span, groups
     scale.size,
     condition.lost | (may_hold & a.lost) | (may_fail & b.lost),
   )
-  fill_pair(edit @ends, groups, k => {
-    (a_low, a_high) = (a.low(k) *% scale.a_factor, a.high(k) *% scale.a_factor)
-    (b_low, b_high) = (b.low(k) *% scale.b_factor, b.high(k) *% scale.b_factor)
-    (is_true, is_false) = (condition.low(k) != 0, condition.high(k) == 0)
-    (
-      if is_true { a_low } else if is_false { b_low } else { min(a_low, b_low) -% 1 },
-      if is_true { a_high } else if is_false { b_high } else { max(a_high, b_high) +% 1 },
-    )
-  })
+  fill_pair(edit @ends, groups, k => chosen(condition, a, b, scale, k))
+  prove every t: Trial, is_true: Bool {
+    if t.is_held(a, b, groups) { @holds_choice(condition, a, b, t, is_true) }
+  } by {
+    choice_holds(self, condition, a, b, scale, t, is_true)
+  }
+}
+
+inline fn chosen(condition: Span, a: Span, b: Span, scale: CommonScale, k: Lane) -> (Int, Int) {
+  (a_low, a_high) = (a.low(k) *% scale.a_factor, a.high(k) *% scale.a_factor)
+  (b_low, b_high) = (b.low(k) *% scale.b_factor, b.high(k) *% scale.b_factor)
+  (is_true, is_false) = (condition.low(k) != 0, condition.high(k) == 0)
+  (
+    if is_true { a_low } else if is_false { b_low } else { min(a_low, b_low) -% 1 },
+    if is_true { a_high } else if is_false { b_high } else { max(a_high, b_high) +% 1 },
+  )
 }
 
 // Bounds a product or a quotient by its values at the ends of `a` and `b`. `at` returns the floor

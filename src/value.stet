@@ -61,14 +61,16 @@ spec fn is_power(answer: Value, base: Number, exponent: Number) -> Bool {
   }
 }
 
-pub inline fn apply(operator: Operator, left: Value, right: Value) -> Value {
-  claim if left is :number(a) and right is :number(b) {
-    is_answer(result, operator, a, b)
+pub spec fn is_result(answer: Value, operator: Operator, left: Value, right: Value) -> Bool {
+  if left is :number(a) and right is :number(b) {
+    is_answer(answer, operator, a, b)
   } else {
-    result is :undefined(_)
-  } by {
-    cases operator
+    answer is :undefined(_)
   }
+}
+
+pub inline fn apply(operator: Operator, left: Value, right: Value) -> Value {
+  claim is_result(result, operator, left, right) by { cases operator }
 
   :number(a) = left else return left
   :number(b) = right else return right

@@ -297,3 +297,198 @@ pub proof fn order_is_kept(a: Int, b: Int, factor: Int) {
   require factor > 0
   claim (a < b) == (a * factor < b * factor) and (a > b) == (a * factor > b * factor)
 }
+
+pub proof fn equal_ones_are_held(span: Span, lane: Lane, x: Ratio, y: Ratio, is_strict: Bool) {
+  require span.holds(lane, x, is_strict), x.equals(y)
+  claim span.holds(lane, y, is_strict)
+
+  unfold span.holds(lane, x, is_strict)
+  unfold span.holds(lane, y, is_strict)
+  if is_in(span.lost, lane) { return }
+  ratio.scale_keeps_order(x, y, span.places, span.divisor)
+  ratio.equal_ones_lie_alike(
+    span.units(x),
+    span.units(y),
+    span.low(lane),
+    span.high(lane),
+    is_strict,
+  )
+}
+
+proof fn widened_holds(out: Span, before: Span, t: Trial, units: Magnitude) {
+  spec k = t.lane
+
+  require before.holds(k, t.x, false), before.is_near(t.x, t.y, units), not out.is_constant
+  require (out.places, out.divisor, out.lost) == (before.places, before.divisor, before.lost),
+    out.size == before.size + units
+  require out.low(k) == before.low(k) -% units, out.high(k) == before.high(k) +% units
+
+  claim out.holds(k, t.y, false)
+
+  unfold before.holds(k, t.x, false)
+  unfold before.is_near(t.x, t.y, units)
+  unfold out.holds(k, t.y, false)
+  if is_in(out.lost, k) { return }
+  (x, y) = (before.units(t.x), before.units(t.y))
+  gap = y.plus(x.negated())
+  ends_add(
+    Box {
+      x_low: before.low(k),
+      x_high: before.high(k),
+      y_low: -units,
+      y_high: units,
+      is_strict: false,
+    },
+    x,
+    gap,
+  )
+  ratio.equal_ones_lie_alike(x.plus(gap), y, out.low(k), out.high(k), false)
+}
+
+// Two numbers whose ends are apart on a common scale differ, and exact ones that meet are equal.
+pub proof fn ends_decide_order(a: Span, b: Span, scale: CommonScale, t: Trial) {
+  spec (k, x_factor, y_factor) = (t.lane, scale.a_factor, scale.b_factor)
+
+  require scale.serves(a, b), a.holds(k, t.x, t.is_strict), b.holds(k, t.y, t.is_strict)
+  require not is_in(a.lost, k), not is_in(b.lost, k)
+
+  claim if a.high(k) *% x_factor < b.low(k) *% y_factor
+      or a.low(k) *% x_factor > b.high(k) *% y_factor {
+    not t.x.equals(t.y)
+  }
+
+  claim if a.is_exact(k) and b.is_exact(k) and a.low(k) *% x_factor == b.low(k) *% y_factor {
+    t.x.equals(t.y)
+  }
+
+  holds_on_scale(a, k, t.x, t.is_strict, x_factor, scale.places, scale.divisor)
+  holds_on_scale(b, k, t.y, t.is_strict, y_factor, scale.places, scale.divisor)
+  ratio.scale_keeps_order(t.x, t.y, scale.places, scale.divisor)
+  (x, y) = (t.x.on_scale(scale.places, scale.divisor), t.y.on_scale(scale.places, scale.divisor))
+  ends_compare(:equal, scale.box(a, b, k, t.is_strict), x, y, scale.size)
+}
+
+proof fn choice_holds(
+  out: Span,
+  condition: Span,
+  a: Span,
+  b: Span,
+  scale: CommonScale,
+  t: Trial,
+  is_true: Bool,
+) {
+  spec k = t.lane
+
+  require scale.serves(a, b), out.is_on(scale), out.top == max(condition.top, max(a.top, b.top))
+  require a.holds(k, t.x, t.is_strict), b.holds(k, t.y, t.is_strict)
+  require (out.ends[0][k], out.ends[1][k]) == chosen(condition, a, b, scale, k)
+  require is_in(out.lost, k)
+    == (is_in(condition.lost, k)
+      or (condition.high(k) != 0 and is_in(a.lost, k))
+      or (condition.low(k) == 0 and is_in(b.lost, k)))
+
+  claim out.holds_choice(condition, a, b, t, is_true)
+
+  taken = if is_true { t.x } else { t.y }
+  unfold out.holds_choice(condition, a, b, t, is_true)
+  unfold out.holds(k, taken, t.is_strict)
+  if is_in(out.lost, k) or not condition.holds_truth(k, is_true) { return }
+  if condition.high(k) != 0 {
+    holds_on_scale(a, k, t.x, t.is_strict, scale.a_factor, scale.places, scale.divisor)
+  }
+
+  if condition.low(k) == 0 {
+    holds_on_scale(b, k, t.y, t.is_strict, scale.b_factor, scale.places, scale.divisor)
+  }
+
+  box = scale.box(a, b, k, t.is_strict)
+  if condition.low(k) != condition.high(k) {
+    prove out.low(k) == min(box.x_low, box.y_low) - 1
+      and out.high(k) == max(box.x_high, box.y_high) + 1
+    (low, high) = if is_true { (box.x_low, box.x_high) } else { (box.y_low, box.y_high) }
+    order_is_kept(out.low(k), low, out.units(taken).bottom)
+    order_is_kept(high, out.high(k), out.units(taken).bottom)
+  }
+}
+
+// Ties what each operation claims to the meaning that ./value gives its operator.
+proof fn answer_is_followed(
+  out: Span,
+  operator: Operator,
+  a: Span,
+  b: Span,
+  groups: Groups,
+  e: Example,
+) {
+  require nearest_works(), e.lane < 8 * groups, operator is not :power, out.loses(a.lost | b.lost)
+  require every t: Trial {
+    if t.is_held(a, b, groups) {
+      match operator {
+        :multiply => out.holds_product(t)
+        :divide => out.holds_quotient(t)
+        else => out.holds_linear(operator, t)
+      }
+    }
+  }
+
+  claim out.follows(operator, a, b, e)
+
+  unfold out.follows(operator, a, b, e)
+  if not (a.holds_value(e.lane, e.left, e.is_strict)
+      and b.holds_value(e.lane, e.right, e.is_strict)) {
+    return
+  }
+
+  if not value.is_result(e.answer, operator, e.left, e.right) { return }
+  if e.left is :number(left) and e.right is :number(right) {
+    t = Trial { lane: e.lane, x: ratio.of(left), y: ratio.of(right), is_strict: e.is_strict }
+    prove t.is_held(a, b, groups)
+    unfold out.holds_linear(operator, t)
+    if e.answer is :number(answer) {
+      answer_is_exact(operator, left, right, answer)
+      if operator is not :less | :at_most | :equal | :unequal {
+        prove out.holds(e.lane, exact_answer(operator, t.x, t.y), e.is_strict) by { cases operator }
+        equal_ones_are_held(
+          out,
+          e.lane,
+          exact_answer(operator, t.x, t.y),
+          ratio.of(answer),
+          e.is_strict,
+        )
+      }
+    } else {
+      prove operator is :divide and right.top() == 0 by { cases operator }
+    }
+  }
+}
+
+spec fn exact_answer(operator: Operator, x: Ratio, y: Ratio) -> Ratio {
+  match operator {
+    :add => x.plus(y)
+    :subtract => x.plus(y.negated())
+    :multiply => x.times(y)
+    :divide => x.times(y.inverse())
+    :min => if y.is_below(x) { y } else { x }
+    else => if x.is_below(y) { y } else { x }
+  }
+}
+
+proof fn answer_is_exact(operator: Operator, left: Number, right: Number, answer: Number) {
+  spec (x, y) = (ratio.of(left), ratio.of(right))
+
+  require operator is not :power, value.is_answer(:number(answer), operator, left, right)
+
+  claim if operator is :less | :at_most | :equal | :unequal {
+    (answer.top() != 0) == is_true(operator, x, y)
+  } else {
+    exact_answer(operator, x, y).equals(ratio.of(answer))
+  }
+
+  if operator is :min | :max {
+    picked = exact_answer(operator, x, y)
+    other = if picked == x { y } else { x }
+    ratio.equals_is_transitive(picked, picked.scaled(other.bottom, other.bottom), ratio.of(answer))
+  }
+
+  cases operator
+}
