@@ -1,42 +1,90 @@
 // Rounds spans. A Cut says how every mode rounds each lane, and `bound` covers a set of modes.
+part proofs/cut
+
 import cpu/simd512
 import ./lanes {
-  Divisor, Factor, Groups, Lanes, Magnitude, Mask, group_bits, lane_count, max_quotient, max_size,
+  Divisor, Factor, Groups, Lane, Lanes, Magnitude, Mask, group_bits, is_division, is_in, is_within,
+  lane_count, max_quotient, max_size, nearest_works, store, with_group,
 }
+import ./ratio { Ratio }
 import ./rounding { Mode, Modes }
 import ./span { Span, Trimmed, times_ten_to }
 
-// How to count a span in units: multiply by `factor`, and divide by `divisor`.
-data Division { factor: Factor, divisor: Divisor, size: Magnitude }
+// Says that the mode rounds `x` to this many of the unit, by the table in ./rounding.
+pub spec fn rounds(mode: Mode, x: Ratio, unit: Trimmed, count: Int) -> Bool {
+  rounds_to_whole(mode, in_units(x, unit), count)
+}
+
+spec fn rounds_to_whole(mode: Mode, x: Ratio, count: Int) -> Bool {
+  opaque
+  rounding.obeys(mode, count * x.bottom - x.top, x.bottom, count, x.top < 0)
+}
+
+spec fn in_units(x: Ratio, unit: Trimmed) -> Ratio {
+  x.on_scale(unit.places, 1).scaled(1, unit.units)
+}
+
+// Says that `x` is this many of the unit.
+pub spec fn is_count(count: Int, x: Ratio, unit: Trimmed) -> Bool {
+  x.on_scale(unit.places, 1).equals(ratio.whole(count * unit.units))
+}
+
+// How to count a span in units: multiply by `factor`, and divide by `divisor`. That gives less than
+// `count`, and `size` is that of the rounded value.
+data Division { factor: Factor, divisor: Divisor, count: Magnitude, size: Magnitude }
+
+spec fn Division.serves(self, value: Span, unit: Trimmed) -> Bool {
+  unit.units > 0
+    and @factor == 10.power(unit.places - value.places)
+    and @divisor.value == value.divisor * unit.units * 10.power(value.places - unit.places)
+    and value.size * @factor < @count * @divisor.value
+    and @size == @count * unit.units
+    and (@count <= max_quotient or @divisor.value <= max_quotient)
+}
 
 // Says whether the span's scale is so coarse that whatever is on it is a multiple of the unit.
 pub inline fn is_multiple(value: Span, unit: Trimmed) -> Bool {
   value.divisor == 1 and unit.units == 1 and value.places <= unit.places
 }
 
-// `size` is that of the rounded value. Returns none if a lane can't hold that.
+// Returns none if a lane can't hold the rounded value.
 inline fn division_by(unit: Trimmed, value: Span) -> Division? {
+  claim if result is some(division) { division.serves(value, unit) }
+
   factor = try times_ten_to(1, max(unit.places - value.places, 0))
   scale = try span.lane_product(value.divisor, unit.units)
   divisor = try times_ten_to(scale, max(value.places - unit.places, 0))
   count = try Magnitude.of(span.quotient_size(i128(value.size) * factor, divisor))
   size = try span.lane_product(count, unit.units)
-  if size > max_quotient and divisor > max_quotient { return none }
-  Division { factor, divisor: Divisor.new(divisor), size }
+  if count > max_quotient and divisor > max_quotient { return none }
+  Division { factor, divisor: Divisor.new(divisor), count, size }
 }
 
 // Returns the quotients and the remainders of one group of lanes.
 inline fn Division.of(self, units: Lanes, group: Int) -> ([Int; 8], [Int; 8]) {
   require 0 <= group < 8
+  claim every k in 8 * group..8 * group + 8 {
+    @gives(units[k], result.0[k - 8 * group], result.1[k - 8 * group])
+  }
 
   var floors = [0; 8], rests = [0; 8]
-  if @size > max_quotient {
+  if @count > max_quotient {
     for k in 0..8 {
+      invariant every j in 8 * group..8 * group + k {
+        @gives(units[j], floors[j - 8 * group], rests[j - 8 * group])
+      }
+
       (floors[k], rests[k]) = @divisor.divide_long(units[8 * group + k], @factor)
+      proof division_is_given(self, units[8 * group + k], floors[k], rests[k])
     }
   } else {
     for k in 0..8 {
+      invariant every j in 8 * group..8 * group + k {
+        @gives(units[j], floors[j - 8 * group], rests[j - 8 * group])
+      }
+
       (floors[k], rests[k]) = @divisor.divide(units[8 * group + k], @factor)
+      proof division_is_given(self, units[8 * group + k], floors[k], rests[k])
     }
   }
 
@@ -56,41 +104,153 @@ pub type Cut {
 
 pub fn Cut.new() -> Cut { Cut {} }
 
+// The lane is unsure, or else each mode takes it to the multiple that it would round `x` to.
+pub spec fn Cut.locates(self, lane: Lane, x: Ratio, unit: Trimmed) -> Bool {
+  opaque
+  is_in(@unsure, lane)
+    or (@unit == unit
+      and @fits(lane)
+      and is_in(@between, lane) != is_count(@floors[lane], x, unit)
+      and is_in(@negative, lane) == (@floors[lane] < 0)
+      and every mode: Mode { rounds(mode, x, unit, @count(lane, @risings[Int(mode)])) })
+}
+
+pub spec fn Cut.count(self, lane: Lane, rising: Mask) -> Int {
+  @floors[lane] + Int(is_in(rising, lane))
+}
+
+pub spec fn Cut.fits(self, lane: Lane) -> Bool {
+  @unit.units > 0
+    and -@size <= @floors[lane] * @unit.units
+    and (@floors[lane] + 1) * @unit.units <= @size
+}
+
+// What the low end of each lane leaves over. `crossing` has the lanes with a multiple or a midpoint
+// strictly between their ends.
+data Marks {
+  between: Mask = 0,
+  past_half: Mask = 0,
+  tied: Mask = 0,
+  negative: Mask = 0,
+  crossing: Mask = 0,
+}
+
+inline fn Division.mark(self, value: Span, edit all_floors: Lanes, groups: Groups) -> Marks {
+  claim every k in 0..8 * groups { result.describe(k, self, value, all_floors[k]) }
+
+  (divisor, half) = (@divisor.value, @divisor.value / 2)
+  var marks = Marks {}
+  for group in 0..groups {
+    invariant every k in 0..8 * group { marks.describe(k, self, value, all_floors[k]) }
+    invariant every k in 8 * group..lane_count { marks.lack(k) }
+
+    spec (earlier, earlier_floors) = (marks, all_floors)
+    (floors, rests) = @of(value.ends[0], group)
+    store(edit all_floors, group, floors)
+    marks.between = with_group(marks.between, group, group_bits(k => rests[k] != 0))
+    marks.past_half = with_group(marks.past_half, group, group_bits(k => rests[k] > half))
+    marks.tied = with_group(marks.tied, group, group_bits(k => rests[k] +% rests[k] == divisor))
+    marks.negative = with_group(marks.negative, group, group_bits(k => floors[k] < 0))
+    if value.top != 0 {
+      marks.crossing =
+        with_group(marks.crossing, group, crossing_bits(value, group, rests, divisor))
+    }
+
+    prove every k in 0..8 * group { marks.describe(k, self, value, all_floors[k]) } by {
+      unfold earlier.describe(k, self, value, earlier_floors[k])
+      unfold marks.describe(k, self, value, all_floors[k])
+    }
+
+    prove every k in 8 * group..8 * group + 8 { marks.describe(k, self, value, all_floors[k]) } by {
+      prove @gives(value.low(k), floors[k - 8 * group], rests[k - 8 * group])
+      unfold @gives(value.low(k), floors[k - 8 * group], rests[k - 8 * group])
+      unfold marks.describe(k, self, value, all_floors[k])
+    }
+  }
+
+  marks
+}
+
+inline fn crossing_bits(value: Span, group: Int, rests: [Int; 8], divisor: Factor) -> u8 {
+  require 0 <= group < 8
+  claim every k in 0..8 {
+    lanes.has_bit(result, k)
+      == (rests[k] +% value.ends[1][8 * group + k] -% value.ends[0][8 * group + k]
+        > if rests[k] +% rests[k] < divisor { divisor / 2 } else { divisor })
+  }
+
+  var reaches = [0; 8], limits = [0; 8]
+  for k in 0..8 {
+    reaches[k] = rests[k] +% value.ends[1][8 * group + k] -% value.ends[0][8 * group + k]
+  }
+
+  for k in 0..8 {
+    limits[k] = if rests[k] +% rests[k] < divisor { divisor / 2 } else { divisor }
+  }
+
+  group_bits(k => reaches[k] > limits[k])
+}
+
 pub simd fn Cut.set(edit self, value: Span, unit: Trimmed, groups: Groups) {
+  claim value.lost & ~@unsure == 0
+  claim every lane: Lane, x: Ratio {
+    if nearest_works() and lane < 8 * groups and value.holds(lane, x, true) {
+      @locates(lane, x, unit)
+    }
+  }
+
   simd512.enable()
   division = division_by(unit, value) else {
     @unsure = u64.max_value()
     return
   }
 
-  (divisor, half) = (division.divisor.value, division.divisor.value / 2)
-  var between: Mask = 0, past_half: Mask = 0, tied: Mask = 0, negative: Mask = 0, unsure: Mask = 0
-  for group in 0..groups {
-    (floors, rests) = division.of(value.ends[0], group)
-    for k in 0..8 { @floors[8 * group + k] = floors[k] }
-    between |= u64(group_bits(k => rests[k] != 0)) << (8 * group)
-    past_half |= u64(group_bits(k => rests[k] > half)) << (8 * group)
-    tied |= u64(group_bits(k => rests[k] +% rests[k] == divisor)) << (8 * group)
-    negative |= u64(group_bits(k => floors[k] < 0)) << (8 * group)
-    if value.top == 0 { continue }
-
-    // An inexact lane is unsure if a multiple or a midpoint is strictly between its ends.
-    var reaches = [0; 8], limits = [0; 8]
-    for k in 0..8 {
-      reaches[k] = rests[k] +% value.ends[1][8 * group + k] -% value.ends[0][8 * group + k]
-    }
-
-    for k in 0..8 {
-      limits[k] = if rests[k] +% rests[k] < divisor { half } else { divisor }
-    }
-
-    unsure |= u64(group_bits(k => reaches[k] > limits[k])) << (8 * group)
-  }
+  marks = division.mark(value, edit @floors, groups)
 
   // An inexact lane's number is above its low end, so it's past any point that the end is on.
   inexact = value.inexact(groups)
-  (between, past_half, tied) = (between | inexact, past_half | (tied & inexact), tied & ~inexact)
+  (between, negative) = (marks.between | inexact, marks.negative)
+  (past_half, tied) = (marks.past_half | (marks.tied & inexact), marks.tied & ~inexact)
   odd = if tied == 0 { 0 } else { lanes.mask_where(groups, k => @floors[k] & 1 != 0) }
+  @set_risings(between, past_half, tied, negative, odd)
+  @unsure = value.lost | if division.factor == 1 { marks.crossing } else { inexact }
+  (@between, @negative, @unit, @size) = (between, negative, unit, division.size)
+  prove every lane: Lane, x: Ratio {
+    if nearest_works() and lane < 8 * groups and value.holds(lane, x, true) {
+      @locates(lane, x, unit)
+    }
+  } by {
+    lane_is_located(self, lane, x, value, division, marks, Spot {
+      is_between: is_in(between, lane),
+      is_past_half: is_in(past_half, lane),
+      is_tied: is_in(tied, lane),
+      is_negative: is_in(negative, lane),
+      is_odd: is_in(odd, lane),
+    })
+  }
+}
+
+inline fn Cut.set_risings(
+  edit self,
+  between: Mask,
+  past_half: Mask,
+  tied: Mask,
+  negative: Mask,
+  odd: Mask,
+) {
+  claim every lane: Lane, mode: Mode {
+    is_in(@risings[Int(mode)], lane)
+      == Spot {
+        is_between: is_in(between, lane),
+        is_past_half: is_in(past_half, lane),
+        is_tied: is_in(tied, lane),
+        is_negative: is_in(negative, lane),
+        is_odd: is_in(odd, lane),
+      }.rises(mode)
+  } by {
+    cases mode
+  }
+
   @risings[Int(Mode.half_up)] = past_half | (tied & ~negative)
   @risings[Int(Mode.half_down)] = past_half | (tied & negative)
   @risings[Int(Mode.half_even)] = past_half | (tied & odd)
@@ -99,9 +259,6 @@ pub simd fn Cut.set(edit self, value: Span, unit: Trimmed, groups: Groups) {
   @risings[Int(Mode.up)] = between & ~negative
   @risings[Int(Mode.floor)] = 0
   @risings[Int(Mode.ceiling)] = between
-
-  @unsure = value.lost | if division.factor == 1 { unsure } else { inexact }
-  (@between, @negative, @unit, @size) = (between, negative, unit, division.size)
 }
 
 // Returns the lanes that the first of these modes takes to the higher multiple.
@@ -109,6 +266,10 @@ pub inline fn Cut.rising(self, modes: Modes) -> Mask { @risings[modes.trailing_z
 
 // Returns the modes that take just the `rising` lanes higher, out of the `live` ones.
 pub inline fn Cut.modes_with(self, rising: Mask, live: Mask) -> Modes {
+  claim every mode: Mode {
+    (result & mode.bit() != 0) == ((@risings[Int(mode)] ^ rising) & live == 0)
+  }
+
   group_bits(mode => (@risings[mode] ^ rising) & live == 0)
 }
 
@@ -117,26 +278,73 @@ pub data Matches { lower: Mask = 0, higher: Mask = 0 }
 
 // Returns none if the two have no common scale. `expected` has to be exact, with no divisor.
 pub inline fn Cut.matches(self, expected: Span, groups: Groups) -> Matches? {
+  claim every lane: Lane, y: Ratio {
+    if result is some(found) and lane < 8 * groups and @can_judge(lane, expected, y) {
+      is_in(found.lower, lane) == is_count(@floors[lane], y, @unit)
+        and is_in(found.higher, lane) == is_count(@floors[lane] + 1, y, @unit)
+    }
+  }
+
   step = try times_ten_to(@unit.units, max(expected.places - @unit.places, 0))
   factor = try times_ten_to(1, max(@unit.places - expected.places, 0))
   if i128(@size) * step + i128(expected.size) * factor > max_size { return none }
   var found = Matches {}
   for group in 0..groups {
+    invariant every k in 0..lane_count {
+      gap = expected.low(k) *% factor -% @floors[k] *% step
+      is_in(found.lower, k) == (k < 8 * group and gap == 0)
+        and is_in(found.higher, k) == (k < 8 * group and gap == step)
+    }
+
     var gaps = [0; 8]
     for k in 0..8 {
       gaps[k] = expected.low(8 * group + k) *% factor -% @floors[8 * group + k] *% step
     }
 
-    found.lower |= u64(group_bits(k => gaps[k] == 0)) << (8 * group)
-    found.higher |= u64(group_bits(k => gaps[k] == step)) << (8 * group)
+    prove every k in 8 * group..8 * group + 8 {
+      gaps[k - 8 * group] == expected.low(k) *% factor -% @floors[k] *% step
+    }
+
+    found.lower = with_group(found.lower, group, group_bits(k => gaps[k] == 0))
+    found.higher = with_group(found.higher, group, group_bits(k => gaps[k] == step))
+  }
+
+  prove every lane: Lane, y: Ratio {
+    if lane < 8 * groups and @can_judge(lane, expected, y) {
+      is_in(found.lower, lane) == is_count(@floors[lane], y, @unit)
+        and is_in(found.higher, lane) == is_count(@floors[lane] + 1, y, @unit)
+    }
+  } by {
+    gap_decides(self, lane, expected, y, step, factor)
   }
 
   found
 }
 
+spec fn Cut.can_judge(self, lane: Lane, expected: Span, y: Ratio) -> Bool {
+  @fits(lane)
+    and expected.holds(lane, y, true)
+    and expected.is_exact(lane)
+    and expected.divisor == 1
+}
+
 pub simd fn Cut.round(self, rising: Mask, edit out: Span, groups: Groups) {
+  claim out.lost == @unsure
+  claim every lane: Lane, y: Ratio {
+    if lane < 8 * groups and @fits(lane) and is_count(@count(lane, rising), y, @unit) {
+      out.holds(lane, y, true)
+    }
+  } by {
+    prove out.low(lane) == @count(lane, rising) * @unit.units
+    unfold out.holds(lane, y, true)
+  }
+
   simd512.enable()
   for group in 0..groups {
+    invariant every k in 0..8 * group {
+      out.ends[0][k] == (@floors[k] +% Int(is_in(rising, k))) *% @unit.units
+    }
+
     bits = u8.wrap(rising >> (8 * group))
     var row = [0; 8]
     for k in 0..8 { row[k] = @floors[8 * group + k] }
@@ -144,11 +352,25 @@ pub simd fn Cut.round(self, rising: Mask, edit out: Span, groups: Groups) {
       row[k] = if bits & (u8(1) << k) != 0 { row[k] +% 1 } else { row[k] }
     }
 
-    for k in 0..8 { out.ends[0][8 * group + k] = row[k] *% @unit.units }
+    prove every k in 8 * group..8 * group + 8 {
+      row[k - 8 * group] == @floors[k] +% Int(is_in(rising, k))
+    }
+
+    store_multiples(edit out.ends[0], group, row, @unit.units)
   }
 
   out.top = 0
   out.describe(@unit.places, 1, @size, @unsure)
+}
+
+inline fn store_multiples(edit out: Lanes, group: Int, counts: [Int; 8], unit: Int) {
+  require 0 <= group < 8
+  claim every k in 0..lane_count {
+    out[k]
+      == if 8 * group <= k < 8 * group + 8 { counts[k - 8 * group] *% unit } else { (old out)[k] }
+  }
+
+  for k in 0..8 { out[8 * group + k] = counts[k] *% unit }
 }
 
 // For numbers of one sign, each mode acts as one of these. Each rounds no lower than those before

@@ -31,7 +31,7 @@ pub spec fn Neighbors.chosen_by(self, mode: Mode) -> Number {
 
 // What each mode means. `error` is the rounded value less the exact one, on a scale where the unit
 // is `unit`, and `count` is the rounded value in units.
-spec fn obeys(mode: Mode, error: Int, unit: Int, count: Int, is_negative: Bool) -> Bool {
+pub spec fn obeys(mode: Mode, error: Int, unit: Int, count: Int, is_negative: Bool) -> Bool {
   outward = if is_negative { -error } else { error }
   match mode {
     :half_up => -unit < 2 * outward <= unit

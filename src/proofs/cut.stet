@@ -1,0 +1,247 @@
+// Why a lane's floor and remainder say how each mode rounds its number.
+part of cut
+
+// Says that these are the floor and the remainder for these units, unless the units are too large.
+spec fn Division.gives(self, units: Int, floor: Int, rest: Int) -> Bool {
+  opaque
+  not @can_divide(units) or is_division((floor, rest), units * @factor, @divisor.value)
+}
+
+spec fn Division.can_divide(self, units: Int) -> Bool {
+  nearest_works() and lanes.is_quotient(units, @factor, @divisor.value, @count)
+}
+
+proof fn division_is_given(division: Division, units: Int, floor: Int, rest: Int) {
+  spec (factor, divisor) = (division.factor, division.divisor.value)
+  spec limit = if division.count > max_quotient { max_size } else { max_quotient }
+
+  require if nearest_works() and lanes.is_quotient(units, factor, divisor, limit) {
+    is_division((floor, rest), units * factor, divisor)
+  }
+
+  claim division.gives(units, floor, rest)
+
+  unfold division.gives(units, floor, rest)
+  prove division.count * divisor <= limit * divisor
+}
+
+spec fn Marks.lack(self, lane: Lane) -> Bool {
+  not is_in(@between, lane)
+    and not is_in(@past_half, lane)
+    and not is_in(@tied, lane)
+    and not is_in(@negative, lane)
+    and not is_in(@crossing, lane)
+}
+
+spec fn Marks.describe(self, lane: Lane, division: Division, value: Span, floor: Int) -> Bool {
+  opaque
+  divisor = division.divisor.value
+  rest = value.low(lane) * division.factor - floor * divisor
+  reach = rest + value.high(lane) - value.low(lane)
+  not (division.can_divide(value.low(lane)) and value.fits(lane))
+    or (0 <= rest < divisor
+      and is_in(@between, lane) == (rest != 0)
+      and is_in(@past_half, lane) == (2 * rest > divisor)
+      and is_in(@tied, lane) == (2 * rest == divisor)
+      and is_in(@negative, lane) == (floor < 0)
+      and (is_in(@crossing, lane)
+        or if 2 * rest < divisor { 2 * reach <= divisor } else { reach <= divisor }))
+}
+
+// Where a number is, between two multiples.
+spec data Spot {
+  is_between: Bool,
+  is_past_half: Bool,
+  is_tied: Bool,
+  is_negative: Bool,
+  is_odd: Bool,
+}
+
+spec fn Spot.rises(self, mode: Mode) -> Bool {
+  match mode {
+    :half_up => @is_past_half or (@is_tied and not @is_negative)
+    :half_down => @is_past_half or (@is_tied and @is_negative)
+    :half_even => @is_past_half or (@is_tied and @is_odd)
+    :half_ceiling => @is_past_half or @is_tied
+    :down => @is_between and @is_negative
+    :up => @is_between and not @is_negative
+    :floor => false
+    :ceiling => @is_between
+  }
+}
+
+spec fn Spot.is_of(self, x: Ratio, floor: Int) -> Bool {
+  rest = x.top - floor * x.bottom
+  0 <= rest < x.bottom
+    and @is_between == (rest != 0)
+    and @is_past_half == (2 * rest > x.bottom)
+    and @is_tied == (2 * rest == x.bottom)
+    and @is_negative == (floor < 0)
+    and (not @is_tied or @is_odd == (floor % 2 != 0))
+}
+
+proof fn spot_rounds(spot: Spot, x: Ratio, floor: Int, mode: Mode) {
+  require spot.is_of(x, floor)
+  claim rounds_to_whole(mode, x, floor + Int(spot.rises(mode)))
+
+  prove (x.top < 0) == (floor < 0)
+
+  unfold rounds_to_whole(mode, x, floor + Int(spot.rises(mode)))
+  cases mode
+}
+
+proof fn equal_ones_share_a_spot(spot: Spot, x: Ratio, y: Ratio, floor: Int) {
+  require spot.is_of(x, floor), x.equals(y)
+  claim spot.is_of(y, floor)
+
+  ratio.sides_agree(x, y, floor)
+  ratio.sides_agree(x, y, floor + 1)
+  ratio.sides_agree(x.scaled(2, 1), y.scaled(2, 1), 2 * floor + 1)
+}
+
+proof fn division_counts_units(division: Division, value: Span, unit: Trimmed, x: Ratio) {
+  require division.serves(value, unit)
+  claim value.units(x).scaled(division.factor, division.divisor.value).equals(in_units(x, unit))
+
+  scale = value.divisor * 10.power(value.places - unit.places)
+  ratio.scale_changes(x, division.factor, scale, (value.places, value.divisor), (unit.places, 1))
+  ratio.equal_factors(
+    value.units(x).scaled(division.factor, scale),
+    x.on_scale(unit.places, 1),
+    Ratio { top: 1, bottom: unit.units },
+  )
+}
+
+proof fn floor_fits(division: Division, value: Span, unit: Trimmed, units: Int, floor: Int) {
+  spec divisor = division.divisor.value
+
+  require division.serves(value, unit), is_within(units, value.size)
+
+  claim lanes.is_quotient(units, division.factor, divisor, division.count)
+  claim if 0 <= units * division.factor - floor * divisor < divisor {
+    -division.size <= floor * unit.units and (floor + 1) * unit.units <= division.size
+  }
+
+  prove is_within(units * division.factor, value.size * division.factor)
+  span.order_is_kept(floor, division.count, divisor)
+  span.order_is_kept(-division.count, floor + 1, divisor)
+  span.order_is_kept(floor + 1, division.count, unit.units)
+  span.order_is_kept(-division.count, floor, unit.units)
+}
+
+proof fn lane_is_located(
+  found: Cut,
+  lane: Lane,
+  x: Ratio,
+  value: Span,
+  division: Division,
+  marks: Marks,
+  spot: Spot,
+) {
+  spec (floor, is_inexact) = (found.floors[lane], not value.is_exact(lane))
+
+  require nearest_works(),
+    value.holds(lane, x, true),
+    division.serves(value, found.unit),
+    found.size == division.size
+  require marks.describe(lane, division, value, floor)
+  require is_in(found.unsure, lane)
+    == (is_in(value.lost, lane)
+      or if division.factor == 1 { is_in(marks.crossing, lane) } else { is_inexact })
+  require spot.is_between == (is_in(marks.between, lane) or is_inexact),
+    spot.is_negative == is_in(marks.negative, lane)
+  require spot.is_past_half
+    == (is_in(marks.past_half, lane) or (is_in(marks.tied, lane) and is_inexact))
+  require spot.is_tied == (is_in(marks.tied, lane) and not is_inexact),
+    not spot.is_tied or spot.is_odd == (floor % 2 != 0)
+  require is_in(found.between, lane) == spot.is_between,
+    is_in(found.negative, lane) == spot.is_negative
+  require every mode: Mode { is_in(found.risings[Int(mode)], lane) == spot.rises(mode) }
+
+  claim found.locates(lane, x, found.unit)
+
+  unfold found.locates(lane, x, found.unit)
+  if is_in(found.unsure, lane) { return }
+  unfold value.holds(lane, x, true)
+  unfold marks.describe(lane, division, value, floor)
+  floor_fits(division, value, found.unit, value.low(lane), floor)
+  (units, divisor) = (value.units(x), division.divisor.value)
+  quotient = units.scaled(division.factor, divisor)
+  rest = value.low(lane) * division.factor - floor * divisor
+  if is_inexact {
+    stays_in_its_half(units, value.low(lane), value.high(lane), floor, divisor)
+  } else {
+    prove quotient.top - floor * quotient.bottom == rest * units.bottom
+    span.order_is_kept(0, rest, units.bottom)
+    span.order_is_kept(2 * rest, divisor, units.bottom)
+    span.order_is_kept(rest, divisor, units.bottom)
+  }
+
+  prove spot.is_of(quotient, floor)
+  division_counts_units(division, value, found.unit, x)
+  equal_ones_share_a_spot(spot, quotient, in_units(x, found.unit), floor)
+  prove every mode: Mode {
+    rounds(mode, x, found.unit, found.count(lane, found.risings[Int(mode)]))
+  } by {
+    spot_rounds(spot, in_units(x, found.unit), floor, mode)
+  }
+}
+
+proof fn stays_in_its_half(x: Ratio, low: Int, high: Int, floor: Int, divisor: Int) {
+  spec (rest, reach, left) =
+    (low - floor * divisor, high - floor * divisor, x.top - floor * divisor * x.bottom)
+
+  require x.lies(low, high, true), low != high, 0 <= rest < divisor
+  require if 2 * rest < divisor { 2 * reach <= divisor } else { reach <= divisor }
+
+  claim 0 < left < divisor * x.bottom
+  claim if 2 * rest < divisor {
+    2 * left < divisor * x.bottom
+  } else {
+    2 * left > divisor * x.bottom
+  }
+
+  span.order_is_kept(0, rest, x.bottom)
+  span.order_is_kept(2 * rest, divisor, x.bottom)
+  span.order_is_kept(2 * reach, divisor, x.bottom)
+  span.order_is_kept(reach, divisor, x.bottom)
+}
+
+proof fn gap_decides(
+  found: Cut,
+  lane: Lane,
+  expected: Span,
+  y: Ratio,
+  step: Factor,
+  factor: Factor,
+) {
+  spec (unit, floor) = (found.unit, found.floors[lane])
+  spec gap = expected.low(lane) *% factor -% floor *% step
+
+  require found.can_judge(lane, expected, y), found.size * step + expected.size * factor <= max_size
+  require step == unit.units * 10.power(expected.places - unit.places),
+    factor == 10.power(unit.places - expected.places)
+
+  claim (gap == 0) == is_count(floor, y, unit) and (gap == step) == is_count(floor + 1, y, unit)
+
+  unfold expected.holds(lane, y, true)
+  prove is_within(floor, found.size)
+  prove is_within(floor * step, found.size * step)
+    and is_within(expected.low(lane) * factor, expected.size * factor)
+  prove gap == expected.low(lane) * factor - floor * step
+  shift = 10.power(expected.places - unit.places)
+  ratio.scale_changes(y, factor, shift, (expected.places, 1), (unit.places, 1))
+  exact = Ratio { top: expected.low(lane) * factor, bottom: shift }
+  ratio.equal_factors(ratio.whole(expected.low(lane)), expected.units(y), Ratio {
+    top: factor,
+    bottom: shift,
+  })
+
+  ratio.equals_is_transitive(
+    exact,
+    expected.units(y).scaled(factor, shift),
+    y.on_scale(unit.places, 1),
+  )
+  ratio.sides_agree(exact, y.on_scale(unit.places, 1), floor * unit.units)
+  ratio.sides_agree(exact, y.on_scale(unit.places, 1), (floor + 1) * unit.units)
+}
