@@ -413,31 +413,79 @@ inline fn Lean.threshold(self, divisor: Int) -> Int {
   }
 }
 
+// The mode rounds `x` to `y`, which is this many of the unit.
+pub spec data Rounding { lane: Lane, x: Ratio, mode: Mode, count: Int, y: Ratio }
+
+pub spec fn Rounding.is_by(self, unit: Trimmed, modes: Modes) -> Bool {
+  modes & @mode.bit() != 0 and rounds(@mode, @x, unit, @count) and is_count(@count, @y, unit)
+}
+
 // Bounds what any of the modes makes of any number from the value's low end to its high end.
 pub simd fn bound(value: Span, unit: Trimmed, modes: Modes, edit out: Span, groups: Groups) {
-  simd512.enable()
-  division = division_by(unit, value) else return out.lose()
-  for end in 0..2 {
-    [plus, minus] = extreme_leans[modes][end]
-    (plus_limit, minus_limit) =
-      (plus.threshold(division.divisor.value), minus.threshold(division.divisor.value))
-    (plus_odd, minus_odd) = (Int(plus is :tie_even), Int(minus is :tie_even))
-    for group in 0..groups {
-      (floors, rests) = division.of(value.ends[min(end, value.top)], group)
-      var row = [0; 8]
-      for k in 0..8 {
-        (limit, odd) = if floors[k] < 0 { (minus_limit, minus_odd) } else { (plus_limit, plus_odd) }
-        row[k] = if rests[k] +% rests[k] +% (floors[k] & odd) > limit {
-          floors[k] +% 1
-        } else {
-          floors[k]
-        }
-      }
-
-      for k in 0..8 { out.ends[end][8 * group + k] = row[k] *% unit.units }
+  claim out.loses(value.lost)
+  claim every r: Rounding {
+    if nearest_works()
+        and r.lane < 8 * groups
+        and value.holds(r.lane, r.x, false)
+        and r.is_by(unit, modes) {
+      out.holds(r.lane, r.y, false)
     }
   }
 
+  simd512.enable()
+  division = division_by(unit, value) else return out.lose()
+  [lowest, highest] = extreme_leans[modes]
+  division.lean_all(value.ends[0], lowest, unit.units, edit out.ends[0], groups)
+  division.lean_all(value.ends[value.top], highest, unit.units, edit out.ends[1], groups)
   out.top = Int(lanes.mask_where(groups, k => out.ends[0][k] != out.ends[1][k]) != 0)
   out.describe(unit.places, 1, division.size, value.lost)
+  prove every r: Rounding {
+    if nearest_works()
+        and r.lane < 8 * groups
+        and value.holds(r.lane, r.x, false)
+        and r.is_by(unit, modes) {
+      out.holds(r.lane, r.y, false)
+    }
+  } by {
+    leans_are_extreme(modes, r.mode)
+    prove out.high(r.lane) == out.ends[1][r.lane]
+    rounding_is_bounded(out, value, unit, division, lowest, highest, r)
+  }
+}
+
+// Rounds each lane by the first lean, or by the second if it's negative.
+inline fn Division.lean_all(
+  self,
+  units: Lanes,
+  leans: [Lean; 2],
+  unit: Int,
+  edit out: Lanes,
+  groups: Groups,
+) {
+  claim every k in 0..8 * groups { @leans_to(units[k], leans, unit, out[k]) }
+
+  [plus, minus] = leans
+  (plus_limit, minus_limit) = (plus.threshold(@divisor.value), minus.threshold(@divisor.value))
+  (plus_odd, minus_odd) = (Int(plus is :tie_even), Int(minus is :tie_even))
+  for group in 0..groups {
+    invariant every k in 0..8 * group { @leans_to(units[k], leans, unit, out[k]) }
+
+    (floors, rests) = @of(units, group)
+    var row = [0; 8]
+    for k in 0..8 {
+      invariant every j in 0..k { row[j] == leaned(leans, floors[j], rests[j], @divisor.value) }
+
+      (limit, odd) = if floors[k] < 0 { (minus_limit, minus_odd) } else { (plus_limit, plus_odd) }
+      row[k] = if rests[k] +% rests[k] +% (floors[k] & odd) > limit {
+        floors[k] +% 1
+      } else {
+        floors[k]
+      }
+    }
+
+    store_multiples(edit out, group, row, unit)
+    prove every k in 8 * group..8 * group + 8 { @leans_to(units[k], leans, unit, out[k]) } by {
+      lean_is_taken(self, units[k], floors[k - 8 * group], rests[k - 8 * group], leans, unit)
+    }
+  }
 }

@@ -245,3 +245,248 @@ proof fn gap_decides(
   ratio.sides_agree(exact, y.on_scale(unit.places, 1), floor * unit.units)
   ratio.sides_agree(exact, y.on_scale(unit.places, 1), (floor + 1) * unit.units)
 }
+
+spec fn leaned(leans: [Lean; 2], floor: Int, rest: Int, divisor: Factor) -> Int {
+  own = leans[Int(floor < 0)]
+  if rest +% rest +% (floor & Int(own is :tie_even)) > own.threshold(divisor) {
+    floor +% 1
+  } else {
+    floor
+  }
+}
+
+spec fn Lean.rises(self, floor: Int, rest: Int, divisor: Int) -> Bool {
+  match self {
+    :floor => false
+    :tie_down => 2 * rest > divisor
+    :tie_even => 2 * rest > divisor or (2 * rest == divisor and floor % 2 != 0)
+    :tie_up => 2 * rest >= divisor
+    :ceiling => rest > 0
+  }
+}
+
+spec fn lean_count(leans: [Lean; 2], dividend: Int, divisor: Factor) -> Int {
+  floor = dividend.floor_div(divisor)
+  floor + Int(leans[Int(floor < 0)].rises(floor, dividend - floor * divisor, divisor))
+}
+
+spec fn Division.leans_to(self, units: Int, leans: [Lean; 2], unit: Int, rounded: Int) -> Bool {
+  opaque
+  count = lean_count(leans, units * @factor, @divisor.value)
+  not @can_divide(units) or not is_within(count * unit, max_size) or rounded == count * unit
+}
+
+proof fn lean_is_taken(
+  division: Division,
+  units: Int,
+  floor: Int,
+  rest: Int,
+  leans: [Lean; 2],
+  unit: Int,
+) {
+  spec (divisor, count) =
+    (division.divisor.value, leaned(leans, floor, rest, division.divisor.value))
+
+  require division.gives(units, floor, rest)
+
+  claim division.leans_to(units, leans, unit, count *% unit)
+
+  unfold division.gives(units, floor, rest)
+  unfold division.leans_to(units, leans, unit, count *% unit)
+  if not division.can_divide(units) { return }
+  span.order_is_kept(floor, division.count, divisor)
+  prove floor == (units * division.factor).floor_div(divisor) and floor <= max_size
+  prove count == lean_count(leans, units * division.factor, divisor) by {
+    cases leans[Int(floor < 0)]
+  }
+}
+
+spec fn are_extreme(lowest: [Lean; 2], highest: [Lean; 2], mode: Mode) -> Bool {
+  Int(lowest[0]) <= Int(lean(mode, false)) <= Int(highest[0])
+    and Int(lowest[1]) <= Int(lean(mode, true)) <= Int(highest[1])
+}
+
+// The build works this out.
+const is_table_right: Bool = extreme_leans.size == 256 and every modes in 0..256 {
+  Mode.all.all(mode => {
+    ends = extreme_leans[modes]
+    u8(modes) & mode.bit() == 0
+      or (Int(ends[0][0]) <= Int(lean(mode, false)) <= Int(ends[1][0])
+        and Int(ends[0][1]) <= Int(lean(mode, true)) <= Int(ends[1][1]))
+  })
+}
+
+proof fn leans_are_extreme(modes: Modes, mode: Mode) {
+  require modes & mode.bit() != 0
+  claim are_extreme(extreme_leans[modes][0], extreme_leans[modes][1], mode)
+
+  prove is_table_right
+}
+
+proof fn rounding_is_bounded(
+  out: Span,
+  value: Span,
+  unit: Trimmed,
+  division: Division,
+  lowest: [Lean; 2],
+  highest: [Lean; 2],
+  r: Rounding,
+) {
+  spec k = r.lane
+
+  require nearest_works(), division.serves(value, unit), are_extreme(lowest, highest, r.mode)
+  require value.holds(k, r.x, false),
+    rounds(r.mode, r.x, unit, r.count),
+    is_count(r.count, r.y, unit)
+  require (out.places, out.divisor, out.size, out.lost)
+      == (unit.places, 1, division.size, value.lost),
+    not out.is_constant
+  require division.leans_to(value.low(k), lowest, unit.units, out.low(k))
+  require division.leans_to(value.high(k), highest, unit.units, out.high(k))
+
+  claim out.holds(k, r.y, false)
+
+  unfold out.holds(k, r.y, false)
+  if is_in(out.lost, k) { return }
+  unfold value.holds(k, r.x, false)
+  unfold division.leans_to(value.low(k), lowest, unit.units, out.low(k))
+  unfold division.leans_to(value.high(k), highest, unit.units, out.high(k))
+  divisor = division.divisor.value
+  (low, high) = (value.low(k) * division.factor, value.high(k) * division.factor)
+  floor_fits(division, value, unit, value.low(k), low.floor_div(divisor))
+  floor_fits(division, value, unit, value.high(k), high.floor_div(divisor))
+  division_counts_units(division, value, unit, r.x)
+  prove value.units(r.x).scaled(division.factor, 1).lies(low, high, false)
+  ratio.equal_factors(
+    value.units(r.x).scaled(division.factor, divisor),
+    in_units(r.x, unit),
+    ratio.whole(divisor),
+  )
+  stretched = value.units(r.x).scaled(division.factor, divisor).times(ratio.whole(divisor))
+  ratio.equal_ones_lie_alike(
+    value.units(r.x).scaled(division.factor, 1),
+    stretched,
+    low,
+    high,
+    false,
+  )
+  ratio.equal_ones_lie_alike(
+    stretched,
+    in_units(r.x, unit).times(ratio.whole(divisor)),
+    low,
+    high,
+    false,
+  )
+  count_is_bounded(in_units(r.x, unit), r.mode, r.count, low, high, divisor, lowest, highest)
+  (least, most) = (lean_count(lowest, low, divisor), lean_count(highest, high, divisor))
+  span.order_is_kept(least, r.count, unit.units)
+  span.order_is_kept(r.count, most, unit.units)
+  span.order_is_kept(low.floor_div(divisor), least, unit.units)
+  span.order_is_kept(most, high.floor_div(divisor) + 1, unit.units)
+  prove out.low(k) == least * unit.units and out.high(k) == most * unit.units
+  ratio.equal_ones_lie_alike(
+    ratio.whole(r.count * unit.units),
+    out.units(r.y),
+    out.low(k),
+    out.high(k),
+    false,
+  )
+}
+
+proof fn count_is_bounded(
+  x: Ratio,
+  mode: Mode,
+  count: Int,
+  low: Int,
+  high: Int,
+  divisor: Factor,
+  lowest: [Lean; 2],
+  highest: [Lean; 2],
+) {
+  require rounds_to_whole(mode, x, count), are_extreme(lowest, highest, mode)
+  require x.times(ratio.whole(divisor)).lies(low, high, false)
+  claim lean_count(lowest, low, divisor) <= count <= lean_count(highest, high, divisor)
+
+  own: [Lean; 2] = [lean(mode, false), lean(mode, true)]
+  mode_leans(mode, low, divisor)
+  mode_leans(mode, high, divisor)
+  rounding_keeps_order(
+    mode,
+    Ratio { top: low, bottom: divisor },
+    lean_count(own, low, divisor),
+    x,
+    count,
+  )
+  rounding_keeps_order(
+    mode,
+    x,
+    count,
+    Ratio { top: high, bottom: divisor },
+    lean_count(own, high, divisor),
+  )
+  leans_keep_order(lowest, own, low, divisor)
+  leans_keep_order(own, highest, high, divisor)
+}
+
+proof fn mode_leans(mode: Mode, dividend: Int, divisor: Factor) {
+  spec x = Ratio { top: dividend, bottom: divisor }
+  claim rounds_to_whole(
+    mode,
+    x,
+    lean_count([lean(mode, false), lean(mode, true)], dividend, divisor),
+  )
+
+  floor = dividend.floor_div(divisor)
+  rest = dividend - floor * divisor
+  spot = Spot {
+    is_between: rest != 0,
+    is_past_half: 2 * rest > divisor,
+    is_tied: 2 * rest == divisor,
+    is_negative: floor < 0,
+    is_odd: floor % 2 != 0,
+  }
+
+  spot_rounds(spot, x, floor, mode)
+  prove spot.rises(mode) == lean(mode, floor < 0).rises(floor, rest, divisor) by { cases mode }
+}
+
+proof fn leans_keep_order(lower: [Lean; 2], higher: [Lean; 2], dividend: Int, divisor: Factor) {
+  require Int(lower[0]) <= Int(higher[0]), Int(lower[1]) <= Int(higher[1])
+  claim lean_count(lower, dividend, divisor) <= lean_count(higher, dividend, divisor)
+}
+
+// No mode takes a greater number to a lesser one.
+proof fn rounding_keeps_order(mode: Mode, x: Ratio, x_count: Int, y: Ratio, y_count: Int) {
+  require rounds_to_whole(mode, x, x_count), rounds_to_whole(mode, y, y_count), not y.is_below(x)
+  claim x_count <= y_count
+
+  if x_count <= y_count { return }
+  bottom = x.bottom * y.bottom
+  rounds_alike(mode, x, x_count, y.bottom)
+  rounds_alike(mode, y, y_count, x.bottom)
+  unfold rounds_to_whole(mode, x.scaled(y.bottom, y.bottom), x_count)
+  unfold rounds_to_whole(mode, y.scaled(x.bottom, x.bottom), y_count)
+  span.order_is_kept(y_count + 1, x_count, bottom)
+  span.order_is_kept(y_count + 2, x_count, bottom)
+  span.order_is_kept(0, x_count, bottom)
+  span.order_is_kept(1, x_count, bottom)
+  span.order_is_kept(0, y_count, bottom)
+  span.order_is_kept(-1, y_count, bottom)
+  cases mode
+}
+
+proof fn rounds_alike(mode: Mode, x: Ratio, count: Int, factor: Int) {
+  require rounds_to_whole(mode, x, count), factor > 0
+  claim rounds_to_whole(mode, x.scaled(factor, factor), count)
+
+  unfold rounds_to_whole(mode, x, count)
+  unfold rounds_to_whole(mode, x.scaled(factor, factor), count)
+  error = count * x.bottom - x.top
+  span.order_is_kept(x.top, 0, factor)
+  span.order_is_kept(error, 0, factor)
+  span.order_is_kept(error, x.bottom, factor)
+  span.order_is_kept(-error, x.bottom, factor)
+  span.order_is_kept(2 * error, x.bottom, factor)
+  span.order_is_kept(-2 * error, x.bottom, factor)
+  cases mode
+}
