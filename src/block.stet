@@ -1,15 +1,16 @@
 // Up to 64 rows, with a span for each of the formula's nodes.
 import cpu/simd512
-import ./cells { Packed, tens }
+import ./cells { Packed, tens, tens_are_powers }
 import ./choices { Choice }
 import ./expression { Slot }
 import ./formula { Step }
-import ./lanes { Groups, Lane, Magnitude, Mask, lane_count, mask_where }
+import ./lanes { Groups, Lane, Magnitude, Mask, is_in, lane_count, mask_where }
 import ./number { Number }
 import ./plan { Plan, Stage }
+import ./ratio { Ratio }
 import ./rounding { Mode, Modes }
 import ./samples { Samples }
-import ./span { Span, Trimmed }
+import ./span { Span, Trial, Trimmed }
 import ./cut
 
 // What one of the formula's choices rounds to. `ticks` is the unit, counted in the last place of
@@ -79,8 +80,8 @@ pub fn Block.load_run(edit self, plan: Plan, samples: Samples, first: Size, coun
   offset = first - samples.starts[page]
   @load_columns(plan, count, (column, edit out) => {
     :packed(packed) = samples.pages[page].columns[column] else return lose_all(edit out)
-    for k in 0..count { out.ends[0][k] = packed.units(offset + k) }
-    out.describe(packed.places, 1, size_of(packed), 0)
+    start_column(edit out, packed.places)
+    if not add_cells(edit out, packed, 0, count, k => offset + k) { return lose_all(edit out) }
     blank_lanes(packed, 0, count, k => offset + k)
   })
 }
@@ -96,27 +97,135 @@ pub fn Block.load(edit self, plan: Plan, samples: Samples, rows: [Size]) {
   }
 
   @load_columns(plan, rows.size, (column, edit out) => {
-    var places = 0, size = 0, blanks: Mask = 0, start = 0
+    var places = 0, blanks: Mask = 0, start = 0
     for (page, _) in runs {
       :packed(packed) = samples.pages[page].columns[column] else return lose_all(edit out)
       places = max(places, packed.places)
     }
 
+    start_column(edit out, places)
     for (page, end) in runs {
       :packed(packed) = samples.pages[page].columns[column] else panic("these pages are packed")
-      (factor, first_row) = (tens[places - packed.places], samples.starts[page])
-      size = max(size, Magnitude.of(i128(size_of(packed)) * factor) else return lose_all(edit out))
-      for k in start..end { out.ends[0][k] = packed.units(rows[k] - first_row) * factor }
+      first_row = samples.starts[page]
+      if not add_cells(edit out, packed, start, end, k => rows[k] - first_row) {
+        return lose_all(edit out)
+      }
+
       blanks |= blank_lanes(packed, start, end, k => rows[k] - first_row)
       start = end
     }
 
-    out.describe(places, 1, size, 0)
     blanks
   })
 }
 
-fn size_of(packed: Packed) -> Magnitude { max(-packed.least, packed.most) }
+inline fn start_column(edit out: Span, places: Int) {
+  out.top = 0
+  out.describe(places, 1, 0, 0)
+}
+
+// The cell that goes in a lane, as it was read.
+spec data Cell { lane: Lane, units: Int, places: Size }
+
+spec fn Cell.number(self) -> Ratio { Ratio { top: @units, bottom: 10.power(@places) } }
+
+// Puts cells in the lanes `start..end`, with the span's places. Returns false if that would make
+// one too long.
+inline fn add_cells(
+  edit out: Span,
+  packed: Packed,
+  start: Size,
+  end: Size,
+  index: fn(Size) -> Size,
+) -> Bool {
+  spec before = old out
+  spec is_column = before.top == 0 and before.divisor == 1 and not before.is_constant
+  claim every cell: Cell {
+    if result
+        and is_column
+        and start <= cell.lane < end
+        and packed.has(index(cell.lane), cell.units, cell.places) {
+      out.holds(cell.lane, cell.number(), true)
+    }
+  }
+
+  claim every lane: Lane, x: Ratio {
+    if result and is_column and lane < start and before.holds(lane, x, true) {
+      out.holds(lane, x, true)
+    }
+  } by {
+    unfold before.holds(lane, x, true)
+    unfold out.holds(lane, x, true)
+  }
+
+  factor = tens[out.places - packed.places]
+  proof tens_are_powers(out.places - packed.places)
+  size = Magnitude.of(i128(max(-packed.least, packed.most)) * factor) else return false
+  out.size = max(out.size, size)
+  for k in start..end {
+    invariant out.ends[1] == before.ends[1]
+    invariant every j in 0..lane_count {
+      out.ends[0][j]
+        == if start <= j < k { packed.units(index(j)) *% factor } else { before.ends[0][j] }
+    }
+
+    out.ends[0][k] = packed.units(index(k)) *% factor
+  }
+
+  prove every cell: Cell {
+    if is_column
+        and start <= cell.lane < end
+        and packed.has(index(cell.lane), cell.units, cell.places) {
+      out.holds(cell.lane, cell.number(), true)
+    }
+  } by {
+    cell_is_held(
+      out,
+      cell,
+      packed.units(index(cell.lane)),
+      packed.places,
+      max(-packed.least, packed.most),
+      factor,
+    )
+  }
+
+  true
+}
+
+proof fn cell_is_held(out: Span, cell: Cell, stored: Int, places: Int, size: Int, factor: Int) {
+  require out.top == 0,
+    out.divisor == 1,
+    not out.is_constant,
+    out.low(cell.lane) == stored *% factor
+  require cell.places <= places <= out.places, factor == 10.power(out.places - places)
+  require stored == cell.units * 10.power(places - cell.places),
+    -size <= stored <= size,
+    size * factor <= out.size
+  claim out.holds(cell.lane, cell.number(), true)
+
+  prove -size * factor <= stored * factor <= size * factor
+
+  unfold cell.number().on_scale(cell.places, 1)
+  ratio.exact_rescaled(
+    cell.number(),
+    cell.units,
+    stored,
+    10.power(places - cell.places),
+    1,
+    (cell.places, 1),
+    (places, 1),
+  )
+  ratio.exact_rescaled(
+    cell.number(),
+    stored,
+    stored * factor,
+    factor,
+    1,
+    (places, 1),
+    (out.places, 1),
+  )
+  unfold out.holds(cell.lane, cell.number(), true)
+}
 
 // A result that's lost counts as known, so that its row gets replayed.
 fn lose_all(edit out: Span) -> Mask {
@@ -198,7 +307,21 @@ inline fn with_spans(earlier: [Span], edit out: Span, source: Slot, set: fn(Span
 // The lanes that surely miss a result, and those that might.
 pub data Verdict { missed: Mask = 0, unsure: Mask = 0 }
 
+// `t.x` is the value in a lane, and `t.y` is the result there.
+spec fn Verdict.is_fair(self, value: Span, t: Trial) -> Bool {
+  is_in(@unsure, t.lane)
+    or (not is_in(value.lost, t.lane) and is_in(@missed, t.lane) != t.x.equals(t.y))
+}
+
 pub simd fn Block.judge(self, column: Size, value: Span) -> Verdict {
+  claim (result.missed | result.unsure) & ~@known[column] == 0
+    and result.missed & result.unsure == 0
+  claim every t: Trial {
+    if @has_result(column, t.lane) and t.is_held(value, @expected[column], @groups) {
+      result.is_fair(value, t)
+    }
+  }
+
   simd512.enable()
   (known, expected) = (@known[column], @expected[column])
   if known == 0 { return Verdict {} }
@@ -209,7 +332,25 @@ pub simd fn Block.judge(self, column: Size, value: Span) -> Verdict {
   })
 
   missed = known & apart & ~value.lost & ~expected.lost
-  Verdict { missed, unsure: known & ~missed & (value.inexact(@groups) | expected.lost) }
+  verdict = Verdict { missed, unsure: known & ~missed & (value.inexact(@groups) | expected.lost) }
+  prove every t: Trial {
+    if @has_result(column, t.lane) and t.is_held(value, expected, @groups) {
+      verdict.is_fair(value, t)
+    }
+  } by {
+    if not is_in(value.lost, t.lane) and not is_in(expected.lost, t.lane) {
+      span.ends_decide_order(value, expected, scale, t)
+    }
+  }
+
+  verdict
+}
+
+spec fn Block.has_result(self, column: Size, lane: Lane) -> Bool {
+  column < @known.size
+    and column < @expected.size
+    and is_in(@known[column], lane)
+    and @expected[column].top == 0
 }
 
 // Returns the most that the value is sure to miss a result by, in lanes that `judge` says it
