@@ -6,18 +6,13 @@ import ./lanes {
   Divisor, Factor, Groups, Lane, Lanes, Magnitude, Mask, group_bits, is_division, is_in, is_within,
   lane_count, max_quotient, max_size, nearest_works, store, with_group,
 }
-import ./ratio { Ratio }
+import ./ratio { Ratio, order_is_kept, rounds_to_whole }
 import ./rounding { Mode, Modes }
 import ./span { Span, Trimmed, times_ten_to }
 
 // Says that the mode rounds `x` to this many of the unit, by the table in ./rounding.
 pub spec fn rounds(mode: Mode, x: Ratio, unit: Trimmed, count: Int) -> Bool {
   rounds_to_whole(mode, in_units(x, unit), count)
-}
-
-spec fn rounds_to_whole(mode: Mode, x: Ratio, count: Int) -> Bool {
-  opaque
-  rounding.obeys(mode, count * x.bottom - x.top, x.bottom, count, x.top < 0)
 }
 
 spec fn in_units(x: Ratio, unit: Trimmed) -> Ratio {

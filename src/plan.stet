@@ -65,7 +65,8 @@ pub fn Plan.with_last_given(self) -> Plan? {
   plan
 }
 
-fn needed_nodes(formula: Formula, result_slots: [Slot]) -> List<Bool> {
+// Says which nodes any of the results depends on.
+pub fn needed_nodes(formula: Formula, result_slots: [Slot]) -> List<Bool> {
   unrounded = Map.of(formula.steps, step => (step.slot, step.unrounded))
   var is_needed = List.filled(formula.nodes.size, false)
   for slot in result_slots { is_needed[slot] = true }

@@ -1,5 +1,6 @@
 // Exact fractions for claims to speak of, and what it means for one to lie between two integers.
 import ./number { Number }
+import ./rounding { Mode }
 
 pub spec data Ratio { top: Int, bottom: Int } where bottom > 0
 
@@ -362,4 +363,50 @@ pub proof fn saddle_is_above_zero(f: Saddle, box: Box, x: Ratio, y: Ratio) {
     f.xy * x.top + f.y * x.bottom,
     f.x * x.top + f.base * x.bottom,
   )
+}
+
+pub proof fn order_is_kept(a: Int, b: Int, factor: Int) {
+  require factor > 0
+  claim (a < b) == (a * factor < b * factor) and (a > b) == (a * factor > b * factor)
+}
+
+pub spec fn rounds_to_whole(mode: Mode, x: Ratio, count: Int) -> Bool {
+  opaque
+  rounding.obeys(mode, count * x.bottom - x.top, x.bottom, count, x.top < 0)
+}
+
+// No mode takes a greater number to a lesser one.
+pub proof fn rounding_keeps_order(mode: Mode, x: Ratio, x_count: Int, y: Ratio, y_count: Int) {
+  require rounds_to_whole(mode, x, x_count), rounds_to_whole(mode, y, y_count), not y.is_below(x)
+  claim x_count <= y_count
+
+  if x_count <= y_count { return }
+  bottom = x.bottom * y.bottom
+  rounds_alike(mode, x, x_count, y.bottom)
+  rounds_alike(mode, y, y_count, x.bottom)
+  unfold rounds_to_whole(mode, x.scaled(y.bottom, y.bottom), x_count)
+  unfold rounds_to_whole(mode, y.scaled(x.bottom, x.bottom), y_count)
+  order_is_kept(y_count + 1, x_count, bottom)
+  order_is_kept(y_count + 2, x_count, bottom)
+  order_is_kept(0, x_count, bottom)
+  order_is_kept(1, x_count, bottom)
+  order_is_kept(0, y_count, bottom)
+  order_is_kept(-1, y_count, bottom)
+  cases mode
+}
+
+proof fn rounds_alike(mode: Mode, x: Ratio, count: Int, factor: Int) {
+  require rounds_to_whole(mode, x, count), factor > 0
+  claim rounds_to_whole(mode, x.scaled(factor, factor), count)
+
+  unfold rounds_to_whole(mode, x, count)
+  unfold rounds_to_whole(mode, x.scaled(factor, factor), count)
+  error = count * x.bottom - x.top
+  order_is_kept(x.top, 0, factor)
+  order_is_kept(error, 0, factor)
+  order_is_kept(error, x.bottom, factor)
+  order_is_kept(-error, x.bottom, factor)
+  order_is_kept(2 * error, x.bottom, factor)
+  order_is_kept(-2 * error, x.bottom, factor)
+  cases mode
 }

@@ -14,7 +14,7 @@ import ./lanes {
   max_scaled_quotient, max_size,
 }
 import ./number { Number, Short }
-import ./ratio { Box, Ratio, Saddle }
+import ./ratio { Box, Ratio, Saddle, order_is_kept }
 import ./value { Operator, Value }
 
 // A lane's number is its units over `divisor * 10^places`. Dividing by a constant only changes

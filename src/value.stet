@@ -50,7 +50,7 @@ pub spec fn is_fraction(answer: Value, top: Int, bottom: Int) -> Bool {
   }
 }
 
-spec fn is_power(answer: Value, base: Number, exponent: Number) -> Bool {
+pub spec fn is_power(answer: Value, base: Number, exponent: Number) -> Bool {
   if exponent.top() % exponent.bottom() != 0 { return answer is :undefined(:fractional_exponent) }
   n = exponent.top() / exponent.bottom()
   if n <= -(1 << 32) or n >= 1 << 32 { return answer is :undefined(:huge_exponent) }

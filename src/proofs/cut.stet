@@ -123,10 +123,10 @@ proof fn floor_fits(division: Division, value: Span, unit: Trimmed, units: Int, 
   }
 
   prove is_within(units * division.factor, value.size * division.factor)
-  span.order_is_kept(floor, division.count, divisor)
-  span.order_is_kept(-division.count, floor + 1, divisor)
-  span.order_is_kept(floor + 1, division.count, unit.units)
-  span.order_is_kept(-division.count, floor, unit.units)
+  order_is_kept(floor, division.count, divisor)
+  order_is_kept(-division.count, floor + 1, divisor)
+  order_is_kept(floor + 1, division.count, unit.units)
+  order_is_kept(-division.count, floor, unit.units)
 }
 
 proof fn lane_is_located(
@@ -172,9 +172,9 @@ proof fn lane_is_located(
     stays_in_its_half(units, value.low(lane), value.high(lane), floor, divisor)
   } else {
     prove quotient.top - floor * quotient.bottom == rest * units.bottom
-    span.order_is_kept(0, rest, units.bottom)
-    span.order_is_kept(2 * rest, divisor, units.bottom)
-    span.order_is_kept(rest, divisor, units.bottom)
+    order_is_kept(0, rest, units.bottom)
+    order_is_kept(2 * rest, divisor, units.bottom)
+    order_is_kept(rest, divisor, units.bottom)
   }
 
   prove spot.is_of(quotient, floor)
@@ -201,10 +201,10 @@ proof fn stays_in_its_half(x: Ratio, low: Int, high: Int, floor: Int, divisor: I
     2 * left > divisor * x.bottom
   }
 
-  span.order_is_kept(0, rest, x.bottom)
-  span.order_is_kept(2 * rest, divisor, x.bottom)
-  span.order_is_kept(2 * reach, divisor, x.bottom)
-  span.order_is_kept(reach, divisor, x.bottom)
+  order_is_kept(0, rest, x.bottom)
+  order_is_kept(2 * rest, divisor, x.bottom)
+  order_is_kept(2 * reach, divisor, x.bottom)
+  order_is_kept(reach, divisor, x.bottom)
 }
 
 proof fn gap_decides(
@@ -294,7 +294,7 @@ proof fn lean_is_taken(
   unfold division.gives(units, floor, rest)
   unfold division.leans_to(units, leans, unit, count *% unit)
   if not division.can_divide(units) { return }
-  span.order_is_kept(floor, division.count, divisor)
+  order_is_kept(floor, division.count, divisor)
   prove floor == (units * division.factor).floor_div(divisor) and floor <= max_size
   prove count == lean_count(leans, units * division.factor, divisor) by {
     cases leans[Int(floor < 0)]
@@ -379,10 +379,10 @@ proof fn rounding_is_bounded(
   )
   count_is_bounded(in_units(r.x, unit), r.mode, r.count, low, high, divisor, lowest, highest)
   (least, most) = (lean_count(lowest, low, divisor), lean_count(highest, high, divisor))
-  span.order_is_kept(least, r.count, unit.units)
-  span.order_is_kept(r.count, most, unit.units)
-  span.order_is_kept(low.floor_div(divisor), least, unit.units)
-  span.order_is_kept(most, high.floor_div(divisor) + 1, unit.units)
+  order_is_kept(least, r.count, unit.units)
+  order_is_kept(r.count, most, unit.units)
+  order_is_kept(low.floor_div(divisor), least, unit.units)
+  order_is_kept(most, high.floor_div(divisor) + 1, unit.units)
   prove out.low(k) == least * unit.units and out.high(k) == most * unit.units
   ratio.equal_ones_lie_alike(
     ratio.whole(r.count * unit.units),
@@ -410,14 +410,14 @@ proof fn count_is_bounded(
   own: [Lean; 2] = [lean(mode, false), lean(mode, true)]
   mode_leans(mode, low, divisor)
   mode_leans(mode, high, divisor)
-  rounding_keeps_order(
+  ratio.rounding_keeps_order(
     mode,
     Ratio { top: low, bottom: divisor },
     lean_count(own, low, divisor),
     x,
     count,
   )
-  rounding_keeps_order(
+  ratio.rounding_keeps_order(
     mode,
     x,
     count,
@@ -453,40 +453,4 @@ proof fn mode_leans(mode: Mode, dividend: Int, divisor: Factor) {
 proof fn leans_keep_order(lower: [Lean; 2], higher: [Lean; 2], dividend: Int, divisor: Factor) {
   require Int(lower[0]) <= Int(higher[0]), Int(lower[1]) <= Int(higher[1])
   claim lean_count(lower, dividend, divisor) <= lean_count(higher, dividend, divisor)
-}
-
-// No mode takes a greater number to a lesser one.
-proof fn rounding_keeps_order(mode: Mode, x: Ratio, x_count: Int, y: Ratio, y_count: Int) {
-  require rounds_to_whole(mode, x, x_count), rounds_to_whole(mode, y, y_count), not y.is_below(x)
-  claim x_count <= y_count
-
-  if x_count <= y_count { return }
-  bottom = x.bottom * y.bottom
-  rounds_alike(mode, x, x_count, y.bottom)
-  rounds_alike(mode, y, y_count, x.bottom)
-  unfold rounds_to_whole(mode, x.scaled(y.bottom, y.bottom), x_count)
-  unfold rounds_to_whole(mode, y.scaled(x.bottom, x.bottom), y_count)
-  span.order_is_kept(y_count + 1, x_count, bottom)
-  span.order_is_kept(y_count + 2, x_count, bottom)
-  span.order_is_kept(0, x_count, bottom)
-  span.order_is_kept(1, x_count, bottom)
-  span.order_is_kept(0, y_count, bottom)
-  span.order_is_kept(-1, y_count, bottom)
-  cases mode
-}
-
-proof fn rounds_alike(mode: Mode, x: Ratio, count: Int, factor: Int) {
-  require rounds_to_whole(mode, x, count), factor > 0
-  claim rounds_to_whole(mode, x.scaled(factor, factor), count)
-
-  unfold rounds_to_whole(mode, x, count)
-  unfold rounds_to_whole(mode, x.scaled(factor, factor), count)
-  error = count * x.bottom - x.top
-  span.order_is_kept(x.top, 0, factor)
-  span.order_is_kept(error, 0, factor)
-  span.order_is_kept(error, x.bottom, factor)
-  span.order_is_kept(-error, x.bottom, factor)
-  span.order_is_kept(2 * error, x.bottom, factor)
-  span.order_is_kept(-2 * error, x.bottom, factor)
-  cases mode
 }

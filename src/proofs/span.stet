@@ -293,11 +293,6 @@ proof fn integers_compare(
   cases operator
 }
 
-pub proof fn order_is_kept(a: Int, b: Int, factor: Int) {
-  require factor > 0
-  claim (a < b) == (a * factor < b * factor) and (a > b) == (a * factor > b * factor)
-}
-
 pub proof fn equal_ones_are_held(span: Span, lane: Lane, x: Ratio, y: Ratio, is_strict: Bool) {
   require span.holds(lane, x, is_strict), x.equals(y)
   claim span.holds(lane, y, is_strict)
