@@ -76,6 +76,15 @@ pub proof fn equals_is_transitive(x: Ratio, y: Ratio, z: Ratio) {
   prove (x.top * z.bottom - z.top * x.bottom) * y.bottom == 0
 }
 
+pub proof fn order_is_transitive(x: Ratio, y: Ratio, z: Ratio) {
+  require not y.is_below(x), not z.is_below(y)
+  claim not z.is_below(x) and (x.is_below(z) or not (x.is_below(y) or y.is_below(z)))
+
+  order_is_kept(x.top * y.bottom, y.top * x.bottom, z.bottom)
+  order_is_kept(y.top * z.bottom, z.top * y.bottom, x.bottom)
+  order_is_kept(x.top * z.bottom, z.top * x.bottom, y.bottom)
+}
+
 pub proof fn one_stays_one(n: Int) { claim 1.power(n) == 1 }
 
 pub proof fn places_add(p: Int, q: Int) {

@@ -4,6 +4,7 @@
 // proposes an input. What's reported comes from replaying that input under every one of them.
 import parallel
 import random { Rng }
+import ./confirm
 import ./digits
 import ./domain { Domain, SmallDomain }
 import ./engine { Engine }
@@ -53,7 +54,11 @@ data Hunt {
 
 // Spends half of the tries in the inputs' usual ranges, and then the rest in wider ones.
 pub fn find(plan: Plan, samples: Samples, survivors: [Family], tries: Size) -> Suggestion? {
-  find_with(Engine.new(plan, samples), plan, samples, survivors, tries)
+  claim if result is some(found) { confirm.tell_apart(found.outcomes, plan, found.inputs) }
+
+  found = try find_with(Engine.new(plan, samples), plan, samples, survivors, tries)
+  confirm.outcomes(found.outcomes, plan, found.inputs)
+  found
 }
 
 fn find_with(
