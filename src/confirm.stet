@@ -1,13 +1,17 @@
-// Has the witness confirm what the searches found, before any of it is printed. Only a bug can make
-// it disagree, so that ends the program.
+// Has the witness confirm what the searches found, before any of it is printed.
 import ./family { Family }
-import ./meaning { Answers }
+import ./meaning { Answers, agree }
 import ./number { Number }
 import ./plan { Plan, needed_nodes }
+import ./ranking { Fit, Miss }
 import ./ratio
+import ./samples { Samples }
 import ./suggest { Outcome }
 import ./value { Value }
 import ./witness { Question }
+
+// Only a bug can cause this.
+pub data Disagreement {}
 
 // Every candidate in these families gives these values for the result columns.
 pub spec fn all_give(plan: Plan, families: [Family], inputs: [Number], values: [Value?]) -> Bool {
@@ -25,7 +29,7 @@ fn confirm_all(
   values: [Value?],
   edit budget: Int,
 ) -> Bool {
-  claim if result { all_give(plan, families, inputs, values) }
+  claim if succeeds and result { all_give(plan, families, inputs, values) }
 
   answers = Answers { slots: plan.result_slots, values }
   for at, family in families {
@@ -36,10 +40,99 @@ fn confirm_all(
     }
 
     if budget < 0 { return false }
-    panic("the search and its witness disagree")
+    fail Disagreement {}
   }
 
   true
+}
+
+// To confirm every row of a large job would take as long as the plain search. This much takes about
+// half a millisecond.
+pub const usual_budget = 8192
+
+fn as_values(results: [Number?]) -> List<Value?> {
+  claim result.size == results.size
+  claim every i, cell in results { result[i] == cell.map(number => Value.number(number)) }
+
+  results.map(cell => cell.map(number => Value.number(number)))
+}
+
+// Returns how many of the first rows the budget allowed for.
+pub fn survivors(
+  families: [Family],
+  plan: Plan,
+  samples: Samples,
+  allowance: Int = usual_budget,
+) -> Size {
+  claim if succeeds {
+    every row in 0..result {
+      all_give(plan, families, samples.inputs_of(row), as_values(samples.results_of(row)))
+    }
+  }
+
+  is_needed = needed_nodes(plan.formula, plan.result_slots)
+  var budget = allowance
+  for row in 0..samples.row_count() {
+    invariant every done in 0..row {
+      all_give(plan, families, samples.inputs_of(done), as_values(samples.results_of(done)))
+    }
+
+    (inputs, values) = (samples.inputs_of(row), as_values(samples.results_of(row)))
+    if not confirm_all(plan, is_needed, families, inputs, values, edit budget) { return row }
+  }
+
+  samples.row_count()
+}
+
+// Each of the families gives the answer that the miss shows, and that isn't the result.
+pub spec fn is_missed(
+  miss: Miss,
+  families: [Family],
+  plan: Plan,
+  inputs: [Number],
+  expected: Number,
+) -> Bool {
+  not agree(miss.got, :number(expected)) and any values: List<Value?> {
+    values.get(miss.column) == some(some(miss.got)) and all_give(plan, families, inputs, values)
+  }
+}
+
+// Returns how many of the fit's first misses the budget allowed for.
+pub fn misses(fit: Fit, plan: Plan, samples: Samples, allowance: Int) -> Size {
+  claim if succeeds {
+    result <= fit.misses.size and every miss in fit.misses[..result] {
+      is_missed(miss, fit.families, plan, samples.inputs_of(miss.row), miss.expected(samples))
+    }
+  }
+
+  is_needed = needed_nodes(plan.formula, plan.result_slots)
+  var budget = allowance
+  for at, miss in fit.misses {
+    invariant every done in fit.misses[..at] {
+      is_missed(done, fit.families, plan, samples.inputs_of(done.row), done.expected(samples))
+    }
+
+    if miss.got.is_number(miss.expected(samples)) { fail Disagreement {} }
+    var values = List<Value?>.filled(plan.result_slots.size, none)
+    values[miss.column] = miss.got
+    if not confirm_all(
+      plan,
+      is_needed,
+      fit.families,
+      samples.inputs_of(miss.row),
+      values,
+      edit budget,
+    ) {
+      return at
+    }
+  }
+
+  fit.misses.size
+}
+
+// The fits share one budget.
+pub fn closest(fits: [Fit], plan: Plan, samples: Samples) {
+  for fit in fits { _ = misses(fit, plan, samples, usual_budget / fits.size) }
 }
 
 // Each explanation gives the answers that it's listed under, and no two outcomes have the same
@@ -76,9 +169,9 @@ spec fn differ_first_at(a: [Number], b: [Number], at: Int) -> Bool {
 }
 
 pub fn outcomes(all: [Outcome], plan: Plan, inputs: [Number]) {
-  claim tell_apart(all, plan, inputs)
+  claim if succeeds { tell_apart(all, plan, inputs) }
 
-  if all.size < 2 { panic("a suggested input has two outcomes or more") }
+  if all.size < 2 { fail Disagreement {} }
   is_needed = needed_nodes(plan.formula, plan.result_slots)
   var budget = Int.max_value()
   for at, outcome in all {
@@ -91,9 +184,7 @@ pub fn outcomes(all: [Outcome], plan: Plan, inputs: [Number]) {
     is_confirmed = not outcome.families.is_empty()
       and (at == 0 or is_before(all[at - 1].answers, outcome.answers))
       and confirm_all(plan, is_needed, outcome.families, inputs, values, edit budget)
-    if not is_confirmed {
-      panic("each outcome has explanations, and answers of its own")
-    }
+    if not is_confirmed { fail Disagreement {} }
 
     prove every i in 0..at { comes_before(all[i].answers, outcome.answers) } by {
       if i < at - 1 {

@@ -4,6 +4,7 @@
 import cli
 import io
 import system
+import ./confirm
 import ./family
 import ./formula { Formula }
 import ./pieces
@@ -67,15 +68,25 @@ fn load(options: Options) -> (Plan, Samples) {
 }
 
 fn run(options: Options) -> Exit {
+  // What's put into words is just what the witness was asked about.
+  claim before Report.survivors(_, families) { confirm.survivors(families) returned _ }
+  claim before Report.closest(_, fits) { confirm.closest(fits) returned _ }
+  claim before Report.suggestion(_, suggestion, _) {
+    last suggest.find returned some(found) and found == suggestion
+  }
+
   (plan, rows) = load(options)
   writer = Report { formula: plan.formula, samples: rows, shows_all: options.all }
   io.write_stdout(writer.heading())
   survivors = solve.survivors(plan, rows)
   if survivors.is_empty() {
-    io.write_stdout(writer.closest(solve.closest(plan, rows, options.closest)))
+    fits = solve.closest(plan, rows, options.closest)
+    confirm.closest(fits, plan, rows)
+    io.write_stdout(writer.closest(fits))
     return :unexplained
   }
 
+  _ = confirm.survivors(survivors, plan, rows)
   io.write_stdout(writer.survivors(survivors))
   is_settled = family.candidate_count(plan.formula, survivors).to_u64() == 1
   if is_settled or options.tries == 0 { return :explained }
@@ -97,6 +108,7 @@ fn main() -> u8 {
   exit = run(options) catch failure {
     return match failure {
       BadInput(input) => stop(:bad_input, input.message)
+      confirm.Disagreement(_) => panic("the search and its witness disagree")
       io.Error(error) => stop(:lost_output, "the report is incomplete: {error.unquoted()}")
     }
   }

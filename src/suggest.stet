@@ -54,7 +54,9 @@ data Hunt {
 
 // Spends half of the tries in the inputs' usual ranges, and then the rest in wider ones.
 pub fn find(plan: Plan, samples: Samples, survivors: [Family], tries: Size) -> Suggestion? {
-  claim if result is some(found) { confirm.tell_apart(found.outcomes, plan, found.inputs) }
+  claim if succeeds and result is some(found) {
+    confirm.tell_apart(found.outcomes, plan, found.inputs)
+  }
 
   found = try find_with(Engine.new(plan, samples), plan, samples, survivors, tries)
   confirm.outcomes(found.outcomes, plan, found.inputs)

@@ -1,7 +1,7 @@
 // A second opinion on whether a family gives some answers. It's small and slow, and it's proved
 // against ./meaning. It works from the formula alone, and shares no search with the rest.
 import ./choices { Precision }
-import ./expression { Slot }
+import ./expression { Node, Slot }
 import ./formula { Formula, Step }
 import ./meaning { Answers, Pick, Run, agree, agreement_is_transitive, is_rounded }
 import ./number { Number }
@@ -19,7 +19,7 @@ pub data Question {
 }
 
 // Returns false if a candidate gives another answer, or if that's still open when the budget is
-// spent. Each value that's tried for a step takes one from the budget.
+// spent. Each value that's worked out takes its length in words from the budget.
 pub fn Question.is_so(self, edit budget: Int) -> Bool {
   claim if result { meaning.gives(@formula, @family, @inputs, @answers) } by {
     unfold meaning.gives(@formula, @family, @inputs, @answers)
@@ -50,7 +50,7 @@ fn Question.is_so_from(self, index: Size, edit values: List<Value?>, edit budget
   }
 
   step = @formula.steps.get(index) else return @are_answered(values)
-  @work_out(step.slot, edit values)
+  if not @work_out(step.slot, edit values, edit budget) { return false }
   spec worked = values
   for at, rounded in @values_of(index, values) {
     invariant worked.is_prefix_of(values)
@@ -134,10 +134,10 @@ fn Question.are_answered(self, values: [Value?]) -> Bool {
   true
 }
 
-// Adds the nodes that come before `end`.
-fn Question.work_out(self, end: Slot, edit values: List<Value?>) {
+// Adds the nodes that come before `end`. Returns false if the budget won't cover them.
+fn Question.work_out(self, end: Slot, edit values: List<Value?>, edit budget: Int) -> Bool {
   require values.size <= end
-  claim values.size == end and (old values).is_prefix_of(values)
+  claim (values.size == end or not result) and (old values).is_prefix_of(values)
   claim every run: Run {
     if @fits(run) and starts(run, old values) { starts(run, values) }
   }
@@ -148,6 +148,8 @@ fn Question.work_out(self, end: Slot, edit values: List<Value?>) {
       if @fits(run) and starts(run, old values) { starts(run, values) }
     }
 
+    if @is_needed[values.size] { budget -= cost(@formula.nodes[values.size], values) }
+    if budget < 0 { return false }
     spec earlier = values
     next = if @is_needed[values.size] { some(@next_value(values)) } else { none }
     values.push(next)
@@ -157,6 +159,22 @@ fn Question.work_out(self, end: Slot, edit values: List<Value?>) {
       one_more_value(run, earlier, values[earlier.size])
     }
   }
+
+  true
+}
+
+// Says about how many words the node's value will take. A power's can be millions.
+fn cost(node: Node, values: [Value?]) -> Int {
+  :operation(operator, left, right) = node else return 1
+  (:number(a), :number(b)) = (known(values, left), known(values, right)) else return 1
+  if operator is not :power { return max(length(a), length(b)) }
+  exponent = u32.of(b.abs().to_integer()?.to_int() else 0) else 0
+  length(a) * (1 + Int(exponent))
+}
+
+fn length(number: Number) -> Int {
+  :long(long) = number else return 1
+  long.units.magnitude.limbs.size + long.scale.magnitude.limbs.size
 }
 
 fn Question.next_value(self, values: [Value?]) -> Value {
