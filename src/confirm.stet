@@ -1,4 +1,5 @@
 // Has the witness confirm what the searches found, before any of it is printed.
+import parallel
 import ./family { Family }
 import ./meaning { Answers, agree }
 import ./number { Number }
@@ -173,7 +174,6 @@ pub fn outcomes(all: [Outcome], plan: Plan, inputs: [Number]) {
 
   if all.size < 2 { fail Disagreement {} }
   is_needed = needed_nodes(plan.formula, plan.result_slots)
-  var budget = Int.max_value()
   for at, outcome in all {
     invariant every done in all[..at] { done.families.size > 0 and is_given(done, plan, inputs) }
     invariant every j in 0..at {
@@ -183,7 +183,7 @@ pub fn outcomes(all: [Outcome], plan: Plan, inputs: [Number]) {
     values = outcome.answers.map(answer => some(Value.number(answer)))
     is_confirmed = not outcome.families.is_empty()
       and (at == 0 or is_before(all[at - 1].answers, outcome.answers))
-      and confirm_all(plan, is_needed, outcome.families, inputs, values, edit budget)
+      and confirm_fully(plan, is_needed, outcome.families, inputs, values)
     if not is_confirmed { fail Disagreement {} }
 
     prove every i in 0..at { comes_before(all[i].answers, outcome.answers) } by {
@@ -192,6 +192,25 @@ pub fn outcomes(all: [Outcome], plan: Plan, inputs: [Number]) {
       }
     }
   }
+}
+
+// This is about as much work as the replay that found the families, so it has no budget.
+fn confirm_fully(
+  plan: Plan,
+  is_needed: [Bool],
+  families: [Family],
+  inputs: [Number],
+  values: [Value?],
+) -> Bool {
+  claim if result { all_give(plan, families, inputs, values) }
+
+  answers = Answers { slots: plan.result_slots, values }
+  verdicts = parallel.map(families, family => {
+    var budget = Int.max_value()
+    Question { formula: plan.formula, is_needed, family, inputs, answers }.is_so(edit budget)
+  })
+
+  not verdicts.has(false)
 }
 
 fn is_before(a: [Number], b: [Number]) -> Bool {
