@@ -1,7 +1,9 @@
 // Keeps the candidates that come closest to the known results.
 import ./family { Family }
+import ./meaning { agree }
 import ./number { Number }
 import ./plan { Plan }
+import ./ratio
 import ./replay { Batch, Part, Replay, Row }
 import ./samples { Samples }
 import ./value { Value }
@@ -13,8 +15,38 @@ pub data Miss { row: Size, column: Size, got: Value }
 // are a Fit with none.
 pub data Fit { misses: List<Miss>, failing_rows: Size, worst_miss: Value, families: List<Family> }
 
+// Fewer failing rows are closer, and then a smaller worst miss.
+pub spec fn Fit.is_closer(self, other: Fit) -> Bool {
+  @failing_rows < other.failing_rows
+    or (@failing_rows == other.failing_rows and @worst_miss.is_below(other.worst_miss))
+}
+
 // The closest fits come first.
 pub type Ranking { capacity: Size where it > 0, pub readonly fits: List<Fit> = [] }
+  claim @fits.size <= @capacity and is_in_order(@fits)
+
+spec fn is_in_order(fits: [Fit]) -> Bool {
+  every j in 0..fits.size {
+    every i in 0..j { not fits[j].is_closer(fits[i]) }
+  }
+}
+
+// The fit's candidates are listed with its misses, unless there's no room and it's no closer than
+// any that are.
+pub spec fn Ranking.does_justice(self, fit: Fit) -> Bool {
+  (any kept in @fits { kept.includes(fit) })
+    or (@fits.size == @capacity and every kept in @fits { not fit.is_closer(kept) })
+}
+
+spec fn Fit.includes(self, other: Fit) -> Bool {
+  are_alike(@misses, other.misses) and every family in other.families { @families.has(family) }
+}
+
+spec fn are_alike(a: [Miss], b: [Miss]) -> Bool {
+  a.size == b.size and every i, miss in a {
+    miss.row == b[i].row and miss.column == b[i].column and agree(miss.got, b[i].got)
+  }
+}
 
 pub fn Ranking.new(capacity: Size) -> Ranking {
   require capacity > 0
@@ -78,24 +110,69 @@ pub fn Ranking.merge_families(edit self, plan: Plan) {
 }
 
 pub fn Ranking.add(edit self, take fit: Fit) {
+  spec before = (old self).fits
+  spec added = old fit
+  claim @does_justice(added) and every earlier in before { @does_justice(earlier) }
+
   at = @fits.partition_point(other => compare(other, fit) < 0)
   if edit @fits.get(at) is some(other) and compare(other, fit) == 0 {
     other.families.append(fit.families)
   } else {
-    @fits.insert(at, fit)
-    @fits.truncate(@capacity)
+    var fits = replace(edit @fits, [])
+    proof place_is_in_order(before, at, added)
+    fits.insert(at, fit)
+    prove is_in_order(fits)
+    spec all = fits
+    prove every i in 0..before.size { all[i + Int(i >= at)] == before[i] }
+    fits.truncate(@capacity)
+    @fits = fits
+    prove every i in 0..all.size { @does_justice(all[i]) } by { prove all[i].includes(all[i]) }
+  }
+}
+
+proof fn place_is_in_order(fits: [Fit], at: Int, fit: Fit) {
+  require is_in_order(fits), 0 <= at <= fits.size
+  claim if at > 0 and not fit.is_closer(fits[at - 1]) {
+    every i in 0..at { not fit.is_closer(fits[i]) }
+  }
+
+  claim if at < fits.size and not fits[at].is_closer(fit) {
+    every i in at..fits.size { not fits[i].is_closer(fit) }
+  }
+
+  prove every i in 0..at { fit.is_closer(fits[at - 1]) or not fit.is_closer(fits[i]) } by {
+    order_is_transitive(fits[i], fits[at - 1], fit)
+  }
+
+  prove every i in at..fits.size { fits[at].is_closer(fit) or not fits[i].is_closer(fit) } by {
+    order_is_transitive(fit, fits[at], fits[i])
+  }
+}
+
+proof fn order_is_transitive(a: Fit, b: Fit, c: Fit) {
+  claim b.is_closer(a) or c.is_closer(b) or not c.is_closer(a)
+
+  if a.worst_miss is :number(x) and b.worst_miss is :number(y) and c.worst_miss is :number(z) {
+    if not b.worst_miss.is_below(a.worst_miss) and not c.worst_miss.is_below(b.worst_miss) {
+      ratio.order_is_transitive(ratio.of(x), ratio.of(y), ratio.of(z))
+    }
   }
 }
 
 // The last test only breaks ties. Without it, two chunks of a search could keep different fits, and
 // the report would show only some of a fit's candidates.
 fn compare(a: Fit, b: Fit) -> Int {
+  claim (result < 0 or not a.is_closer(b)) and (result > 0 or not b.is_closer(a))
+  claim if result == 0 { are_alike(a.misses, b.misses) }
+
   if a.failing_rows != b.failing_rows { return (a.failing_rows - b.failing_rows).sign() }
   by_size = a.worst_miss.compare(b.worst_miss)
   if by_size != 0 { by_size } else { compare_misses(a.misses, b.misses) }
 }
 
 fn compare_misses(a: [Miss], b: [Miss]) -> Int {
+  claim if result == 0 { are_alike(a, b) }
+
   for i, miss in a {
     other = b.get(i) else return 1
     if miss.row != other.row { return (miss.row - other.row).sign() }
@@ -166,6 +243,14 @@ pub fn Miss.expected(self, samples: Samples) -> Number {
 
 // An undefined answer is worse than any number.
 pub fn Miss.size(self, samples: Samples) -> Value {
+  claim match @got {
+    :number(got) => {
+      gap = ratio.of(got).plus(ratio.of(@expected(samples)).negated())
+      value.is_fraction(result, gap.top.abs(), gap.bottom)
+    }
+    :undefined(_) => result is :undefined(_)
+  }
+
   :number(got) = @got else return @got
   :number(got.minus(@expected(samples)).abs())
 }

@@ -118,8 +118,16 @@ pub inline fn Value.is_number(self, expected: Number) -> Bool {
   self is :number(number) and number.equals(expected)
 }
 
+pub spec fn Value.is_below(self, other: Value) -> Bool {
+  self is :number(a) and (other is not :number(b) or a.top() * b.bottom() < b.top() * a.bottom())
+}
+
 // Orders numbers by size, with the faults after them all.
 pub inline fn Value.compare(self, other: Value) -> Int {
+  claim if self is :number(_) or other is :number(_) {
+    (result < 0) == @is_below(other) and (result > 0) == other.is_below(self)
+  }
+
   match self {
     :number(a) => if other is :number(b) { a.compare(b) } else { -1 }
     :undefined(a) => if other is :undefined(b) { (Int(a) - Int(b)).sign() } else { 1 }
