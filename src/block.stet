@@ -399,6 +399,8 @@ fn Block.bound_stages(edit self, plan: Plan, stages: [Stage], family: [Modes]) {
 
 // Returns the coarsest of the family's choices that round this step.
 pub inline fn Block.coarsest(self, step: Step, family: [Modes]) -> Size? {
+  claim if result is some(choice) { step.first <= choice < step.end }
+
   for choice in step.first..step.end {
     if family[choice] != 0 and @grains[choice] is not none { return choice }
   }

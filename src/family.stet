@@ -3,8 +3,9 @@
 import big { Nat }
 import random { Rng }
 import ./choices { Choice }
-import ./formula { Formula, Step }
-import ./rounding { Modes }
+import ./formula { Formula, Step, are_separate }
+import ./meaning { Candidate, Pick }
+import ./rounding { Mode, Modes }
 
 // Has an item for each of the formula's choices: those of its modes that are in the family.
 pub type Family = List<Modes>
@@ -48,42 +49,192 @@ pub fn pick_candidate(formula: Formula, family: [Modes], edit rng: Rng) -> Famil
 
 // Returns the smallest family that holds all of these. It may hold other candidates too.
 pub fn hull(formula: Formula, families: [Family]) -> Family {
+  claim every c: Candidate {
+    if c.is_among(formula, families) { c.is_in(formula, result) }
+  } by {
+    prove every one in families {
+      if c.is_in(formula, one) { c.is_in(formula, result) }
+    } by {
+      more_modes_keep(c, formula, one, result)
+    }
+  }
+
   var all = List.filled(formula.choices.size, Modes(0))
-  for family in families { add_modes(edit all, family) }
+  for at, family in families {
+    invariant every one in families[..at] { has_modes(all, one) }
+
+    add_modes(edit all, family)
+  }
+
   all
 }
 
+pub spec fn has_modes(family: [Modes], other: [Modes]) -> Bool {
+  other.size <= family.size and every i, modes in other { family[i] & modes == modes }
+}
+
+proof fn more_modes_keep(c: Candidate, formula: Formula, family: [Modes], larger: [Modes]) {
+  require c.is_in(formula, family), has_modes(larger, family)
+  claim c.is_in(formula, larger)
+
+  unfold c.is_in(formula, family)
+  unfold c.is_in(formula, larger)
+}
+
 pub fn add_modes(edit target: [Modes], source: [Modes]) {
+  claim source.size <= target.size
+  claim every i, modes in old target { target[i] == modes | (source.get(i) else 0) }
+
   for i, modes in source { target[i] |= modes }
 }
 
 // Says whether the two families have a candidate in common.
 pub fn overlap(formula: Formula, a: [Modes], b: [Modes]) -> Bool {
-  formula.steps.all(
-    step => (step.end - step.first).any_below(i => a[step.first + i] & b[step.first + i] != 0)
-  )
+  claim every c: Candidate {
+    if c.is_in(formula, a) and c.is_in(formula, b) { result }
+  }
+
+  for index, step in formula.steps {
+    if (step.end - step.first).any_below(i => a[step.first + i] & b[step.first + i] != 0) {
+      continue
+    }
+
+    prove every c: Candidate { not (c.is_in(formula, a) and c.is_in(formula, b)) } by {
+      unfold c.is_in(formula, a)
+      unfold c.is_in(formula, b)
+      i = c.picks[index].choice - step.first
+      prove a[step.first + i] & b[step.first + i] != 0
+    }
+
+    return false
+  }
+
+  true
 }
 
 // Returns the same candidates in fewer families, by joining those that differ in just one step.
 pub fn merge(formula: Formula, take families: List<Family>) -> List<Family> {
+  spec given = old families
+  claim have_same_candidates(formula, result, given)
+
   var merged = families
   loop {
+    invariant have_same_candidates(formula, merged, given)
+
     count = merged.size
-    for step in reverse formula.steps { merged = merge_along(step, merged) }
+    for index in reverse 0..formula.steps.size {
+      invariant have_same_candidates(formula, merged, given)
+
+      merged = merge_along(formula, index, merged)
+    }
+
     if merged.size == count { return merged }
   }
 }
 
-fn merge_along(step: Step, take families: List<Family>) -> List<Family> {
+pub spec fn have_same_candidates(formula: Formula, a: [Family], b: [Family]) -> Bool {
+  not are_separate(formula.steps)
+    or every c: Candidate { c.is_among(formula, a) == c.is_among(formula, b) }
+}
+
+fn merge_along(formula: Formula, index: Size, take families: List<Family>) -> List<Family> {
+  spec given = old families
+  claim have_same_candidates(formula, result, given)
+
+  step = formula.steps[index]
   var merged = List<Family>(), by_other_steps = Map<Family, Size>()
-  for family in take families {
+  for done, family in take families {
+    invariant every others, at in by_other_steps {
+      at < merged.size and agree_elsewhere(merged[at], others, step)
+    }
+
+    invariant have_same_candidates(formula, merged, given[..done])
+
+    spec before = merged
+    spec added = family
     var others = copy family
     others[step.first..step.end].fill(0)
+    prove agree_elsewhere(family, others, step)
     at = by_other_steps.get_or_insert(others, merged.size)
-    if at == merged.size { merged.push(family) } else { add_modes(edit merged[at], family) }
+    if at == merged.size {
+      merged.push(family)
+      proof one_more_family(formula, before, added)
+    } else {
+      add_modes(edit merged[at], family)
+      proof if are_separate(formula.steps) {
+        joining_adds(formula, index, before, at, added, merged[at])
+      }
+
+      prove merged == before.with_item_at(at, merged[at])
+    }
+
+    proof one_more_family(formula, given[..done], added)
+    prove given[..done] + [added] == given[..done + 1]
   }
 
   merged
+}
+
+pub spec fn agree_elsewhere(a: [Modes], b: [Modes], step: Step) -> Bool {
+  a.size == b.size and every i in 0..a.size { step.first <= i < step.end or a[i] == b[i] }
+}
+
+pub proof fn one_more_family(formula: Formula, families: [Family], family: Family) {
+  claim every c: Candidate {
+    c.is_among(formula, families + [family])
+      == (c.is_among(formula, families) or c.is_in(formula, family))
+  }
+}
+
+proof fn joining_adds(
+  formula: Formula,
+  index: Size,
+  families: [Family],
+  at: Size,
+  added: Family,
+  joined: Family,
+) {
+  require are_separate(formula.steps), index < formula.steps.size, at < families.size
+  require agree_elsewhere(families[at], added, formula.steps[index])
+  require joined.size == added.size,
+    every i, modes in added { joined[i] == families[at][i] | modes }
+  claim every c: Candidate {
+    c.is_among(formula, families.with_item_at(at, joined))
+      == (c.is_among(formula, families) or c.is_in(formula, added))
+  } by {
+    only_one_step_decides(c, formula, index, joined, families[at])
+    only_one_step_decides(c, formula, index, joined, added)
+    prove c.is_in(formula, joined) == (c.is_in(formula, families[at]) or c.is_in(formula, added))
+    after = families.with_item_at(at, joined)
+    prove after[at] == joined and every i, one in families { i == at or after[i] == one }
+  }
+}
+
+// If a part of a family differs from it in one step, that step decides which candidates it has.
+pub proof fn only_one_step_decides(
+  c: Candidate,
+  formula: Formula,
+  index: Size,
+  whole: [Modes],
+  part: [Modes],
+) {
+  require are_separate(formula.steps), index < formula.steps.size
+  require agree_elsewhere(whole, part, formula.steps[index]), has_modes(whole, part)
+  claim if c.is_in(formula, whole) {
+    index < c.picks.size and c.picks[index].is_in(whole, formula.steps[index])
+  }
+
+  claim c.is_in(formula, part)
+    == (c.is_in(formula, whole) and c.picks[index].is_in(part, formula.steps[index]))
+
+  unfold c.is_in(formula, whole)
+  unfold c.is_in(formula, part)
+  if c.picks.size != formula.steps.size { return }
+  prove every i, step in formula.steps {
+    i == index or c.picks[i].is_in(whole, step) == c.picks[i].is_in(part, step)
+  } by {
+    cases i < index
+  }
 }
 
 pub fn describe(formula: Formula, family: [Modes], step: Step) -> Text {

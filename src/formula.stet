@@ -24,6 +24,13 @@ pub data Formula {
   choices: List<Choice>,
 }
 
+// No two steps share a choice.
+pub spec fn are_separate(steps: [Step]) -> Bool {
+  every j in 0..steps.size {
+    every i in 0..j { steps[i].end <= steps[j].first }
+  }
+}
+
 pub data Mistake { line: Int, column: Int, message: Text }
 
 data Declaration { range: Range, line: Int }
@@ -34,8 +41,11 @@ type Draft {
   choices: List<Choice> = [],
   declarations: Map<Text, Declaration> = Map(),
 }
+  claim are_separate(@steps) and every step in @steps { step.end <= @choices.size }
 
 pub fn parse(text: Str) -> Formula {
+  claim if succeeds { are_separate(result.steps) }
+
   var draft = Draft { graph: Graph.new() }
   for index, line in text.trim_prefix("\u{feff}").lines() {
     var input = scan.new(line, scan.Comments { line: "#" })

@@ -26,6 +26,10 @@ pub spec fn Candidate.is_in(self, formula: Formula, family: [Modes]) -> Bool {
     and every i, step in formula.steps { @picks[i].is_in(family, step) }
 }
 
+pub spec fn Candidate.is_among(self, formula: Formula, families: [List<Modes>]) -> Bool {
+  any family in families { @is_in(formula, family) }
+}
+
 // The same number, however it's written, or else both undefined.
 pub spec fn agree(a: Value, b: Value) -> Bool {
   match a {

@@ -2,8 +2,10 @@
 // affects how long a search takes.
 import ./block { Block, has_one_choice }
 import ./cut
-import ./family { Family }
+import ./family { Family, agree_elsewhere, has_modes, one_more_family, only_one_step_decides }
+import ./formula { Step, are_separate }
 import ./lanes { Mask, lane_count }
+import ./meaning { Candidate }
 import ./plan { Plan }
 import ./rounding { Mode, Modes, nearest_modes }
 import ./samples { Samples }
@@ -79,6 +81,8 @@ pub fn Splitter.consider(
 
 // The modes of a kind give the same value, except on a tie.
 fn Splitter.kinds(self, stage: Size) -> [Modes] {
+  claim union_of(result) == rounding.all_modes by { unfold union_of(result) 6 }
+
   if @is_signed[stage] { signed_kinds } else { positive_kinds }
 }
 
@@ -105,22 +109,67 @@ pub fn Splitter.divide(
   family: [Modes],
   split: Split,
 ) -> List<Family> {
+  spec formula = plan.formula
+  claim every c: Candidate {
+    if are_separate(formula.steps)
+        and formula.steps.get(split.stage) == plan.stages[split.stage].step {
+      c.is_among(formula, result) == c.is_in(formula, family)
+    }
+  }
+
   step = plan.stages[split.stage].step
   choice = block.coarsest(step, family) else panic("a step that's split has a rounding")
+  spec is_fair = are_separate(formula.steps) and formula.steps.get(split.stage) == step
   var parts = List<Family>()
-  for kind in @kinds(split.stage) {
-    if family[choice] & kind == 0 { continue }
+  spec var covered: Modes = 0
+  kinds = @kinds(split.stage)
+  for at, kind in kinds {
+    invariant covered == union_of(kinds[..at])
+    invariant every c: Candidate {
+      if is_fair {
+        c.is_among(formula, parts)
+          == (c.is_in(formula, family) and picks(c, split.stage, choice, covered))
+      }
+    }
+
+    spec covered |= kind
     var part = copy family
     part[step.first..step.end].fill(0)
     part[choice] = family[choice] & kind
-    parts.push(part)
+    prove every c: Candidate {
+      if is_fair {
+        c.is_in(formula, part) == (c.is_in(formula, family) and picks(c, split.stage, choice, kind))
+      }
+    } by {
+      only_one_step_decides(c, formula, split.stage, family, part)
+    }
+
+    proof one_more_family(formula, parts, part)
+    if part[choice] != 0 { parts.push(part) }
   }
 
-  if not has_one_choice(step, family) {
-    var finer = copy family
-    finer[choice] = 0
-    parts.push(finer)
+  prove covered == rounding.all_modes
+  var finer = copy family
+  finer[choice] = 0
+  prove every c: Candidate {
+    if is_fair {
+      c.is_in(formula, finer)
+        == (c.is_in(formula, family) and not picks(c, split.stage, choice, covered))
+    }
+  } by {
+    only_one_step_decides(c, formula, split.stage, family, finer)
   }
 
+  proof one_more_family(formula, parts, finer)
+  if finer[step.first..step.end].any(modes => modes != 0) { parts.push(finer) }
   parts
+}
+
+spec fn picks(c: Candidate, stage: Size, choice: Size, modes: Modes) -> Bool {
+  c.picks.get(stage) is some(pick) and pick.choice == choice and modes & pick.mode.bit() != 0
+}
+
+spec fn union_of(kinds: [Modes]) -> Modes {
+  last = kinds.last() else return 0
+  union_of(kinds[..kinds.size - 1]) | last
 }
