@@ -29,6 +29,10 @@ pub spec fn Ratio.inverse(self) -> Ratio {
   }
 }
 
+pub spec fn Ratio.power(self, n: Int) -> Ratio {
+  Ratio { top: @top.power(n), bottom: @bottom.power(n) }
+}
+
 // Returns `self * factor / divisor`.
 pub spec fn Ratio.scaled(self, factor: Int, divisor: Int) -> Ratio {
   Ratio { top: @top * factor, bottom: @bottom * max(divisor, 1) }
@@ -86,6 +90,33 @@ pub proof fn order_is_transitive(x: Ratio, y: Ratio, z: Ratio) {
 }
 
 pub proof fn one_stays_one(n: Int) { claim 1.power(n) == 1 }
+
+pub proof fn powers_multiply(x: Ratio, m: Int, n: Int) {
+  spec (a, b) = (x.power(m), x.power(n))
+
+  require x.top > 0, m >= 0, n >= 0
+
+  claim a.times(b) == x.power(m + n) and a.top > 0 and b.top > 0
+  claim if x.top >= x.bottom {
+    a.top >= a.bottom and b.top >= b.bottom
+  } else {
+    a.top <= a.bottom and b.top <= b.bottom
+  }
+
+  power_of_sum(x.top, m, n)
+  power_of_sum(x.bottom, m, n)
+  power_grows_with_base(min(x.top, x.bottom), max(x.top, x.bottom), m)
+  power_grows_with_base(min(x.top, x.bottom), max(x.top, x.bottom), n)
+}
+
+pub proof fn powers_keep_order(x: Ratio, y: Ratio, n: Int) {
+  require x.top >= 0, not y.is_below(x)
+  claim not y.power(n).is_below(x.power(n))
+
+  power_grows_with_base(x.top * y.bottom, y.top * x.bottom, n)
+  power_of_product(x.top, y.bottom, n)
+  power_of_product(y.top, x.bottom, n)
+}
 
 pub proof fn places_add(p: Int, q: Int) {
   claim 10.power(p + q) * 10.power(-p) * 10.power(-q)

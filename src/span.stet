@@ -4,7 +4,7 @@
 // is kept as two integers that it lies strictly between. That nearly always settles how it rounds.
 // The same arithmetic bounds what a whole family of candidates can give, and then the ends are
 // possible too. A lane that can't be bounded is lost, and its row has to be replayed on Numbers.
-part power, proofs/span, proofs/corners
+part power, proofs/span, proofs/corners, proofs/power
 
 import cpu/simd512
 import ./cells { tens, tens_are_powers }
@@ -330,9 +330,7 @@ pub spec data Example { lane: Lane, left: Value, right: Value, answer: Value, is
 
 pub inline fn Span.apply(edit self, operator: Operator, a: Span, b: Span, groups: Groups) {
   claim every e: Example {
-    if nearest_works() and e.lane < 8 * groups and operator is not :power {
-      @follows(operator, a, b, e)
-    }
+    if nearest_works() and e.lane < 8 * groups { @follows(operator, a, b, e) }
   } by {
     answer_is_followed(self, operator, a, b, groups, e)
   }

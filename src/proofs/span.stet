@@ -415,12 +415,13 @@ proof fn answer_is_followed(
   groups: Groups,
   e: Example,
 ) {
-  require nearest_works(), e.lane < 8 * groups, operator is not :power, out.loses(a.lost | b.lost)
+  require nearest_works(), e.lane < 8 * groups, out.loses(a.lost | b.lost)
   require every t: Trial {
     if t.is_held(a, b, groups) {
       match operator {
         :multiply => out.holds_product(t)
         :divide => out.holds_quotient(t)
+        :power => out.holds_power(t)
         else => out.holds_linear(operator, t)
       }
     }
@@ -439,7 +440,9 @@ proof fn answer_is_followed(
     t = Trial { lane: e.lane, x: ratio.of(left), y: ratio.of(right), is_strict: e.is_strict }
     prove t.is_held(a, b, groups)
     unfold out.holds_linear(operator, t)
-    if e.answer is :number(answer) {
+    if operator is :power {
+      power_is_followed(out, t, left, right, e.answer)
+    } else if e.answer is :number(answer) {
       answer_is_exact(operator, left, right, answer)
       if operator is not :less | :at_most | :equal | :unequal {
         prove out.holds(e.lane, exact_answer(operator, t.x, t.y), e.is_strict) by { cases operator }
