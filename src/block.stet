@@ -418,17 +418,11 @@ inline fn Block.bound_step(edit self, step: Step, family: [Modes]) {
     else return @set_step(step, (value, edit out) => out.set_copy(value, groups))
   grain = @grains[choice] else panic("this choice rounds")
   is_alone = has_one_choice(step, family)
-
-  // The finer roundings stay between the coarsest one's neighbors, or else within a unit of them.
-  modes = if is_alone { family[choice] } else { Mode.floor.bit() | Mode.ceiling.bit() }
   @set_step(step, (value, edit out) => {
-    if not (is_alone or grain.is_nested) {
-      cut.bound(value, grain.unit, modes, edit out, groups)
-      out.widen(grain.unit.units, groups)
-    } else if cut.is_multiple(value, grain.unit) {
-      out.set_copy(value, groups)
+    if is_alone {
+      cut.bound_or_copy(value, grain.unit, family[choice], edit out, groups)
     } else {
-      cut.bound(value, grain.unit, modes, edit out, groups)
+      cut.bound_finer(value, grain.unit, grain.is_nested, edit out, groups)
     }
   })
 }

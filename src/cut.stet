@@ -6,9 +6,10 @@ import ./lanes {
   Divisor, Factor, Groups, Lane, Lanes, Magnitude, Mask, group_bits, is_division, is_in, is_within,
   lane_count, max_quotient, max_size, nearest_works, store, with_group,
 }
+import ./number { Number }
 import ./ratio { Ratio, order_is_kept, rounds_to_whole }
 import ./rounding { Mode, Modes }
-import ./span { Span, Trimmed, times_ten_to }
+import ./span { Span, Trial, Trimmed, times_ten_to }
 
 // Says that the mode rounds `x` to this many of the unit, by the table in ./rounding.
 pub spec fn rounds(mode: Mode, x: Ratio, unit: Trimmed, count: Int) -> Bool {
@@ -418,6 +419,7 @@ pub spec fn Rounding.is_by(self, unit: Trimmed, modes: Modes) -> Bool {
 // Bounds what any of the modes makes of any number from the value's low end to its high end.
 pub simd fn bound(value: Span, unit: Trimmed, modes: Modes, edit out: Span, groups: Groups) {
   claim out.loses(value.lost)
+  claim out.lost == u64.max_value() or (out.places == unit.places and out.divisor == 1)
   claim every r: Rounding {
     if nearest_works()
         and r.lane < 8 * groups
@@ -481,6 +483,115 @@ inline fn Division.lean_all(
     store_multiples(edit out, group, row, unit)
     prove every k in 8 * group..8 * group + 8 { @leans_to(units[k], leans, unit, out[k]) } by {
       lean_is_taken(self, units[k], floors[k - 8 * group], rests[k - 8 * group], leans, unit)
+    }
+  }
+}
+
+// Does what `bound` does, but keeps the value's scale if there's nothing to round.
+pub inline fn bound_or_copy(
+  value: Span,
+  unit: Trimmed,
+  modes: Modes,
+  edit out: Span,
+  groups: Groups,
+) {
+  claim out.loses(value.lost)
+  claim every r: Rounding {
+    if nearest_works()
+        and r.lane < 8 * groups
+        and value.holds(r.lane, r.x, false)
+        and r.is_by(unit, modes) {
+      out.holds(r.lane, r.y, false)
+    }
+  } by {
+    if is_multiple(value, unit) {
+      multiples_are_kept(value, unit, r)
+      unfold value.holds(r.lane, r.y, false)
+      unfold out.holds(r.lane, r.y, false)
+    }
+  }
+
+  if is_multiple(value, unit) {
+    out.set_copy(value, groups)
+  } else {
+    bound(value, unit, modes, edit out, groups)
+  }
+}
+
+// `y` is `x` itself, or what the mode makes of it with this unit.
+pub spec data Finer { lane: Lane, x: Number, y: Number, unit: Number, mode: Mode, parts: Int }
+
+// If `is_nested`, the coarse unit is `parts` of this one. Otherwise it's merely no smaller.
+pub spec fn Finer.is_under(self, coarse: Trimmed, is_nested: Bool) -> Bool {
+  share = in_units(ratio.of(@unit), coarse)
+  coarse.units > 0
+    and (ratio.of(@y).equals(ratio.of(@x))
+      or (rounding.is_rounding(@y, @x, @unit, @mode)
+        and if is_nested { share.top * @parts == share.bottom } else { share.top <= share.bottom }))
+}
+
+const outermost_modes: Modes = Mode.floor.bit() | Mode.ceiling.bit()
+
+// Bounds what any mode makes of the value, with this unit, a finer one or none. Those stay between
+// this unit's neighbors if it's a multiple of theirs, and otherwise within a unit of them.
+pub inline fn bound_finer(
+  value: Span,
+  unit: Trimmed,
+  is_nested: Bool,
+  edit out: Span,
+  groups: Groups,
+) {
+  claim out.loses(value.lost)
+  claim every f: Finer {
+    if nearest_works()
+        and f.lane < 8 * groups
+        and value.holds(f.lane, ratio.of(f.x), false)
+        and f.is_under(unit, is_nested) {
+      out.holds(f.lane, ratio.of(f.y), false)
+    }
+  }
+
+  if is_nested {
+    bound_or_copy(value, unit, outermost_modes, edit out, groups)
+    prove every f: Finer {
+      if nearest_works()
+          and f.lane < 8 * groups
+          and value.holds(f.lane, ratio.of(f.x), false)
+          and f.is_under(unit, true) {
+        out.holds(f.lane, ratio.of(f.y), false)
+      }
+    } by {
+      (below, above) = (neighbor(f, unit, :floor), neighbor(f, unit, :ceiling))
+      neighbors_surround(f, unit)
+      prove out.holds(below.lane, below.y, false) and out.holds(above.lane, above.y, false)
+      nested_stays_between(f, unit)
+      span.between_is_held(out, f.lane, below.y, ratio.of(f.y), above.y)
+    }
+
+    return
+  }
+
+  bound(value, unit, outermost_modes, edit out, groups)
+  spec narrow = out
+  out.widen(unit.units, groups)
+  prove every f: Finer {
+    if nearest_works()
+        and f.lane < 8 * groups
+        and value.holds(f.lane, ratio.of(f.x), false)
+        and f.is_under(unit, false) {
+      out.holds(f.lane, ratio.of(f.y), false)
+    }
+  } by {
+    (below, above) = (neighbor(f, unit, :floor), neighbor(f, unit, :ceiling))
+    t = Trial { lane: f.lane, x: ratio.of(f.x), y: ratio.of(f.y), is_strict: false }
+    if is_in(narrow.lost, f.lane) {
+      unfold out.holds(f.lane, t.y, false)
+    } else {
+      neighbors_surround(f, unit)
+      prove narrow.holds(below.lane, below.y, false) and narrow.holds(above.lane, above.y, false)
+      span.between_is_held(narrow, f.lane, below.y, t.x, above.y)
+      finer_stays_near(narrow, f, unit)
+      prove out.holds(t.lane, t.y, false)
     }
   }
 }

@@ -454,3 +454,132 @@ proof fn leans_keep_order(lower: [Lean; 2], higher: [Lean; 2], dividend: Int, di
   require Int(lower[0]) <= Int(higher[0]), Int(lower[1]) <= Int(higher[1])
   claim lean_count(lower, dividend, divisor) <= lean_count(higher, dividend, divisor)
 }
+
+proof fn multiples_are_kept(value: Span, unit: Trimmed, r: Rounding) {
+  require is_multiple(value, unit), value.holds(r.lane, r.x, false)
+  require rounds(r.mode, r.x, unit, r.count), is_count(r.count, r.y, unit)
+
+  claim value.holds(r.lane, r.y, false)
+
+  unfold value.holds(r.lane, r.x, false)
+  unfold value.holds(r.lane, r.y, false)
+  if is_in(value.lost, r.lane) { return }
+  (factor, from, to) = (10.power(unit.places - value.places), (value.places, 1), (unit.places, 1))
+  (low, high) = (value.low(r.lane), value.high(r.lane))
+  (x, y) = (r.x.on_scale(unit.places, 1), r.y.on_scale(unit.places, 1))
+  ratio.scale_changes(r.x, factor, 1, from, to)
+  ratio.scale_changes(r.y, factor, 1, from, to)
+  (coarse_x, coarse_y) = (value.units(r.x), value.units(r.y))
+  order_is_kept(low * coarse_x.bottom, coarse_x.top, factor)
+  order_is_kept(coarse_x.top, high * coarse_x.bottom, factor)
+  ratio.equal_ones_lie_alike(coarse_x.scaled(factor, 1), x, low * factor, high * factor, false)
+  prove -x.bottom < r.count * x.bottom - x.top < x.bottom by { cases r.mode }
+  order_is_kept(low * factor - 1, r.count, x.bottom)
+  order_is_kept(r.count, high * factor + 1, x.bottom)
+  ratio.equal_ones_lie_alike(ratio.whole(r.count), y, low * factor, high * factor, false)
+  ratio.equal_ones_lie_alike(y, coarse_y.scaled(factor, 1), low * factor, high * factor, false)
+  order_is_kept(low * coarse_y.bottom, coarse_y.top, factor)
+  order_is_kept(coarse_y.top, high * coarse_y.bottom, factor)
+}
+
+// The multiple of the unit that :floor or :ceiling takes `f.x` to.
+spec fn neighbor(f: Finer, unit: Trimmed, mode: Mode) -> Rounding {
+  x = in_units(ratio.of(f.x), unit)
+  floor = x.top.floor_div(x.bottom)
+  count = if mode is :ceiling and floor * x.bottom != x.top { floor + 1 } else { floor }
+  y = Ratio { top: count * unit.units * 10.power(-unit.places), bottom: 10.power(unit.places) }
+  Rounding { lane: f.lane, x: ratio.of(f.x), mode, count, y }
+}
+
+proof fn neighbors_surround(f: Finer, unit: Trimmed) {
+  spec (below, above) = (neighbor(f, unit, :floor), neighbor(f, unit, :ceiling))
+
+  require unit.units > 0
+
+  claim below.is_by(unit, outermost_modes) and above.is_by(unit, outermost_modes)
+  claim not ratio.of(f.x).is_below(below.y) and not above.y.is_below(ratio.of(f.x))
+
+  unfold ratio.of(f.x).on_scale(unit.places, 1)
+  unfold below.y.on_scale(unit.places, 1)
+  unfold above.y.on_scale(unit.places, 1)
+}
+
+proof fn nested_stays_between(f: Finer, unit: Trimmed) {
+  spec (below, above) = (neighbor(f, unit, :floor), neighbor(f, unit, :ceiling))
+  spec (x, y) = (ratio.of(f.x), ratio.of(f.y))
+
+  require f.is_under(unit, true), not x.is_below(below.y), not above.y.is_below(x)
+
+  claim not y.is_below(below.y) and not above.y.is_below(y)
+
+  if y.equals(x) {
+    ratio.order_is_transitive(below.y, x, y)
+    ratio.order_is_transitive(y, x, above.y)
+    return
+  }
+
+  fine = ratio.of(f.unit)
+  unfold fine.on_scale(unit.places, 1)
+  count = y.top / fine.top
+  finer_is_a_multiple(f, count)
+  coarse = Ratio { top: unit.units * 10.power(-unit.places), bottom: 10.power(unit.places) }
+  multiples_keep_their_side(x, count, fine, below.count, coarse, f.parts)
+  multiples_keep_their_side(x.negated(), -count, fine, -above.count, coarse, f.parts)
+}
+
+proof fn finer_is_a_multiple(f: Finer, count: Int) {
+  spec (x, y, fine) = (ratio.of(f.x), ratio.of(f.y), ratio.of(f.unit))
+
+  require rounding.is_rounding(f.y, f.x, f.unit, f.mode), count == y.top / fine.top
+
+  claim y == fine.scaled(count, 1)
+  claim -fine.top * x.bottom < y.top * x.bottom - x.top * fine.bottom < fine.top * x.bottom by {
+    cases f.mode
+  }
+}
+
+// Less than a fine unit below `x`, a multiple of it can't be under a coarse multiple that `x`
+// isn't.
+proof fn multiples_keep_their_side(
+  x: Ratio,
+  count: Int,
+  fine: Ratio,
+  floor: Int,
+  coarse: Ratio,
+  parts: Int,
+) {
+  require fine.top > 0,
+    fine.scaled(parts, 1).equals(coarse),
+    not x.is_below(coarse.scaled(floor, 1))
+  require x.is_below(fine.scaled(count + 1, 1))
+
+  claim not fine.scaled(count, 1).is_below(coarse.scaled(floor, 1))
+
+  ratio.both_sides_times(fine.top * parts * coarse.bottom, coarse.top * fine.bottom, floor)
+  ratio.order_is_transitive(coarse.scaled(floor, 1), x, fine.scaled(count + 1, 1))
+  order_is_kept(parts * floor, count + 1, fine.top * coarse.bottom)
+  order_is_kept(parts * floor, count, fine.top * coarse.bottom)
+}
+
+proof fn finer_stays_near(narrow: Span, f: Finer, unit: Trimmed) {
+  spec (x, y) = (ratio.of(f.x), ratio.of(f.y))
+
+  require f.is_under(unit, false), narrow.places == unit.places, narrow.divisor == 1
+
+  claim narrow.is_near(x, y, unit.units)
+
+  (fine, up, down) = (ratio.of(f.unit), 10.power(unit.places), 10.power(-unit.places))
+  unfold narrow.is_near(x, y, unit.units)
+  unfold x.on_scale(unit.places, 1)
+  unfold y.on_scale(unit.places, 1)
+  unfold fine.on_scale(unit.places, 1)
+  error = y.top * x.bottom - x.top * y.bottom
+  gap = narrow.units(y).plus(narrow.units(x).negated())
+  prove gap.top == error * (up * down) and gap.bottom == y.bottom * down * (x.bottom * down)
+  if error != 0 {
+    finer_is_a_multiple(f, y.top / fine.top)
+    order_is_kept(error, fine.top * x.bottom, up * down)
+    order_is_kept(-error, fine.top * x.bottom, up * down)
+    order_is_kept(fine.top * up, fine.bottom * down * unit.units, x.bottom * down)
+  }
+}

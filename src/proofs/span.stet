@@ -310,6 +310,22 @@ pub proof fn equal_ones_are_held(span: Span, lane: Lane, x: Ratio, y: Ratio, is_
   )
 }
 
+pub proof fn between_is_held(span: Span, lane: Lane, low: Ratio, x: Ratio, high: Ratio) {
+  require span.holds(lane, low, false), span.holds(lane, high, false)
+  require not x.is_below(low), not high.is_below(x)
+
+  claim span.holds(lane, x, false)
+
+  unfold span.holds(lane, low, false)
+  unfold span.holds(lane, high, false)
+  unfold span.holds(lane, x, false)
+  if is_in(span.lost, lane) { return }
+  ratio.scale_keeps_order(x, low, span.places, span.divisor)
+  ratio.scale_keeps_order(high, x, span.places, span.divisor)
+  ratio.order_is_transitive(ratio.whole(span.low(lane)), span.units(low), span.units(x))
+  ratio.order_is_transitive(span.units(x), span.units(high), ratio.whole(span.high(lane)))
+}
+
 proof fn widened_holds(out: Span, before: Span, t: Trial, units: Magnitude) {
   spec k = t.lane
 
