@@ -170,6 +170,48 @@ test "a result isn't taken for one that has the same low 64 bits" with scenarios
   })
 }
 
+test "a formula at the edge of what words can hold still has its one explanation" with scenarios {
+  (step, csv, rounding) = each(
+    ("10 / 3 round up, down to 2 places", "y\n3.33", "down to 2 places"),
+    ("x * 1.{"0".repeat(29)}1 round up, down to 2 places", "x,y\n1,1.01", "up to 2 places"),
+    ("x / 3 round up, down to 40 places", "x,y\n1,0.{"3".repeat(39)}4", "up to 40 places"),
+    (
+      "x round up, down to multiples of 100000000000000000000",
+      "x,y\n1,100000000000000000000",
+      "up to multiples of 100000000000000000000",
+    ),
+    (
+      "x * 0.1 ^ 18 * 0.1 ^ 18 * 10 ^ 18 * 10 ^ 18 round up, down to 0 places",
+      "x,y\n7,7\n1.5,2",
+      "up to 0 places",
+    ),
+  )
+
+  with_files("y = {step}", csv, () => {
+    expect run_command("f s").stdout
+      .ends_with("1 explanation reproduces every result:\n  y  {rounding}\n")
+  })
+}
+
+test "only the rows with an exponent that can't be used are failed" with scenarios {
+  with_files(
+    "y = b ^ x",
+    "b,x,y\n1,4294967295,1\n1,4294967296,1\n1,0.5,1\n1,1048576,1\n0,0,1\n0,-1,0",
+    () => {
+      expect run_command("f s").stdout.ends_with("""
+        1. 1 candidate fails 3 of 6 rows:
+          Nothing is rounded.
+
+          line  step  expected  got                                inputs
+          3     y     1         an exponent too large to work out  b = 1, x = 4294967296.0
+          4     y     1         an exponent that isn't whole       b = 1, x = 0.5
+          7     y     0         division by zero                   b = 0, x = -1.0
+
+        """)
+    },
+  )
+}
+
 fn refusal(message: Str) -> CommandResult {
   CommandResult { exit_code: 2, stderr: "whichround: {message}\n" }
 }
@@ -184,6 +226,13 @@ test "a mistake in either file is refused with its place" with scenarios {
       == refusal(`s:3: count should be a number such as -1234.50, but is "x"`)
     expect run_command("f").exit_code == 2
     expect run_command("--help").stdout.contains("round any to 2 places")
+  })
+}
+
+test "samples that aren't text are refused, even for a byte in an ignored column" with scenarios {
+  with_files("y = x", "", () => {
+    write_file("s", "x,y,note\n1,1,".bytes + [0xff, '\n'])
+    expect run_command("f s --ignore note") == refusal("s: it isn't UTF-8 text")
   })
 }
 

@@ -102,6 +102,27 @@ test "lanes lead to the same suggestion as Numbers do" (seed: Int, tries: u8) {
     == describe(find_with(none, plan, rows, survivors, tries))
 }
 
+test "a range in the formula is kept to, in lanes as with Numbers" (seed: Int, tries: u8) {
+  // These have fewer places than the samples, and more, and the last is too long for a small
+  // domain.
+  (low, high) =
+    [("-9", "40"), ("0.5", "2.5"), ("-1.00000", "0.30000"), ("3", "900000000000")][tries % 4]
+  case = model.random_case(seed, 0.0, model.Style { long_chance: 0.0 })
+  parsed = formula.parse("input v0 from {low} to {high}\n{case.formula_text()}")
+  rows = samples.parse(case.csv_text(), parsed)
+  plan = Plan.new(parsed, rows.result_columns)
+  survivors = search.survivors(plan, rows)
+  found = find(plan, rows, survivors, tries)
+  expect describe(found) == describe(find_with(none, plan, rows, survivors, tries))
+
+  suggestion = found else return
+  index = parsed.inputs.find_where(input => input.name == "v0") else panic("the first step uses v0")
+  range = parsed.inputs[index].range else panic("v0 has a range")
+  value = value_of(suggestion.inputs[index])
+  expect value_of(range.low).compare(value) <= 0 and value.compare(value_of(range.high)) <= 0
+  expect value.rounded(plain.fraction(1, 10.pow(range.places)), :down) == value
+}
+
 test "lanes lead to the same suggestion when only a few are probed" {
   parsed = formula.parse("a = x / 7 round any to 1..3 places\nb = a / 3 round any to 1..3 places")
   rows = samples.parse("x,b\n21,1\n210,10\n", parsed)
