@@ -5,8 +5,9 @@ import ./lanes { is_in }
 import ./model
 import ./replay { Batch, Replay, Row }
 
-test "a family's bounds hold whatever its candidates give" (seed: Int) {
-  (plan, rows) = model.random_case(seed, 0.3, model.short_rows).load()
+test "a family's bounds hold whatever its candidates give" (seed: Int, has_doubts: Bool) {
+  style = if has_doubts { model.doubtful_rows } else { model.short_rows }
+  (plan, rows) = model.random_case(seed, 0.3, style).load()
   var rng = random.new(seed), block = Block.new(plan) else panic("these units are short")
   var replay = Replay.new(plan)
   var some_family =
@@ -46,6 +47,28 @@ test "rows are loaded from pages with different places" {
   block.load_run(plan, rows, 4094, 5)
   expect rows.pages.size == 2
   expect block.bound(plan, family.every_candidate(parsed)) == Verdict { missed: 0b0_1010 }
+}
+
+test "a blank result stays unknown when rows of a later page are loaded with it" {
+  parsed = formula.parse("y = x round half_up to 1 place")
+  rows = samples.parse("x,y\n{"2,2\n".repeat(4095)}3,\n4,4\n5,\n", parsed)
+  plan = Plan.new(parsed, rows.result_columns)
+  var block = Block.new(plan) else panic("this unit is short")
+  block.load(plan, rows, [0, 4095, 4096, 4097])
+  expect rows.pages.size == 2 and block.known == [0b0101]
+}
+
+test "the bounds on a last value lie strictly outside what its candidates give" {
+  parsed = formula.parse("a = x round up, down to 0 places\ny = a * 1 round up to 0 places")
+  rows = samples.parse("x,y\n0.5,1\n2,2\n", parsed)
+  plan = Plan.new(parsed, rows.result_columns)
+  var block = Block.new(plan) else panic("this unit is short")
+  block.load_run(plan, rows, 0, 2)
+  block.bound_last_value(plan, family.every_candidate(parsed))
+
+  // A Cut takes it that a value is at neither of its ends, unless they're equal.
+  value = block.spans[parsed.steps[1].unrounded]
+  expect (value.low(0), value.high(0), value.low(1), value.high(1)) == (-1, 2, 2, 2)
 }
 
 test "a column is lost if one page's places would make another's numbers too long" {

@@ -29,8 +29,16 @@ pub table Shape | text: Str {
   compounded    | "B * (1 + min(abs(A), 12) / 1200) ^ 12"
 }
 
+// These leave an expression's value as it is. But where the first input is 13 words only have
+// bounds on it, and where it's 14 they have nothing.
+pub table Disguise | text: Str {
+  plain            | "E"
+  blurred          | "if v0 == 13 then (E) / v0 * v0 else (E)"
+  lost             | "if v0 == 14 then (E) + (13 - v0) ^ 2 - 1 else (E)"
+}
+
 // The operands are positions in the list of values: the two inputs, and then the steps.
-pub data Step { shape: Shape, a: Size, b: Size, ways: List<Way?> }
+pub data Step { shape: Shape, a: Size, b: Size, ways: List<Way?>, disguise: Disguise = :plain }
 
 pub data Row { inputs: List<Fraction>, results: List<Fraction?> }
 
@@ -203,25 +211,31 @@ pub data Style {
   max_steps: Size = 3,
   max_candidates: Size = 2401,
   max_rows: Size = 5,
-  max_repeats: Size = 0,   // how many more lines may repeat those rows
-  digits: Size = 2,        // of an input
-  long_chance: F64 = 0.1,  // how often an input is too long for a word
+  max_repeats: Size = 0,    // how many more lines may repeat those rows
+  digits: Size = 2,         // of an input
+  long_chance: F64 = 0.1,   // how often an input is too long for a word
+  doubt_chance: F64 = 0.0,  // how often a row meets the steps' disguises
 }
 
 pub const long_rows = Style { max_steps: 4, max_rows: 40, long_chance: 0.03 }
 pub const short_rows = Style { max_steps: 4, max_rows: 40, long_chance: 0.0 }
 
+pub const doubtful_rows = Style { max_rows: 12, long_chance: 0.0, doubt_chance: 0.3 }
+
 const wide = Style { max_steps: 7, max_candidates: 300, long_chance: 0.0 }
 
 pub fn wide_style(seed: Int) -> Style { wide_styles[seed.floor_mod(wide_styles.size)] }
 
-// Ordinary money over several blocks, numbers that fill a word, and a file of several pages.
+// Ordinary money over several blocks, numbers that fill a word, a file of several pages, and files
+// with a few rows that words can't settle.
 pub const wide_styles: List<Style> = [
   Style { ..wide, max_rows: 4 },
   Style { ..wide, max_rows: 150, max_candidates: 100, digits: 7 },
   Style { ..wide, max_rows: 12, max_steps: 4, digits: 11 },
   Style { ..wide, max_rows: 20, max_repeats: 500, digits: 5, long_chance: 0.005 },
   Style { ..wide, max_rows: 20, max_repeats: 6000, max_candidates: 60, digits: 6 },
+  Style { ..wide, max_rows: 3, max_steps: 3, doubt_chance: 0.4 },
+  Style { ..wide, max_rows: 100, max_steps: 3, max_candidates: 100, doubt_chance: 0.06 },
 ]
 
 // The results come from one of the candidates, and each is then spoiled with this probability.
@@ -235,6 +249,7 @@ pub fn random_case(seed: Int, spoiled: F64, style: Style = Style {}) -> Case {
     has_power = case.steps.any(step => step.shape is :compounded)
     shape = Shape.all[rng.below(Shape.all.size - Int(has_power))]
     case.steps.push(Step { shape, a, b, ways: random_ways(edit rng) })
+    if style.doubt_chance > 0.0 { case.steps[i].disguise = Disguise.all[rng.below(3)] }
     if i == count - 1 or rng.chance(0.25) { case.printed.push(i) }
   }
 
@@ -252,7 +267,8 @@ pub fn random_case(seed: Int, spoiled: F64, style: Style = Style {}) -> Case {
   }
 
   for index in 0..1 + rng.below(style.max_rows) {
-    inputs: List<Fraction> = List.filled_by(2, _ => random_input(edit rng, style))
+    var inputs: List<Fraction> = List.filled_by(2, _ => random_input(edit rng, style))
+    if rng.chance(style.doubt_chance) { inputs[0] = fraction(13 + rng.below(2)) }
     var results = List<Fraction?>()
     for answer in case.answers(truth, inputs) {
       error = if rng.chance(spoiled) { fraction(1 + rng.below(3), 100) } else { fraction(0) }
@@ -292,7 +308,7 @@ pub fn Case.formula_text(self) -> Text {
   for i, step in @steps {
     expression = step.shape.text.replace("A", "v{step.a}").replace("B", "v{step.b}")
     ways = step.ways.map(way => way?.text else "none").join(" or ")
-    text.add("v{i + 2} = {expression} round {ways}\n")
+    text.add("v{i + 2} = {step.disguise.text.replace("E", expression)} round {ways}\n")
   }
 
   text

@@ -1,13 +1,22 @@
 import ./model
 
+// `Engine.new` would turn down some of these cases as slow, so it's shown only their first row.
 test "the finalists fail just their rows, and no other candidate fails as few" (
   seed: Int,
   count: u8,
   limit: u8,
+  has_doubts: Bool,
 ) {
-  case = model.random_case(seed, 0.1, model.Style { max_rows: 12, long_chance: 0.02 })
+  style = if has_doubts {
+    model.doubtful_rows
+  } else {
+    model.Style { max_rows: 12, long_chance: 0.02 }
+  }
+
+  case = model.random_case(seed, 0.1, style)
   (plan, samples) = case.load()
-  engine = Engine.new(plan, samples) else return
+  engine =
+    Engine.new(plan, model.Case { ..case, layout: [0] }.load().1) else panic("one row is allowed")
   splitter = Splitter.new(plan, samples, engine.walk.block)
   (wanted, max_failures) = (1 + count % 3, limit % 8)
   scout = Scout { plan, samples, engine, splitter, row_count: samples.row_count() }

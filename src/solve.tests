@@ -60,6 +60,14 @@ test "the closest fits are the plain search's, in the same groups" (
   }
 }
 
+test "the closest are found among hundreds of families that fail the same row" (target: u16) {
+  // The first row leaves the 252 ways to round five steps up, and each gives its own total next.
+  steps = List.filled_by(10, i => "s{i} = x round up, down to 0 places\n").join("")
+  total = List.filled_by(10, i => "s{i} * z ^ {i}").join(" + ")
+  (plan, rows) = loaded("{steps}total = {total}", "x,z,total\n0.5,1,5\n0.5,2,{target % 1024}.25\n")
+  expect describe(closest(plan, rows, 3)) == describe(search.closest(plan, rows, 3))
+}
+
 test "longer formulas, numbers and files give what the plain search gives" (seed: Int, more: u8) {
   set_time_limit(120s)
   style = model.wide_style(seed)

@@ -94,9 +94,14 @@ fn describe(found: Suggestion?) -> Text {
   "{suggestion.inputs.map(n => value_of(n))} {suggestion.is_beyond_samples} {outcomes}"
 }
 
-test "lanes lead to the same suggestion as Numbers do" (seed: Int, tries: u8) {
-  (plan, rows) =
-    model.random_case(seed, 0.0, model.Style { max_steps: 4, long_chance: 0.01 }).load()
+test "lanes lead to the same suggestion as Numbers do" (seed: Int, tries: u8, has_doubts: Bool) {
+  style = model.Style {
+    max_steps: 4,
+    long_chance: 0.01,
+    doubt_chance: if has_doubts { 0.3 } else { 0.0 },
+  }
+
+  (plan, rows) = model.random_case(seed, 0.0, style).load()
   survivors = search.survivors(plan, rows)
   expect describe(find(plan, rows, survivors, tries))
     == describe(find_with(none, plan, rows, survivors, tries))

@@ -26,11 +26,8 @@ fn one_at_a_time(
   batch
 }
 
-test "a block gives the parts that its rows give one at a time, in the same order" (
-  seed: Int,
-  allowed: u8,
-) {
-  (plan, rows) = model.random_case(seed, 0.1, model.short_rows).load()
+// Takes out the rows that the walk is unsure of, and compares the rest.
+fn expect_same_parts(plan: Plan, rows: Samples, allowed: u8) {
   max_failures = [0, 2, 100][allowed % 3]
   start = one_at_a_time(
     plan,
@@ -55,6 +52,42 @@ test "a block gives the parts that its rows give one at a time, in the same orde
 
     _ = indexes.remove(lanes.first_in(walk.unsure))
   }
+}
+
+test "a block gives the parts that its rows give one at a time, in the same order" (
+  seed: Int,
+  allowed: u8,
+) {
+  (plan, rows) = model.random_case(seed, 0.1, model.short_rows).load()
+  expect_same_parts(plan, rows, allowed)
+}
+
+test "a row that bounds don't settle is owned up to, and not guessed at" (seed: Int, allowed: u8) {
+  (plan, rows) = model.random_case(seed, 0.1, model.doubtful_rows).load()
+  expect_same_parts(plan, rows, allowed)
+}
+
+test "each way in which words fall short makes its row unsure" {
+  (formula_text, csv) = each(
+    // The value is lost, on a scale that needs no rounding, and the result is blank.
+    ("y = (0 - x) ^ 3 + z round up, down to 18 places", "x,z,y\n0.0000001,0,\n-1,0,1"),
+    // Its bounds are on both sides of a multiple, or of the result.
+    ("y = 1 / x * x round up, down to 0 places", "x,y\n3,1"),
+    ("y = 1 / x * x", "x,y\n3,1"),
+    // Its bounds have fewer places than the unit.
+    ("a = 10000000000000 / x round up, down to 9 places\ny = a", "x,y\n3,1"),
+    // The result is too long for a word, or has no scale in common with the value.
+    ("y = x round up, down to 0 places", "x,y\n0.5,1.{"0".repeat(30)}"),
+    ("y = x round up, down to 0 places", "x,y\n281474976710657.2,1.0000000000000000"),
+  )
+
+  parsed = formula.parse(formula_text)
+  rows = samples.parse(csv, parsed)
+  plan = Plan.new(parsed, rows.result_columns)
+  var walk = Walk.new(Block.new(plan) else panic("these units are short"))
+  walk.block.load_run(plan, rows, 0, 1)
+  expect walk.run(plan, Batch.of(plan, [family.every_candidate(parsed)]), 1, 100, _ => {})
+  expect walk.unsure == 1
 }
 
 test "a walk stops once it has too many parts" {
