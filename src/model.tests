@@ -2,10 +2,12 @@
 // up its own cases, and hands them to the program as text.
 import big { Integer }
 import random { Rng }
+import ./engine { Engine }
 import ./family { Family }
 import ./formula { Formula }
 import ./plain { Fraction, fraction, reduced, value_of }
 import ./plan { Plan }
+import ./replay { Batch, Replay }
 import ./rounding { Mode }
 import ./samples { Samples }
 
@@ -331,6 +333,11 @@ pub fn Case.load(self) -> (Plan, Samples) {
   (Plan.new(parsed, rows.result_columns), rows)
 }
 
+// `Engine.new` would turn down some cases as slow, so it's shown only their first row.
+pub fn Case.engine(self, plan: Plan) -> Engine {
+  Engine.new(plan, Case { ..self, layout: [0] }.load().1) else panic("one row may be unsettled")
+}
+
 // Counts the families that hold this candidate.
 pub fn holders(parsed: Formula, families: [Family], candidate: Candidate) -> Int {
   families.count(family => parsed.steps.size.all_below(i => {
@@ -341,4 +348,28 @@ pub fn holders(parsed: Formula, families: [Family], candidate: Candidate) -> Int
       unit == candidate[i]?.unit and family[step.first + offset] & bit != 0
     })
   }))
+}
+
+// What the quick ways through a run of rows have to match.
+pub fn one_at_a_time(
+  plan: Plan,
+  rows: Samples,
+  start: Batch,
+  indexes: [Size],
+  max_failures: Size,
+) -> Batch {
+  var batch = copy start, replayer = Replay.new(plan)
+  for index in indexes {
+    var next = Batch.new(plan)
+    (inputs, results) = (rows.inputs_of(index), rows.results_of(index))
+    replayer.run(
+      plan,
+      batch,
+      replay.Row { inputs, results, max_failures },
+      part => next.push(part.family, part.failures),
+    )
+    batch = next
+  }
+
+  batch
 }

@@ -1,6 +1,5 @@
 import ./model
 
-// `Engine.new` would turn down some of these cases as slow, so it's shown only their first row.
 test "the finalists fail just their rows, and no other candidate fails as few" (
   seed: Int,
   count: u8,
@@ -15,8 +14,7 @@ test "the finalists fail just their rows, and no other candidate fails as few" (
 
   case = model.random_case(seed, 0.1, style)
   (plan, samples) = case.load()
-  engine =
-    Engine.new(plan, model.Case { ..case, layout: [0] }.load().1) else panic("one row is allowed")
+  engine = case.engine(plan)
   splitter = Splitter.new(plan, samples, engine.walk.block)
   (wanted, max_failures) = (1 + count % 3, limit % 8)
   scout = Scout { plan, samples, engine, splitter, row_count: samples.row_count() }

@@ -68,6 +68,13 @@ test "the closest are found among hundreds of families that fail the same row" (
   expect describe(closest(plan, rows, 3)) == describe(search.closest(plan, rows, 3))
 }
 
+test "a miss is given in full, though a row from another page leaves its lane too few places" {
+  steps = "a = x round up, down to 0 places\ny = a / z"
+  (plan, rows) = loaded(steps, "x,z,y\n1000000000000,1,5\n{"1,1,1\n".repeat(4100)}0.5,1024,5\n")
+  expect Engine.new(plan, rows) is not none
+  expect describe(closest(plan, rows, 2)) == describe(search.closest(plan, rows, 2))
+}
+
 test "longer formulas, numbers and files give what the plain search gives" (seed: Int, more: u8) {
   set_time_limit(120s)
   style = model.wide_style(seed)
@@ -133,8 +140,8 @@ test "rows that are replayed ahead give the same groups, though a few split fami
 
 test "a late row that's mistyped leaves no survivor" {
   late = each("3,2", "3,7")
-  (plan, rows) =
-    loaded("y = x / 2 round any to 0 places", "x,y\n{"4,2\n".repeat(rows_scouted + 70)}{late}\n")
+  before = each(rows_scouted + 70, 2 * rows_screened + 70)
+  (plan, rows) = loaded("y = x / 2 round any to 0 places", "x,y\n{"4,2\n".repeat(before)}{late}\n")
   expect survivors(plan, rows) == search.survivors(plan, rows)
   expect survivors(plan, rows).is_empty() == (late == "3,7")
 }

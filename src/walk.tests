@@ -1,35 +1,11 @@
 import ./model
-import ./replay { Replay, Row }
 import ./samples { Samples }
 import ./formula
-
-fn one_at_a_time(
-  plan: Plan,
-  rows: Samples,
-  start: Batch,
-  indexes: [Size],
-  max_failures: Size,
-) -> Batch {
-  var batch = copy start, replay = Replay.new(plan)
-  for index in indexes {
-    var next = Batch.new(plan)
-    (inputs, results) = (rows.inputs_of(index), rows.results_of(index))
-    replay.run(
-      plan,
-      batch,
-      Row { inputs, results, max_failures },
-      part => next.push(part.family, part.failures),
-    )
-    batch = next
-  }
-
-  batch
-}
 
 // Takes out the rows that the walk is unsure of, and compares the rest.
 fn expect_same_parts(plan: Plan, rows: Samples, allowed: u8) {
   max_failures = [0, 2, 100][allowed % 3]
-  start = one_at_a_time(
+  start = model.one_at_a_time(
     plan,
     rows,
     Batch.of(plan, [family.every_candidate(plan.formula)]),
@@ -46,7 +22,7 @@ fn expect_same_parts(plan: Plan, rows: Samples, allowed: u8) {
     })
 
     if walk.unsure == 0 {
-      expect parts == one_at_a_time(plan, rows, start, indexes, max_failures)
+      expect parts == model.one_at_a_time(plan, rows, start, indexes, max_failures)
       return
     }
 
