@@ -72,6 +72,34 @@ test "a long list is shortened unless --all is given" with scenarios {
   })
 }
 
+test "failing results and answers that are left out are counted" with scenarios {
+  with_files("y = x", "x,y\n{"1,2\n".repeat(12)}", () => {
+    expect run_command("f s").stdout
+      .ends_with("  ... and 2 more failing results. --all shows them.\n")
+
+    write_file("f", "input x from 1 to 2\ny = x / 3 round down to 1..13 places")
+    write_file("s", "x,y\n3,1\n")
+    expect run_command("f s").stdout.ends_with("  ... and 3 more answers. --all shows them.\n")
+  })
+}
+
+test "an input beyond the samples is marked as that" with scenarios {
+  with_files("y = x / 4 round up, down to 0 places", "x,y\n4,1\n", () => {
+    expect run_command("f s").stdout.contains("\n  This is outside the range of the samples.\n")
+    write_file("s", "x,y\n4,1\n8,2\n")
+    expect not run_command("f s").stdout.contains("outside")
+  })
+}
+
+test "an answer that never ends is written as far as it takes to tell it apart" with scenarios {
+  formula_text = "input x from 1 to 1\na = x / 3 round up, down to 50 places\ny = a / 17"
+  with_files(formula_text, "x,y\n51,1\n", () => {
+    start = "If it gives y = 0.01960784313725490196078431372549019607843137254901"
+    output = run_command("f s").stdout
+    expect output.contains("{start}") and output.contains("{start[..start.size - 1]}2")
+  })
+}
+
 test "a suggested input is shown with what each answer would mean" with scenarios {
   formula_text = "input x from 0.0 to 0.9\ny = x round half_up, half_even to 0 places\nz = y * 3"
   with_files(formula_text, "x,y,z\n0.7,1,3.00\n", () => {

@@ -93,3 +93,14 @@ test "a quoted line break isn't mistaken for the end of a row" {
   expect in_pieces is none and whole is not none
   expect both_ways(text, 100).0 == whole
 }
+
+test "a line that's longer than one read isn't cut in two" {
+  note = "x".repeat(each(line_size - 7, line_size, 3 * line_size))
+  (in_pieces, whole) =
+    both_ways("price,count,total,note\n{"1,2,3,{note}\n".repeat(3)}", each(1, 700))
+  expect in_pieces == whole and whole is not none
+}
+
+test "a file with no result is refused, since every candidate would fit it" {
+  expect both_ways("price,count,total\n{each("", "1,2,\n")}", 100) == (none, none)
+}
