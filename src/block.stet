@@ -153,9 +153,6 @@ inline fn add_cells(
     if result and is_column and lane < start and before.holds(lane, x, true) {
       out.holds(lane, x, true)
     }
-  } by {
-    unfold before.holds(lane, x, true)
-    unfold out.holds(lane, x, true)
   }
 
   factor = tens[out.places - packed.places]
@@ -163,7 +160,6 @@ inline fn add_cells(
   size = Magnitude.of(i128(max(-packed.least, packed.most)) * factor) else return false
   out.size = max(out.size, size)
   for k in start..end {
-    invariant out.ends[1] == before.ends[1]
     invariant every j in 0..lane_count {
       out.ends[0][j]
         == if start <= j < k { packed.units(index(j)) *% factor } else { before.ends[0][j] }
@@ -203,9 +199,6 @@ proof fn cell_is_held(out: Span, cell: Cell, stored: Int, places: Int, size: Int
     size * factor <= out.size
   claim out.holds(cell.lane, cell.number(), true)
 
-  prove -size * factor <= stored * factor <= size * factor
-
-  unfold cell.number().on_scale(cell.places, 1)
   ratio.exact_rescaled(
     cell.number(),
     cell.units,
@@ -224,7 +217,6 @@ proof fn cell_is_held(out: Span, cell: Cell, stored: Int, places: Int, size: Int
     (places, 1),
     (out.places, 1),
   )
-  unfold out.holds(cell.lane, cell.number(), true)
 }
 
 // A result that's lost counts as known, so that its row gets replayed.

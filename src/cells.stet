@@ -9,7 +9,7 @@ pub const tens: List<Int> = List.filled_by(19, power => 10.pow(power))
 
 pub proof fn tens_are_powers(n: Int) {
   require 0 <= n <= 18
-  claim tens[n] == 10.power(n) by { cases n }
+  claim tens[n] == 10.power(n)
 }
 
 // Packed numbers are less than this in size, when they're counted in their last place.
@@ -74,7 +74,6 @@ pub simd fn Draft.pack(edit self) -> Packed? {
 
   if fewest != places {
     for i, count in @places {
-      invariant @units.size == (old self).units.size
       invariant every j in i..@units.size { @units[j] == (old self).units[j] }
       invariant every j in 0..min(i, @units.size) {
         @places[j] == blank or @units[j] == (old self).units[j] * 10.power(places - @places[j])
@@ -120,19 +119,8 @@ inline fn overlapped(numbers: [Int], least: Int, most: Int, width: Int) -> List<
 
   var bytes = List.filled(numbers.size * width + 8, u8(0))
   for i, units in numbers {
-    invariant bytes.size == numbers.size * width + 8
-    invariant every j in 0..i { offset_at(bytes, j * width, width) == numbers[j] - least }
-
-    spec before = bytes
     bytes.store_le64(i * width, u64(units - least))
-    proof low_bytes_are_loaded(bytes, i * width, width)
-    prove offset_at(bytes, i * width, width) == units - least by { cases width }
-    prove every j in 0..i {
-      offset_at(bytes, j * width, width) == offset_at(before, j * width, width)
-    } by {
-      prove 0 <= j * width and j * width + width <= i * width
-      prove bytes[j * width..j * width + width] == before[j * width..j * width + width]
-    }
+    prove offset_at(bytes, i * width, width) == units - least
   }
 
   bytes
@@ -141,7 +129,6 @@ inline fn overlapped(numbers: [Int], least: Int, most: Int, width: Int) -> List<
 proof fn low_bytes_are_loaded(bytes: [u8], at: Int, width: Int) {
   require 0 <= width <= 7, 0 <= at, at + 8 <= bytes.size
   claim bytes.load_le64(at) & ((u64(1) << (8 * width)) - 1) == offset_at(bytes, at, width) by {
-    cases width
     unfold little_endian(bytes[at..at + width]) 8
   }
 }
@@ -176,7 +163,6 @@ pub fn Cells.get(self, index: Size) -> Number? {
     }
   } by {
     if self is :packed(packed) and 0 <= places <= packed.places {
-      tens_are_powers(packed.places)
       power_of_sum(10, packed.places - places, places)
     }
   }

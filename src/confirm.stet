@@ -33,9 +33,7 @@ fn confirm_all(
   claim if succeeds and result { all_give(plan, families, inputs, values) }
 
   answers = Answers { slots: plan.result_slots, values }
-  for at, family in families {
-    invariant all_give(plan, families[..at], inputs, values)
-
+  for family in families {
     if Question { formula: plan.formula, is_needed, family, inputs, answers }.is_so(edit budget) {
       continue
     }
@@ -74,10 +72,6 @@ pub fn survivors(
   is_needed = needed_nodes(plan.formula, plan.result_slots)
   var budget = allowance
   for row in 0..samples.row_count() {
-    invariant every done in 0..row {
-      all_give(plan, families, samples.inputs_of(done), as_values(samples.results_of(done)))
-    }
-
     (inputs, values) = (samples.inputs_of(row), as_values(samples.results_of(row)))
     if not confirm_all(plan, is_needed, families, inputs, values, edit budget) { return row }
   }
@@ -109,10 +103,6 @@ pub fn misses(fit: Fit, plan: Plan, samples: Samples, allowance: Int) -> Size {
   is_needed = needed_nodes(plan.formula, plan.result_slots)
   var budget = allowance
   for at, miss in fit.misses {
-    invariant every done in fit.misses[..at] {
-      is_missed(done, fit.families, plan, samples.inputs_of(done.row), done.expected(samples))
-    }
-
     if miss.got.is_number(miss.expected(samples)) { fail Disagreement {} }
     var values = List<Value?>.filled(plan.result_slots.size, none)
     values[miss.column] = miss.got
@@ -175,11 +165,6 @@ pub fn outcomes(all: [Outcome], plan: Plan, inputs: [Number]) {
   if all.size < 2 { fail Disagreement {} }
   is_needed = needed_nodes(plan.formula, plan.result_slots)
   for at, outcome in all {
-    invariant every done in all[..at] { done.families.size > 0 and is_given(done, plan, inputs) }
-    invariant every j in 0..at {
-      every i in 0..j { comes_before(all[i].answers, all[j].answers) }
-    }
-
     values = outcome.answers.map(answer => some(Value.number(answer)))
     is_confirmed = not outcome.families.is_empty()
       and (at == 0 or is_before(all[at - 1].answers, outcome.answers))
@@ -214,13 +199,12 @@ fn confirm_fully(
 }
 
 fn is_before(a: [Number], b: [Number]) -> Bool {
-  claim if result { comes_before(a, b) } by { unfold comes_before(a, b) }
+  claim if result { comes_before(a, b) }
 
   for at in 0..a.size {
     invariant at <= b.size and every i in 0..at { ratio.of(a[i]).equals(ratio.of(b[i])) }
 
     order = a[at].compare(b[at])
-    prove if order < 0 { differ_first_at(a, b, at) }
     if order != 0 { return order < 0 }
   }
 
@@ -231,16 +215,10 @@ proof fn order_is_transitive(a: [Number], b: [Number], c: [Number]) {
   require comes_before(a, b), comes_before(b, c)
   claim comes_before(a, c)
 
-  unfold comes_before(a, b)
-  unfold comes_before(b, c)
-  unfold comes_before(a, c)
   prove every p in 0..b.size, q in 0..b.size {
     if differ_first_at(a, b, p) and differ_first_at(b, c, q) { differ_first_at(a, c, min(p, q)) }
   } by {
     at = min(p, q)
     ratio.order_is_transitive(ratio.of(a[at]), ratio.of(b[at]), ratio.of(c[at]))
-    prove every i in 0..at { ratio.of(a[i]).equals(ratio.of(c[i])) } by {
-      ratio.equals_is_transitive(ratio.of(a[i]), ratio.of(b[i]), ratio.of(c[i]))
-    }
   }
 }

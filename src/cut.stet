@@ -66,21 +66,12 @@ inline fn Division.of(self, units: Lanes, group: Int) -> ([Int; 8], [Int; 8]) {
   var floors = [0; 8], rests = [0; 8]
   if @count > max_quotient {
     for k in 0..8 {
-      invariant every j in 8 * group..8 * group + k {
-        @gives(units[j], floors[j - 8 * group], rests[j - 8 * group])
-      }
-
       (floors[k], rests[k]) = @divisor.divide_long(units[8 * group + k], @factor)
       proof division_is_given(self, units[8 * group + k], floors[k], rests[k])
     }
   } else {
     for k in 0..8 {
-      invariant every j in 8 * group..8 * group + k {
-        @gives(units[j], floors[j - 8 * group], rests[j - 8 * group])
-      }
-
       (floors[k], rests[k]) = @divisor.divide(units[8 * group + k], @factor)
-      proof division_is_given(self, units[8 * group + k], floors[k], rests[k])
     }
   }
 
@@ -137,7 +128,6 @@ inline fn Division.mark(self, value: Span, edit all_floors: Lanes, groups: Group
   (divisor, half) = (@divisor.value, @divisor.value / 2)
   var marks = Marks {}
   for group in 0..groups {
-    invariant every k in 0..8 * group { marks.describe(k, self, value, all_floors[k]) }
     invariant every k in 8 * group..lane_count { marks.lack(k) }
 
     spec (earlier, earlier_floors) = (marks, all_floors)
@@ -154,13 +144,11 @@ inline fn Division.mark(self, value: Span, edit all_floors: Lanes, groups: Group
 
     prove every k in 0..8 * group { marks.describe(k, self, value, all_floors[k]) } by {
       unfold earlier.describe(k, self, value, earlier_floors[k])
-      unfold marks.describe(k, self, value, all_floors[k])
     }
 
     prove every k in 8 * group..8 * group + 8 { marks.describe(k, self, value, all_floors[k]) } by {
       prove @gives(value.low(k), floors[k - 8 * group], rests[k - 8 * group])
       unfold @gives(value.low(k), floors[k - 8 * group], rests[k - 8 * group])
-      unfold marks.describe(k, self, value, all_floors[k])
     }
   }
 
@@ -243,8 +231,6 @@ inline fn Cut.set_risings(
         is_negative: is_in(negative, lane),
         is_odd: is_in(odd, lane),
       }.rises(mode)
-  } by {
-    cases mode
   }
 
   @risings[Int(Mode.half_up)] = past_half | (tied & ~negative)
@@ -297,10 +283,6 @@ pub inline fn Cut.matches(self, expected: Span, groups: Groups) -> Matches? {
       gaps[k] = expected.low(8 * group + k) *% factor -% @floors[8 * group + k] *% step
     }
 
-    prove every k in 8 * group..8 * group + 8 {
-      gaps[k - 8 * group] == expected.low(k) *% factor -% @floors[k] *% step
-    }
-
     found.lower = with_group(found.lower, group, group_bits(k => gaps[k] == 0))
     found.higher = with_group(found.higher, group, group_bits(k => gaps[k] == step))
   }
@@ -330,9 +312,6 @@ pub simd fn Cut.round(self, rising: Mask, edit out: Span, groups: Groups) {
     if lane < 8 * groups and @fits(lane) and is_count(@count(lane, rising), y, @unit) {
       out.holds(lane, y, true)
     }
-  } by {
-    prove out.low(lane) == @count(lane, rising) * @unit.units
-    unfold out.holds(lane, y, true)
   }
 
   simd512.enable()
@@ -346,10 +325,6 @@ pub simd fn Cut.round(self, rising: Mask, edit out: Span, groups: Groups) {
     for k in 0..8 { row[k] = @floors[8 * group + k] }
     for k in 0..8 {
       row[k] = if bits & (u8(1) << k) != 0 { row[k] +% 1 } else { row[k] }
-    }
-
-    prove every k in 8 * group..8 * group + 8 {
-      row[k - 8 * group] == @floors[k] +% Int(is_in(rising, k))
     }
 
     store_multiples(edit out.ends[0], group, row, @unit.units)
@@ -445,7 +420,6 @@ pub simd fn bound(value: Span, unit: Trimmed, modes: Modes, edit out: Span, grou
     }
   } by {
     leans_are_extreme(modes, r.mode)
-    prove out.high(r.lane) == out.ends[1][r.lane]
     rounding_is_bounded(out, value, unit, division, lowest, highest, r)
   }
 }
@@ -465,13 +439,9 @@ inline fn Division.lean_all(
   (plus_limit, minus_limit) = (plus.threshold(@divisor.value), minus.threshold(@divisor.value))
   (plus_odd, minus_odd) = (Int(plus is :tie_even), Int(minus is :tie_even))
   for group in 0..groups {
-    invariant every k in 0..8 * group { @leans_to(units[k], leans, unit, out[k]) }
-
     (floors, rests) = @of(units, group)
     var row = [0; 8]
     for k in 0..8 {
-      invariant every j in 0..k { row[j] == leaned(leans, floors[j], rests[j], @divisor.value) }
-
       (limit, odd) = if floors[k] < 0 { (minus_limit, minus_odd) } else { (plus_limit, plus_odd) }
       row[k] = if rests[k] +% rests[k] +% (floors[k] & odd) > limit {
         floors[k] +% 1
@@ -504,11 +474,7 @@ pub inline fn bound_or_copy(
       out.holds(r.lane, r.y, false)
     }
   } by {
-    if is_multiple(value, unit) {
-      multiples_are_kept(value, unit, r)
-      unfold value.holds(r.lane, r.y, false)
-      unfold out.holds(r.lane, r.y, false)
-    }
+    if is_multiple(value, unit) { multiples_are_kept(value, unit, r) }
   }
 
   if is_multiple(value, unit) {
@@ -563,7 +529,6 @@ pub inline fn bound_finer(
     } by {
       (below, above) = (neighbor(f, unit, :floor), neighbor(f, unit, :ceiling))
       neighbors_surround(f, unit)
-      prove out.holds(below.lane, below.y, false) and out.holds(above.lane, above.y, false)
       nested_stays_between(f, unit)
       span.between_is_held(out, f.lane, below.y, ratio.of(f.y), above.y)
     }
@@ -584,11 +549,8 @@ pub inline fn bound_finer(
   } by {
     (below, above) = (neighbor(f, unit, :floor), neighbor(f, unit, :ceiling))
     t = Trial { lane: f.lane, x: ratio.of(f.x), y: ratio.of(f.y), is_strict: false }
-    if is_in(narrow.lost, f.lane) {
-      unfold out.holds(f.lane, t.y, false)
-    } else {
+    if not is_in(narrow.lost, f.lane) {
       neighbors_surround(f, unit)
-      prove narrow.holds(below.lane, below.y, false) and narrow.holds(above.lane, above.y, false)
       span.between_is_held(narrow, f.lane, below.y, t.x, above.y)
       finer_stays_near(narrow, f, unit)
       prove out.holds(t.lane, t.y, false)

@@ -51,7 +51,6 @@ pub fn parse(text: Str) -> Written? {
   (whole, after_point) = unsigned.cut('.')
   fraction = after_point else ""
   prove unsigned == unsigned_part(text)
-  prove whole == whole_part(text) and fraction == fraction_part(text)
   if whole.is_empty() and fraction.is_empty() { return none }
   if not is_digits(whole) or not is_digits(fraction) { return none }
 
@@ -84,7 +83,6 @@ fn join_digits(whole: Str, fraction: Str) -> Number {
     for at, digit in fraction.bytes {
       invariant units == value_of_digits(whole.bytes + fraction.bytes[..at], 10)
 
-      proof one_more_digit(whole.bytes + fraction.bytes[..at], digit)
       units = 10 * units + (digit - '0')
     }
 
@@ -137,22 +135,13 @@ pub fn format(number: Number, min_places: Size, max_places: Size) -> Text {
 
   var end = all.size
   while is_exact and end > point + min_places and all[end - 1] == '0' {
-    invariant point <= end <= all.size and (is_exact or end == all.size)
     invariant value_of_digits(all.bytes[..end], 10) * number.bottom() + division.remainder.value()
       == number.top().abs() * 10.power(end - point)
 
-    proof zero_is_dropped(all.bytes[..end], end - point, number.top().abs(), number.bottom())
     end -= 1
   }
 
   text = spelled(number.sign() < 0, all[..point], all[point..end])
-  prove all.bytes[..point] + all.bytes[point..end] == all.bytes[..end]
-  proof marks_what_goes_on(
-    text,
-    number,
-    value_of_digits(all.bytes[..end], 10),
-    division.remainder.value(),
-  )
   if is_exact { text } else { text + "..." }
 }
 
@@ -161,7 +150,6 @@ fn padded_digits(n: Integer, width: Size) -> Text {
   claim are_digits(result) and result.size >= width and value_of_digits(result, 10) == n.value()
 
   digits = n.decimal()
-  proof decimal_back(n.value())
   proof zeros_add_nothing(width - digits.bytes.char_count(), digits)
   digits.pad_start(width, '0')
 }
@@ -172,10 +160,7 @@ fn spelled(is_negative: Bool, whole: Str, fraction: Str) -> Text {
   claim whole_part(result) == whole and fraction_part(result) == fraction
 
   unsigned = if fraction.is_empty() { "{whole}" } else { "{whole}.{fraction}" }
-  prove '0' <= unsigned[0] <= '9' and '0' <= unsigned[unsigned.size - 1] <= '9'
-  prove unsigned.bytes.cut('.').0 == whole and (unsigned.bytes.cut('.').1 else []) == fraction
   text = if is_negative { "-{unsigned}" } else { "{unsigned}" }
-  prove unsigned_part(text) == unsigned
   text
 }
 
@@ -184,7 +169,6 @@ proof fn zeros_add_nothing(count: Int, digits: [u8]) {
 
   if digits.last() is some(last) {
     zeros_add_nothing(count, digits[..digits.size - 1])
-    one_more_digit(repeated_byte('0', count) + digits[..digits.size - 1], last)
   } else {
     zeros_are_zero(repeated_byte('0', count))
   }
@@ -193,28 +177,6 @@ proof fn zeros_add_nothing(count: Int, digits: [u8]) {
 proof fn zeros_are_zero(zeros: [u8]) {
   require every byte in zeros { byte == '0' }
   claim value_of_digits(zeros, 10) == 0
-}
-
-proof fn zero_is_dropped(digits: [u8], places: Int, top: Int, bottom: Int) {
-  require digits.last() == '0', places > 0
-  require value_of_digits(digits, 10) * bottom == top * 10.power(places)
-  claim value_of_digits(digits[..digits.size - 1], 10) * bottom == top * 10.power(places - 1)
-}
-
-proof fn marks_what_goes_on(text: [u8], number: Number, count: Int, remainder: Int) {
-  require is_decimal(text), text.starts_with("-") == (number.top() < 0), not text.ends_with("...")
-  require count == value_of_digits(whole_part(text) + fraction_part(text), 10)
-  require count * number.bottom() + remainder
-    == number.top().abs() * 10.power(fraction_part(text).size)
-  require 0 <= remainder < number.bottom()
-  claim shows(if remainder == 0 { text } else { text + "..." }, number)
-
-  prove units_of(text) == if number.top() < 0 { -count } else { count }
-  prove is_start_of(text, number) and is_all_of(text, number) == (remainder == 0) by {
-    cases number.top() < 0
-  }
-
-  prove (text + "...").ends_with("...") and (text + "...")[..text.size] == text
 }
 
 // Writes every digit of a number that was read from decimal, or is a multiple of one that was.

@@ -60,11 +60,7 @@ pub fn hull(formula: Formula, families: [Family]) -> Family {
   }
 
   var all = List.filled(formula.choices.size, Modes(0))
-  for at, family in families {
-    invariant every one in families[..at] { has_modes(all, one) }
-
-    add_modes(edit all, family)
-  }
+  for family in families { add_modes(edit all, family) }
 
   all
 }
@@ -76,9 +72,6 @@ pub spec fn has_modes(family: [Modes], other: [Modes]) -> Bool {
 proof fn more_modes_keep(c: Candidate, formula: Formula, family: [Modes], larger: [Modes]) {
   require c.is_in(formula, family), has_modes(larger, family)
   claim c.is_in(formula, larger)
-
-  unfold c.is_in(formula, family)
-  unfold c.is_in(formula, larger)
 }
 
 pub fn add_modes(edit target: [Modes], source: [Modes]) {
@@ -94,16 +87,9 @@ pub fn overlap(formula: Formula, a: [Modes], b: [Modes]) -> Bool {
     if c.is_in(formula, a) and c.is_in(formula, b) { result }
   }
 
-  for index, step in formula.steps {
+  for step in formula.steps {
     if (step.end - step.first).any_below(i => a[step.first + i] & b[step.first + i] != 0) {
       continue
-    }
-
-    prove every c: Candidate { not (c.is_in(formula, a) and c.is_in(formula, b)) } by {
-      unfold c.is_in(formula, a)
-      unfold c.is_in(formula, b)
-      i = c.picks[index].choice - step.first
-      prove a[step.first + i] & b[step.first + i] != 0
     }
 
     return false
@@ -119,14 +105,8 @@ pub fn merge(formula: Formula, take families: List<Family>) -> List<Family> {
 
   var merged = families
   loop {
-    invariant have_same_candidates(formula, merged, given)
-
     count = merged.size
-    for index in reverse 0..formula.steps.size {
-      invariant have_same_candidates(formula, merged, given)
-
-      merged = merge_along(formula, index, merged)
-    }
+    for index in reverse 0..formula.steps.size { merged = merge_along(formula, index, merged) }
 
     if merged.size == count { return merged }
   }
@@ -143,12 +123,10 @@ fn merge_along(formula: Formula, index: Size, take families: List<Family>) -> Li
 
   step = formula.steps[index]
   var merged = List<Family>(), by_other_steps = Map<Family, Size>()
-  for done, family in take families {
+  for family in take families {
     invariant every others, at in by_other_steps {
       at < merged.size and agree_elsewhere(merged[at], others, step)
     }
-
-    invariant have_same_candidates(formula, merged, given[..done])
 
     spec before = merged
     spec added = family
@@ -158,18 +136,12 @@ fn merge_along(formula: Formula, index: Size, take families: List<Family>) -> Li
     at = by_other_steps.get_or_insert(others, merged.size)
     if at == merged.size {
       merged.push(family)
-      proof one_more_family(formula, before, added)
     } else {
       add_modes(edit merged[at], family)
       proof if are_separate(formula.steps) {
         joining_adds(formula, index, before, at, added, merged[at])
       }
-
-      prove merged == before.with_item_at(at, merged[at])
     }
-
-    proof one_more_family(formula, given[..done], added)
-    prove given[..done] + [added] == given[..done + 1]
   }
 
   merged
@@ -204,9 +176,6 @@ proof fn joining_adds(
   } by {
     only_one_step_decides(c, formula, index, joined, families[at])
     only_one_step_decides(c, formula, index, joined, added)
-    prove c.is_in(formula, joined) == (c.is_in(formula, families[at]) or c.is_in(formula, added))
-    after = families.with_item_at(at, joined)
-    prove after[at] == joined and every i, one in families { i == at or after[i] == one }
   }
 }
 
@@ -227,14 +196,7 @@ pub proof fn only_one_step_decides(
   claim c.is_in(formula, part)
     == (c.is_in(formula, whole) and c.picks[index].is_in(part, formula.steps[index]))
 
-  unfold c.is_in(formula, whole)
-  unfold c.is_in(formula, part)
   if c.picks.size != formula.steps.size { return }
-  prove every i, step in formula.steps {
-    i == index or c.picks[i].is_in(whole, step) == c.picks[i].is_in(part, step)
-  } by {
-    cases i < index
-  }
 }
 
 pub fn describe(formula: Formula, family: [Modes], step: Step) -> Text {

@@ -131,10 +131,6 @@ simd fn Grid.read_column(self, cell: Size, edit draft: Draft) -> cells.Packed? {
 
   simd512.enable()
   if not @fill_draft(cell, edit draft) { return none }
-  spec filled = draft
-  prove every row in 0..@row_count { filled.places[row] >= blank } by {
-    unfold is_read(@text_at(row, cell), filled.units[row], filled.places[row])
-  }
 
   draft.pack()
 }
@@ -154,8 +150,6 @@ inline fn Grid.fill_draft(self, cell: Size, edit draft: Draft) -> Bool {
   var last = [u64(0); batch_size], earlier = [u64(0); batch_size], sizes = [u64(0); batch_size]
   var signs = [0; batch_size], units = [0; batch_size], places = [i8(0); batch_size]
   for first in 0..@row_count by batch_size {
-    invariant draft.units.size == max((old draft).units.size, @row_count)
-    invariant draft.places.size == max((old draft).places.size, @row_count)
     invariant every row in 0..min(first, @row_count) {
       is_read(@text_at(row, cell), draft.units[row], draft.places[row])
     }
@@ -196,11 +190,6 @@ inline fn Grid.fill_draft(self, cell: Size, edit draft: Draft) -> Bool {
 
     draft.units[first..first + count].copy_from(units[..count])
     draft.places[first..first + count].copy_from(places[..count])
-    prove every row in first..first + count {
-      is_read(@text_at(row, cell), draft.units[row], draft.places[row])
-    } by {
-      prove draft.units[row] == units[row - first] and draft.places[row] == places[row - first]
-    }
   }
 
   true
@@ -221,10 +210,6 @@ inline fn read_words(
 
   var unread: u64 = 0
   for group in 0..8 {
-    invariant every j in 0..8 * group {
-      is_in(unread, j) or is_converted(last[j], earlier[j], sizes[j], signs[j], units[j], places[j])
-    }
-
     var words = [u64(0); 8], counts = [u64(0); 8], faults = [u64(0); 8]
     for k in 0..8 {
       invariant every j in 8 * group..8 * group + k {
@@ -261,13 +246,6 @@ inline fn read_word(last: u64, earlier: u64, size: u64) -> (u64, u64, u64) {
   count = size -% if to_point == 0 { u64(0) } else { 1 }
   values = digit_values(last, earlier, to_point, count)
   fault = is_no_point | non_digits(values) | ((count -% 1) >> 3)
-  prove if fault == 0 {
-    is_no_point == 0 and non_digits(values) == 0 and 1 <= count <= 8
-  }
-
-  proof if fault == 0 {
-    digits_are_moved(last, earlier, size, to_point, places, values)
-  }
 
   (joined(values), places, fault)
 }
@@ -286,9 +264,7 @@ inline fn find_point(last: u64, size: u64) -> (u64, u64, u64) {
 
 // The digits before the point move up into its place.
 inline fn digit_values(last: u64, earlier: u64, to_point: u64, count: u64) -> u64 {
-  claim every power in 0..8 { is_moved(last, earlier, to_point, count, result, power) } by {
-    cases power
-  }
+  claim every power in 0..8 { is_moved(last, earlier, to_point, count, result, power) }
 
   (((last & ~to_point) | (earlier & to_point)) ^ (every_byte * 0x30)) & top_bytes(count)
 }

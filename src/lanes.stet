@@ -186,7 +186,6 @@ pub inline fn divide_by(x: Int, y: Int, divisor: Int, inverse: F64) -> (Int, Int
   proof if nearest_works()
       and is_inverse(inverse, divisor)
       and is_quotient(x, y, divisor, max_quotient) {
-    nearest_is_near(estimate)
     estimate_is_close(x, y, divisor, near)
   }
 
@@ -238,11 +237,7 @@ pub inline fn divide_scaled(x: Int, first: Int, second: Int, y: Int) -> (Int, In
   estimate = F64(x) * (F64(first) * F64(second)) / F64(y)
   near = nearest(estimate)
   low_bits = x *% (first *% second)
-  proof if is_fair {
-    nearest_is_near(estimate)
-    scaled_estimate_is_close(x, first, second, y, near)
-    prove has_low_bits(x * first * second, low_bits)
-  }
+  proof if is_fair { scaled_estimate_is_close(x, first, second, y, near) }
 
   settle(low_bits, near, y, proof_only(Dividend { value: x * first * second }))
 }

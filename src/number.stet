@@ -208,7 +208,6 @@ pub fn Number.power(self, exponent: Size) -> Number {
   common = base.units.magnitude.gcd(base.scale.magnitude).to_integer()
   (units, scale) = (exact_quotient(base.units, common), exact_quotient(base.scale, common))
   proof powers_agree(units.value(), exponent)
-  proof powers_agree(scale.value(), exponent)
   proof common_factor_cancels(units.value(), scale.value(), common.value(), exponent)
   Number.scaled(units.pow(exponent), scale.pow(exponent))
 }
@@ -218,9 +217,6 @@ pub proof fn powers_agree(base: Int, n: Int) { claim big.power(base, n) == base.
 
 proof fn common_factor_cancels(top: Int, bottom: Int, common: Int, n: Int) {
   claim top.power(n) * (bottom * common).power(n) == (top * common).power(n) * bottom.power(n)
-
-  power_of_product(top, common, n)
-  power_of_product(bottom, common, n)
 }
 
 // Returns none if the number has a fraction.

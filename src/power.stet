@@ -79,23 +79,8 @@ simd fn Span.set_power(edit self, base: Span, exponent: Span, groups: Groups) {
     if t.is_held(base, exponent, groups) { @holds_power(t) }
   } by {
     k = t.lane
-    unfold @holds_power(t)
     if not is_in(lost, k) {
       prove t.y.equals(ratio.whole(counts[k]))
-      prove is_raised(
-        lane_of(powers[0], k),
-        overflows[k / 8][k % 8],
-        scale.end_of(base, 0, counts[k], k),
-        counts[k].abs(),
-      )
-      prove is_raised(
-        lane_of(powers[base.top], k),
-        overflows[k / 8][k % 8],
-        scale.end_of(base, base.top, counts[k], k),
-        counts[k].abs(),
-      )
-      prove bounds.encloses(k, lane_of(powers[0], k), lane_of(powers[base.top], k), counts[k].abs())
-      tens_are_powers(@places)
       power_holds(
         self,
         bounds,
@@ -182,10 +167,6 @@ inline fn overflowed(overflows: Overflows, groups: Groups) -> Mask {
 
   var mask: Mask = 0
   for group in 0..groups {
-    invariant every k in 0..lane_count {
-      is_in(mask, k) == (k < 8 * group and overflows[k / 8][k % 8] >= limb_base)
-    }
-
     mask = lanes.with_group(mask, group, lanes.group_bits(k => overflows[group][k] >= limb_base))
   }
 
@@ -207,7 +188,6 @@ inline fn set_fixed(
 
   var inverses = [[0.0; 8]; 8]
   for group in 0..groups {
-    invariant have_grown(overflows, old overflows)
     invariant every k in 0..8 * group {
       is_screened(given[0][k], given[1][k], inverses[k / 8][k % 8], overflows[k / 8][k % 8])
     }
@@ -314,17 +294,6 @@ inline fn next_limbs(
 
     var limbs = [u64(0); 8], rests = [0; 8]
     for k in 0..8 {
-      invariant every j in 0..k {
-        is_next_limb(
-          limbs[j],
-          rests[j],
-          given[0][8 * group + j],
-          shift,
-          given[1][8 * group + j],
-          inverses[group][j],
-        )
-      }
-
       (top, bottom) = (fraction[0][8 * group + k], fraction[1][8 * group + k])
       (limb, rest) = lanes.divide_by(top, shift, bottom, inverses[group][k])
       (limbs[k], rests[k]) = (u64.wrap(limb) & limb_mask, rest)
@@ -333,18 +302,6 @@ inline fn next_limbs(
 
     out[group][index] = limbs
     lanes.store(edit fraction[0], group, rests)
-    prove every k in 8 * group..8 * group + 8 {
-      is_next_limb(
-        out[k / 8][index][k % 8],
-        fraction[0][k],
-        given[0][k],
-        shift,
-        given[1][k],
-        inverses[k / 8][k % 8],
-      )
-    } by {
-      prove k / 8 == group and k == 8 * group + k % 8
-    }
   }
 }
 
@@ -387,10 +344,6 @@ inline fn raise(
   }
 
   for group in 0..groups {
-    invariant every k in 0..8 * group {
-      lane_of(powers, k) == base_or_one(bases[k / 8], k % 8, times[k] >> top_bit)
-    }
-
     set_limbs(
       edit powers[group],
       k => base_or_one(bases[group], k, times[8 * group + k] >> top_bit),
@@ -530,11 +483,6 @@ inline fn multiply(edit x: Fixed, edit overflow: [u64; 8], other: fn(Limbs, Int)
 
   var wholes = [u64(0); 8], firsts = [u64(0); 8], seconds = [u64(0); 8], thirds = [u64(0); 8]
   for k in 0..8 {
-    invariant every j in 0..k {
-      (wholes[j], firsts[j], seconds[j], thirds[j])
-        == carried_product(limbs_in(x, j), other(limbs_in(x, j), j))
-    }
-
     (wholes[k], firsts[k], seconds[k], thirds[k]) =
       carried_product(limbs_in(x, k), other(limbs_in(x, k), k))
   }
@@ -595,11 +543,7 @@ inline fn Span.set_between(
   }
 
   var places = 18
-  while i128(most + 2) * tens[places] > max_size {
-    invariant 9 <= places <= 18
-
-    places -= 1
-  }
+  while i128(most + 2) * tens[places] > max_size { places -= 1 }
 
   scale = tens[places]
   proof tens_are_powers(places)

@@ -121,9 +121,7 @@ pub fn Ranking.add(edit self, take fit: Fit) {
     var fits = replace(edit @fits, [])
     proof place_is_in_order(before, at, added)
     fits.insert(at, fit)
-    prove is_in_order(fits)
     spec all = fits
-    prove every i in 0..before.size { all[i + Int(i >= at)] == before[i] }
     fits.truncate(@capacity)
     @fits = fits
     prove every i in 0..all.size { @does_justice(all[i]) } by { prove all[i].includes(all[i]) }
@@ -138,24 +136,6 @@ proof fn place_is_in_order(fits: [Fit], at: Int, fit: Fit) {
 
   claim if at < fits.size and not fits[at].is_closer(fit) {
     every i in at..fits.size { not fits[i].is_closer(fit) }
-  }
-
-  prove every i in 0..at { fit.is_closer(fits[at - 1]) or not fit.is_closer(fits[i]) } by {
-    order_is_transitive(fits[i], fits[at - 1], fit)
-  }
-
-  prove every i in at..fits.size { fits[at].is_closer(fit) or not fits[i].is_closer(fit) } by {
-    order_is_transitive(fit, fits[at], fits[i])
-  }
-}
-
-proof fn order_is_transitive(a: Fit, b: Fit, c: Fit) {
-  claim b.is_closer(a) or c.is_closer(b) or not c.is_closer(a)
-
-  if a.worst_miss is :number(x) and b.worst_miss is :number(y) and c.worst_miss is :number(z) {
-    if not b.worst_miss.is_below(a.worst_miss) and not c.worst_miss.is_below(b.worst_miss) {
-      ratio.order_is_transitive(ratio.of(x), ratio.of(y), ratio.of(z))
-    }
   }
 }
 

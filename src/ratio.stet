@@ -60,33 +60,22 @@ pub spec fn Ratio.on_scale(self, places: Int, divisor: Int) -> Ratio {
 pub proof fn equal_ones_lie_alike(x: Ratio, y: Ratio, low: Int, high: Int, is_strict: Bool) {
   require x.equals(y), x.lies(low, high, is_strict)
   claim y.lies(low, high, is_strict)
-
-  sides_agree(x, y, low)
-  sides_agree(x, y, high)
 }
 
 pub proof fn sides_agree(x: Ratio, y: Ratio, n: Int) {
   require x.equals(y)
   claim (n * x.bottom < x.top) == (n * y.bottom < y.top)
   claim (n * x.bottom > x.top) == (n * y.bottom > y.top)
-
-  prove (x.top - n * x.bottom) * y.bottom == (y.top - n * y.bottom) * x.bottom
 }
 
 pub proof fn equals_is_transitive(x: Ratio, y: Ratio, z: Ratio) {
   require x.equals(y), y.equals(z)
   claim x.equals(z)
-
-  prove (x.top * z.bottom - z.top * x.bottom) * y.bottom == 0
 }
 
 pub proof fn order_is_transitive(x: Ratio, y: Ratio, z: Ratio) {
   require not y.is_below(x), not z.is_below(y)
   claim not z.is_below(x) and (x.is_below(z) or not (x.is_below(y) or y.is_below(z)))
-
-  order_is_kept(x.top * y.bottom, y.top * x.bottom, z.bottom)
-  order_is_kept(y.top * z.bottom, z.top * y.bottom, x.bottom)
-  order_is_kept(x.top * z.bottom, z.top * x.bottom, y.bottom)
 }
 
 pub proof fn one_stays_one(n: Int) { claim 1.power(n) == 1 }
@@ -115,7 +104,6 @@ pub proof fn powers_keep_order(x: Ratio, y: Ratio, n: Int) {
 
   power_grows_with_base(x.top * y.bottom, y.top * x.bottom, n)
   power_of_product(x.top, y.bottom, n)
-  power_of_product(y.top, x.bottom, n)
 }
 
 pub proof fn places_add(p: Int, q: Int) {
@@ -144,15 +132,9 @@ pub proof fn scale_changes(x: Ratio, factor: Int, divisor: Int, from: (Int, Int)
   claim x.on_scale(from.0, from.1).scaled(factor, divisor).equals(x.on_scale(to.0, to.1))
 
   places_add(from.0, to.0 - from.0)
-  (gain, loss) = (10.power(to.0 - from.0), 10.power(from.0 - to.0))
   left = factor * from.1 * 10.power(from.0) * 10.power(-to.0)
   right = divisor * to.1 * 10.power(to.0) * 10.power(-from.0)
-  prove left * loss == divisor * to.1 * (10.power(from.0) * gain * 10.power(-to.0))
-  prove left * loss == right * loss
-  prove left == right
   both_sides_times(left, right, x.top * x.bottom)
-  unfold x.on_scale(from.0, from.1)
-  unfold x.on_scale(to.0, to.1)
 }
 
 pub proof fn both_sides_times(left: Int, right: Int, factor: Int) {
@@ -172,19 +154,6 @@ pub proof fn scales_multiply(x: Ratio, y: Ratio, p: Int, d: Int, q: Int, e: Int)
     10.power(p + q),
     10.power(-(p + q)),
   )
-  prove x.on_scale(p, d).times(y.on_scale(q, e)) == Ratio {
-    top: x.top * y.top * d * e * (10.power(p) * 10.power(q)),
-    bottom: x.bottom * y.bottom * (10.power(-p) * 10.power(-q)),
-  }
-
-  prove x.times(y).on_scale(p + q, d * e) == Ratio {
-    top: x.top * y.top * d * e * 10.power(p + q),
-    bottom: x.bottom * y.bottom * 10.power(-(p + q)),
-  }
-
-  unfold x.on_scale(p, d)
-  unfold y.on_scale(q, e)
-  unfold x.times(y).on_scale(p + q, d * e)
 }
 
 proof fn factors_cancel(top: Int, bottom: Int, a: Int, b: Int, c: Int, d: Int) {
@@ -193,8 +162,6 @@ proof fn factors_cancel(top: Int, bottom: Int, a: Int, b: Int, c: Int, d: Int) {
     top: top * c,
     bottom: bottom * d,
   })
-
-  both_sides_times(a * d, c * b, top * bottom)
 }
 
 // An inverse is on the opposite scale, but for the divisor.
@@ -202,11 +169,6 @@ pub proof fn scales_invert(y: Ratio, q: Int, e: Int) {
   require e > 0, y.on_scale(q, e).top != 0
   claim y.top != 0
   claim y.on_scale(q, e).inverse().scaled(e, 1).equals(y.inverse().on_scale(-q, 1))
-
-  unfold y.on_scale(q, e)
-  unfold y.inverse().on_scale(-q, 1)
-  prove (y.on_scale(q, e).top > 0) == (y.top > 0) and y.top != 0
-  cases y.top > 0
 }
 
 pub proof fn scales_divide(x: Ratio, y: Ratio, p: Int, d: Int, q: Int, e: Int) {
@@ -220,9 +182,6 @@ pub proof fn scales_divide(x: Ratio, y: Ratio, p: Int, d: Int, q: Int, e: Int) {
   (units, inverse) = (x.on_scale(p, d), y.on_scale(q, e).inverse())
   scales_invert(y, q, e)
   scales_multiply(x, y.inverse(), p, d, -q, 1)
-  equal_factors(inverse.scaled(e, 1), y.inverse().on_scale(-q, 1), units)
-  prove units.times(inverse).scaled(e, 1) == inverse.scaled(e, 1).times(units)
-  prove y.inverse().on_scale(-q, 1).times(units) == units.times(y.inverse().on_scale(-q, 1))
   equals_is_transitive(
     units.times(inverse).scaled(e, 1),
     units.times(y.inverse().on_scale(-q, 1)),
@@ -233,8 +192,6 @@ pub proof fn scales_divide(x: Ratio, y: Ratio, p: Int, d: Int, q: Int, e: Int) {
 pub proof fn equal_factors(x: Ratio, y: Ratio, factor: Ratio) {
   require x.equals(y)
   claim x.times(factor).equals(y.times(factor))
-
-  both_sides_times(x.top * y.bottom, y.top * x.bottom, factor.top * factor.bottom)
 }
 
 // If `units` is `x` on one scale, this is how it lies on another.
@@ -254,7 +211,6 @@ pub proof fn lies_rescaled(
   claim x.on_scale(to.0, to.1).lies(low, high, is_strict)
 
   (first, second) = (x.on_scale(from.0, from.1), x.on_scale(to.0, to.1))
-  equal_factors(units, first, Ratio { top: factor, bottom: divisor })
   equal_ones_lie_alike(
     units.scaled(factor, divisor),
     first.scaled(factor, divisor),
@@ -263,7 +219,6 @@ pub proof fn lies_rescaled(
     is_strict,
   )
   scale_changes(x, factor, divisor, from, to)
-  equal_ones_lie_alike(first.scaled(factor, divisor), second, low, high, is_strict)
 }
 
 pub proof fn exact_rescaled(
@@ -291,10 +246,6 @@ pub proof fn scale_keeps_order(x: Ratio, y: Ratio, places: Int, divisor: Int) {
   claim a.equals(b) == x.equals(y)
 
   unfold x.on_scale(places, divisor)
-  unfold y.on_scale(places, divisor)
-  factor = divisor * 10.power(places) * 10.power(-places)
-  prove factor > 0
-  prove a.top * b.bottom - b.top * a.bottom == factor * (x.top * y.bottom - y.top * x.bottom)
 }
 
 pub proof fn scale_keeps_sums(x: Ratio, y: Ratio, places: Int, divisor: Int) {
@@ -304,17 +255,6 @@ pub proof fn scale_keeps_sums(x: Ratio, y: Ratio, places: Int, divisor: Int) {
   claim y.on_scale(places, divisor).negated() == y.negated().on_scale(places, divisor)
 
   unfold x.on_scale(places, divisor)
-  unfold y.on_scale(places, divisor)
-  unfold y.negated().on_scale(places, divisor)
-  unfold x.plus(y).on_scale(places, divisor)
-}
-
-// Over a common denominator, the two numbers and their ends are all integers.
-pub proof fn lies_over_both(x: Ratio, y: Ratio, low: Int, high: Int, is_strict: Bool) {
-  require x.lies(low, high, is_strict)
-  claim x.scaled(y.bottom, y.bottom).lies(low, high, is_strict)
-
-  equal_ones_lie_alike(x, x.scaled(y.bottom, y.bottom), low, high, is_strict)
 }
 
 // What's linear in a number is never less than at both of its ends.
@@ -332,10 +272,6 @@ pub proof fn line_is_above_zero(
 
   claim height >= 0
   claim if is_strict and height == 0 { slope * low + base == 0 and slope * high + base == 0 }
-
-  prove height == slope * (x.top - low * x.bottom) + (slope * low + base) * x.bottom
-  prove height == -slope * (high * x.bottom - x.top) + (slope * high + base) * x.bottom
-  cases slope > 0, slope < 0
 }
 
 // The ends of two numbers, which make four corners.
@@ -421,32 +357,10 @@ pub proof fn rounding_keeps_order(mode: Mode, x: Ratio, x_count: Int, y: Ratio, 
   claim x_count <= y_count
 
   if x_count <= y_count { return }
-  bottom = x.bottom * y.bottom
   rounds_alike(mode, x, x_count, y.bottom)
-  rounds_alike(mode, y, y_count, x.bottom)
-  unfold rounds_to_whole(mode, x.scaled(y.bottom, y.bottom), x_count)
-  unfold rounds_to_whole(mode, y.scaled(x.bottom, x.bottom), y_count)
-  order_is_kept(y_count + 1, x_count, bottom)
-  order_is_kept(y_count + 2, x_count, bottom)
-  order_is_kept(0, x_count, bottom)
-  order_is_kept(1, x_count, bottom)
-  order_is_kept(0, y_count, bottom)
-  order_is_kept(-1, y_count, bottom)
-  cases mode
 }
 
 proof fn rounds_alike(mode: Mode, x: Ratio, count: Int, factor: Int) {
   require rounds_to_whole(mode, x, count), factor > 0
   claim rounds_to_whole(mode, x.scaled(factor, factor), count)
-
-  unfold rounds_to_whole(mode, x, count)
-  unfold rounds_to_whole(mode, x.scaled(factor, factor), count)
-  error = count * x.bottom - x.top
-  order_is_kept(x.top, 0, factor)
-  order_is_kept(error, 0, factor)
-  order_is_kept(error, x.bottom, factor)
-  order_is_kept(-error, x.bottom, factor)
-  order_is_kept(2 * error, x.bottom, factor)
-  order_is_kept(-2 * error, x.bottom, factor)
-  cases mode
 }

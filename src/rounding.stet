@@ -168,10 +168,6 @@ proof fn one_division_rounds(
 
   claim every mode: Mode { is_rounding(found.chosen_by(mode), x, unit, mode) }
 
-  prove found.toward.top() / unit.top() == sign * quotient and found.toward.top() % unit.top() == 0
-  prove found.away.top() / unit.top() == sign * (quotient + 1)
-    and found.away.top() % unit.top() == 0
-
   // The errors of the two neighbors are the remainder, and what it lacks of a whole unit.
   prove found.toward.top() * x.bottom() - x.top() * unit.bottom() == -sign * remainder
   prove found.away.top() * x.bottom() - x.top() * unit.bottom() == sign * (divisor - remainder)

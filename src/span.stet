@@ -73,10 +73,7 @@ pub fn trimmed(number: Number) -> Trimmed? {
   :short(short) = number else return none
   var units = try Int.of(short.units), places: Int = try tens.find(try Int.of(short.scale))
   proof tens_are_powers(places)
-  proof { unfold ratio.of(number).on_scale(places, 1) }
   while units != 0 and units % 10 == 0 {
-    invariant Trimmed { units, places }.is_of(ratio.of(number))
-
     proof ratio.exact_rescaled(
       ratio.of(number),
       units,
@@ -107,9 +104,7 @@ pub inline fn Span.high(self, lane: Lane) -> Int { @ends[@top][lane] }
 pub fn Span.number(self, units: Int) -> Number { number_on_scale(units, @places, @divisor) }
 
 pub fn number_on_scale(units: Int, places: Int, divisor: Factor) -> Number {
-  claim ratio.of(result).on_scale(places, divisor).equals(ratio.whole(units)) by {
-    unfold ratio.of(result).on_scale(places, divisor)
-  }
+  claim ratio.of(result).on_scale(places, divisor).equals(ratio.whole(units))
 
   if 0 <= places <= 18 {
     proof tens_are_powers(places)
@@ -125,11 +120,6 @@ pub fn number_on_scale(units: Int, places: Int, divisor: Factor) -> Number {
   }
 
   prove scale.top() * 10.power(places) == scale.bottom() * 10.power(-places)
-  proof ratio.both_sides_times(
-    scale.top() * 10.power(places),
-    scale.bottom() * 10.power(-places),
-    units * divisor,
-  )
   scale.times(:short(Short { units, scale: divisor }))
 }
 
@@ -161,7 +151,6 @@ pub inline fn times_ten_to(factor: Int, power: Int) -> Factor? {
   claim if result is some(product) { power >= 0 and product == factor * 10.power(power) }
 
   ten_power = try tens.get(power)
-  proof tens_are_powers(power)
   lane_product(factor, ten_power)
 }
 
@@ -172,11 +161,7 @@ fn excess_digits(size: i128) -> Size {
   claim size <= max_quotient * 10.power(result)
 
   var count = 0, allowed = i128(max_quotient)
-  while size > allowed {
-    invariant count >= 0 and allowed == max_quotient * 10.power(count)
-
-    (count, allowed) = (count + 1, allowed * 10)
-  }
+  while size > allowed { (count, allowed) = (count + 1, allowed * 10) }
 
   count
 }
@@ -213,12 +198,6 @@ pub fn Span.widen(edit self, units: Magnitude, groups: Groups) {
 
   size = Magnitude.of(@size + units) else return @lose()
   for k in 0..8 * groups {
-    invariant every j in 0..k {
-      @ends[0][j] == before.low(j) -% units and @ends[1][j] == before.high(j) +% units
-    }
-
-    invariant every j in k..lane_count { @low(j) == before.low(j) and @high(j) == before.high(j) }
-
     (@ends[0][k], @ends[1][k]) = (@low(k) -% units, @high(k) +% units)
   }
 
@@ -247,9 +226,6 @@ pub simd fn Span.enclose(edit self, groups: Groups) {
   claim @loses(before.lost)
   claim every lane: Lane, x: Ratio {
     if lane < 8 * groups and before.holds(lane, x, false) { @holds(lane, x, true) }
-  } by {
-    unfold before.holds(lane, x, false)
-    unfold @holds(lane, x, true)
   }
 
   simd512.enable()
@@ -282,8 +258,6 @@ simd fn Span.shortened(self, groups: Groups) -> Span {
   excess = excess_digits(@size)
   dropped = max(excess, 1)
   divisor = Divisor.new(tens[dropped])
-  proof tens_are_powers(dropped)
-  prove @size <= max_quotient * divisor.value
   var short = Span { top: 1 }
   short.describe(@places - dropped, @divisor, @size / divisor.value + 1, @lost)
   fill_pair(
@@ -474,8 +448,6 @@ inline fn Span.set_sum(
   prove every t: Trial {
     if t.is_held(a, b, groups) { @holds_linear(operator, t) }
   } by {
-    prove @low(t.lane) == a.low(t.lane) *% x +% b.ends[first][t.lane] *% y
-    prove @high(t.lane) == a.high(t.lane) *% x +% b.ends[second][t.lane] *% y
     sum_holds(self, operator, a, b, scale, t)
   }
 }
@@ -686,7 +658,6 @@ simd fn Span.set_product(edit self, a: Span, b: Span, groups: Groups) {
   }
 
   shift = Divisor.new(power)
-  proof tens_are_powers(dropped)
   @describe(places - dropped, divisor, Int(quotient_size(size, power)), lost)
   @set_by_corners(a, b, 0, groups, (x, y) => shift.bracket(x, y))
   prove every t: Trial {
@@ -732,8 +703,6 @@ simd fn Span.set_quotient(edit self, a: Span, b: Span, groups: Groups) {
   prove every t: Trial {
     if t.is_held(a, b, groups) { @holds_quotient(t) }
   } by {
-    prove is_in(lost, t.lane)
-      == (is_in(a.lost, t.lane) or is_in(b.lost, t.lane) or b.low(t.lane) <= 0 <= b.high(t.lane))
     quotient_holds(self, a, b, t, scale, least)
   }
 }
@@ -774,7 +743,6 @@ inline fn quotient_scale(a: Span, b: Span, least: Factor) -> QuotientScale? {
   (limit, places) = (i128(max_scaled_quotient) * least, a.places - b.places)
   if size > limit { return none }
   while size * 10 <= limit and places + more < max_quotient_places and second <= max_size / 10 {
-    invariant more >= 0 and first * second == b.divisor * 10.power(more)
     invariant size == a.size * first * second and 0 <= size <= limit
 
     if first <= max_size / 10 { first *= 10 } else { second *= 10 }

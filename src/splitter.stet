@@ -81,7 +81,7 @@ pub fn Splitter.consider(
 
 // The modes of a kind give the same value, except on a tie.
 fn Splitter.kinds(self, stage: Size) -> [Modes] {
-  claim union_of(result) == rounding.all_modes by { unfold union_of(result) 6 }
+  claim union_of(result) == rounding.all_modes
 
   if @is_signed[stage] { signed_kinds } else { positive_kinds }
 }
@@ -136,13 +136,6 @@ pub fn Splitter.divide(
     var part = copy family
     part[step.first..step.end].fill(0)
     part[choice] = family[choice] & kind
-    prove every c: Candidate {
-      if is_fair {
-        c.is_in(formula, part) == (c.is_in(formula, family) and picks(c, split.stage, choice, kind))
-      }
-    } by {
-      only_one_step_decides(c, formula, split.stage, family, part)
-    }
 
     proof one_more_family(formula, parts, part)
     if part[choice] != 0 { parts.push(part) }
@@ -160,7 +153,6 @@ pub fn Splitter.divide(
     only_one_step_decides(c, formula, split.stage, family, finer)
   }
 
-  proof one_more_family(formula, parts, finer)
   if finer[step.first..step.end].any(modes => modes != 0) { parts.push(finer) }
   parts
 }

@@ -70,7 +70,7 @@ pub spec fn is_result(answer: Value, operator: Operator, left: Value, right: Val
 }
 
 pub inline fn apply(operator: Operator, left: Value, right: Value) -> Value {
-  claim is_result(result, operator, left, right) by { cases operator }
+  claim is_result(result, operator, left, right)
 
   :number(a) = left else return left
   :number(b) = right else return right

@@ -21,9 +21,7 @@ pub data Question {
 // Returns false if a candidate gives another answer, or if that's still open when the budget is
 // spent. Each value that's worked out takes its length in words from the budget.
 pub fn Question.is_so(self, edit budget: Int) -> Bool {
-  claim if result { meaning.gives(@formula, @family, @inputs, @answers) } by {
-    unfold meaning.gives(@formula, @family, @inputs, @answers)
-  }
+  claim if result { meaning.gives(@formula, @family, @inputs, @answers) }
 
   var values = List<Value?>()
   values.reserve(@formula.nodes.size)
@@ -65,11 +63,6 @@ fn Question.is_so_from(self, index: Size, edit values: List<Value?>, edit budget
     budget -= 1
     values.truncate(step.slot)
     values.push(rounded)
-    prove every run: Run {
-      if starts(run, worked) and is_like(run.at(step.slot), rounded) { starts(run, values) }
-    } by {
-      one_more_value(run, worked, rounded)
-    }
 
     if budget < 0 or not @is_so_from(index + 1, edit values, edit budget) { return false }
   }
@@ -85,19 +78,9 @@ spec fn is_among(value: Value, list: [Value?]) -> Bool {
   any known in list { is_like(value, known) }
 }
 
-proof fn one_more_value(run: Run, values: [Value?], next: Value?) {
-  require starts(run, values), is_like(run.at(values.size), next)
-  claim starts(run, values + [next])
-
-  unfold starts(run, values)
-  unfold starts(run, values + [next])
-}
-
 fn known(values: [Value?], slot: Slot) -> read Value {
   claim every run: Run {
     if starts(run, values) { agree(run.at(slot), result) }
-  } by {
-    unfold starts(run, values)
   }
 
   values[slot] else panic("whatever a needed node depends on is needed")
@@ -115,20 +98,9 @@ fn Question.are_answered(self, values: [Value?]) -> Bool {
   }
 
   for at, answer in @answers.values {
-    invariant every run: Run {
-      if starts(run, values) {
-        every i in 0..at { is_like(run.at(@answers.slots[i]), @answers.values[i]) }
-      }
-    }
-
     wanted = answer else continue
     got = known(values, @answers.slots[at])
     if not are_same(got, wanted) { return false }
-    prove every run: Run {
-      if starts(run, values) { agree(run.at(@answers.slots[at]), wanted) }
-    } by {
-      agreement_is_transitive(run.at(@answers.slots[at]), got, wanted)
-    }
   }
 
   true
@@ -143,21 +115,10 @@ fn Question.work_out(self, end: Slot, edit values: List<Value?>, edit budget: In
   }
 
   while values.size < end {
-    invariant values.size <= end and (old values).is_prefix_of(values)
-    invariant every run: Run {
-      if @fits(run) and starts(run, old values) { starts(run, values) }
-    }
-
     if @is_needed[values.size] { budget -= cost(@formula.nodes[values.size], values) }
     if budget < 0 { return false }
-    spec earlier = values
     next = if @is_needed[values.size] { some(@next_value(values)) } else { none }
     values.push(next)
-    prove every run: Run {
-      if @fits(run) and starts(run, earlier) { starts(run, values) }
-    } by {
-      one_more_value(run, earlier, values[earlier.size])
-    }
   }
 
   true
@@ -181,10 +142,8 @@ fn Question.next_value(self, values: [Value?]) -> Value {
   claim every run: Run {
     if @fits(run) and starts(run, values) { agree(run.at(values.size), result) }
   } by {
-    unfold @fits(run)
     node = @formula.nodes[values.size]
     prove run.follows(node, values.size)
-    unfold run.follows(node, values.size)
     if node is :operation(operator, left, right)
         and values[left] is some(a)
         and values[right] is some(b) {
@@ -197,11 +156,6 @@ fn Question.next_value(self, values: [Value?]) -> Value {
 
     if node is :choice(condition, if_true, if_false) and values[condition] is some(:number(holds)) {
       if run.at(condition) is :number(own) { ratio.sides_agree(ratio.of(own), ratio.of(holds), 0) }
-      agreement_is_transitive(
-        run.at(values.size),
-        run.at(if holds.top() != 0 { if_true } else { if_false }),
-        result,
-      )
     }
   }
 
@@ -238,8 +192,6 @@ fn Question.values_of(self, index: Size, values: [Value?]) -> List<Value?> {
           and pick.choice < choice {
         is_among(run.at(step.slot), found)
       }
-    } by {
-      step_is_rounded(self, run, index)
     }
 
     spec earlier = found
@@ -253,12 +205,6 @@ fn Question.values_of(self, index: Size, values: [Value?]) -> List<Value?> {
       }
     } by {
       step_is_rounded(self, run, index)
-      prove covers(
-        found,
-        exact,
-        @formula.choices[choice].precision,
-        run.candidate.picks[index].mode,
-      )
       is_covered(
         found,
         exact,
@@ -270,12 +216,6 @@ fn Question.values_of(self, index: Size, values: [Value?]) -> List<Value?> {
     }
   }
 
-  prove every run: Run {
-    if @fits(run) and starts(run, values) { is_among(run.at(step.slot), found) }
-  } by {
-    step_is_rounded(self, run, index)
-  }
-
   found
 }
 
@@ -285,9 +225,6 @@ proof fn step_is_rounded(question: Question, run: Run, index: Int) {
     run.rounds_step(question.formula, index)
       and run.candidate.picks[index].is_in(question.family, question.formula.steps[index])
   }
-
-  unfold question.fits(run)
-  unfold run.candidate.is_in(question.formula, question.family)
 }
 
 spec fn covers(found: [Value?], exact: Value, precision: Precision, mode: Mode) -> Bool {
@@ -310,18 +247,12 @@ proof fn is_covered(
     is_rounded(rounded, own, precision, mode)
   claim is_among(rounded, found)
 
-  unfold covers(found, exact, precision, mode)
   prove every other: Value {
     if is_rounded(other, exact, precision, mode) and is_among(other, found) {
       is_among(rounded, found)
     }
   } by {
     meaning.roundings_agree((own, rounded), (exact, other), precision, mode)
-    prove every known in found {
-      if is_like(other, known) { is_like(rounded, known) }
-    } by {
-      if known is some(value) { agreement_is_transitive(rounded, other, value) }
-    }
   }
 }
 
@@ -341,16 +272,9 @@ fn add_roundings(exact: Value, precision: Precision, modes: Modes, edit found: L
       if modes & mode.bit() != 0 { covers(found, exact, precision, mode) }
     } by {
       unfold is_rounded(:number(sides.chosen_by(mode)), exact, precision, mode)
-      prove is_rounded(:number(sides.chosen_by(mode)), exact, precision, mode)
-        and is_among(:number(sides.chosen_by(mode)), found)
-      unfold covers(found, exact, precision, mode)
     }
   } else {
     add_new(exact, edit found)
-    prove every mode: Mode { covers(found, exact, precision, mode) } by {
-      prove is_rounded(exact, exact, precision, mode)
-      unfold covers(found, exact, precision, mode)
-    }
   }
 }
 

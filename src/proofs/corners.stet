@@ -75,19 +75,6 @@ proof fn corner_is_inside(
 
   claim above >= 0 and below >= 0
   claim (above > 0 or ends.1 == low) and (below > 0 or ends.0 == high)
-
-  prove above == top.at(x, y) - low * bottom.at(x, y)
-    and below == high * bottom.at(x, y) - top.at(x, y)
-  bracket_is_inside(ends, top.at(x, y), bottom.at(x, y), low, high)
-}
-
-proof fn bracket_is_inside(ends: (Int, Int), top: Int, bottom: Int, low: Int, high: Int) {
-  require is_bracket(ends, top, bottom), low <= ends.0, ends.1 <= high
-  claim low * bottom <= top <= high * bottom
-  claim (low * bottom < top or ends.1 == low) and (top < high * bottom or ends.0 == high)
-
-  order_is_kept(low, ends.0, bottom)
-  order_is_kept(ends.1, high, bottom)
 }
 
 proof fn brackets_keep_order(
@@ -100,12 +87,6 @@ proof fn brackets_keep_order(
 ) {
   require is_bracket(first, x, y), is_bracket(second, z, w), 0 <= x <= z, w <= y
   claim first.0 <= second.0 and first.1 <= second.1
-
-  prove first.0 >= 0 and second.0 >= 0
-  prove first.0 * w <= first.0 * y and second.1 * w <= second.1 * y
-
-  order_is_kept(first.0, second.0 + 1, w)
-  order_is_kept(first.1 - 1, second.1, y)
 }
 
 proof fn product_is_within(x: Int, y: Int, x_size: Int, y_size: Int) {
@@ -138,7 +119,6 @@ proof fn short_product_holds(out: Span, a: Span, b: Span, t: Trial) {
   claim out.holds_product(t)
 
   if is_lost(out, a, b, t) { return }
-  both_are_held(a, b, t)
   product_is_within(a.low(k), b.low(k), a.size, b.size)
   product_is_within(a.low(k), b.high(k), a.size, b.size)
   product_is_within(a.high(k), b.low(k), a.size, b.size)
@@ -164,7 +144,6 @@ proof fn long_product_holds(out: Span, a: Span, b: Span, t: Trial, shift: Diviso
   claim out.holds_product(t)
 
   if is_lost(out, a, b, t) { return }
-  both_are_held(a, b, t)
   product_is_within(a.low(k), b.low(k), a.size, b.size)
   product_is_within(a.low(k), b.high(k), a.size, b.size)
   product_is_within(a.high(k), b.low(k), a.size, b.size)
@@ -182,9 +161,6 @@ proof fn both_are_held(a: Span, b: Span, t: Trial) {
   require a.holds(t.lane, t.x, t.is_strict), b.holds(t.lane, t.y, t.is_strict)
   require not is_in(a.lost, t.lane), not is_in(b.lost, t.lane)
   claim a.fits(t.lane) and b.fits(t.lane) and box_of(a, b, t).has(a.units(t.x), b.units(t.y))
-
-  unfold a.holds(t.lane, t.x, t.is_strict)
-  unfold b.holds(t.lane, t.y, t.is_strict)
 }
 
 proof fn product_holds(out: Span, a: Span, b: Span, t: Trial, power: Int, c: Corners) {
@@ -207,7 +183,6 @@ proof fn product_holds(out: Span, a: Span, b: Span, t: Trial, power: Int, c: Cor
   (x, y) = (a.units(t.x), b.units(t.y))
   corners_enclose(c, Saddle { xy: 1 }, Saddle { base: power }, box, x, y, out.low(k), out.high(k))
   ratio.scales_multiply(t.x, t.y, a.places, a.divisor, b.places, b.divisor)
-  prove x.times(y).scaled(1, power).lies(out.low(k), out.high(k), t.is_strict)
   ratio.lies_rescaled(
     t.x.times(t.y),
     x.times(y),
@@ -219,7 +194,6 @@ proof fn product_holds(out: Span, a: Span, b: Span, t: Trial, power: Int, c: Cor
     out.high(k),
     t.is_strict,
   )
-  unfold out.holds(k, t.x.times(t.y), t.is_strict)
 }
 
 spec fn Corners.fit(self, size: Int) -> Bool {
@@ -239,13 +213,9 @@ proof fn product_corners(c: Corners, box: Box, power: Int, x_size: Int, y_size: 
   claim if x >= 0 and y >= 0 { c.are_within(c.p.0, c.s.1) }
 
   product_is_within(x, y, x_size, y_size)
-  product_is_within(x, w, x_size, y_size)
-  product_is_within(z, y, x_size, y_size)
   product_is_within(z, w, x_size, y_size)
-  bracket_is_within(c.p, x * y, power, size)
   bracket_is_within(c.q, x * w, power, size)
   bracket_is_within(c.r, z * y, power, size)
-  bracket_is_within(c.s, z * w, power, size)
   if x >= 0 and y >= 0 {
     brackets_keep_order(c.p, x * y, power, c.q, x * w, power)
     brackets_keep_order(c.p, x * y, power, c.r, z * y, power)
@@ -267,14 +237,12 @@ proof fn constant_quotient_holds(out: Span, a: Span, b: Span, t: Trial) {
   claim out.holds_quotient(t)
 
   z = t.x.times(t.y.inverse())
-  unfold out.holds(k, z, t.is_strict)
   if is_lost(out, a, b, t) { return }
   both_are_held(a, b, t)
   (x, y) = (a.units(t.x), b.units(t.y))
   prove y.top == constant * y.bottom and y.top > 0
   ratio.scales_divide(t.x, t.y, a.places, a.divisor, b.places, b.divisor)
   units = x.times(y.inverse()).scaled(b.divisor, 1)
-  prove units.scaled(constant, 1) == x.scaled(y.top, y.top)
   ratio.equal_ones_lie_alike(x, x.scaled(y.top, y.top), a.low(k), a.high(k), t.is_strict)
   ratio.lies_rescaled(
     z,
@@ -298,12 +266,6 @@ proof fn quotient_corner(scale: QuotientScale, x: Int, y: Int, x_size: Magnitude
   claim is_bracket(scale.bracket(x, y), sign * x * factor, sign * y)
   claim -scale.size <= scale.bracket(x, y).0 <= scale.bracket(x, y).1 <= scale.size
 
-  product_is_within(sign * x, factor, x_size, factor)
-  prove scale.size * least <= scale.size * (sign * y)
-  prove lanes.is_scaled_quotient(sign * x, scale.first, scale.second, sign * y)
-  division = lanes.divide_scaled(sign * x, scale.first, scale.second, sign * y)
-  prove scale.bracket(x, y) == bracket(division)
-  prove is_bracket(bracket(division), sign * x * factor, sign * y)
   bracket_is_within(scale.bracket(x, y), sign * x * factor, sign * y, scale.size)
 }
 
@@ -337,7 +299,6 @@ proof fn quotient_holds(
   claim out.holds_quotient(t)
 
   z = t.x.times(t.y.inverse())
-  unfold out.holds(k, z, t.is_strict)
   if is_lost(out, a, b, t) { return }
   both_are_held(a, b, t)
   prove least <= b.low(k) or least <= -b.high(k)
@@ -355,7 +316,6 @@ proof fn quotient_holds(
     out.low(k),
     out.high(k),
   )
-  prove out.fits(k)
 
   ratio.scales_divide(t.x, t.y, a.places, a.divisor, b.places, b.divisor)
   (units, gain) =
@@ -403,13 +363,10 @@ proof fn corners_enclose_quotient(
     (least, most) = (box.x_low * factor, box.x_high * factor)
     brackets_keep_order(c.q, least, box.y_high, c.p, least, box.y_low)
     brackets_keep_order(c.q, least, box.y_high, c.s, most, box.y_high)
-    brackets_keep_order(c.p, least, box.y_low, c.r, most, box.y_low)
     brackets_keep_order(c.s, most, box.y_high, c.r, most, box.y_low)
   }
 
   prove sign * y.top > 0
   (top, bottom) = (Saddle { x: sign * factor }, Saddle { y: sign })
   corners_enclose(c, top, bottom, box, x, y, low, high)
-  prove x.times(y.inverse()).scaled(factor, 1)
-    == Ratio { top: top.height(x, y), bottom: bottom.height(x, y) }
 }

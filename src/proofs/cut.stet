@@ -21,7 +21,6 @@ proof fn division_is_given(division: Division, units: Int, floor: Int, rest: Int
 
   claim division.gives(units, floor, rest)
 
-  unfold division.gives(units, floor, rest)
   prove division.count * divisor <= limit * divisor
 }
 
@@ -80,23 +79,9 @@ spec fn Spot.is_of(self, x: Ratio, floor: Int) -> Bool {
     and (not @is_tied or @is_odd == (floor % 2 != 0))
 }
 
-proof fn spot_rounds(spot: Spot, x: Ratio, floor: Int, mode: Mode) {
-  require spot.is_of(x, floor)
-  claim rounds_to_whole(mode, x, floor + Int(spot.rises(mode)))
-
-  prove (x.top < 0) == (floor < 0)
-
-  unfold rounds_to_whole(mode, x, floor + Int(spot.rises(mode)))
-  cases mode
-}
-
 proof fn equal_ones_share_a_spot(spot: Spot, x: Ratio, y: Ratio, floor: Int) {
   require spot.is_of(x, floor), x.equals(y)
   claim spot.is_of(y, floor)
-
-  ratio.sides_agree(x, y, floor)
-  ratio.sides_agree(x, y, floor + 1)
-  ratio.sides_agree(x.scaled(2, 1), y.scaled(2, 1), 2 * floor + 1)
 }
 
 proof fn division_counts_units(division: Division, value: Span, unit: Trimmed, x: Ratio) {
@@ -122,11 +107,7 @@ proof fn floor_fits(division: Division, value: Span, unit: Trimmed, units: Int, 
     -division.size <= floor * unit.units and (floor + 1) * unit.units <= division.size
   }
 
-  prove is_within(units * division.factor, value.size * division.factor)
   order_is_kept(floor, division.count, divisor)
-  order_is_kept(-division.count, floor + 1, divisor)
-  order_is_kept(floor + 1, division.count, unit.units)
-  order_is_kept(-division.count, floor, unit.units)
 }
 
 proof fn lane_is_located(
@@ -160,7 +141,6 @@ proof fn lane_is_located(
 
   claim found.locates(lane, x, found.unit)
 
-  unfold found.locates(lane, x, found.unit)
   if is_in(found.unsure, lane) { return }
   unfold value.holds(lane, x, true)
   unfold marks.describe(lane, division, value, floor)
@@ -172,18 +152,12 @@ proof fn lane_is_located(
     stays_in_its_half(units, value.low(lane), value.high(lane), floor, divisor)
   } else {
     prove quotient.top - floor * quotient.bottom == rest * units.bottom
-    order_is_kept(0, rest, units.bottom)
-    order_is_kept(2 * rest, divisor, units.bottom)
-    order_is_kept(rest, divisor, units.bottom)
   }
 
-  prove spot.is_of(quotient, floor)
   division_counts_units(division, value, found.unit, x)
   equal_ones_share_a_spot(spot, quotient, in_units(x, found.unit), floor)
   prove every mode: Mode {
     rounds(mode, x, found.unit, found.count(lane, found.risings[Int(mode)]))
-  } by {
-    spot_rounds(spot, in_units(x, found.unit), floor, mode)
   }
 }
 
@@ -200,11 +174,6 @@ proof fn stays_in_its_half(x: Ratio, low: Int, high: Int, floor: Int, divisor: I
   } else {
     2 * left > divisor * x.bottom
   }
-
-  order_is_kept(0, rest, x.bottom)
-  order_is_kept(2 * rest, divisor, x.bottom)
-  order_is_kept(2 * reach, divisor, x.bottom)
-  order_is_kept(reach, divisor, x.bottom)
 }
 
 proof fn gap_decides(
@@ -225,17 +194,11 @@ proof fn gap_decides(
   claim (gap == 0) == is_count(floor, y, unit) and (gap == step) == is_count(floor + 1, y, unit)
 
   unfold expected.holds(lane, y, true)
-  prove is_within(floor, found.size)
   prove is_within(floor * step, found.size * step)
     and is_within(expected.low(lane) * factor, expected.size * factor)
-  prove gap == expected.low(lane) * factor - floor * step
   shift = 10.power(expected.places - unit.places)
   ratio.scale_changes(y, factor, shift, (expected.places, 1), (unit.places, 1))
   exact = Ratio { top: expected.low(lane) * factor, bottom: shift }
-  ratio.equal_factors(ratio.whole(expected.low(lane)), expected.units(y), Ratio {
-    top: factor,
-    bottom: shift,
-  })
 
   ratio.equals_is_transitive(
     exact,
@@ -291,14 +254,8 @@ proof fn lean_is_taken(
 
   claim division.leans_to(units, leans, unit, count *% unit)
 
-  unfold division.gives(units, floor, rest)
-  unfold division.leans_to(units, leans, unit, count *% unit)
   if not division.can_divide(units) { return }
-  order_is_kept(floor, division.count, divisor)
   prove floor == (units * division.factor).floor_div(divisor) and floor <= max_size
-  prove count == lean_count(leans, units * division.factor, divisor) by {
-    cases leans[Int(floor < 0)]
-  }
 }
 
 spec fn are_extreme(lowest: [Lean; 2], highest: [Lean; 2], mode: Mode) -> Bool {
@@ -348,9 +305,6 @@ proof fn rounding_is_bounded(
 
   unfold out.holds(k, r.y, false)
   if is_in(out.lost, k) { return }
-  unfold value.holds(k, r.x, false)
-  unfold division.leans_to(value.low(k), lowest, unit.units, out.low(k))
-  unfold division.leans_to(value.high(k), highest, unit.units, out.high(k))
   divisor = division.divisor.value
   (low, high) = (value.low(k) * division.factor, value.high(k) * division.factor)
   floor_fits(division, value, unit, value.low(k), low.floor_div(divisor))
@@ -370,20 +324,11 @@ proof fn rounding_is_bounded(
     high,
     false,
   )
-  ratio.equal_ones_lie_alike(
-    stretched,
-    in_units(r.x, unit).times(ratio.whole(divisor)),
-    low,
-    high,
-    false,
-  )
   count_is_bounded(in_units(r.x, unit), r.mode, r.count, low, high, divisor, lowest, highest)
   (least, most) = (lean_count(lowest, low, divisor), lean_count(highest, high, divisor))
   order_is_kept(least, r.count, unit.units)
   order_is_kept(r.count, most, unit.units)
-  order_is_kept(low.floor_div(divisor), least, unit.units)
   order_is_kept(most, high.floor_div(divisor) + 1, unit.units)
-  prove out.low(k) == least * unit.units and out.high(k) == most * unit.units
   ratio.equal_ones_lie_alike(
     ratio.whole(r.count * unit.units),
     out.units(r.y),
@@ -408,8 +353,6 @@ proof fn count_is_bounded(
   claim lean_count(lowest, low, divisor) <= count <= lean_count(highest, high, divisor)
 
   own: [Lean; 2] = [lean(mode, false), lean(mode, true)]
-  mode_leans(mode, low, divisor)
-  mode_leans(mode, high, divisor)
   ratio.rounding_keeps_order(
     mode,
     Ratio { top: low, bottom: divisor },
@@ -424,35 +367,6 @@ proof fn count_is_bounded(
     Ratio { top: high, bottom: divisor },
     lean_count(own, high, divisor),
   )
-  leans_keep_order(lowest, own, low, divisor)
-  leans_keep_order(own, highest, high, divisor)
-}
-
-proof fn mode_leans(mode: Mode, dividend: Int, divisor: Factor) {
-  spec x = Ratio { top: dividend, bottom: divisor }
-  claim rounds_to_whole(
-    mode,
-    x,
-    lean_count([lean(mode, false), lean(mode, true)], dividend, divisor),
-  )
-
-  floor = dividend.floor_div(divisor)
-  rest = dividend - floor * divisor
-  spot = Spot {
-    is_between: rest != 0,
-    is_past_half: 2 * rest > divisor,
-    is_tied: 2 * rest == divisor,
-    is_negative: floor < 0,
-    is_odd: floor % 2 != 0,
-  }
-
-  spot_rounds(spot, x, floor, mode)
-  prove spot.rises(mode) == lean(mode, floor < 0).rises(floor, rest, divisor) by { cases mode }
-}
-
-proof fn leans_keep_order(lower: [Lean; 2], higher: [Lean; 2], dividend: Int, divisor: Factor) {
-  require Int(lower[0]) <= Int(higher[0]), Int(lower[1]) <= Int(higher[1])
-  claim lean_count(lower, dividend, divisor) <= lean_count(higher, dividend, divisor)
 }
 
 proof fn multiples_are_kept(value: Span, unit: Trimmed, r: Rounding) {
@@ -462,7 +376,6 @@ proof fn multiples_are_kept(value: Span, unit: Trimmed, r: Rounding) {
   claim value.holds(r.lane, r.y, false)
 
   unfold value.holds(r.lane, r.x, false)
-  unfold value.holds(r.lane, r.y, false)
   if is_in(value.lost, r.lane) { return }
   (factor, from, to) = (10.power(unit.places - value.places), (value.places, 1), (unit.places, 1))
   (low, high) = (value.low(r.lane), value.high(r.lane))
@@ -470,16 +383,11 @@ proof fn multiples_are_kept(value: Span, unit: Trimmed, r: Rounding) {
   ratio.scale_changes(r.x, factor, 1, from, to)
   ratio.scale_changes(r.y, factor, 1, from, to)
   (coarse_x, coarse_y) = (value.units(r.x), value.units(r.y))
-  order_is_kept(low * coarse_x.bottom, coarse_x.top, factor)
-  order_is_kept(coarse_x.top, high * coarse_x.bottom, factor)
   ratio.equal_ones_lie_alike(coarse_x.scaled(factor, 1), x, low * factor, high * factor, false)
-  prove -x.bottom < r.count * x.bottom - x.top < x.bottom by { cases r.mode }
+  prove -x.bottom < r.count * x.bottom - x.top < x.bottom
   order_is_kept(low * factor - 1, r.count, x.bottom)
-  order_is_kept(r.count, high * factor + 1, x.bottom)
   ratio.equal_ones_lie_alike(ratio.whole(r.count), y, low * factor, high * factor, false)
   ratio.equal_ones_lie_alike(y, coarse_y.scaled(factor, 1), low * factor, high * factor, false)
-  order_is_kept(low * coarse_y.bottom, coarse_y.top, factor)
-  order_is_kept(coarse_y.top, high * coarse_y.bottom, factor)
 }
 
 // The multiple of the unit that :floor or :ceiling takes `f.x` to.
@@ -512,11 +420,7 @@ proof fn nested_stays_between(f: Finer, unit: Trimmed) {
 
   claim not y.is_below(below.y) and not above.y.is_below(y)
 
-  if y.equals(x) {
-    ratio.order_is_transitive(below.y, x, y)
-    ratio.order_is_transitive(y, x, above.y)
-    return
-  }
+  if y.equals(x) { return }
 
   fine = ratio.of(f.unit)
   unfold fine.on_scale(unit.places, 1)
@@ -533,9 +437,7 @@ proof fn finer_is_a_multiple(f: Finer, count: Int) {
   require rounding.is_rounding(f.y, f.x, f.unit, f.mode), count == y.top / fine.top
 
   claim y == fine.scaled(count, 1)
-  claim -fine.top * x.bottom < y.top * x.bottom - x.top * fine.bottom < fine.top * x.bottom by {
-    cases f.mode
-  }
+  claim -fine.top * x.bottom < y.top * x.bottom - x.top * fine.bottom < fine.top * x.bottom
 }
 
 // Less than a fine unit below `x`, a multiple of it can't be under a coarse multiple that `x`
@@ -555,10 +457,8 @@ proof fn multiples_keep_their_side(
 
   claim not fine.scaled(count, 1).is_below(coarse.scaled(floor, 1))
 
-  ratio.both_sides_times(fine.top * parts * coarse.bottom, coarse.top * fine.bottom, floor)
-  ratio.order_is_transitive(coarse.scaled(floor, 1), x, fine.scaled(count + 1, 1))
+  // Counted in fine units, the coarse multiple is a whole number that's below `count + 1`.
   order_is_kept(parts * floor, count + 1, fine.top * coarse.bottom)
-  order_is_kept(parts * floor, count, fine.top * coarse.bottom)
 }
 
 proof fn finer_stays_near(narrow: Span, f: Finer, unit: Trimmed) {
@@ -570,7 +470,6 @@ proof fn finer_stays_near(narrow: Span, f: Finer, unit: Trimmed) {
 
   (fine, up, down) = (ratio.of(f.unit), 10.power(unit.places), 10.power(-unit.places))
   unfold narrow.is_near(x, y, unit.units)
-  unfold x.on_scale(unit.places, 1)
   unfold y.on_scale(unit.places, 1)
   unfold fine.on_scale(unit.places, 1)
   error = y.top * x.bottom - x.top * y.bottom

@@ -63,30 +63,6 @@ spec fn is_moved(
       and (mask != 255 or byte_back(earlier, power) == 48 + value))
 }
 
-proof fn digits_are_moved(
-  last: u64,
-  earlier: u64,
-  size: u64,
-  to_point: u64,
-  places: u64,
-  values: u64,
-) {
-  spec count = size -% if to_point == 0 { u64(0) } else { 1 }
-
-  require is_point_found(last, size, to_point, places), 1 <= count <= 8
-  require every power in 0..8 {
-    is_moved(last, earlier, to_point, count, values, power) and byte_back(values, power) <= 9
-  }
-
-  claim count == digit_count(last, size, places)
-  claim every power in 0..8 {
-    digit_back(last, earlier, Int(count), point_at(last, size, places), power)
-      == 48 + byte_back(values, power)
-  }
-
-  prove is_moved(last, earlier, to_point, count, values, Int(places))
-}
-
 spec fn is_word_number(last: u64, earlier: u64, size: u64, units: u64, places: u64) -> Bool {
   (count, point) = (digit_count(last, size, places), point_at(last, size, places))
   1 <= count <= 8
@@ -143,13 +119,6 @@ proof fn tail_is_loaded(bytes: [u8], start: Int, end: Int) {
     u64(end - start),
     bytes[start],
   )
-
-  prove every back in 0..8 {
-    byte_back(tail.load_le64(1), back) == tail[8 - back]
-      and byte_back(tail.load_le64(0), back) == tail[7 - back]
-  } by {
-    cases back
-  }
 }
 
 proof fn word_is_read(text: [u8], last: u64, earlier: u64, size: u64, sign: Int) {
@@ -161,16 +130,9 @@ proof fn word_is_read(text: [u8], last: u64, earlier: u64, size: u64, sign: Int)
   is_negative = sign == Int('-')
   rest = size -% if is_negative { u64(1) } else { 0 }
   (word, count, fault) = read_word(last, earlier, rest)
-  prove word_of(last, earlier, size, sign) == (word, count, fault)
   if fault != 0 { return }
-  prove is_word_number(last, earlier, rest, word, count)
-  prove 1 <= rest <= 9 and rest == text.size - Int(is_negative) and count < 8 and word < 100_000_000
   unsigned = text[Int(is_negative)..]
-  prove ends_with_words(unsigned, last, earlier)
   word_spells(unsigned, last, earlier, word, count)
-  prove text.starts_with("-") == is_negative
-  prove digits.unsigned_part(text) == unsigned and digits.unsigned_part(unsigned) == unsigned
-  prove spells(text, if is_negative { -Int(word) } else { Int(word) }, Int(count))
 }
 
 proof fn word_spells(text: [u8], last: u64, earlier: u64, units: u64, places: u64) {
@@ -192,13 +154,10 @@ proof fn word_spells(text: [u8], last: u64, earlier: u64, units: u64, places: u6
   }
 
   prove are_digits(all) by {
-    prove every i in 0..all.size { '0' <= all[i] <= '9' } by {
-      prove all[i] == digit_at(all, count - 1 - i)
-    }
+    prove every i in 0..all.size { '0' <= all[i] <= '9' }
   }
 
   eight_digits(all)
-  prove units == value_of_digits(all, 10)
   prove are_digits(whole) and are_digits(fraction)
   prove text == if has_point { whole + ['.'] + fraction } else { whole }
   prove text[0] != '-' and text[0] != '+'
@@ -213,16 +172,13 @@ spec fn digit_at(all: [u8], power: Int) -> u8 {
 proof fn eight_digits(all: [u8]) {
   require all.size <= 8, are_digits(all)
   claim value_of_digits(all, 10)
-      == Int(digit_at(all, 0))
-        - 48
-        + 10 * (Int(digit_at(all, 1)) - 48)
-        + 100 * (Int(digit_at(all, 2)) - 48)
-        + 1000 * (Int(digit_at(all, 3)) - 48)
-        + 10_000 * (Int(digit_at(all, 4)) - 48)
-        + 100_000 * (Int(digit_at(all, 5)) - 48)
-        + 1_000_000 * (Int(digit_at(all, 6)) - 48)
-        + 10_000_000 * (Int(digit_at(all, 7)) - 48) by {
-    cases all.size
-    unfold value_of_digits(all, 10) 9
-  }
+    == Int(digit_at(all, 0))
+      - 48
+      + 10 * (Int(digit_at(all, 1)) - 48)
+      + 100 * (Int(digit_at(all, 2)) - 48)
+      + 1000 * (Int(digit_at(all, 3)) - 48)
+      + 10_000 * (Int(digit_at(all, 4)) - 48)
+      + 100_000 * (Int(digit_at(all, 5)) - 48)
+      + 1_000_000 * (Int(digit_at(all, 6)) - 48)
+      + 10_000_000 * (Int(digit_at(all, 7)) - 48)
 }

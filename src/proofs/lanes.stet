@@ -1,13 +1,6 @@
 // How close a float's estimate of a quotient is. The prover follows rounding one sign at a time.
 part of lanes
 
-proof fn nearest_is_near(x: F64) {
-  require nearest_works()
-  claim is_nearest(nearest(x), x)
-
-  unfold nearest_works()
-}
-
 proof fn estimate_is_close(x: Int, y: Int, divisor: Int, near: Int) {
   spec estimate = F64(x) * (F64(y) * (1.0 / F64(divisor)))
   spec is_in_range = -1e15 <= estimate <= 1e15

@@ -4,10 +4,6 @@ part of meaning
 pub proof fn agreement_is_transitive(a: Value, b: Value, c: Value) {
   require agree(a, b), agree(b, c)
   claim agree(a, c) and agree(c, a)
-
-  if a is :number(x) and b is :number(y) and c is :number(z) {
-    ratio.equals_is_transitive(ratio.of(x), ratio.of(y), ratio.of(z))
-  }
 }
 
 pub proof fn results_agree(
@@ -28,10 +24,6 @@ pub proof fn results_agree(
       powers_agree(a, b, c, d, first.2, second.2)
     } else {
       (one, other) = (fraction_for(operator, a, b), fraction_for(operator, c, d))
-      prove value.is_fraction(first.2, one.0, one.1)
-          and value.is_fraction(second.2, other.0, other.1) by {
-        cases operator
-      }
 
       fractions_are_equal(operator, a, b, c, d)
       fractions_agree(first.2, one, second.2, other)
@@ -67,8 +59,6 @@ proof fn fractions_are_equal(operator: Operator, a: Number, b: Number, c: Number
   (z, w, other) = (c.top() * d.bottom(), d.top() * c.bottom(), c.bottom() * d.bottom())
   ratio.both_sides_times(a.top() * c.bottom(), c.top() * a.bottom(), b.bottom() * d.bottom())
   ratio.both_sides_times(b.top() * d.bottom(), d.top() * b.bottom(), a.bottom() * c.bottom())
-  prove x * other == z * common and y * other == w * common
-  ratio.order_is_kept(x, y, other)
   ratio.order_is_kept(z, w, common)
   prove (x < y) == (z < w) and (x > y) == (z > w)
   if operator is :multiply {
@@ -79,8 +69,6 @@ proof fn fractions_are_equal(operator: Operator, a: Number, b: Number, c: Number
       == (c.top() * a.bottom()) * (b.top() * d.bottom())
     prove (y == 0) == (w == 0)
   }
-
-  cases operator
 }
 
 proof fn fractions_agree(first: Value, one: (Int, Int), second: Value, other: (Int, Int)) {
@@ -90,11 +78,6 @@ proof fn fractions_agree(first: Value, one: (Int, Int), second: Value, other: (I
   claim agree(first, second)
 
   if first is :number(x) and second is :number(y) {
-    ratio.both_sides_times(x.top() * one.1, one.0 * x.bottom(), other.1 * y.bottom())
-    ratio.both_sides_times(y.top() * other.1, other.0 * y.bottom(), one.1 * x.bottom())
-    ratio.both_sides_times(one.0 * other.1, other.0 * one.1, x.bottom() * y.bottom())
-    prove (x.top() * y.bottom() - y.top() * x.bottom()) * (one.1 * other.1) == 0
-    prove one.1 * other.1 != 0
     factor_is_zero(x.top() * y.bottom() - y.top() * x.bottom(), one.1 * other.1)
   }
 }
@@ -120,8 +103,6 @@ proof fn powers_agree(a: Number, b: Number, c: Number, d: Number, first: Value, 
     (a.top().power(count), a.bottom().power(count)),
     (c.top().power(count), c.bottom().power(count)),
   )
-  prove one.0 * other.1 == other.0 * one.1 and one.1 > 0 and other.1 > 0
-  prove (one.0 == 0) == (other.0 == 0)
   if n >= 0 {
     fractions_agree(first, one, second, other)
   } else {
@@ -134,8 +115,6 @@ proof fn whole_ones_agree(x: Ratio, y: Ratio) {
   claim if x.top % x.bottom == 0 {
     y.top % y.bottom == 0 and y.top / y.bottom == x.top / x.bottom
   }
-
-  ratio.sides_agree(x, y, x.top / x.bottom)
 }
 
 pub proof fn roundings_agree(
@@ -149,15 +128,10 @@ pub proof fn roundings_agree(
     is_rounded(second.1, second.0, precision, mode)
   claim agree(first.1, second.1)
 
-  unfold is_rounded(first.1, first.0, precision, mode)
-  unfold is_rounded(second.1, second.0, precision, mode)
   if precision.unit() is some(unit) and first.0 is :number(x) and second.0 is :number(y) {
     if first.1 is :number(one) and second.1 is :number(other) {
       rounding_is_unique(x, one, y, other, unit, mode)
     }
-  } else {
-    agreement_is_transitive(first.1, first.0, second.0)
-    agreement_is_transitive(first.1, second.0, second.1)
   }
 }
 
@@ -176,7 +150,6 @@ proof fn rounding_is_unique(
 
   inverse = Ratio { top: unit.bottom(), bottom: unit.top() }
   (first, second) = (ratio.of(x).times(inverse), ratio.of(y).times(inverse))
-  ratio.equal_factors(ratio.of(x), ratio.of(y), inverse)
   counts_units(x, one, unit, mode)
   counts_units(y, other, unit, mode)
   ratio.rounding_keeps_order(mode, first, one.top() / unit.top(), second, other.top() / unit.top())
@@ -189,9 +162,4 @@ pub proof fn counts_units(x: Number, rounded: Number, unit: Number, mode: Mode) 
   require rounding.is_rounding(rounded, x, unit, mode)
 
   claim ratio.rounds_to_whole(mode, units, rounded.top() / unit.top())
-
-  count = rounded.top() / unit.top()
-  prove count * unit.top() == rounded.top() and (units.top < 0) == (x.top() < 0)
-  prove count * units.bottom == rounded.top() * x.bottom()
-  unfold ratio.rounds_to_whole(mode, units, count)
 }

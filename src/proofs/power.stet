@@ -54,18 +54,6 @@ spec fn is_screened(top: Int, bottom: Int, inverse: F64, overflow: u64) -> Bool 
 proof fn whole_part_fits(top: Int, bottom: Int, overflow: u64) {
   require overflow >= limb_base or F64(top) * (1.0 / F64(bottom)) < F64(limb_base - 1)
   claim is_screened(top, bottom, 1.0 / F64(bottom), overflow)
-
-  unfold is_screened(top, bottom, 1.0 / F64(bottom), overflow)
-  if 1 <= top <= max_size and 1 <= bottom <= max_size and overflow < limb_base {
-    estimate_bounds_quotient(top, bottom)
-  }
-}
-
-proof fn estimate_bounds_quotient(top: Int, bottom: Int) {
-  require 1 <= top <= max_size,
-    1 <= bottom <= max_size,
-    F64(top) * (1.0 / F64(bottom)) < 1_073_741_823.0
-  claim top < limb_base * bottom
 }
 
 spec fn is_next_limb(
@@ -93,9 +81,6 @@ proof fn limb_is_next(limb: Int, rest: Int, top: Int, shift: Int, bottom: Int, i
   require not can_find_limb(top, shift, bottom, inverse)
     or lanes.is_division((limb, rest), top * shift, bottom)
   claim is_next_limb(u64.wrap(limb) & limb_mask, rest, top, shift, bottom, inverse)
-
-  unfold is_next_limb(u64.wrap(limb) & limb_mask, rest, top, shift, bottom, inverse)
-  if can_find_limb(top, shift, bottom, inverse) { prove 0 <= limb < limb_base }
 }
 
 // `rests` has the top, and then what's left after each limb.
@@ -113,25 +98,17 @@ proof fn long_division_is_near(
   require is_next_limb(x.3, rests.4, rests.3, limb_base, bottom, inverse)
   claim is_raised(x, overflow, (rests.0, bottom), 1)
 
-  unfold is_near_power(x, (rests.0, bottom), 1)
   if overflow >= limb_base
       or not (nearest_works() and 1 <= rests.0 <= max_size and 1 <= bottom <= max_size) {
     return
   }
 
-  unfold is_screened(rests.0, bottom, inverse, overflow)
-  unfold is_next_limb(x.0, rests.1, rests.0, 1, bottom, inverse)
-  unfold is_next_limb(x.1, rests.2, rests.1, limb_base, bottom, inverse)
-  unfold is_next_limb(x.2, rests.3, rests.2, limb_base, bottom, inverse)
-  unfold is_next_limb(x.3, rests.4, rests.3, limb_base, bottom, inverse)
   prove rests.0 * fixed_one - value_of(x) * bottom == rests.4
   prove rests.0.power(1) == rests.0 and bottom.power(1) == bottom
 }
 
 proof fn one_is_raised(overflow: u64, fraction: (Int, Int)) {
   claim is_raised((1, 0, 0, 0), overflow, fraction, 0)
-
-  unfold is_near_power((1, 0, 0, 0), fraction, 0)
 }
 
 proof fn next_bit_adds(n: Int, bit: Int) {
@@ -155,27 +132,6 @@ proof fn product_loses_little(a: Limbs, b: Limbs) {
 
   claim are_limbs(x) and 0 <= loss <= 4 * fixed_one
   claim if a == (1, 0, 0, 0) or b == (1, 0, 0, 0) { loss == 0 }
-
-  (a0, a1, a2, a3) = (Int(a.0), Int(a.1), Int(a.2), Int(a.3))
-  (b0, b1, b2, b3) = (Int(b.0), Int(b.1), Int(b.2), Int(b.3))
-  limbs_multiply(a.0, b)
-  limbs_multiply(a.1, b)
-  limbs_multiply(a.2, b)
-  limbs_multiply(a.3, b)
-  fourth = a1 * b3 + a3 * b1 + a2 * b2
-  third = a0 * b3 + a3 * b0 + a1 * b2 + a2 * b1 + fourth / limb_base
-  second = a0 * b2 + a2 * b0 + a1 * b1 + third / limb_base
-  first = a0 * b1 + a1 * b0 + second / limb_base
-  whole = a0 * b0 + first / limb_base
-  prove carried_product(a, b).3 == third
-  prove carried_product(a, b).2 == second
-  prove carried_product(a, b).1 == first
-  prove carried_product(a, b).0 == whole
-  prove x.0 == whole
-    and x.1 == first % limb_base
-    and x.2 == second % limb_base
-    and x.3 == third % limb_base
-  prove loss == ((fourth % limb_base) * limb_base + a2 * b3 + a3 * b2) * limb_base + a3 * b3
 }
 
 proof fn limbs_multiply(a: u64, b: Limbs) {
@@ -212,13 +168,11 @@ proof fn product_is_raised(
     return
   }
 
-  unfold is_near_power(a, fraction, m)
   unfold is_near_power(b, fraction, n)
   base = Ratio { top: fraction.0, bottom: fraction.1 }
   product_loses_little(a, b)
   ratio.powers_multiply(base, m, n)
   if m == 0 { prove a == (1, 0, 0, 0) }
-  if n == 0 { prove b == (1, 0, 0, 0) }
   loss = if m == 0 or n == 0 { 0 } else { 4 }
   errors_add(
     value_of(a),
@@ -249,16 +203,14 @@ proof fn errors_add(a: Int, x: Ratio, d: Int, b: Int, y: Ratio, e: Int, product:
   (p, q) = (x.top * fixed_one - a * x.bottom, y.top * fixed_one - b * y.bottom)
   (x_most, y_most, bottom) = (max(x.top, x.bottom), max(y.top, y.bottom), x.bottom * y.bottom)
   most = x_most * y_most
-  product_grows(x.top, x_most, y.top, y_most)
-  product_grows(x.bottom, x_most, y.bottom, y_most)
-  prove most == max(x.top * y.top, bottom)
   product_grows(x.top, x_most, q, e * y_most)
   product_grows(b * y.bottom, y_most * fixed_one, p, d * x_most)
   product_grows(a * b - product * fixed_one, loss * fixed_one, bottom, most)
+
+  // The shortfall is each factor's error times the other factor, plus what the product cut off.
   shortfall = x.top * y.top * fixed_one - product * bottom
   prove shortfall * fixed_one
     == x.top * q * fixed_one + b * y.bottom * p + (a * b - product * fixed_one) * bottom
-  prove 0 <= shortfall <= (d + e + loss) * most
 }
 
 proof fn product_grows(a: Int, more_a: Int, b: Int, more_b: Int) {
@@ -289,20 +241,8 @@ proof fn units_are_counted(x: Limbs, scale: u64) {
   claim Int(found.0) < (Int(x.0) + 1) * scale or scale == 0
 
   (upper, lower) = (scale >> limb_bits, scale & limb_mask)
-  prove scale == upper * limb_base + lower
   limbs_multiply(upper, x)
-  limbs_multiply(lower, x)
   (x0, x1, x2, x3, u, l) = (Int(x.0), Int(x.1), Int(x.2), Int(x.3), Int(upper), Int(lower))
-  prove limb_product(x.1, upper) == x1 * u
-    and limb_product(x.2, upper) == x2 * u
-    and limb_product(x.3, upper) == x3 * u
-  prove limb_product(x.1, lower) == x1 * l
-    and limb_product(x.2, lower) == x2 * l
-    and limb_product(x.3, lower) == x3 * l
-  second = x2 * l + x3 * u + (x3 * l) / limb_base
-  first = x1 * l + x2 * u + second / limb_base
-  prove x.0 *% scale == x0 * scale
-  prove found.1 == first % limb_base and found.0 == x0 * scale + x1 * u + first / limb_base
   prove value_of(x) * scale
     == x0 * scale * fixed_one
       + ((x1 * u * limb_base + x1 * l + x2 * u) * limb_base + x2 * l + x3 * u) * limb_base
@@ -356,10 +296,6 @@ proof fn fraction_lies(span: Span, lane: Lane, x: Ratio, is_strict: Bool, scale:
   claim x.scaled(scale.bottom, 1).lies(low, high, false) and -max_size <= low <= high <= max_size
   claim span.low(lane) *% scale.shift == low and span.high(lane) *% scale.shift == high
   claim lanes.is_quotient(span.low(lane), scale.shift, 1, span.size * scale.shift)
-
-  unfold span.holds(lane, x, is_strict)
-  unfold x.on_scale(span.places, span.divisor)
-  prove -span.size * scale.shift <= low <= high <= span.size * scale.shift
 }
 
 proof fn exponent_is_whole(
@@ -383,7 +319,6 @@ proof fn exponent_is_whole(
 
   fraction_lies(span, lane, y, is_strict, scale)
   prove count * scale.bottom == span.low(lane) * scale.shift
-  order_is_kept(y.top, count * y.bottom, scale.bottom)
 }
 
 proof fn power_holds(
@@ -433,14 +368,9 @@ proof fn power_holds(
     and 1 <= most.0 <= max_size
     and 1 <= most.1 <= max_size
   (first, last) = (Ratio { top: least.0, bottom: least.1 }, Ratio { top: most.0, bottom: most.1 })
-  prove not x.is_below(first) and not last.is_below(x) by { cases count < 0 }
-  ratio.powers_keep_order(first, x, n)
+  prove not x.is_below(first) and not last.is_below(x)
   ratio.powers_keep_order(x, last, n)
-  unfold is_near_power(low, least, n)
-  unfold is_near_power(high, most, n)
-  unfold bounds.encloses(k, low, high, n)
   (exact, units) = (x.power(n), 10.power(out.places))
-  unfold exact.on_scale(out.places, 1)
   prove out.units(exact) == exact.scaled(units, 1)
   if is_one {
     prove exact.top == exact.bottom by {
@@ -448,23 +378,16 @@ proof fn power_holds(
     }
   } else {
     is_below_high_end(last.power(n), value_of(high), Int(high.0), n, units, bounds.high(k))
-    ratio.order_is_transitive(first.power(n), exact, last.power(n))
     (floor, ceiling) = (
       Ratio { top: value_of(low), bottom: fixed_one },
       Ratio { top: bounds.high(k), bottom: units },
     )
     ratio.order_is_transitive(floor, first.power(n), exact)
-    ratio.order_is_transitive(exact, last.power(n), ceiling)
     ratio.order_is_transitive(floor, exact, last.power(n))
     ratio.order_is_transitive(floor, last.power(n), ratio.whole(Int(high.0) + 2))
-    prove low.0 <= high.0 + 1
     ratio.order_is_transitive(Ratio { top: bounds.low(k), bottom: units }, floor, exact)
-    prove exact.scaled(units, 1).lies(bounds.low(k), bounds.high(k), true)
     order_is_kept(bounds.low(k), bounds.high(k), exact.bottom)
   }
-
-  unfold out.holds(k, exact, t.is_strict)
-  unfold out.holds_power(t)
 }
 
 proof fn is_below_high_end(exact: Ratio, fixed: Int, whole: Int, n: Int, scale: Int, end: Int) {
@@ -479,15 +402,9 @@ proof fn is_below_high_end(exact: Ratio, fixed: Int, whole: Int, n: Int, scale: 
 
   most = max(exact.top, exact.bottom)
   product_grows(max(5 * n - 4, 0), 5 * n, most, most)
-  product_grows(5 * n, 5 * max_exponent, most, most)
-  order_is_kept(fixed, (whole + 1) * fixed_one, exact.bottom)
-  product_grows(whole, limb_base, exact.bottom, exact.bottom)
-  prove exact.top < (whole + 2) * exact.bottom
   product_grows(most, (whole + 2) * exact.bottom, scale, scale)
-  product_grows((whole + 2) * scale, max_size, exact.bottom, exact.bottom)
   product_grows(5 * n, 5 * n, most * scale, max_size * exact.bottom)
   order_is_kept(exact.top * fixed_one - fixed * exact.bottom, 5 * n * most, scale)
-  order_is_kept(fixed * scale + 5 * n * max_size, end * fixed_one, exact.bottom)
 }
 
 proof fn power_is_followed(out: Span, t: Trial, base: Number, exponent: Number, answer: Value) {
@@ -496,17 +413,10 @@ proof fn power_is_followed(out: Span, t: Trial, base: Number, exponent: Number, 
 
   claim out.holds_value(t.lane, answer, t.is_strict)
 
-  unfold out.holds_power(t)
-  if is_in(out.lost, t.lane) {
-    if answer is :number(number) { unfold out.holds(t.lane, ratio.of(number), t.is_strict) }
-    return
-  }
+  if is_in(out.lost, t.lane) { return }
 
   n = t.y.top / t.y.bottom
   x = if n < 0 { t.x.inverse() } else { t.x }
-  ratio.powers_multiply(x, n.abs(), 0)
-  prove x.bottom.power(n.abs()) > 0
-  prove value.is_fraction(answer, x.top.power(n.abs()), x.bottom.power(n.abs()))
   if answer is :number(number) {
     equal_ones_are_held(out, t.lane, x.power(n.abs()), ratio.of(number), t.is_strict)
   }

@@ -26,19 +26,9 @@ proof fn shortened_holds(
   claim short.holds(lane, x, is_strict)
 
   unfold long.holds(lane, x, is_strict)
-  unfold short.holds(lane, x, is_strict)
   if is_in(long.lost, lane) { return }
   bracket_is_within(divisor.bracket(low, 1), low, divisor.value, short.size)
   bracket_is_within(divisor.bracket(high, 1), high, divisor.value, short.size)
-  brackets_enclose(
-    long.units(x),
-    low,
-    high,
-    is_strict,
-    divisor.value,
-    divisor.bracket(low, 1),
-    divisor.bracket(high, 1),
-  )
   ratio.lies_rescaled(
     x,
     long.units(x),
@@ -50,33 +40,6 @@ proof fn shortened_holds(
     short.high(lane),
     is_strict,
   )
-}
-
-proof fn brackets_enclose(
-  x: Ratio,
-  low: Int,
-  high: Int,
-  is_strict: Bool,
-  divisor: Int,
-  first: (Int, Int),
-  last: (Int, Int),
-) {
-  require x.lies(low, high, is_strict),
-    is_bracket(first, low, divisor),
-    is_bracket(last, high, divisor)
-  claim x.scaled(1, divisor).lies(first.0, last.1, is_strict) and first.0 <= last.1
-
-  prove low <= high
-  prove first.0 * divisor * x.bottom <= low * x.bottom
-    and high * x.bottom <= last.1 * divisor * x.bottom
-
-  if low == high {
-    prove first.0 == last.0
-    prove if first.0 != last.1 {
-      first.0 * divisor * x.bottom < low * x.bottom
-        and high * x.bottom < last.1 * divisor * x.bottom
-    }
-  }
 }
 
 // On a common scale, a lane's ends are multiplied by its factor, and no word overflows.
@@ -99,7 +62,6 @@ pub proof fn holds_on_scale(
   claim a.low(lane) *% factor == low and a.high(lane) *% factor == high
 
   unfold a.holds(lane, x, is_strict)
-  prove a.units(x).scaled(factor, 1).lies(low, high, is_strict)
   ratio.lies_rescaled(
     x,
     a.units(x),
@@ -146,13 +108,9 @@ proof fn sum_holds(out: Span, operator: Operator, a: Span, b: Span, scale: Commo
   claim out.holds_linear(operator, t)
 
   y = if operator is :add { t.y } else { t.y.negated() }
-  unfold out.holds_linear(operator, t)
-  unfold out.holds(k, t.x.plus(y), t.is_strict)
   if is_in(out.lost, k) { return }
-  prove not is_in(a.lost, k) and not is_in(b.lost, k)
   holds_on_scale(a, k, t.x, t.is_strict, x_factor, out.places, out.divisor)
   holds_on_scale(b, k, t.y, t.is_strict, y_factor, out.places, out.divisor)
-  ratio.scale_keeps_sums(t.x, t.y, out.places, out.divisor)
   ratio.scale_keeps_sums(t.x, y, out.places, out.divisor)
   given = scale.box(a, b, k, t.is_strict)
   box = if operator is :add {
@@ -175,9 +133,6 @@ proof fn sum_holds(out: Span, operator: Operator, a: Span, b: Span, scale: Commo
 proof fn ends_add(box: Box, x: Ratio, y: Ratio) {
   require box.has(x, y)
   claim x.plus(y).lies(box.x_low + box.y_low, box.x_high + box.y_high, box.is_strict)
-
-  ratio.lies_over_both(x, y, box.x_low, box.x_high, box.is_strict)
-  ratio.lies_over_both(y, x, box.y_low, box.y_high, box.is_strict)
 }
 
 proof fn compared_holds(
@@ -203,11 +158,9 @@ proof fn compared_holds(
 
   claim out.holds_linear(operator, t)
 
-  unfold out.holds_linear(operator, t)
   unfold out.holds(k, t.x, t.is_strict)
   unfold out.holds(k, t.y, t.is_strict)
   if is_in(out.lost, k) { return }
-  prove not is_in(a.lost, k) and not is_in(b.lost, k)
   holds_on_scale(a, k, t.x, t.is_strict, x_factor, scale.places, scale.divisor)
   holds_on_scale(b, k, t.y, t.is_strict, y_factor, scale.places, scale.divisor)
   ratio.scale_keeps_order(t.x, t.y, scale.places, scale.divisor)
@@ -220,7 +173,6 @@ proof fn compared_holds(
     t.y.on_scale(scale.places, scale.divisor),
     scale.size,
   )
-  cases operator
 }
 
 proof fn ends_compare(operator: Operator, box: Box, x: Ratio, y: Ratio, size: Magnitude) {
@@ -246,8 +198,6 @@ proof fn ends_compare(operator: Operator, box: Box, x: Ratio, y: Ratio, size: Ma
   }
 
   (first, second) = (x.scaled(y.bottom, y.bottom), y.scaled(x.bottom, x.bottom))
-  ratio.lies_over_both(x, y, box.x_low, box.x_high, box.is_strict)
-  ratio.lies_over_both(y, x, box.y_low, box.y_high, box.is_strict)
   integers_compare(operator, box, first.top, second.top, x.bottom * y.bottom, size)
   if operator is :min | :max {
     if first.lies(low, high, box.is_strict) {
@@ -285,22 +235,13 @@ proof fn integers_compare(
   claim if operator is :less | :at_most | :equal | :unequal {
     0 <= low <= Int(is_true(operator, ratio.whole(x), ratio.whole(y))) <= high <= 1
   }
-
-  order_is_kept(box.x_low, box.y_low, bottom)
-  order_is_kept(box.x_low, box.y_high, bottom)
-  order_is_kept(box.x_high, box.y_low, bottom)
-  order_is_kept(box.x_high, box.y_high, bottom)
-  cases operator
 }
 
 pub proof fn equal_ones_are_held(span: Span, lane: Lane, x: Ratio, y: Ratio, is_strict: Bool) {
   require span.holds(lane, x, is_strict), x.equals(y)
   claim span.holds(lane, y, is_strict)
 
-  unfold span.holds(lane, x, is_strict)
-  unfold span.holds(lane, y, is_strict)
   if is_in(span.lost, lane) { return }
-  ratio.scale_keeps_order(x, y, span.places, span.divisor)
   ratio.equal_ones_lie_alike(
     span.units(x),
     span.units(y),
@@ -316,11 +257,7 @@ pub proof fn between_is_held(span: Span, lane: Lane, low: Ratio, x: Ratio, high:
 
   claim span.holds(lane, x, false)
 
-  unfold span.holds(lane, low, false)
-  unfold span.holds(lane, high, false)
-  unfold span.holds(lane, x, false)
   if is_in(span.lost, lane) { return }
-  ratio.scale_keeps_order(x, low, span.places, span.divisor)
   ratio.scale_keeps_order(high, x, span.places, span.divisor)
   ratio.order_is_transitive(ratio.whole(span.low(lane)), span.units(low), span.units(x))
   ratio.order_is_transitive(span.units(x), span.units(high), ratio.whole(span.high(lane)))
@@ -336,9 +273,6 @@ proof fn widened_holds(out: Span, before: Span, t: Trial, units: Magnitude) {
 
   claim out.holds(k, t.y, false)
 
-  unfold before.holds(k, t.x, false)
-  unfold before.is_near(t.x, t.y, units)
-  unfold out.holds(k, t.y, false)
   if is_in(out.lost, k) { return }
   (x, y) = (before.units(t.x), before.units(t.y))
   gap = y.plus(x.negated())
@@ -401,8 +335,6 @@ proof fn choice_holds(
   claim out.holds_choice(condition, a, b, t, is_true)
 
   taken = if is_true { t.x } else { t.y }
-  unfold out.holds_choice(condition, a, b, t, is_true)
-  unfold out.holds(k, taken, t.is_strict)
   if is_in(out.lost, k) or not condition.holds_truth(k, is_true) { return }
   if condition.high(k) != 0 {
     holds_on_scale(a, k, t.x, t.is_strict, scale.a_factor, scale.places, scale.divisor)
@@ -445,7 +377,6 @@ proof fn answer_is_followed(
 
   claim out.follows(operator, a, b, e)
 
-  unfold out.follows(operator, a, b, e)
   if not (a.holds_value(e.lane, e.left, e.is_strict)
       and b.holds_value(e.lane, e.right, e.is_strict)) {
     return
@@ -455,13 +386,11 @@ proof fn answer_is_followed(
   if e.left is :number(left) and e.right is :number(right) {
     t = Trial { lane: e.lane, x: ratio.of(left), y: ratio.of(right), is_strict: e.is_strict }
     prove t.is_held(a, b, groups)
-    unfold out.holds_linear(operator, t)
     if operator is :power {
       power_is_followed(out, t, left, right, e.answer)
     } else if e.answer is :number(answer) {
       answer_is_exact(operator, left, right, answer)
       if operator is not :less | :at_most | :equal | :unequal {
-        prove out.holds(e.lane, exact_answer(operator, t.x, t.y), e.is_strict) by { cases operator }
         equal_ones_are_held(
           out,
           e.lane,
@@ -470,8 +399,6 @@ proof fn answer_is_followed(
           e.is_strict,
         )
       }
-    } else {
-      prove operator is :divide and right.top() == 0 by { cases operator }
     }
   }
 }
@@ -503,6 +430,4 @@ proof fn answer_is_exact(operator: Operator, left: Number, right: Number, answer
     other = if picked == x { y } else { x }
     ratio.equals_is_transitive(picked, picked.scaled(other.bottom, other.bottom), ratio.of(answer))
   }
-
-  cases operator
 }
