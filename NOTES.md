@@ -35,3 +35,5 @@
 - The same files and options always give the same report.
 - A number that goes on is cut off and ends with `...`. It's never rounded for display.
 - An expression nested more than 1,000 deep, or more than 65,535 places, is refused.
+- If the program finds that it has contradicted itself, it stops with exit code 101, and doesn't
+  print that finding.

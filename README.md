@@ -46,7 +46,7 @@ several groups. Add the old system's answer to the samples, and run the command 
 | `--all` | Prints whole lists, which otherwise stop at 10 items. |
 
 The exit code is 0 if something fits, 1 if nothing does, 2 for a mistake in the command or a file,
-and 3 if the report couldn't be written.
+and 3 if the report couldn't be written. A bug in the program gives 101.
 
 ## The formula
 Each line is a step, `NAME = EXPRESSION`, which can end with `round` and its choices. A step with no
@@ -101,22 +101,66 @@ fail to settle a row, as with cells of more than 16 digits, the whole job goes t
 at about the speed in the last column.
 
 ## What's proved, and what's tested
-**Proved,** for the full-length numbers that the plain search uses:
-- Adding, subtracting, multiplying, taking a reciprocal (which is how it divides) and comparing are
-  exact. A long sum uses a common divisor from the library, which is checked on every call.
+The arithmetic is proved. The search that uses it isn't: its answers are checked as the program
+runs, in part, and the rest is tested.
+
+### Proved
+**Full-length numbers**
+- Adding, subtracting, multiplying, dividing, whole powers, `min`, `max`, comparing and `if` are
+  exact, and are undefined just where they should be. Long sums and powers use a common divisor from
+  the library, which is checked on every call.
 - Each of the eight modes rounds a number as the table says, to any unit.
 
-**Only tested:**
-- The arithmetic, bounds and rounding in machine words, which decide nearly every row of an ordinary
-  job. They're compared with the full-length numbers, on generated cases.
-- The quick search gives just what the plain one does: the same explanations in the same groups, the
-  same closest candidates and the same suggested input. This too is on generated cases.
-- The survivors are exactly the candidates that reproduce every result. Nothing is closer than the
-  closest, and their failing rows are right. Each explanation gives the answer that it's listed
-  under for a suggested input, and those answers differ. These are compared with a plain model that
-  tries one candidate at a time, on generated cases. Large cases are spot-checked against Python's
-  `decimal`.
-- Powers, reading formulas and applying the right operation or rounding at each step, reading
-  the samples, and writing numbers and the report.
+**Machine words,** which decide nearly every row. In each of the 64 lanes:
+- For every operation, if the operands are within their bounds, then the exact answer is within its
+  bounds or the lane is marked as lost. So an overflow can't give a wrong number.
+- What a lane says about how a mode rounds it, or whether it matches a result, is true of the exact
+  number, unless the lane is marked as unsure.
+- The bounds on a step hold what any of its modes would give, to its unit, a finer one or none.
+- Cells that are put in lanes keep their values, even if they come from pages with different places.
+
+Each of these is about one operation. That the operations are chained in the right order, and that a
+lost or unsure row is replayed at full length, is only tested. So is that lanes seldom give up, and
+which units count as finer than which. The proofs also suppose one fact about floats, which is only
+tested: that `lanes.nearest` gives the nearest integer.
+
+**Digits**
+- The plain reader takes a cell if and only if it's a decimal, and gives its exact value and places.
+  A column that the quick reader takes has the exact value of each cell's text, and packing keeps it.
+  Finding where cells and rows begin is only tested.
+- A number is written either exactly, or as its true first digits and then `...`. That enough digits
+  are asked for, to give an input whole or to tell two answers apart, is only tested.
+
+**Groups and ranks**
+- Merging groups of candidates, or dividing one by a step's roundings, neither loses a candidate nor
+  adds one. The splitting that a row does is only tested.
+- The list of the closest stays in order, and drops an entry only when it's full of ones that are at
+  least as close. The size of a miss is exact. Counting an entry's failing rows is only tested.
+
+### Checked as the program runs
+Before anything that was found is printed, src/witness.stet works it out again, at full length. It's
+proved that if the witness agrees, each candidate really gives those answers, as src/meaning.stet
+defines that. If it disagrees, which takes a bug, the program stops with exit code 101.
+
+| What's printed | What the witness checks |
+|-|-|
+| A suggested input | Always, in full: there are at least two outcomes, their answers differ, and each explanation gives the answers that it's listed under. |
+| The explanations | That they all reproduce the first rows, as far as about half a millisecond goes. That covers the example above, but few rows of a large job, or none. |
+| The closest | That their first failing results really fail, with the answers shown, within the same time. |
+
+The witness starts from the formula and samples as they were read, and doesn't see the report's
+text. It can't notice a candidate that was left out.
+
+### Only tested
+- The explanations reproduce the rows that the witness doesn't reach, and none is left out. Every one
+  of them is under one of a suggested input's outcomes.
+- Nothing is closer than the closest, and they fail no other rows than those shown.
+- Reading formulas, and the words of the report.
+
+For these, the real command is run on generated jobs. Its printed report is read back, and compared
+with a plain model that tries one candidate at a time. The jobs have every operation, up to 7 steps,
+300 candidates and thousands of lines, and include numbers that fill or overflow a word and rows
+that words can't settle. The quick search is also compared with the plain one, down to its groups.
+Jobs with billions of candidates are spot-checked against Python's `decimal`.
 
 The search for a new input is a seeded random one. If it finds none, there may still be one.
