@@ -68,11 +68,16 @@ pub inline fn fill_pair(edit out: [Lanes; 2], groups: Groups, value: fn(Lane) ->
 
     var firsts = [0; 8], seconds = [0; 8]
     for k in 0..8 {
-      invariant every j in 8 * group..8 * group + k {
-        firsts[j - 8 * group] == value(j).0 and seconds[j - 8 * group] == value(j).1
-      }
+      invariant every j in 0..k { (firsts[j], seconds[j]) == value(8 * group + j) }
 
       (firsts[k], seconds[k]) = value(8 * group + k)
+    }
+
+    prove every k in 8 * group..8 * group + 8 {
+      firsts[k - 8 * group] == value(k).0 and seconds[k - 8 * group] == value(k).1
+    } by {
+      j = k - 8 * group
+      prove (firsts[j], seconds[j]) == value(8 * group + j)
     }
 
     store(edit out[0], group, firsts)

@@ -54,6 +54,19 @@ spec fn is_screened(top: Int, bottom: Int, inverse: F64, overflow: u64) -> Bool 
 proof fn whole_part_fits(top: Int, bottom: Int, overflow: u64) {
   require overflow >= limb_base or F64(top) * (1.0 / F64(bottom)) < F64(limb_base - 1)
   claim is_screened(top, bottom, 1.0 / F64(bottom), overflow)
+
+  unfold is_screened(top, bottom, 1.0 / F64(bottom), overflow)
+  if 1 <= top <= max_size and 1 <= bottom <= max_size and overflow < limb_base {
+    estimate_bounds_quotient(top, bottom)
+  }
+}
+
+// The estimate is off by far less than 1, so one that's below the largest limb is safe.
+proof fn estimate_bounds_quotient(top: Int, bottom: Int) {
+  require 1 <= top <= max_size,
+    1 <= bottom <= max_size,
+    F64(top) * (1.0 / F64(bottom)) < 1_073_741_823.0
+  claim top < limb_base * bottom
 }
 
 spec fn is_next_limb(
