@@ -10,6 +10,9 @@ from decimal import Decimal
 decimal.getcontext().prec = 3000
 random.seed(1)
 
+# In seconds. No run here should take a tenth of this.
+TIME_LIMIT = 30
+
 
 def to(value, places, mode=decimal.ROUND_HALF_UP):
     return value.quantize(Decimal(1).scaleb(-places), mode)
@@ -26,7 +29,7 @@ def run(formula, header, rows, exit_code=0):
         file.write(header + "\n")
         file.writelines(",".join(map(str, row)) + "\n" for row in rows)
     command = [os.environ["PROGRAM"], "formula", "samples.csv", "--all"]
-    done = subprocess.run(command, capture_output=True, text=True)
+    done = subprocess.run(command, capture_output=True, text=True, timeout=TIME_LIMIT)
     assert done.returncode == exit_code, (done.returncode, done.stdout[:2000], done.stderr)
     return done.stdout
 
@@ -58,15 +61,33 @@ def check_suggestion(report, system, result, truth):
     assert lists(report.split(f"If it gives {result} = {answer},")[1], truth), report
 
 
+INTEREST = """
+    daily = rate / 36500        round none or any to 5..9 places
+    per_day = balance * daily   round none or any to 2..6 places
+    interest = per_day * days   round none or any to 2..6 places
+    local = interest * exchange round none or any to 2..6 places
+    tax = local * 0.0825        round none or any to 2..6 places
+    total = local + tax         round any to 2..3 places
+"""
+INTEREST_HEADER = "rate,balance,days,exchange,total"
+
+
+def interest_system(rate, balance, days, exchange):
+    per_day = to(balance * to(rate / 36500, 7, decimal.ROUND_DOWN), 4)
+    local = to(to(per_day * days, 3, decimal.ROUND_HALF_EVEN) * exchange, 5)
+    return to(local + to(local * Decimal("0.0825"), 3, decimal.ROUND_UP), 2)
+
+
+def interest_rows(count):
+    rows = []
+    for _ in range(count):
+        inputs = [between(1000, 19999, 3), between(5000, 2000000, 2), between(1, 90, 0)]
+        inputs.append(between(5000, 20000, 4))
+        rows.append(inputs + [interest_system(*inputs)])
+    return rows
+
+
 def billions_of_candidates():
-    formula = """
-        daily = rate / 36500        round none or any to 5..9 places
-        per_day = balance * daily   round none or any to 2..6 places
-        interest = per_day * days   round none or any to 2..6 places
-        local = interest * exchange round none or any to 2..6 places
-        tax = local * 0.0825        round none or any to 2..6 places
-        total = local + tax         round any to 2..3 places
-    """
     truth = {
         "daily": ("down", 7),
         "per_day": ("half_up", 4),
@@ -76,26 +97,15 @@ def billions_of_candidates():
         "total": ("half_up", 2),
     }
 
-    def system(rate, balance, days, exchange):
-        per_day = to(balance * to(rate / 36500, 7, decimal.ROUND_DOWN), 4)
-        local = to(to(per_day * days, 3, decimal.ROUND_HALF_EVEN) * exchange, 5)
-        return to(local + to(local * Decimal("0.0825"), 3, decimal.ROUND_UP), 2)
-
-    rows = []
-    for _ in range(1000):
-        inputs = [between(1000, 19999, 3), between(5000, 2000000, 2), between(1, 90, 0)]
-        inputs.append(between(5000, 20000, 4))
-        rows.append(inputs + [system(*inputs)])
-
-    header = "rate,balance,days,exchange,total"
-    report = run(formula, header, rows)
+    rows = interest_rows(1000)
+    report = run(INTEREST, INTEREST_HEADER, rows)
     assert report.startswith("Replayed 1,853,699,216 candidates"), report
     assert lists(report.split("every result:")[1], truth), report
-    check_suggestion(report, system, "total", truth)
+    check_suggestion(report, interest_system, "total", truth)
 
     # With one result mistyped, the truth is among the closest, and fails just that row.
     rows[500][-1] += 1
-    closest = run(formula, header, rows, exit_code=1).split("\n1. ")[1].split("\n2. ")[0]
+    closest = run(INTEREST, INTEREST_HEADER, rows, exit_code=1).split("\n1. ")[1].split("\n2. ")[0]
     assert "fail 1 of 1,000 rows" in closest and lists(closest, truth), closest
     assert re.search(rf"502 +total +{rows[500][-1]} +{rows[500][-1] - 1} ", closest), closest
 
@@ -150,7 +160,14 @@ def a_million_rows():
     assert report.endswith("1 explanation reproduces every result:\n  fee  half_even to 2 places\n"), report
 
 
+def a_long_file_and_the_wrong_year():
+    formula = INTEREST.replace("36500", "36000")
+    report = run(formula, INTEREST_HEADER, interest_rows(120_000), exit_code=1)
+    assert re.search(r"\n1\. .* fail 11\d,\d+ of 120,000 rows", report), report[:2000]
+
+
 billions_of_candidates()
 groups_of_the_plain_search()
 thousands_of_digits()
 a_million_rows()
+a_long_file_and_the_wrong_year()
