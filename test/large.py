@@ -4,6 +4,7 @@ import decimal
 import os
 import random
 import re
+import resource
 import subprocess
 from decimal import Decimal
 
@@ -166,8 +167,33 @@ def a_long_file_and_the_wrong_year():
     assert re.search(r"\n1\. .* fail 11\d,\d+ of 120,000 rows", report), report[:2000]
 
 
+def cpu_seconds(formula, rows):
+    before = resource.getrusage(resource.RUSAGE_CHILDREN).ru_utime
+    run(formula, INTEREST_HEADER, rows, exit_code=1)
+    return resource.getrusage(resource.RUSAGE_CHILDREN).ru_utime - before
+
+
+def the_closest_take_time_in_proportion_to_the_rows():
+    """That holds whether the formula, its roundings or the results are what's wrong."""
+    rows = interest_rows(80_000)
+
+    def a_cent_out(share):
+        return [row[:-1] + [row[-1] + Decimal("0.01") * (random.random() < share)] for row in rows]
+
+    for formula, all_rows in [
+        (INTEREST, a_cent_out(0.02)),
+        (INTEREST, a_cent_out(0.25)),
+        (INTEREST.replace("0.0825", "0.0826"), rows),
+        (INTEREST.replace("5..9", "5..6"), rows),
+    ]:
+        short, long = cpu_seconds(formula, all_rows[:8000]), cpu_seconds(formula, all_rows)
+        # Ten times the rows may take thirty times as long, and the extra second is for noise.
+        assert long < 30 * short + 1, (short, long)
+
+
 billions_of_candidates()
 groups_of_the_plain_search()
 thousands_of_digits()
 a_million_rows()
 a_long_file_and_the_wrong_year()
+the_closest_take_time_in_proportion_to_the_rows()
