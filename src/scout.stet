@@ -57,7 +57,8 @@ data Lead {
   split: Split? = none,
 }
 
-// A lead takes in more rows until this many are open.
+// A lead takes in more rows until this many are open, and one more for each that it may fail. If
+// it's divided before it has seen enough rows to be dropped, each part has to go through the rest.
 const open_rows_wanted = 192
 
 // Cores can't share a bound as they work, so they follow a few leads each and then compare notes.
@@ -139,7 +140,7 @@ fn Scout.follow(
 
 fn Scout.take_in_rows(self, edit block: Block, edit lead: Lead, max_failures: Size) {
   while lead.next_row < @row_count
-      and lead.open.size < open_rows_wanted
+      and lead.open.size < open_rows_wanted + max_failures
       and lead.failed.size <= max_failures {
     (first, count) = (lead.next_row, min(lane_count, @row_count - lead.next_row))
     block.load_run(@plan, @samples, first, count)
