@@ -47,11 +47,33 @@ fn Shortlist.add(edit self, take rows: List<Size>, take families: List<Family>) 
 // Candidates that fail just these rows, which are in order.
 pub data Finalist { rows: List<Size>, families: List<Family> }
 
+// The rows that a lead has failed, in no order. There can be a million, so its parts share them.
+type Failures { shared: List<Frozen<List<Size>>> = [], own: List<Size> = [], size: Size = 0 }
+
+// Fewer rows than this are quicker to copy than to share.
+const rows_worth_sharing = 256
+
+fn Failures.push(edit self, row: Size) {
+  @own.push(row)
+  @size += 1
+}
+
+fn Failures.share(edit self) {
+  if @own.size >= rows_worth_sharing { @shared.push(Frozen.of(replace(edit @own, []))) }
+}
+
+fn Failures.sorted(self) -> List<Size> {
+  var rows = copy @own
+  for run in @shared { rows.extend(run[..]) }
+  rows.sort()
+  rows
+}
+
 // A family, and what's known of the rows before `next_row`. Those that aren't listed are
 // reproduced.
 data Lead {
   family: Family,
-  failed: List<Size> = [],
+  failed: Failures = Failures {},
   open: List<Size> = [],
   next_row: Size = 0,
   split: Split? = none,
@@ -123,11 +145,11 @@ fn Scout.follow(
     @take_in_rows(edit engine.walk.block, edit lead, list.max_failures)
     if lead.failed.size > list.max_failures { continue }
     if lead.open.is_empty() {
-      lead.failed.sort()
-      list.add(take lead.failed, [take lead.family])
+      list.add(lead.failed.sorted(), [take lead.family])
       continue
     }
 
+    lead.failed.share()
     var parts = @divide(edit engine, lead)
     @try_open_rows(edit engine.walk.block, edit parts.0, lead.open[parts.1..], list.max_failures)
     parts.0.retain(part => part.failed.size <= list.max_failures)

@@ -32,3 +32,17 @@ test "the finalists fail just their rows, and no other candidate fails as few" (
     expect rows.size > cutoff or found.any(finalist => finalist.rows == rows)
   }
 }
+
+test "each part of a lead has the failures from before it was divided, and its own" {
+  before = each(3, rows_worth_sharing, 3 * rows_worth_sharing + 5)
+  var whole = Failures {}
+  for row in reverse 0..before {
+    whole.push(row)
+    whole.share()
+  }
+
+  var part = copy whole
+  part.push(before)
+  expect whole.size == before and whole.sorted() == List.filled_by(before, row => Size(row))
+  expect part.size == before + 1 and part.sorted() == whole.sorted() + [Size(before)]
+}
