@@ -191,9 +191,27 @@ def the_closest_take_time_in_proportion_to_the_rows():
         assert long < 30 * short + 1, (short, long)
 
 
+def three_years_of_unrounded_shares():
+    """Two partners split each month's gain by their capital, so their shares never change."""
+    formula = "a0 = a\nb0 = b\n"
+    for month in range(36):
+        formula += f"share{month} = a{month} / (a{month} + b{month})\n"
+        formula += f"a{month + 1} = a{month} + share{month} * gain\n"
+        formula += f"b{month + 1} = b{month} + (1 - share{month}) * gain\n"
+    formula += "capital = a36 round any to 2 places"
+
+    def system(a, b, gain):
+        return to(a + 36 * gain * a / (a + b), 2)
+
+    firms = [[between(10**5, 10**7, 2), between(10**5, 10**7, 2), between(100, 90000, 2)] for _ in range(3)]
+    report = run(formula, "a,b,gain,capital", [row + [system(*row)] for row in firms])
+    check_suggestion(report, system, "capital", {"capital": ("half_up", 2)})
+
+
 billions_of_candidates()
 groups_of_the_plain_search()
 thousands_of_digits()
 a_million_rows()
 a_long_file_and_the_wrong_year()
 the_closest_take_time_in_proportion_to_the_rows()
+three_years_of_unrounded_shares()
