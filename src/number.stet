@@ -12,9 +12,14 @@ pub type Word = i128 where -word_limit < it < word_limit
 pub type Scale = Word where it > 0
 
 pub data Short { units: Word, scale: Scale }
-pub data Long { units: Integer, scale: Integer } where scale.sign() > 0
 
-// Fractions aren't reduced, so compare numbers with `equals` and never with `==`.
+// `base_bits` is the length of the longest number that this one was worked out from, counting only
+// those that were read, rounded, raised to a power or reduced.
+pub data Long { units: Integer, scale: Integer, base_bits: Size } where scale.sign() > 0
+
+const short_bits = 256
+
+// Fractions are seldom reduced, so compare numbers with `equals` and never with `==`.
 pub type Number = short(Short) | long(Frozen<Long>)
 
 // In claims, a number is the fraction top / bottom, whichever form it has.
@@ -37,7 +42,7 @@ pub spec fn Number.bottom(self) -> Int {
 pub fn Number.whole(n: Int) -> Number { :short(Short { units: n, scale: 1 }) }
 
 // Returns `units / scale`, in the short form if it fits.
-pub fn Number.scaled(take units: Integer, take scale: Integer) -> Number {
+pub fn Number.scaled(take units: Integer, take scale: Integer, base_bits: Size? = none) -> Number {
   require scale.sign() > 0
   claim result.top() == (old units).value() and result.bottom() == (old scale).value()
 
@@ -45,7 +50,30 @@ pub fn Number.scaled(take units: Integer, take scale: Integer) -> Number {
     return :short(Short { units: word, scale: divisor })
   }
 
-  :long(Frozen.of(Long { units, scale }))
+  bits = base_bits else bits_in(units, scale)
+  :long(Frozen.of(Long { units, scale, base_bits: bits }))
+}
+
+fn bits_in(units: Integer, scale: Integer) -> Size {
+  units.magnitude.bit_length() + scale.magnitude.bit_length()
+}
+
+// Reducing a fraction takes far longer than a product does, and in most formulas nothing would
+// cancel. But if a chain like `x / (x + y)` were never reduced, each step would double its length.
+const max_growth = 4
+
+// Returns `units / scale`, which was worked out from `a` and `b`.
+fn worked_out(take units: Integer, take scale: Integer, a: Long, b: Long) -> Number {
+  require scale.sign() > 0
+  claim result.top() * (old scale).value() == (old units).value() * result.bottom()
+
+  base_bits = max(a.base_bits, b.base_bits)
+  if bits_in(units, scale) <= max_growth * base_bits {
+    return Number.scaled(units, scale, base_bits)
+  }
+
+  common = units.magnitude.gcd(scale.magnitude).to_integer()
+  Number.scaled(exact_quotient(units, common), exact_quotient(scale, common))
 }
 
 fn to_word(n: Integer) -> Word? { Word.of(try n.to_i128()) }
@@ -57,6 +85,7 @@ pub fn Number.to_long(self) -> Frozen<Long> {
     :short(short) => Frozen.of(Long {
       units: Integer.from_i128(short.units),
       scale: Integer.from_i128(short.scale),
+      base_bits: short_bits,
     })
     :long(long) => long
   }
@@ -94,7 +123,7 @@ pub fn Number.negated(self) -> Number {
 
   match self {
     :short(short) => :short(Short { ..short, units: -short.units })
-    :long(long) => Number.scaled(long.units.neg(), copy long.scale)
+    :long(long) => Number.scaled(long.units.neg(), copy long.scale, long.base_bits)
   }
 }
 
@@ -153,7 +182,7 @@ fn long_sum(left: Number, right: Number) -> Number {
   (a, b) = (left.to_long(), right.to_long())
   common = a.scale.magnitude.gcd(b.scale.magnitude).to_integer()
   (a_factor, b_factor) = (exact_quotient(b.scale, common), exact_quotient(a.scale, common))
-  Number.scaled(a.units.mul(a_factor).add(b.units.mul(b_factor)), a.scale.mul(a_factor))
+  worked_out(a.units.mul(a_factor).add(b.units.mul(b_factor)), a.scale.mul(a_factor), a, b)
 }
 
 fn exact_quotient(n: Integer, divisor: Integer) -> Integer {
@@ -164,8 +193,12 @@ fn exact_quotient(n: Integer, divisor: Integer) -> Integer {
   division.quotient
 }
 
+pub spec fn is_product(product: Number, a: Number, b: Number) -> Bool {
+  product.top() * a.bottom() * b.bottom() == a.top() * b.top() * product.bottom()
+}
+
 pub inline fn Number.times(self, other: Number) -> Number {
-  claim result.top() == @top() * other.top() and result.bottom() == @bottom() * other.bottom()
+  claim is_product(result, self, other)
 
   if self is :short(a)
       and other is :short(b)
@@ -178,8 +211,10 @@ pub inline fn Number.times(self, other: Number) -> Number {
 }
 
 fn long_product(left: Number, right: Number) -> Number {
+  claim is_product(result, left, right)
+
   (a, b) = (left.to_long(), right.to_long())
-  Number.scaled(a.units.mul(b.units), a.scale.mul(b.scale))
+  worked_out(a.units.mul(b.units), a.scale.mul(b.scale), a, b)
 }
 
 // Returns none for zero.
@@ -195,7 +230,7 @@ pub fn Number.reciprocal(self) -> Number? {
     }
     :long(long) => {
       units = if long.units.negative { long.scale.neg() } else { copy long.scale }
-      Number.scaled(units, long.units.abs())
+      Number.scaled(units, long.units.abs(), long.base_bits)
     }
   }
 }

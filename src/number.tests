@@ -50,10 +50,6 @@ fn Move.apply(self, x: Number, y: Number) -> Number {
   }
 }
 
-fn bits_in(top: Integer, bottom: Integer) -> Size {
-  top.magnitude.bit_length() + bottom.magnitude.bit_length()
-}
-
 test "no chain of steps makes its numbers far longer than they'd be in lowest terms" (seed: Int) {
   var rng = random.new(seed), needed = 256
   var numbers = List.filled_by(2, _ => over(Number.whole(1 + rng.below(9999)), Number.whole(100)))
