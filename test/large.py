@@ -208,6 +208,22 @@ def three_years_of_unrounded_shares():
     check_suggestion(report, system, "capital", {"capital": ("half_up", 2)})
 
 
+def a_term_that_stands_for_never():
+    """The old system's code for a loan that's never repaid isn't used as an exponent."""
+    formula = """
+        monthly = rate / 1200
+        payment = if months > 1200 then principal * monthly \
+            else principal * monthly / (1 - (1 + monthly) ^ -months)  round any to 2 places
+    """
+    rows = [["6.000", 360, "100000.00", "599.55"], ["6.000", 999999999, "1001.00", "5.01"]]
+    report = run(formula, "rate,months,principal,payment", rows)
+    assert "payment  half_up, half_ceiling to 2 places" in report, report
+
+    # A long cell sends each row to be replayed at full length.
+    rows[1][0] += "0" * 20
+    assert "payment  half_up, half_ceiling to 2 places" in run(formula, "rate,months,principal,payment", rows)
+
+
 billions_of_candidates()
 groups_of_the_plain_search()
 thousands_of_digits()
@@ -215,3 +231,4 @@ a_million_rows()
 a_long_file_and_the_wrong_year()
 the_closest_take_time_in_proportion_to_the_rows()
 three_years_of_unrounded_shares()
+a_term_that_stands_for_never()
