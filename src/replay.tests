@@ -1,3 +1,4 @@
+import random { Rng }
 import ./digits
 import ./formula
 import ./samples
@@ -51,4 +52,45 @@ test "a rounding that leads to a division by zero fails the row" {
 test "a step that no result depends on splits nothing" {
   expect parts("a = x / 3 round any to 1..2 places\nb = x", "x,b\n1,1", 0)
     == ["any to 1..2 places; none gives 1, failing 0"]
+}
+
+// An expression, its value, and how many powers are on the way to that.
+data Branches { text: Text, answer: Int?, powers: Size }
+
+fn any_branches(depth: Size, edit rng: Rng) -> Branches {
+  if depth == 0 or rng.chance(0.2) {
+    answer = rng.below(1000)
+    return Branches { text: "min(x ^ 500, {answer})", answer, powers: 1 }
+  }
+
+  (left, yes, no) = (
+    any_branches(depth - 1, edit rng),
+    any_branches(depth - 1, edit rng),
+    any_branches(depth - 1, edit rng),
+  )
+
+  divisor = Int(rng.chance(0.9))
+  text = "(if {left.text} / {divisor} < 500 then {yes.text} else {no.text})"
+  if divisor == 0 { return Branches { text, answer: none, powers: left.powers } }
+  tested = left.answer else return Branches { ..left, text }
+  taken = if tested < 500 { yes } else { no }
+  Branches { text, answer: taken.answer, powers: left.powers + taken.powers }
+}
+
+test "only the powers in the branches that are taken are worked out" (seed: Int) {
+  var rng = random.new(seed)
+  (first, second) = (any_branches(3, edit rng), any_branches(1, edit rng))
+  parsed = formula.parse("a = {first.text}\nb = {second.text}")
+  plan = Plan.new(parsed, samples.parse("x,a,b\n2,1,1", parsed).result_columns)
+  all = Batch.of(plan, [family.every_candidate(parsed)])
+  var replay = Replay.new(plan), found = List<(List<Int?>, Size)>()
+  replay.run(plan, all, Row { inputs: [Number.whole(2)] }, part => {
+    answers = part.answers(plan).map(answer => {
+      if answer is :number(number) { number.to_integer()?.to_int() } else { none }
+    })
+
+    found.push((answers, part.values.count(value => value is :number(:long(_)))))
+  })
+
+  expect found == [([first.answer, second.answer], first.powers + second.powers)]
 }
