@@ -32,7 +32,11 @@ pub inline fn Node.evaluate(self, values: [Value]) -> Value {
   }
 }
 
-pub type Graph { pub readonly nodes: List<Node> = [], pub readonly names: Map<Text, Slot> = Map() }
+pub type Graph {
+  pub readonly nodes: List<Node> = [],
+  pub readonly names: Map<Text, Slot> = Map(),
+  gate: Slot? = none,  // inside a branch of an `if`, a node that's 1 if it's taken, and otherwise 0
+}
 
 pub fn Graph.new() -> Graph { Graph {} }
 
@@ -115,7 +119,10 @@ fn Graph.parse_factor(edit self, edit input: Scanner) -> Slot {
 
   base = @parse_term(edit input)
   if not input.eat_token("^") { return base }
-  exponent = @parse_factor(edit input)
+  var exponent = @parse_factor(edit input)
+
+  // A replay works out both branches of an `if`, and a power that isn't wanted could take hours.
+  if @gate is some(gate) { exponent = @add(:operation(:multiply, exponent, gate)) }
   @add(:operation(:power, base, exponent))
 }
 
@@ -164,10 +171,21 @@ fn Graph.parse_call(edit self, edit input: Scanner, function: Str) -> Slot {
 fn Graph.parse_choice(edit self, edit input: Scanner) -> Slot {
   condition = @parse_comparison(edit input)
   expect_keyword(edit input, "then")
-  if_true = @parse(edit input)
+  if_true = @parse_branch(edit input, condition, true)
   expect_keyword(edit input, "else")
-  if_false = @parse(edit input)
+  if_false = @parse_branch(edit input, condition, false)
   @add(:choice(condition, if_true, if_false))
+}
+
+// Parses the branch that's taken if the condition is `wanted`.
+fn Graph.parse_branch(edit self, edit input: Scanner, condition: Slot, wanted: Bool) -> Slot {
+  outer = @gate
+  open = outer else @add(:constant(Number.whole(1)))
+  shut = @add(:constant(Number.whole(0)))
+  @gate = @add(if wanted { :choice(condition, open, shut) } else { :choice(condition, shut, open) })
+  slot = @parse(edit input)
+  @gate = outer
+  slot
 }
 
 fn Graph.parse_comparison(edit self, edit input: Scanner) -> Slot {
