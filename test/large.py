@@ -32,7 +32,7 @@ def run(formula, header, rows, exit_code=0):
     command = [os.environ["PROGRAM"], "formula", "samples.csv", "--all"]
     done = subprocess.run(command, capture_output=True, text=True, timeout=TIME_LIMIT)
     assert done.returncode == exit_code, (done.returncode, done.stdout[:2000], done.stderr)
-    return done.stdout
+    return done.stdout + done.stderr
 
 
 def allows(roundings, mode, places):
@@ -224,6 +224,16 @@ def a_term_that_stands_for_never():
     assert "payment  half_up, half_ceiling to 2 places" in run(formula, "rate,months,principal,payment", rows)
 
 
+def chain(step_count):
+    steps = [f"s{i + 1} = s{i} + 1" for i in range(step_count - 1)]
+    return "\n".join(steps) + f"\ny = s{step_count - 1} / 2 round up, down to 0 places"
+
+
+def too_many_steps():
+    refusal = run(chain(60_000), "s0,y", [[1, 30_000]], exit_code=2)
+    assert re.match(r"whichround: formula:\d+:1: .* steps", refusal), refusal
+
+
 billions_of_candidates()
 groups_of_the_plain_search()
 thousands_of_digits()
@@ -232,3 +242,4 @@ a_long_file_and_the_wrong_year()
 the_closest_take_time_in_proportion_to_the_rows()
 three_years_of_unrounded_shares()
 a_term_that_stands_for_never()
+too_many_steps()
