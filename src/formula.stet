@@ -43,8 +43,12 @@ type Draft {
 }
   claim are_separate(@steps) and every step in @steps { step.end <= @choices.size }
 
+// A replay takes a call for each step, and the stack holds about 50,000 of those.
+const max_steps = 20_000
+
 pub fn parse(text: Str) -> Formula {
   claim if succeeds { are_separate(result.steps) }
+  claim if succeeds { result.steps.size <= max_steps }
 
   var draft = Draft { graph: Graph.new() }
   for index, line in text.trim_prefix("\u{feff}").lines() {

@@ -229,6 +229,13 @@ def chain(step_count):
     return "\n".join(steps) + f"\ny = s{step_count - 1} / 2 round up, down to 0 places"
 
 
+def as_many_steps_as_are_allowed():
+    """The search, the hunt for an input and the witness each go through all of them."""
+    report = run(chain(20_000), "s0,y", [[1, 10_000], [5, 10_002]])
+    check_suggestion(report, lambda s0: to((s0 + 19_999) / 2, 0, decimal.ROUND_UP), "y", {"y": ("up", 0)})
+    assert "2 candidates fail 1 of 1 row" in run(chain(20_000), "s0,y", [[1, 5]], exit_code=1)
+
+
 def too_many_steps():
     refusal = run(chain(60_000), "s0,y", [[1, 30_000]], exit_code=2)
     assert re.match(r"whichround: formula:\d+:1: .* steps", refusal), refusal
@@ -242,4 +249,5 @@ a_long_file_and_the_wrong_year()
 the_closest_take_time_in_proportion_to_the_rows()
 three_years_of_unrounded_shares()
 a_term_that_stands_for_never()
+as_many_steps_as_are_allowed()
 too_many_steps()
