@@ -34,6 +34,7 @@
   it's tried from zero to twice that range's ends, and the report says if it's outside the samples.
 - The same files and options always give the same report.
 - A number that goes on is cut off and ends with `...`. It's never rounded for display.
-- An expression nested more than 1,000 deep, or more than 65,535 places, is refused.
+- More than 20,000 steps, more than 65,535 places, or an expression nested more than 1,000 deep, is
+  refused.
 - If the program finds that it has contradicted itself, it stops with exit code 101, and doesn't
   print that finding.

@@ -35,6 +35,9 @@ pub data Mistake { line: Int, column: Int, message: Text }
 
 data Declaration { range: Range, line: Int }
 
+// A replay takes a call for each step, and the stack holds about 50,000 of those.
+const max_steps = 20_000
+
 type Draft {
   graph: Graph,
   steps: List<Step> = [],
@@ -42,9 +45,7 @@ type Draft {
   declarations: Map<Text, Declaration> = Map(),
 }
   claim are_separate(@steps) and every step in @steps { step.end <= @choices.size }
-
-// A replay takes a call for each step, and the stack holds about 50,000 of those.
-const max_steps = 20_000
+  claim @steps.size <= max_steps
 
 pub fn parse(text: Str) -> Formula {
   claim if succeeds { are_separate(result.steps) }
@@ -78,6 +79,10 @@ fn Draft.add_line(edit self, edit input: Scanner, line: Int) {
 }
 
 fn Draft.add_step(edit self, edit input: Scanner) {
+  if @steps.size == max_steps {
+    fail input.error("a formula can't have more than {max_steps.with_commas()} steps")
+  }
+
   start = input.offset()
   name = parse_name(edit input, "a step's name, or `input`")
   input.expect_token("=")
