@@ -53,3 +53,7 @@ test "rows keep their numbers and lines across pages" {
   expect samples.inputs_of(rows_per_page)[0].equals(Number.whole(rows_per_page))
   expect samples.input_columns[0].places == 1
 }
+
+test "a line with only spaces, or too few commas, is a blank row" {
+  expect mistake_in("price,count,total\n1,2,3\n{each(" ", "\t", ",")}\n") == "none"
+}
