@@ -80,6 +80,26 @@ test "a file that's read in pieces gives the same samples, or is refused as it i
   expect in_pieces == whole or (in_pieces is none and text.has('"'))
 }
 
+test "a blank row counts just as an empty line does, whatever its width and its place" (seed: Int) {
+  var rng = random.new(seed), with_blanks = "", with_empty = ""
+  for index in 0..2 + rng.below(6) {
+    while rng.chance(0.3) {
+      blanks = List.filled_by(1 + rng.below(6), _ => ["", " ", "\t", `""`][rng.below(4)])
+      with_blanks.add("{blanks.join(",")}\n")
+      with_empty.add("\n")
+    }
+
+    cells = List.filled_by(4, _ => any_cell(edit rng, 0.0))
+    line = if index == 0 { "total,note,price,count" } else { cells.join(",") }
+    with_blanks.add("{line}\n")
+    with_empty.add("{line}\n")
+  }
+
+  piece_size = [1, 10_000][rng.below(2)]
+  (in_pieces, whole) = both_ways(with_empty, piece_size)
+  expect whole is not none and both_ways(with_blanks, piece_size) == (in_pieces, whole)
+}
+
 test "each odd cell is taken as it is in a whole file" {
   cell = each(odd_cells)
   row = each("{cell},a,1,2", "3,{cell},1,2", "3,a,1,{cell}")
