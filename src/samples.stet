@@ -110,11 +110,31 @@ pub fn read_rows(text: Str, formula: Formula, ignored: [Text]) -> Samples {
 }
 
 fn read_pages(text: Str, formula: Formula, ignored: [Text]) -> Samples {
-  var reader = csv.named_reader(text, ',')
-  reader.rename_columns(name => name.trim())
-  var samples = match_columns(reader.names, formula, ignored, reader.line)
-  while samples.read_page(edit reader) is some(page) { samples.add_page(page) }
+  var reader = csv.reader(text, ',')
+  names = read_names(edit reader)
+  var samples = match_columns(names, formula, ignored, reader.line)
+  while samples.read_page(edit reader, names) is some(page) { samples.add_page(page) }
   samples
+}
+
+// A spreadsheet often leaves rows of bare commas, and an editor leaves lines of spaces.
+fn next_row(edit reader: csv.Reader) -> Bool {
+  while reader.next() {
+    if not reader.row.all(cell => cell.is_blank()) { return true }
+  }
+
+  false
+}
+
+fn read_names(edit reader: csv.Reader) -> List<Text> {
+  if not next_row(edit reader) { return [] }
+  names: List<Text> = reader.row.map(name => copy name.trim())
+  given = names.filter(name => not name.is_empty())
+  if Set.of(given).size < given.size {
+    fail csv.ParseError { line: reader.line, kind: :duplicate_column }
+  }
+
+  names
 }
 
 fn match_columns(names: [Text], formula: Formula, ignored: [Text], line: Int) -> Samples {
@@ -151,15 +171,17 @@ fn match_columns(names: [Text], formula: Formula, ignored: [Text], line: Int) ->
 }
 
 // Returns none if there are no more rows.
-fn Samples.read_page(self, edit reader: csv.Reader) -> Page? {
+fn Samples.read_page(self, edit reader: csv.Reader, names: [Text]) -> Page? {
   columns = @input_columns + @result_columns
   var numbers = List.filled(columns.size, List<Written?>()), lines = List<Size>()
-  while lines.size < rows_per_page and reader.next() {
-    // A spreadsheet often leaves rows of bare commas at the end.
-    if reader.row.all(cell => cell.is_blank()) { continue }
+  while lines.size < rows_per_page and next_row(edit reader) {
+    if reader.row.size != @width {
+      fail csv.ParseError { line: reader.line, kind: :wrong_cell_count }
+    }
+
     for i, column in columns {
       is_unknown = i >= @input_columns.size and reader.row[column.cell].is_blank()
-      numbers[i].push(if is_unknown { none } else { column.read(reader) })
+      numbers[i].push(if is_unknown { none } else { column.read(reader, names) })
     }
 
     lines.push(reader.line)
@@ -177,8 +199,8 @@ fn Samples.read_page(self, edit reader: csv.Reader) -> Page? {
   }
 }
 
-fn Column.read(self, reader: csv.Reader) -> Written {
-  (name, cell) = (reader.names[@cell][..], reader.row[@cell][..])
+fn Column.read(self, reader: csv.Reader, names: [Text]) -> Written {
+  (name, cell) = (names[@cell][..], reader.row[@cell][..])
   digits.parse(cell.trim()) else {
     message = "{name} should be a number such as -1234.50, but is \"{cell}\""
     fail Mistake { line: reader.line, message }
