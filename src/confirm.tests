@@ -37,6 +37,7 @@ test "a miss that isn't real is caught" {
   var fit = copy solve.closest(plan, rows, 1)[0]
   fit.misses[0].got = :number(Number.whole(each(1, 2)))
   expect misses(fit, plan, rows, usual_budget) fails Disagreement {}
+  expect closest(solve.closest(plan, rows, 1) + [fit], plan, rows) fails Disagreement {}
 }
 
 test "outcomes that are swapped, repeated or alone are caught" {

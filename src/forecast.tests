@@ -74,3 +74,13 @@ test "a block with a tie isn't passed, though one pair of bounds settles its las
   expect batch.size() >= families_for_shortcut
   expect expect_same_as_replay(plan, rows, engine, batch, 0) == lane_count
 }
+
+test "a last step that's a bare name is rounded anew for each family" {
+  parsed = formula.parse("a = x / 7 round up, down to 2..9 places\ny = a round down to 1 place")
+  rows = samples.parse("x,y\n{"1,0.1\n0.6999,0.1\n".repeat(2 * lane_count)}", parsed)
+  plan = Plan.new(parsed, rows.result_columns)
+  batch = model.one_at_a_time(plan, rows, Batch.of(plan, [family.every_candidate(parsed)]), [0], 0)
+  engine = Engine.new(plan, rows) else panic("these numbers are short")
+  expect batch.size() >= families_for_shortcut
+  expect expect_same_as_replay(plan, rows, engine, batch, 150) == block_count * lane_count
+}

@@ -47,6 +47,11 @@ test "each way in which words fall short makes its row unsure" {
   (formula_text, csv) = each(
     // The value is lost, on a scale that needs no rounding, and the result is blank.
     ("y = (0 - x) ^ 3 + z round up, down to 18 places", "x,z,y\n0.0000001,0,\n-1,0,1"),
+    // It's lost in a step that splits the family, though the result doesn't come from that.
+    (
+      "a = x * 1.{"0".repeat(29)}1 round up, down to 0 places\ny = if x > 5 then a else 0",
+      "x,y\n1,0",
+    ),
     // Its bounds are on both sides of a multiple, or of the result.
     ("y = 1 / x * x round up, down to 0 places", "x,y\n3,1"),
     ("y = 1 / x * x", "x,y\n3,1"),
@@ -64,6 +69,13 @@ test "each way in which words fall short makes its row unsure" {
   walk.block.load_run(plan, rows, 0, 1)
   expect walk.run(plan, Batch.of(plan, [family.every_candidate(parsed)]), 1, 100, _ => {})
   expect walk.unsure == 1
+}
+
+test "roundings to different units stay together just when they give the same value" {
+  parsed =
+    formula.parse("y = x round up, down to 0..1 places or up, down to multiples of 0.25, 0.3, 2")
+  rows = samples.parse("x,y\n{each("0.96", "0.04", "0.51", "1.49", "1.99", "-2.95")},1", parsed)
+  expect_same_parts(Plan.new(parsed, rows.result_columns), rows, 2)
 }
 
 test "a walk stops once it has too many parts" {
