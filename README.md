@@ -100,6 +100,10 @@ rows from a system that rounded only its last step, which left 1,916, took 2 s. 
 fail to settle a row, as with cells of more than 16 digits, the whole job goes to the plain search,
 at about the speed in the last column.
 
+If many rows fail, the time to find the closest grows in proportion to them. With the wrong year in
+the interest formula, 100,000 rows take 0.4 s and 85 MB, and a million take 6 s and 700 MB. NOTES.md
+names two kinds of job that can take hours.
+
 ## What's proved, and what's tested
 The arithmetic is proved. The search that uses it isn't: its answers are checked as the program
 runs, in part, and the rest is tested.
@@ -107,8 +111,8 @@ runs, in part, and the rest is tested.
 ### Proved
 **Full-length numbers**
 - Adding, subtracting, multiplying, dividing, whole powers, `min`, `max`, comparing and `if` are
-  exact, and are undefined just where they should be. Long sums and powers use a common divisor from
-  the library, which is checked on every call.
+  exact, and are undefined just where they should be. Long numbers are reduced by a common
+  divisor from the library, which is checked on every call.
 - Each of the eight modes rounds a number as the table says, to any unit.
 
 **Machine words,** which decide nearly every row. In each of the 64 lanes:
@@ -133,7 +137,8 @@ tested: that `lanes.nearest` gives the nearest integer.
 
 **Groups and ranks**
 - Merging groups of candidates, or dividing one by a step's roundings, neither loses a candidate nor
-  adds one. The splitting that a row does is only tested.
+  adds one. The splitting that a row does is only tested. So are the counts that are printed, which
+  rely on no candidate being in two groups.
 - The list of the closest stays in order, and drops an entry only when it's full of ones that are at
   least as close. The size of a miss is exact. Counting an entry's failing rows is only tested.
 
@@ -156,8 +161,10 @@ text. It can't notice a candidate that was left out.
   of them is under one of a suggested input's outcomes.
 - Nothing is closer than the closest, and they fail no other rows than those shown.
 - Reading formulas, and the words of the report.
+- How long a job takes, that fractions stay short, and that a power isn't worked out in a branch
+  that isn't taken.
 
-For these, the real command is run on generated jobs. Its printed report is read back, and compared
+For the answers, the real command is run on generated jobs. Its printed report is read back, and compared
 with a plain model that tries one candidate at a time. The jobs have every operation, up to 7 steps,
 300 candidates and thousands of lines, and include numbers that fill or overflow a word and rows
 that words can't settle. The quick search is also compared with the plain one, down to its groups.

@@ -17,7 +17,7 @@ pub data Short { units: Word, scale: Scale }
 // those that were read, rounded, raised to a power or reduced.
 pub data Long { units: Integer, scale: Integer, base_bits: Size } where scale.sign() > 0
 
-const short_bits = 256
+const short_bits = 256  // for two words
 
 // Fractions are seldom reduced, so compare numbers with `equals` and never with `==`.
 pub type Number = short(Short) | long(Frozen<Long>)
@@ -188,7 +188,7 @@ fn long_sum(left: Number, right: Number) -> Number {
 fn exact_quotient(n: Integer, divisor: Integer) -> Integer {
   claim result.value() * divisor.value() == n.value()
 
-  division = n.div_rem_floor(divisor) else panic("a common divisor of scales isn't zero")
+  division = n.div_rem_floor(divisor) else panic("a common divisor isn't zero")
   if not division.remainder.is_zero() { panic("a common divisor leaves no remainder") }
   division.quotient
 }
