@@ -164,10 +164,10 @@ text. It can't notice a candidate that was left out.
 - How long a job takes, that fractions stay short, and that a power isn't worked out in a branch
   that isn't taken.
 
-For the answers, the real command is run on generated jobs. Its printed report is read back, and compared
-with a plain model that tries one candidate at a time. The jobs have every operation, up to 7 steps,
-300 candidates and thousands of lines, and include numbers that fill or overflow a word and rows
-that words can't settle. The quick search is also compared with the plain one, down to its groups.
-Jobs with billions of candidates are spot-checked against Python's `decimal`.
+For the answers, the real command is run on generated jobs. Its printed report is read back, and
+compared with a plain model that tries one candidate at a time. The jobs have every operation, up to
+7 steps, 300 candidates and thousands of lines, and include numbers that fill or overflow a word and
+rows that words can't settle. The quick search is also compared with the plain one, down to its
+groups. Jobs with billions of candidates are spot-checked against Python's `decimal`.
 
 The search for a new input is a seeded random one. If it finds none, there may still be one.
