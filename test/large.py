@@ -135,23 +135,30 @@ def groups_of_the_plain_search():
     assert sizes == expected.split(), sizes
 
 
+LOAN = """
+    monthly = rate / 1200            round none or any to 6..14 places
+    growth = (1 + monthly) ^ months  round none or any to 6..14 places
+    payment = principal * monthly * growth / (growth - 1)  round any to 2 places
+"""
+LOAN_HEADER = "rate,months,principal,payment"
+LOAN_TRUTH = {"monthly": ("half_up", 9), "growth": ("down", 8), "payment": ("half_up", 2)}
+
+
+def loan_system(rate, months, principal):
+    monthly = to(rate / 1200, 9)
+    growth = to((1 + monthly) ** months, 8, decimal.ROUND_DOWN)
+    return to(principal * monthly * growth / (growth - 1), 2)
+
+
+def loan_rows(count):
+    loans = [[between(2000, 9000, 3), between(12, 360, 0), between(9, 900, -3) + 1] for _ in range(count)]
+    return [row + [loan_system(*row)] for row in loans]
+
+
 def thousands_of_digits():
-    formula = """
-        monthly = rate / 1200            round none or any to 6..14 places
-        growth = (1 + monthly) ^ months  round none or any to 6..14 places
-        payment = principal * monthly * growth / (growth - 1)  round any to 2 places
-    """
-    truth = {"monthly": ("half_up", 9), "growth": ("down", 8), "payment": ("half_up", 2)}
-
-    def system(rate, months, principal):
-        monthly = to(rate / 1200, 9)
-        growth = to((1 + monthly) ** months, 8, decimal.ROUND_DOWN)
-        return to(principal * monthly * growth / (growth - 1), 2)
-
-    loans = [[between(2000, 9000, 3), between(12, 360, 0), between(9, 900, -3) + 1] for _ in range(200)]
-    report = run(formula, "rate,months,principal,payment", [row + [system(*row)] for row in loans])
-    assert lists(report.split("every result:")[1], truth), report
-    check_suggestion(report, system, "payment", truth)
+    report = run(LOAN, LOAN_HEADER, loan_rows(200))
+    assert lists(report.split("every result:")[1], LOAN_TRUTH), report
+    check_suggestion(report, loan_system, "payment", LOAN_TRUTH)
 
 
 def a_million_rows():
@@ -224,6 +231,15 @@ def a_term_that_stands_for_never():
     assert "payment  half_up, half_ceiling to 2 places" in run(formula, "rate,months,principal,payment", rows)
 
 
+def one_wild_term_among_good_loans():
+    rows = loan_rows(19)
+    for months, principal in [(20260131, 250000), (250000, 360)]:
+        report = run(LOAN, LOAN_HEADER, rows + [["5.125", months, principal, "1361.22"]], exit_code=1)
+        closest = report.split("\n1. ")[1].split("\n2. ")[0]
+        assert "fail 1 of 20 rows" in closest and lists(closest, LOAN_TRUTH), closest
+        assert re.search(rf"21 +payment +1361.22 +an exponent too large .* months = {months},", closest), closest
+
+
 def chain(step_count):
     steps = [f"s{i + 1} = s{i} + 1" for i in range(step_count - 1)]
     return "\n".join(steps) + f"\ny = s{step_count - 1} / 2 round up, down to 0 places"
@@ -249,5 +265,6 @@ a_long_file_and_the_wrong_year()
 the_closest_take_time_in_proportion_to_the_rows()
 three_years_of_unrounded_shares()
 a_term_that_stands_for_never()
+one_wild_term_among_good_loans()
 as_many_steps_as_are_allowed()
 too_many_steps()
