@@ -145,3 +145,43 @@ test "a late row that's mistyped leaves no survivor" {
   expect survivors(plan, rows) == search.survivors(plan, rows)
   expect survivors(plan, rows).is_empty() == (late == "3,7")
 }
+
+// Half of these are at the limit or next to it, and the rest have up to 12 digits.
+fn any_exponent(edit rng: random.Rng) -> Int {
+  size = if rng.chance(0.5) { 99_999 + rng.below(3) } else { rng.below(10.pow(1 + rng.below(12))) }
+  if rng.chance(0.5) { size } else { -size }
+}
+
+// In each of these, y is 1 wherever it's defined. It depends on the power if c is 1, and not if
+// it's 0.
+const uses_of_a_power: List<Text> = [
+  "y = if c == 1 then abs(b ^ x) else 1 round up, down to 0 places",
+  "y = if c == 0 then 1 else if b ^ -x == 0 then 2 else 1 round up, down to 0 places",
+  "p = b ^ x round up, down to 2 places\ny = if c == 1 then p * 0 + 1 else 1",
+  "n = x round up, down to 0 places\np = b ^ n\ny = if c == 1 then max(p, 1) ^ 0 else 1",
+]
+
+test "a row fails just if a result there depends on an exponent over 100,000 in size" (seed: Int) {
+  var rng = random.new(seed), csv = "b,x,c,y\n1,1,1,1\n", failing = List<Size>()
+
+  // Lanes are only used if they settle most rows, and they can't raise a negative base.
+  odd_chance = [0.03, 1.0][rng.below(2)]
+  for row in 1..2 + rng.below(200) {
+    (base, exponent) = if rng.chance(odd_chance) {
+      ([1, 1, -1][rng.below(3)], any_exponent(edit rng))
+    } else {
+      (1, 12)
+    }
+
+    (is_taken, is_known) = (rng.chance(0.7), rng.chance(0.7))
+    csv.add("{base},{exponent},{Int(is_taken)},{if is_known { "1" } else { "" }}\n")
+    if is_taken and is_known and exponent.abs() > 100_000 { failing.push(row) }
+  }
+
+  (plan, rows) = loaded(uses_of_a_power[rng.below(uses_of_a_power.size)], csv)
+  expect survivors(plan, rows).is_empty() == not failing.is_empty()
+  for fit in closest(plan, rows, 1) + search.closest(plan, rows, 1) {
+    expect fit.misses.map(miss => miss.row) == failing
+    expect fit.misses.all(miss => miss.got is :undefined(:huge_exponent))
+  }
+}

@@ -53,7 +53,7 @@ pub spec fn is_fraction(answer: Value, top: Int, bottom: Int) -> Bool {
 pub spec fn is_power(answer: Value, base: Number, exponent: Number) -> Bool {
   if exponent.top() % exponent.bottom() != 0 { return answer is :undefined(:fractional_exponent) }
   n = exponent.top() / exponent.bottom()
-  if n <= -(1 << 32) or n >= 1 << 32 { return answer is :undefined(:huge_exponent) }
+  if n.abs() > 100_000 { return answer is :undefined(:huge_exponent) }
   if n >= 0 {
     is_fraction(answer, base.top().power(n), base.bottom().power(n))
   } else {

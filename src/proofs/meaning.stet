@@ -95,7 +95,7 @@ proof fn powers_agree(a: Number, b: Number, c: Number, d: Number, first: Value, 
   whole_ones_agree(ratio.of(b), ratio.of(d))
   whole_ones_agree(ratio.of(d), ratio.of(b))
   n = b.top() / b.bottom()
-  if b.top() % b.bottom() != 0 or n <= -(1 << 32) or n >= 1 << 32 { return }
+  if b.top() % b.bottom() != 0 or n.abs() > 100_000 { return }
   count = n.abs()
   power_of_product(a.top(), c.bottom(), count)
   power_of_product(c.top(), a.bottom(), count)
