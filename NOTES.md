@@ -8,11 +8,6 @@
 - SPEC.md doesn't say how explanations are grouped. Here the groups are those that the plain search
   happens to make, so that reports stay the same. If any grouping would do, most of src/sift.stet and
   src/stems.stet could go, and with them about half of the time to find the closest.
-- Should a power with millions of digits be refused? Here it's worked out, by rule 3, with no
-  warning. One loan whose months and principal are swapped takes 24 s, and one with a date for its
-  months takes far longer. The search for an input can also pick such an exponent, if the samples
-  have one as a code. Refusing would name the line at once, but needs a limit that SPEC.md doesn't
-  give.
 - Should a job with too many candidates be refused, or stop after a time? Here it runs until it's
   done. The tax on 10 invoice lines, each with 25 roundings, takes 3 s. Each further line multiplies
   that by about four.
@@ -20,7 +15,8 @@
 ## Rules that must always hold
 1. An explanation that's listed reproduces every result that I supplied, to the last digit.
 2. No explanation that reproduces all my results is left out.
-3. Nothing is rounded unless a candidate says so, however long the numbers get.
+3. A result that depends on an exponent of more than 100,000 in size is never reproduced. Up to that
+   size, nothing is rounded unless a candidate says so, however long the numbers get.
 4. A suggested input really gives the answers that are printed for it, and they differ.
 5. When nothing fits, no candidate is closer than the ones that I'm shown, and their failing rows
    are the rows that they really fail.
@@ -34,8 +30,7 @@
 - A comma in a formula always separates, so `multiples of 2,500` means 2 and 500.
 - A rounding that's listed twice, even as both `2 places` and `multiples of 0.01`, counts once.
 - A candidate fails a row if a result there depends on a division by zero, or on an exponent that
-  isn't whole or is 2^32 or more in size. A branch of an `if` that isn't taken doesn't count.
-  `0 ^ 0` is 1.
+  isn't whole or is too large. A branch of an `if` that isn't taken doesn't count. `0 ^ 0` is 1.
 - A row with several wrong results is one failing row. An undefined answer is the worst miss.
 - Candidates that fail in exactly the same way are one entry among the closest.
 - A suggested input is never one of the sample rows, and never makes an explanation undefined. It

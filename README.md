@@ -55,6 +55,9 @@ that isn't a step is an input, and `#` begins a comment.
 
 - **Expressions** have `+ - * /`, `^` with a whole exponent, `min(a, b)`, `max(a, b)`, `abs(a)`, and
   `if a < b then c else d`, with any of `< <= == != >= >`.
+- **An exponent** can be from -100,000 to 100,000, and one near that limit can take seconds. If a
+  result depends on a larger one, whatever the base, its row fails and is shown with "an exponent too
+  large to work out". A blank result, or a branch that isn't taken, doesn't count.
 - **Choices** are joined by `or`, as in
   `round none or half_up, down to 2, 4..6 places or any to multiples of 0.05`.
 - **A range,** such as `input balance from -500.00 to 9000.00`, says which values may be suggested

@@ -22,9 +22,14 @@ test "the budget covers every miss of a small job" {
   for fit in solve.closest(plan, rows, 3) { expect misses(fit, plan, rows, usual_budget / 3) == 12 }
 }
 
-test "a power with millions of digits isn't begun" {
-  (plan, rows) = loaded("y = x ^ 1000000 round down to 2 places", "x,y\n1.000001,2.71\n")
+test "a power with a million digits isn't begun" {
+  (plan, rows) = loaded("y = x ^ 100000 round down to 2 places", "x,y\n1.000001,1.10\n")
   expect survivors(solve.survivors(plan, rows), plan, rows) == 0
+}
+
+test "a miss is confirmed if its exponent is too large to work out" {
+  (plan, rows) = loaded("y = x ^ 100001 round down to 2 places", "x,y\n1.000001,1.10\n")
+  expect misses(solve.closest(plan, rows, 1)[0], plan, rows, usual_budget) == 1
 }
 
 test "an explanation that doesn't fit is caught" {

@@ -224,7 +224,7 @@ test "a formula at the edge of what words can hold still has its one explanation
 test "only the rows with an exponent that can't be used are failed" with scenarios {
   with_files(
     "y = b ^ x",
-    "b,x,y\n1,4294967295,1\n1,4294967296,1\n1,0.5,1\n1,1048576,1\n0,0,1\n0,-1,0",
+    "b,x,y\n1,100000,1\n1,4294967296,1\n1,0.5,1\n1,-100000,1\n0,0,1\n0,-1,0",
     () => {
       expect run_command("f s").stdout.ends_with("""
         1. 1 candidate fails 3 of 6 rows:

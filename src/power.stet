@@ -19,7 +19,6 @@ const zero: Fixed = [[0; 8]; 4]
 const limb_bits = 30
 const limb_base = 1 << limb_bits
 const limb_mask: u64 = limb_base - 1
-const max_exponent = 1 << 20
 
 spec fn Span.holds_power(self, t: Trial) -> Bool {
   opaque
@@ -159,7 +158,7 @@ inline fn Span.whole_numbers(self, edit out: Lanes, groups: Groups) -> Mask {
 // Returns 0 for a quotient that isn't whole, or is too large.
 inline fn usable_exponent(division: (Int, Int)) -> Int {
   (count, rest) = division
-  if (rest == 0) & (-max_exponent < count) & (count < max_exponent) { count } else { 0 }
+  if (rest == 0) & (-max_exponent <= count) & (count <= max_exponent) { count } else { 0 }
 }
 
 inline fn overflowed(overflows: Overflows, groups: Groups) -> Mask {

@@ -15,7 +15,7 @@ import ./lanes {
 }
 import ./number { Number, Short }
 import ./ratio { Box, Ratio, Saddle, order_is_kept }
-import ./value { Operator, Value }
+import ./value { Operator, Value, max_exponent }
 
 // A lane's number is its units over `divisor * 10^places`. Dividing by a constant only changes
 // `divisor`, so it's exact.

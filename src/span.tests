@@ -149,14 +149,14 @@ fn holds_high_powers(bases: [Int], exponents: [Int]) -> Bool {
   })
 }
 
-test "a power's bounds allow for all that's lost with an exponent near a million" (seed: Int) {
+test "a power's bounds allow for all that's lost with an exponent near the limit" (seed: Int) {
   var rng = random.new(seed)
-  reach = 10.pow(7 + rng.below(3))
+  reach = 10.pow(7 + rng.below(4))
   expect holds_high_powers(
     List.filled_by(lane_count, _ => tens[15] + (1 + rng.below(reach)) * [1, -1][rng.below(2)]),
     List.filled_by(
       lane_count,
-      _ => (max_exponent - 1 - rng.below(1 << 19)) * [1, -1][rng.below(2)],
+      _ => (max_exponent - rng.below(max_exponent / 2)) * [1, -1][rng.below(2)],
     ),
   )
 }
@@ -164,9 +164,9 @@ test "a power's bounds allow for all that's lost with an exponent near a million
 // What's lost takes each of these just below a whole number of units.
 test "a power that's barely above a whole number of units is within its bounds" {
   (base, exponent) = each(
-    (999_999_990_387_688, 1_000_000),
-    (1_000_000_010_348_241, -1_000_000),
-    (1_000_001_000_483_420, 1_000_000),
+    (999_999_972_267_373, 100_000),
+    (1_000_000_047_674_082, -100_000),
+    (1_000_009_123_834_690, 100_000),
     (999_999_000_191_795, 20_000),
   )
 
@@ -192,6 +192,8 @@ test ends_of {
   :power, "1.005", "360"                    => "6.02257521226321618 6.02257521226321619"
   :power, "1.005", "-360"                   => "0.166041928038323529 0.16604192803832353"
   :power, "2", "0.5"                        => "lost"
+  :power, "1", "100000"                     => "1 1"
+  :power, "1", "100001"                     => "lost"
   :power, "2", "30"                         => "lost"
 }
 

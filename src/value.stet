@@ -10,6 +10,9 @@ pub table Fault       | message: Str {
 // A fault spreads to whatever is computed from it, but not out of a branch that isn't taken.
 pub type Value = number(Number) | undefined(Fault)
 
+// A mistyped cell could otherwise ask for a power with millions of digits.
+pub const max_exponent = 100_000
+
 // A comparison gives 1 if it holds, and otherwise 0.
 pub type Operator =
   | add
@@ -96,7 +99,8 @@ fn raise(base: Number, exponent: Number) -> Value {
 
   whole = exponent.to_integer() else return :undefined(:fractional_exponent)
   count = whole.abs().to_int() else return :undefined(:huge_exponent)
-  power = base.power(u32.of(count) else return :undefined(:huge_exponent))
+  if count > max_exponent { return :undefined(:huge_exponent) }
+  power = base.power(count)
   if not whole.negative { return :number(power) }
   :number(power.reciprocal() else return :undefined(:division_by_zero))
 }

@@ -129,8 +129,8 @@ fn cost(node: Node, values: [Value?]) -> Int {
   :operation(operator, left, right) = node else return 1
   (:number(a), :number(b)) = (known(values, left), known(values, right)) else return 1
   if operator is not :power { return max(length(a), length(b)) }
-  exponent = u32.of(b.abs().to_integer()?.to_int() else 0) else 0
-  length(a) * (1 + Int(exponent))
+  exponent = b.abs().to_integer()?.to_int() else 0
+  if exponent > value.max_exponent { 1 } else { length(a) * (1 + exponent) }
 }
 
 fn length(number: Number) -> Int {
