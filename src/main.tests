@@ -338,6 +338,31 @@ test "an exponent of 100,001 in size fails its row, though the result is right" 
   })
 }
 
+test "the search for an input ends, though the samples have a code for their months"
+    with scenarios {
+  code = each("99999", "999999999")
+  formula_text = """
+    monthly = rate / 1200  round half_up to 6 places
+    owed = if months == {code} then principal else principal * (1 + monthly) ^ months  round down, floor to 2 places
+    """
+  rows = "6.00,12,1000.00,1061.67\n7.25,60,2500.00,3588.44\n6.00,{code},1500.00,1500.00\n"
+  with_files(formula_text, "rate,months,principal,owed\n{rows}", () => {
+    expect run_command("f s") == CommandResult {
+      stdout: """
+        Replayed 2 candidates against 3 results in 3 rows.
+
+        2 explanations reproduce every result:
+          monthly  half_up to 6 places
+          owed     down, floor to 2 places
+
+        No input that tells them apart was found in 100,000 tries, though there may be one.
+        Raise --tries, or allow other values by a line such as `input x from -500.00 to 500.00`.
+
+        """,
+    }
+  })
+}
+
 fn refusal(message: Str) -> CommandResult {
   CommandResult { exit_code: 2, stderr: "whichround: {message}\n" }
 }
