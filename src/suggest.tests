@@ -136,3 +136,48 @@ test "lanes lead to the same suggestion when only a few are probed" {
   expect describe(find(plan, rows, survivors, 100))
     == describe(find_with(none, plan, rows, survivors, 100))
 }
+
+// What becomes of a power whose exponent is x, or else is x under one explanation and x + 1 under
+// the other. The two explanations always differ if k is 1.
+table Power   | steps: Str {
+  used        | "y = 1 ^ -x * k / 2"
+  used_late   | "one = k / k\np = one ^ x round down to 2 places\ny = p * k / 2"
+  thrown_away | "p = 1 ^ x\ny = if k == 2 then p else k / 2"
+  not_taken   | "y = if k == 2 then 1 ^ x else k / 2"
+  not_needed  | "p = 1 ^ x\ny = k / 2"
+  rounded     | "n = x + k / 2 round floor, ceiling to 0 places\ny = 1 ^ n * (n - x)"
+}
+
+test "an input is passed over just if it would take an exponent over 2,000 in size" (seed: Int) {
+  var rng = random.new(seed)
+  size = [1999 + rng.below(3), 99_999 + rng.below(3), rng.below(10.pow(1 + rng.below(9)))]
+  x = size[rng.below(3)] * [1, -1][rng.below(2)]
+  power = each(Power.all)
+  is_suggested = match power {
+    :used | :used_late => x.abs() <= 2000
+    :thrown_away => x.abs() <= 2000 or x.abs() > 100_000
+    :not_taken | :not_needed => true
+    :rounded => max(x.abs(), (x + 1).abs()) <= 2000
+  }
+
+  ranges = "input x from {x} to {x}\ninput k from 1 to 1"
+  parsed = formula.parse("{ranges}\n{power.steps} round up, down to 0 places")
+  rows = samples.parse("x,k,y\n12,2,1\n", parsed)
+  plan = Plan.new(parsed, rows.result_columns)
+  survivors = search.survivors(plan, rows)
+  expect (find(plan, rows, survivors, 4) is not none) == is_suggested
+  expect (find_with(none, plan, rows, survivors, 4) is not none) == is_suggested
+}
+
+test "an input that's passed over doesn't hide the others that were tried with it" {
+  // Where x is over 2,000 the explanations all differ, so that would be the better input.
+  step =
+    "y = if x > 2000 then 1 ^ x / 7 else if x > 1500 then 0.25 else 1 round down to 1..4 places"
+  parsed = formula.parse("input x from 0 to 9999\n{step}")
+  rows = samples.parse("x,y\n12,1\n", parsed)
+  plan = Plan.new(parsed, rows.result_columns)
+  survivors = search.survivors(plan, rows)
+  found = find(plan, rows, survivors, 4000)
+  expect found?.inputs[0].to_integer()?.to_int() is some(x) and 1500 < x <= 2000
+  expect describe(found) == describe(find_with(none, plan, rows, survivors, 4000))
+}

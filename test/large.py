@@ -240,6 +240,28 @@ def one_wild_term_among_good_loans():
         assert re.search(rf"21 +payment +1361.22 +an exponent too large .* months = {months},", closest), closest
 
 
+def no_code_stalls_the_search_for_an_input():
+    """Nothing positive tells down from floor, so each search goes through all of its tries."""
+    for code in [999, 9999, 99999, 999999, 20260131, 999999999]:
+        for owed, answer in [
+            ("principal * (1 + monthly) ^ months", "1061.67"),
+            ("principal * monthly / (1 - (1 + monthly) ^ -months)", "86.06"),
+            ("principal * monthly * growth / (growth - 1)", "86.06"),
+        ]:
+            formula = f"""
+                monthly = rate / 1200  round half_up to 9 places
+                growth = (1 + monthly) ^ months
+                owed = if months == {code} then principal else {owed}  round down, floor to 2 places
+            """
+            rows = [["6.00", 12, "1000.00", answer], ["7.25", code, "1500.00", "1500.00"]]
+            report = run(formula, "rate,months,principal,owed", rows)
+            assert "No input that tells them apart was found in 100,000 tries" in report, report
+
+    # A row with no result stretches the range as a code does.
+    report = run(LOAN, LOAN_HEADER, loan_rows(19) + [["5.125", 20260131, 250000, ""]])
+    check_suggestion(report, loan_system, "payment", LOAN_TRUTH)
+
+
 def chain(step_count):
     steps = [f"s{i + 1} = s{i} + 1" for i in range(step_count - 1)]
     return "\n".join(steps) + f"\ny = s{step_count - 1} / 2 round up, down to 0 places"
@@ -266,5 +288,6 @@ the_closest_take_time_in_proportion_to_the_rows()
 three_years_of_unrounded_shares()
 a_term_that_stands_for_never()
 one_wild_term_among_good_loans()
+no_code_stalls_the_search_for_an_input()
 as_many_steps_as_are_allowed()
 too_many_steps()
