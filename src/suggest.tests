@@ -148,7 +148,7 @@ table Power   | steps: Str {
   rounded     | "n = x + k / 2 round floor, ceiling to 0 places\ny = 1 ^ n * (n - x)"
 }
 
-test "an input is passed over just if it would take an exponent over 2,000 in size" (seed: Int) {
+test "an input is passed over if it would take an exponent over 2,000 in size" (seed: Int) {
   var rng = random.new(seed)
   size = [1999 + rng.below(3), 99_999 + rng.below(3), rng.below(10.pow(1 + rng.below(9)))]
   x = size[rng.below(3)] * [1, -1][rng.below(2)]
@@ -167,6 +167,16 @@ test "an input is passed over just if it would take an exponent over 2,000 in si
   survivors = search.survivors(plan, rows)
   expect (find(plan, rows, survivors, 4) is not none) == is_suggested
   expect (find_with(none, plan, rows, survivors, 4) is not none) == is_suggested
+}
+
+test "an input is passed over if a short exponent would still make a very long power" {
+  // Both parts of the fraction 1.5 ^ 1000 come to 2,586 bits, and 773 times that is under
+  // 2,000,000.
+  (x, is_suggested) = each((773, true), (774, false), (-774, false))
+  step = "y = min((1.5 ^ 1000) ^ x, 0) + k / 2 round up, down to 0 places"
+  found =
+    suggestion_for("input x from {x} to {x}\ninput k from 1 to 1\n{step}", "x,k,y\n1,2,1\n", 1)
+  expect (found is not none) == is_suggested
 }
 
 test "an input that's passed over doesn't hide the others that were tried with it" {

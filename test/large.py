@@ -247,6 +247,7 @@ def no_code_stalls_the_search_for_an_input():
             ("principal * (1 + monthly) ^ months", "1061.67"),
             ("principal * monthly / (1 - (1 + monthly) ^ -months)", "86.06"),
             ("principal * monthly * growth / (growth - 1)", "86.06"),
+            ("principal * ((1 + rate / 36500) ^ 365) ^ months", "2054.31"),
         ]:
             formula = f"""
                 monthly = rate / 1200  round half_up to 9 places
