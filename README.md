@@ -38,6 +38,12 @@ The samples have the columns `balance,rate,days,fee`, and the report is:
 An explanation is one rounding from each line. Where not every combination fits, the report has
 several groups. Add the old system's answer to the samples, and run the command again.
 
+The search for an input passes over any that would take a long power under one of the explanations,
+and counts that as a try. A power is long if its exponent is more than 2,000 in size, or if the
+exponent times the length of its base, as a fraction, is more than 2,000,000 bits (about 600,000
+digits). One that's never worked out, in a branch that isn't taken or beyond the limit on exponents,
+doesn't count.
+
 | Option | What it does |
 |-|-|
 | `--ignore COLUMN` | Passes over a column, such as an invoice number. Can be repeated. |
@@ -166,6 +172,8 @@ text. It can't notice a candidate that was left out.
 - Reading formulas, and the words of the report.
 - How long a job takes, that fractions stay short, and that a power isn't worked out in a branch
   that isn't taken.
+- Which inputs the search passes over, and that a report is the same on every run. The program reads
+  no clock.
 
 For the answers, the real command is run on generated jobs. Its printed report is read back, and
 compared with a plain model that tries one candidate at a time. The jobs have every operation, up to

@@ -58,6 +58,11 @@ fn bits_in(units: Integer, scale: Integer) -> Size {
   units.magnitude.bit_length() + scale.magnitude.bit_length()
 }
 
+// Returns a bound on the length of the units and the scale together.
+pub fn Number.bits(self) -> Size {
+  if self is :long(long) { bits_in(long.units, long.scale) } else { short_bits }
+}
+
 // Reducing a fraction takes far longer than a product does, and in most formulas nothing would
 // cancel. But if a chain like `x / (x + y)` were never reduced, each step would double its length.
 const max_growth = 4

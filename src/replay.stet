@@ -7,7 +7,7 @@ import ./family { Family }
 import ./number { Number }
 import ./plan { Plan, Stage }
 import ./rounding { Modes, neighbors }
-import ./value { Value }
+import ./value { Value, is_long_power }
 
 // Families stored end to end, each with the number of rows that it has failed so far.
 pub type Batch { width: Size, modes: List<Modes> = [], pub readonly failures: List<Size> = [] }
@@ -65,7 +65,12 @@ pub inline fn Batch.run_end(self, stage: Stage, start: Size, limit: Size) -> Siz
 
 // `results` has an item for each result column, or is none if nothing is to be checked. A family
 // that has already failed `max_failures` rows is dropped at its first mismatch.
-pub data Row { inputs: [Number], results: [Number?]? = none, max_failures: Size = 0 }
+pub data Row {
+  inputs: [Number],
+  results: [Number?]? = none,
+  max_failures: Size = 0,
+  stops_at_long_power: Bool = false,
+}
 
 // Part of a family, all of whose candidates gave the same values, which are listed by slot.
 // `failures` includes this row.
@@ -81,8 +86,9 @@ data Piece { value: Value, choice: Size, modes: Modes }
 // Scratch space, which is reused from row to row.
 pub type Replay {
   values: List<Value>,
-  family: Family,            // the part being followed, as far as the current step
-  pieces: List<Piece> = [],  // a stack, with the pieces of each step on the way down
+  family: Family,                          // the part being followed, as far as the current step
+  pieces: List<Piece> = [],                // a stack, with the pieces of each step on the way down
+  pub readonly has_stopped: Bool = false,  // whether the last run was cut short by a long power
 }
 
 pub fn Replay.new(plan: Plan) -> Replay {
@@ -94,8 +100,9 @@ pub fn Replay.new(plan: Plan) -> Replay {
 
 // Calls `visit` on each part of each family in the batch, except those that are dropped.
 pub fn Replay.run(edit self, plan: Plan, batch: Batch, row: Row, visit: fn(Part)) {
+  @has_stopped = false
   for i, input in plan.formula.inputs { @values[input.slot] = :number(row.inputs[i]) }
-  @compute(plan, plan.first_nodes)
+  @compute(plan, row, plan.first_nodes)
   @walk(
     plan,
     batch,
@@ -105,8 +112,18 @@ pub fn Replay.run(edit self, plan: Plan, batch: Batch, row: Row, visit: fn(Part)
   )
 }
 
-inline fn Replay.compute(edit self, plan: Plan, slots: [Size]) {
-  for slot in slots { @values[slot] = plan.formula.nodes[slot].evaluate(@values) }
+inline fn Replay.compute(edit self, plan: Plan, row: Row, slots: [Size]) {
+  for slot in slots {
+    node = plan.formula.nodes[slot]
+    if row.stops_at_long_power
+        and node is :operation(:power, base, exponent)
+        and is_long_power(@values[base], @values[exponent]) {
+      @has_stopped = true
+      return
+    }
+
+    @values[slot] = node.evaluate(@values)
+  }
 }
 
 // The families at `start..end` in the batch, which agree on the first `depth` steps.
@@ -123,7 +140,7 @@ fn Replay.walk(edit self, plan: Plan, batch: Batch, row: Row, branch: Branch, vi
   }
 
   var start = branch.start
-  while start < branch.end {
+  while start < branch.end and not @has_stopped {
     end = batch.run_end(stage, start, branch.end)
     can_miss = batch.failures[start..end].any(failures => failures < row.max_failures)
     base = @pieces.size
@@ -134,7 +151,8 @@ fn Replay.walk(edit self, plan: Plan, batch: Batch, row: Row, branch: Branch, vi
       if has_missed and not can_miss { continue }
 
       @follow_piece(stage, at)
-      @compute(plan, stage.nodes)
+      @compute(plan, row, stage.nodes)
+      if @has_stopped { break }
       @walk(plan, batch, row, Branch { depth: branch.depth + 1, start, end, has_missed }, visit)
     }
 

@@ -103,12 +103,19 @@ fn Hunt.search(self, domains: [Domain], tries: Size) -> (List<Number>, List<Outc
   none
 }
 
+// Lanes only bound a power, so they let through trials that have to be passed over here.
 fn Hunt.best_of(self, take trials: List<Trial>) -> (List<Number>, List<Outcome>)? {
   trials.sort_by(trial => (trial.overlap, trial.length))
-  best = try trials.first_where(trial => not @samples.has_inputs(trial.inputs))
+  if trials.is_empty() { return none }
   var replay = Replay.new(@plan)
-  all = try outcomes_of(edit replay, @plan, Batch.of(@plan, @survivors), best.inputs)
-  (best.inputs, all.map(outcome => outcome.merged(@plan)))
+  batch = Batch.of(@plan, @survivors)
+  for trial in trials {
+    all = outcomes_of(edit replay, @plan, batch, trial.inputs)
+    if replay.has_stopped or @samples.has_inputs(trial.inputs) { continue }
+    return (trial.inputs, (try all).map(outcome => outcome.merged(@plan)))
+  }
+
+  none
 }
 
 // Returns the trials of each round that tell some probes apart.
@@ -171,7 +178,7 @@ fn Hunt.quick_round(
   trials
 }
 
-// Returns how many of the probes give each answer, or nothing if an answer is undefined.
+// Returns how many of the probes give each answer, or nothing if there are no outcomes.
 fn Hunt.shares(self, edit replay: Replay, probes: Batch, inputs: [Number]) -> List<Int> {
   (outcomes_of(edit replay, @plan, probes, inputs) else []).map(outcome => outcome.size(@plan))
 }
@@ -214,10 +221,10 @@ fn Hunt.skip_probes(self, edit rng: Rng) {
 }
 
 // Sorts the batch's candidates by their answers. Returns none if any answer is undefined, as
-// there's no telling what the old system would print then.
+// there's no telling what the old system would print then, or if it would take a long power.
 fn outcomes_of(edit replay: Replay, plan: Plan, batch: Batch, inputs: [Number]) -> List<Outcome>? {
   var outcomes = List<Outcome>(), answers = List<Number>(), is_defined = true
-  replay.run(plan, batch, Row { inputs }, part => {
+  replay.run(plan, batch, Row { inputs, stops_at_long_power: true }, part => {
     answers.clear()
     for slot in plan.result_slots {
       if part.values[slot] is :number(answer) { answers.push(answer) } else { is_defined = false }
@@ -232,7 +239,7 @@ fn outcomes_of(edit replay: Replay, plan: Plan, batch: Batch, inputs: [Number]) 
     outcomes[at].families.push(copy part.family)
   })
 
-  if is_defined { outcomes } else { none }
+  if is_defined and not replay.has_stopped { outcomes } else { none }
 }
 
 fn compare(a: [Number], b: [Number]) -> Int {

@@ -105,6 +105,18 @@ fn raise(base: Number, exponent: Number) -> Value {
   :number(power.reciprocal() else return :undefined(:division_by_zero))
 }
 
+// The search for an input may work out 100,000 powers, so it keeps to short ones. For loans of 600
+// months its exponents go up to 1,200. The limit on bits is for a long base, such as another power.
+const max_short_exponent = 2000
+const max_short_bits = 2_000_000
+
+// A power that's undefined isn't long, since it's never worked out.
+pub fn is_long_power(base: Value, exponent: Value) -> Bool {
+  (:number(a), :number(b)) = (base, exponent) else return false
+  count = b.abs().to_integer()?.to_int() else return false
+  count <= max_exponent and (count > max_short_exponent or count * a.bits() > max_short_bits)
+}
+
 pub fn choose(condition: Value, if_true: Value, if_false: Value) -> Value {
   claim match condition {
     :number(holds) => result == if holds.top() != 0 { if_true } else { if_false }
