@@ -23,14 +23,14 @@ def between(low, high, places):
     return Decimal(random.randint(low, high)).scaleb(-places)
 
 
-def run(formula, header, rows, exit_code=0):
+def run(formula, header, rows, exit_code=0, before=None):
     with open("formula", "w") as file:
         file.write(formula)
     with open("samples.csv", "w") as file:
         file.write(header + "\n")
         file.writelines(",".join(map(str, row)) + "\n" for row in rows)
     command = [os.environ["PROGRAM"], "formula", "samples.csv", "--all"]
-    done = subprocess.run(command, capture_output=True, text=True, timeout=TIME_LIMIT)
+    done = subprocess.run(command, capture_output=True, text=True, timeout=TIME_LIMIT, preexec_fn=before)
     assert done.returncode == exit_code, (done.returncode, done.stdout[:2000], done.stderr)
     return done.stdout + done.stderr
 
@@ -263,6 +263,14 @@ def no_code_stalls_the_search_for_an_input():
     check_suggestion(report, loan_system, "payment", LOAN_TRUTH)
 
 
+def a_slow_machine_gives_the_same_report():
+    def keep_to_one_core():
+        os.sched_setaffinity(0, [min(os.sched_getaffinity(0))])
+
+    rows = loan_rows(5) + [["5.125", 20260131, 250000, ""]]
+    assert run(LOAN, LOAN_HEADER, rows, before=keep_to_one_core) == run(LOAN, LOAN_HEADER, rows)
+
+
 def chain(step_count):
     steps = [f"s{i + 1} = s{i} + 1" for i in range(step_count - 1)]
     return "\n".join(steps) + f"\ny = s{step_count - 1} / 2 round up, down to 0 places"
@@ -290,5 +298,6 @@ three_years_of_unrounded_shares()
 a_term_that_stands_for_never()
 one_wild_term_among_good_loans()
 no_code_stalls_the_search_for_an_input()
+a_slow_machine_gives_the_same_report()
 as_many_steps_as_are_allowed()
 too_many_steps()
