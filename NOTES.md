@@ -1,16 +1,10 @@
 # Notes
 
 ## Open questions
-- SPEC.md doesn't say what "closest" means. Here it's the fewest failing rows, and then the smallest
-  worst miss.
-- SPEC.md doesn't say which inputs the old system accepts. Here a suggested input stays near the
-  samples, unless the formula gives a range for it.
-- SPEC.md doesn't say how explanations are grouped. Here the groups are those that the plain search
-  happens to make, so that reports stay the same. If any grouping would do, most of src/sift.stet and
-  src/stems.stet could go, and with them about half of the time to find the closest.
-- Should a job with too many candidates be refused, or stop after a time? Here it runs until it's
-  done. The tax on 10 invoice lines, each with 25 roundings, takes 3 s. Each further line multiplies
-  that by about four.
+- Do any loans compound daily for more than 2,000 days? "Loans of up to 600 months" is taken to mean
+  an exponent that counts months. The search passes over an exponent above 2,000, so a longer daily
+  loan is suggested a shorter term, or no input if the formula allows none. A limit that let 600
+  months of days through would let a code of 9999 months stall the search.
 
 ## Rules that must always hold
 1. An explanation that's listed reproduces every result that I supplied, to the last digit.
@@ -22,6 +16,7 @@
    are the rows that they really fail.
 6. A file that can't be understood is refused with the place of the mistake, and no result in it is
    silently skipped.
+7. The same files and options always give the same report, on a fast machine or a slow one.
 
 ## Other rules
 - A result is compared by its value: 1.5 reproduces 1.50, and 1.504 doesn't.
@@ -31,13 +26,18 @@
 - A rounding that's listed twice, even as both `2 places` and `multiples of 0.01`, counts once.
 - A candidate fails a row if a result there depends on a division by zero, or on an exponent that
   isn't whole or is too large. A branch of an `if` that isn't taken doesn't count. `0 ^ 0` is 1.
-- A row with several wrong results is one failing row. An undefined answer is the worst miss.
+- Closest means the fewest failing rows, and then the smallest worst miss. A row with several wrong
+  results is one failing row. An undefined answer is the worst miss.
+- Explanations may be grouped in any way, if the groups don't overlap, are about as few as the plain
+  search's, and are the same on every run.
 - Candidates that fail in exactly the same way are one entry among the closest.
 - A suggested input is never one of the sample rows, and never makes an explanation undefined. It
   separates explanations only by the steps that have a column in the samples.
 - An input with no range in the formula is first tried within its samples' range and places. Then
   it's tried from zero to twice that range's ends, and the report says if it's outside the samples.
-- The same files and options always give the same report.
+- The search for an input doesn't pass over a loan of up to 600 months that's compounded monthly,
+  unless its rate has hundreds of digits.
+- A job with very many candidates is neither refused nor timed out.
 - A number that goes on is cut off and ends with `...`. It's never rounded for display.
 - More than 20,000 steps, more than 65,535 places, or an expression nested more than 1,000 deep, is
   refused.

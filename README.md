@@ -62,8 +62,8 @@ that isn't a step is an input, and `#` begins a comment.
 - **Expressions** have `+ - * /`, `^` with a whole exponent, `min(a, b)`, `max(a, b)`, `abs(a)`, and
   `if a < b then c else d`, with any of `< <= == != >= >`.
 - **An exponent** can be from -100,000 to 100,000, and one near that limit can take seconds. If a
-  result depends on a larger one, whatever the base, its row fails and is shown with "an exponent too
-  large to work out". A blank result, or a branch that isn't taken, doesn't count.
+  result depends on a larger one, whatever the base, its row fails and is shown with "an exponent
+  too large to work out". A blank result, or a branch that isn't taken, doesn't count.
 - **Choices** are joined by `or`, as in
   `round none or half_up, down to 2, 4..6 places or any to multiples of 0.05`.
 - **A range,** such as `input balance from -500.00 to 9000.00`, says which values may be suggested
@@ -110,8 +110,16 @@ fail to settle a row, as with cells of more than 16 digits, the whole job goes t
 at about the speed in the last column.
 
 If many rows fail, the time to find the closest grows in proportion to them. With the wrong year in
-the interest formula, 100,000 rows take 0.4 s and 85 MB, and a million take 6 s and 700 MB. NOTES.md
-names two kinds of job that can take hours.
+the interest formula, 100,000 rows take 0.4 s and 85 MB, and a million take 6 s and 700 MB.
+
+No job is refused or timed out for being slow, and two things can make one so:
+- **Many rounded steps that add up to one result.** Their roundings can offset each other in so many
+  ways that few candidates are ruled out early. The tax on 10 invoice lines, each with 25 roundings,
+  takes 3 s, and each further line multiplies that by about four. List fewer roundings, or give the
+  steps in the middle a column.
+- **Long powers.** A row's power may be worked out in full for each rounding of its base. One loan of
+  90,000 months, with the 42,632 candidates above, takes 17 s. A search for an input that finds none
+  can take as long, if most of its powers are just short enough to be tried.
 
 ## What's proved, and what's tested
 The arithmetic is proved. The search that uses it isn't: its answers are checked as the program
@@ -120,8 +128,9 @@ runs, in part, and the rest is tested.
 ### Proved
 **Full-length numbers**
 - Adding, subtracting, multiplying, dividing, whole powers, `min`, `max`, comparing and `if` are
-  exact, and are undefined just where they should be. Long numbers are reduced by a common
-  divisor from the library, which is checked on every call.
+  exact, and are undefined just where they should be. For a power, that includes every exponent of
+  more than 100,000 in size. Long numbers are reduced by a common divisor from the library, which is
+  checked on every call.
 - Each of the eight modes rounds a number as the table says, to any unit.
 
 **Machine words,** which decide nearly every row. In each of the 64 lanes:
@@ -172,8 +181,7 @@ text. It can't notice a candidate that was left out.
 - Reading formulas, and the words of the report.
 - How long a job takes, that fractions stay short, and that a power isn't worked out in a branch
   that isn't taken.
-- Which inputs the search passes over, and that a report is the same on every run. The program reads
-  no clock.
+- Which inputs the search passes over, and that one core gives the same report as several.
 
 For the answers, the real command is run on generated jobs. Its printed report is read back, and
 compared with a plain model that tries one candidate at a time. The jobs have every operation, up to
