@@ -1,10 +1,9 @@
 # Notes
 
 ## Open questions
-- Do any loans compound daily for more than 2,000 days? "Loans of up to 600 months" is taken to mean
-  an exponent that counts months. The search passes over an exponent above 2,000, so a longer daily
-  loan is suggested a shorter term, or no input if the formula allows none. A limit that let 600
-  months of days through would let a code of 9999 months stall the search.
+- Is the start of a sample account a new account? It's taken to be one: a suggested account only has
+  to differ from each whole account in the samples. So it can be a sample loan's first few months,
+  if their results were blank.
 
 ## Rules that must always hold
 1. An explanation that's listed reproduces every result that I supplied, to the last digit.
@@ -17,6 +16,10 @@
 6. A file that can't be understood is refused with the place of the mistake, and no result in it is
    silently skipped.
 7. The same files and options always give the same report, on a fast machine or a slow one.
+8. An account's answers depend only on its own rows and their order, with the same rounding for a
+   step on every row. A candidate goes on from its own values, and never from a printed result.
+9. An explanation is listed if and only if it reproduces every result of every account.
+10. A suggested account really gives the differing answers that are printed for its last row.
 
 ## Other rules
 - A result is compared by its value: 1.5 reproduces 1.50, and 1.504 doesn't.
@@ -36,7 +39,16 @@
 - An input with no range in the formula is first tried within its samples' range and places. Then
   it's tried from zero to twice that range's ends, and the report says if it's outside the samples.
 - The search for an input doesn't pass over a loan of up to 600 months that's compounded monthly,
-  unless its rate has hundreds of digits.
+  unless its rate has hundreds of digits. It may pass over any exponent above 2,000, even for a loan
+  that's compounded daily.
+- The account's column may also be named by `--ignore`, which changes nothing.
+- A sum with several undefined terms shows the fault of the first. A sum in a branch that no row
+  takes isn't worked out, but it's still refused if it could depend on itself.
+- If several sums could depend on themselves, the refusal points to the first in the file.
+- A suggested account never makes an explanation undefined on any of its rows, in a step that has a
+  column. Accounts of every length are tried within the samples' ranges before any outside them.
+- Not every length of account is tried if there are too few tries for that, and a few tries may be
+  left over, since an account is only tried whole.
 - A job with very many candidates is neither refused nor timed out.
 - A number that goes on is cut off and ends with `...`. It's never rounded for display.
 - More than 20,000 steps, more than 65,535 places, or an expression nested more than 1,000 deep, is
