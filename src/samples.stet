@@ -31,7 +31,12 @@ pub type Samples {
   pub readonly width: Size,  // how many cells a row has, with those that are ignored
   pub readonly pages: List<Page> = [],
   pub readonly starts: List<Size> = [0],  // the first row of each page, and then the row count
+  account_cell: Size? = none,
+  pub readonly accounts: List<Account> = [],  // empty unless a column names them
 }
+
+// An account's rows, in the file's order.
+pub type Account = List<Size>
 
 pub data Mistake { line: Int, message: Text }
 
@@ -96,24 +101,39 @@ pub fn Samples.add_page(edit self, take page: Page) {
 
 fn Column.allow_for(edit self, cells: Cells) { @places = max(@places, cells.places()) }
 
-pub fn parse(text: Str, formula: Formula, ignored: [Text] = []) -> Samples {
-  samples = read_rows(text, formula, ignored)
+pub fn parse(
+  text: Str,
+  formula: Formula,
+  ignored: [Text] = [],
+  account_column: Text? = none,
+) -> Samples {
+  samples = read_rows(text, formula, ignored, account_column)
   if samples.result_count() == 0 { fail Mistake { line: 1, message: "no row has a result" } }
   samples
 }
 
 // Reads a header and any number of rows.
-pub fn read_rows(text: Str, formula: Formula, ignored: [Text]) -> Samples {
-  read_pages(text, formula, ignored) catch csv.ParseError(e) {
+pub fn read_rows(
+  text: Str,
+  formula: Formula,
+  ignored: [Text],
+  account_column: Text? = none,
+) -> Samples {
+  read_pages(text, formula, ignored, account_column) catch csv.ParseError(e) {
     fail Mistake { line: e.line, message: "{e.kind.message()}" }
   }
 }
 
-fn read_pages(text: Str, formula: Formula, ignored: [Text]) -> Samples {
+fn read_pages(text: Str, formula: Formula, ignored: [Text], account_column: Text?) -> Samples {
   var reader = csv.reader(text, ',')
   names = read_names(edit reader)
-  var samples = match_columns(names, formula, ignored, reader.line)
-  while samples.read_page(edit reader, names) is some(page) { samples.add_page(page) }
+  var samples = match_columns(names, formula, ignored, account_column, reader.line)
+  var accounts = Map<Text, Account>()
+  while samples.read_page(edit reader, names, edit accounts) is some(page) {
+    samples.add_page(page)
+  }
+
+  samples.accounts = accounts.values()
   samples
 }
 
@@ -137,7 +157,28 @@ fn read_names(edit reader: csv.Reader) -> List<Text> {
   names
 }
 
-fn match_columns(names: [Text], formula: Formula, ignored: [Text], line: Int) -> Samples {
+fn find_account_cell(names: [Text], formula: Formula, name: Str, line: Int) -> Size {
+  if formula.inputs.any(input => input.name == name)
+      or formula.steps.any(step => step.name == name) {
+    fail Mistake { line, message: "--by can't name {name}, which is an input or a step" }
+  }
+
+  names.find(name) else fail Mistake { line, message: "there's no column \"{name}\" for --by" }
+}
+
+fn match_columns(
+  names: [Text],
+  formula: Formula,
+  ignored: [Text],
+  account_column: Text?,
+  line: Int,
+) -> Samples {
+  account_cell = if account_column is some(name) {
+    some(find_account_cell(names, formula, name, line))
+  } else {
+    none
+  }
+
   var input_columns = List<Column>(), result_columns = List<Column>()
   for index, input in formula.inputs {
     if names.find(input.name) is some(cell) and not ignored.has(input.name) {
@@ -156,7 +197,7 @@ fn match_columns(names: [Text], formula: Formula, ignored: [Text], line: Int) ->
   // Passing over a column that's only misspelled would leave its results unchecked.
   used = Set.of((input_columns + result_columns).map(column => column.cell))
   for cell, name in names {
-    if used.has(cell) or ignored.has(name) { continue }
+    if used.has(cell) or ignored.has(name) or account_cell == cell { continue }
     fail Mistake {
       line,
       message: "the column \"{name}\" is neither an input nor a step: rename it, or pass --ignore",
@@ -167,16 +208,33 @@ fn match_columns(names: [Text], formula: Formula, ignored: [Text], line: Int) ->
     fail Mistake { line, message: "no column is named after a step, so there are no results" }
   }
 
-  Samples { input_columns, result_columns, width: names.size }
+  Samples { input_columns, result_columns, width: names.size, account_cell }
 }
 
-// Returns none if there are no more rows.
-fn Samples.read_page(self, edit reader: csv.Reader, names: [Text]) -> Page? {
+// Adds each row to its account, if it has one. Returns none if there are no more rows.
+fn Samples.read_page(
+  self,
+  edit reader: csv.Reader,
+  names: [Text],
+  edit accounts: Map<Text, Account>,
+) -> Page? {
   columns = @input_columns + @result_columns
   var numbers = List.filled(columns.size, List<Written?>()), lines = List<Size>()
   while lines.size < rows_per_page and next_row(edit reader) {
     if reader.row.size != @width {
       fail csv.ParseError { line: reader.line, kind: :wrong_cell_count }
+    }
+
+    if @account_cell is some(cell) {
+      name = reader.row[cell].trim()
+      if name.is_empty() {
+        fail Mistake {
+          line: reader.line,
+          message: "{names[cell]} is blank, so this row has no account",
+        }
+      }
+
+      accounts.get_or_insert(name, []).push(@row_count() + lines.size)
     }
 
     for i, column in columns {

@@ -57,3 +57,30 @@ test "rows keep their numbers and lines across pages" {
 test "a line with only spaces, or too few commas, is a blank row" {
   expect mistake_in("price,count,total\n1,2,3\n{each(" ", "\t", ",")}\n") == "none"
 }
+
+fn accounts_in(text: Str, column: Text = "id") -> Text {
+  samples = parse(text, invoice(), [], column) catch Mistake(e) { return "{e.line}: {e.message}" }
+  "{samples.accounts}"
+}
+
+test "rows with the same text are one account, wherever they are" {
+  rows = "007,1,1,\n7,1,1,2\n,,,\n 007 ,1,1,\na,1,1,\nA,1,1,\n\"7\",1,1,\n"
+  expect accounts_in("id,price,count,total\n{rows}") == "[[0, 2], [1, 5], [3], [4]]"
+}
+
+test "an account goes on across pages" {
+  text = "id,price,count,total\nA,1,1,1\n{"B,1,1,\n".repeat(rows_per_page)}A,1,1,\n"
+  expect accounts_in(text).starts_with("[[0, {rows_per_page + 1}], [1, 2, ")
+}
+
+test "a row with no account is refused" {
+  expect accounts_in("id,price,count,total\nA,1,1,1\n\n{each("", " ")},1,1,\n")
+    == "4: id is blank, so this row has no account"
+}
+
+test "the accounts' column has to be there, and can't be an input or a step" {
+  text = "\nid,price,count,total\nA,1,1,1\n"
+  expect accounts_in(text, "ID") == `2: there's no column "ID" for --by`
+  name = each("price", "net", "total")
+  expect accounts_in(text, name) == "2: --by can't name {name}, which is an input or a step"
+}
