@@ -279,7 +279,7 @@ pub fn Block.compute(edit self, plan: Plan, slots: [Slot]) {
 
 inline fn compute_node(node: expression.Node, edit out: Span, earlier: [Span], groups: Groups) {
   match node {
-    :constant(_) | :named => {}
+    :constant(_) | :named | :previous(_, _) | :last(_) => {}
     :operation(operator, left, right) => out.apply(operator, earlier[left], earlier[right], groups)
     :choice(condition, if_true, if_false) => {
       out.set_choice(earlier[condition], earlier[if_true], earlier[if_false], groups)

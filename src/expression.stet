@@ -1,4 +1,5 @@
 // Parses expressions into one flat list of nodes, in which each node comes after its operands.
+// Only what `previous` takes from the row before can come later.
 import scan { Scanner }
 import ./digits
 import ./number { Number }
@@ -12,12 +13,16 @@ pub type Node =
   | named  // an input or a step, whose value is filled in from outside
   | operation(Operator, Slot, Slot)
   | choice(condition: Slot, if_true: Slot, if_false: Slot)
+  | previous(source: Slot, first: Slot)  // `source` on the account's row before, or else `first`
+  | last(source: Slot)                   // `source` on the account's last row
 
 pub fn Node.operands(self) -> List<Slot> {
   match self {
     :constant(_) | :named => []
     :operation(_, left, right) => [left, right]
     :choice(condition, if_true, if_false) => [condition, if_true, if_false]
+    :previous(source, first) => [source, first]
+    :last(source) => [source]
   }
 }
 
@@ -25,6 +30,7 @@ pub inline fn Node.evaluate(self, values: [Value]) -> Value {
   match self {
     :constant(number) => :number(number)
     :named => panic("a name's value is given, and not computed")
+    :previous(_, _) | :last(_) => panic("a row by itself has no other rows to take a value from")
     :operation(operator, left, right) => apply(operator, values[left], values[right])
     :choice(condition, if_true, if_false) => {
       choose(values[condition], values[if_true], values[if_false])
@@ -32,13 +38,20 @@ pub inline fn Node.evaluate(self, values: [Value]) -> Value {
   }
 }
 
+// A sum's node, and its column in the line that it's on.
+pub data Sum { slot: Slot, column: Int }
+
 pub type Graph {
+  has_accounts: Bool,
   pub readonly nodes: List<Node> = [],
   pub readonly names: Map<Text, Slot> = Map(),
+  pub readonly mentioned: Set<Text> = Set(),  // in order, with names that `previous` is waiting for
+  pub readonly sums: List<Sum> = [],
+  unlinked: List<(Slot, Text)> = [],  // each `previous`, and the name that it takes
   gate: Slot? = none,  // inside a branch of an `if`, a node that's 1 if it's taken, and otherwise 0
 }
 
-pub fn Graph.new() -> Graph { Graph {} }
+pub fn Graph.new(has_accounts: Bool = false) -> Graph { Graph { has_accounts } }
 
 fn Graph.add(edit self, take node: Node) -> Slot {
   @nodes.push(node)
@@ -50,7 +63,17 @@ pub fn Graph.slot_for(edit self, name: Str) -> Slot {
   if @names.get(name) is some(slot) { return slot }
   slot = @add(:named)
   @names[name] = slot
+  _ = @mentioned.add(name)
   slot
+}
+
+// `previous` can name a later step, so its source is only known once every line has been read.
+pub fn Graph.link_names(edit self) {
+  for (slot, name) in replace(edit @unlinked, []) {
+    :previous(_, first) = @nodes[slot] else panic("only `previous` waits for a name")
+    source = @slot_for(name)
+    @nodes[slot] = :previous(source, first)
+  }
 }
 
 pub const word_bytes = ascii_set_where(c => c is 'a'..='z' | 'A'..='Z' | '0'..='9' | '_')
@@ -146,11 +169,46 @@ fn Graph.parse_term(edit self, edit input: Scanner) -> Slot {
   start = input.offset()
   name = parse_name(edit input, "a number, a name or `(`")
   if not input.eat_token("(") { return @slot_for(name) }
-  if name != "min" and name != "max" and name != "abs" {
-    fail input.error_at(start, "the functions are min, max and abs")
+  if name == "min" or name == "max" or name == "abs" { return @parse_call(edit input, name) }
+  if name != "sum" and name != "previous" {
+    functions = if @has_accounts { "min, max, abs, sum and previous" } else { "min, max and abs" }
+    fail input.error_at(start, "the functions are {functions}")
   }
 
-  @parse_call(edit input, name)
+  if not @has_accounts {
+    fail input.error_at(start, "{name} needs --by, to say which rows form an account")
+  }
+
+  if name == "sum" { @parse_sum(edit input, start) } else { @parse_previous(edit input) }
+}
+
+// A sum is what a running total comes to on the last row.
+fn Graph.parse_sum(edit self, edit input: Scanner, start: Size) -> Slot {
+  // It has a term from every row, even from those that don't take the branch that it's in.
+  outer = @gate.take()
+  term = @parse(edit input)
+  @gate = outer
+  input.expect_token(")")
+
+  zero = @add(:constant(Number.whole(0)))
+  running = @nodes.size + 1
+  so_far = @add(:previous(running, zero))
+  _ = @add(:operation(:add, so_far, term))
+  slot = @add(:last(running))
+  @sums.push(Sum { slot, column: input.error_at(start, "").column })
+  slot
+}
+
+fn Graph.parse_previous(edit self, edit input: Scanner) -> Slot {
+  name = parse_name(edit input, "the name of an input or a step")
+  _ = @mentioned.add(name)
+  input.expect_token(",")
+  first = @parse(edit input)
+  input.expect_token(")")
+
+  slot = @add(:previous(first, first))
+  @unlinked.push((slot, name))
+  slot
 }
 
 // min and max take just two values, or a cap written as min(fee, 1,500) would quietly become 1.

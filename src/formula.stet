@@ -3,6 +3,7 @@
 //   input balance from 0.01 to 50000.00
 //   daily = rate / 365        round none or half_up, down to 4..8 places
 //   fee = balance * daily     round any to 2 places
+import graph
 import scan { ParseError, Scanner }
 import ./choices { Choice }
 import ./digits { Written }
@@ -24,6 +25,15 @@ pub data Formula {
   choices: List<Choice>,
 }
 
+// Has an edge from each node to each one that its value comes from, on any row.
+pub fn Formula.dependencies(self) -> graph.Graph {
+  var sources = @nodes.map(node => node.operands())
+  for step in @steps { sources[step.slot].push(step.unrounded) }
+  graph.Graph.of(sources, (edit edges, slots) => {
+    for slot in slots { edges.add(slot) }
+  })
+}
+
 // No two steps share a choice.
 pub spec fn are_separate(steps: [Step]) -> Bool {
   every j in 0..steps.size {
@@ -41,17 +51,18 @@ const max_steps = 20_000
 type Draft {
   graph: Graph,
   steps: List<Step> = [],
+  step_lines: List<Int> = [],
   choices: List<Choice> = [],
   declarations: Map<Text, Declaration> = Map(),
 }
   claim are_separate(@steps) and every step in @steps { step.end <= @choices.size }
   claim @steps.size <= max_steps
 
-pub fn parse(text: Str) -> Formula {
+pub fn parse(text: Str, has_accounts: Bool = false) -> Formula {
   claim if succeeds { are_separate(result.steps) }
   claim if succeeds { result.steps.size <= max_steps }
 
-  var draft = Draft { graph: Graph.new() }
+  var draft = Draft { graph: Graph.new(has_accounts) }
   for index, line in text.trim_prefix("\u{feff}").lines() {
     var input = scan.new(line, scan.Comments { line: "#" })
     draft.add_line(edit input, index + 1) catch e {
@@ -64,7 +75,10 @@ pub fn parse(text: Str) -> Formula {
     }
   }
 
-  draft.finish()
+  draft.graph.link_names()
+  formula = draft.finish()
+  draft.refuse_circular_sums(formula)
+  formula
 }
 
 fn Draft.add_line(edit self, edit input: Scanner, line: Int) {
@@ -73,6 +87,7 @@ fn Draft.add_line(edit self, edit input: Scanner, line: Int) {
     @add_declaration(edit input, line)
   } else {
     @add_step(edit input)
+    @step_lines.push(line)
   }
 
   if input.skip_to_token() is not none { fail input.error("expected the end of the line") }
@@ -138,10 +153,22 @@ fn Draft.finish(self) -> Formula {
   }
 
   var inputs = List<Input>()
-  for name, slot in @graph.names {
+  for name in @graph.mentioned {
     if step_names.has(name) { continue }
+    slot = @graph.names.get(name) else panic("every name has been linked")
     inputs.push(Input { name, slot, range: @declarations.get(name)?.range })
   }
 
   Formula { nodes: @graph.nodes, inputs, steps: @steps, choices: @choices }
+}
+
+// A carry only looks back, so it's only through a sum that a value could depend on itself.
+fn Draft.refuse_circular_sums(self, formula: Formula) {
+  cycles = formula.dependencies().cycles()
+  places = @graph.sums.filter(sum => cycles[sum.slot] is not none).map(sum => {
+    (@step_lines[@steps.partition_point(step => step.slot < sum.slot)], sum.column)
+  })
+
+  (line, column) = places.min_by(place => place) else return
+  fail Mistake { line, column, message: "this sum could depend on itself, through `previous`" }
 }

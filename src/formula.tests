@@ -49,3 +49,59 @@ test mistake_in {
 test "deep nesting is refused" {
   expect mistake_in("a = {"(".repeat(5000)}").ends_with("this is nested too deeply")
 }
+
+test "sum and previous are refused without accounts, but can still be names" {
+  expect mistake_in("a = x\nb = 1 + sum(a)")
+    == "2:9: sum needs --by, to say which rows form an account"
+  expect mistake_in("a = previous(a, 0)")
+    == "1:5: previous needs --by, to say which rows form an account"
+  expect mistake_in("sum = previous + 1\ny = sum * previous") == "none"
+}
+
+test "previous can name any step, or an input that's used nowhere else" {
+  formula =
+    parse("input d from 1 to 2\na = previous(b, c) + previous(d, e) + f\nb = previous(b, a)", true)
+  expect formula.inputs.map(input => input.name) == ["c", "d", "e", "f"]
+  sources =
+    formula.nodes.filter_map(node => if node is :previous(source, _) { some(source) } else { none })
+  expect sources == [formula.steps[1].slot, formula.inputs[1].slot, formula.steps[1].slot]
+}
+
+fn mistake_with_accounts(text: Str) -> Text {
+  _ = parse(text, true) catch e { return "{e.line}:{e.column}: {e.message}" }
+  "none"
+}
+
+test mistake_with_accounts {
+  "a = previous(1, 0)"     => "1:14: expected the name of an input or a step"
+  "a = previous(x + 1, 0)" => "1:16: expected `,`"
+  "a = previous(x)"        => "1:15: expected `,`"
+  "a = previous(a, a)"     => "1:1: a is used before it's defined"
+  "a = sum(b)\nb = x"      => "2:1: b is used before it's defined"
+  "a = sum(x, y)"          => "1:10: expected `)`"
+  "a = total(x)"           => "1:5: the functions are min, max, abs, sum and previous"
+}
+
+test "a sum that could depend on itself is refused, at that sum" {
+  (text, place) = each(
+    ("a = sum(previous(a, 0))", "1:5"),
+    ("a = previous(c, 0)\n\n# A fee.\nb = sum(x) + sum(a)\nc = b", "4:14"),
+    ("a = sum(sum(x) + sum(previous(a, 0)))", "1:5"),
+    ("a = if 1 < 0 then sum(previous(b, 0)) else 0\nb = sum(a)", "1:19"),
+    ("a = previous(x, sum(previous(a, 0)))", "1:17"),
+  )
+
+  expect mistake_with_accounts(text)
+    == "{place}: this sum could depend on itself, through `previous`"
+}
+
+test "a sum may feed a carry, or add one up" {
+  text = each(
+    "a = previous(a, sum(x)) - x",
+    "a = previous(a, 0) + x\nb = sum(a)",
+    "a = sum(previous(b, 0))\nb = x",
+    "a = if previous(a, 0) > 0 then sum(x ^ 2) else 1",
+  )
+
+  expect mistake_with_accounts(text) == "none"
+}

@@ -66,7 +66,7 @@ pub spec fn Run.is_of(self, formula: Formula, inputs: [Number]) -> Bool {
 pub spec fn Run.follows(self, node: Node, slot: Int) -> Bool {
   opaque
   match node {
-    :named => true
+    :named | :previous(_, _) | :last(_) => true
     :constant(number) => agree(@at(slot), :number(number))
     :operation(operator, left, right) => value.is_result(@at(slot), operator, @at(left), @at(right))
     :choice(condition, if_true, if_false) => match @at(condition) {

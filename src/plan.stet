@@ -67,14 +67,5 @@ pub fn Plan.with_last_given(self) -> Plan? {
 
 // Says which nodes any of the results depends on.
 pub fn needed_nodes(formula: Formula, result_slots: [Slot]) -> List<Bool> {
-  unrounded = Map.of(formula.steps, step => (step.slot, step.unrounded))
-  var is_needed = List.filled(formula.nodes.size, false)
-  for slot in result_slots { is_needed[slot] = true }
-  for slot, node in reverse formula.nodes {
-    if not is_needed[slot] { continue }
-    for operand in node.operands() { is_needed[operand] = true }
-    if unrounded.get(slot) is some(source) { is_needed[source] = true }
-  }
-
-  is_needed
+  formula.dependencies().reached(result_slots.map(slot => Int(slot)))
 }

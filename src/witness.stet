@@ -166,6 +166,7 @@ fn Question.next_value(self, values: [Value?]) -> Value {
         else panic("this is an input")
       :number(@inputs[at])
     }
+    :previous(_, _) | :last(_) => panic("this witness is only asked about rows that stand alone")
     :operation(operator, left, right) =>
       value.apply(operator, known(values, left), known(values, right))
     :choice(condition, if_true, if_false) => {
