@@ -39,10 +39,29 @@ pub table Disguise | text: Str {
   lost             | "if v0 == 14 then (E) + (13 - v0) ^ 2 - 1 else (E)"
 }
 
-// The operands are positions in the list of values: the two inputs, and then the steps.
-pub data Step { shape: Shape, a: Size, b: Size, ways: List<Way?>, disguise: Disguise = :plain }
+// What's put around an expression E: nothing, `sum(E)`, or `previous(NAME, E)`.
+pub type Form = bare | sum | previous(name: Size)
 
-pub data Row { inputs: List<Fraction>, results: List<Fraction?> }
+fn Form.around(self, text: Str) -> Text {
+  match self {
+    :bare => text
+    :sum => "sum({text})"
+    :previous(name) => "previous(v{name}, {text})"
+  }
+}
+
+// The operands are positions in the list of values: the two inputs, and then the steps.
+pub data Step {
+  shape: Shape,
+  a: Size,
+  b: Size,
+  ways: List<Way?>,
+  disguise: Disguise = :plain,
+  forms: [Form; 3] = [:bare; 3],  // around each operand, and around the whole expression
+}
+
+// If one row of a case has an account they all do, and each is on one line.
+pub data Row { inputs: List<Fraction>, results: List<Fraction?>, account: Size? = none }
 
 // `layout` says which of the rows is on each line, so a long file needn't take long to model.
 pub data Case { steps: List<Step>, printed: List<Size>, rows: List<Row>, layout: List<Size> }
@@ -98,13 +117,86 @@ pub fn Case.answers(self, candidate: Candidate, inputs: [Fraction]) -> List<Frac
   @printed.map(step => values[step + 2])
 }
 
+// One account under one candidate. `known` only saves working a value out twice.
+data Statement {
+  steps: [Step],
+  candidate: [Way?],
+  rows: [List<Fraction>],
+  known: Map<(Size, Size), Fraction?> = Map(),
+}
+
+fn Statement.value(edit self, row: Size, name: Size) -> Fraction? {
+  if name < 2 { return @rows[row][name] }
+  if @known.get((row, name)) is some(value) { return value }
+  exact = @with_form(row, name, 2)
+  value = if @candidate[name - 2] is some(way) {
+    exact.map(x => x.rounded(way.unit, way.mode))
+  } else {
+    exact
+  }
+
+  @known[(row, name)] = value
+  value
+}
+
+// The parts of a step are numbered as its forms are.
+fn Statement.with_form(edit self, row: Size, name: Size, part: Size) -> Fraction? {
+  form = @steps[name - 2].forms[part]
+  if form is :previous(source) and row > 0 { return @value(row - 1, source) }
+  if form is not :sum { return @without_form(row, name, part) }
+  var total = fraction(0)
+  for other in 0..@rows.size { total = total.add(try @without_form(other, name, part)) }
+  total
+}
+
+fn Statement.without_form(edit self, row: Size, name: Size, part: Size) -> Fraction? {
+  Step { shape, a, b, .. } = copy @steps[name - 2]
+  if part < 2 { return @value(row, [a, b][part]) }
+  left = try @with_form(row, name, 0)
+  shape.apply(left, try @with_form(row, name, 1))
+}
+
+// Returns the answers on each row of an account.
+pub fn Case.account_answers(
+  self,
+  candidate: Candidate,
+  rows: [List<Fraction>],
+) -> List<List<Fraction?>> {
+  var statement = Statement { steps: @steps, candidate, rows }
+  List.filled_by(rows.size, row => @printed.map(step => statement.value(row, step + 2)))
+}
+
+// Returns the rows of each account.
+pub fn Case.accounts(self) -> List<List<Size>> {
+  var accounts = Map<Size, List<Size>>()
+  for index, row in @rows {
+    if row.account is some(id) { accounts.get_or_insert(id, []).push(index) }
+  }
+
+  accounts.values()
+}
+
+pub fn Case.answers_by_row(self, candidate: Candidate) -> List<List<Fraction?>> {
+  accounts = @accounts()
+  if accounts.is_empty() { return @rows.map(row => @answers(candidate, row.inputs)) }
+  var all = List.filled(@rows.size, List<Fraction?>())
+  for rows in accounts {
+    for i, answers in @account_answers(candidate, rows.map(row => @rows[row].inputs)) {
+      all[rows[i]] = answers
+    }
+  }
+
+  all
+}
+
 pub data Miss { row: Int, column: Int, got: Fraction? }
 
 pub fn Case.misses(self, candidate: Candidate) -> List<Miss> {
-  by_row = @rows.map(row => {
+  answers = @answers_by_row(candidate)
+  by_row = List.filled_by(@rows.size, index => {
     var misses = List<Miss>()
-    for column, got in @answers(candidate, row.inputs) {
-      if row.results[column] is some(expected) and got != expected {
+    for column, got in answers[index] {
+      if @rows[index].results[column] is some(expected) and got != expected {
         misses.push(Miss { row: 0, column, got })
       }
     }
@@ -121,6 +213,7 @@ pub fn Case.misses(self, candidate: Candidate) -> List<Miss> {
 }
 
 pub fn Case.fits(self, candidate: Candidate) -> Bool {
+  if not @accounts().is_empty() { return @misses(candidate).is_empty() }
   @rows.all(row => {
     answers = @answers(candidate, row.inputs)
     answers.size.all_below(i => row.results[i] is none or row.results[i] == answers[i])
@@ -273,8 +366,7 @@ pub fn random_case(seed: Int, spoiled: F64, style: Style = Style {}) -> Case {
     if rng.chance(style.doubt_chance) { inputs[0] = fraction(13 + rng.below(2)) }
     var results = List<Fraction?>()
     for answer in case.answers(truth, inputs) {
-      error = if rng.chance(spoiled) { fraction(1 + rng.below(3), 100) } else { fraction(0) }
-      cell = (answer else fraction(0)).add(error).rounded(fraction(1, 10.pow(cell_places)), :down)
+      cell = random_cell(answer, spoiled, edit rng)
       results.push(if index > 0 and rng.chance(0.15) { none } else { cell })
     }
 
@@ -289,6 +381,104 @@ pub fn random_case(seed: Int, spoiled: F64, style: Style = Style {}) -> Case {
   }
 
   case
+}
+
+// A few short accounts, some long ones, more than a block of them, and numbers that words can't
+// settle.
+const account_styles: List<(Size, Style)> = [
+  (2, Style { ..wide, max_steps: 4, max_candidates: 100, max_rows: 6 }),
+  (4, Style { ..wide, max_steps: 4, max_candidates: 40, max_rows: 30, digits: 6 }),
+  (100, Style { ..wide, max_steps: 3, max_candidates: 12, max_rows: 200, digits: 5 }),
+  (
+    5,
+    Style { ..wide, max_steps: 3, max_candidates: 40, max_rows: 12, digits: 11, long_chance: 0.02 },
+  ),
+  (8, Style { ..wide, max_steps: 3, max_candidates: 40, max_rows: 20, doubt_chance: 0.2 }),
+]
+
+// Does what `random_case` does, with sums, carries and accounts whose rows are mixed up.
+pub fn random_accounts(seed: Int, spoiled: F64) -> Case {
+  (account_count, style) = account_styles[seed.floor_mod(account_styles.size)]
+  var rng = random.stream(seed, 1), case = random_case(seed, 0.0, style)
+  for index in 0..case.steps.size { case.add_forms(index, edit rng) }
+
+  is_first_input_fixed = rng.chance(0.3)
+  for index in 0..case.rows.size {
+    id = rng.below(account_count)
+    case.rows[index].account = id
+    first = case.rows.find_where(row => row.account == id) else panic("this row is in it")
+    if is_first_input_fixed { case.rows[index].inputs[0] = case.rows[first].inputs[0] }
+  }
+
+  var truth = case.steps.map(step => step.ways[rng.below(step.ways.size)])
+  for step in case.printed {
+    if truth[step] is none and rng.chance(0.8) {
+      truth[step] = case.steps[step].ways.last() else none
+    }
+  }
+
+  blank_chance = [0.0, 0.3, 0.8][rng.below(3)]
+  for index, answers in case.answers_by_row(truth) {
+    case.rows[index].results = answers.map(answer => {
+      cell = random_cell(answer, spoiled, edit rng)
+      if index > 0 and rng.chance(blank_chance) { none } else { some(cell) }
+    })
+  }
+
+  case
+}
+
+fn Case.add_forms(edit self, index: Size, edit rng: Rng) {
+  // A carry that's multiplied by itself on every row would be too long to model, so the first
+  // operand of these comes from the inputs.
+  multiplies = @steps[index].shape is :product | :quotient | :guarded | :daily | :compounded
+  if multiplies { @steps[index].a = 0 }
+  for part in 0..3 {
+    names = if multiplies and part == 0 { 2 } else { @steps.size + 2 }
+    @steps[index].forms[part] = match rng.below(6) {
+      0 => :sum
+      1 | 2 if part < 2 or index > 0 => :previous(rng.below(names))
+      else => :bare
+    }
+
+    if @has_circular_sum() { @steps[index].forms[part] = :bare }
+  }
+}
+
+// Returns the names in a part of a step, leaving out the part's own form.
+fn Step.names_in(self, part: Size) -> List<Size> {
+  if part < 2 { return [[@a, @b][part]] }
+  carried_by(@forms[..2]) + [@a, @b]
+}
+
+fn carried_by(forms: [Form]) -> List<Size> {
+  forms.filter_map(form => if form is :previous(name) { some(name) } else { none })
+}
+
+fn Case.has_circular_sum(self) -> Bool {
+  for index, step in @steps {
+    for part, form in step.forms {
+      if form is not :sum { continue }
+      var names = step.names_in(part), at = 0
+      while at < names.size {
+        if names[at] >= 2 {
+          source = @steps[names[at] - 2]
+          for name in source.names_in(2) + carried_by(source.forms) { _ = names.push_unique(name) }
+        }
+
+        at += 1
+      }
+
+      if names.has(index + 2) { return true }
+    }
+  }
+
+  false
+}
+
+fn random_cell(answer: Fraction?, spoiled: F64, edit rng: Rng) -> Fraction {
+  error = if rng.chance(spoiled) { fraction(1 + rng.below(3), 100) } else { fraction(0) }
+  (answer else fraction(0)).add(error).rounded(fraction(1, 10.pow(cell_places)), :down)
 }
 
 pub fn Case.candidate_count(self) -> Size {
@@ -308,7 +498,8 @@ fn cell_text(value: Fraction) -> Text {
 pub fn Case.formula_text(self) -> Text {
   var text = ""
   for i, step in @steps {
-    expression = step.shape.text.replace("A", "v{step.a}").replace("B", "v{step.b}")
+    (a, b) = (step.forms[0].around("v{step.a}"), step.forms[1].around("v{step.b}"))
+    expression = step.forms[2].around(step.shape.text.replace("A", a).replace("B", b))
     ways = step.ways.map(way => way?.text else "none").join(" or ")
     text.add("v{i + 2} = {step.disguise.text.replace("E", expression)} round {ways}\n")
   }
@@ -319,17 +510,19 @@ pub fn Case.formula_text(self) -> Text {
 pub fn Case.csv_text(self) -> Text {
   lines = @rows.map(row => {
     results = row.results.map(result => if result is some(x) { cell_text(x) } else { "" })
-    (row.inputs.map(x => cell_text(x)) + results).join(",")
+    id = if row.account is some(number) { "#{number}," } else { "" }
+    id + (row.inputs.map(x => cell_text(x)) + results).join(",")
   })
 
-  var text = "v0,v1,{@printed.map(step => "v{step + 2}").join(",")}\n"
+  var text = "{if @accounts().is_empty() { "" } else { "id," }}v0,v1,{@printed.map(step => "v{step + 2}").join(",")}\n"
   for index in @layout { text.add("{lines[index]}\n") }
   text
 }
 
 pub fn Case.load(self) -> (Plan, Samples) {
-  parsed = formula.parse(@formula_text())
-  rows = samples.parse(@csv_text(), parsed)
+  account_column: Text? = if @accounts().is_empty() { none } else { "id" }
+  parsed = formula.parse(@formula_text(), account_column is not none)
+  rows = samples.parse(@csv_text(), parsed, [], account_column)
   (Plan.new(parsed, rows.result_columns), rows)
 }
 

@@ -69,6 +69,10 @@ pub fn Samples.inputs_of(self, row: Size) -> List<Number> {
   })
 }
 
+pub fn Samples.inputs_of_account(self, account: Account) -> List<List<Number>> {
+  account.map(row => @inputs_of(row))
+}
+
 // Has an item for each result column, which is none if the cell was blank.
 pub fn Samples.results_of(self, row: Size) -> List<Number?> {
   page = @page_of(row)

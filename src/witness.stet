@@ -86,7 +86,7 @@ fn known(values: [Value?], slot: Slot) -> read Value {
   values[slot] else panic("whatever a needed node depends on is needed")
 }
 
-fn are_same(a: Value, b: Value) -> Bool {
+pub fn are_same(a: Value, b: Value) -> Bool {
   claim result == agree(a, b)
 
   if b is :number(number) { a.is_number(number) } else { a is :undefined(_) }
