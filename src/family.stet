@@ -112,6 +112,45 @@ pub fn merge(formula: Formula, take families: List<Family>) -> List<Family> {
   }
 }
 
+// Does what `merge` does, but gives the same groups however the candidates were divided before. No
+// two of the families may overlap.
+pub fn regroup(formula: Formula, take families: List<Family>) -> List<Family> {
+  var branches: List<List<Family>> = [families]
+  for step in formula.steps {
+    var next = List<List<Family>>()
+    for branch in take branches { add_branches(step, branch, edit next) }
+    branches = next
+  }
+
+  merge(formula, branches.flatten())
+}
+
+// Divides the families, so that those in each branch have the same roundings for this step.
+fn add_branches(step: Step, take families: List<Family>, edit branches: List<List<Family>>) {
+  (first, end) = (step.first, step.end)
+  if families.all(family => family[first..end] == families[0][first..end]) {
+    return branches.push(families)
+  }
+
+  var by_holders = Map<List<Size>, List<Modes>>()
+  for choice in first..end {
+    for mode in Mode.all {
+      var holders = List<Size>()
+      for at, family in families {
+        if family[choice] & mode.bit() != 0 { holders.push(at) }
+      }
+
+      if holders.is_empty() { continue }
+      by_holders.get_or_insert(holders, List.filled(end - first, Modes(0)))[choice
+        - first] |= mode.bit()
+    }
+  }
+
+  for holders, roundings in by_holders {
+    branches.push(holders.map(at => families[at][..first] + roundings + families[at][end..]))
+  }
+}
+
 pub spec fn have_same_candidates(formula: Formula, a: [Family], b: [Family]) -> Bool {
   not are_separate(formula.steps)
     or every c: Candidate { c.is_among(formula, a) == c.is_among(formula, b) }

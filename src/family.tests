@@ -49,3 +49,27 @@ test "any of a family's candidates can be picked, and no other" {
   picked = List.filled_by(100, _ => pick_candidate(two_steps(), [1, 0b110, 0b1001], edit rng))
   expect Set.of(picked) == Set.of([8, 1, 2].flat_map(a => [0, 3].map(b => candidate(a, b))))
 }
+
+test "regrouping gives the same groups however the candidates came" (picks: List<(u8, u8)>) {
+  chosen = Set.of(picks.map(((a, b)) => candidate(a % 9, b % 8))).keys()
+  groups = regroup(two_steps(), chosen)
+  expect groups == regroup(two_steps(), merge_along(two_steps(), 0, chosen.reversed()))
+  for a in 0..9 {
+    for b in 0..8 {
+      single = candidate(a, b)
+      expect groups.count(family => holds(family, single)) == Int(chosen.has(single))
+    }
+  }
+}
+
+test "regrouping joins a pinwheel, in which no two families differ in just one step" {
+  steps = formula.parse("a = x round any to 1 place\nb = a round any to 2 places")
+  pinwheel: List<Family> = [
+    [0b011, 0b001],
+    [0b100, 0b011],
+    [0b110, 0b100],
+    [0b001, 0b110],
+    [0b010, 0b010],
+  ]
+  expect merge(steps, pinwheel).size == 5 and regroup(steps, pinwheel) == [[0b111, 0b111]]
+}
