@@ -105,8 +105,14 @@ pub fn check_report(case: Case, report: Str, exit_code: Int, closest_count: Size
   paragraphs = report.split_text("\n\n").map(paragraph => paragraph.lines())
   results = case.layout.sum(index => case.rows[index].results.count(cell => cell is not none))
   counts = "{results.with_noun("result")} in {case.layout.size.with_noun("row")}"
+  accounts = if case.accounts().is_empty() {
+    ""
+  } else {
+    " of {case.accounts().size.with_noun("account")}"
+  }
+
   expect paragraphs[0]
-    == ["Replayed {case.candidate_count().with_noun("candidate")} against {counts}."]
+    == ["Replayed {case.candidate_count().with_noun("candidate")} against {counts}{accounts}."]
 
   survivors = case.candidates().filter(candidate => case.fits(candidate))
   expect exit_code == Int(survivors.is_empty())
@@ -129,6 +135,7 @@ fn check_survivors(case: Case, paragraphs: [List<Str>], survivors: [Candidate]) 
     rest = rest[1..]
   }
 
+  if not case.accounts().is_empty() { return }
   expect rest.is_empty() == (survivors.size == 1)
   if rest.is_empty() or rest[0][0].starts_with("No input that tells them apart") { return }
   expect rest[0][0] == "To tell them apart, run the old system on this input:"

@@ -4,6 +4,7 @@
 import cli
 import io
 import system
+import ./account_search
 import ./confirm
 import ./family
 import ./formula { Formula }
@@ -21,9 +22,11 @@ import ./suggest
 //   fee = balance * daily * days  round any to 2 places
 //
 // The CSV file has a column for each input, and one for each step whose result is known.
+// With --by, a step can use sum(EXPRESSION) over its account's rows, and previous(NAME, FIRST).
 data Options {
   formula: cli.File,
   samples: cli.File,
+  account_column: Text?,  // rows with the same text in this column form one account
   ignore: List<Text>,     // pass over this column of the samples
   closest: Positive = 3,  // if nothing fits, show the N closest
   tries: Size = 100_000,  // try N inputs to tell the explanations apart
@@ -33,7 +36,10 @@ data Options {
 type Positive = Size where it > 0
 
 Options is cli.Cli {
-  formula as "FORMULA", samples as "SAMPLES", ignore as "--ignore COLUMN"
+  formula as "FORMULA",
+  samples as "SAMPLES",
+  account_column as "--by COLUMN",
+  ignore as "--ignore COLUMN"
 }
 
 table Exit    | code: u8 {
@@ -51,23 +57,40 @@ fn read_text(file: cli.File) -> Text {
 
 fn read_whole(options: Options, parsed: Formula) -> Samples {
   text = read_text(options.samples)
-  samples.parse(text, parsed, options.ignore) catch e {
+  samples.parse(text, parsed, options.ignore, options.account_column) catch e {
     fail BadInput { message: "{options.samples.text()}:{e.line}: {e.message}" }
   }
 }
 
 fn load(options: Options) -> (Plan, Samples) {
   formula_text = read_text(options.formula)
-  parsed = formula.parse(formula_text) catch e {
+  has_accounts = options.account_column is not none
+  parsed = formula.parse(formula_text, has_accounts) catch e {
     fail BadInput { message: "{options.formula.text()}:{e.line}:{e.column}: {e.message}" }
   }
 
-  rows =
-    pieces.read(options.samples.path(), parsed, options.ignore) else read_whole(options, parsed)
+  in_pieces = if has_accounts {
+    none
+  } else {
+    pieces.read(options.samples.path(), parsed, options.ignore)
+  }
+
+  rows = in_pieces else read_whole(options, parsed)
   (Plan.new(parsed, rows.result_columns), rows)
 }
 
 fn run(options: Options) -> Exit {
+  (plan, rows) = load(options)
+  writer = Report { formula: plan.formula, samples: rows, shows_all: options.all }
+  io.write_stdout(writer.heading())
+  if rows.accounts.is_empty() {
+    explain_rows(options, plan, rows, writer)
+  } else {
+    explain_accounts(options, plan, rows, writer)
+  }
+}
+
+fn explain_rows(options: Options, plan: Plan, rows: Samples, writer: Report) -> Exit {
   // What's put into words is just what the witness was asked about.
   claim before Report.survivors(_, families) { confirm.survivors(families) returned _ }
   claim before Report.closest(_, fits) { confirm.closest(fits) returned _ }
@@ -75,9 +98,6 @@ fn run(options: Options) -> Exit {
     last suggest.find returned some(found) and found == suggestion
   }
 
-  (plan, rows) = load(options)
-  writer = Report { formula: plan.formula, samples: rows, shows_all: options.all }
-  io.write_stdout(writer.heading())
   survivors = solve.survivors(plan, rows)
   if survivors.is_empty() {
     fits = solve.closest(plan, rows, options.closest)
@@ -96,6 +116,17 @@ fn run(options: Options) -> Exit {
     none => report.no_suggestion(options.tries)
   })
 
+  :explained
+}
+
+fn explain_accounts(options: Options, plan: Plan, rows: Samples, writer: Report) -> Exit {
+  survivors = account_search.survivors(plan, rows)
+  if survivors.is_empty() {
+    io.write_stdout(writer.closest(account_search.closest(plan, rows, options.closest)))
+    return :unexplained
+  }
+
+  io.write_stdout(writer.survivors(survivors))
   :explained
 }
 

@@ -19,7 +19,13 @@ pub fn Report.heading(self) -> Text {
   candidates = family.candidate_count(@formula, [family.every_candidate(@formula)])
   results = @samples.result_count().with_noun("result")
   rows = @samples.row_count().with_noun("row")
-  "Replayed {counted(candidates, "candidate")} against {results} in {rows}.\n"
+  accounts = if @samples.accounts.is_empty() {
+    ""
+  } else {
+    " of {@samples.accounts.size.with_noun("account")}"
+  }
+
+  "Replayed {counted(candidates, "candidate")} against {results} in {rows}{accounts}.\n"
 }
 
 pub fn Report.survivors(self, families: [Family]) -> Text {

@@ -69,7 +69,7 @@ pub fn Samples.inputs_of(self, row: Size) -> List<Number> {
   })
 }
 
-pub fn Samples.inputs_of_account(self, account: Account) -> List<List<Number>> {
+pub fn Samples.inputs_of_account(self, account: [Size]) -> List<List<Number>> {
   account.map(row => @inputs_of(row))
 }
 

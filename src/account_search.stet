@@ -1,0 +1,209 @@
+// Finds the candidates that fail the fewest rows of the accounts.
+//
+// A lead is a family, and what it's known to fail so far. The leads that have failed least are
+// always followed first, so the others go through no more accounts than it takes to fall behind.
+import parallel
+import ./family { Family }
+import ./ledger { Ledger }
+import ./number { Number }
+import ./plan { Plan }
+import ./ranking { Fit, Miss, Ranking }
+import ./samples { Account, Samples }
+import ./value { Value }
+
+// Returns the candidates that reproduce every result. No two of the families overlap.
+pub fn survivors(plan: Plan, samples: Samples) -> List<Family> {
+  Search.new(plan, samples).run(1, 0).first()?.families else []
+}
+
+// Returns the closest fits in order, which are fewer than `fit_count` only if there are no others.
+pub fn closest(plan: Plan, samples: Samples, fit_count: Size) -> List<Fit> {
+  require fit_count > 0
+
+  Search.new(plan, samples).run(fit_count, samples.row_count())
+}
+
+// How far some candidates are from the results, as a Fit measures it.
+data Score { failing_rows: Size = 0, worst_miss: Value = :number(Number.whole(0)) }
+
+fn Score.compare(self, other: Score) -> Int {
+  if @failing_rows != other.failing_rows { return (@failing_rows - other.failing_rows).sign() }
+  @worst_miss.compare(other.worst_miss)
+}
+
+fn Score.add(edit self, other: Score) {
+  @failing_rows += other.failing_rows
+  if other.worst_miss.compare(@worst_miss) > 0 { @worst_miss = other.worst_miss }
+}
+
+// The misses have to be in order.
+fn Score.of(misses: [Miss], samples: Samples) -> Score {
+  var score = Score { failing_rows: misses.chunks_by(miss => miss.row).size }
+  for miss in misses { score.add(Score { worst_miss: miss.size(samples) }) }
+  score
+}
+
+// In the accounts before `next`, all of the family's candidates have the same misses.
+data Lead {
+  family: Family,
+  score: Score = Score {},
+  failed: List<Size> = [],  // the accounts that have those misses
+  next: Size = 0,
+}
+
+// Of leads with the same score, the newest comes first, which keeps the queue short.
+data Queued { lead: Lead, serial: Size }
+
+fn is_before(a: Queued, b: Queued) -> Bool {
+  order = a.lead.score.compare(b.lead.score)
+  order < 0 or (order == 0 and a.serial > b.serial)
+}
+
+// `accounts` has those with a result, shortest first.
+data Search { plan: read Plan, samples: read Samples, accounts: List<Account>, ledger: Ledger }
+
+fn Search.new(plan: Plan, samples: Samples) -> Search {
+  accounts = samples.accounts.filter(account => {
+    account.any(row => samples.results_of(row).any(result => result is not none))
+  })
+
+  Search {
+    plan,
+    samples,
+    accounts: accounts.sorted_by(account => account.size),
+    ledger: Ledger.new(plan),
+  }
+}
+
+// Cores can't share a queue as they work, so they take a turn with a few leads each.
+const jobs_per_wave = 16
+const leads_per_job = 4
+const rows_per_turn = 4096
+
+// What a job leaves to be followed, and what it has followed to the end.
+data Progress { leads: List<Lead> = [], fits: List<Fit> = [] }
+
+fn Search.run(self, fit_count: Size, max_failures: Size) -> List<Fit> {
+  require fit_count > 0
+
+  var ranking = Ranking.new(fit_count), queue = Heap<Queued>(), serial = 0
+  var wave: List<Lead> = [Lead { family: family.every_candidate(@plan.formula) }]
+  while not wave.is_empty() {
+    allowed = ranking.max_failures() else max_failures
+    jobs = wave.chunks(wave.size.ceil_div(jobs_per_wave)).list()
+    for progress in take parallel.map(jobs, leads => @take_turns(leads, allowed)) {
+      Progress { leads, fits } = take progress
+      for fit in take fits { ranking.add(fit) }
+      for lead in take leads {
+        serial += 1
+        if lead.score.failing_rows <= allowed { queue.push(Queued { lead, serial }, is_before) }
+      }
+    }
+
+    wave = @next_wave(edit queue, ranking.bar())
+  }
+
+  ranking.fits.map(fit => Fit { ..fit, families: family.regroup(@plan.formula, fit.families) })
+}
+
+// Returns no leads once none of them could match the bar.
+fn Search.next_wave(self, edit queue: Heap<Queued>, bar: read Fit?) -> List<Lead> {
+  var wave = List<Lead>()
+  while wave.size < jobs_per_wave * leads_per_job and queue.peek() is some(Queued { lead, .. }) {
+    Score { failing_rows, worst_miss } = lead.score
+    if Fit { misses: [], failing_rows, worst_miss, families: [] }.is_beyond(bar) { break }
+
+    // Listing a lead's misses can take long, so that waits until no other lead could be closer.
+    if @is_done(lead) and wave.first() is some(best) and best.score.compare(lead.score) < 0 {
+      break
+    }
+
+    wave.push((queue.pop(is_before) else panic("a lead was just seen")).lead)
+  }
+
+  wave
+}
+
+fn Search.is_done(self, lead: Lead) -> Bool { lead.next == @accounts.size }
+
+fn Search.take_turns(self, leads: [Lead], max_failures: Size) -> Progress {
+  var ledger = copy @ledger, progress = Progress {}
+  for lead in leads {
+    if @is_done(lead) {
+      progress.fits.push(@fit_of(edit ledger, lead))
+    } else {
+      @advance(edit ledger, lead, max_failures, edit progress.leads)
+    }
+  }
+
+  progress
+}
+
+// Takes a lead through more accounts, until its turn is over or it has failed twice as many rows.
+fn Search.advance(
+  self,
+  edit ledger: Ledger,
+  take lead: Lead,
+  max_failures: Size,
+  edit out: List<Lead>,
+) {
+  limit = min(2 * lead.score.failing_rows, max_failures)
+  var row_count = 0
+  while not @is_done(lead) and lead.score.failing_rows <= limit and row_count < rows_per_turn {
+    var others = List<Family>()
+    misses = @misses_in(edit ledger, lead.next, edit lead.family, edit others)
+    for family in take others { out.push(Lead { ..lead, family }) }
+    if not misses.is_empty() {
+      lead.score.add(Score.of(misses, @samples))
+      lead.failed.push(lead.next)
+    }
+
+    row_count += @accounts[lead.next].size
+    lead.next += 1
+  }
+
+  out.push(lead)
+}
+
+// Returns the misses of a part of the family, which it's narrowed to. The rest go in `others`.
+fn Search.misses_in(
+  self,
+  edit ledger: Ledger,
+  index: Size,
+  edit family: Family,
+  edit others: List<Family>,
+) -> List<Miss> {
+  account = @accounts[index][..]
+  if not ledger.follow(
+    @plan.formula,
+    @samples.inputs_of_account(account),
+    edit family,
+    edit others,
+  ) {
+    panic("this ledger has no limits")
+  }
+
+  var misses = List<Miss>()
+  for at, row in account {
+    for column, result in @samples.results_of(row) {
+      got = ledger.answer(at, @plan.result_slots[column])
+      if result is some(expected) and not got.is_number(expected) {
+        misses.push(Miss { row, column, got })
+      }
+    }
+  }
+
+  misses
+}
+
+// Any part of a lead that's done has the misses of all of it.
+fn Search.fit_of(self, edit ledger: Ledger, lead: Lead) -> Fit {
+  var part = copy lead.family, others = List<Family>(), misses = List<Miss>()
+  for index in lead.failed {
+    misses.append(@misses_in(edit ledger, index, edit part, edit others))
+  }
+
+  misses.sort_by_int(miss => miss.row)
+  Score { failing_rows, worst_miss } = lead.score
+  Fit { misses, failing_rows, worst_miss, families: [lead.family] }
+}
