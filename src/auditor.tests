@@ -135,20 +135,56 @@ fn check_survivors(case: Case, paragraphs: [List<Str>], survivors: [Candidate]) 
     rest = rest[1..]
   }
 
-  if not case.accounts().is_empty() { return }
   expect rest.is_empty() == (survivors.size == 1)
   if rest.is_empty() or rest[0][0].starts_with("No input that tells them apart") { return }
+  if not case.accounts().is_empty() { return check_account(case, rest[0], rest[1..], survivors) }
   expect rest[0][0] == "To tell them apart, run the old system on this input:"
-  check_suggestion(case, inputs_in(rest[0][1]), rest[1..], survivors)
-}
-
-fn check_suggestion(case: Case, inputs: [Fraction], outcomes: [List<Str>], survivors: [Candidate]) {
+  inputs = inputs_in(rest[0][1])
   expect case.rows.all(row => row.inputs != inputs)
   answers = survivors.map(candidate => case.answers(candidate, inputs))
+  check_outcomes(case, "If it gives ", rest[1..], survivors, answers)
+}
+
+fn check_account(case: Case, lines: [Str], outcomes: [List<Str>], survivors: [Candidate]) {
+  expect lines[0] == "To tell them apart, run the old system on this account:"
+  row_count = lines.count(line => line.starts_with("  row "))
+  rows = List.filled_by(row_count, i => {
+    inputs_in(lines[i + 1].strip_prefix("  row {i + 1}: ") else panic("the rows are numbered"))
+  })
+
+  samples = case.accounts().map(account => account.map(row => case.rows[row].inputs))
+  expect not samples.has(rows) and samples.any(account => account.size >= row_count)
+  for input in 0..2 {
+    if samples.all(account => account.all(row => row[input] == account[0][input])) {
+      expect rows.all(row => row[input] == rows[0][input])
+    }
+  }
+
+  is_beyond = rows.any(row => 2.any_below(input => {
+    sides = case.rows.map(sample => row[input].compare(sample.inputs[input]))
+    sides.all(side => side < 0) or sides.all(side => side > 0)
+  }))
+
+  expect lines[row_count + 1..] == ["  This is outside the range of the samples."][..Int(is_beyond)]
+  statements = survivors.map(candidate => case.account_answers(candidate, rows))
+  expect statements.flatten().flatten().all(answer => answer is not none)
+  answers = statements.map(statement => statement[row_count - 1])
+  check_outcomes(case, "If its last row gives ", outcomes, survivors, answers)
+}
+
+// `answers` has those of each survivor.
+fn check_outcomes(
+  case: Case,
+  opening: Str,
+  outcomes: [List<Str>],
+  survivors: [Candidate],
+  answers: [List<Fraction?>],
+) {
   possible = hull(survivors.map(candidate => named(candidate)))
   var placed = List<Named>()
   for outcome in outcomes {
-    [printed, count] = outcome[0].trim_prefix("If it gives ").split_text(", that leaves ")
+    expect outcome[0].starts_with(opening)
+    [printed, count] = outcome[0].trim_prefix(opening).split_text(", that leaves ")
       else panic("{outcome[0]} isn't an outcome")
     texts = printed.split_text(" and ")
     expect texts.size == case.printed.size

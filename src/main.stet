@@ -5,8 +5,9 @@ import cli
 import io
 import system
 import ./account_search
+import ./account_suggest
 import ./confirm
-import ./family
+import ./family { Family }
 import ./formula { Formula }
 import ./pieces
 import ./plan { Plan }
@@ -108,8 +109,7 @@ fn explain_rows(options: Options, plan: Plan, rows: Samples, writer: Report) -> 
 
   _ = confirm.survivors(survivors, plan, rows)
   io.write_stdout(writer.survivors(survivors))
-  is_settled = family.candidate_count(plan.formula, survivors).to_u64() == 1
-  if is_settled or options.tries == 0 { return :explained }
+  if not wants_suggestion(options, plan, survivors) { return :explained }
 
   io.write_stdout(match suggest.find(plan, rows, survivors, options.tries) {
     some(suggestion) => writer.suggestion(suggestion, survivors)
@@ -127,7 +127,18 @@ fn explain_accounts(options: Options, plan: Plan, rows: Samples, writer: Report)
   }
 
   io.write_stdout(writer.survivors(survivors))
+  if not wants_suggestion(options, plan, survivors) { return :explained }
+
+  io.write_stdout(match account_suggest.find(plan, rows, survivors, options.tries) {
+    some(suggestion) => writer.suggested_account(suggestion, survivors)
+    none => report.no_suggestion(options.tries)
+  })
+
   :explained
+}
+
+fn wants_suggestion(options: Options, plan: Plan, survivors: [Family]) -> Bool {
+  options.tries > 0 and family.candidate_count(plan.formula, survivors).to_u64() != 1
 }
 
 fn stop(exit: Exit, message: Str) -> u8 {

@@ -566,6 +566,37 @@ const invoice = """
   total = sum(tax)  round half_up, down to 2 places
   """
 
+test "a suggested account is shown with what each answer on its last row would mean"
+    with scenarios {
+  formula_text = """
+    input price from 0.05 to 0.05
+    tax = price / 10  round none or half_up to 2 places
+    total = sum(tax)  round half_up to 2 places
+    """
+  with_files(formula_text, "id,price,total\nA,1.00,\nA,2.00,\nA,3.00,0.60\n", () => {
+    expect run_command("f s --by id") == CommandResult {
+      stdout: """
+        Replayed 2 candidates against 1 result in 3 rows of 1 account.
+
+        2 explanations reproduce every result:
+          tax    none or half_up to 2 places
+          total  half_up to 2 places
+
+        To tell them apart, run the old system on this account:
+          row 1: price = 0.05
+          row 2: price = 0.05
+
+        If its last row gives total = 0.01, that leaves 1 explanation:
+          tax  none
+
+        If its last row gives total = 0.02, that leaves 1 explanation:
+          tax  half_up to 2 places
+
+        """,
+    }
+  })
+}
+
 test "a sum needs --by, and --by needs a column that every row has" with scenarios {
   with_files(invoice, "price,total\n32.93,2.72\n", () => {
     expect run_command("f s") == refusal("f:2:9: sum needs --by, to say which rows form an account")

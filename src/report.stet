@@ -1,6 +1,7 @@
 // Puts what was found into words.
 import big { Nat }
 import unicode
+import ./account_suggest
 import ./choices
 import ./digits
 import ./family { Family }
@@ -45,19 +46,39 @@ pub fn Report.survivors(self, families: [Family]) -> Text {
 pub fn Report.suggestion(self, suggestion: Suggestion, survivors: [Family]) -> Text {
   var text = "\nTo tell them apart, run the old system on this input:\n"
   text.add("  {@input_list(suggestion.inputs, suggestion.places)}\n")
-  if suggestion.is_beyond_samples { text.add("  This is outside the range of the samples.\n") }
+  if suggestion.is_beyond_samples { text.add(beyond_samples) }
+  text + @outcome_list("it", suggestion.outcomes, survivors)
+}
 
+pub fn Report.suggested_account(
+  self,
+  suggestion: account_suggest.Suggestion,
+  survivors: [Family],
+) -> Text {
+  var text = "\nTo tell them apart, run the old system on this account:\n"
+  for index, inputs in suggestion.rows {
+    text.add("  row {index + 1}: {@input_list(inputs, suggestion.places)}\n")
+  }
+
+  if suggestion.is_beyond_samples { text.add(beyond_samples) }
+  text + @outcome_list("its last row", suggestion.outcomes, survivors)
+}
+
+const beyond_samples = "  This is outside the range of the samples.\n"
+
+fn Report.outcome_list(self, giver: Str, all: [Outcome], survivors: [Family]) -> Text {
   // Only the steps that are still in doubt are worth repeating.
   possible = family.hull(@formula, survivors)
   steps = @formula.steps.filter(step => family.rounding_count(possible, step) > 1)
-  outcomes = suggestion.outcomes.first_items(@shown(suggestion.outcomes.size))
+  outcomes = all.first_items(@shown(all.size))
+  var text = ""
   for i, answers in @answer_lists(outcomes) {
     count = family.candidate_count(@formula, outcomes[i].families)
-    text.add("\nIf it gives {answers}, that leaves {counted(count, "explanation")}:\n")
+    text.add("\nIf {giver} gives {answers}, that leaves {counted(count, "explanation")}:\n")
     text.add(@family_list(outcomes[i].families, steps))
   }
 
-  text + @omission(suggestion.outcomes.size, "answer")
+  text + @omission(all.size, "answer")
 }
 
 fn Report.answer_lists(self, outcomes: [Outcome]) -> List<Text> {

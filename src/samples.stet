@@ -83,6 +83,16 @@ pub fn Samples.has_inputs(self, inputs: [Number]) -> Bool {
   parallel.find_where(@pages, page => page.has_inputs(inputs)) is not none
 }
 
+// Says whether an account has just these inputs, row by row.
+pub fn Samples.has_account(self, rows: [List<Number>]) -> Bool {
+  @accounts.any(account => {
+    account.size == rows.size and rows.size.all_below(at => {
+      inputs = @inputs_of(account[at])
+      inputs.size.all_below(i => inputs[i].equals(rows[at][i]))
+    })
+  })
+}
+
 fn Page.has_inputs(self, inputs: [Number]) -> Bool {
   first = inputs.first() else return true
   @columns[0].any_row_with(first, @row_count, row => {

@@ -9,9 +9,11 @@ import ./digits
 import ./domain { Domain, SmallDomain }
 import ./engine { Engine }
 import ./family { Family }
+import ./formula { Formula }
 import ./number { Number }
 import ./plan { Plan }
 import ./replay { Batch, Replay, Row }
+import ./rounding { Modes }
 import ./samples { Samples }
 import ./trials { Tries }
 import ./walk { Walk }
@@ -39,7 +41,7 @@ const probes_picked = 64
 
 // Trials are compared by `overlap`, which counts the pairs of explanations that they leave
 // together, and then by how long they are to type.
-data Trial { inputs: List<Number>, overlap: Int, length: Int }
+pub data Trial { inputs: List<Number>, overlap: Int, length: Int }
 
 // With no engine, each input is tried by itself on Numbers. The suggestion is the same.
 data Hunt {
@@ -70,8 +72,7 @@ fn find_with(
   survivors: [Family],
   tries: Size,
 ) -> Suggestion? {
-  count = family.candidate_count(plan.formula, survivors).to_u64()
-  is_probed_whole = count is some(n) and n <= max_probed_whole
+  is_probed_whole = are_few(plan.formula, survivors)
   batch = Batch.of(plan, survivors.sorted())
   hunt = Hunt { plan, samples, engine, survivors, hull: batch.hull(), batch, is_probed_whole }
   usual = domain.usual_domains(plan.formula, samples)
@@ -143,7 +144,7 @@ fn Hunt.plain_round(self, domains: [Domain], start: Rng, count: Size) -> List<Tr
   var rng = copy start, replay = Replay.new(@plan), trials = List<Trial>()
   probes = @probes(edit rng)
   for _ in 0..count {
-    inputs = @draw_inputs(domains, edit rng)
+    inputs = draw_inputs(@samples, domains, edit rng)
     if Trial.of(inputs, @shares(edit replay, probes, inputs)) is some(trial) { trials.push(trial) }
   }
 
@@ -183,7 +184,7 @@ fn Hunt.shares(self, edit replay: Replay, probes: Batch, inputs: [Number]) -> Li
   (outcomes_of(edit replay, @plan, probes, inputs) else []).map(outcome => outcome.size(@plan))
 }
 
-fn Trial.of(inputs: [Number], shares: [Int]) -> Trial? {
+pub fn Trial.of(inputs: [Number], shares: [Int]) -> Trial? {
   if shares.size < 2 { return none }
   overlap = shares.sum(share => share * share)
   Trial { inputs, overlap, length: inputs.sum(n => digits.format_exact(n).size) }
@@ -191,8 +192,8 @@ fn Trial.of(inputs: [Number], shares: [Int]) -> Trial? {
 
 // A sample's own value is sometimes the only one that matters, as with a code for a kind of
 // account.
-fn Hunt.draw_inputs(self, domains: [Domain], edit rng: Rng) -> List<Number> {
-  sample = @samples.inputs_of(rng.below(@samples.row_count()))
+pub fn draw_inputs(samples: Samples, domains: [Domain], edit rng: Rng) -> List<Number> {
+  sample = samples.inputs_of(rng.below(samples.row_count()))
   List.filled_by(domains.size, i => {
     if rng.below(4) == 0 and domains[i].has(sample[i]) {
       sample[i]
@@ -202,13 +203,20 @@ fn Hunt.draw_inputs(self, domains: [Domain], edit rng: Rng) -> List<Number> {
   })
 }
 
+// Says whether there are few enough explanations to try each input on all of them.
+pub fn are_few(formula: Formula, survivors: [Family]) -> Bool {
+  family.candidate_count(formula, survivors).to_u64() is some(count) and count <= max_probed_whole
+}
+
+pub fn pick_probes(formula: Formula, survivors: [Family], edit rng: Rng) -> List<Family> {
+  List.filled_by(probes_picked, _ => {
+    family.pick_candidate(formula, survivors[rng.below(survivors.size)], edit rng)
+  })
+}
+
 fn Hunt.probes(self, edit rng: Rng) -> Batch {
   if @is_probed_whole { return @batch }
-  picked = List.filled_by(probes_picked, _ => {
-    family.pick_candidate(@plan.formula, @survivors[rng.below(@survivors.size)], edit rng)
-  })
-
-  Batch.of(@plan, picked.sorted())
+  Batch.of(@plan, pick_probes(@plan.formula, @survivors, edit rng).sorted())
 }
 
 // Uses up the random numbers that `probes` would.
@@ -230,16 +238,20 @@ fn outcomes_of(edit replay: Replay, plan: Plan, batch: Batch, inputs: [Number]) 
       if part.values[slot] is :number(answer) { answers.push(answer) } else { is_defined = false }
     }
 
-    if not is_defined { return }
-    at = outcomes.partition_point(outcome => compare(outcome.answers, answers) < 0)
-    if at == outcomes.size or compare(outcomes[at].answers, answers) != 0 {
-      outcomes.insert(at, Outcome { answers, families: [] })
-    }
-
-    outcomes[at].families.push(copy part.family)
+    if is_defined { add_outcome(edit outcomes, answers, part.family) }
   })
 
   if is_defined and not replay.has_stopped { outcomes } else { none }
+}
+
+// Lists the family under its answers, and keeps the outcomes in order.
+pub inline fn add_outcome(edit outcomes: List<Outcome>, answers: [Number], family: [Modes]) {
+  at = outcomes.partition_point(outcome => compare(outcome.answers, answers) < 0)
+  if at == outcomes.size or compare(outcomes[at].answers, answers) != 0 {
+    outcomes.insert(at, Outcome { answers, families: [] })
+  }
+
+  outcomes[at].families.push(copy family)
 }
 
 fn compare(a: [Number], b: [Number]) -> Int {
@@ -251,7 +263,7 @@ fn compare(a: [Number], b: [Number]) -> Int {
   0
 }
 
-fn Outcome.size(self, plan: Plan) -> Int {
+pub fn Outcome.size(self, plan: Plan) -> Int {
   count = family.candidate_count(plan.formula, @families).to_integer()
   count.to_int() else panic("a trial has only a few probes")
 }

@@ -1,0 +1,175 @@
+// Looks for a new account on whose last row the surviving explanations disagree.
+//
+// As in ./suggest, the search is random and may try just some of the explanations, but what's
+// reported comes from replaying the account under every one of them.
+import parallel
+import random { Rng }
+import ./domain { Domain }
+import ./family { Family }
+import ./ledger { Inputs, Ledger }
+import ./number { Number }
+import ./plan { Plan }
+import ./samples { Samples }
+import ./suggest { Outcome, Trial }
+
+// The outcomes are those of the last row, and are as a suggested input's are.
+pub data Suggestion {
+  rows: Inputs,
+  places: List<Size>,
+  is_beyond_samples: Bool,
+  outcomes: List<Outcome>,
+}
+
+// `count` accounts to try, whose lengths rise evenly from `shortest` to `longest`.
+data Band { shortest: Size, longest: Size, count: Size }
+
+fn Band.length(self, index: Size) -> Size {
+  @longest - Int(i128(@count - 1 - index) * (@longest - @shortest + 1) / @count)
+}
+
+// Shares the tries among accounts of 1 row, 2 rows, 3 to 4 rows, 5 to 8 rows and so on. A band has
+// at least one account if there are tries enough, since short ones come first.
+fn bands(longest: Size, tries: Size) -> List<Band> {
+  var all = List<Band>(), left = tries, shortest = 1
+  for bands_left in reverse 1..=u64(longest - 1).bit_width() + 1 {
+    end = min(min(max(2 * (shortest - 1), 1), longest), left)
+    if end < shortest { break }
+    count = max(left / bands_left / end, 1)
+    all.push(Band { shortest, longest: end, count })
+    (left, shortest) = (left - count * end, end + 1)
+  }
+
+  all
+}
+
+// A round has its own random numbers. The search ends with the first wave of rounds that finds
+// anything.
+const rows_per_round = 64
+const rounds_per_wave = 16
+
+data Hunt {
+  plan: read Plan,
+  samples: read Samples,
+  survivors: [Family],
+  is_probed_whole: Bool,
+  is_fixed: List<Bool>,  // for each input, whether it stays the same within every sample account
+  ledger: Ledger,
+}
+
+// Spends half of the tries in the inputs' usual ranges, and then the rest in wider ones.
+pub fn find(plan: Plan, samples: Samples, survivors: [Family], tries: Size) -> Suggestion? {
+  var ledger = Ledger.new(plan)
+  ledger.stops_at_long_power = true
+  is_probed_whole = suggest.are_few(plan.formula, survivors)
+  hunt = Hunt { plan, samples, survivors, is_probed_whole, is_fixed: fixed_inputs(samples), ledger }
+  usual = domain.usual_domains(plan.formula, samples)
+  wider = domain.wider_domains(plan.formula, usual)
+  (rows, outcomes) = try (hunt.search(usual, tries - tries / 2) else hunt.search(wider, tries / 2))
+  is_beyond_samples = rows.any(inputs => inputs.size.any_below(i => not usual[i].has(inputs[i])))
+  Suggestion { rows, places: usual.map(range => range.places), is_beyond_samples, outcomes }
+}
+
+fn fixed_inputs(samples: Samples) -> List<Bool> {
+  var is_fixed = List.filled(samples.input_columns.size, true)
+  for account in samples.accounts {
+    first = samples.inputs_of(account[0])
+    for row in account[1..] {
+      for i, number in samples.inputs_of(row) {
+        if not number.equals(first[i]) { is_fixed[i] = false }
+      }
+    }
+  }
+
+  is_fixed
+}
+
+fn Hunt.search(self, domains: [Domain], tries: Size) -> (Inputs, List<Outcome>)? {
+  longest = @samples.accounts.map(account => account.size).max() else panic("there's an account")
+  var rounds_done = 0
+  for band in bands(longest, tries) {
+    per_round = rows_per_round.ceil_div(band.longest)
+    for first in 0..band.count by per_round * rounds_per_wave {
+      round_count = min((band.count - first).ceil_div(per_round), rounds_per_wave)
+      rounds = parallel.filled_by(round_count, round => {
+        start = first + round * per_round
+        lengths = List.filled_by(min(per_round, band.count - start), i => band.length(start + i))
+        @run_round(domains, lengths, random.stream(0, rounds_done + round))
+      })
+
+      if @best_of(rounds.flatten()) is some(found) { return found }
+      rounds_done += round_count
+    }
+  }
+
+  none
+}
+
+// Returns the accounts that tell some probes apart.
+fn Hunt.run_round(self, domains: [Domain], lengths: [Size], start: Rng) -> List<(Inputs, Trial)> {
+  var rng = copy start, ledger = copy @ledger, trials = List<(Inputs, Trial)>()
+  probes = if @is_probed_whole {
+    copy @survivors
+  } else {
+    suggest.pick_probes(@plan.formula, @survivors, edit rng)
+  }
+
+  for length in lengths {
+    rows = @draw_account(domains, length, edit rng)
+    shares = (outcomes_of(edit ledger, @plan, probes, rows) else []).map(one => one.size(@plan))
+    if Trial.of(rows.flatten(), shares) is some(trial) { trials.push((rows, trial)) }
+  }
+
+  trials
+}
+
+fn Hunt.draw_account(self, domains: [Domain], length: Size, edit rng: Rng) -> Inputs {
+  var rows: Inputs = List.filled_by(length, _ => suggest.draw_inputs(@samples, domains, edit rng))
+  for row in 1..length {
+    for i, is_fixed in @is_fixed {
+      if is_fixed { rows[row][i] = rows[0][i] }
+    }
+  }
+
+  rows
+}
+
+fn Hunt.best_of(self, take trials: List<(Inputs, Trial)>) -> (Inputs, List<Outcome>)? {
+  trials.sort_by(((rows, trial)) => (rows.size, trial.overlap, trial.length))
+  var ledger = copy @ledger
+  for (rows, _) in trials {
+    if @samples.has_account(rows) { continue }
+    outcomes = outcomes_of(edit ledger, @plan, @survivors, rows) else continue
+    return (
+      rows,
+      outcomes.map(one => Outcome { ..one, families: family.regroup(@plan.formula, one.families) }),
+    )
+  }
+
+  none
+}
+
+// Sorts the candidates by their answers on the last row. Returns none if an answer on any row is
+// undefined, or if it would take a long power.
+fn outcomes_of(
+  edit ledger: Ledger,
+  plan: Plan,
+  families: [Family],
+  rows: Inputs,
+) -> List<Outcome>? {
+  var outcomes = List<Outcome>(), left = copy families, answers = List<Number>()
+  while left.pop() is some(next) {
+    var part = next
+    if not ledger.follow(plan.formula, rows, edit part, edit left) { return none }
+    for row in 0..rows.size {
+      answers.clear()
+      for slot in plan.result_slots {
+        :number(answer) = ledger.answer(row, slot) else return none
+        answers.push(answer)
+      }
+    }
+
+    suggest.add_outcome(edit outcomes, answers, part)
+  }
+
+  outcomes
+}

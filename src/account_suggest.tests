@@ -1,0 +1,77 @@
+import ./account_search
+import ./digits
+import ./formula
+
+test "short accounts come first, and each row that's tried is a try" (longest: u16, tries: u16) {
+  limit = 1 + Int(longest)
+  lengths = bands(limit, tries).flat_map(band => List.filled_by(band.count, i => band.length(i)))
+  expect lengths.is_sorted() and lengths.all(length => 1 <= length <= limit)
+  expect lengths.sum() <= tries and lengths.is_empty() == (tries == 0)
+}
+
+test "the usual tries reach every length up to 64, and the longest loan" {
+  lengths = bands(360, 50_000).flat_map(band => List.filled_by(band.count, i => band.length(i)))
+  expect 64.all_below(i => lengths.has(i + 1)) and lengths.last() == 360
+}
+
+// Returns the inputs of the account that's suggested, as in "1,2; 1,3".
+fn suggested(formula_text: Str, csv: Str, tries: Size = 2000) -> Text {
+  parsed = formula.parse(formula_text, true)
+  rows = samples.parse(csv, parsed, [], "id")
+  plan = Plan.new(parsed, rows.result_columns)
+  survivors = account_search.survivors(plan, rows)
+  expect not survivors.is_empty()
+  found = find(plan, rows, survivors, tries) else return "none"
+  found.rows.map(inputs => inputs.map(n => digits.format_exact(n)).join(",")).join("; ")
+}
+
+const third_row = """
+  input x from 1 to 1
+  n = previous(n, 0) + 1
+  y = if n < 3 then 0 else x / 2  round up, down to 0 places
+  """
+
+test "an account is as short as will do, and no longer than the samples' longest" {
+  expect suggested(third_row, "id,x,y\n{"A,2,\n".repeat(19)}A,2,1\n") == "1; 1; 1"
+  expect suggested(third_row, "id,x,y\nA,2,0\nA,2,0\nB,2,0\n") == "none"
+}
+
+test "the tries have to cover each row" {
+  csv = "id,x,y\nA,2,0\nA,2,0\nA,2,1\n"
+  expect suggested(third_row, csv, 5) == "none" and suggested(third_row, csv, 18) == "1; 1; 1"
+}
+
+test "a sample account isn't suggested, though the start of one may be" {
+  expect suggested(third_row, "id,x,y\nA,1,0\nA,1,\nA,1,\n") == "none"
+  expect suggested(third_row, "id,x,y\nA,1,0\nA,1,\nA,1,\nA,1,\n") == "1; 1; 1"
+}
+
+test "an input changes within the account only if it does within a sample" {
+  step = "y = (x - previous(x, x)) / 2 round up, down to 0 places"
+  expect suggested(step, "id,x,y\nA,1,0\nA,1.0,0\nB,9,0\nB,9,0\n") == "none"
+  expect suggested(step, "id,x,y\nA,1,0\nA,1,0\nB,7,0\nB,9,1\n") != "none"
+}
+
+test "only the last row tells explanations apart" {
+  // The last row is the one whose number is the count.
+  steps = "n = previous(n, 0) + 1\ny = if n == sum(1) then 0 else x / 2 round up, down to 0 places"
+  expect suggested(steps, "id,x,y\nA,2,1\nA,8,0\n") == "none"
+}
+
+test "an undefined answer or a long power on an earlier row rules an account out" {
+  (first, expected) = each(("1 / 0", "none"), ("1 ^ 2001", "none"), ("1 ^ 2000", "1; 1; 1"))
+  steps = third_row.replace("then 0", "then (if x == 1 then {first} else 0)")
+  expect suggested(steps, "id,x,y\nA,2,0\nA,2,0\nA,2,1\n") == expected
+}
+
+test "the outcomes cover every explanation, when only a few are probed" {
+  parsed = formula.parse(
+    "a = x / 7 round any to 1..3 places\nb = sum(a) / 3 round any to 1..3 places",
+    true,
+  )
+  rows = samples.parse("id,x,b\nA,21,11\nA,210,\n", parsed, [], "id")
+  plan = Plan.new(parsed, rows.result_columns)
+  outcomes = find(plan, rows, account_search.survivors(plan, rows), 2000)?.outcomes else []
+  all = outcomes.flat_map(outcome => outcome.families)
+  expect outcomes.size > 2 and family.regroup(parsed, all) == [family.every_candidate(parsed)]
+}
