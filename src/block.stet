@@ -84,15 +84,23 @@ pub fn Block.load_run(edit self, plan: Plan, samples: Samples, first: Size, coun
     if not add_cells(edit out, packed, 0, count, k => offset + k) { return lose_all(edit out) }
     blank_lanes(packed, 0, count, k => offset + k)
   })
+
+  @compute(plan, plan.first_nodes)
 }
 
-// Loads these samples, which have to be in order.
 pub fn Block.load(edit self, plan: Plan, samples: Samples, rows: [Size]) {
+  @load_inputs(plan, samples, rows)
+  @compute(plan, plan.first_nodes)
+}
+
+// Loads these samples and their results, but works nothing out.
+pub fn Block.load_inputs(edit self, plan: Plan, samples: Samples, rows: [Size]) {
   // Each run is a page, and the lane after its last row.
   var runs = List<(Size, Size)>(), done = 0
   while done < rows.size {
     page = samples.page_of(rows[done])
-    done = rows.partition_point(row => row < samples.starts[page + 1])
+    (first, end) = (samples.starts[page], samples.starts[page + 1])
+    while done < rows.size and first <= rows[done] < end { done += 1 }
     runs.push((page, done))
   }
 
@@ -253,6 +261,7 @@ pub inline fn Block.load_unchecked(edit self, plan: Plan, count: Size, read: fn(
   @known.fill(0)
   @is_checked = false
   @set_inputs(plan, count, read)
+  @compute(plan, plan.first_nodes)
 }
 
 inline fn Block.set_inputs(edit self, plan: Plan, count: Size, read: fn(Size, edit Span)) {
@@ -266,8 +275,6 @@ inline fn Block.set_inputs(edit self, plan: Plan, count: Size, read: fn(Size, ed
     // What's left in a spare lane could spoil the scale of the others.
     for k in count..8 * @groups { out.ends[0][k] = out.ends[0][0] }
   }
-
-  @compute(plan, plan.first_nodes)
 }
 
 pub fn Block.compute(edit self, plan: Plan, slots: [Slot]) {
@@ -404,7 +411,7 @@ pub inline fn has_one_choice(step: Step, family: [Modes]) -> Bool {
   family[step.first..step.end].count(modes => modes != 0) == 1
 }
 
-inline fn Block.bound_step(edit self, step: Step, family: [Modes]) {
+pub inline fn Block.bound_step(edit self, step: Step, family: [Modes]) {
   groups = @groups
   choice = @coarsest(step, family)
     else return @set_step(step, (value, edit out) => out.set_copy(value, groups))

@@ -32,7 +32,7 @@ pub fn Engine.new(plan: Plan, samples: Samples) -> Engine? {
 
 // A Walk takes more stack and memory for each step than a Replay, so longer formulas are left to
 // that.
-const max_steps = 10_000
+pub const max_steps = 10_000
 
 const trial_candidates = 8
 const trial_blocks = 4

@@ -184,6 +184,25 @@ pub inline fn Span.set_copy(edit self, a: Span, groups: Groups) {
   @describe(a.places, a.divisor, a.size, a.lost)
 }
 
+// Loses the other lanes, and brings `size` down to what these hold. Each operation only adds to the
+// size, so a value that's carried from row to row would otherwise lose its digits.
+pub simd fn Span.narrow_to(edit self, kept: Mask, groups: Groups) {
+  spec before = old self
+  claim @loses(before.lost)
+  claim every lane: Lane, x: Ratio, is_strict: Bool {
+    if lane < 8 * groups and before.holds(lane, x, is_strict) { @holds(lane, x, is_strict) }
+  }
+
+  simd512.enable()
+  lost = @lost | ~kept
+  var most = 0
+  for k in 0..8 * groups {
+    most = max(most, if is_in(lost, k) { 0 } else { max(0 -% @low(k), @high(k)) })
+  }
+
+  (@size, @lost) = (min(most, @size), lost)
+}
+
 // Moves each end out by this many units.
 pub fn Span.widen(edit self, units: Magnitude, groups: Groups) {
   spec before = old self

@@ -22,9 +22,14 @@ pub data Split { stage: Size, weight: F64 }
 // Tries each choice on the first rows, with no other step rounded.
 pub fn Splitter.new(plan: Plan, samples: Samples, take block: Block) -> Splitter {
   block.load_run(plan, samples, 0, min(samples.row_count(), lane_count))
+  Splitter.measure(plan, block, (family, edit own) => { _ = own.bound(plan, family) })
+}
+
+// `bound` leaves a family's bounds on some rows in the block.
+pub fn Splitter.measure(plan: Plan, take block: Block, bound: fn([Modes], edit Block)) -> Splitter {
   var trial = List.filled(plan.formula.choices.size, Modes(0))
   var weights = List.filled(trial.size, 0.0)
-  _ = block.bound(plan, trial)
+  bound(trial, edit block)
   is_signed = plan.stages.map(stage => {
     lanes.mask_where(block.groups, k => block.spans[stage.step.slot].low(k) < 0) != 0
   })
@@ -33,7 +38,7 @@ pub fn Splitter.new(plan: Plan, samples: Samples, take block: Block) -> Splitter
   for step in plan.formula.steps.filter(step => family.rounding_count(all, step) > 1) {
     for choice in step.first..step.end {
       trial[choice] = Mode.floor.bit() | Mode.ceiling.bit()
-      _ = block.bound(plan, trial)
+      bound(trial, edit block)
       weights[choice] = plan.result_slots.sum(slot => total_width(block.spans[slot], block.live))
       trial[choice] = 0
     }
@@ -58,24 +63,32 @@ pub fn Splitter.consider(
   edit best: Split?,
 ) {
   if open == 0 { return }
-  for index, stage in plan.stages {
-    choice = block.coarsest(stage.step, family) else continue
-    weight = @weights[choice]
-    if not stage.is_needed or (best is some(other) and other.weight >= weight) { continue }
-    if has_one_choice(stage.step, family)
-        and @kinds(index).any(kind => family[choice] & ~kind == 0) {
-      continue
-    }
+  for index in 0..plan.stages.size { @consider_step(plan, block, family, index, open, edit best) }
+}
 
-    grain = block.grains[choice] else panic("this choice rounds")
-    if grain.is_nested and cut.is_multiple(block.spans[stage.step.unrounded], grain.unit) {
-      continue
-    }
+pub inline fn Splitter.consider_step(
+  self,
+  plan: Plan,
+  block: Block,
+  family: [Modes],
+  index: Size,
+  open: Mask,
+  edit best: Split?,
+) {
+  stage = plan.stages[index]
+  choice = block.coarsest(stage.step, family) else return
+  weight = @weights[choice]
+  if not stage.is_needed or (best is some(other) and other.weight >= weight) { return }
+  if has_one_choice(stage.step, family) and @kinds(index).any(kind => family[choice] & ~kind == 0) {
+    return
+  }
 
-    bounds = block.spans[stage.step.slot]
-    if bounds.inexact(block.groups) & ~bounds.lost & open != 0 {
-      best = Split { stage: index, weight }
-    }
+  grain = block.grains[choice] else panic("this choice rounds")
+  if grain.is_nested and cut.is_multiple(block.spans[stage.step.unrounded], grain.unit) { return }
+
+  bounds = block.spans[stage.step.slot]
+  if bounds.inexact(block.groups) & ~bounds.lost & open != 0 {
+    best = Split { stage: index, weight }
   }
 }
 
