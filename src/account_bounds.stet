@@ -65,7 +65,7 @@ fn passes_for(plan: Plan) -> List<Pass>? {
   var passes = List<Pass>()
   for index in 0..=sums.size {
     sum = sums.get(index)
-    goals: List<Int> = if sum is some((_, running)) { [running] } else { results }
+    goals: List<Int> = if sum is some((_, running)) { [running] } else { copy results }
     is_used = dependencies.reached_along(goals, (from, _) => nodes[from] is not :last(_))
     passes.push(Pass { tasks: tasks_for(plan, is_used), sum })
   }

@@ -2,13 +2,19 @@
 //
 // A lead is a family, and what it's known to fail so far. The leads that have failed least are
 // always followed first, so the others go through no more accounts than it takes to fall behind.
+// Bounds settle most accounts for a whole family at once. If they don't, the family is divided, and
+// an account that's still open after that is replayed at full length.
 import parallel
+import ./account_bounds { Bounds, Findings }
+import ./block { Block }
 import ./family { Family }
+import ./lanes { is_in, lane_count }
 import ./ledger { Ledger }
 import ./number { Number }
 import ./plan { Plan }
 import ./ranking { Fit, Miss, Ranking }
 import ./samples { Account, Samples }
+import ./splitter { Split }
 import ./value { Value }
 
 // Returns the candidates that reproduce every result. No two of the families overlap.
@@ -43,12 +49,38 @@ fn Score.of(misses: [Miss], samples: Samples) -> Score {
   score
 }
 
-// In the accounts before `next`, all of the family's candidates have the same misses.
+// An account in which a lead's candidates may not all have the same misses. They all fail at least
+// this many of its rows.
+data Doubt { account: Size, failing_rows: Size = 0 }
+
+// No candidate in the family is closer than `score`. In each account before `next` that isn't in
+// doubt, they all have the same misses.
 data Lead {
   family: Family,
   score: Score = Score {},
-  failed: List<Size> = [],  // the accounts that have those misses
+  failed: List<Size> = [],      // the settled accounts that have misses
+  open: List<Doubt> = [],       // those that the family's bounds don't settle
+  inherited: List<Doubt> = [],  // those that were open for a larger family
   next: Size = 0,
+  split: Split? = none,
+}
+
+// Returns a lead for a part of the family.
+fn Lead.narrowed_to(self, take family: Family) -> Lead {
+  var part = Lead { ..self, family }
+  part.reopen()
+  part
+}
+
+// Once the family is smaller, its bounds may settle what was open.
+fn Lead.reopen(edit self) {
+  @inherited = replace(edit @open, []) + @inherited
+  @split = none
+}
+
+// Takes in a better score for an account that was in doubt.
+fn Lead.rescore(edit self, doubt: Doubt, score: Score) {
+  @score.add(Score { ..score, failing_rows: score.failing_rows - doubt.failing_rows })
 }
 
 // Of leads with the same score, the newest comes first, which keeps the queue short.
@@ -59,20 +91,23 @@ fn is_before(a: Queued, b: Queued) -> Bool {
   order < 0 or (order == 0 and a.serial > b.serial)
 }
 
-// `accounts` has those with a result, shortest first.
-data Search { plan: read Plan, samples: read Samples, accounts: List<Account>, ledger: Ledger }
+// `accounts` has those with a result, shortest first. With no bounds, the findings are the same.
+data Search {
+  plan: read Plan,
+  samples: read Samples,
+  accounts: List<Account>,
+  bounds: Bounds?,
+  ledger: Ledger,
+}
 
 fn Search.new(plan: Plan, samples: Samples) -> Search {
-  accounts = samples.accounts.filter(account => {
+  var accounts = samples.accounts.filter(account => {
     account.any(row => samples.results_of(row).any(result => result is not none))
   })
 
-  Search {
-    plan,
-    samples,
-    accounts: accounts.sorted_by(account => account.size),
-    ledger: Ledger.new(plan),
-  }
+  accounts.sort_by_int(account => account.size)
+  bounds = Bounds.new(plan, samples, accounts)
+  Search { plan, samples, accounts, bounds, ledger: Ledger.new(plan) }
 }
 
 // Cores can't share a queue as they work, so they take a turn with a few leads each.
@@ -124,15 +159,23 @@ fn Search.next_wave(self, edit queue: Heap<Queued>, bar: read Fit?) -> List<Lead
   wave
 }
 
-fn Search.is_done(self, lead: Lead) -> Bool { lead.next == @accounts.size }
+fn Search.has_more_to_bound(self, lead: Lead) -> Bool {
+  lead.next < @accounts.size or not lead.inherited.is_empty()
+}
+
+fn Search.is_done(self, lead: Lead) -> Bool {
+  lead.open.is_empty() and not @has_more_to_bound(lead)
+}
+
+data Scratch { ledger: Ledger, block: Block? }
 
 fn Search.take_turns(self, leads: [Lead], max_failures: Size) -> Progress {
-  var ledger = copy @ledger, progress = Progress {}
+  var scratch = Scratch { ledger: @ledger, block: @bounds?.block }, progress = Progress {}
   for lead in leads {
     if @is_done(lead) {
-      progress.fits.push(@fit_of(edit ledger, lead))
+      progress.fits.push(@fit_of(edit scratch.ledger, lead))
     } else {
-      @advance(edit ledger, lead, max_failures, edit progress.leads)
+      @advance(edit scratch, lead, max_failures, edit progress.leads)
     }
   }
 
@@ -142,27 +185,75 @@ fn Search.take_turns(self, leads: [Lead], max_failures: Size) -> Progress {
 // Takes a lead through more accounts, until its turn is over or it has failed twice as many rows.
 fn Search.advance(
   self,
-  edit ledger: Ledger,
+  edit scratch: Scratch,
   take lead: Lead,
   max_failures: Size,
   edit out: List<Lead>,
 ) {
   limit = min(2 * lead.score.failing_rows, max_failures)
-  var row_count = 0
-  while not @is_done(lead) and lead.score.failing_rows <= limit and row_count < rows_per_turn {
-    var others = List<Family>()
-    misses = @misses_in(edit ledger, lead.next, edit lead.family, edit others)
-    for family in take others { out.push(Lead { ..lead, family }) }
-    if not misses.is_empty() {
-      lead.score.add(Score.of(misses, @samples))
-      lead.failed.push(lead.next)
+  var work = 0
+  while not @is_done(lead) and lead.score.failing_rows <= limit and work < rows_per_turn {
+    // A lead that's failing many rows may well fall behind before it has to be divided.
+    if @has_more_to_bound(lead) and lead.open.size < lane_count + lead.score.failing_rows {
+      work += @bound_more(edit scratch.block, edit lead, max_failures)
+    } else if lead.split is some(split) and @bounds is some(bounds) {
+      families = bounds.splitter.divide(@plan, bounds.block, lead.family, split)
+      return out.append(families.map(family => lead.narrowed_to(family)))
+    } else {
+      work += @settle_one(edit scratch.ledger, edit lead, edit out)
     }
-
-    row_count += @accounts[lead.next].size
-    lead.next += 1
   }
 
   out.push(lead)
+}
+
+// Bounds a block of accounts, and returns how long the longest is.
+fn Search.bound_more(self, edit scratch: Block?, edit lead: Lead, max_failures: Size) -> Size {
+  var doubts = copy lead.inherited.first_items(lane_count)
+  lead.inherited.remove_range(0, doubts.size)
+  while doubts.size < lane_count and lead.next < @accounts.size {
+    doubts.push(Doubt { account: lead.next })
+    lead.next += 1
+  }
+
+  accounts = doubts.map(doubt => @accounts[doubt.account][..])
+  findings = if @bounds is some(bounds) and edit scratch is some(block) {
+    elsewhere = lead.score.failing_rows - doubts.sum(doubt => doubt.failing_rows)
+    bounds.judge(edit block, lead.family, accounts, max_failures - elsewhere)
+  } else {
+    Findings { open: lanes.first_lanes(doubts.size) }
+  }
+
+  for lane, doubt in doubts {
+    failing_rows = max(doubt.failing_rows, findings.failing_rows[lane])
+    lead.rescore(doubt, Score { failing_rows, worst_miss: :number(findings.worst_miss) })
+    if is_in(findings.open, lane) {
+      lead.open.push(Doubt { ..doubt, failing_rows })
+    } else if failing_rows > 0 {
+      lead.failed.push(doubt.account)
+    }
+  }
+
+  if findings.open != 0 and findings.split is some(split) {
+    if lead.split is not some(other) or other.weight < split.weight { lead.split = split }
+  }
+
+  accounts.map(rows => rows.size).max() else panic("there was more to bound")
+}
+
+// Replays an open account at full length, and returns how long it is. If that splits the family,
+// the lead goes on with one part, and the others are added to `out`.
+fn Search.settle_one(self, edit ledger: Ledger, edit lead: Lead, edit out: List<Lead>) -> Size {
+  doubt = lead.open.first() else panic("a lead that isn't done has an account in doubt")
+  var others = List<Family>()
+  misses = @misses_in(edit ledger, doubt.account, edit lead.family, edit others)
+  for family in others { out.push(lead.narrowed_to(family)) }
+
+  _ = lead.open.remove(0)
+  lead.rescore(doubt, Score.of(misses, @samples))
+  if not misses.is_empty() { lead.failed.push(doubt.account) }
+  if not others.is_empty() { lead.reopen() }
+  @accounts[doubt.account].size
 }
 
 // Returns the misses of a part of the family, which it's narrowed to. The rest go in `others`.
