@@ -5,6 +5,7 @@ import ./block { Block }
 import ./cut
 import ./engine
 import ./expression { Slot }
+import ./formula { Formula }
 import ./lanes { Mask, for_each_in, lane_count, max_quotient }
 import ./number { Number }
 import ./plan { Plan }
@@ -37,7 +38,7 @@ const rows_measured = 512
 // accounts.
 pub fn Bounds.new(plan: Plan, samples: Samples, accounts: [Account]) -> Bounds? {
   passes = try passes_for(plan)
-  block = try Block.new(plan)
+  block = try Block.new(with_short_units(plan))
   starts = accounts.last_items(lane_count).map(rows => rows.first_items(rows_measured))
   splitter = Splitter.measure(plan, block, (family, edit own) => {
     Descent { plan, samples, family, accounts: starts }.run(
@@ -49,6 +50,19 @@ pub fn Bounds.new(plan: Plan, samples: Samples, accounts: [Account]) -> Bounds? 
   })
 
   Bounds { plan, samples, passes, splitter, block }
+}
+
+// A block has no unit finer than this, but `bound_step` doesn't need one.
+const max_places = 18
+
+fn with_short_units(take plan: Plan) -> Plan {
+  for edit choice in plan.formula.choices {
+    if choice.precision is :places(count, _) and count > max_places {
+      choice.precision = :places(max_places, span.number_on_scale(1, max_places, 1))
+    }
+  }
+
+  plan
 }
 
 fn passes_for(plan: Plan) -> List<Pass>? {
@@ -174,7 +188,7 @@ inline fn Descent.run(
           :node(slot) => block.compute(@plan, [slot])
           :carry(slot, _, first) => if position == 0 { copy_span(edit block, first, slot) }
           :step(index) => {
-            block.bound_step(@plan.formula.steps[index], @family)
+            bound_step(edit block, @plan.formula, index, @family)
             on_step(block, index, live)
           }
         }
@@ -188,6 +202,21 @@ inline fn Descent.run(
       live &= ~ending
     }
   }
+}
+
+// A rounding with more places than a lane can hold stays between the neighbors of a coarser one.
+fn bound_step(edit block: Block, formula: Formula, index: Size, family: [Modes]) {
+  step = formula.steps[index]
+  block.bound_step(step, family)
+  choice = block.coarsest(step, family) else return
+  :places(count, _) = formula.choices[choice].precision else return
+  if count <= max_places and block.spans[step.slot].lost != Mask.max_value() { return }
+
+  (groups, is_nested) = (block.groups, block.grains[choice]?.is_nested == true)
+  block.set_step(step, (value, edit out) => {
+    unit = Trimmed { units: 1, places: min(finest_unit(value).places, count) }
+    cut.bound_finer(value, unit, is_nested, edit out, groups)
+  })
 }
 
 fn copy_span(edit block: Block, from: Slot, to: Slot) {

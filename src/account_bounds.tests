@@ -1,6 +1,5 @@
 import random
 import ./family
-import ./formula
 import ./model
 import ./plain { value_of }
 
@@ -54,6 +53,24 @@ test "lanes settle a balance that's carried unrounded for 360 months" {
   findings =
     findings_for(steps, "id,principal,rate,paid,shown\n{"{month}\n".repeat(359)}{month}0.53\n")
   expect findings.open == 0 and findings.failing_rows[0] == 0
+}
+
+test "lanes settle roundings that have more places than they hold" {
+  steps = """
+    interest = previous(balance, principal) * rate / 1200  round any to {each(16, 19, 28)} places
+    balance = previous(balance, principal) + interest - paid
+    shown = balance  round half_up to 2 places
+    """
+  month = "A,100000.00,6.00,599.55,"
+  findings =
+    findings_for(steps, "id,principal,rate,paid,shown\n{"{month}\n".repeat(359)}{month}0.53\n")
+  expect findings.open == 0 and findings.failing_rows[0] == 0
+}
+
+test "a rounding to more places than a block has isn't taken for a shorter one" {
+  steps = "a = x / 3000000000 round down to 20 places\ny = a * 1000000000 round down to 11 places"
+  findings = findings_for(steps, "id,x,y\nA,1,0.33333333333\n")
+  expect findings.failing_rows[0] == 0
 }
 
 test "lanes settle a remainder that's carried for 360 rows" {

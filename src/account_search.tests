@@ -45,8 +45,9 @@ test "an account's misses don't change with the accounts around it" (seed: Int) 
 
 test "a formula that doesn't suit lanes still has its one explanation" {
   (sums, places) = each((33, 2), (1, 19))
+  unit = "0.{"1".pad_start(places, '0')}"
   total = List.filled(sums, "sum(x)").join(" + ")
-  parsed = formula.parse("y = ({total}) / {3 * sums} round up, down to {places} places", true)
+  parsed = formula.parse("y = ({total}) / {3 * sums} round up, down to multiples of {unit}", true)
   rows = samples.parse("id,x,y\nA,0.5,\nA,0.5,0.{"3".repeat(places)}\n", parsed, [], "id")
   plan = Plan.new(parsed, rows.result_columns)
   expect Search.new(plan, rows).bounds is none

@@ -402,6 +402,17 @@ pub fn random_accounts(seed: Int, spoiled: F64) -> Case {
   var rng = random.stream(seed, 1), case = random_case(seed, 0.0, style)
   for index in 0..case.steps.size { case.add_forms(index, edit rng) }
 
+  // One way may have more places than a word holds.
+  if rng.chance(0.25) {
+    edit step = case.steps[rng.below(case.steps.size)]
+    (mode, places) = (Mode.all[rng.below(8)], 12 + rng.below(12))
+    step.ways[0] = Way {
+      unit: fraction(1, 10).pow(places),
+      mode,
+      text: "{mode.name} to {places} places",
+    }
+  }
+
   is_first_input_fixed = rng.chance(0.3)
   for index in 0..case.rows.size {
     id = rng.below(account_count)
