@@ -7,6 +7,7 @@ import ./engine
 import ./expression { Slot }
 import ./formula { Formula }
 import ./lanes { Mask, for_each_in, lane_count, max_quotient }
+import ./ledger { Inputs }
 import ./number { Number }
 import ./plan { Plan }
 import ./rounding { Modes }
@@ -135,6 +136,32 @@ pub fn Bounds.judge(
 
   if failures > max_failures { findings.open = lanes.first_lanes(accounts.size) }
   Findings { ..findings, split }
+}
+
+// Takes the inputs of new accounts, and returns the lanes in which the family might give more than
+// one answer on the last row.
+pub fn Bounds.might_differ(self, family: [Modes], tried: [Inputs]) -> Mask {
+  var open = lanes.first_lanes(tried.size), block = copy @block
+  samples = @samples.with_rows(tried.flatten()) else return open
+  var accounts = List<Account>(), first = 0
+  for rows in tried {
+    accounts.push(List.filled_by(rows.size, at => first + at))
+    first += rows.size
+  }
+
+  descent = Descent { plan: @plan, samples, family, accounts: accounts.map(rows => rows[..]) }
+  descent.run(
+    @passes,
+    edit block,
+    (_, _, _) => {},
+    (own, live) => {
+      open &= ~live
+      for slot in @plan.result_slots { open |= own.spans[slot].inexact(own.groups) & live }
+      true
+    },
+  )
+
+  open
 }
 
 // Returns how many of the live lanes surely fail this row.

@@ -4,8 +4,10 @@
 // reported comes from replaying the account under every one of them.
 import parallel
 import random { Rng }
+import ./account_bounds { Bounds }
 import ./domain { Domain }
 import ./family { Family }
+import ./lanes { is_in, lane_count }
 import ./ledger { Inputs, Ledger }
 import ./number { Number }
 import ./plan { Plan }
@@ -44,24 +46,46 @@ fn bands(longest: Size, tries: Size) -> List<Band> {
 
 // A round has its own random numbers. The search ends with the first wave of rounds that finds
 // anything.
-const rows_per_round = 64
+const rows_per_round = lane_count
 const rounds_per_wave = 16
 
+// Bounds only save replaying accounts that have one answer. With none, the suggestion is the same.
 data Hunt {
   plan: read Plan,
   samples: read Samples,
   survivors: [Family],
+  hull: Family,
   is_probed_whole: Bool,
   is_fixed: List<Bool>,  // for each input, whether it stays the same within every sample account
+  bounds: Bounds?,
   ledger: Ledger,
 }
 
 // Spends half of the tries in the inputs' usual ranges, and then the rest in wider ones.
 pub fn find(plan: Plan, samples: Samples, survivors: [Family], tries: Size) -> Suggestion? {
+  find_with(Bounds.new(plan, samples, samples.accounts), plan, samples, survivors, tries)
+}
+
+fn find_with(
+  take bounds: Bounds?,
+  plan: Plan,
+  samples: Samples,
+  survivors: [Family],
+  tries: Size,
+) -> Suggestion? {
   var ledger = Ledger.new(plan)
   ledger.stops_at_long_power = true
-  is_probed_whole = suggest.are_few(plan.formula, survivors)
-  hunt = Hunt { plan, samples, survivors, is_probed_whole, is_fixed: fixed_inputs(samples), ledger }
+  hunt = Hunt {
+    plan,
+    samples,
+    survivors,
+    hull: family.hull(plan.formula, survivors),
+    is_probed_whole: suggest.are_few(plan.formula, survivors),
+    is_fixed: fixed_inputs(samples),
+    bounds,
+    ledger,
+  }
+
   usual = domain.usual_domains(plan.formula, samples)
   wider = domain.wider_domains(plan.formula, usual)
   (rows, outcomes) = try (hunt.search(usual, tries - tries / 2) else hunt.search(wider, tries / 2))
@@ -113,8 +137,10 @@ fn Hunt.run_round(self, domains: [Domain], lengths: [Size], start: Rng) -> List<
     suggest.pick_probes(@plan.formula, @survivors, edit rng)
   }
 
-  for length in lengths {
-    rows = @draw_account(domains, length, edit rng)
+  tried = lengths.map(length => @draw_account(domains, length, edit rng))
+  open = @bounds?.might_differ(@hull, tried) else lanes.first_lanes(tried.size)
+  for lane, rows in tried {
+    if not is_in(open, lane) { continue }
     shares = (outcomes_of(edit ledger, @plan, probes, rows) else []).map(one => one.size(@plan))
     if Trial.of(rows.flatten(), shares) is some(trial) { trials.push((rows, trial)) }
   }

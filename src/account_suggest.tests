@@ -1,6 +1,8 @@
 import ./account_search
 import ./digits
 import ./formula
+import ./model
+import ./plain { value_of }
 
 test "short accounts come first, and each row that's tried is a try" (longest: u16, tries: u16) {
   limit = 1 + Int(longest)
@@ -12,6 +14,21 @@ test "short accounts come first, and each row that's tried is a try" (longest: u
 test "the usual tries reach every length up to 64, and the longest loan" {
   lengths = bands(360, 50_000).flat_map(band => List.filled_by(band.count, i => band.length(i)))
   expect 64.all_below(i => lengths.has(i + 1)) and lengths.last() == 360
+}
+
+fn describe(found: Suggestion?) -> Text {
+  suggestion = found else return "none"
+  rows = suggestion.rows.map(inputs => inputs.map(n => value_of(n)))
+  "{rows} {suggestion.outcomes.map(one => (one.answers.map(n => value_of(n)), one.families))}"
+}
+
+test "bounds lead to the same account as the ledger alone" (seed: Int, tries: u8) {
+  set_time_limit(120s)
+  (plan, rows) = model.random_accounts(seed, 0.0).load()
+  survivors = account_search.survivors(plan, rows)
+  if survivors.is_empty() { return }
+  expect describe(find(plan, rows, survivors, tries))
+    == describe(find_with(none, plan, rows, survivors, tries))
 }
 
 // Returns the inputs of the account that's suggested, as in "1,2; 1,3".

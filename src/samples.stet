@@ -2,7 +2,7 @@
 // named after a step holds what the old system printed for it.
 import csv
 import parallel
-import ./cells { Cells }
+import ./cells { Cells, tens }
 import ./digits { Written }
 import ./formula { Formula }
 import ./number { Number }
@@ -111,6 +111,34 @@ pub fn Samples.add_page(edit self, take page: Page) {
 
   @starts.push(@row_count() + page.row_count)
   @pages.push(page)
+}
+
+// Returns samples with the same columns, these inputs and no results. Returns none if an input
+// isn't a short decimal.
+pub fn Samples.with_rows(self, rows: [List<Number>]) -> Samples? {
+  var columns = List<Cells>()
+  for input in 0..@input_columns.size {
+    var numbers = List<Written?>()
+    for inputs in rows {
+      :short(short) = inputs[input] else return none
+      numbers.push(Written {
+        number: inputs[input],
+        places: try tens.find(try Int.of(short.scale)),
+      })
+    }
+
+    columns.push(Cells.of(numbers))
+  }
+
+  columns.grow_by(@result_columns.size, Cells.of(List<Written?>.filled(rows.size, none)))
+  var fresh = Samples {
+    input_columns: @input_columns,
+    result_columns: @result_columns,
+    width: @width,
+  }
+
+  fresh.add_page(Page { row_count: rows.size, columns, lines: :consecutive(1) })
+  fresh
 }
 
 fn Column.allow_for(edit self, cells: Cells) { @places = max(@places, cells.places()) }
