@@ -200,7 +200,7 @@ inline fn Descent.run(
   for pass in passes {
     var live = lanes.first_lanes(@accounts.size)
     for position in 0..length {
-      if position > 0 { carry_all(edit block, pass.tasks, position, live) }
+      if position > 0 { carry_all(edit block, pass.tasks, live) }
 
       // A lane whose account has ended keeps its last row, and nothing is made of its answers.
       var ending: Mask = 0
@@ -262,13 +262,13 @@ fn keep_totals(edit block: Block, running: Slot, slot: Slot, live: Mask) {
 
 // Takes what each `previous` needs from the row that's just been done. Its source is never another
 // `previous`, so the order doesn't matter.
-fn carry_all(edit block: Block, tasks: [Task], position: Size, live: Mask) {
+fn carry_all(edit block: Block, tasks: [Task], live: Mask) {
   groups = block.groups
   for task in tasks {
     :carry(slot, source, _) = task else continue
     block.spans.edit_two(source, slot, (value, out) => {
       // A balance's divisor would grow on every row, until it left no room for its digits.
-      if position == 1 or value.divisor == 1 or value.divisor == out.divisor {
+      if value.divisor == 1 {
         out.set_copy(value, groups)
       } else {
         cut.bound_finer(value, finest_unit(value), true, edit out, groups)
