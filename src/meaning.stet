@@ -66,7 +66,7 @@ pub spec fn Run.is_of(self, formula: Formula, inputs: [Number]) -> Bool {
 pub spec fn Run.follows(self, node: Node, slot: Int) -> Bool {
   opaque
   match node {
-    :named | :previous(_, _) | :last(_) => true
+    :named | :previous(_, _) | :last(_) => true  // A Statement ties the last two to other rows.
     :constant(number) => agree(@at(slot), :number(number))
     :operation(operator, left, right) => value.is_result(@at(slot), operator, @at(left), @at(right))
     :choice(condition, if_true, if_false) => match @at(condition) {
@@ -97,5 +97,40 @@ pub spec fn gives(formula: Formula, family: [Modes], inputs: [Number], answers: 
 pub spec fn Run.has(self, answers: Answers) -> Bool {
   every i, wanted in answers.values {
     wanted is not some(value) or agree(@at(answers.slots[i]), value)
+  }
+}
+
+// A candidate, and its run on each of an account's rows.
+pub spec data Statement { candidate: Candidate, rows: List<Run> }
+
+pub spec fn Statement.at(self, row: Int, slot: Int) -> Value {
+  @rows.get(row)?.at(slot) else :undefined(:division_by_zero)
+}
+
+// The values come from the account's own inputs, in their order, and from nothing else.
+pub spec fn Statement.is_of(self, formula: Formula, inputs: [List<Number>]) -> Bool {
+  @follows(formula) and @rows.size == inputs.size and every row, numbers in inputs {
+    every i in 0..min(numbers.size, formula.inputs.size) {
+      agree(@at(row, formula.inputs[i].slot), :number(numbers[i]))
+    }
+  }
+}
+
+// Every row follows the formula, whatever its inputs, and is rounded by the same picks.
+pub spec fn Statement.follows(self, formula: Formula) -> Bool {
+  opaque
+  every row, run in @rows {
+    run.candidate == @candidate
+      and run.is_of(formula, [])
+      and every slot, node in formula.nodes { @links(node, row, slot) }
+  }
+}
+
+pub spec fn Statement.links(self, node: Node, row: Int, slot: Int) -> Bool {
+  match node {
+    :previous(source, first) =>
+      agree(@at(row, slot), if row == 0 { @at(0, first) } else { @at(row - 1, source) })
+    :last(source) => agree(@at(row, slot), @at(@rows.size - 1, source))
+    :constant(_) | :named | :operation(_, _, _) | :choice(_, _, _) => true
   }
 }
