@@ -5,6 +5,7 @@
 import parallel
 import random { Rng }
 import ./account_bounds { Bounds }
+import ./account_confirm
 import ./domain { Domain }
 import ./family { Family }
 import ./lanes { is_in, lane_count }
@@ -63,7 +64,14 @@ data Hunt {
 
 // Spends half of the tries in the inputs' usual ranges, and then the rest in wider ones.
 pub fn find(plan: Plan, samples: Samples, survivors: [Family], tries: Size) -> Suggestion? {
-  find_with(Bounds.new(plan, samples, samples.accounts), plan, samples, survivors, tries)
+  claim if succeeds and result is some(found) {
+    account_confirm.tell_apart(found.outcomes, plan, found.rows)
+  }
+
+  bounds = Bounds.new(plan, samples, samples.accounts)
+  found = try find_with(bounds, plan, samples, survivors, tries)
+  account_confirm.outcomes(found.outcomes, plan, found.rows)
+  found
 }
 
 fn find_with(

@@ -129,10 +129,13 @@ pub fn closest(fits: [Fit], plan: Plan, samples: Samples) {
 // Each explanation gives the answers that it's listed under, and no two outcomes have the same
 // ones.
 pub spec fn tell_apart(outcomes: [Outcome], plan: Plan, inputs: [Number]) -> Bool {
+  are_distinct(outcomes) and every outcome in outcomes { is_given(outcome, plan, inputs) }
+}
+
+// There are at least two outcomes, each has a family, and their answers are in strict order.
+pub spec fn are_distinct(outcomes: [Outcome]) -> Bool {
   outcomes.size >= 2
-    and (every outcome in outcomes {
-      outcome.families.size > 0 and is_given(outcome, plan, inputs)
-    })
+    and (every outcome in outcomes { outcome.families.size > 0 })
     and every j in 0..outcomes.size {
       every i in 0..j { comes_before(outcomes[i].answers, outcomes[j].answers) }
     }
@@ -162,13 +165,21 @@ spec fn differ_first_at(a: [Number], b: [Number], at: Int) -> Bool {
 pub fn outcomes(all: [Outcome], plan: Plan, inputs: [Number]) {
   claim if succeeds { tell_apart(all, plan, inputs) }
 
-  if all.size < 2 { fail Disagreement {} }
+  check_distinct(all)
   is_needed = needed_nodes(plan.formula, plan.result_slots)
-  for at, outcome in all {
+  for outcome in all {
     values = outcome.answers.map(answer => some(Value.number(answer)))
+    if not confirm_fully(plan, is_needed, outcome.families, inputs, values) { fail Disagreement {} }
+  }
+}
+
+pub fn check_distinct(all: [Outcome]) {
+  claim if succeeds { are_distinct(all) }
+
+  if all.size < 2 { fail Disagreement {} }
+  for at, outcome in all {
     is_confirmed = not outcome.families.is_empty()
       and (at == 0 or is_before(all[at - 1].answers, outcome.answers))
-      and confirm_fully(plan, is_needed, outcome.families, inputs, values)
     if not is_confirmed { fail Disagreement {} }
 
     prove every i in 0..at { comes_before(all[i].answers, outcome.answers) } by {

@@ -4,6 +4,7 @@
 import cli
 import io
 import system
+import ./account_confirm
 import ./account_search
 import ./account_suggest
 import ./confirm
@@ -120,12 +121,22 @@ fn explain_rows(options: Options, plan: Plan, rows: Samples, writer: Report) -> 
 }
 
 fn explain_accounts(options: Options, plan: Plan, rows: Samples, writer: Report) -> Exit {
+  // What's put into words is just what was confirmed.
+  claim before Report.survivors(_, families) { account_confirm.survivors(families) returned _ }
+  claim before Report.closest(_, fits) { account_confirm.closest(fits) returned _ }
+  claim before Report.suggested_account(_, suggestion, _) {
+    last account_suggest.find returned some(found) and found == suggestion
+  }
+
   survivors = account_search.survivors(plan, rows)
   if survivors.is_empty() {
-    io.write_stdout(writer.closest(account_search.closest(plan, rows, options.closest)))
+    fits = account_search.closest(plan, rows, options.closest)
+    account_confirm.closest(fits, plan, rows)
+    io.write_stdout(writer.closest(fits))
     return :unexplained
   }
 
+  _ = account_confirm.survivors(survivors, plan, rows)
   io.write_stdout(writer.survivors(survivors))
   if not wants_suggestion(options, plan, survivors) { return :explained }
 

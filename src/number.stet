@@ -17,7 +17,7 @@ pub data Short { units: Word, scale: Scale }
 // those that were read, rounded, raised to a power or reduced.
 pub data Long { units: Integer, scale: Integer, base_bits: Size } where scale.sign() > 0
 
-const short_bits = 256  // for two words
+pub const short_bits = 256  // for two words
 
 // Fractions are seldom reduced, so compare numbers with `equals` and never with `==`.
 pub type Number = short(Short) | long(Frozen<Long>)
