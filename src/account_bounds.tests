@@ -86,6 +86,13 @@ test "accounts of different lengths, whose rows are on different pages, keep the
   expect findings.worst_miss.equals(Number.whole(1))
 }
 
+test "a result with far too many digits leaves only its own account open" {
+  typo = each("1234567890123456789012", "0.12345678901234", "999999.999999999999998")
+  csv = "id,x,y\nA,500000,500000\nB,1,{typo}\nC,1,2\nD,700000,700000\n"
+  findings = findings_for("y = sum(x)", csv)
+  expect findings.open == 0b10 and findings.failing_rows[..4] == [0, 0, 1, 0]
+}
+
 test "nothing is settled by a run that stops early" {
   findings = findings_for("y = x", "id,x,y\nA,1,2\nB,1,1\nA,1,2\nB,1,1\nA,1,2\nB,1,2\n", 1)
   expect findings.open == 0b11 and findings.failing_rows[..2] == [2, 0]

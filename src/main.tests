@@ -597,6 +597,14 @@ test "a suggested account is shown with what each answer on its last row would m
   })
 }
 
+test "a result with far too many digits fails its own row, and no other" with scenarios {
+  with_files("y = sum(x)", "id,x,y\nA,1,1\nB,2,2.0000000000000000000001\nC,3,3\n", () => {
+    result = run_command("f s --by id")
+    expect result.exit_code == 1 and result.stdout.contains("1 candidate fails 1 of 3 rows")
+    expect result.stdout.contains("\n  3     y     2.0000000000000000000001  ")
+  })
+}
+
 test "a sum needs --by, and --by needs a column that every row has" with scenarios {
   with_files(invoice, "price,total\n32.93,2.72\n", () => {
     expect run_command("f s") == refusal("f:2:9: sum needs --by, to say which rows form an account")
