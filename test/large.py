@@ -23,13 +23,13 @@ def between(low, high, places):
     return Decimal(random.randint(low, high)).scaleb(-places)
 
 
-def run(formula, header, rows, exit_code=0, before=None):
+def run(formula, header, rows, exit_code=0, before=None, options=()):
     with open("formula", "w") as file:
         file.write(formula)
     with open("samples.csv", "w") as file:
         file.write(header + "\n")
         file.writelines(",".join(map(str, row)) + "\n" for row in rows)
-    command = [os.environ["PROGRAM"], "formula", "samples.csv", "--all"]
+    command = [os.environ["PROGRAM"], "formula", "samples.csv", "--all", *options]
     done = subprocess.run(command, capture_output=True, text=True, timeout=TIME_LIMIT, preexec_fn=before)
     assert done.returncode == exit_code, (done.returncode, done.stdout[:2000], done.stderr)
     return done.stdout + done.stderr
@@ -263,10 +263,11 @@ def no_code_stalls_the_search_for_an_input():
     check_suggestion(report, loan_system, "payment", LOAN_TRUTH)
 
 
-def a_slow_machine_gives_the_same_report():
-    def keep_to_one_core():
-        os.sched_setaffinity(0, [min(os.sched_getaffinity(0))])
+def keep_to_one_core():
+    os.sched_setaffinity(0, [min(os.sched_getaffinity(0))])
 
+
+def a_slow_machine_gives_the_same_report():
     rows = loan_rows(5) + [["5.125", 20260131, 250000, ""]]
     assert run(LOAN, LOAN_HEADER, rows, before=keep_to_one_core) == run(LOAN, LOAN_HEADER, rows)
 
@@ -288,6 +289,91 @@ def too_many_steps():
     assert re.match(r"whichround: formula:\d+:1: .* steps", refusal), refusal
 
 
+BY_ID = ["--by", "id"]
+
+
+def check_accounts(formula, header, system, accounts, truth):
+    """Runs accounts whose rows are dealt out in turn, as they are and with one result mistyped."""
+    printed = [system(rows) for rows in accounts]
+    rows = [
+        [index, *inputs[at], printed[index][at]]
+        for at in range(len(accounts[0]))
+        for index, inputs in enumerate(accounts)
+    ]
+    report = run(formula, header, rows, options=BY_ID)
+    assert re.match(rf"Replayed 1\d,\d+ candidates .* of {len(accounts):,} accounts", report), report
+    assert lists(report.split("every result:")[1], truth), report
+    assert report == run(formula, header, rows, options=BY_ID, before=keep_to_one_core)
+
+    suggested = [dict(re.findall(r"(\w+) = ([-\d.]+)", line)) for line in re.findall(r"  row .*", report)]
+    *inputs, result = header.split(",")[1:]
+    answer = system([[Decimal(row[name]) for name in inputs] for row in suggested])[-1]
+    assert lists(report.split(f"If its last row gives {result} = {answer},")[1], truth), report
+
+    right = rows[-7][-1]
+    for typo in [right + Decimal("0.09"), Decimal(f"{right}00000000000000001")]:
+        rows[-7][-1] = typo
+        closest = run(formula, header, rows, exit_code=1, options=BY_ID).split("\n1. ")[1].split("\n2. ")[0]
+        assert f" 1 of {len(rows):,} rows" in closest and lists(closest, truth), closest
+        assert re.search(rf"\n  {len(rows) - 5} +{result} +{typo} +{right}0* ", closest), closest
+
+
+def two_thousand_invoices():
+    formula = """
+        net = price * 0.935     round none or any to 2..5 places
+        tax = net * 0.0825      round none or any to 2..6 places
+        total = sum(net + tax)  round any to 2 places
+    """
+
+    def system(rows):
+        nets = [to(price * Decimal("0.935"), 3, decimal.ROUND_DOWN) for price, in rows]
+        return [""] * (len(rows) - 1) + [to(sum(net + to(net * Decimal("0.0825"), 6) for net in nets), 2)]
+
+    invoices = [[[between(50, 50000, 2)] for _ in range(20)] for _ in range(2000)]
+    truth = {"net": ("down", 3), "tax": ("half_up", 6), "total": ("half_up", 2)}
+    check_accounts(f"input price from -500.00 to 500.00\n{formula}", "id,price,total", system, invoices, truth)
+
+
+def a_hundred_loans():
+    """Even the closest after the truth fail most months, so few candidates are dropped early."""
+    formula = """
+        monthly = rate / 1200          round half_up, down, floor to 3..7 places
+        opening = previous(balance, principal)
+        interest = opening * monthly   round half_up, down, up to 0..2 places
+        fee = opening * 0.00037        round half_up, down, up to 0..2 places
+        due = interest + fee * 1.0825  round half_up, down, up to 0..2 places
+        balance = opening + due - paid
+    """
+
+    def system(rows):
+        balances = [rows[0][1]]
+        for rate, _, paid in rows:
+            interest = to(balances[-1] * to(rate / 1200, 6, decimal.ROUND_DOWN), 2, decimal.ROUND_DOWN)
+            fee = to(balances[-1] * Decimal("0.00037"), 1, decimal.ROUND_UP)
+            balances.append(balances[-1] + to(interest + fee * Decimal("1.0825"), 1) - paid)
+        return balances[1:]
+
+    terms = [(between(2000, 9000, 3), between(5000000, 90000000, 2)) for _ in range(100)]
+    loans = [[[rate, principal, to(principal * (rate + 1) / 1100, 2)]] * 360 for rate, principal in terms]
+    truth = {"monthly": ("down", 6), "interest": ("down", 2), "fee": ("up", 1), "due": ("half_up", 1)}
+    header = "id,rate,principal,paid,balance"
+    check_accounts(f"input rate from -9.000 to 9.000\n{formula}", header, system, loans, truth)
+
+
+def as_many_sums_and_carries_as_steps():
+    for step in ["s{0} + sum(s{0}) * 0 + 1", "s{0} + previous(y, 0) * 0 + 1"]:
+        steps = [f"s{i + 1} = {step.format(i)}" for i in range(19_999)]
+        formula = "\n".join(steps) + "\ny = s19999 / 2 round up, down to 0 places"
+        report = run(formula, "id,s0,y", [["A", 1, 10_000], ["A", 5, 10_002]], options=BY_ID)
+        assert "2 explanations reproduce" in report and "on this account:" in report, report
+
+
+def one_long_account():
+    rows = [["A", "0.25", ""]] * 200_000 + [["A", "0.5", 50_002]]
+    report = run("y = sum(x) round up, down to 0 places", "id,x,y", rows, exit_code=1, options=BY_ID)
+    assert re.search(r"\n1\. 1 candidate fails 1 of 200,001 rows:\n  y  up", report), report
+
+
 billions_of_candidates()
 groups_of_the_plain_search()
 thousands_of_digits()
@@ -301,3 +387,7 @@ no_code_stalls_the_search_for_an_input()
 a_slow_machine_gives_the_same_report()
 as_many_steps_as_are_allowed()
 too_many_steps()
+two_thousand_invoices()
+a_hundred_loans()
+as_many_sums_and_carries_as_steps()
+one_long_account()
