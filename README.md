@@ -46,6 +46,7 @@ doesn't count.
 
 | Option | What it does |
 |-|-|
+| `--by COLUMN` | Takes rows with the same text in this column as one account. See [Accounts](#accounts). |
 | `--ignore COLUMN` | Passes over a column, such as an invoice number. Can be repeated. |
 | `--closest N` | Shows the N closest if nothing fits. The default is 3. |
 | `--tries N` | Tries up to N new inputs. The default is 100,000, and 0 turns the search off. |
@@ -60,7 +61,8 @@ Each line is a step, `NAME = EXPRESSION`, which can end with `round` and its cho
 that isn't a step is an input, and `#` begins a comment.
 
 - **Expressions** have `+ - * /`, `^` with a whole exponent, `min(a, b)`, `max(a, b)`, `abs(a)`, and
-  `if a < b then c else d`, with any of `< <= == != >= >`.
+  `if a < b then c else d`, with any of `< <= == != >= >`. With `--by`, they also have `sum` and
+  `previous`.
 - **An exponent** can be from -100,000 to 100,000, and one near that limit can take seconds. If a
   result depends on a larger one, whatever the base, its row fails and is shown with "an exponent
   too large to work out". A blank result, or a branch that isn't taken, doesn't count.
@@ -87,6 +89,86 @@ A CSV file with a header. It has a column for each input, and one for each step 
 printed, which can include steps in the middle. A blank result is unknown. Numbers are plain
 decimals of any length, such as `-1234.50`.
 
+## Accounts
+With `--by COLUMN`, rows that have the same text there, apart from spaces around it, form one
+account, such as an invoice or a loan. They're taken in the file's order, and needn't be adjacent.
+`007` and `7` are different accounts. A step can then reach the account's other rows:
+
+- **`sum(EXPRESSION)`** is the exact total over all of the account's rows, later ones included.
+- **`previous(NAME, FIRST)`** is NAME's value on the row before, after its rounding. NAME is an input
+  or any step, even this one or a later one. On the first row it's the expression FIRST, which
+  elsewhere counts as a branch that isn't taken.
+
+A step is rounded in the same way on every row. A candidate goes on from its own values, and never
+from a printed result, so a mistyped result fails only its own row. A total can be given on any or
+all of its account's rows, and a row with blank results still counts in sums and carries. An
+undefined value spreads to whatever depends on it, on any row.
+
+These are refused: either form without `--by`, a sum that could depend on itself through `previous`,
+a row with no account, and a `--by` column that's missing or is an input or a step.
+
+### An invoice
+    tmp/whichround examples/invoice.formula examples/invoice.csv --by invoice
+
+The formula, the samples and the report are:
+
+    # Was the tax rounded on each line, or on the invoice's total?
+    tax   = price * 0.0825  round none or half_up, down to 2 places
+    total = sum(tax)        round half_up to 2 places
+
+    invoice,price,total
+    A-1,19.99,
+    A-1,4.10,1.99
+    A-2,36.45,
+    A-2,22.81,
+    A-2,12.00,5.88
+
+    Replayed 3 candidates against 2 results in 5 rows of 2 accounts.
+
+    2 explanations reproduce every result:
+      tax    none or half_up to 2 places
+      total  half_up to 2 places
+
+    To tell them apart, run the old system on this account:
+      row 1: price = 9.00
+      row 2: price = 25.00
+
+    If its last row gives total = 2.80, that leaves 1 explanation:
+      tax  half_up to 2 places
+
+    If its last row gives total = 2.81, that leaves 1 explanation:
+      tax  none
+
+What's suggested is a whole account that isn't in the samples, and only its last row tells the
+explanations apart. Short accounts are tried first, and none longer than the samples' longest. An
+input that never changes within any sample account doesn't change in it. The rules on ranges, long
+powers and undefined answers apply to every row, and each row counts as a try.
+
+### A loan
+    tmp/whichround examples/loan.formula examples/loan.csv --by loan
+
+    # Was the balance rounded before it was carried forward?
+    opening  = previous(balance, principal)
+    interest = opening * rate / 1200      round half_up, down to 2, 4 places
+    balance  = opening + interest - paid  round none or half_up to 2 places
+    shown    = balance                    round half_up to 2 places
+
+    loan,principal,rate,paid,shown
+    L1,958.51,7.25,100.00,
+    L1,958.51,7.25,100.00,769.52
+    L1,958.51,7.25,100.00,674.17
+    L1,958.51,7.25,100.00,578.25
+    L2,5133.40,5.90,250.00,4908.64
+    L2,5133.40,5.90,250.00,
+    L2,5133.40,5.90,250.00,4455.80
+
+    Replayed 8 candidates against 5 results in 7 rows of 2 accounts.
+
+    1 explanation reproduces every result:
+      interest  half_up to 4 places
+      balance   none
+      shown     half_up to 2 places
+
 ## Speed
 Rows are replayed 64 at a time, as scaled integers in machine words, on all cores. A number that's
 too long for a word is held between two such integers, and its row is replayed at full length if
@@ -112,6 +194,19 @@ at about the speed in the last column.
 If many rows fail, the time to find the closest grows in proportion to them. With the wrong year in
 the interest formula, 100,000 rows take 0.4 s and 85 MB, and a million take 6 s and 700 MB.
 
+Accounts go through the words 64 at a time, side by side, and one that they don't settle is replayed
+at full length. `bench/accounts.py` times jobs of about 10,000 candidates:
+
+| Accounts | If they fit | With one result mistyped |
+|-|-:|-:|
+| 2,000 invoices of 20 lines | 0.1 s | 0.1 s |
+| 100 loans of 360 months | 0.1 s | 0.1 to 0.7 s |
+| The same, with a power on every row | 0.2 s | 1 to 2.5 s |
+
+A million rows take 1 or 2 s in accounts of 20. As one account they take 6 s, or 33 s and 3 GB with
+one result mistyped. If words can't hold the inputs, or a formula has more than 32 sums, accounts
+are replayed at full length, and those 100 loans can take half a minute.
+
 No job is refused or timed out for being slow, and two things can make one so:
 - **Many rounded steps that add up to one result.** Their roundings can offset each other in so many
   ways that few candidates are ruled out early. The tax on 10 invoice lines, each with 25 roundings,
@@ -122,8 +217,8 @@ No job is refused or timed out for being slow, and two things can make one so:
   can take as long, if most of its powers are just short enough to be tried.
 
 ## What's proved, and what's tested
-The arithmetic is proved. The search that uses it isn't: its answers are checked as the program
-runs, in part, and the rest is tested.
+The arithmetic is proved, and so is the replay of one account at full length. The searches that use
+them aren't: their answers are checked as the program runs, in part, and the rest is tested.
 
 ### Proved
 **Full-length numbers**
@@ -146,6 +241,19 @@ lost or unsure row is replayed at full length, is only tested. So is that lanes 
 which units count as finer than which. The proofs also suppose one fact about floats, which is only
 tested: that `lanes.nearest` gives the nearest integer.
 
+**Accounts**
+- When src/ledger.stet replays an account, each value that it gives is the true one for every
+  candidate that it's given for, as src/meaning.stet defines that. The definition has only the
+  account's own inputs, in their order, and one rounding for a step on all of its rows. It has no
+  printed results. `previous` is the rounded value on the row before, or FIRST on the first row.
+- Where a family's candidates give different values, the replay divides the family, and neither
+  loses a candidate nor adds one.
+
+A sum is read as a running total, taken at the last row. That reading is only tested, and so is
+which rows form an account, that no candidate is in two parts, and that the replay reaches every
+result. In words, each operation and each rounding is proved as above, but carrying values down an
+account's rows and keeping its totals is only tested.
+
 **Digits**
 - The plain reader takes a cell if and only if it's a decimal, and gives its exact value and places.
   A column that the quick reader takes has the exact value of each cell's text, and packing keeps it.
@@ -155,8 +263,8 @@ tested: that `lanes.nearest` gives the nearest integer.
 
 **Groups and ranks**
 - Merging groups of candidates, or dividing one by a step's roundings, neither loses a candidate nor
-  adds one. The splitting that a row does is only tested. So are the counts that are printed, which
-  rely on no candidate being in two groups.
+  adds one. The splitting that a row does is only tested, and so is the regrouping of what's found
+  for accounts. So are the counts that are printed, which rely on no candidate being in two groups.
 - The list of the closest stays in order, and drops an entry only when it's full of ones that are at
   least as close. The size of a miss is exact. Counting an entry's failing rows is only tested.
 
@@ -174,9 +282,19 @@ defines that. If it disagrees, which takes a bug, the program stops with exit co
 The witness starts from the formula and samples as they were read, and doesn't see the report's
 text. It can't notice a candidate that was left out.
 
+With `--by`, the proved replay of an account is the witness, and has the same limits.
+
+| What's printed | What's replayed |
+|-|-|
+| A suggested account | Always, in full: there are at least two outcomes, their answers differ, and each explanation gives, on the last row, the answers that it's listed under. |
+| The explanations | That they all reproduce the first accounts, as far as about 10 ms goes. That covers the examples above, but few accounts of a large job, or none. |
+| The closest | That they have just the misses that are shown, in the accounts that they fail and then in others, within the same time. |
+
 ### Only tested
 - The explanations reproduce the rows that the witness doesn't reach, and none is left out. Every one
   of them is under one of a suggested input's outcomes.
+- So for accounts, that an explanation is listed if and only if it reproduces every result is tested,
+  and not proved. So are the rules on which accounts may be suggested, and the refusals.
 - Nothing is closer than the closest, and they fail no other rows than those shown.
 - Reading formulas, and the words of the report.
 - How long a job takes, that fractions stay short, and that a power isn't worked out in a branch
@@ -187,6 +305,8 @@ For the answers, the real command is run on generated jobs. Its printed report i
 compared with a plain model that tries one candidate at a time. The jobs have every operation, up to
 7 steps, 300 candidates and thousands of lines, and include numbers that fill or overflow a word and
 rows that words can't settle. The quick search is also compared with the plain one, down to its
-groups. Jobs with billions of candidates are spot-checked against Python's `decimal`.
+groups. Jobs with accounts have sums and carries anywhere in up to 4 steps, and up to 100 accounts
+whose rows are mixed together. Jobs with billions of candidates are spot-checked against Python's
+`decimal`, and so are 2,000 invoices and 100 loans.
 
 The search for a new input is a seeded random one. If it finds none, there may still be one.

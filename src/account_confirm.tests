@@ -16,6 +16,19 @@ test "every account of a small job is confirmed" {
   expect survivors(account_search.survivors(plan, rows), plan, rows) == 2
 }
 
+const examples = embed "../examples/"
+
+fn example(name: Str) -> Text {
+  (_, contents) = examples.first_where(((file, _)) => file == name) else panic("no {name}")
+  contents.utf8_lossy()
+}
+
+test "the budget covers the README's invoice and loan" {
+  kind = each("invoice", "loan")
+  (plan, rows) = loaded(example("{kind}.formula"), example("{kind}.csv").replace(kind, "id"))
+  expect survivors(account_search.survivors(plan, rows), plan, rows) == rows.accounts.size
+}
+
 test "the budget stops at a long power, or a very long account" {
   (step, rows_of_b) = each(("y = x ^ x", "B,2001,\n"), ("y = sum(x)", "B,1,\n".repeat(100_000)))
   (plan, rows) = loaded(step, "id,x,y\nA,1,1\n{rows_of_b}")

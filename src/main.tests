@@ -639,3 +639,12 @@ test "the README's example gives the report that's kept beside it" with scenario
     expect result.exit_code == 0 and result.stdout == read_file("late_fee.txt")
   })
 }
+
+test "the README's invoice and loan give the reports that are kept beside them" with scenarios {
+  scenarios.run(main, autostart: false, () => {
+    for (name, contents) in examples { write_file(name, contents) }
+    kind = each("invoice", "loan")
+    result = run_command("{kind}.formula {kind}.csv --by {kind}")
+    expect result.exit_code == 0 and result.stdout == read_file("{kind}.txt")
+  })
+}
