@@ -46,7 +46,7 @@
   takes isn't worked out, but it's still refused if it could depend on itself.
 - If several sums could depend on themselves, the refusal points to the first in the file.
 - A suggested account never makes an explanation undefined on any of its rows, in a step that has a
-  column. Accounts of every length are tried within the samples' ranges before any outside them.
+  column. Long accounts within the samples' ranges are tried before short ones outside them.
 - Not every length of account is tried if there are too few tries for that, and a few tries may be
   left over, since an account is only tried whole.
 - A job with very many candidates is neither refused nor timed out.

@@ -69,7 +69,7 @@ pub spec fn has_modes(family: [Modes], other: [Modes]) -> Bool {
   other.size <= family.size and every i, modes in other { family[i] & modes == modes }
 }
 
-pub proof fn more_modes_keep(c: Candidate, formula: Formula, family: [Modes], larger: [Modes]) {
+proof fn more_modes_keep(c: Candidate, formula: Formula, family: [Modes], larger: [Modes]) {
   require c.is_in(formula, family), has_modes(larger, family)
   claim c.is_in(formula, larger)
 }

@@ -5,7 +5,7 @@
 // family's roundings give different values, the ledger goes on with one, and sets the rest aside.
 import ./choices { Precision }
 import ./expression { Slot }
-import ./family { Family, has_modes }
+import ./family { Family }
 import ./formula { Formula, Step, are_separate }
 import ./meaning { Candidate, Statement, agree, is_rounded }
 import ./number { Number }
@@ -102,13 +102,7 @@ pub fn Ledger.follow(
 
   @start(formula, inputs)
   for row in 0..inputs.size {
-    invariant Parts { family, others }.come_from(given, formula)
-    invariant every s: Statement {
-      if s.is_of(formula, inputs) and s.candidate.is_in(formula, family) { are_true(@cells, s) }
-    }
-
     for at in 0..@agenda.size {
-      invariant Parts { family, others }.come_from(given, formula)
       invariant every s: Statement {
         if s.is_of(formula, inputs) and s.candidate.is_in(formula, family) { are_true(@cells, s) }
       }
@@ -171,7 +165,6 @@ fn Ledger.work_out(
 
   var cell = goal
   loop {
-    invariant Parts { family, others }.come_from(given, formula)
     invariant every s: Statement {
       if s.follows(formula) and s.candidate.is_in(formula, family) and are_true(cells_before, s) {
         are_true(@cells, s)
@@ -346,9 +339,7 @@ proof fn step_is_rounded(
   step = formula.steps[index]
   prove s.rows[row].rounds_step(formula, index) and s.rows[row].candidate == s.candidate
   pick = s.candidate.picks[index]
-  prove pick.is_in(family, step)
   precision = formula.choices[pick.choice].precision
-  prove gives(exact, precision, pick.mode, rounded)
   prove every other: Value {
     if is_rounded(other, exact, precision, pick.mode) and agree(other, rounded) {
       agree(s.at(row, step.slot), rounded)
@@ -360,7 +351,6 @@ proof fn step_is_rounded(
       precision,
       pick.mode,
     )
-    meaning.agreement_is_transitive(s.at(row, step.slot), other, rounded)
   }
 }
 
@@ -460,22 +450,10 @@ proof fn sharing_keeps_all(
     formula,
   )
 
-  prove has_modes(whole, kept) and has_modes(whole, parted)
-
-  family.one_more_family(formula, others, parted)
-  prove every c: Candidate {
-    if c.is_in(formula, kept) { c.is_in(formula, whole) }
-  } by {
-    family.more_modes_keep(c, formula, kept, whole)
-  }
-
   prove every c: Candidate {
     if are_separate(formula.steps) {
       c.is_in(formula, whole) == (c.is_in(formula, kept) or c.is_in(formula, parted))
     }
-  } by {
-    family.only_one_step_decides(c, formula, index, whole, kept)
-    family.only_one_step_decides(c, formula, index, whole, parted)
   }
 }
 
