@@ -2,6 +2,8 @@
 //
 // The accounts go down their rows side by side: once for each sum, and then once for the results.
 import ./block { Block }
+import ./cells { tens }
+import ./choices { Choice }
 import ./cut
 import ./engine
 import ./expression { Slot }
@@ -56,17 +58,27 @@ pub fn Bounds.new(plan: Plan, take samples: Samples, accounts: [Account]) -> Bou
   Bounds { plan, samples, unjudged, passes, splitter, block }
 }
 
-// A block has no unit finer than this, but `bound_step` doesn't need one.
-const max_places = 18
-
+// A block counts each of a step's units in its finest one, which has to fit a lane. `bound_step`
+// doesn't need the places that this takes off.
 fn with_short_units(take plan: Plan) -> Plan {
-  for edit choice in plan.formula.choices {
-    if choice.precision is :places(count, _) and count > max_places {
-      choice.precision = :places(max_places, span.number_on_scale(1, max_places, 1))
+  for stage in plan.stages {
+    edit choices = plan.formula.choices[stage.step.first..stage.step.end]
+    most = most_places(choices)
+    for edit choice in choices {
+      if choice.precision is :places(count, _) and count > most {
+        choice.precision = :places(most, span.number_on_scale(1, most, 1))
+      }
     }
   }
 
   plan
+}
+
+fn most_places(choices: [Choice]) -> Size {
+  units = choices.filter_map(choice => choice.precision.unit())
+  tens.find_last_where(scale => {
+    units.all(unit => unit.times(Number.whole(scale)).compare(Number.whole(lanes.max_size)) <= 0)
+  }) else 0
 }
 
 fn passes_for(plan: Plan) -> List<Pass>? {
@@ -241,12 +253,13 @@ fn bound_step(edit block: Block, formula: Formula, index: Size, family: [Modes])
   block.bound_step(step, family)
   choice = block.coarsest(step, family) else return
   :places(count, _) = formula.choices[choice].precision else return
-  if count <= max_places and block.spans[step.slot].lost != Mask.max_value() { return }
+  grain = copy block.grains[choice] else panic("this choice rounds")
+  if grain.unit.places == count and block.spans[step.slot].lost != Mask.max_value() { return }
 
-  (groups, is_nested) = (block.groups, block.grains[choice]?.is_nested == true)
+  groups = block.groups
   block.set_step(step, (value, edit out) => {
     unit = Trimmed { units: 1, places: min(finest_unit(value).places, count) }
-    cut.bound_finer(value, unit, is_nested, edit out, groups)
+    cut.bound_finer(value, unit, grain.is_nested, edit out, groups)
   })
 }
 

@@ -73,6 +73,12 @@ test "a rounding to more places than a block has isn't taken for a shorter one" 
   expect findings.failing_rows[0] == 0
 }
 
+test "a step can have both a coarse unit and more places than a lane holds" {
+  steps = "y = sum(x) round up to multiples of 10 or down to {each(18, 20)} places"
+  findings = findings_for(steps, "id,x,y\nA,20,20\nB,20,30\n")
+  expect findings.open == 0 and findings.failing_rows[..2] == [0, 1]
+}
+
 test "lanes settle a remainder that's carried for 360 rows" {
   steps = "due = x + previous(left, 0)\ny = due round down to 0 places\nleft = due - y"
   findings = findings_for(steps, "id,x,y\n{"A,0.5,0\nA,0.5,1\n".repeat(180)}")
