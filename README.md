@@ -95,8 +95,8 @@ account, such as an invoice or a loan. They're taken in the file's order, and ne
 `007` and `7` are different accounts. A step can then reach the account's other rows:
 
 - **`sum(EXPRESSION)`** is the exact total over all of the account's rows, later ones included.
-- **`previous(NAME, FIRST)`** is NAME's value on the row before, after its rounding. NAME is an input
-  or any step, even this one or a later one. On the first row it's the expression FIRST, which
+- **`previous(NAME, FIRST)`** is NAME's value on the row before, after its rounding. NAME is an
+  input or any step, even this one or a later one. On the first row it's the expression FIRST, which
   elsewhere counts as a branch that isn't taken.
 
 A step is rounded in the same way on every row. A candidate goes on from its own values, and never
@@ -293,8 +293,8 @@ With `--by`, the proved replay of an account is the witness, and has the same li
 ### Only tested
 - The explanations reproduce the rows that the witness doesn't reach, and none is left out. Every one
   of them is under one of a suggested input's outcomes.
-- So for accounts, that an explanation is listed if and only if it reproduces every result is tested,
-  and not proved. So are the rules on which accounts may be suggested, and the refusals.
+- For accounts too, that an explanation is listed if and only if it reproduces every result. So are
+  the rules on which accounts may be suggested, and the refusals.
 - Nothing is closer than the closest, and they fail no other rows than those shown.
 - Reading formulas, and the words of the report.
 - How long a job takes, that fractions stay short, and that a power isn't worked out in a branch
