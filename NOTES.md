@@ -1,9 +1,10 @@
 # Notes
 
 ## Open questions
-- Is the start of a sample account a new account? It's taken to be one: a suggested account only has
-  to differ from each whole account in the samples. So it can be a sample loan's first few months,
-  if their results were blank.
+- With `--by` and `--ditto`, may an account take a blank input from another account's row? It's taken
+  that it may not, since that would break rule 8. A blank input keeps the value that it last had in
+  its own account, and is refused on an account's first row, even if the row above has a value. So a
+  rate that all loans share has to be written once for each loan.
 
 ## Rules that must always hold
 1. An explanation that's listed reproduces every result that I supplied, to the last digit.
@@ -20,6 +21,8 @@
    step on every row. A candidate goes on from its own values, and never from a printed result.
 9. An explanation is listed if and only if it reproduces every result of every account.
 10. A suggested account really gives the differing answers that are printed for its last row.
+11. With `--ditto`, the report is the one that I'd get with every repeated value written out.
+12. A value that's written in the file is never replaced, and a result is never filled in.
 
 ## Other rules
 - A result is compared by its value: 1.5 reproduces 1.50, and 1.504 doesn't.
@@ -42,9 +45,12 @@
   unless its rate has hundreds of digits. It may pass over any exponent above 2,000, even for a loan
   that's compounded daily.
 - The account's column may also be named by `--ignore`, which changes nothing.
+- With `--ditto`, a cell of only tabs, no-break spaces or other Unicode spaces is blank too, and so is
+  `""`. A row that isn't all blank still needs all of its commas.
 - A sum with several undefined terms shows the fault of the first. A sum in a branch that no row
   takes isn't worked out, but it's still refused if it could depend on itself.
 - If several sums could depend on themselves, the refusal points to the first in the file.
+- The start of a sample account is a new account, and may be suggested.
 - A suggested account never makes an explanation undefined on any of its rows, in a step that has a
   column. Long accounts within the samples' ranges are tried before short ones outside them.
 - Not every length of account is tried if there are too few tries for that, and a few tries may be
