@@ -29,6 +29,7 @@ data Options {
   formula: cli.File,
   samples: cli.File,
   account_column: Text?,  // rows with the same text in this column form one account
+  ditto: Bool,            // a blank input keeps its last value
   ignore: List<Text>,     // pass over this column of the samples
   closest: Positive = 3,  // if nothing fits, show the N closest
   tries: Size = 100_000,  // try N inputs to tell the explanations apart
@@ -59,7 +60,7 @@ fn read_text(file: cli.File) -> Text {
 
 fn read_whole(options: Options, parsed: Formula) -> Samples {
   text = read_text(options.samples)
-  samples.parse(text, parsed, options.ignore, options.account_column) catch e {
+  samples.parse(text, parsed, options.ignore, options.account_column, options.ditto) catch e {
     fail BadInput { message: "{options.samples.text()}:{e.line}: {e.message}" }
   }
 }
@@ -71,7 +72,8 @@ fn load(options: Options) -> (Plan, Samples) {
     fail BadInput { message: "{options.formula.text()}:{e.line}:{e.column}: {e.message}" }
   }
 
-  in_pieces = if has_accounts {
+  // A piece is read without the rows above it, which accounts and repeated values need.
+  in_pieces = if has_accounts or options.ditto {
     none
   } else {
     pieces.read(options.samples.path(), parsed, options.ignore)

@@ -630,6 +630,54 @@ test "a fee on the sum of the balances that it changes is refused" with scenario
   })
 }
 
+const fee = "fee = amount * rate / 100  round half_up, half_even, down, up to 2 places"
+
+test "with --ditto a blank input keeps its last value, even 0, and without it that's refused"
+    with scenarios {
+  rows = "2.5,101.00,2.53\n,40.10,1.00\n  ,77.77,\n0,15.00,0.00\n,16.00,0.00\n1.75,,0.28\n"
+  with_files(fee, "rate,amount,fee\n{rows},310.00,5.43\n", () => {
+    expect run_command("f s --ditto") == CommandResult {
+      stdout: """
+        Replayed 4 candidates against 6 results in 7 rows.
+
+        1 explanation reproduces every result:
+          fee  half_up to 2 places
+
+        """,
+    }
+
+    expect run_command("f s") == refusal(`s:3: rate should be a number such as -1234.50, but is ""`)
+  })
+}
+
+test "a failing row shows its repeated values as they were written" with scenarios {
+  rows = "2.500,101.00,2.53\n,40.10,1.00\n,,1.10\n1.75,310.00,5.43\n"
+  with_files(fee, "rate,amount,fee\n{rows}", () => {
+    expect run_command("f s --ditto --closest 1") == CommandResult {
+      exit_code: 1,
+      stdout: """
+        Replayed 4 candidates against 4 results in 4 rows.
+
+        No candidate reproduces every result. These come closest.
+
+        1. 1 candidate fails 1 of 4 rows:
+          fee  half_up to 2 places
+
+          line  step  expected  got   inputs
+          4     fee   1.10      1.00  amount = 40.10, rate = 2.500
+
+        """,
+    }
+  })
+}
+
+test "a blank input with nothing to repeat is refused" with scenarios {
+  with_files(fee, "rate,amount,fee\n,,\n,101.00,2.53\n2.5,40.10,1.00\n", () => {
+    expect run_command("f s --ditto")
+      == refusal("s:3: rate is blank, and no earlier row has a value to repeat")
+  })
+}
+
 const examples = embed "../examples/"
 
 test "the README's example gives the report that's kept beside it" with scenarios {

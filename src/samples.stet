@@ -4,6 +4,7 @@ import csv
 import parallel
 import ./cells { Cells, tens }
 import ./digits { Written }
+import ./ditto { Ditto, Key }
 import ./formula { Formula }
 import ./number { Number }
 
@@ -160,8 +161,9 @@ pub fn parse(
   formula: Formula,
   ignored: [Text] = [],
   account_column: Text? = none,
+  has_ditto: Bool = false,
 ) -> Samples {
-  samples = read_rows(text, formula, ignored, account_column)
+  samples = read_rows(text, formula, ignored, account_column, has_ditto)
   if samples.result_count() == 0 { fail Mistake { line: 1, message: "no row has a result" } }
   samples
 }
@@ -172,22 +174,34 @@ pub fn read_rows(
   formula: Formula,
   ignored: [Text],
   account_column: Text? = none,
+  has_ditto: Bool = false,
 ) -> Samples {
-  read_pages(text, formula, ignored, account_column) catch csv.ParseError(e) {
+  read_pages(text, formula, ignored, account_column, has_ditto) catch csv.ParseError(e) {
     fail Mistake { line: e.line, message: "{e.kind.message()}" }
   }
 }
 
-fn read_pages(text: Str, formula: Formula, ignored: [Text], account_column: Text?) -> Samples {
+// What the rows that have been read leave for those below them.
+data Above {
+  accounts: Map<Text, Account> = Map(),
+  account: Size = 0,  // the position of the last row's
+  ditto: Ditto?,
+}
+
+fn read_pages(
+  text: Str,
+  formula: Formula,
+  ignored: [Text],
+  account_column: Text?,
+  has_ditto: Bool,
+) -> Samples {
   var reader = csv.reader(text, ',')
   names = read_names(edit reader)
   var samples = match_columns(names, formula, ignored, account_column, reader.line)
-  var accounts = Map<Text, Account>()
-  while samples.read_page(edit reader, names, edit accounts) is some(page) {
-    samples.add_page(page)
-  }
+  var above = Above { ditto: if has_ditto { Ditto.new() } else { none } }
+  while samples.read_page(edit reader, names, edit above) is some(page) { samples.add_page(page) }
 
-  samples.accounts = accounts.values()
+  samples.accounts = above.accounts.values()
   samples
 }
 
@@ -266,12 +280,7 @@ fn match_columns(
 }
 
 // Adds each row to its account, if it has one. Returns none if there are no more rows.
-fn Samples.read_page(
-  self,
-  edit reader: csv.Reader,
-  names: [Text],
-  edit accounts: Map<Text, Account>,
-) -> Page? {
+fn Samples.read_page(self, edit reader: csv.Reader, names: [Text], edit above: Above) -> Page? {
   columns = @input_columns + @result_columns
   var numbers = List.filled(columns.size, List<Written?>()), lines = List<Size>()
   while lines.size < rows_per_page and next_row(edit reader) {
@@ -280,20 +289,18 @@ fn Samples.read_page(
     }
 
     if @account_cell is some(cell) {
-      name = reader.row[cell].trim()
-      if name.is_empty() {
-        fail Mistake {
-          line: reader.line,
-          message: "{names[cell]} is blank, so this row has no account",
-        }
-      }
-
-      accounts.get_or_insert(name, []).push(@row_count() + lines.size)
+      above.find_account(reader, names, cell)
+      above.accounts.value_at(above.account).push(@row_count() + lines.size)
     }
 
     for i, column in columns {
-      is_unknown = i >= @input_columns.size and reader.row[column.cell].is_blank()
-      numbers[i].push(if is_unknown { none } else { column.read(reader, names) })
+      numbers[i].push(
+        if i < @input_columns.size {
+          above.read_input(reader, names, column)
+        } else {
+          column.read_unless_blank(reader, names)
+        }
+      )
     }
 
     lines.push(reader.line)
@@ -309,6 +316,32 @@ fn Samples.read_page(
       :listed(lines)
     },
   }
+}
+
+fn Above.find_account(edit self, reader: csv.Reader, names: [Text], cell: Size) {
+  name = reader.row[cell].trim()
+  if name.is_empty() {
+    fail Mistake {
+      line: reader.line,
+      message: "{names[cell]} is blank, so this row has no account",
+    }
+  }
+
+  @account = @accounts.position_or_insert(name, [])
+}
+
+fn Above.read_input(edit self, reader: csv.Reader, names: [Text], column: Column) -> Written {
+  edit memory = @ditto else return column.read(reader, names)
+  key = Key { account: @account, input: column.index }
+  memory.fill(key, column.read_unless_blank(reader, names)) else {
+    rows = if @accounts.is_empty() { "row" } else { "row of its account" }
+    message = "{names[column.cell]} is blank, and no earlier {rows} has a value to repeat"
+    fail Mistake { line: reader.line, message }
+  }
+}
+
+fn Column.read_unless_blank(self, reader: csv.Reader, names: [Text]) -> Written? {
+  if reader.row[@cell].is_blank() { none } else { @read(reader, names) }
 }
 
 fn Column.read(self, reader: csv.Reader, names: [Text]) -> Written {

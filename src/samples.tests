@@ -84,3 +84,49 @@ test "the accounts' column has to be there, and can't be an input or a step" {
   name = each("price", "net", "total")
   expect accounts_in(text, name) == "2: --by can't name {name}, which is an input or a step"
 }
+
+// Gives each row's line, inputs and total, as they're read with --ditto.
+fn repeated(text: Str, column: Text? = none) -> Text {
+  samples = parse(text, invoice(), ["note"], column, has_ditto: true) catch Mistake(e) {
+    return "{e.line}: {e.message}"
+  }
+
+  List
+    .filled_by(samples.row_count(), row => {
+      inputs = samples.inputs_of(row).map(n => digits.format_exact(n)).join(" ")
+      total = samples.results_of(row)[0].map(n => digits.format_exact(n)) else "?"
+      "{samples.line_of(row)}: {inputs} {total}"
+    })
+    .join("; ")
+}
+
+test "any kind of blank repeats an input, and none repeats a result" {
+  blank = each("", "  ", "\t", `""`, "\u{a0}")
+  expect repeated("price,count,total\n1.5,2,3\n{blank},0,{blank}\n4,{blank},5\n")
+    == "2: 1.5 2 3; 3: 1.5 0 ?; 4: 4 0 5"
+}
+
+test "a blank row doesn't interrupt the repeating, and one with only a note is a row" {
+  expect repeated("note,price,count,total\n,1,2,3\n,,,\n\n , \nFeb,,,\n,,,4\n")
+    == "2: 1 2 3; 6: 1 2 ?; 7: 1 2 4"
+}
+
+test "a mistyped or missing cell isn't taken for a blank one" {
+  expect repeated("price,count,total\n1,2,3\n-,2,3")
+    == `3: price should be a number such as -1234.50, but is "-"`
+  expect repeated("price,count,total\n1,2,3\n1").starts_with("3: ")
+}
+
+test "a value of any length is repeated across pages" {
+  price = each("1.5", "1.{"0".repeat(40)}1")
+  expect repeated("price,count,total\n{price},1,1\n{",2,\n".repeat(rows_per_page)}")
+    .ends_with("; {rows_per_page + 2}: {price} 2 ?")
+}
+
+test "an account repeats its own values, and never another's" {
+  rows = "id,price,count,total\nA,1,2,3\nB,4,5,\n"
+  expect repeated("{rows}A,,6,\nB,7,,\nA,,,\n", "id")
+    == "2: 1 2 3; 3: 4 5 ?; 4: 1 6 ?; 5: 7 5 ?; 6: 1 6 ?"
+  expect repeated("{rows}C,6,,\n", "id")
+    == "4: count is blank, and no earlier row of its account has a value to repeat"
+}
