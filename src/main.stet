@@ -25,11 +25,13 @@ import ./suggest
 //
 // The CSV file has a column for each input, and one for each step whose result is known.
 // With --by, a step can use sum(EXPRESSION) over its account's rows, and previous(NAME, FIRST).
+// With --ditto, a blank input keeps its last value (with --by, in its own account), and a blank
+// account cell continues the row above. A blank result is still unknown.
 data Options {
   formula: cli.File,
   samples: cli.File,
   account_column: Text?,  // rows with the same text in this column form one account
-  ditto: Bool,            // a blank input keeps its last value
+  ditto: Bool,            // a blank input or account repeats the last one
   ignore: List<Text>,     // pass over this column of the samples
   closest: Positive = 3,  // if nothing fits, show the N closest
   tries: Size = 100_000,  // try N inputs to tell the explanations apart

@@ -318,9 +318,12 @@ fn Samples.read_page(self, edit reader: csv.Reader, names: [Text], edit above: A
   }
 }
 
+// Moves on to the account of the reader's row.
 fn Above.find_account(edit self, reader: csv.Reader, names: [Text], cell: Size) {
   name = reader.row[cell].trim()
-  if name.is_empty() {
+  is_repeated = @ditto is not none and reader.row[cell].is_blank()
+  if is_repeated and not @accounts.is_empty() { return }
+  if is_repeated or name.is_empty() {
     fail Mistake {
       line: reader.line,
       message: "{names[cell]} is blank, so this row has no account",

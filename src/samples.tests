@@ -130,3 +130,19 @@ test "an account repeats its own values, and never another's" {
   expect repeated("{rows}C,6,,\n", "id")
     == "4: count is blank, and no earlier row of its account has a value to repeat"
 }
+
+test "any kind of blank continues the account of the row above, even one that was taken up again" {
+  blank = each("", "  ", "\t", `""`, "\u{a0}")
+  header = "id,price,count,total"
+  text = "{header}\nA,1,2,3\nB,4,5,\n{blank},,6,\nA,,,\n,,,\n{blank},7,,\n"
+  expect parse(text, invoice(), [], "id", has_ditto: true).accounts == [[0, 3, 4], [1, 2]]
+  expect repeated(text, "id") == "2: 1 2 3; 3: 4 5 ?; 4: 4 6 ?; 5: 1 2 ?; 7: 7 2 ?"
+  expect repeated("{header}\n,,,\n{blank},1,2,3\n", "id")
+    == "3: id is blank, so this row has no account"
+}
+
+test "a blank account continues across pages" {
+  text = "id,price,count,total\nA,1,1,1\nB,2,2,\n{",,,3\n".repeat(rows_per_page)}"
+  accounts = parse(text, invoice(), [], "id", has_ditto: true).accounts
+  expect accounts.map(rows => rows.size) == [1, rows_per_page + 1]
+}
