@@ -421,22 +421,48 @@ pub fn random_accounts(seed: Int, spoiled: F64) -> Case {
     if is_first_input_fixed { case.rows[index].inputs[0] = case.rows[first].inputs[0] }
   }
 
-  var truth = case.steps.map(step => step.ways[rng.below(step.ways.size)])
-  for step in case.printed {
-    if truth[step] is none and rng.chance(0.8) {
-      truth[step] = case.steps[step].ways.last() else none
+  case.fill_results(spoiled, edit rng)
+  case
+}
+
+// Makes a case, with accounts or without, in which rows often have the account of the row before,
+// and the inputs of their account's last row.
+pub fn random_repeats(seed: Int, spoiled: F64, has_accounts: Bool) -> Case {
+  var rng = random.stream(seed, 2)
+  var case = if has_accounts {
+    random_accounts(seed, 0.0)
+  } else {
+    random_case(seed, 0.0, wide_style(seed))
+  }
+
+  for index in 1..case.rows.size {
+    if rng.chance(0.5) { case.rows[index].account = case.rows[index - 1].account }
+    id = case.rows[index].account
+    last = case.rows[..index].find_last_where(row => row.account == id) else continue
+    for input in 0..2 {
+      if rng.chance(0.6) {
+        case.rows[index].inputs[input] = case.rows[last].inputs[input]
+      }
     }
   }
 
+  case.fill_results(spoiled, edit rng)
+  case
+}
+
+fn Case.fill_results(edit self, spoiled: F64, edit rng: Rng) {
+  var truth = @steps.map(step => step.ways[rng.below(step.ways.size)])
+  for step in @printed {
+    if truth[step] is none and rng.chance(0.8) { truth[step] = @steps[step].ways.last() else none }
+  }
+
   blank_chance = [0.0, 0.3, 0.8][rng.below(3)]
-  for index, answers in case.answers_by_row(truth) {
-    case.rows[index].results = answers.map(answer => {
+  for index, answers in @answers_by_row(truth) {
+    @rows[index].results = answers.map(answer => {
       cell = random_cell(answer, spoiled, edit rng)
       if index > 0 and rng.chance(blank_chance) { none } else { some(cell) }
     })
   }
-
-  case
 }
 
 fn Case.add_forms(edit self, index: Size, edit rng: Rng) {
@@ -527,6 +553,32 @@ pub fn Case.csv_text(self) -> Text {
 
   var text = "{if @accounts().is_empty() { "" } else { "id," }}v0,v1,{@printed.map(step => "v{step + 2}").join(",")}\n"
   for index in @layout { text.add("{lines[index]}\n") }
+  text
+}
+
+// Leaves blank most of the cells that haven't changed. A note keeps a row from being all blank.
+pub fn Case.ditto_text(self, seed: Int) -> Text {
+  full = @csv_text()
+  lines = full.lines()
+  var rng = random.stream(seed, 3), text = "{lines[0]},note\n"
+  for at, index in @layout {
+    (row, above) = (@rows[index], @layout[..at])
+    var cells = lines[at + 1].split(',').list(), unchanged = List<Bool>()
+    own = above.find_last_where(other => @rows[other].account == row.account)
+    if row.account is not none { unchanged.push(own == at - 1) }
+    for input, value in row.inputs {
+      unchanged.push(own is some(last) and @rows[above[last]].inputs[input] == value)
+    }
+
+    for i, is_unchanged in unchanged {
+      if is_unchanged and rng.chance(0.8) {
+        cells[i] = if rng.chance(0.8) { "" } else { "  " }
+      }
+    }
+
+    text.add("{cells.join(",")},{if cells.all(cell => cell.is_blank()) { "row" } else { "" }}\n")
+  }
+
   text
 }
 
