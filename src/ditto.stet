@@ -6,10 +6,24 @@ pub data Key { account: Size, input: Size }
 
 pub type Ditto { latest: Map<Key, Written> = Map() }
 
-pub fn Ditto.new() -> Ditto { Ditto {} }
+pub spec fn Ditto.last_value(self, key: Key) -> Written? { @latest.get(key) }
+
+pub fn Ditto.new() -> Ditto {
+  claim every key: Key { result.last_value(key) is none }
+
+  Ditto {}
+}
 
 // `cell` is none if it's blank. Returns its value, or none if there's nothing to repeat.
 pub fn Ditto.fill(edit self, key: Key, cell: Written?) -> Written? {
+  claim result == if cell is none { (old self).last_value(key) } else { cell }
+  claim @last_value(key) == result
+
+  // No value gets into another input, or another account.
+  claim every other: Key {
+    if other != key { @last_value(other) == (old self).last_value(other) }
+  }
+
   written = cell else return @latest.get(key)
   @latest[key] = written
   written

@@ -320,6 +320,14 @@ fn Samples.read_page(self, edit reader: csv.Reader, names: [Text], edit above: A
 
 // Moves on to the account of the reader's row.
 fn Above.find_account(edit self, reader: csv.Reader, names: [Text], cell: Size) {
+  claim if succeeds and not reader.row[cell].is_blank() {
+    @accounts.position(reader.row[cell].trim()) == @account
+  }
+
+  claim if succeeds and @ditto is not none and reader.row[cell].is_blank() {
+    not @accounts.is_empty() and @account == old @account
+  }
+
   name = reader.row[cell].trim()
   is_repeated = @ditto is not none and reader.row[cell].is_blank()
   if is_repeated and not @accounts.is_empty() { return }
@@ -334,6 +342,24 @@ fn Above.find_account(edit self, reader: csv.Reader, names: [Text], cell: Size) 
 }
 
 fn Above.read_input(edit self, reader: csv.Reader, names: [Text], column: Column) -> Written {
+  // A value that's written is never replaced.
+  claim if succeeds and not reader.row[column.cell].is_blank() {
+    digits.parse(reader.row[column.cell].trim()) == result
+  }
+
+  // A blank is the last value of its own account, and is refused just if there's none.
+  claim if reader.row[column.cell].is_blank() and old @ditto is some(before) {
+    match before.last_value(Key { account: old @account, input: column.index }) {
+      some(last) => succeeds and result == last
+      none => fails
+    }
+  }
+
+  claim if succeeds and old @ditto is not none {
+    @ditto is some(after)
+      and after.last_value(Key { account: @account, input: column.index }) == result
+  }
+
   edit memory = @ditto else return column.read(reader, names)
   key = Key { account: @account, input: column.index }
   memory.fill(key, column.read_unless_blank(reader, names)) else {
@@ -344,6 +370,12 @@ fn Above.read_input(edit self, reader: csv.Reader, names: [Text], column: Column
 }
 
 fn Column.read_unless_blank(self, reader: csv.Reader, names: [Text]) -> Written? {
+  claim if reader.row[@cell].is_blank() {
+    succeeds and result is none
+  } else if succeeds {
+    result is not none and result == digits.parse(reader.row[@cell].trim())
+  }
+
   if reader.row[@cell].is_blank() { none } else { @read(reader, names) }
 }
 
