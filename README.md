@@ -47,6 +47,7 @@ doesn't count.
 | Option | What it does |
 |-|-|
 | `--by COLUMN` | Takes rows with the same text in this column as one account. See [Accounts](#accounts). |
+| `--ditto` | Fills in blank inputs and accounts. See [Values that are printed once](#values-that-are-printed-once). |
 | `--ignore COLUMN` | Passes over a column, such as an invoice number. Can be repeated. |
 | `--closest N` | Shows the N closest if nothing fits. The default is 3. |
 | `--tries N` | Tries up to N new inputs. The default is 100,000, and 0 turns the search off. |
@@ -89,6 +90,28 @@ A CSV file with a header. It has a column for each input, and one for each step 
 printed, which can include steps in the middle. A blank result is unknown. Numbers are plain
 decimals of any length, such as `-1234.50`.
 
+### Values that are printed once
+A blank input is refused, unless `--ditto` says that it hasn't changed. That works with or without
+`--by`. This file is read with `--ditto --by loan --ignore month`:
+
+    loan,month,principal,rate,paid,shown
+    L2,Jan,5133.40,5.90,250.00,4908.64
+    ,Feb,,,,
+    ,Mar,,,,4455.80
+    L2,Apr,,6.15,,4228.63
+
+- **A blank input** keeps the value that it last had. With `--by`, that's its last value in the same
+  account, so an account's first row needs every input. A cell of only spaces is blank, and 0 is a
+  value like any other.
+- **A blank account** continues the account of the row above.
+- **A blank result** is still unknown.
+- **A row that's all blank** is skipped, and doesn't interrupt the repeating. One that has only an
+  ignored cell, like February, is a row, and counts in sums and carries.
+
+A blank input or account with nothing to repeat is refused, with its line. The report is the one for
+the same file with every value written out: failing rows show the repeated values, under the file's
+own line numbers, and suggestions are printed in full.
+
 ## Accounts
 With `--by COLUMN`, rows that have the same text there, apart from spaces around it, form one
 account, such as an invoice or a loan. They're taken in the file's order, and needn't be adjacent.
@@ -105,7 +128,8 @@ all of its account's rows, and a row with blank results still counts in sums and
 undefined value spreads to whatever depends on it, on any row.
 
 These are refused: either form without `--by`, a sum that could depend on itself through `previous`,
-a row with no account, and a `--by` column that's missing or is an input or a step.
+a row with no account (but see `--ditto`), and a `--by` column that's missing or is an input or a
+step.
 
 ### An invoice
     tmp/whichround examples/invoice.formula examples/invoice.csv --by invoice
@@ -207,6 +231,10 @@ A million rows take 1 or 2 s in accounts of 20. As one account they take 6 s, or
 one result mistyped. If words can't hold the inputs, or a formula has more than 32 sums, accounts
 are replayed at full length, and those 100 loans can take half a minute.
 
+With `--ditto` the file is read on one core, as it is with `--by`. A million rows of fees then take
+0.2 s, and a million months under examples/loan.formula take 0.3 s in loans of 360, or 2 s with one
+result mistyped.
+
 No job is refused or timed out for being slow, and two things can make one so:
 - **Many rounded steps that add up to one result.** Their roundings can offset each other in so many
   ways that few candidates are ruled out early. The tax on 10 invoice lines, each with 25 roundings,
@@ -261,6 +289,17 @@ account's rows and keeping its totals is only tested.
 - A number is written either exactly, or as its true first digits and then `...`. That enough digits
   are asked for, to give an input whole or to tell two answers apart, is only tested.
 
+**Repeated values,** one cell at a time
+- An input or an account that's written is never replaced: unless it's refused, it's read as its text.
+- With `--ditto`, a blank input gets the last value that was kept for that input in that account, and
+  is refused just if there's none. Keeping a value changes none for another input or account. A blank
+  account, unless it's refused, stays the one that was found last.
+- The reader of results gives nothing for a blank cell, and no number but the one in a cell's text.
+
+That each cell goes to the right one of these readers, in the file's order, and then to its place in
+the samples, is only tested. So is that no other cell is refused without cause, and that the whole
+report is the one for the values written out.
+
 **Groups and ranks**
 - Merging groups of candidates, or dividing one by a step's roundings, neither loses a candidate nor
   adds one. The splitting that a row does is only tested, and so is the regrouping of what's found
@@ -306,7 +345,8 @@ compared with a plain model that tries one candidate at a time. The jobs have ev
 7 steps, 300 candidates and thousands of lines, and include numbers that fill or overflow a word and
 rows that words can't settle. The quick search is also compared with the plain one, down to its
 groups. Jobs with accounts have sums and carries anywhere in up to 4 steps, and up to 100 accounts
-whose rows are mixed together. Jobs with billions of candidates are spot-checked against Python's
-`decimal`, and so are 2,000 invoices and 100 loans.
+whose rows are mixed together. Jobs of both kinds are also run with `--ditto` and their repeated
+values left blank, as are two files of a million rows. Jobs with billions of candidates are
+spot-checked against Python's `decimal`, and so are 2,000 invoices and 100 loans.
 
 The search for a new input is a seeded random one. If it finds none, there may still be one.
