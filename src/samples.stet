@@ -341,10 +341,17 @@ fn Above.find_account(edit self, reader: csv.Reader, names: [Text], cell: Size) 
   @account = @accounts.position_or_insert(name, [])
 }
 
+spec fn is_written_as(written: Written, text: [u8]) -> Bool {
+  digits.is_decimal(text)
+    and written.places == digits.fraction_part(text).size
+    and written.number.top() == digits.units_of(text)
+    and written.number.bottom() == 10.power(written.places)
+}
+
 fn Above.read_input(edit self, reader: csv.Reader, names: [Text], column: Column) -> Written {
   // A value that's written is never replaced.
   claim if succeeds and not reader.row[column.cell].is_blank() {
-    digits.parse(reader.row[column.cell].trim()) == result
+    is_written_as(result, reader.row[column.cell].trim())
   }
 
   // A blank is the last value of its own account, and is refused just if there's none.
@@ -373,7 +380,7 @@ fn Column.read_unless_blank(self, reader: csv.Reader, names: [Text]) -> Written?
   claim if reader.row[@cell].is_blank() {
     succeeds and result is none
   } else if succeeds {
-    result is not none and result == digits.parse(reader.row[@cell].trim())
+    result is some(written) and is_written_as(written, reader.row[@cell].trim())
   }
 
   if reader.row[@cell].is_blank() { none } else { @read(reader, names) }
