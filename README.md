@@ -245,72 +245,72 @@ No job is refused or timed out for being slow, and two things can make one so:
   can take as long, if most of its powers are just short enough to be tried.
 
 ## What's proved, and what's tested
-The arithmetic is proved, and so is the replay of one account at full length. The searches that use
-them aren't: their answers are checked as the program runs, in part, and the rest is tested.
+The arithmetic is proved, and so is the slow way of replaying an account. The searches that use them
+aren't. So it isn't proved that the list of explanations is right or complete, or that the closest
+are the closest. Part of each report is checked as the program runs, and the rest is tested.
 
 ### Proved
-**Full-length numbers**
+**Numbers at full length**
 - Adding, subtracting, multiplying, dividing, whole powers, `min`, `max`, comparing and `if` are
   exact, and are undefined just where they should be. For a power, that includes every exponent of
   more than 100,000 in size. Long numbers are reduced by a common divisor from the library, which is
   checked on every call.
 - Each of the eight modes rounds a number as the table says, to any unit.
 
-**Machine words,** which decide nearly every row. In each of the 64 lanes:
-- For every operation, if the operands are within their bounds, then the exact answer is within its
-  bounds or the lane is marked as lost. So an overflow can't give a wrong number.
-- What a lane says about how a mode rounds it, or whether it matches a result, is true of the exact
-  number, unless the lane is marked as unsure.
-- The bounds on a step hold what any of its modes would give, to its unit, a finer one or none.
-- Cells that are put in lanes keep their values, even if they come from pages with different places.
+**Numbers in machine words,** which decide nearly every row. Each is held as a low and a high bound.
+- If an operation's operands are within their bounds, then so is its exact answer, or else the row is
+  marked as unsure. So an overflow can't give a wrong number.
+- Unless a row is marked as unsure, what its bounds say about how a mode rounds it, or whether it
+  matches a result, is true of the exact number.
+- A step's bounds hold what any of its modes would give, to its unit, a finer one or none.
+- A cell that's put in a word keeps its value, even beside cells with more places.
 
-Each of these is about one operation. That the operations are chained in the right order, and that a
-lost or unsure row is replayed at full length, is only tested. So is that lanes seldom give up, and
-which units count as finer than which. The proofs also suppose one fact about floats, which is only
-tested: that `lanes.nearest` gives the nearest integer.
+Each of these is about one operation. It's only tested that the operations are chained in the right
+order, that the right units count as finer, and that an unsure row is rare and is replayed at full
+length. The proofs also suppose one fact about floats, which is only tested: that `lanes.nearest`
+gives the nearest integer.
 
-**Accounts**
-- When src/ledger.stet replays an account, each value that it gives is the true one for every
-  candidate that it's given for, as src/meaning.stet defines that. The definition has only the
-  account's own inputs, in their order, and one rounding for a step on all of its rows. It has no
-  printed results. `previous` is the rounded value on the row before, or FIRST on the first row.
-- Where a family's candidates give different values, the replay divides the family, and neither
-  loses a candidate nor adds one.
+**An account that's replayed at full length**
+- Each value is the true one for every candidate that it's given for. It comes from the account's
+  own inputs, in their order, with one rounding for a step on all rows, and never from a printed
+  result. `previous` is the rounded value on the row before, or FIRST on the first row.
+- Where candidates give different values, the replay splits them up, and neither loses one nor adds
+  one.
 
-A sum is read as a running total, taken at the last row. That reading is only tested, and so is
-which rows form an account, that no candidate is in two parts, and that the replay reaches every
-result. In words, each operation and each rounding is proved as above, but carrying values down an
-account's rows and keeping its totals is only tested.
+Most accounts are settled in machine words instead, and there carries and sums are only tested.
+Either way, it's only tested that the right rows form an account, that a sum adds up all of them,
+and that the replay reaches every result.
 
-**Digits**
-- The plain reader takes a cell if and only if it's a decimal, and gives its exact value and places.
-  A column that the quick reader takes has the exact value of each cell's text, and packing keeps it.
-  Finding where cells and rows begin is only tested.
+**Reading and writing numbers**
+- A number that's read has the exact value of its cell's text. The general reader takes a cell if and
+  only if it's a decimal. The quick one, for plain files, may hand a file back to the general one.
 - A number is written either exactly, or as its true first digits and then `...`. That enough digits
   are asked for, to give an input whole or to tell two answers apart, is only tested.
 
-**Repeated values,** one cell at a time
+**Repeated values**
 - An input or an account that's written is never replaced: unless it's refused, it's read as its text.
 - With `--ditto`, a blank input gets the last value that was kept for that input in that account, and
   is refused just if there's none. Keeping a value changes none for another input or account. A blank
   account, unless it's refused, stays the one that was found last.
-- The reader of results gives nothing for a blank cell, and no number but the one in a cell's text.
+- A blank result is read as unknown, and any other as the number in its cell.
 
-That each cell goes to the right one of these readers, in the file's order, and then to its place in
-the samples, is only tested. So is that no other cell is refused without cause, and that the whole
-report is the one for the values written out.
+The rules on reading and repeating are about one cell at a time. It's only tested that cells are
+found, read in the file's order and put in the right row and column, and that none is refused without
+cause. So is that the report with `--ditto` is the one for the values written out.
 
 **Groups and ranks**
 - Merging groups of candidates, or dividing one by a step's roundings, neither loses a candidate nor
-  adds one. The splitting that a row does is only tested, and so is the regrouping of what's found
-  for accounts. So are the counts that are printed, which rely on no candidate being in two groups.
-- The list of the closest stays in order, and drops an entry only when it's full of ones that are at
-  least as close. The size of a miss is exact. Counting an entry's failing rows is only tested.
+  adds one. Splitting a group by its answers on a row is only tested, apart from the replay of an
+  account above, and so is regrouping what's found for accounts. So are the printed counts, which
+  rely on no candidate being in two groups.
+- The list of the closest is in order of failing rows and then of worst miss, and drops an entry only
+  when it's full of ones that are at least as close. Working out those two figures is only tested.
 
 ### Checked as the program runs
-Before anything that was found is printed, src/witness.stet works it out again, at full length. It's
-proved that if the witness agrees, each candidate really gives those answers, as src/meaning.stet
-defines that. If it disagrees, which takes a bug, the program stops with exit code 101.
+Before a finding is printed, a witness works some or all of it out again, at full length. For a large
+job, only the suggestion is sure to be checked. It's proved that where the witness agrees, each
+candidate really gives those answers, as src/meaning.stet defines that. If it disagrees, which takes
+a bug, the program stops with exit code 101.
 
 | What's printed | What the witness checks |
 |-|-|
