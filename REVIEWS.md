@@ -94,3 +94,82 @@ The formula and `mortgage.py LOANS TYPO` are:
 - About 100 timed jobs: daily interest for 30 years, depreciation, average cost, currency totals,
   present values, a wrong formula, repeated rows and a spreadsheet's stray digits. The slowest, 100
   results like 196.9900000000001 under 927 million candidates, took 10 s.
+
+## 2027-01-07, a second review, at b18890c
+No wrong answer was found. Three more jobs take far too long when nothing fits, and the first also
+eats memory. None has either of README.md's two causes of a slow job. The last two may be meant by
+its remark on the plain search, since 6 s for 50 wrong rows scales to about these times, but a user
+couldn't tell that it applies to these files. Times are for four cores.
+
+### Bugs, worst first
+The first two use the benchmark's rows, with one balance as a spreadsheet can leave it, and a formula
+that has the wrong year:
+
+    python3 bench/day.py write day
+    head -2001 day/fit.csv | sed '228s/55.31/55.3100000000001/' > stray.csv
+    awk '{print (NR == 1 ? "id" : NR) "," $0}' stray.csv > ids.csv
+    sed s/36500/36000/ day/interest.formula > wrong.formula
+
+**1. With `--by`, one input with stray digits in 2,000 rows eats the machine's memory.**
+- Input: `wrong.formula ids.csv --by id`.
+- Right answer: the closest within seconds, first the 16 candidates that fail 1,960 rows. With 55.31
+  in that cell, it takes 0.1 s and 154 MB.
+- What it did: it printed only the heading, and I killed it at 8 GB, after 30 s. With the right
+  formula and line 2's result a dollar out, it ends in 4 s, but takes 3 GB in place of 12 MB.
+
+**2. Without `--by`, the same cell makes a job of 10 ms take six minutes.**
+- Input: `wrong.formula stray.csv`.
+- Right answer: the same closest within seconds. README.md warns of cells of more than 16 digits
+  that would often leave a row unsettled. This is one cell of 15 digits, and it changes no finding.
+- What it did: it gave that report after 347 s.
+
+**3. Deposits of one or two years make 5,000 ordinary rows take seven minutes.**
+- Input: the formula below and `deposit.py 5000 0.26375`. The formula leaves out a surcharge on the tax.
+- Right answer: the closest within seconds. No cell has more than 8 digits, and no exponent is above
+  10. With the power written as a product of ten `if`s, the very same report takes 1.1 s. Without
+  the deposits of one or two years, the other 4,006 rows take 0.03 s.
+- What it did: it took 420 s, and 56 s for 1,000 rows.
+
+The formula and `deposit.py ROWS TAX` are:
+
+    r      = rate / 100          round none or any to 4..8 places
+    growth = (1 + r) ^ years     round none or any to 4..10 places
+    value  = principal * growth  round none or any to 2..6 places
+    gain   = value - principal   round none or any to 2..4 places
+    tax    = gain * 0.25         round none or any to 2..4 places
+    net    = value - tax         round any to 2 places
+
+    import random, sys
+    from fractions import Fraction as F
+    to = lambda x, n: F((2 * 10**n * x + 1) // 2, 10**n)
+    pick = random.Random(1).randint
+    print("principal,rate,years,net")
+    for row in range(int(sys.argv[1])):
+        p, rate, years = F(pick(100000, 5000000), 100), F(pick(100, 800), 100), pick(1, 10)
+        value = to(p * to((1 + rate / 100) ** years, 6), 2)
+        net = value - to((value - p) * F(sys.argv[2]), 2)
+        print(f"{float(p):.2f},{float(rate):.2f},{years},{float(net):.2f}")
+
+### For the owner to decide
+- **Ditto marks that are typed into an ignored column can hide a wrong result.** Under the header
+  `item,x,y`, with `--ignore item`, the lines `Bolt,1,2` and `",3,77` and `",2,3` are two rows, since
+  CSV takes the marks as the ends of one quoted cell. So `y = x * 1.5 round half_up to 0 places` is
+  said to reproduce every result, and only the heading's count shows that 77 wasn't checked.
+- **A row whose result is blank is never suggested, even if it's the one input that would help.**
+  With `input n from 1 to 3` and `y = 100 / n round half_up, up to 2 places`, and the rows `1,100`
+  and `2,50` and `3,` under `n,y`, the report says to raise `--tries`. The result for 3 would settle it.
+- **A step's column that's all blank counts as printed.** A suggestion may then differ only in that
+  step, and is of no use if the old system doesn't show it. `--ignore` on that column avoids it.
+
+### What was tried, and held
+- About 3,000 audits in which a model in Python's fractions played the old system, and each
+  suggestion's answer was added to the samples, for 11,000 runs in all. The true rounding was always
+  listed, each promised count came true, and candidates at a group's edge were listed just if they
+  fit. Suggestions kept to their ranges, and said rightly when they were outside the samples. One
+  core gave the same report as four, and the samples twice over, in reverse, gave the same count.
+- Odd options, odd formulas and odd cells, such as `1,000`, `5%`, `(2)`, `2-`, `#N/A`, a sum of 200,000
+  terms and 900 nested `if`s. Also a file reached through a link, and one replaced during 200 runs.
+- About 90 timed jobs: 1 to 10 rows under 760 million candidates, sorted files, 3,000 zeros at the
+  start, `--closest 3000`, division by an input, loans at 0%, and loans with just their last balance.
+  Apart from the bugs, the slowest likely job took 8 s: 10,000 loans, a tenth of them at 0% and a
+  quarter a cent out.
