@@ -1,3 +1,5 @@
+import random
+
 fn invoice() -> Formula { formula.parse("net = price * count\ntotal = net * 1.2") }
 
 test "columns are found by name, and a blank result is unknown" {
@@ -56,6 +58,64 @@ test "rows keep their numbers and lines across pages" {
 
 test "a line with only spaces, or too few commas, is a blank row" {
   expect mistake_in("price,count,total\n1,2,3\n{each(" ", "\t", ",")}\n") == "none"
+}
+
+test "with a stray quote on any lines, the file is refused or all of its results are read" (
+  seed: Int,
+) {
+  var rng = random.new(seed)
+  for _ in 0..20 {
+    names = rng.sample(["price", "count", "total", "id", "note"], 5)
+    (row_count, marked) = (2 + rng.below(4), rng.below(5))
+    var lines: List<Text> = [names.join(",")]
+    for _ in 0..row_count {
+      var cells = List<Text>.filled(5, "1")
+      at = if rng.chance(0.9) { marked } else { rng.below(5) }
+      cells[at] = ["1", `"`, `"`, `"1`, `1"`][rng.below(5)]
+      lines.push(cells.join(","))
+    }
+
+    text = lines.join(["\n", "\r\n"][rng.below(2)])
+    column: Text? = if rng.chance(0.5) { "id" } else { none }
+    samples = parse(text, invoice(), ["id", "note"], column, rng.chance(0.5)) catch _ { continue }
+    expect samples.result_count() == row_count
+  }
+}
+
+fn stray_quote_in(text: Str, steps: Str = "y = x") -> Int? {
+  _ = parse(text, formula.parse(steps), [""]) catch Mistake(e) {
+    expect e.message.contains("a stray or a ditto mark")
+    return e.line
+  }
+
+  none
+}
+
+test "a quoted cell is refused where it opens, just if it has a line break and a row's commas" (
+  seed: Int,
+) {
+  var rng = random.new(seed), refused: Int? = none
+  notes = 1 + rng.below(3)
+  var text = "x{",".repeat(notes)},y\n"
+  for _ in 0..3 {
+    text.add("1,")
+    for _ in 0..notes {
+      (breaks, commas) = (rng.below(3), rng.below(notes + 3))
+      if refused is none and breaks > 0 and commas >= notes + 1 { refused = text.count("\n") + 1 }
+      text.add("\"{",".repeat(commas)}{["\n", "\r\n", "\r"][rng.below(3)].repeat(breaks)}\",")
+    }
+
+    text.add("1\n")
+  }
+
+  expect stray_quote_in(text) == refused
+}
+
+test "a stray quote is named in a header, a blank row, a number or a row of the wrong length" {
+  expect stray_quote_in("\nx,y,\"\n1,77,\"\n2,2,\n") == 2
+  expect stray_quote_in("y\n1\n\"\n\"\n", "y = 1") == 3
+  expect stray_quote_in("x,y\n1,\"\n2,\"\n") == 2
+  expect stray_quote_in("x,y\n1,1\n\",2\n3,\"\n") == 3
 }
 
 fn accounts_in(text: Str, column: Text = "id") -> Text {
