@@ -15,7 +15,7 @@
 5. When nothing fits, no candidate is closer than the ones that I'm shown, and their failing rows
    are the rows that they really fail.
 6. A file that can't be understood is refused with the place of the mistake, and no result in it is
-   silently skipped.
+   silently skipped, even if a quote mark is out of place.
 7. The same files and options always give the same report, on a fast machine or a slow one.
 8. An account's answers depend only on its own rows and their order, with the same rounding for a
    step on every row. A candidate goes on from its own values, and never from a printed result.
@@ -28,6 +28,8 @@
 - A result is compared by its value: 1.5 reproduces 1.50, and 1.504 doesn't.
 - A column that's neither an input nor a step is refused unless it's named by `--ignore`. Names are
   case-sensitive. A row with only blank cells is skipped, however many it has.
+- The rule on quoted cells covers the header too. A lone CR in such a cell counts as a line break,
+  though it doesn't add to the line numbers.
 - A comma in a formula always separates, so `multiples of 2,500` means 2 and 500.
 - A rounding that's listed twice, even as both `2 places` and `multiples of 0.01`, counts once.
 - A candidate fails a row if a result there depends on a division by zero, or on an exponent that

@@ -90,6 +90,11 @@ A CSV file with a header. It has a column for each input, and one for each step 
 printed, which can include steps in the middle. A blank result is unknown. Numbers are plain
 decimals of any length, such as `-1234.50`.
 
+A cell may be quoted. But two stray quotes, such as ditto marks (`"`), would make one cell of the
+rows between them. So a quoted cell is refused if it holds a line break and also at least as many
+commas as separate the header's columns. That goes for any column, with any options, and the refusal
+gives the line where the quote opens.
+
 ### Values that are printed once
 A blank input is refused, unless `--ditto` says that it hasn't changed. That works with or without
 `--by`. This file is read with `--ditto --by loan --ignore month`:

@@ -108,10 +108,15 @@ test "each odd cell is taken as it is in a whole file" {
 }
 
 test "a quoted line break isn't mistaken for the end of a row" {
-  text = "price,count,total,note\n1,2,3,\"a\n4,5,6,b\n\"\n"
+  text = "price,count,total,note\n1,2,3,\"a\n4,5,6\n\"\n"
   (in_pieces, whole) = both_ways(text, 1)
   expect in_pieces is none and whole is not none
   expect both_ways(text, 100).0 == whole
+}
+
+test "a quoted cell that holds a whole row is refused, wherever the pieces are cut" {
+  text = "price,count,total,note\n1,2,3,\"a\n4,5,6,b\n\"\n"
+  expect both_ways(text, each(1..30)) == (none, none)
 }
 
 test "a line that's longer than one read isn't cut in two" {

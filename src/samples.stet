@@ -206,16 +206,31 @@ fn read_pages(
 }
 
 // A spreadsheet often leaves rows of bare commas, and an editor leaves lines of spaces.
-fn next_row(edit reader: csv.Reader) -> Bool {
+// `width` is the header's, once that's been read.
+fn next_row(edit reader: csv.Reader, width: Size? = none) -> Bool {
   while reader.next() {
+    if width is some(count) { check_quotes(reader, count) }
     if not reader.row.all(cell => cell.is_blank()) { return true }
   }
 
   false
 }
 
+// Two stray quotes in a column make one cell of all that's between them, which has a row's commas.
+fn check_quotes(reader: csv.Reader, width: Size) {
+  for at, cell in reader.row {
+    if cell.bytes.any(byte => byte is '\n' | '\r') and cell.count(",") >= width - 1 {
+      fail Mistake {
+        line: reader.line + reader.row[..at].sum(earlier => earlier.count("\n")),
+        message: "this quote could hide a row, so it may be a stray or a ditto mark",
+      }
+    }
+  }
+}
+
 fn read_names(edit reader: csv.Reader) -> List<Text> {
   if not next_row(edit reader) { return [] }
+  check_quotes(reader, reader.row.size)
   names: List<Text> = reader.row.map(name => copy name.trim())
   given = names.filter(name => not name.is_empty())
   if Set.of(given).size < given.size {
@@ -283,7 +298,7 @@ fn match_columns(
 fn Samples.read_page(self, edit reader: csv.Reader, names: [Text], edit above: Above) -> Page? {
   columns = @input_columns + @result_columns
   var numbers = List.filled(columns.size, List<Written?>()), lines = List<Size>()
-  while lines.size < rows_per_page and next_row(edit reader) {
+  while lines.size < rows_per_page and next_row(edit reader, @width) {
     if reader.row.size != @width {
       fail csv.ParseError { line: reader.line, kind: :wrong_cell_count }
     }
