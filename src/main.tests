@@ -676,6 +676,35 @@ test "a sum needs --by, and --by needs a column that every row has" with scenari
   })
 }
 
+const taxed_lines = """
+  tax = price * 0.0825  round none or half_up, down to 2 places
+  total = sum(tax)  round half_up to 2 places
+  """
+
+test "a space that can't be seen counts inside an account's name, but not around it"
+    with scenarios {
+  rows = "A 1,19.99,\nA 1\u{a0},4.10,\n\u{2003}A 1,12.31,3.01\nA\u{a0}1,36.45,3.01\n"
+  with_files(taxed_lines, "invoice,price,total\n{rows}", () => {
+    expect run_command("f s --by invoice") == CommandResult {
+      stdout: """
+        Replayed 3 candidates against 2 results in 4 rows of 2 accounts.
+
+        1 explanation reproduces every result:
+          tax    half_up to 2 places
+          total  half_up to 2 places
+
+        """,
+    }
+  })
+}
+
+test "a no-break space alone isn't an account" with scenarios {
+  with_files(taxed_lines, "invoice,price,total\nA-1,19.99,1.65\n\u{a0},4.10,0.34\n", () => {
+    expect run_command("f s --by invoice")
+      == refusal("s:3: invoice is blank, so this row has no account")
+  })
+}
+
 test "a fee on the sum of the balances that it changes is refused" with scenarios {
   formula_text = """
     opening = previous(balance, 0)
