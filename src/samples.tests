@@ -128,6 +128,35 @@ test "rows with the same text are one account, wherever they are" {
   expect accounts_in("id,price,count,total\n{rows}") == "[[0, 2], [1, 5], [3], [4]]"
 }
 
+// Every character that makes a cell blank.
+fn all_spaces() -> List<Text> {
+  List.filled_by(0x1_0000, code => "{Char.of(u32(code)) else 'x'}").filter(text => text.is_blank())
+}
+
+test "whatever makes a cell blank is dropped from around a name, and counts inside one" {
+  has_ditto = each(false, true)
+  for space in all_spaces() {
+    names: List<Text> = [
+      "é",
+      "{space}é",
+      "é{space}",
+      "{space} {space}é{space} {space}",
+      "éé",
+      "é{space}é",
+    ]
+    text = "id,price,count,total\n{names.map(name => "\"{name}\",1,1,1\n").join("")}"
+    expect parse(text, invoice(), [], "id", has_ditto).accounts == [[0, 1, 2, 3], [4], [5]]
+  }
+}
+
+test "an account cell of any such spaces is blank" {
+  for space in all_spaces() {
+    text = "id,price,count,total\nA,1,1,1\n\"{space} {space}\",1,1,1\n"
+    expect accounts_in(text) == "3: id is blank, so this row has no account"
+    expect parse(text, invoice(), [], "id", has_ditto: true).accounts == [[0, 1]]
+  }
+}
+
 test "an account goes on across pages" {
   text = "id,price,count,total\nA,1,1,1\n{"B,1,1,\n".repeat(rows_per_page)}A,1,1,\n"
   expect accounts_in(text).starts_with("[[0, {rows_per_page + 1}], [1, 2, ")
