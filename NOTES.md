@@ -23,6 +23,7 @@
 10. A suggested account really gives the differing answers that are printed for its last row.
 11. With `--ditto`, the report is the one that I'd get with every repeated value written out.
 12. A value that's written in the file is never replaced, and a result is never filled in.
+13. Spaces of any kind around an account's name never change the report.
 
 ## Other rules
 - A result is compared by its value: 1.5 reproduces 1.50, and 1.504 doesn't.
@@ -47,8 +48,8 @@
   unless its rate has hundreds of digits. It may pass over any exponent above 2,000, even for a loan
   that's compounded daily.
 - The account's column may also be named by `--ignore`, which changes nothing.
-- With `--ditto`, a cell of only tabs, no-break spaces or other Unicode spaces is blank too, and so is
-  `""`. A row that isn't all blank still needs all of its commas.
+- A cell of only tabs, no-break spaces or other Unicode spaces is blank too, and so is `""`. A row
+  that isn't all blank needs all of its commas, even with `--ditto`.
 - A sum with several undefined terms shows the fault of the first. A sum in a branch that no row
   takes isn't worked out, but it's still refused if it could depend on itself.
 - If several sums could depend on themselves, the refusal points to the first in the file.

@@ -120,7 +120,9 @@ own line numbers, and suggestions are printed in full.
 ## Accounts
 With `--by COLUMN`, rows that have the same text there, apart from spaces around it, form one
 account, such as an invoice or a loan. They're taken in the file's order, and needn't be adjacent.
-`007` and `7` are different accounts. A step can then reach the account's other rows:
+`007` and `7` are different accounts. Spaces of every kind are dropped from around a name, including
+tabs, no-break spaces and zero-width ones, and a cell of only those is blank. Spaces inside a name
+count as written. A step can then reach the account's other rows:
 
 - **`sum(EXPRESSION)`** is the exact total over all of the account's rows, later ones included.
 - **`previous(NAME, FIRST)`** is NAME's value on the row before, after its rounding. NAME is an

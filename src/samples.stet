@@ -336,24 +336,31 @@ fn Samples.read_page(self, edit reader: csv.Reader, names: [Text], edit above: A
 // Moves on to the account of the reader's row.
 fn Above.find_account(edit self, reader: csv.Reader, names: [Text], cell: Size) {
   claim if succeeds and not reader.row[cell].is_blank() {
-    @accounts.position(reader.row[cell].trim()) == @account
+    @accounts.position(without_spaces(reader.row[cell])) == @account
   }
 
-  claim if succeeds and @ditto is not none and reader.row[cell].is_blank() {
-    not @accounts.is_empty() and @account == old @account
+  claim if succeeds and reader.row[cell].is_blank() {
+    @ditto is not none and not @accounts.is_empty() and @account == old @account
   }
 
-  name = reader.row[cell].trim()
-  is_repeated = @ditto is not none and reader.row[cell].is_blank()
-  if is_repeated and not @accounts.is_empty() { return }
-  if is_repeated or name.is_empty() {
+  if reader.row[cell].is_blank() {
+    if @ditto is not none and not @accounts.is_empty() { return }
     fail Mistake {
       line: reader.line,
       message: "{names[cell]} is blank, so this row has no account",
     }
   }
 
-  @account = @accounts.position_or_insert(name, [])
+  @account = @accounts.position_or_insert(without_spaces(reader.row[cell]), [])
+}
+
+// Trims whatever `is_blank` takes for a space. Even `unicode.trim` would leave the zero-width ones.
+fn without_spaces(cell: Str) -> Str {
+  var name = cell, rest = cell
+  while rest.next_char() is not none and name[..name.size - rest.size].is_blank() { name = rest }
+  rest = name
+  while rest.next_back() is not none and name[rest.size..].is_blank() { name = rest }
+  name
 }
 
 spec fn is_written_as(written: Written, text: [u8]) -> Bool {
