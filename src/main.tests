@@ -425,6 +425,15 @@ test "a mistake in either file is refused with its place" with scenarios {
   })
 }
 
+test "the help says once that the least for --closest is 1" with scenarios {
+  with_files("y = x", "x,y\n1,2\n", () => {
+    expect run_command("--help").stdout.contains("the N closest (at least 1) (3 by default)\n")
+    expect run_command("f s --closest {each(0, -1)}").exit_code == 2
+    expect run_command("f s --closest {each(1, Size.largest())}").exit_code == 1
+    expect run_command("f s --closest {Int.max_value()}").exit_code == 2
+  })
+}
+
 const half_again = "y = x * 1.5  round half_up, down to 0 places"
 
 test "ditto marks in an ignored column are refused, and don't hide a row" with scenarios {
