@@ -38,7 +38,8 @@ data Options {
   all: Bool,              // don't shorten long lists
 }
 
-type Positive = Size where it > 0
+// A Size from 1. If it were declared as one, --help would give that type's least value too.
+type Positive = Int where 1 <= it <= 0x100_0000_0000_0000
 
 Options is cli.Cli {
   formula as "FORMULA",
