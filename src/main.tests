@@ -407,6 +407,37 @@ test "the search for an input ends, though the samples have a code for their mon
   })
 }
 
+test "the search for an account ends, though a credit line's balance can square every month"
+    with scenarios {
+  formula_text = """
+    opening = previous(balance, principal)
+    interest = opening * (0.005 + 0.01 * opening / limit)  round none or half_up, down to 2 places
+    balance = opening + interest - paid
+    shown = balance  round half_up, down to 2 places
+    """
+  balances = """
+    7904.00 7805.99 7705.95 7603.86 7499.70 7393.44 7285.07 7174.57 7061.92 6947.10 6830.10 6710.90
+    6589.49 6465.86 6340.00 6211.90 6081.55 5948.94 5814.07 5676.94 5537.55 5395.90 5252.00 5105.84
+    4957.44 4806.80 4653.94 4498.87 4341.60 4182.16 4020.56 3856.83 3690.99 3523.07 3353.10 3181.11
+    """
+  rows = balances.words().map(shown => "L1,8000.00,10000,200.00,{shown}\n").join("")
+  with_files(formula_text, "loan,principal,limit,paid,shown\n{rows}", () => {
+    expect run_command("f s --by loan") == CommandResult {
+      stdout: """
+        Replayed 6 candidates against 36 results in 36 rows of 1 account.
+
+        2 explanations reproduce every result:
+          interest  half_up to 2 places
+          shown     half_up, down to 2 places
+
+        No input that tells them apart was found in 100,000 tries, though there may be one.
+        Raise --tries, or allow other values by a line such as `input x from -500.00 to 500.00`.
+
+        """,
+    }
+  })
+}
+
 fn refusal(message: Str) -> CommandResult {
   CommandResult { exit_code: 2, stderr: "whichround: {message}\n" }
 }
