@@ -81,6 +81,20 @@ test "an undefined answer or a long power on an earlier row rules an account out
   expect suggested(steps, "id,x,y\nA,2,0\nA,2,0\nA,2,1\n") == expected
 }
 
+test "an account is passed over just if a number would have over 2,000,000 bits, however it grows" {
+  // From 2, each of these has between 1,000,000 and 2,000,000 bits on the twentieth row.
+  (growth, length) = (each("p * p", "p / (1 / p)", "1 / p / p"), each(20, 21, 22))
+  steps = """
+    input x from 2 to 2
+    n = previous(n, 0) + 1
+    p = previous(v, x)
+    v = {growth}
+    y = min(v, 0) + (if n < {length} then 0 else 1 / x)  round up, down to 0 places
+    """
+  found = suggested(steps, "id,x,y\n{"A,1,0\n".repeat(length - 1)}A,1,1\n", 240)
+  expect (found != "none") == (length == 20)
+}
+
 test "the outcomes cover every explanation, when only a few are probed" {
   parsed = formula.parse(
     "a = x / 7 round any to 1..3 places\nb = sum(a) / 3 round any to 1..3 places",

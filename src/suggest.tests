@@ -179,6 +179,23 @@ test "an input is passed over if a short exponent would still make a very long p
   expect (found is not none) == is_suggested
 }
 
+// From 2, each of these has between 1,000,000 and 2,000,000 bits after that many steps.
+const growths: List<(Text, Size)> = [
+  ("V * V", 20),
+  ("V / (1 / V)", 20),
+  ("V * (V + 1) - V", 20),
+  ("1 / V / V", 20),
+  ("V * 2 ^ 2000 * (2 ^ 1000) ^ 397", 5),
+]
+
+test "an input is passed over just if a number would have over 2,000,000 bits, however it grows" {
+  ((growth, most), extra) = (each(growths), each(0, 1, 2))
+  steps = List.filled_by(most + extra, i => "v{i + 1} = {growth.replace("V", "v{i}")}\n").join("")
+  last = "y = min(v{most + extra}, 0) + 1 / v0 round up, down to 0 places"
+  found = suggestion_for("input v0 from 2 to 2\n{steps}{last}", "v0,y\n1,1\n", 1)
+  expect (found is not none) == (extra == 0)
+}
+
 test "an input that's passed over doesn't hide the others that were tried with it" {
   // Where x is over 2,000 the explanations all differ, so that would be the better input.
   step =
