@@ -47,6 +47,8 @@
 - The search for an input doesn't pass over a loan of up to 600 months that's compounded monthly,
   unless its rate has hundreds of digits. It may pass over any exponent above 2,000, even for a loan
   that's compounded daily.
+- Without `--by`, a long product or quotient counts against an input even in a branch that isn't
+  taken. A sample is never passed over for a long number.
 - The account's column may also be named by `--ignore`, which changes nothing.
 - A cell of only tabs, no-break spaces or other Unicode spaces is blank too, and so is `""`. A row
   that isn't all blank needs all of its commas, even with `--ditto`.

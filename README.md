@@ -38,11 +38,12 @@ The samples have the columns `balance,rate,days,fee`, and the report is:
 An explanation is one rounding from each line. Where not every combination fits, the report has
 several groups. Add the old system's answer to the samples, and run the command again.
 
-The search for an input passes over any that would take a long power under one of the explanations,
-and counts that as a try. A power is long if its exponent is more than 2,000 in size, or if the
-exponent times the length of its base, as a fraction, is more than 2,000,000 bits (about 600,000
-digits). One that's never worked out, in a branch that isn't taken or beyond the limit on exponents,
-doesn't count.
+The search for an input passes over any that would take a long number under one of the explanations,
+and counts that as a try. A long number is a product, a quotient or a power of more than 2,000,000
+bits (about 600,000 digits), or a power whose exponent is more than 2,000 in size. The bits are
+counted as fractions, before anything cancels: the lengths of the two operands together, or the
+exponent times the length of the base. A power that's never worked out, in a branch that isn't taken
+or beyond the limit on exponents, doesn't count.
 
 | Option | What it does |
 |-|-|
@@ -173,7 +174,7 @@ The formula, the samples and the report are:
 What's suggested is a whole account that isn't in the samples, and only its last row tells the
 explanations apart. Short accounts are tried first, and none longer than the samples' longest. An
 input that never changes within any sample account doesn't change in it. The rules on ranges, long
-powers and undefined answers apply to every row, and each row counts as a try.
+numbers and undefined answers apply to every row, and each row counts as a try.
 
 ### A loan
     tmp/whichround examples/loan.formula examples/loan.csv --by loan

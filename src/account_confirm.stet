@@ -119,7 +119,7 @@ fn confirm_accounts(
   }
 
   var ledger = Ledger.new(plan)
-  (ledger.budget, ledger.stops_at_long_power) = (budget, true)
+  (ledger.budget, ledger.stops_at_long_number) = (budget, true)
   for done, account in accounts {
     // It would take longer than the budget allows just to lay out so many cells.
     if account.size > ledger.budget / number.short_bits / plan.formula.nodes.size { return done }

@@ -82,7 +82,7 @@ fn find_with(
   tries: Size,
 ) -> Suggestion? {
   var ledger = Ledger.new(plan)
-  ledger.stops_at_long_power = true
+  ledger.stops_at_long_number = true
   hunt = Hunt {
     plan,
     samples,
@@ -183,7 +183,7 @@ fn Hunt.best_of(self, take trials: List<(Inputs, Trial)>) -> (Inputs, List<Outco
 }
 
 // Sorts the candidates by their answers on the last row. Returns none if an answer on any row is
-// undefined, or if it would take a long power.
+// undefined, or if it would take a long number.
 fn outcomes_of(
   edit ledger: Ledger,
   plan: Plan,

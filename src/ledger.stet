@@ -12,7 +12,7 @@ import ./number { Number }
 import ./plan { Plan }
 import ./ratio
 import ./rounding { Mode, Modes, neighbors }
-import ./value { Value, is_long_power }
+import ./value { Value, is_long }
 import ./witness
 
 // The inputs on each of an account's rows.
@@ -26,7 +26,7 @@ pub type Ledger {
   agenda: List<Slot>,    // the nodes that every row needs, whichever branches it takes
   cells: List<List<Value?>> = [],
   waiting: List<Cell> = [],  // a stack, in which each cell needs the one after it
-  pub stops_at_long_power: Bool = false,
+  pub stops_at_long_number: Bool = false,
   pub budget: Int = Int.max_value(),  // each value that's worked out takes its bits from this
 }
 
@@ -86,7 +86,7 @@ pub fn Ledger.answer(self, row: Size, slot: Slot) -> read Value {
 }
 
 // Narrows the family to a part whose candidates all give the same values, and adds its other
-// candidates to `others`. Returns false if it stopped at a long power, or the budget ran out.
+// candidates to `others`. Returns false if it stopped at a long number, or the budget ran out.
 pub fn Ledger.follow(
   edit self,
   formula: Formula,
@@ -177,7 +177,7 @@ fn Ledger.work_out(
       continue
     }
 
-    if @budget < 0 or (@stops_at_long_power and @is_long_power(formula, cell)) { return false }
+    if @budget < 0 or (@stops_at_long_number and @is_long(formula, cell)) { return false }
     value = if @step_at[cell.slot] is some(index) {
       @step_value(formula, cell, index, edit family, edit others)
     } else {
@@ -231,9 +231,9 @@ inline fn Ledger.first_missing(self, formula: Formula, cell: Cell) -> Cell? {
   }
 }
 
-fn Ledger.is_long_power(self, formula: Formula, cell: Cell) -> Bool {
-  formula.nodes[cell.slot] is :operation(:power, base, exponent)
-    and is_long_power(@known(cell.row, base), @known(cell.row, exponent))
+fn Ledger.is_long(self, formula: Formula, cell: Cell) -> Bool {
+  formula.nodes[cell.slot] is :operation(operator, left, right)
+    and is_long(operator, @known(cell.row, left), @known(cell.row, right))
 }
 
 inline fn Ledger.node_value(self, formula: Formula, cell: Cell) -> Value {

@@ -40,7 +40,7 @@ fn column_of(steps: Str, values: [Int]) -> Text {
   rows = samples.parse(csv, parsed, [], "id")
   plan = Plan.new(parsed, rows.result_columns)
   var ledger = Ledger.new(plan), part = family.every_candidate(parsed), others = List<Family>()
-  ledger.stops_at_long_power = true
+  ledger.stops_at_long_number = true
   inputs = rows.inputs_of_account(rows.accounts[0])
   if not ledger.follow(parsed, inputs, edit part, edit others) { return "a long power" }
   List

@@ -7,7 +7,7 @@ import ./family { Family }
 import ./number { Number }
 import ./plan { Plan, Stage }
 import ./rounding { Modes, neighbors }
-import ./value { Value, is_long_power }
+import ./value { Value, is_long }
 
 // Families stored end to end, each with the number of rows that it has failed so far.
 pub type Batch { width: Size, modes: List<Modes> = [], pub readonly failures: List<Size> = [] }
@@ -69,7 +69,7 @@ pub data Row {
   inputs: [Number],
   results: [Number?]? = none,
   max_failures: Size = 0,
-  stops_at_long_power: Bool = false,
+  stops_at_long_number: Bool = false,
 }
 
 // Part of a family, all of whose candidates gave the same values, which are listed by slot.
@@ -88,7 +88,7 @@ pub type Replay {
   values: List<Value>,
   family: Family,                          // the part being followed, as far as the current step
   pieces: List<Piece> = [],                // a stack, with the pieces of each step on the way down
-  pub readonly has_stopped: Bool = false,  // whether the last run was cut short by a long power
+  pub readonly has_stopped: Bool = false,  // whether the last run was cut short by a long number
 }
 
 pub fn Replay.new(plan: Plan) -> Replay {
@@ -115,9 +115,9 @@ pub fn Replay.run(edit self, plan: Plan, batch: Batch, row: Row, visit: fn(Part)
 inline fn Replay.compute(edit self, plan: Plan, row: Row, slots: [Size]) {
   for slot in slots {
     node = plan.formula.nodes[slot]
-    if row.stops_at_long_power
-        and node is :operation(:power, base, exponent)
-        and is_long_power(@values[base], @values[exponent]) {
+    if row.stops_at_long_number
+        and node is :operation(operator, left, right)
+        and is_long(operator, @values[left], @values[right]) {
       @has_stopped = true
       return
     }

@@ -104,7 +104,7 @@ fn Hunt.search(self, domains: [Domain], tries: Size) -> (List<Number>, List<Outc
   none
 }
 
-// Lanes only bound a power, so they let through trials that have to be passed over here.
+// Lanes only bound a long number, so they let through trials that have to be passed over here.
 fn Hunt.best_of(self, take trials: List<Trial>) -> (List<Number>, List<Outcome>)? {
   trials.sort_by(trial => (trial.overlap, trial.length))
   if trials.is_empty() { return none }
@@ -229,10 +229,10 @@ fn Hunt.skip_probes(self, edit rng: Rng) {
 }
 
 // Sorts the batch's candidates by their answers. Returns none if any answer is undefined, as
-// there's no telling what the old system would print then, or if it would take a long power.
+// there's no telling what the old system would print then, or if it would take a long number.
 fn outcomes_of(edit replay: Replay, plan: Plan, batch: Batch, inputs: [Number]) -> List<Outcome>? {
   var outcomes = List<Outcome>(), answers = List<Number>(), is_defined = true
-  replay.run(plan, batch, Row { inputs, stops_at_long_power: true }, part => {
+  replay.run(plan, batch, Row { inputs, stops_at_long_number: true }, part => {
     answers.clear()
     for slot in plan.result_slots {
       if part.values[slot] is :number(answer) { answers.push(answer) } else { is_defined = false }

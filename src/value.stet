@@ -105,16 +105,29 @@ fn raise(base: Number, exponent: Number) -> Value {
   :number(power.reciprocal() else return :undefined(:division_by_zero))
 }
 
-// The search for an input may work out 100,000 powers, so it keeps to short ones. For loans of 600
-// months its exponents go up to 1,200. The limit on bits is for a long base, such as another power.
+// The search for an input may replay 100,000 rows, so it keeps to short numbers. For loans of 600
+// months its exponents go up to 1,200. The limit on bits is for a number that feeds on itself, such
+// as a power of a power, or a balance that's squared on every row.
 const max_short_exponent = 2000
 const max_short_bits = 2_000_000
 
+// Says whether the answer would be long, before it's worked out or reduced.
+pub inline fn is_long(operator: Operator, left: Value, right: Value) -> Bool {
+  :number(a) = left else return false
+  :number(b) = right else return false
+  match operator {
+    :power => is_long_power(a, b)
+    :multiply | :divide => a.bits() + b.bits() > max_short_bits
+
+    // By themselves, these can't keep doubling a number's length.
+    :add | :subtract | :min | :max | :less | :at_most | :equal | :unequal => false
+  }
+}
+
 // A power that's undefined isn't long, since it's never worked out.
-pub fn is_long_power(base: Value, exponent: Value) -> Bool {
-  (:number(a), :number(b)) = (base, exponent) else return false
-  count = b.abs().to_integer()?.to_int() else return false
-  count <= max_exponent and (count > max_short_exponent or count * a.bits() > max_short_bits)
+fn is_long_power(base: Number, exponent: Number) -> Bool {
+  count = exponent.abs().to_integer()?.to_int() else return false
+  count <= max_exponent and (count > max_short_exponent or count * base.bits() > max_short_bits)
 }
 
 pub fn choose(condition: Value, if_true: Value, if_false: Value) -> Value {
