@@ -895,3 +895,29 @@ test "the README's invoice and loan give the reports that are kept beside them" 
     expect result.exit_code == 0 and result.stdout == read_file("{kind}.txt")
   })
 }
+
+const cases = embed "../test/cases/"
+
+fn case_file(name: Str) -> Text {
+  (_, contents) = cases.first_where(((file, _)) => file == name) else panic("no {name}")
+  contents.utf8_lossy()
+}
+
+test "the closest are found though one balance has stray digits" with scenarios {
+  with_files(case_file("stray.formula"), case_file("stray.csv"), () => {
+    expect run_command("f s --closest 1")
+      == CommandResult { exit_code: 1, stdout: case_file("stray.txt") }
+  })
+}
+
+test "the closest are found though one account has stray digits" with scenarios {
+  var csv = ""
+  for index, line in case_file("stray.csv").lines() {
+    csv.add(if index == 0 { "id,{line}\n" } else { "{index},{line}\n" })
+  }
+
+  stdout = case_file("stray.txt").replace("300 rows.", "300 rows of 300 accounts.")
+  with_files(case_file("stray.formula"), csv, () => {
+    expect run_command("f s --by id --closest 1") == CommandResult { exit_code: 1, stdout }
+  })
+}
