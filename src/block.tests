@@ -81,3 +81,32 @@ test "a column is lost if one page's places would make another's numbers too lon
   expect block.spans[parsed.inputs[0].slot].lost & block.live == 0b11
   expect block.bound(plan, family.every_candidate(parsed)) == Verdict { unsure: 0b11 }
 }
+
+test "a cell of any length leaves no other row unsettled, nor its own if it's just a little off" (
+  seed: Int,
+) {
+  var rng = random.new(seed)
+  parsed = formula.parse("y = x * 730 / 365{[" round half_up to 2 places", ""][rng.below(2)]}")
+  most = 10.pow(1 + rng.below(6))
+  var rows = List.filled_by(lane_count, _ => {
+    x = rng.below(most)
+    ["{x}.25", "{2 * x}.50"]
+  })
+
+  // The odd row's result is wrong.
+  (odd, zeros, is_huge) = (rng.below(lane_count), "0".repeat(7 + rng.below(20)), rng.chance(0.2))
+  rows[odd] = ["1.25", "3.50"]
+  edit cell = rows[odd][rng.below(2)]
+  cell = if is_huge { "1000000000000{zeros}{cell}" } else { "{cell}{zeros}1" }
+
+  // The rows are on one page, or on two.
+  first = [0, 4096 - rng.below(lane_count)][rng.below(2)]
+  text = "x,y\n{"1,2\n".repeat(first)}{rows.map(cells => cells.join(",")).join("\n")}"
+  read = samples.parse(text, parsed)
+  plan = Plan.new(parsed, read.result_columns)
+  var block = Block.new(plan) else panic("this unit is short")
+  block.load_run(plan, read, first, lane_count)
+  lane = u64(1) << odd
+  expect block.bound(plan, family.every_candidate(parsed))
+    == if is_huge { Verdict { unsure: lane } } else { Verdict { missed: lane } }
+}

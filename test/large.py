@@ -360,6 +360,22 @@ def a_hundred_loans():
     check_accounts(f"input rate from -9.000 to 9.000\n{formula}", header, system, loans, truth)
 
 
+def stray_digits_stall_nothing():
+    """A spreadsheet can leave them in any column, on one row or on many."""
+    clean = interest_rows(2000)
+    for column in range(5):
+        for places, count in [(13, 1), (15, 1), (40, 1), (15, 200)]:
+            rows = [list(row) for row in clean]
+            for row in random.sample(rows, count):
+                row[column] += Decimal(random.choice([1, -1])).scaleb(-places)
+            formula = INTEREST.replace("36500", "36000")
+            report = run(formula, INTEREST_HEADER, rows, exit_code=1)
+            accounts = [[index, *row] for index, row in enumerate(rows)]
+            by_id = run(formula, f"id,{INTEREST_HEADER}", accounts, exit_code=1, options=BY_ID)
+            findings = [re.findall(r"^ *\d.*", text, re.MULTILINE) for text in (report, by_id)]
+            assert findings[0] == findings[1] and "\n3. " in report, (column, places, count)
+
+
 def as_many_sums_and_carries_as_steps():
     for step in ["s{0} + sum(s{0}) * 0 + 1", "s{0} + previous(y, 0) * 0 + 1"]:
         steps = [f"s{i + 1} = {step.format(i)}" for i in range(19_999)]
@@ -389,5 +405,6 @@ as_many_steps_as_are_allowed()
 too_many_steps()
 two_thousand_invoices()
 a_hundred_loans()
+stray_digits_stall_nothing()
 as_many_sums_and_carries_as_steps()
 one_long_account()
