@@ -51,7 +51,7 @@ pub fn Bounds.new(plan: Plan, take samples: Samples, accounts: [Account]) -> Bou
       passes,
       edit own,
       (_, _, _) => {},
-      (_, _) => true,
+      (_, _, _) => true,
     )
   })
 
@@ -143,8 +143,8 @@ pub fn Bounds.judge(
     @passes,
     edit block,
     (own, index, live) => @splitter.consider_step(@plan, own, family, index, live, edit split),
-    (own, live) => {
-      failures += findings.add_row(@plan, own, live)
+    (own, rows, live) => {
+      failures += findings.add_row(@plan, @samples, own, rows, live)
       failures <= max_failures
     },
   )
@@ -170,7 +170,7 @@ pub fn Bounds.might_differ(self, family: [Modes], tried: [Inputs]) -> Mask {
     @passes,
     edit block,
     (_, _, _) => {},
-    (own, live) => {
+    (own, _, live) => {
       open &= ~live
       for slot in @plan.result_slots { open |= own.spans[slot].inexact(own.groups) & live }
       true
@@ -181,7 +181,14 @@ pub fn Bounds.might_differ(self, family: [Modes], tried: [Inputs]) -> Mask {
 }
 
 // Returns how many of the live lanes surely fail this row.
-fn Findings.add_row(edit self, plan: Plan, block: Block, live: Mask) -> Size {
+fn Findings.add_row(
+  edit self,
+  plan: Plan,
+  samples: Samples,
+  block: Block,
+  rows: [Size],
+  live: Mask,
+) -> Size {
   var failing: Mask = 0
   for column, slot in plan.result_slots {
     got = block.spans[slot]
@@ -192,7 +199,7 @@ fn Findings.add_row(edit self, plan: Plan, block: Block, live: Mask) -> Size {
 
     failing |= missed
     @open |= missed & got.inexact(block.groups)
-    size = block.least_worst_miss(column, got, missed)
+    size = block.least_worst_miss(samples, rows, column, got, missed)
     if size.compare(@worst_miss) > 0 { @worst_miss = size }
   }
 
@@ -203,13 +210,14 @@ fn Findings.add_row(edit self, plan: Plan, block: Block, live: Mask) -> Size {
 data Descent { plan: read Plan, samples: read Samples, family: [Modes], accounts: [[Size]] }
 
 // Calls `on_step` after bounding each step on each row, and `on_row` after each row's results for
-// as long as it returns true. Both are told which lanes have that row.
+// as long as it returns true. Both are told which lanes have that row, and `on_row` also which
+// sample is in each.
 inline fn Descent.run(
   self,
   passes: [Pass],
   edit block: Block,
   on_step: fn(Block, Size, Mask),
-  on_row: fn(Block, Mask) -> Bool,
+  on_row: fn(Block, [Size], Mask) -> Bool,
 ) {
   length = @accounts.map(rows => rows.size).max() else panic("a block has an account")
   var rows = List.filled(@accounts.size, Size(0))
@@ -239,7 +247,7 @@ inline fn Descent.run(
 
       match pass.sum {
         some((slot, running)) => if ending != 0 { keep_totals(edit block, running, slot, live) }
-        none => if not on_row(block, live) { return }
+        none => if not on_row(block, rows, live) { return }
       }
 
       live &= ~ending

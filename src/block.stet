@@ -5,12 +5,13 @@ import ./choices { Choice }
 import ./expression { Slot }
 import ./formula { Step }
 import ./lanes { Groups, Lane, Magnitude, Mask, is_in, lane_count, mask_where }
+import ./long_cells
 import ./number { Number }
 import ./plan { Plan, Stage }
 import ./ratio { Ratio }
 import ./rounding { Mode, Modes }
 import ./samples { Samples }
-import ./span { Span, Trial, Trimmed }
+import ./span { CommonScale, Span, Trial, Trimmed }
 import ./cut
 
 // What one of the formula's choices rounds to. `ticks` is the unit, counted in the last place of
@@ -79,10 +80,14 @@ pub fn Block.load_run(edit self, plan: Plan, samples: Samples, first: Size, coun
 
   offset = first - samples.starts[page]
   @load_columns(plan, count, (column, edit out) => {
-    :packed(packed) = samples.pages[page].columns[column] else return lose_all(edit out)
-    start_column(edit out, packed.places)
-    if not add_cells(edit out, packed, 0, count, k => offset + k) { return lose_all(edit out) }
-    blank_lanes(packed, 0, count, k => offset + k)
+    if samples.pages[page].columns[column] is :packed(packed) {
+      start_column(edit out, packed.places)
+      if add_cells(edit out, packed, 0, count, k => offset + k) {
+        return blank_lanes(packed, 0, count, k => offset + k)
+      }
+    }
+
+    set_long_cells(edit out, samples, column, List.filled_by(count, k => first + k))
   })
 
   @compute(plan, plan.first_nodes)
@@ -107,7 +112,8 @@ pub fn Block.load_inputs(edit self, plan: Plan, samples: Samples, rows: [Size]) 
   @load_columns(plan, rows.size, (column, edit out) => {
     var places = 0, blanks: Mask = 0, start = 0
     for (page, _) in runs {
-      :packed(packed) = samples.pages[page].columns[column] else return lose_all(edit out)
+      :packed(packed) = samples.pages[page].columns[column]
+        else return set_long_cells(edit out, samples, column, rows)
       places = max(places, packed.places)
     }
 
@@ -116,7 +122,7 @@ pub fn Block.load_inputs(edit self, plan: Plan, samples: Samples, rows: [Size]) 
       :packed(packed) = samples.pages[page].columns[column] else panic("these pages are packed")
       first_row = samples.starts[page]
       if not add_cells(edit out, packed, start, end, k => rows[k] - first_row) {
-        return lose_all(edit out)
+        return set_long_cells(edit out, samples, column, rows)
       }
 
       blanks |= blank_lanes(packed, start, end, k => rows[k] - first_row)
@@ -227,10 +233,13 @@ proof fn cell_is_held(out: Span, cell: Cell, stored: Int, places: Int, size: Int
   )
 }
 
-// A result that's lost counts as known, so that its row gets replayed.
-fn lose_all(edit out: Span) -> Mask {
-  out.lose()
-  0
+// Returns the blank lanes. A result that's lost counts as known, so that its row gets replayed.
+fn set_long_cells(edit out: Span, samples: Samples, column: Size, rows: [Size]) -> Mask {
+  numbers = rows.map(row => samples.cell(row, column))
+  out = long_cells.span_of(numbers)
+  var blanks: Mask = 0
+  for k, number in numbers { blanks |= u64(number is none) << k }
+  blanks
 }
 
 inline fn blank_lanes(packed: Packed, start: Size, end: Size, index: fn(Size) -> Size) -> Mask {
@@ -273,7 +282,7 @@ inline fn Block.set_inputs(edit self, plan: Plan, count: Size, read: fn(Size, ed
     read(i, edit out)
 
     // What's left in a spare lane could spoil the scale of the others.
-    for k in count..8 * @groups { out.ends[0][k] = out.ends[0][0] }
+    for k in count..8 * @groups { (out.ends[0][k], out.ends[1][k]) = (out.low(0), out.high(0)) }
   }
 }
 
@@ -312,61 +321,123 @@ spec fn Verdict.is_fair(self, value: Span, t: Trial) -> Bool {
     or (not is_in(value.lost, t.lane) and is_in(@missed, t.lane) != t.x.equals(t.y))
 }
 
-pub simd fn Block.judge(self, column: Size, value: Span) -> Verdict {
-  claim (result.missed | result.unsure) & ~@known[column] == 0
-    and result.missed & result.unsure == 0
+// A result is one number, so it's at neither of its ends unless they're the same.
+spec fn are_held(t: Trial, value: Span, expected: Span, groups: Groups) -> Bool {
+  lanes.nearest_works()
+    and t.lane < 8 * groups
+    and value.holds(t.lane, t.x, t.is_strict)
+    and expected.holds(t.lane, t.y, true)
+}
+
+pub inline fn Block.judge(self, column: Size, value: Span) -> Verdict {
+  judge(value, @expected[column], @known[column], @groups)
+}
+
+simd fn judge(value: Span, expected: Span, known: Mask, groups: Groups) -> Verdict {
+  claim (result.missed | result.unsure) & ~known == 0 and result.missed & result.unsure == 0
   claim every t: Trial {
-    if @has_result(column, t.lane) and t.is_held(value, @expected[column], @groups) {
-      result.is_fair(value, t)
-    }
+    if is_in(known, t.lane) and are_held(t, value, expected, groups) { result.is_fair(value, t) }
   }
 
   simd512.enable()
-  (known, expected) = (@known[column], @expected[column])
   if known == 0 { return Verdict {} }
-  scale = span.common_scale(value, expected) else return Verdict { unsure: known }
-  apart = mask_where(@groups, k => {
-    wanted = expected.low(k) *% scale.b_factor
-    (value.high(k) *% scale.a_factor < wanted) | (value.low(k) *% scale.a_factor > wanted)
-  })
+  scale = span.common_scale(value, expected) else {
+    // Stray digits in one result can give them all too many places for the value.
+    if expected.places <= max(value.places, 0) { return Verdict { unsure: known } }
+    return judge(value, expected.shortened(groups), known, groups)
+  }
+
+  apart = if expected.top == 0 {
+    mask_where(groups, k => is_apart(value, scale, k, expected.low(k), expected.low(k)))
+  } else {
+    mask_where(groups, k => is_apart(value, scale, k, expected.low(k), expected.high(k)))
+  }
 
   missed = known & apart & ~value.lost & ~expected.lost
-  verdict = Verdict { missed, unsure: known & ~missed & (value.inexact(@groups) | expected.lost) }
+  unsure = known & ~missed & (value.inexact(groups) | expected.inexact(groups))
+  verdict = Verdict { missed, unsure }
   prove every t: Trial {
-    if @has_result(column, t.lane) and t.is_held(value, expected, @groups) {
-      verdict.is_fair(value, t)
-    }
+    if is_in(known, t.lane) and are_held(t, value, expected, groups) { verdict.is_fair(value, t) }
   } by {
     if not is_in(value.lost, t.lane) and not is_in(expected.lost, t.lane) {
-      span.ends_decide_order(value, expected, scale, t)
+      ends_decide_match(value, expected, scale, t)
     }
   }
 
   verdict
 }
 
-spec fn Block.has_result(self, column: Size, lane: Lane) -> Bool {
-  column < @known.size
-    and column < @expected.size
-    and is_in(@known[column], lane)
-    and @expected[column].top == 0
+inline fn is_apart(value: Span, scale: CommonScale, lane: Lane, low: Int, high: Int) -> Bool {
+  inset = Int(low != high)
+  (value.high(lane) *% scale.a_factor < low *% scale.b_factor +% inset)
+    | (value.low(lane) *% scale.a_factor > high *% scale.b_factor -% inset)
+}
+
+proof fn ends_decide_match(value: Span, expected: Span, scale: CommonScale, t: Trial) {
+  spec k = t.lane
+
+  require scale.serves(value, expected),
+    value.holds(k, t.x, t.is_strict),
+    expected.holds(k, t.y, true)
+  require not is_in(value.lost, k), not is_in(expected.lost, k)
+
+  claim if is_apart(value, scale, k, expected.low(k), expected.high(k)) {
+    not t.x.equals(t.y)
+  } else if value.is_exact(k) and expected.is_exact(k) {
+    t.x.equals(t.y)
+  }
+
+  span.holds_on_scale(value, k, t.x, t.is_strict, scale.a_factor, scale.places, scale.divisor)
+  span.holds_on_scale(expected, k, t.y, true, scale.b_factor, scale.places, scale.divisor)
+  ratio.scale_keeps_order(t.x, t.y, scale.places, scale.divisor)
+  (x, y) = (t.x.on_scale(scale.places, scale.divisor), t.y.on_scale(scale.places, scale.divisor))
+  if x.equals(y) {
+    ratio.equal_ones_lie_alike(
+      x,
+      y,
+      value.low(k) * scale.a_factor,
+      value.high(k) * scale.a_factor,
+      t.is_strict,
+    )
+  }
 }
 
 // Returns the most that the value is sure to miss a result by, in lanes that `judge` says it
-// misses.
-pub fn Block.least_worst_miss(self, column: Size, value: Span, missed: Mask) -> Number {
+// misses. Where the value is exact, so is its miss. `rows` are those that were loaded.
+pub fn Block.least_worst_miss(
+  self,
+  samples: Samples,
+  rows: [Size],
+  column: Size,
+  value: Span,
+  missed: Mask,
+) -> Number {
   expected = @expected[column]
-  scale = span.common_scale(value, expected) else panic("a miss was found on a common scale")
-  var worst = 0
+  if expected.top == 0 and span.common_scale(value, expected) is some(scale) {
+    var worst = 0
+    lanes.for_each_in(missed, k => {
+      wanted = expected.low(k) * scale.b_factor
+      worst = max(
+        worst,
+        max(value.low(k) * scale.a_factor - wanted, wanted - value.high(k) * scale.a_factor),
+      )
+    })
+
+    return span.number_on_scale(worst, scale.places, scale.divisor)
+  }
+
+  var worst = Number.whole(0)
   lanes.for_each_in(missed, k => {
-    wanted = expected.low(k) * scale.b_factor
-    worst = max(
-      worst,
-      max(value.low(k) * scale.a_factor - wanted, wanted - value.high(k) * scale.a_factor),
-    )
+    wanted = samples.results_of(rows[k])[column] else panic("only a known result can be missed")
+    for miss in [
+      value.number(value.low(k)).minus(wanted),
+      wanted.minus(value.number(value.high(k))),
+    ] {
+      if miss.compare(worst) > 0 { worst = miss }
+    }
   })
 
-  span.number_on_scale(worst, scale.places, scale.divisor)
+  worst
 }
 
 // Bounds each step from `first_stage` on, for all of the family's candidates at once.

@@ -71,15 +71,15 @@ test "the bounds on a last value lie strictly outside what its candidates give" 
   expect (value.low(0), value.high(0), value.low(1), value.high(1)) == (-1, 2, 2, 2)
 }
 
-test "a column is lost if one page's places would make another's numbers too long" {
+test "a cell is lost by itself if another page's places would make it too long" {
   parsed = formula.parse("y = x round half_up to 1 place")
-  fine = each("0.25", "0.000000000000000001")
+  (fine, missed) = each(("0.25", Mask(0)), ("0.000000000000000001", Mask(0b10)))
   rows = samples.parse("x,y\n{"2,2\n".repeat(4095)}36028797018963967,4\n{fine},0.3\n", parsed)
   plan = Plan.new(parsed, rows.result_columns)
   var block = Block.new(plan) else panic("this unit is short")
   block.load_run(plan, rows, 4095, 2)
-  expect block.spans[parsed.inputs[0].slot].lost & block.live == 0b11
-  expect block.bound(plan, family.every_candidate(parsed)) == Verdict { unsure: 0b11 }
+  expect block.spans[parsed.inputs[0].slot].lost & block.live == 0b01
+  expect block.bound(plan, family.every_candidate(parsed)) == Verdict { missed, unsure: 0b01 }
 }
 
 test "a cell of any length leaves no other row unsettled, nor its own if it's just a little off" (

@@ -13,7 +13,7 @@ pub proof fn tens_are_powers(n: Int) {
 }
 
 // Packed numbers are less than this in size, when they're counted in their last place.
-const unit_limit = 1 << 55
+pub const unit_limit = 1 << 55
 
 // A number is `least` plus the `width` bytes at its place, over ten to the power of `places`.
 pub type Packed {

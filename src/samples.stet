@@ -63,6 +63,12 @@ pub fn Samples.line_of(self, row: Size) -> Size {
   }
 }
 
+// The columns are numbered as a page's are. Returns none for a blank cell.
+pub fn Samples.cell(self, row: Size, column: Size) -> Number? {
+  page = @page_of(row)
+  @pages[page].columns[column].get(row - @starts[page])
+}
+
 pub fn Samples.inputs_of(self, row: Size) -> List<Number> {
   page = @page_of(row)
   @pages[page].columns[..@input_columns.size].map(cells => {

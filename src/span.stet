@@ -264,7 +264,7 @@ pub simd fn Span.enclose(edit self, groups: Groups) {
 }
 
 // Returns wider bounds, with at least one digit fewer.
-simd fn Span.shortened(self, groups: Groups) -> Span {
+pub simd fn Span.shortened(self, groups: Groups) -> Span {
   claim result.loses(@lost)
   claim every lane: Lane, x: Ratio, is_strict: Bool {
     if nearest_works() and lane < 8 * groups and @holds(lane, x, is_strict) {

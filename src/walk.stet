@@ -34,7 +34,7 @@ pub type Walk {
   pub readonly unsure: Mask = 0,  // the lanes that the last run couldn't settle
   cuts: List<Cut>,                // for each choice
   is_current: List<Bool>,         // whether its cut is of the step's present value
-  matches: List<Matches>,         // for each cut of a step that has results
+  matches: List<Matches?>,        // for each cut, unless its results are too long to match directly
   family: Family,                 // the part being followed, as far as the current step
   members: List<Member> = [],     // a stack, with the members of each step on the way down
   max_failures: Size = 0,
@@ -46,7 +46,7 @@ pub fn Walk.new(take block: Block) -> Walk {
   Walk {
     block,
     cuts: List.filled(count, Cut.new()),
-    matches: List.filled(count, Matches {}),
+    matches: List.filled(count, none),
     is_current: List.filled(count, false),
     family: List.filled(count, Modes(0)),
   }
@@ -146,10 +146,13 @@ inline fn Walk.push_members(edit self, stage: Stage, family: [Modes]) {
         @unsure |= found.unsure & @block.live
         if stage.column is some(column) and @block.known[column] != 0 {
           expected = @block.expected[column]
-          matches = found.matches(expected, @block.groups)
-          @matches[choice] = matches else Matches {}
-          @unsure |= @block.known[column]
-            & if matches is none { @block.live } else { expected.lost }
+          @matches[choice] = if expected.top == 0 {
+            found.matches(expected, @block.groups)
+          } else {
+            none
+          }
+
+          @unsure |= @block.known[column] & expected.lost
         }
       }
 
@@ -259,12 +262,14 @@ inline fn Walk.follow_class(edit self, stage: Stage, start: Size) -> Size {
 
 inline fn Walk.missed_lanes(edit self, stage: Stage, member: Member) -> Mask {
   column = stage.column else return 0
-  if member.is_cut {
-    Matches { lower, higher } = @matches[member.choice]
+  if @block.known[column] == 0 { return 0 }
+  if member.is_cut and @matches[member.choice] is some(Matches { lower, higher }) {
     return @block.known[column] & ~((lower & ~member.rising) | (higher & member.rising))
   }
 
-  verdict = @block.judge(column, @block.spans[stage.step.unrounded])
+  if member.is_cut { @set_value(stage, member) }
+  slot = if member.is_cut { stage.step.slot } else { stage.step.unrounded }
+  verdict = @block.judge(column, @block.spans[slot])
   @unsure |= verdict.unsure
   verdict.missed
 }

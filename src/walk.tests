@@ -58,8 +58,8 @@ test "each way in which words fall short makes its row unsure" {
     // Its bounds have fewer places than the unit.
     ("a = 10000000000000 / x round up, down to 9 places\ny = a", "x,y\n3,1"),
     // The result is too long for a word, or has no scale in common with the value.
-    ("y = x round up, down to 0 places", "x,y\n0.5,1.{"0".repeat(30)}"),
-    ("y = x round up, down to 0 places", "x,y\n281474976710657.2,1.0000000000000000"),
+    ("y = x round up, down to 0 places", "x,y\n0.5,1{"0".repeat(30)}"),
+    ("y = x round up, down to 17 places", "x,y\n0.000000000000000001,1000"),
   )
 
   parsed = formula.parse(formula_text)

@@ -184,7 +184,7 @@ fn tighten(scout: Scout, edit block: Block, edit entry: Entry) {
     for column, missed in survey.missed {
       if missed == 0 { continue }
       got = block.spans[scout.plan.result_slots[column]]
-      entry.allow_for(:number(block.least_worst_miss(column, got, missed)))
+      entry.allow_for(:number(block.least_worst_miss(scout.samples, rows, column, got, missed)))
     }
 
     for_each_in(survey.open, k => entry.open.push(rows[k]))
