@@ -25,8 +25,7 @@ data Pass { tasks: List<Task>, sum: (Slot, Slot)? }
 
 pub type Bounds {
   plan: read Plan,
-  samples: Samples,
-  unjudged: Set<Size>,  // the first row of each account with a result that `samples` leaves out
+  samples: read Samples,
   passes: List<Pass>,
   pub readonly splitter: Splitter,
   pub readonly block: Block,  // for each core to copy as its scratch space
@@ -40,11 +39,9 @@ const rows_measured = 512
 
 // Returns none if the formula doesn't suit lanes. The splitter is tried on the last of the
 // accounts.
-pub fn Bounds.new(plan: Plan, take samples: Samples, accounts: [Account]) -> Bounds? {
+pub fn Bounds.new(plan: Plan, samples: Samples, accounts: [Account]) -> Bounds? {
   passes = try passes_for(plan)
   block = try Block.new(with_short_units(plan))
-  dropped = samples.drop_outliers()
-  unjudged = Set.of(accounts.filter(rows => rows.any(row => dropped.has(row))).map(rows => rows[0]))
   starts = accounts.last_items(lane_count).map(rows => rows.first_items(rows_measured))
   splitter = Splitter.measure(plan, block, (family, edit own) => {
     Descent { plan, samples, family, accounts: starts }.run(
@@ -55,7 +52,7 @@ pub fn Bounds.new(plan: Plan, take samples: Samples, accounts: [Account]) -> Bou
     )
   })
 
-  Bounds { plan, samples, unjudged, passes, splitter, block }
+  Bounds { plan, samples, passes, splitter, block }
 }
 
 // A block counts each of a step's units in its finest one, which has to fit a lane. `bound_step`
@@ -150,7 +147,6 @@ pub fn Bounds.judge(
   )
 
   if failures > max_failures { findings.open = lanes.first_lanes(accounts.size) }
-  for lane, rows in accounts { findings.open |= u64(@unjudged.has(rows[0])) << lane }
   Findings { ..findings, split }
 }
 

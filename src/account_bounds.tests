@@ -1,4 +1,5 @@
 import random
+import ./digits
 import ./family
 import ./model
 import ./plain { value_of }
@@ -92,11 +93,24 @@ test "accounts of different lengths, whose rows are on different pages, keep the
   expect findings.worst_miss.equals(Number.whole(1))
 }
 
-test "a result with far too many digits leaves only its own account open" {
-  typo = each("1234567890123456789012", "0.12345678901234", "999999.999999999999998")
+test "a result that's far too large leaves only its own account open" {
+  typo = "1234567890123456789012"
   csv = "id,x,y\nA,500000,500000\nB,1,{typo}\nC,1,2\nD,700000,700000\n"
   findings = findings_for("y = sum(x)", csv)
   expect findings.open == 0b10 and findings.failing_rows[..4] == [0, 0, 1, 0]
+}
+
+test "a result with far too many places is settled, with the exact size of its miss" {
+  (typo, miss) = each(
+    ("0.12345678901234", "0.87654321098766"),
+    ("999999.999999999999998", "999998.999999999999998"),
+    ("1.00000000000000000001", "0.00000000000000000001"),
+  )
+
+  csv = "id,x,y\nA,500000,500000\nB,1,{typo}\nC,1,1\nD,700000,700000\n"
+  findings = findings_for("y = sum(x)", csv)
+  expect findings.open == 0 and findings.failing_rows[..4] == [0, 1, 0, 0]
+  expect digits.format_exact(findings.worst_miss) == miss
 }
 
 test "nothing is settled by a run that stops early" {

@@ -190,28 +190,6 @@ pub inline fn Cells.any_row_with(
   count.any_below(i => packed.units(i) == units and holds(i))
 }
 
-// Money seldom has more places than this, and a cell that's this much longer than most is a typo.
-const usual_places = 6
-const usual_slack = 4
-
-// Makes blank any of the `count` cells that's far longer than most, and returns where those were.
-// One such cell would otherwise keep all of the others out of lanes.
-pub fn Cells.drop_outliers(edit self, count: Size) -> List<Size> {
-  if self is :packed(packed) and packed.places <= usual_places { return [] }
-  var texts = List.filled_by(count, at => @get(at).map(number => digits.format_exact(number)))
-  sizes = texts.filter_map(text => text?.size).sorted()
-  var dropped = List<Size>()
-  for at, edit text in texts {
-    if text?.size is some(size) and size > sizes[(sizes.size - 1) / 2] + usual_slack {
-      text = none
-      dropped.push(at)
-    }
-  }
-
-  self = Cells.of(texts.map(text => digits.parse(try text)))
-  dropped
-}
-
 // Returns the most places that any cell was written with.
 pub fn Cells.places(self) -> Size {
   match self {

@@ -148,18 +148,6 @@ pub fn Samples.with_rows(self, rows: [List<Number>]) -> Samples? {
   fresh
 }
 
-// Makes blank any result that's far longer than those around it, and returns the rows that had one.
-pub fn Samples.drop_outliers(edit self) -> Set<Size> {
-  var rows = Set<Size>()
-  for index, edit page in @pages {
-    for edit cells in page.columns[@input_columns.size..] {
-      for at in cells.drop_outliers(page.row_count) { _ = rows.add(@starts[index] + at) }
-    }
-  }
-
-  rows
-}
-
 fn Column.allow_for(edit self, cells: Cells) { @places = max(@places, cells.places()) }
 
 pub fn parse(
