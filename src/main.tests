@@ -203,6 +203,16 @@ test "the closest for accounts are the plain model's, with their failing rows" (
   check_against_model(model.random_accounts(seed, [0.03, 0.2, 1.0][more % 3]), 1 + more % 4)
 }
 
+test "with stray digits in inputs and results, the report is the plain model's" (
+  seed: Int,
+  more: u8,
+  has_accounts: Bool,
+) with scenarios {
+  set_time_limit(120s)
+  case = model.random_strays(seed, [0.0, 0.001, 0.2][more % 3], has_accounts)
+  check_against_model(case, 1 + more % 4)
+}
+
 test "with --ditto, the report is the plain model's, and the one for the values written out" (
   seed: Int,
   more: u8,

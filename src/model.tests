@@ -300,6 +300,7 @@ fn random_input(edit rng: Rng, style: Style) -> Fraction {
 fn one() -> Integer { Integer.from_int(1) }
 
 const cell_places = 6
+const stray_places = 22
 
 // How large a case may be.
 pub data Style {
@@ -450,6 +451,29 @@ pub fn random_repeats(seed: Int, spoiled: F64, has_accounts: Bool) -> Case {
   case
 }
 
+// Makes a case, with accounts or without, in which some inputs are off in a far place. If results
+// are spoiled, so are some of those.
+pub fn random_strays(seed: Int, spoiled: F64, has_accounts: Bool) -> Case {
+  var rng = random.stream(seed, 4), case = random_repeats(seed, 0.0, has_accounts)
+  chance = [0.02, 0.3][rng.below(2)]
+  unit = fraction(1, 10).pow(9 + rng.below(stray_places - 8))
+  for edit row in case.rows {
+    for edit input in row.inputs {
+      if rng.chance(chance) { input = input.add(unit.mul(fraction(rng.below(7) - 3))) }
+    }
+  }
+
+  case.fill_results(spoiled, edit rng)
+  for edit row in case.rows {
+    for edit result in row.results {
+      error = unit.mul(fraction(rng.below(7) - 3))
+      if spoiled > 0.0 and rng.chance(chance) { result = result.map(x => x.add(error)) }
+    }
+  }
+
+  case
+}
+
 fn Case.fill_results(edit self, spoiled: F64, edit rng: Rng) {
   var truth = @steps.map(step => step.ways[rng.below(step.ways.size)])
   for step in @printed {
@@ -525,8 +549,9 @@ pub fn Case.candidate_count(self) -> Size {
 }
 
 fn cell_text(value: Fraction) -> Text {
-  digits = value.mul(fraction(10.pow(cell_places))).top.abs().decimal().pad_start(7, '0')
-  point = digits.size - cell_places
+  digits =
+    value.mul(fraction(10).pow(stray_places)).top.abs().decimal().pad_start(stray_places + 1, '0')
+  point = digits.size - stray_places
   var text = "{if value.top.negative { "-" } else { "" }}{digits[..point]}.{digits[point..]}"
   while text.ends_with("0") { _ = text.pop() }
   text

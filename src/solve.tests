@@ -85,6 +85,15 @@ test "longer formulas, numbers and files give what the plain search gives" (seed
     == describe(search.closest(plan, rows, count, chunk_size))
 }
 
+test "cells with stray digits give what the plain search gives" (seed: Int, more: u8) {
+  set_time_limit(120s)
+  (plan, rows) = model.random_strays(seed, [0.0, 0.001, 0.2][more % 3], false).load()
+  (chunk_size, count) = ([2, usual_chunk_size][more % 2], 1 + more % 5)
+  expect survivors(plan, rows, chunk_size) == search.survivors(plan, rows, chunk_size)
+  expect describe(closest(plan, rows, count, chunk_size))
+    == describe(search.closest(plan, rows, count, chunk_size))
+}
+
 // Otherwise the tests above would compare the plain search with itself.
 test "lanes take a good share of the generated cases" {
   style = each(model.wide_styles)
