@@ -931,3 +931,10 @@ test "the closest are found though one account has stray digits" with scenarios 
     expect run_command("f s --by id --closest 1") == CommandResult { exit_code: 1, stdout }
   })
 }
+
+test "the closest are found for deposits of 1 to 10 years" with scenarios {
+  with_files(case_file("deposits.formula"), case_file("deposits.csv"), () => {
+    expect run_command("f s --closest 1")
+      == CommandResult { exit_code: 1, stdout: case_file("deposits.txt") }
+  })
+}

@@ -376,6 +376,35 @@ def stray_digits_stall_nothing():
             assert findings[0] == findings[1] and "\n3. " in report, (column, places, count)
 
 
+DEPOSIT = """
+    r = rate / 100              round none or any to 4..8 places
+    growth = (1 + r) ^ years    round none or any to 4..10 places
+    value = principal * growth  round none or any to 2..6 places
+    gain = value - principal    round none or any to 2..4 places
+    tax = gain * 0.25           round none or any to 2..4 places
+    net = value - tax           round any to 2 places
+"""
+
+
+def check_deposits(most_years, growth="(1 + r) ^ years"):
+    """The formula leaves out a surcharge. The report has to be the one for a growth that's a product."""
+    rows = []
+    for _ in range(5000):
+        principal, rate, years = between(100000, 5000000, 2), between(100, 800, 2), random.randint(1, most_years)
+        value = to(principal * to((1 + rate / 100) ** years, 6), 2)
+        rows.append([principal, rate, years, value - to((value - principal) * Decimal("0.26375"), 2)])
+    product = " * ".join(f"(if years > {year} then 1 + r else 1)" for year in range(most_years))
+    reports = [
+        run(DEPOSIT.replace("(1 + r) ^ years", text), "principal,rate,years,net", rows, exit_code=1)
+        for text in (growth, product)
+    ]
+    assert reports[0] == reports[1] and "\n3. " in reports[0], reports[0][:2000]
+
+
+def deposits_of_a_few_years():
+    check_deposits(10)
+
+
 def as_many_sums_and_carries_as_steps():
     for step in ["s{0} + sum(s{0}) * 0 + 1", "s{0} + previous(y, 0) * 0 + 1"]:
         steps = [f"s{i + 1} = {step.format(i)}" for i in range(19_999)]
@@ -406,5 +435,6 @@ too_many_steps()
 two_thousand_invoices()
 a_hundred_loans()
 stray_digits_stall_nothing()
+deposits_of_a_few_years()
 as_many_sums_and_carries_as_steps()
 one_long_account()
