@@ -112,6 +112,27 @@ test "a power holds the exact answer" (seed: Int) {
   expect bounds_all(out, groups, true, lane => exact(:power, base, exponent, lane))
 }
 
+test "a power that's a short decimal is exact, whatever its base's scale" (seed: Int) {
+  var rng = random.new(seed)
+  (places, divisor) = (4 + rng.below(9), [1, 12, 365][rng.below(3)])
+  var base = Span { places, divisor, size: 2 * divisor * tens[places], lost: 0 }
+  var exponent = Span { size: 20, lost: 0 }
+  for k in 0..lane_count {
+    own = 1 + rng.below(4)
+    units = if rng.chance(0.2) { 8 * tens[own - 1] } else { tens[own] + rng.below(tens[own] / 4) }
+    (base.ends[0][k], exponent.ends[0][k]) =
+      (units * tens[places - own] * divisor, rng.below(25) - 6)
+  }
+
+  out = applied(:power, base, exponent, 8)
+  for k in 0..lane_count {
+    (x, n) = (base.number(base.low(k)), exponent.number(exponent.low(k)))
+    :number(power) = value.apply(:power, :number(x), :number(n)) else panic("the base isn't zero")
+    expect holds(out, k, power)
+    expect out.low(k) == out.high(k) or power.times(Number.whole(tens[16])).to_integer() is none
+  }
+}
+
 const fine_bits = 200
 
 // An exact power would have millions of digits. This has `fine_bits` after the point, and rounds

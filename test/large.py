@@ -402,7 +402,11 @@ def check_deposits(most_years, growth="(1 + r) ^ years"):
 
 
 def deposits_of_a_few_years():
-    check_deposits(10)
+    for most_years in [10, 2, 1]:
+        check_deposits(most_years)
+
+    # Words can't settle a one-year deposit here either, though they come very close.
+    check_deposits(10, "(if years > 1 then 1 else 1 / (3 * years) * 3) * (1 + r) ^ years")
 
 
 def as_many_sums_and_carries_as_steps():
