@@ -93,6 +93,51 @@ simd fn Span.set_power(edit self, base: Span, exponent: Span, groups: Groups) {
       )
     }
   }
+
+  // Bounds can't settle how a short decimal rounds, such as a year or two of growth. They leave it
+  // just between their ends.
+  var short = mask_where(groups, k => @high(k) -% @low(k) == 2) & ~base.inexact(groups) & ~lost
+  while short != 0 {
+    invariant every k in 0..lane_count {
+      if is_in(short, k) { k < 8 * groups and base.is_exact(k) and not is_in(lost, k) }
+    }
+
+    invariant every t: Trial {
+      if t.is_held(base, exponent, groups) { @holds_power(t) }
+    }
+
+    k = lanes.first_in(short)
+    short &= short - 1
+    units = short_power(scale.end_of(base, 0, counts[k], k), counts[k].abs(), @places) else continue
+    if not 0 <= units <= @size { continue }
+    spec before = self
+    (@ends[0][k], @ends[1][k]) = (units, units)
+    prove every t: Trial {
+      if t.is_held(base, exponent, groups) { @holds_power(t) }
+    } by {
+      prove before.holds_power(t)
+      if t.lane == k {
+        prove base.is_exact(k) and not is_in(unusable, k)
+        prove t.y.equals(ratio.whole(counts[k]))
+        short_power_holds(self, base, scale, t, counts[k])
+      }
+    }
+  }
+}
+
+// Raises a fraction, and counts the answer in this last place. Returns none if it has more places.
+fn short_power(fraction: (Int, Int), count: Size, places: Places) -> Int? {
+  claim if result is some(units) { is_short_power(units, fraction, count, places) }
+
+  if count == 0 or fraction.1 <= 0 { return none }
+  share = places / count
+  top = i128(fraction.0) * tens[share]
+  root = try Int.of(top / fraction.1)
+  if i128(root) * fraction.1 != top { return none }
+  proof tens_are_powers(share)
+  proof tens_are_powers(places - share * count)
+  proof root_is_raised(root, fraction, count, share, places)
+  (try root.checked_pow(count)).checked_mul(tens[places - share * count])
 }
 
 // A lane's number is its units times `shift`, over `bottom`.

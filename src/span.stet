@@ -7,7 +7,7 @@
 part power, proofs/span, proofs/corners, proofs/power
 
 import cpu/simd512
-import ./cells { tens, tens_are_powers }
+import ./cells { Places, tens, tens_are_powers }
 import ./lanes {
   Divisor, Factor, Groups, Lane, Lanes, Magnitude, Mask, bracket, fill, fill_pair, first_lanes,
   for_each_in, is_bracket, is_in, is_within, nearest_works, lane_count, mask_where, max_quotient,

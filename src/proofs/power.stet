@@ -403,6 +403,46 @@ proof fn power_holds(
   }
 }
 
+spec fn is_short_power(units: Int, fraction: (Int, Int), n: Int, places: Int) -> Bool {
+  opaque
+  units * fraction.1.power(n) == fraction.0.power(n) * 10.power(places)
+}
+
+proof fn root_is_raised(root: Int, fraction: (Int, Int), n: Int, share: Int, places: Int) {
+  require n >= 0, share >= 0, share * n <= places, root * fraction.1 == fraction.0 * 10.power(share)
+  claim is_short_power(root.power(n) * 10.power(places - share * n), fraction, n, places)
+
+  power_of_product(root, fraction.1, n)
+  power_of_product(fraction.0, 10.power(share), n)
+  power_of_power(10, share, n)
+  power_of_sum(10, share * n, places - share * n)
+}
+
+proof fn short_power_holds(out: Span, base: Span, scale: FractionScale, t: Trial, count: Int) {
+  spec (k, n) = (t.lane, count.abs())
+  spec fraction = scale.end_of(base, 0, count, k)
+
+  require base.holds(k, t.x, t.is_strict), base.is_exact(k), base.low(k) > 0, scale.serves(base)
+  require t.y.equals(ratio.whole(count)), is_within(count, max_exponent)
+  require out.places >= 0, out.divisor == 1, not out.is_constant
+  require 0 <= out.low(k) <= out.size, out.high(k) == out.low(k)
+  require is_short_power(out.low(k), fraction, n, out.places)
+
+  claim out.holds_power(t)
+
+  fraction_lies(base, k, t.x, t.is_strict, scale)
+  prove t.x.top > 0 and t.y.top % t.y.bottom == 0 and t.y.top / t.y.bottom == count
+  x = if count < 0 { t.x.inverse() } else { t.x }
+  prove fraction.0 >= 1 and fraction.1 >= 1
+  same = Ratio { top: fraction.0, bottom: fraction.1 }
+  prove x.equals(same)
+  ratio.powers_keep_order(x, same, n)
+  ratio.powers_keep_order(same, x, n)
+  units = 10.power(out.places)
+  ratio.equals_is_transitive(x.power(n), same.power(n), Ratio { top: out.low(k), bottom: units })
+  prove out.units(x.power(n)) == x.power(n).scaled(units, 1)
+}
+
 proof fn is_below_high_end(exact: Ratio, fixed: Int, whole: Int, n: Int, scale: Int, end: Int) {
   require is_near(fixed, exact, max(5 * n - 4, 0)),
     0 <= n <= max_exponent,
