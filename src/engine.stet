@@ -15,9 +15,13 @@ pub type Engine { pub walk: Walk, replay: Replay }
 // Returns none if lanes would often leave a row unsettled, as when the samples' numbers are too
 // long for them. The plain search is then quicker. This tries a few candidates, on rows from all
 // over.
-pub fn Engine.new(plan: Plan, samples: Samples) -> Engine? {
+//
+// The search for the closest mostly needs to know that a row is missed, which bounds can show
+// though they don't settle it. So there, as many as half of the rows may have only bounds.
+pub fn Engine.new(plan: Plan, samples: Samples, is_for_closest: Bool = false) -> Engine? {
   if plan.stages.size > max_steps { return none }
-  var walk = Walk.new(try Block.new(plan)), rng = random.new(0), tried = 0, unsure = 0
+  var walk = Walk.new(try Block.new(plan)), rng = random.new(0)
+  var tried = 0, unsure = 0, lost = 0
   all = family.every_candidate(plan.formula)
   picked = List.filled_by(trial_candidates, _ => family.pick_candidate(plan.formula, all, edit rng))
   (batch, row_count) = (Batch.of(plan, picked.sorted()), samples.row_count())
@@ -25,9 +29,23 @@ pub fn Engine.new(plan: Plan, samples: Samples) -> Engine? {
     walk.block.load_run(plan, samples, first, min(row_count - first, lane_count))
     _ = walk.run(plan, batch, Size.largest(), Size.largest(), _ => {})
     (tried, unsure) = (tried + walk.block.live.count_ones(), unsure + walk.unsure.count_ones())
+    lost += lost_rows(plan, edit walk.block, picked[0]).count_ones()
   }
 
-  if unsure > 1 + tried / 16 { none } else { Engine { walk, replay: Replay.new(plan) } }
+  few = 1 + tried / 16
+  is_quicker = unsure <= few or (is_for_closest and lost <= few and unsure <= tried / 2)
+  if is_quicker { Engine { walk, replay: Replay.new(plan) } } else { none }
+}
+
+// Returns the lanes that have no bounds on a result, or on the candidate's answer for it.
+fn lost_rows(plan: Plan, edit block: Block, candidate: [Modes]) -> Mask {
+  _ = block.bound(plan, candidate)
+  var lost: Mask = 0
+  for column, slot in plan.result_slots {
+    lost |= block.spans[slot].lost | block.expected[column].lost
+  }
+
+  lost & block.live
 }
 
 // A Walk takes more stack and memory for each step than a Replay, so longer formulas are left to

@@ -55,8 +55,8 @@ pub fn closest(
 ) -> List<Fit> {
   require fit_count > 0, chunk_size > 0
 
-  engine =
-    Engine.new(plan, samples) else return search.closest(plan, samples, fit_count, chunk_size)
+  engine = Engine.new(plan, samples, is_for_closest: true)
+    else return search.closest(plan, samples, fit_count, chunk_size)
   splitter = Splitter.new(plan, samples, engine.walk.block)
   scout = Scout { plan, samples, engine, splitter, row_count: samples.row_count() }
   var max_failures = search.first_allowance
