@@ -213,7 +213,8 @@ fn next_row(edit reader: csv.Reader, width: Size? = none) -> Bool {
 // Two stray quotes in a column make one cell of all that's between them, which has a row's commas.
 fn check_quotes(reader: csv.Reader, width: Size) {
   for at, cell in reader.row {
-    if cell.bytes.any(byte => byte is '\n' | '\r') and cell.count(",") >= width - 1 {
+    if cell.size < width { continue }
+    if (cell.has('\n') or cell.has('\r')) and cell.count(",") >= width - 1 {
       fail Mistake {
         line: reader.line + reader.row[..at].sum(earlier => earlier.count("\n")),
         message: "this quote could hide a row, so it may be a stray or a ditto mark",
