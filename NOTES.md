@@ -1,10 +1,9 @@
 # Notes
 
 ## Open questions
-- With `--by` and `--ditto`, may an account take a blank input from another account's row? It's taken
-  that it may not, since that would break rule 8. A blank input keeps the value that it last had in
-  its own account, and is refused on an account's first row, even if the row above has a value. So a
-  rate that all loans share has to be written once for each loan.
+- Should every quoted line break be refused? It's taken that it shouldn't, as the rule on quoted
+  cells says. That leaves one gap in rule 6: lines that have stray quotes and also lack a comma. Under
+  `item,x,y`, the lines `",77` and `",2,3` look just like one row with an address in it, and are read so.
 
 ## Rules that must always hold
 1. An explanation that's listed reproduces every result that I supplied, to the last digit.
@@ -19,11 +18,13 @@
 7. The same files and options always give the same report, on a fast machine or a slow one.
 8. An account's answers depend only on its own rows and their order, with the same rounding for a
    step on every row. A candidate goes on from its own values, and never from a printed result.
+   An account never takes a blank input from another account.
 9. An explanation is listed if and only if it reproduces every result of every account.
 10. A suggested account really gives the differing answers that are printed for its last row.
 11. With `--ditto`, the report is the one that I'd get with every repeated value written out.
 12. A value that's written in the file is never replaced, and a result is never filled in.
 13. Spaces of any kind around an account's name never change the report.
+14. However a job is made faster, a cell keeps its exact value, and rules 3 and 5 hold.
 
 ## Other rules
 - A result is compared by its value: 1.5 reproduces 1.50, and 1.504 doesn't.

@@ -94,7 +94,8 @@ decimals of any length, such as `-1234.50`.
 A cell may be quoted. But two stray quotes, such as ditto marks (`"`), would make one cell of the
 rows between them. So a quoted cell is refused if it holds a line break and also at least as many
 commas as separate the header's columns. That goes for any column, with any options, and the refusal
-gives the line where the quote opens.
+gives the line where the quote opens. Other quoted cells are read as they stand, so if lines with
+stray quotes also lack some of their commas, check the count of rows in the report's heading.
 
 ### Values that are printed once
 A blank input is refused, unless `--ditto` says that it hasn't changed. That works with or without
@@ -220,8 +221,9 @@ of them without trying each one.
 
 It takes longer when many explanations are left, since each is checked against every row. A million
 rows from a system that rounded only its last step, which left 1,916, took 2 s. If words would often
-fail to settle a row, as with cells of more than 16 digits, the whole job goes to the plain search,
-at about the speed in the last column.
+fail to settle a row, as with results of more than 16 digits, the whole job goes to the plain search,
+at about the speed in the last column. Cells with a spreadsheet's stray digits, such as
+55.3100000000001, keep their exact values, and a few of them cost little time.
 
 If many rows fail, the time to find the closest grows in proportion to them. With the wrong year in
 the interest formula, 100,000 rows take 0.4 s and 85 MB, and a million take 6 s and 700 MB.
@@ -243,7 +245,7 @@ With `--ditto` the file is read on one core, as it is with `--by`. A million row
 0.2 s, and a million months under examples/loan.formula take 0.3 s in loans of 360, or 2 s with one
 result mistyped.
 
-No job is refused or timed out for being slow, and two things can make one so:
+No job is refused or timed out for being slow, and these things can make one so:
 - **Many rounded steps that add up to one result.** Their roundings can offset each other in so many
   ways that few candidates are ruled out early. The tax on 10 invoice lines, each with 25 roundings,
   takes 3 s, and each further line multiplies that by about four. List fewer roundings, or give the
@@ -251,6 +253,25 @@ No job is refused or timed out for being slow, and two things can make one so:
 - **Long powers.** A row's power may be worked out in full for each rounding of its base. One loan of
   90,000 months, with the 42,632 candidates above, takes 17 s. A search for an input that finds none
   can take as long, if most of its powers are just short enough to be tried.
+- **A mistyped result, where a balance that may be unrounded grows very long.** For a credit line
+  whose rate depends on its balance, the closest take over five minutes for 24 months. For 100
+  adjustable mortgages they take about a minute. `--closest 1` helps with both, and ends at once. If
+  such a credit line really is never rounded, a search for an input that finds none takes about 10 s.
+- **Numbers that words can't settle, when nothing fits.** With millions of candidates, the closest
+  can take minutes, and gigabytes with `--by`. That can happen if nearly every result has stray
+  digits, if one input is many million times the others in its column, or if more than one row in 16
+  divides by zero or raises a negative number to a power.
+
+## Things to watch for
+- **With `--ditto`, a total on a line of its own repeats the last item,** which then counts twice.
+  Write 0 for that line's price.
+- **`multiples of 2,500` means 2 and 500.** Write `2500`.
+- **The report doesn't say when inputs were passed over** for a long number, as they all are for ten
+  years of daily compounding. It says to raise `--tries`, which then can't help.
+- **A sample row is never suggested, even if its result is blank** and it's the one input that would
+  help. Fill in the blank results that you can get.
+- **A step's column counts as printed even if it's all blank,** so a suggestion may differ only in a
+  value that the old system doesn't show. Name that column with `--ignore`.
 
 ## What's proved, and what's tested
 The arithmetic is proved, and so is the slow way of replaying an account. The searches that use them
@@ -271,7 +292,8 @@ are the closest. Part of each report is checked as the program runs, and the res
 - Unless a row is marked as unsure, what its bounds say about how a mode rounds it, or whether it
   matches a result, is true of the exact number.
 - A step's bounds hold what any of its modes would give, to its unit, a finer one or none.
-- A cell that's put in a word keeps its value, even beside cells with more places.
+- A cell that's put in a word keeps its value, even beside cells with more places. One that's too
+  long for that lies strictly between its bounds, or else is marked as having none.
 
 Each of these is about one operation. It's only tested that the operations are chained in the right
 order, that the right units count as finer, and that an unsure row is rare and is replayed at full
@@ -297,6 +319,7 @@ and that the replay reaches every result.
 
 **Repeated values**
 - An input or an account that's written is never replaced: unless it's refused, it's read as its text.
+  Dropping the spaces around an account's name is only tested.
 - With `--ditto`, a blank input gets the last value that was kept for that input in that account, and
   is refused just if there's none. Keeping a value changes none for another input or account. A blank
   account, unless it's refused, stays the one that was found last.
@@ -343,7 +366,7 @@ With `--by`, the proved replay of an account is the witness, and has the same li
 - For accounts too, that an explanation is listed if and only if it reproduces every result. So are
   the rules on which accounts may be suggested, and the refusals.
 - Nothing is closer than the closest, and they fail no other rows than those shown.
-- Reading formulas, and the words of the report.
+- Reading formulas, the rule on stray quotes, and the words of the report.
 - How long a job takes, that fractions stay short, and that a power isn't worked out in a branch
   that isn't taken.
 - Which inputs the search passes over, and that one core gives the same report as several.
@@ -354,7 +377,8 @@ compared with a plain model that tries one candidate at a time. The jobs have ev
 rows that words can't settle. The quick search is also compared with the plain one, down to its
 groups. Jobs with accounts have sums and carries anywhere in up to 4 steps, and up to 100 accounts
 whose rows are mixed together. Jobs of both kinds are also run with `--ditto` and their repeated
-values left blank, as are two files of a million rows. Jobs with billions of candidates are
-spot-checked against Python's `decimal`, and so are 2,000 invoices and 100 loans.
+values left blank, as are two files of a million rows. Both kinds are run with stray digits in their
+cells too. Jobs with billions of candidates are spot-checked against Python's `decimal`, and so are
+2,000 invoices and 100 loans.
 
 The search for a new input is a seeded random one. If it finds none, there may still be one.

@@ -33,7 +33,7 @@ test "each candidate is in one part, and gives that part's answers on every row"
   }
 }
 
-// Returns y on each row of an account that has these values of x, unless it takes a long power.
+// Returns y on each row of an account that has these values of x, unless it takes a long number.
 fn column_of(steps: Str, values: [Int]) -> Text {
   parsed = formula.parse(steps, true)
   csv = "id,x,y\n{values.map(x => "A,{x},0\n").join("")}"
@@ -42,7 +42,7 @@ fn column_of(steps: Str, values: [Int]) -> Text {
   var ledger = Ledger.new(plan), part = family.every_candidate(parsed), others = List<Family>()
   ledger.stops_at_long_number = true
   inputs = rows.inputs_of_account(rows.accounts[0])
-  if not ledger.follow(parsed, inputs, edit part, edit others) { return "a long power" }
+  if not ledger.follow(parsed, inputs, edit part, edit others) { return "a long number" }
   List
     .filled_by(values.size, row => match ledger.answer(row, plan.result_slots[0]) {
       :number(number) => digits.format_exact(number)
@@ -70,9 +70,9 @@ test "an undefined value spreads to just what depends on it, on any row" {
 
 test "a power isn't worked out in a first value or a sum that no row takes" {
   expect column_of("y = previous(x, 2 ^ x)", [3, 9999]) == "8 3"
-  expect column_of("y = previous(x, 2 ^ x)", [9999, 3]) == "a long power"
+  expect column_of("y = previous(x, 2 ^ x)", [9999, 3]) == "a long number"
   expect column_of("y = if x > 0 then 1 else sum(2 ^ x)", [3, 9999]) == "1 1"
-  expect column_of("y = if x > 5 then 1 else sum(2 ^ x)", [3, 9999]) == "a long power"
+  expect column_of("y = if x > 5 then 1 else sum(2 ^ x)", [3, 9999]) == "a long number"
 }
 
 test "a sum in a branch has the powers of the rows that don't take it" {
