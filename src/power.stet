@@ -110,12 +110,10 @@ simd fn Span.set_power(edit self, base: Span, exponent: Span, groups: Groups) {
     short &= short - 1
     units = short_power(scale.end_of(base, 0, counts[k], k), counts[k].abs(), @places) else continue
     if not 0 <= units <= @size { continue }
-    spec before = self
     (@ends[0][k], @ends[1][k]) = (units, units)
     prove every t: Trial {
       if t.is_held(base, exponent, groups) { @holds_power(t) }
     } by {
-      prove before.holds_power(t)
       if t.lane == k {
         prove base.is_exact(k) and not is_in(unusable, k)
         prove t.y.equals(ratio.whole(counts[k]))
@@ -135,7 +133,6 @@ fn short_power(fraction: (Int, Int), count: Size, places: Places) -> Int? {
   root = try Int.of(top / fraction.1)
   if i128(root) * fraction.1 != top { return none }
   proof tens_are_powers(share)
-  proof tens_are_powers(places - share * count)
   proof root_is_raised(root, fraction, count, share, places)
   (try root.checked_pow(count)).checked_mul(tens[places - share * count])
 }

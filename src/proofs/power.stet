@@ -433,9 +433,7 @@ proof fn short_power_holds(out: Span, base: Span, scale: FractionScale, t: Trial
   fraction_lies(base, k, t.x, t.is_strict, scale)
   prove t.x.top > 0 and t.y.top % t.y.bottom == 0 and t.y.top / t.y.bottom == count
   x = if count < 0 { t.x.inverse() } else { t.x }
-  prove fraction.0 >= 1 and fraction.1 >= 1
   same = Ratio { top: fraction.0, bottom: fraction.1 }
-  prove x.equals(same)
   ratio.powers_keep_order(x, same, n)
   ratio.powers_keep_order(same, x, n)
   units = 10.power(out.places)
