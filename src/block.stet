@@ -330,6 +330,14 @@ spec fn are_held(t: Trial, value: Span, expected: Span, groups: Groups) -> Bool 
 }
 
 pub inline fn Block.judge(self, column: Size, value: Span) -> Verdict {
+  claim (result.missed | result.unsure) & ~@known[column] == 0
+    and result.missed & result.unsure == 0
+  claim every t: Trial {
+    if is_in(@known[column], t.lane) and are_held(t, value, @expected[column], @groups) {
+      result.is_fair(value, t)
+    }
+  }
+
   judge(value, @expected[column], @known[column], @groups)
 }
 
