@@ -291,7 +291,7 @@ proof fn widened_holds(out: Span, before: Span, t: Trial, units: Magnitude) {
 }
 
 // Two numbers whose ends are apart on a common scale differ, and exact ones that meet are equal.
-proof fn ends_decide_order(a: Span, b: Span, scale: CommonScale, t: Trial) {
+pub proof fn ends_decide_order(a: Span, b: Span, scale: CommonScale, t: Trial) {
   spec (k, x_factor, y_factor) = (t.lane, scale.a_factor, scale.b_factor)
 
   require scale.serves(a, b), a.holds(k, t.x, t.is_strict), b.holds(k, t.y, t.is_strict)
