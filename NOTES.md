@@ -3,7 +3,8 @@
 ## Open questions
 - Should every quoted line break be refused? It's taken that it shouldn't, as the rule on quoted
   cells says. That leaves one gap in rule 6: lines that have stray quotes and also lack a comma. Under
-  `item,x,y`, the lines `",77` and `",2,3` look just like one row with an address in it, and are read so.
+  `item,x,y`, the lines `",77` and `",2,3` look just like one row with an address in it, and are
+  read so.
 
 ## Rules that must always hold
 1. An explanation that's listed reproduces every result that I supplied, to the last digit.
