@@ -1,6 +1,7 @@
 import random
 import ./digits
 import ./family
+import ./helpers { load_accounts, random_family }
 import ./model
 import ./plain { value_of }
 
@@ -8,12 +9,8 @@ test "what the bounds say of a family is true of each of its candidates" (seed: 
   set_time_limit(120s)
   case = model.random_accounts(seed, 0.1)
   (plan, rows) = case.load()
-  var rng = random.new(seed), all = family.every_candidate(plan.formula)
-  var some_family = family.pick_candidate(plan.formula, all, edit rng)
-  for i, modes in all {
-    if rng.chance(0.2) { some_family[i] |= modes & u8.wrap(rng.next()) }
-  }
-
+  var rng = random.new(seed)
+  some_family = random_family(plan.formula, 0.2, edit rng)
   bounds = Bounds.new(plan, rows, rows.accounts) else panic("the model's formulas suit lanes")
   accounts = rows.accounts.first_items(lane_count).map(account => account[..])
   var block = copy bounds.block
@@ -36,13 +33,11 @@ test "what the bounds say of a family is true of each of its candidates" (seed: 
 }
 
 fn findings_for(formula_text: Str, csv: Str, max_failures: Size = 10_000) -> Findings {
-  parsed = formula.parse(formula_text, true)
-  rows = samples.parse(csv, parsed, [], "id")
-  plan = Plan.new(parsed, rows.result_columns)
+  (plan, rows) = load_accounts(formula_text, csv)
   bounds = Bounds.new(plan, rows, rows.accounts) else panic("this formula suits lanes")
   accounts = rows.accounts.map(account => account[..])
   var block = copy bounds.block
-  bounds.judge(edit block, family.every_candidate(parsed), accounts, max_failures)
+  bounds.judge(edit block, family.every_candidate(plan.formula), accounts, max_failures)
 }
 
 test "lanes settle a balance that's carried unrounded for 360 months" {

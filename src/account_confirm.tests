@@ -1,47 +1,34 @@
 import ./account_search
-import ./formula
+import ./helpers { example, load_accounts }
 import ./number { Number }
 import ./rounding { Mode }
-
-fn loaded(formula_text: Str, csv: Str) -> (Plan, Samples) {
-  parsed = formula.parse(formula_text, true)
-  rows = samples.parse(csv, parsed, [], "id")
-  (Plan.new(parsed, rows.result_columns), rows)
-}
 
 const halves = "y = previous(y, 0) + x / 2 round up, down to 0 places"
 
 test "every account of a small job is confirmed" {
-  (plan, rows) = loaded(halves, "id,x,y\nA,2,1\nB,4,\nA,2,2\nB,1,3\n")
+  (plan, rows) = load_accounts(halves, "id,x,y\nA,2,1\nB,4,\nA,2,2\nB,1,3\n")
   expect survivors(account_search.survivors(plan, rows), plan, rows) == 2
-}
-
-const examples = embed "../examples/"
-
-fn example(name: Str) -> Text {
-  (_, contents) = examples.first_where(((file, _)) => file == name) else panic("no {name}")
-  contents.utf8_lossy()
 }
 
 test "the budget covers the README's invoice and loan" {
   kind = each("invoice", "loan")
-  (plan, rows) = loaded(example("{kind}.formula"), example("{kind}.csv").replace(kind, "id"))
+  (plan, rows) = load_accounts(example("{kind}.formula"), example("{kind}.csv").replace(kind, "id"))
   expect survivors(account_search.survivors(plan, rows), plan, rows) == rows.accounts.size
 }
 
 test "the budget stops at a long power, or a very long account" {
   (step, rows_of_b) = each(("y = x ^ x", "B,2001,\n"), ("y = sum(x)", "B,1,\n".repeat(100_000)))
-  (plan, rows) = loaded(step, "id,x,y\nA,1,1\n{rows_of_b}")
+  (plan, rows) = load_accounts(step, "id,x,y\nA,1,1\n{rows_of_b}")
   expect survivors([family.every_candidate(plan.formula)], plan, rows) == 1
 }
 
 test "an explanation that doesn't fit a later row is caught, whichever part of a family it is" {
-  (plan, rows) = loaded(halves, "id,x,y\nA,2,1\nB,4,\nB,1,{each(2, 3)}\n")
+  (plan, rows) = load_accounts(halves, "id,x,y\nA,2,1\nB,4,\nB,1,{each(2, 3)}\n")
   expect survivors([family.every_candidate(plan.formula)], plan, rows) fails Disagreement {}
 }
 
 test "a miss that isn't real is caught, and so is one that's left out" {
-  (plan, rows) = loaded("y = sum(x)", "id,x,y\nA,1,1\nB,2,9\nB,3,8\n")
+  (plan, rows) = load_accounts("y = sum(x)", "id,x,y\nA,1,1\nB,2,9\nB,3,8\n")
   var fit = copy account_search.closest(plan, rows, 1)[0]
   closest([fit], plan, rows)
   expect closest([Fit { ..fit, misses: fit.misses[..1] }], plan, rows) fails Disagreement {}
@@ -50,7 +37,7 @@ test "a miss that isn't real is caught, and so is one that's left out" {
 }
 
 test "outcomes that are swapped, repeated, alone or those of an earlier row are caught" {
-  (plan, _) = loaded(halves, "id,x,y\nA,2,1\n")
+  (plan, _) = load_accounts(halves, "id,x,y\nA,2,1\n")
   inputs: Inputs = [[Number.whole(1)], [Number.whole(1)]]
   [down, up] = [Mode.down, :up].map(mode => Outcome {
     answers: [Number.whole(2 * Int(mode is :up))],

@@ -1,18 +1,6 @@
-import ./formula
+import ./helpers { describe_fits, load_accounts }
 import ./model
-import ./plain { value_of }
 import ./rounding
-
-fn describe(fits: [Fit]) -> List<Text> {
-  fits.map(fit => {
-    misses = fit.misses.map(miss => match miss.got {
-      :number(got) => "{miss.row} {miss.column} {value_of(got)}"
-      :undefined(fault) => "{miss.row} {miss.column} {fault}"
-    })
-
-    "{fit.failing_rows} {misses} {fit.families}"
-  })
-}
 
 test "bounds lead to the same findings as the ledger alone, down to the groups" (
   seed: Int,
@@ -23,8 +11,8 @@ test "bounds lead to the same findings as the ledger alone, down to the groups" 
   search = Search.new(plan, rows)
   (fit_count, max_failures) = each((1, 0), (1 + Int(more) % 5, rows.row_count()))
   expect search.bounds is not none
-  expect describe(search.run(fit_count, max_failures))
-    == describe(Search { ..search, bounds: none }.run(fit_count, max_failures))
+  expect describe_fits(search.run(fit_count, max_failures))
+    == describe_fits(Search { ..search, bounds: none }.run(fit_count, max_failures))
 }
 
 test "an account's misses don't change with the accounts around it" (seed: Int) {
@@ -40,16 +28,17 @@ test "an account's misses don't change with the accounts around it" (seed: Int) 
 
   (_, alone) = model.Case { ..case, layout: own }.load()
   fit = closest(plan, alone, 1)[0]
-  expect describe([fit]) == describe([Fit { ..fit, misses: together }])
+  expect describe_fits([fit]) == describe_fits([Fit { ..fit, misses: together }])
 }
 
 test "a formula that doesn't suit lanes still has its one explanation" {
   (sums, places) = each((33, 2), (1, 19))
   unit = "0.{"1".pad_start(places, '0')}"
   total = List.filled(sums, "sum(x)").join(" + ")
-  parsed = formula.parse("y = ({total}) / {3 * sums} round up, down to multiples of {unit}", true)
-  rows = samples.parse("id,x,y\nA,0.5,\nA,0.5,0.{"3".repeat(places)}\n", parsed, [], "id")
-  plan = Plan.new(parsed, rows.result_columns)
+  (plan, rows) = load_accounts(
+    "y = ({total}) / {3 * sums} round up, down to multiples of {unit}",
+    "id,x,y\nA,0.5,\nA,0.5,0.{"3".repeat(places)}\n",
+  )
   expect Search.new(plan, rows).bounds is none
   expect survivors(plan, rows) == [[rounding.Mode.down.bit()]]
 }

@@ -1,6 +1,6 @@
 import ./account_search
 import ./digits
-import ./formula
+import ./helpers { load_accounts }
 import ./model
 import ./plain { value_of }
 
@@ -33,9 +33,7 @@ test "bounds lead to the same account as the ledger alone" (seed: Int, tries: u8
 
 // Returns the inputs of the account that's suggested, as in "1,2; 1,3".
 fn suggested(formula_text: Str, csv: Str, tries: Size = 2000) -> Text {
-  parsed = formula.parse(formula_text, true)
-  rows = samples.parse(csv, parsed, [], "id")
-  plan = Plan.new(parsed, rows.result_columns)
+  (plan, rows) = load_accounts(formula_text, csv)
   survivors = account_search.survivors(plan, rows)
   expect not survivors.is_empty()
   found = find(plan, rows, survivors, tries) else return "none"
@@ -96,13 +94,12 @@ test "an account is passed over just if a number would have over 2,000,000 bits,
 }
 
 test "the outcomes cover every explanation, when only a few are probed" {
-  parsed = formula.parse(
+  (plan, rows) = load_accounts(
     "a = x / 7 round any to 1..3 places\nb = sum(a) / 3 round any to 1..3 places",
-    true,
+    "id,x,b\nA,21,11\nA,210,\n",
   )
-  rows = samples.parse("id,x,b\nA,21,11\nA,210,\n", parsed, [], "id")
-  plan = Plan.new(parsed, rows.result_columns)
   outcomes = find(plan, rows, account_search.survivors(plan, rows), 2000)?.outcomes else []
   all = outcomes.flat_map(outcome => outcome.families)
-  expect outcomes.size > 2 and family.regroup(parsed, all) == [family.every_candidate(parsed)]
+  expect outcomes.size > 2
+    and family.regroup(plan.formula, all) == [family.every_candidate(plan.formula)]
 }

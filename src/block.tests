@@ -1,6 +1,6 @@
 import random
 import ./family
-import ./formula
+import ./helpers { load, random_family }
 import ./lanes { is_in }
 import ./model
 import ./replay { Batch, Replay, Row }
@@ -10,12 +10,7 @@ test "a family's bounds hold whatever its candidates give" (seed: Int, has_doubt
   (plan, rows) = model.random_case(seed, 0.3, style).load()
   var rng = random.new(seed), block = Block.new(plan) else panic("these units are short")
   var replay = Replay.new(plan)
-  var some_family =
-    family.pick_candidate(plan.formula, family.every_candidate(plan.formula), edit rng)
-  for i, choice in plan.formula.choices {
-    if rng.chance(0.4) { some_family[i] |= choice.modes & u8.wrap(rng.next()) }
-  }
-
+  some_family = random_family(plan.formula, 0.4, edit rng)
   block.load_run(plan, rows, 0, rows.row_count())
   verdict = block.bound(plan, some_family)
   for lane in 0..rows.row_count() {
@@ -40,53 +35,52 @@ test "a family's bounds hold whatever its candidates give" (seed: Int, has_doubt
 }
 
 test "rows are loaded from pages with different places" {
-  parsed = formula.parse("y = x round half_up to 1 place")
-  rows = samples.parse("x,y\n{"2,2\n".repeat(4095)}3,4\n0.25,0.3\n0.24,0.3\n0.1,\n", parsed)
-  plan = Plan.new(parsed, rows.result_columns)
+  (plan, rows) = load(
+    "y = x round half_up to 1 place",
+    "x,y\n{"2,2\n".repeat(4095)}3,4\n0.25,0.3\n0.24,0.3\n0.1,\n",
+  )
   var block = Block.new(plan) else panic("this unit is short")
   block.load_run(plan, rows, 4094, 5)
   expect rows.pages.size == 2
-  expect block.bound(plan, family.every_candidate(parsed)) == Verdict { missed: 0b0_1010 }
+  expect block.bound(plan, family.every_candidate(plan.formula)) == Verdict { missed: 0b0_1010 }
 }
 
 test "a blank result stays unknown when rows of a later page are loaded with it" {
-  parsed = formula.parse("y = x round half_up to 1 place")
-  rows = samples.parse("x,y\n{"2,2\n".repeat(4095)}3,\n4,4\n5,\n", parsed)
-  plan = Plan.new(parsed, rows.result_columns)
+  (plan, rows) = load("y = x round half_up to 1 place", "x,y\n{"2,2\n".repeat(4095)}3,\n4,4\n5,\n")
   var block = Block.new(plan) else panic("this unit is short")
   block.load(plan, rows, [0, 4095, 4096, 4097])
   expect rows.pages.size == 2 and block.known == [0b0101]
 }
 
 test "the bounds on a last value lie strictly outside what its candidates give" {
-  parsed = formula.parse("a = x round up, down to 0 places\ny = a * 1 round up to 0 places")
-  rows = samples.parse("x,y\n0.5,1\n2,2\n", parsed)
-  plan = Plan.new(parsed, rows.result_columns)
+  (plan, rows) =
+    load("a = x round up, down to 0 places\ny = a * 1 round up to 0 places", "x,y\n0.5,1\n2,2\n")
   var block = Block.new(plan) else panic("this unit is short")
   block.load_run(plan, rows, 0, 2)
-  block.bound_last_value(plan, family.every_candidate(parsed))
+  block.bound_last_value(plan, family.every_candidate(plan.formula))
 
   // A Cut takes it that a value is at neither of its ends, unless they're equal.
-  value = block.spans[parsed.steps[1].unrounded]
+  value = block.spans[plan.formula.steps[1].unrounded]
   expect (value.low(0), value.high(0), value.low(1), value.high(1)) == (-1, 2, 2, 2)
 }
 
 test "a cell is lost by itself if another page's places would make it too long" {
-  parsed = formula.parse("y = x round half_up to 1 place")
   (fine, missed) = each(("0.25", Mask(0)), ("0.000000000000000001", Mask(0b10)))
-  rows = samples.parse("x,y\n{"2,2\n".repeat(4095)}36028797018963967,4\n{fine},0.3\n", parsed)
-  plan = Plan.new(parsed, rows.result_columns)
+  (plan, rows) = load(
+    "y = x round half_up to 1 place",
+    "x,y\n{"2,2\n".repeat(4095)}36028797018963967,4\n{fine},0.3\n",
+  )
   var block = Block.new(plan) else panic("this unit is short")
   block.load_run(plan, rows, 4095, 2)
-  expect block.spans[parsed.inputs[0].slot].lost & block.live == 0b01
-  expect block.bound(plan, family.every_candidate(parsed)) == Verdict { missed, unsure: 0b01 }
+  expect block.spans[plan.formula.inputs[0].slot].lost & block.live == 0b01
+  expect block.bound(plan, family.every_candidate(plan.formula)) == Verdict { missed, unsure: 0b01 }
 }
 
 test "a cell of any length leaves no other row unsettled, nor its own if it's just a little off" (
   seed: Int,
 ) {
   var rng = random.new(seed)
-  parsed = formula.parse("y = x * 730 / 365{[" round half_up to 2 places", ""][rng.below(2)]}")
+  step = "y = x * 730 / 365{[" round half_up to 2 places", ""][rng.below(2)]}"
   most = 10.pow(1 + rng.below(6))
   var rows = List.filled_by(lane_count, _ => {
     x = rng.below(most)
@@ -102,11 +96,10 @@ test "a cell of any length leaves no other row unsettled, nor its own if it's ju
   // The rows are on one page, or on two.
   first = [0, 4096 - rng.below(lane_count)][rng.below(2)]
   text = "x,y\n{"1,2\n".repeat(first)}{rows.map(cells => cells.join(",")).join("\n")}"
-  read = samples.parse(text, parsed)
-  plan = Plan.new(parsed, read.result_columns)
+  (plan, read) = load(step, text)
   var block = Block.new(plan) else panic("this unit is short")
   block.load_run(plan, read, first, lane_count)
   lane = u64(1) << odd
-  expect block.bound(plan, family.every_candidate(parsed))
+  expect block.bound(plan, family.every_candidate(plan.formula))
     == if is_huge { Verdict { unsure: lane } } else { Verdict { missed: lane } }
 }

@@ -1,4 +1,5 @@
 import random { Rng }
+import ./helpers { rounded }
 import ./lanes { is_in }
 import ./number { Number }
 import ./spans { any_groups, any_sample, holds, rubbish }
@@ -7,10 +8,7 @@ fn any_unit(edit rng: Rng, near: Int) -> Trimmed {
   Trimmed { units: [1, 1, 5, 3][rng.below(4)], places: near - [0, 1, 1, 2, 5, -2][rng.below(6)] }
 }
 
-fn rounded(number: Number, unit: Trimmed, mode: Mode) -> Number {
-  found = rounding.neighbors(number, Span { places: unit.places }.number(unit.units))
-  if found.away_modes & mode.bit() != 0 { found.away } else { found.toward }
-}
+fn Trimmed.number(self) -> Number { span.number_on_scale(@units, @places, 1) }
 
 test "a lane that isn't unsure rounds as its exact number does" (seed: Int) {
   var rng = random.new(seed), found = Cut.new(), out = rubbish(edit rng)
@@ -22,8 +20,8 @@ test "a lane that isn't unsure rounds as its exact number does" (seed: Int) {
     found.round(found.rising(mode.bit()), edit out, groups)
     for lane, number in sample.numbers {
       if is_in(out.lost, lane) { continue }
-      expect holds(out, lane, rounded(number, unit, mode))
-      expect is_in(found.between, lane) != number.equals(rounded(number, unit, mode))
+      expect holds(out, lane, rounded(number, unit.number(), mode))
+      expect is_in(found.between, lane) != number.equals(rounded(number, unit.number(), mode))
     }
   }
 }
@@ -40,10 +38,11 @@ test "the bounds for a set of modes are the least and the most that they give" (
   for lane in 0..8 * groups {
     if is_in(out.lost, lane) { continue }
     lows = rounding.modes_in(modes).map(
-      mode => rounded(value.number(value.low(lane)), unit, mode).compare(out.number(out.low(lane)))
+      mode => rounded(value.number(value.low(lane)), unit.number(), mode)
+        .compare(out.number(out.low(lane)))
     )
     highs = rounding.modes_in(modes).map(
-      mode => rounded(value.number(value.high(lane)), unit, mode)
+      mode => rounded(value.number(value.high(lane)), unit.number(), mode)
         .compare(out.number(out.high(lane)))
     )
     expect lows.min() == 0 and highs.max() == 0

@@ -1,9 +1,10 @@
+import ./helpers { load }
+
 // Returns all the values that come up in many draws for the input x, in order.
 fn drawn(declaration: Str, cells: [Str], is_wider: Bool) -> Text {
-  parsed = formula.parse("{declaration}\ny = x")
-  rows = samples.parse("x,y\n{cells.map(cell => "{cell},0\n").join("")}", parsed)
-  usual = usual_domains(parsed, rows)
-  domain = if is_wider { wider_domains(parsed, usual)[0] } else { usual[0] }
+  (plan, rows) = load("{declaration}\ny = x", "x,y\n{cells.map(cell => "{cell},0\n").join("")}")
+  usual = usual_domains(plan.formula, rows)
+  domain = if is_wider { wider_domains(plan.formula, usual)[0] } else { usual[0] }
   var rng = random.new(1), values = List.filled_by(300, _ => domain.draw(edit rng))
   expect values.all(value => domain.has(value))
   values.sort_with((a, b) => a.compare(b) < 0)

@@ -1,5 +1,5 @@
 import random
-import ./formula
+import ./helpers { load }
 import ./model
 
 const block_count = 3
@@ -51,12 +51,11 @@ test "the blocks that are passed do to a batch what their rows do one at a time"
 
 test "blocks that split no family are all passed, with or without a last expression" {
   last = each("a", "a * 3")
-  parsed = formula.parse(
-    "a = x / 7 round up, down to 0..7 places\ny = {last} round up, down to 0..1 places"
+  (plan, rows) = load(
+    "a = x / 7 round up, down to 0..7 places\ny = {last} round up, down to 0..1 places",
+    "x,y\n{"1,0.1\n10,4\n7,1\n".repeat(lane_count)}",
   )
-  rows = samples.parse("x,y\n{"1,0.1\n10,4\n7,1\n".repeat(lane_count)}", parsed)
-  plan = Plan.new(parsed, rows.result_columns)
-  all = Batch.of(plan, [family.every_candidate(parsed)])
+  all = Batch.of(plan, [family.every_candidate(plan.formula)])
   batch = model.one_at_a_time(plan, rows, all, [0, 1, 2], 3)
   engine = Engine.new(plan, rows) else panic("these numbers are short")
   expect batch.size() >= families_for_shortcut
@@ -64,22 +63,24 @@ test "blocks that split no family are all passed, with or without a last express
 }
 
 test "a block with a tie isn't passed, though one pair of bounds settles its last value" {
-  parsed = formula.parse(
-    "a = x / 7 round up, down to 0..7 places\ny = a * 0.25 round half_up, half_down to 1 place"
+  (plan, rows) = load(
+    "a = x / 7 round up, down to 0..7 places\ny = a * 0.25 round half_up, half_down to 1 place",
+    "x,y\n1,\n{"14,0.5\n".repeat(100)}7,0.3\n{"14,0.5\n".repeat(90)}",
   )
-  rows = samples.parse("x,y\n1,\n{"14,0.5\n".repeat(100)}7,0.3\n{"14,0.5\n".repeat(90)}", parsed)
-  plan = Plan.new(parsed, rows.result_columns)
-  batch = model.one_at_a_time(plan, rows, Batch.of(plan, [family.every_candidate(parsed)]), [0], 0)
+  batch =
+    model.one_at_a_time(plan, rows, Batch.of(plan, [family.every_candidate(plan.formula)]), [0], 0)
   engine = Engine.new(plan, rows) else panic("these numbers are short")
   expect batch.size() >= families_for_shortcut
   expect expect_same_as_replay(plan, rows, engine, batch, 0) == lane_count
 }
 
 test "a last step that's a bare name is rounded anew for each family" {
-  parsed = formula.parse("a = x / 7 round up, down to 2..9 places\ny = a round down to 1 place")
-  rows = samples.parse("x,y\n{"1,0.1\n0.6999,0.1\n".repeat(2 * lane_count)}", parsed)
-  plan = Plan.new(parsed, rows.result_columns)
-  batch = model.one_at_a_time(plan, rows, Batch.of(plan, [family.every_candidate(parsed)]), [0], 0)
+  (plan, rows) = load(
+    "a = x / 7 round up, down to 2..9 places\ny = a round down to 1 place",
+    "x,y\n{"1,0.1\n0.6999,0.1\n".repeat(2 * lane_count)}",
+  )
+  batch =
+    model.one_at_a_time(plan, rows, Batch.of(plan, [family.every_candidate(plan.formula)]), [0], 0)
   engine = Engine.new(plan, rows) else panic("these numbers are short")
   expect batch.size() >= families_for_shortcut
   expect expect_same_as_replay(plan, rows, engine, batch, 150) == block_count * lane_count

@@ -1,7 +1,7 @@
 import ./digits
+import ./helpers { load_accounts }
 import ./model
 import ./plain { Fraction, value_of }
-import ./samples
 
 fn Ledger.answers(self, plan: Plan) -> List<List<Fraction?>> {
   List.filled_by(@cells.size, row => plan.result_slots.map(slot => {
@@ -35,14 +35,14 @@ test "each candidate is in one part, and gives that part's answers on every row"
 
 // Returns y on each row of an account that has these values of x, unless it takes a long number.
 fn column_of(steps: Str, values: [Int]) -> Text {
-  parsed = formula.parse(steps, true)
   csv = "id,x,y\n{values.map(x => "A,{x},0\n").join("")}"
-  rows = samples.parse(csv, parsed, [], "id")
-  plan = Plan.new(parsed, rows.result_columns)
-  var ledger = Ledger.new(plan), part = family.every_candidate(parsed), others = List<Family>()
+  (plan, rows) = load_accounts(steps, csv)
+  var ledger = Ledger.new(plan)
+  var part = family.every_candidate(plan.formula)
+  var others = List<Family>()
   ledger.stops_at_long_number = true
   inputs = rows.inputs_of_account(rows.accounts[0])
-  if not ledger.follow(parsed, inputs, edit part, edit others) { return "a long number" }
+  if not ledger.follow(plan.formula, inputs, edit part, edit others) { return "a long number" }
   List
     .filled_by(values.size, row => match ledger.answer(row, plan.result_slots[0]) {
       :number(number) => digits.format_exact(number)

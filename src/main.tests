@@ -1,6 +1,7 @@
 // These tests run the real main on a simulated machine.
 import server/scenarios { CommandResult, run_command, start_command, write_file, read_file }
 import ./auditor
+import ./helpers
 import ./model
 
 fn with_files(formula_text: Str, csv: Str, scene: fn()) {
@@ -908,10 +909,7 @@ test "the README's invoice and loan give the reports that are kept beside them" 
 
 const cases = embed "../test/cases/"
 
-fn case_file(name: Str) -> Text {
-  (_, contents) = cases.first_where(((file, _)) => file == name) else panic("no {name}")
-  contents.utf8_lossy()
-}
+fn case_file(name: Str) -> Text { helpers.file_in(cases, name) }
 
 test "the closest are found though one balance has stray digits" with scenarios {
   with_files(case_file("stray.formula"), case_file("stray.csv"), () => {

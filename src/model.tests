@@ -5,6 +5,7 @@ import random { Rng }
 import ./engine { Engine }
 import ./family { Family }
 import ./formula { Formula }
+import ./helpers
 import ./plain { Fraction, fraction, reduced, value_of }
 import ./plan { Plan }
 import ./replay { Batch, Replay }
@@ -609,9 +610,7 @@ pub fn Case.ditto_text(self, seed: Int) -> Text {
 
 pub fn Case.load(self) -> (Plan, Samples) {
   account_column: Text? = if @accounts().is_empty() { none } else { "id" }
-  parsed = formula.parse(@formula_text(), account_column is not none)
-  rows = samples.parse(@csv_text(), parsed, [], account_column)
-  (Plan.new(parsed, rows.result_columns), rows)
+  helpers.load(@formula_text(), @csv_text(), account_column)
 }
 
 // `Engine.new` would turn down some cases as slow, so it's shown only their first row.

@@ -1,17 +1,14 @@
 import random { Rng }
 import ./digits
-import ./formula
-import ./samples
+import ./helpers { load }
 
 // Replays the first row under every candidate, and describes each part in a line.
 fn parts(formula_text: Str, csv: Str, max_failures: Size) -> List<Text> {
-  parsed = formula.parse(formula_text)
-  rows = samples.parse(csv, parsed)
-  plan = Plan.new(parsed, rows.result_columns)
+  (plan, rows) = load(formula_text, csv)
   row = Row { inputs: rows.inputs_of(0), results: rows.results_of(0), max_failures }
   var replay = Replay.new(plan), lines = List<Text>()
-  replay.run(plan, Batch.of(plan, [family.every_candidate(parsed)]), row, part => {
-    roundings = parsed.steps.map(step => family.describe(parsed, part.family, step))
+  replay.run(plan, Batch.of(plan, [family.every_candidate(plan.formula)]), row, part => {
+    roundings = plan.formula.steps.map(step => family.describe(plan.formula, part.family, step))
     answers = part.answers(plan).map(answer => match answer {
       :number(number) => digits.format(number, 0, 6)
       :undefined(fault) => "{fault.message}"
@@ -80,9 +77,8 @@ fn any_branches(depth: Size, edit rng: Rng) -> Branches {
 test "only the powers in the branches that are taken are worked out" (seed: Int) {
   var rng = random.new(seed)
   (first, second) = (any_branches(3, edit rng), any_branches(1, edit rng))
-  parsed = formula.parse("a = {first.text}\nb = {second.text}")
-  plan = Plan.new(parsed, samples.parse("x,a,b\n2,1,1", parsed).result_columns)
-  all = Batch.of(plan, [family.every_candidate(parsed)])
+  (plan, _) = load("a = {first.text}\nb = {second.text}", "x,a,b\n2,1,1")
+  all = Batch.of(plan, [family.every_candidate(plan.formula)])
   var replay = Replay.new(plan), found = List<(List<Int?>, Size)>()
   replay.run(plan, all, Row { inputs: [Number.whole(2)] }, part => {
     answers = part.answers(plan).map(answer => {

@@ -1,13 +1,9 @@
 import ./digits
+import ./helpers { rounded }
 import ./plain { AnyNumber, value_of }
 
 fn read(text: Str) -> Number {
   (digits.parse(text) else panic("{text} isn't a number")).number
-}
-
-fn rounded(number: Number, unit: Number, mode: Mode) -> Number {
-  found = neighbors(number, unit)
-  if found.away_modes & mode.bit() != 0 { found.away } else { found.toward }
 }
 
 // The modes are half_up, half_down, half_even, half_ceiling, down, up, floor and ceiling.

@@ -1,4 +1,4 @@
-import ./formula
+import ./helpers { load, ten_halves }
 import ./model
 import ./plain { value_of }
 
@@ -15,11 +15,9 @@ test "the survivors are exactly the candidates that fail no row" (seed: Int) {
 
 test "nothing is lost when a row makes more parts than are held at a time" {
   // The totals say that five of the ten steps round up, and there are 252 ways to choose those.
-  steps = List.filled_by(10, i => "s{i} = x round up, down to 0 places").join("\n")
-  parsed = formula.parse("{steps}\ntotal = s0 + s1 + s2 + s3 + s4 + s5 + s6 + s7 + s8 + s9")
-  rows = samples.parse("x,total\n0.5,5\n1.5,15\n1,10", parsed)
-  found = survivors(Plan.new(parsed, rows.result_columns), rows, chunk_size: 1)
-  expect family.candidate_count(parsed, found).decimal() == "252"
+  (plan, rows) = load(ten_halves(), "x,total\n0.5,5\n1.5,15\n1,10")
+  found = survivors(plan, rows, chunk_size: 1)
+  expect family.candidate_count(plan.formula, found).decimal() == "252"
 }
 
 fn plain_misses(fit: Fit) -> List<model.Miss> {
@@ -55,21 +53,20 @@ test "the closest fits have their real misses, and nothing else is closer" (seed
 }
 
 test "the closest candidate is found even if it fails many rows" {
-  parsed = formula.parse("y = x round down, up to 0 places")
-  rows = samples.parse("x,y\n{"0.5,0\n".repeat(50)}{"0.5,1\n".repeat(51)}", parsed)
-  fits = closest(Plan.new(parsed, rows.result_columns), rows, 3)
+  (plan, rows) =
+    load("y = x round down, up to 0 places", "x,y\n{"0.5,0\n".repeat(50)}{"0.5,1\n".repeat(51)}")
+  fits = closest(plan, rows, 3)
   expect fits.map(fit => fit.failing_rows) == [50, 51]
-  expect family.describe(parsed, fits[0].families[0], parsed.steps[0]) == "up to 0 places"
+  expect family.describe(plan.formula, fits[0].families[0], plan.formula.steps[0])
+    == "up to 0 places"
 }
 
 test "a full ranking narrows the search without losing any of a fit's candidates" {
-  steps = List.filled_by(10, i => "s{i} = x round up, down to 0 places").join("\n")
-  parsed = formula.parse("{steps}\ntotal = s0 + s1 + s2 + s3 + s4 + s5 + s6 + s7 + s8 + s9")
-  rows = samples.parse("x,total\n0.5,3\n0.5,3\n0.5,7\n", parsed)
-  fits = closest(Plan.new(parsed, rows.result_columns), rows, 3, chunk_size: 1)
+  (plan, rows) = load(ten_halves(), "x,total\n0.5,3\n0.5,3\n0.5,7\n")
+  fits = closest(plan, rows, 3, chunk_size: 1)
 
   // In these fits three, seven and then five of the ten steps round up.
   expect fits.map(fit => fit.failing_rows) == [1, 2, 3]
-  expect fits.map(fit => family.candidate_count(parsed, fit.families).decimal())
+  expect fits.map(fit => family.candidate_count(plan.formula, fit.families).decimal())
     == ["120", "120", "252"]
 }

@@ -1,8 +1,6 @@
 import random
-import ./formula
+import ./helpers { describe_fits, load, ten_halves }
 import ./model { Style }
-import ./value
-import ./plain
 
 test "the survivors are the plain search's, in the same groups" (seed: Int, is_long: Bool) {
   (plan, rows) =
@@ -12,35 +10,10 @@ test "the survivors are the plain search's, in the same groups" (seed: Int, is_l
   }
 }
 
-fn loaded(formula_text: Str, csv: Str) -> (Plan, Samples) {
-  parsed = formula.parse(formula_text)
-  rows = samples.parse(csv, parsed)
-  (Plan.new(parsed, rows.result_columns), rows)
-}
-
-fn ten_halves() -> Text {
-  steps = List.filled_by(10, i => "s{i} = x round up, down to 0 places").join("\n")
-  "{steps}\ntotal = s0 + s1 + s2 + s3 + s4 + s5 + s6 + s7 + s8 + s9"
-}
-
 test "a row that makes more than a hand of parts gives the same groups" {
-  (plan, rows) = loaded(ten_halves(), "x,total\n0.5,{each("", "5")}\n1.5,15\n1,10")
+  (plan, rows) = load(ten_halves(), "x,total\n0.5,{each("", "5")}\n1.5,15\n1,10")
   chunk_size = each(1, 2)
   expect survivors(plan, rows, chunk_size) == search.survivors(plan, rows, chunk_size)
-}
-
-fn describe(fits: [Fit]) -> List<Text> {
-  fits.map(fit => {
-    misses = fit.misses.map(miss => (miss.row, miss.column, describe_value(miss.got)))
-    "{fit.failing_rows} {describe_value(fit.worst_miss)} {misses} {fit.families}"
-  })
-}
-
-fn describe_value(got: value.Value) -> Text {
-  match got {
-    :number(number) => "{plain.value_of(number)}"
-    :undefined(fault) => fault.message
-  }
 }
 
 test "the closest fits are the plain search's, in the same groups" (
@@ -55,8 +28,8 @@ test "the closest fits are the plain search's, in the same groups" (
     if is_long { model.long_rows } else { model.short_rows },
   ).load()
   for chunk_size in [1, 3, usual_chunk_size] {
-    expect describe(closest(plan, rows, 1 + more % 4, chunk_size))
-      == describe(search.closest(plan, rows, 1 + more % 4, chunk_size))
+    expect describe_fits(closest(plan, rows, 1 + more % 4, chunk_size))
+      == describe_fits(search.closest(plan, rows, 1 + more % 4, chunk_size))
   }
 }
 
@@ -64,15 +37,15 @@ test "the closest are found among hundreds of families that fail the same row" (
   // The first row leaves the 252 ways to round five steps up, and each gives its own total next.
   steps = List.filled_by(10, i => "s{i} = x round up, down to 0 places\n").join("")
   total = List.filled_by(10, i => "s{i} * z ^ {i}").join(" + ")
-  (plan, rows) = loaded("{steps}total = {total}", "x,z,total\n0.5,1,5\n0.5,2,{target % 1024}.25\n")
-  expect describe(closest(plan, rows, 3)) == describe(search.closest(plan, rows, 3))
+  (plan, rows) = load("{steps}total = {total}", "x,z,total\n0.5,1,5\n0.5,2,{target % 1024}.25\n")
+  expect describe_fits(closest(plan, rows, 3)) == describe_fits(search.closest(plan, rows, 3))
 }
 
 test "a miss is given in full, though a row from another page leaves its lane too few places" {
   steps = "a = x round up, down to 0 places\ny = a / z"
-  (plan, rows) = loaded(steps, "x,z,y\n1000000000000,1,5\n{"1,1,1\n".repeat(4100)}0.5,1024,5\n")
+  (plan, rows) = load(steps, "x,z,y\n1000000000000,1,5\n{"1,1,1\n".repeat(4100)}0.5,1024,5\n")
   expect Engine.new(plan, rows) is not none
-  expect describe(closest(plan, rows, 2)) == describe(search.closest(plan, rows, 2))
+  expect describe_fits(closest(plan, rows, 2)) == describe_fits(search.closest(plan, rows, 2))
 }
 
 test "longer formulas, numbers and files give what the plain search gives" (seed: Int, more: u8) {
@@ -81,8 +54,8 @@ test "longer formulas, numbers and files give what the plain search gives" (seed
   (plan, rows) = model.random_case(seed, [0.0, 0.0, 0.02, 0.3][more % 4], style).load()
   (chunk_size, count) = ([2, 8, usual_chunk_size][more % 3], 1 + more % 5)
   expect survivors(plan, rows, chunk_size) == search.survivors(plan, rows, chunk_size)
-  expect describe(closest(plan, rows, count, chunk_size))
-    == describe(search.closest(plan, rows, count, chunk_size))
+  expect describe_fits(closest(plan, rows, count, chunk_size))
+    == describe_fits(search.closest(plan, rows, count, chunk_size))
 }
 
 test "cells with stray digits give what the plain search gives" (seed: Int, more: u8) {
@@ -90,8 +63,8 @@ test "cells with stray digits give what the plain search gives" (seed: Int, more
   (plan, rows) = model.random_strays(seed, [0.0, 0.001, 0.2][more % 3], false).load()
   (chunk_size, count) = ([2, usual_chunk_size][more % 2], 1 + more % 5)
   expect survivors(plan, rows, chunk_size) == search.survivors(plan, rows, chunk_size)
-  expect describe(closest(plan, rows, count, chunk_size))
-    == describe(search.closest(plan, rows, count, chunk_size))
+  expect describe_fits(closest(plan, rows, count, chunk_size))
+    == describe_fits(search.closest(plan, rows, count, chunk_size))
 }
 
 // Otherwise the tests above would compare the plain search with itself.
@@ -119,9 +92,9 @@ fn narrows_as_plain_search(seed: Int, chunk_size: Size) -> Bool {
     csv.add("{x},{tenths / 10}.{tenths % 10}\n")
   }
 
-  (plan, rows) = loaded(steps, csv)
-  describe(closest(plan, rows, 3, chunk_size))
-    == describe(search.closest(plan, rows, 3, chunk_size))
+  (plan, rows) = load(steps, csv)
+  describe_fits(closest(plan, rows, 3, chunk_size))
+    == describe_fits(search.closest(plan, rows, 3, chunk_size))
 }
 
 test "a hand of parts narrows the search for the next, as it does in the plain one" (
@@ -140,17 +113,17 @@ test "rows that are replayed ahead give the same groups, though a few split fami
   }
 
   (plan, rows) =
-    loaded("a = x / 8 round none or any to 2 places\ntotal = a * 3 round any to 0 places", csv)
+    load("a = x / 8 round none or any to 2 places\ntotal = a * 3 round any to 0 places", csv)
   chunk_size = 4 + rng.below(12)
   expect survivors(plan, rows, chunk_size) == search.survivors(plan, rows, chunk_size)
-  expect describe(closest(plan, rows, 3, chunk_size))
-    == describe(search.closest(plan, rows, 3, chunk_size))
+  expect describe_fits(closest(plan, rows, 3, chunk_size))
+    == describe_fits(search.closest(plan, rows, 3, chunk_size))
 }
 
 test "a late row that's mistyped leaves no survivor" {
   late = each("3,2", "3,7")
   before = each(rows_scouted + 70, 2 * rows_screened + 70)
-  (plan, rows) = loaded("y = x / 2 round any to 0 places", "x,y\n{"4,2\n".repeat(before)}{late}\n")
+  (plan, rows) = load("y = x / 2 round any to 0 places", "x,y\n{"4,2\n".repeat(before)}{late}\n")
   expect survivors(plan, rows) == search.survivors(plan, rows)
   expect survivors(plan, rows).is_empty() == (late == "3,7")
 }
@@ -187,7 +160,7 @@ test "a row fails just if a result there depends on an exponent over 100,000 in 
     if is_taken and is_known and exponent.abs() > 100_000 { failing.push(row) }
   }
 
-  (plan, rows) = loaded(uses_of_a_power[rng.below(uses_of_a_power.size)], csv)
+  (plan, rows) = load(uses_of_a_power[rng.below(uses_of_a_power.size)], csv)
   expect survivors(plan, rows).is_empty() == not failing.is_empty()
   for fit in closest(plan, rows, 1) + search.closest(plan, rows, 1) {
     expect fit.misses.map(miss => miss.row) == failing

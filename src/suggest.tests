@@ -1,4 +1,5 @@
 import ./formula
+import ./helpers { load }
 import ./model
 import ./plain { Fraction, value_of }
 import ./search
@@ -29,9 +30,7 @@ test "each explanation really gives the answers of the outcome that it's in" (se
 }
 
 fn suggestion_for(formula_text: Str, csv: Str, tries: Size = 2000) -> Suggestion? {
-  parsed = formula.parse(formula_text)
-  rows = samples.parse(csv, parsed)
-  plan = Plan.new(parsed, rows.result_columns)
+  (plan, rows) = load(formula_text, csv)
   find(plan, rows, search.survivors(plan, rows), tries)
 }
 
@@ -113,25 +112,25 @@ test "a range in the formula is kept to, in lanes as with Numbers" (seed: Int, t
   (low, high) =
     [("-9", "40"), ("0.5", "2.5"), ("-1.00000", "0.30000"), ("3", "900000000000")][tries % 4]
   case = model.random_case(seed, 0.0, model.Style { long_chance: 0.0 })
-  parsed = formula.parse("input v0 from {low} to {high}\n{case.formula_text()}")
-  rows = samples.parse(case.csv_text(), parsed)
-  plan = Plan.new(parsed, rows.result_columns)
+  (plan, rows) = load("input v0 from {low} to {high}\n{case.formula_text()}", case.csv_text())
   survivors = search.survivors(plan, rows)
   found = find(plan, rows, survivors, tries)
   expect describe(found) == describe(find_with(none, plan, rows, survivors, tries))
 
   suggestion = found else return
-  index = parsed.inputs.find_where(input => input.name == "v0") else panic("the first step uses v0")
-  range = parsed.inputs[index].range else panic("v0 has a range")
+  index =
+    plan.formula.inputs.find_where(input => input.name == "v0") else panic("the first step uses v0")
+  range = plan.formula.inputs[index].range else panic("v0 has a range")
   value = value_of(suggestion.inputs[index])
   expect value_of(range.low).compare(value) <= 0 and value.compare(value_of(range.high)) <= 0
   expect value.rounded(plain.fraction(1, 10.pow(range.places)), :down) == value
 }
 
 test "lanes lead to the same suggestion when only a few are probed" {
-  parsed = formula.parse("a = x / 7 round any to 1..3 places\nb = a / 3 round any to 1..3 places")
-  rows = samples.parse("x,b\n21,1\n210,10\n", parsed)
-  plan = Plan.new(parsed, rows.result_columns)
+  (plan, rows) = load(
+    "a = x / 7 round any to 1..3 places\nb = a / 3 round any to 1..3 places",
+    "x,b\n21,1\n210,10\n",
+  )
   survivors = search.survivors(plan, rows)
   expect describe(find(plan, rows, survivors, 100))
     == describe(find_with(none, plan, rows, survivors, 100))
@@ -161,9 +160,7 @@ test "an input is passed over if it would take an exponent over 2,000 in size" (
   }
 
   ranges = "input x from {x} to {x}\ninput k from 1 to 1"
-  parsed = formula.parse("{ranges}\n{power.steps} round up, down to 0 places")
-  rows = samples.parse("x,k,y\n12,2,1\n", parsed)
-  plan = Plan.new(parsed, rows.result_columns)
+  (plan, rows) = load("{ranges}\n{power.steps} round up, down to 0 places", "x,k,y\n12,2,1\n")
   survivors = search.survivors(plan, rows)
   expect (find(plan, rows, survivors, 4) is not none) == is_suggested
   expect (find_with(none, plan, rows, survivors, 4) is not none) == is_suggested
@@ -200,9 +197,7 @@ test "an input that's passed over doesn't hide the others that were tried with i
   // Where x is over 2,000 the explanations all differ, so that would be the better input.
   step =
     "y = if x > 2000 then 1 ^ x / 7 else if x > 1500 then 0.25 else 1 round down to 1..4 places"
-  parsed = formula.parse("input x from 0 to 9999\n{step}")
-  rows = samples.parse("x,y\n12,1\n", parsed)
-  plan = Plan.new(parsed, rows.result_columns)
+  (plan, rows) = load("input x from 0 to 9999\n{step}", "x,y\n12,1\n")
   survivors = search.survivors(plan, rows)
   found = find(plan, rows, survivors, 4000)
   expect found?.inputs[0].to_integer()?.to_int() is some(x) and 1500 < x <= 2000

@@ -1,6 +1,6 @@
+import ./helpers { load }
 import ./model
 import ./samples { Samples }
-import ./formula
 
 // Takes out the rows that the walk is unsure of, and compares the rest.
 fn expect_same_parts(plan: Plan, rows: Samples, allowed: u8) {
@@ -62,29 +62,26 @@ test "each way in which words fall short makes its row unsure" {
     ("y = x round up, down to 17 places", "x,y\n0.000000000000000001,1000"),
   )
 
-  parsed = formula.parse(formula_text)
-  rows = samples.parse(csv, parsed)
-  plan = Plan.new(parsed, rows.result_columns)
+  (plan, rows) = load(formula_text, csv)
   var walk = Walk.new(Block.new(plan) else panic("these units are short"))
   walk.block.load_run(plan, rows, 0, 1)
-  expect walk.run(plan, Batch.of(plan, [family.every_candidate(parsed)]), 1, 100, _ => {})
+  expect walk.run(plan, Batch.of(plan, [family.every_candidate(plan.formula)]), 1, 100, _ => {})
   expect walk.unsure == 1
 }
 
 test "roundings to different units stay together just when they give the same value" {
-  parsed =
-    formula.parse("y = x round up, down to 0..1 places or up, down to multiples of 0.25, 0.3, 2")
-  rows = samples.parse("x,y\n{each("0.96", "0.04", "0.51", "1.49", "1.99", "-2.95")},1", parsed)
-  expect_same_parts(Plan.new(parsed, rows.result_columns), rows, 2)
+  (plan, rows) = load(
+    "y = x round up, down to 0..1 places or up, down to multiples of 0.25, 0.3, 2",
+    "x,y\n{each("0.96", "0.04", "0.51", "1.49", "1.99", "-2.95")},1",
+  )
+  expect_same_parts(plan, rows, 2)
 }
 
 test "a walk stops once it has too many parts" {
-  parsed = formula.parse("y = x round up, down to 0..1 places")
-  rows = samples.parse("x,y\n0.25,1", parsed)
-  plan = Plan.new(parsed, rows.result_columns)
+  (plan, rows) = load("y = x round up, down to 0..1 places", "x,y\n0.25,1")
   var walk = Walk.new(Block.new(plan) else panic("these units are short"))
   walk.block.load_run(plan, rows, 0, 1)
-  all = Batch.of(plan, [family.every_candidate(parsed)])
+  all = Batch.of(plan, [family.every_candidate(plan.formula)])
   expect walk.run(plan, all, 1, 4, _ => {}) and walk.unsure == 0
   expect not walk.run(plan, all, 1, 3, _ => {})
 }

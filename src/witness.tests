@@ -1,5 +1,5 @@
 import random
-import ./family
+import ./helpers { random_family }
 import ./model
 import ./plain { Fraction }
 import ./plan
@@ -13,12 +13,8 @@ fn value_for(answer: Fraction?) -> Value {
 test "the witness says yes just when all of a family's candidates give the answers" (seed: Int) {
   case = model.random_case(seed, 0.0, model.Style { max_steps: 4, max_candidates: 200 })
   (parsed, rows) = case.load()
-  var rng = random.new(seed), all = family.every_candidate(parsed.formula)
-  var some_family = family.pick_candidate(parsed.formula, all, edit rng)
-  for i, modes in all {
-    if rng.chance(0.3) { some_family[i] |= modes & u8.wrap(rng.next()) }
-  }
-
+  var rng = random.new(seed)
+  some_family = random_family(parsed.formula, 0.3, edit rng)
   members = case.candidates().filter(one => model.holders(parsed.formula, [some_family], one) == 1)
   answers = members.map(one => case.answers(one, case.rows[0].inputs))
   wanted = answers[rng.below(answers.size)]
