@@ -32,6 +32,83 @@ test "when nothing fits, the closest candidates are shown with their failing row
   })
 }
 
+test "of those that fail as many rows, the smallest miss is first and a fault is last"
+    with scenarios {
+  formula_text = """
+    years = months / 12  round none or down, up to 0 places
+    yearly = fee / years
+    """
+  with_files(formula_text, "months,fee,yearly\n12,80.00,80.00\n7,100.00,150.00\n", () => {
+    expect run_command("f s") == CommandResult {
+      exit_code: 1,
+      stdout: """
+        Replayed 3 candidates against 2 results in 2 rows.
+
+        No candidate reproduces every result. These come closest.
+
+        1. 1 candidate fails 1 of 2 rows:
+          years  none
+
+          line  step    expected  got                  inputs
+          3     yearly  150.00    171.428571428571...  months = 7, fee = 100.00
+
+        2. 1 candidate fails 1 of 2 rows:
+          years  up to 0 places
+
+          line  step    expected  got     inputs
+          3     yearly  150.00    100.00  months = 7, fee = 100.00
+
+        3. 1 candidate fails 1 of 2 rows:
+          years  down to 0 places
+
+          line  step    expected  got               inputs
+          3     yearly  150.00    division by zero  months = 7, fee = 100.00
+
+        """,
+    }
+  })
+}
+
+test "an account's row with two wrong results is one failing row" with scenarios {
+  formula_text = """
+    tax = price * 0.0825  round down, up to 2 places or up to 1 place
+    total = sum(tax)
+    """
+  with_files(formula_text, "invoice,price,tax,total\nA,4.00,0.33,\nA,10.00,0.85,1.19\n", () => {
+    expect run_command("f s --by invoice") == CommandResult {
+      exit_code: 1,
+      stdout: """
+        Replayed 3 candidates against 3 results in 2 rows of 1 account.
+
+        No candidate reproduces every result. These come closest.
+
+        1. 1 candidate fails 1 of 2 rows:
+          tax  up to 2 places
+
+          line  step   expected  got   inputs
+          3     tax    0.85      0.83  price = 10.00
+          3     total  1.19      1.16  price = 10.00
+
+        2. 1 candidate fails 1 of 2 rows:
+          tax  down to 2 places
+
+          line  step   expected  got   inputs
+          3     tax    0.85      0.82  price = 10.00
+          3     total  1.19      1.15  price = 10.00
+
+        3. 1 candidate fails 2 of 2 rows:
+          tax  up to 1 place
+
+          line  step   expected  got   inputs
+          2     tax    0.33      0.40  price = 4.00
+          3     tax    0.85      0.90  price = 10.00
+          3     total  1.19      1.30  price = 10.00
+
+        """,
+    }
+  })
+}
+
 test "a failing row shows a fault, or enough digits to see the miss" with scenarios {
   with_files("y = 1 / x", "x,y\n0,1\n0.99999999999999999999,1\n", () => {
     output = run_command("f s").stdout

@@ -40,6 +40,34 @@ test "explanations that aren't all the combinations are listed in groups" with s
   })
 }
 
+test "with no tries, the report ends with the roundings that the groups have" with scenarios {
+  formula_text = """
+    state = price * 0.0625  round down, up, floor to 2 places
+    city = price * 0.0175  round down, up to 2 places
+    tax = state + city
+    """
+  with_files(formula_text, "price,tax\n10.00,0.80\n", () => {
+    expect run_command("f s --tries 0") == CommandResult {
+      stdout: """
+        Replayed 6 candidates against 1 result in 1 row.
+
+        3 explanations reproduce every result:
+          Group 1, with 2:
+            state  down, floor to 2 places
+            city   up to 2 places
+          Group 2, with 1:
+            state  up to 2 places
+            city   down to 2 places
+
+        Each of them has one of these roundings at each step:
+          state  down, up, floor to 2 places
+          city   down, up to 2 places
+
+        """,
+    }
+  })
+}
+
 test "a long list is shortened unless --all is given" with scenarios {
   steps = ["a", "b", "c", "d", "e", "g"].map(name => "{name} = x round up, down to 0 places\n")
   with_files("{steps.join("")}sum = a + b + c + d + e + g", "x,sum\n0.5,3\n", () => {
@@ -47,6 +75,22 @@ test "a long list is shortened unless --all is given" with scenarios {
     expect short.contains("  ... and 10 more groups. --all shows them.\n")
     expect not short.contains("Group 11")
     expect run_command("f s --all").stdout.contains("Group 20, with 1:")
+  })
+}
+
+test "a multiple of 0.05 is told from 2 places, and negative ties from positive ones"
+    with scenarios {
+  formula_text = "cash = amount * 0.5  round any to 2 places or any to multiples of 0.05"
+  with_files(formula_text, "amount,cash\n2.05,1.05\n-2.05,-1.00\n2.02,1.00\n", () => {
+    expect run_command("f s") == CommandResult {
+      stdout: """
+        Replayed 16 candidates against 3 results in 3 rows.
+
+        1 explanation reproduces every result:
+          cash  half_ceiling to multiples of 0.05
+
+        """,
+    }
   })
 }
 

@@ -16,6 +16,17 @@ test "a mistake in either file is refused with its place" with scenarios {
   })
 }
 
+test "a no-break space is dropped from around an account's name, but not a number" with scenarios {
+  formula_text = """
+    tax = price * 0.0825
+    total = sum(tax)  round half_up to 2 places
+    """
+  with_files(formula_text, "invoice,price,total\nA\u{a0}, 19.99 ,\nA,4.10\u{a0},1.99\n", () => {
+    expect run_command("f s --by invoice")
+      == refusal("s:3: price should be a number such as -1234.50, but is \"4.10\u{a0}\"")
+  })
+}
+
 test "samples that aren't text are refused, even for a byte in an ignored column" with scenarios {
   with_files("y = x", "", () => {
     write_file("s", "x,y,note\n1,1,".bytes + [0xff, '\n'])

@@ -57,11 +57,94 @@ test "a suggested account is shown with what each answer on its last row would m
   })
 }
 
+test "an input within the formula's range isn't marked as outside the samples" with scenarios {
+  formula_text = """
+    input amount from 1 to 6
+    fee = amount * 0.015  round half_up, half_even to 2 places
+    """
+  with_files(formula_text, "amount,fee\n1,0.02\n2,0.03\n5,0.08\n", () => {
+    expect run_command("f s") == CommandResult {
+      stdout: """
+        Replayed 2 candidates against 3 results in 3 rows.
+
+        2 explanations reproduce every result:
+          fee  half_up, half_even to 2 places
+
+        To tell them apart, run the old system on this input:
+          amount = 3
+
+        If it gives fee = 0.04, that leaves 1 explanation:
+          fee  half_even to 2 places
+
+        If it gives fee = 0.05, that leaves 1 explanation:
+          fee  half_up to 2 places
+
+        """,
+    }
+  })
+}
+
 test "an input beyond the samples is marked as that" with scenarios {
   with_files("y = x / 4 round up, down to 0 places", "x,y\n4,1\n", () => {
     expect run_command("f s").stdout.contains("\n  This is outside the range of the samples.\n")
     write_file("s", "x,y\n4,1\n8,2\n")
     expect not run_command("f s").stdout.contains("outside")
+  })
+}
+
+test "one sample is enough for an input from the wider range, which is marked" with scenarios {
+  formula_text = "hours = quarters / 4  round half_up, half_even to 0 places"
+  with_files(formula_text, "quarters,hours\n1,0\n", () => {
+    expect run_command("f s") == CommandResult {
+      stdout: """
+        Replayed 2 candidates against 1 result in 1 row.
+
+        2 explanations reproduce every result:
+          hours  half_up, half_even to 0 places
+
+        To tell them apart, run the old system on this input:
+          quarters = 2
+          This is outside the range of the samples.
+
+        If it gives hours = 0, that leaves 1 explanation:
+          hours  half_even to 0 places
+
+        If it gives hours = 1, that leaves 1 explanation:
+          hours  half_up to 0 places
+
+        """,
+    }
+  })
+}
+
+test "an account within the formula's range isn't marked, though no sample is near it"
+    with scenarios {
+  formula_text = """
+    input price from 1.30 to 1.30
+    tax = price * 0.0825  round none or half_up to 2 places
+    total = sum(tax)  round half_up to 2 places
+    """
+  with_files(formula_text, "invoice,price,total\nA,4.00,\nA,8.00,\nA,12.00,1.98\n", () => {
+    expect run_command("f s --by invoice") == CommandResult {
+      stdout: """
+        Replayed 2 candidates against 1 result in 3 rows of 1 account.
+
+        2 explanations reproduce every result:
+          tax    none or half_up to 2 places
+          total  half_up to 2 places
+
+        To tell them apart, run the old system on this account:
+          row 1: price = 1.30
+          row 2: price = 1.30
+
+        If its last row gives total = 0.21, that leaves 1 explanation:
+          tax  none
+
+        If its last row gives total = 0.22, that leaves 1 explanation:
+          tax  half_up to 2 places
+
+        """,
+    }
   })
 }
 
