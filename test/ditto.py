@@ -1,43 +1,18 @@
 #!/usr/bin/env python3
 """Runs the built program on a million rows with --ditto, and again with their values written out."""
-import decimal
-import os
 import random
 import re
-import subprocess
-from decimal import Decimal
+
+from common import between, run, to
 
 random.seed(1)
-
-# In seconds. No run here should take a tenth of this.
-TIME_LIMIT = 30
-
-
-def to(value, places):
-    return value.quantize(Decimal(1).scaleb(-places), decimal.ROUND_HALF_UP)
-
-
-def between(low, high, places):
-    return Decimal(random.randint(low, high)).scaleb(-places)
-
-
-def run(formula, header, rows, exit_code, options):
-    with open("formula", "w") as file:
-        file.write(formula)
-    with open("samples.csv", "w") as file:
-        file.write(header + "\n")
-        file.writelines(",".join(map(str, row)) + "\n" for row in rows)
-    command = [os.environ["PROGRAM"], "formula", "samples.csv", *options]
-    done = subprocess.run(command, capture_output=True, text=True, timeout=TIME_LIMIT)
-    assert done.returncode == exit_code, (done.returncode, done.stdout[:2000], done.stderr)
-    return done.stdout
 
 
 def check_ditto(formula, header, full, short, exit_code=0, options=()):
     """Runs rows with their values written out and left blank, with a blank row in the same place."""
     full, short = (rows[:5000] + [[""] * len(rows[0])] + rows[5000:] for rows in (full, short))
-    report = run(formula, header, short, exit_code, ["--ditto", *options])
-    assert report == run(formula, header, full, exit_code, options), report[:2000]
+    report = run(formula, header, short, exit_code, options=["--ditto", *options])
+    assert report == run(formula, header, full, exit_code, options=options), report[:2000]
     return report
 
 
