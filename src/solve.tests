@@ -78,6 +78,13 @@ test "lanes take a good share of the generated cases" {
   expect taken.count(is_taken => is_taken) >= 15
 }
 
+// test/large.py relies on this to reach the plain search.
+test "lanes take rows with too many places, but not rows that are all too large for them" {
+  (principal, is_taken) = each(("1001.{"0".repeat(23)}", true), ("1{"0".repeat(23)}.00", false))
+  (plan, rows) = load("y = x / 200 round any to 2 places", "x,y\n{"{principal},5\n".repeat(2)}")
+  expect (Engine.new(plan, rows, each(false, true)) is not none) == is_taken
+}
+
 fn narrows_as_plain_search(seed: Int, chunk_size: Size) -> Bool {
   var rng = random.new(seed), csv = "x,total\n"
   steps = """

@@ -200,13 +200,18 @@ def a_term_that_stands_for_never():
         payment = if months > 1200 then principal * monthly \
             else principal * monthly / (1 - (1 + monthly) ^ -months)  round any to 2 places
     """
-    rows = [["6.000", 360, "100000.00", "599.55"], ["6.000", 999999999, "1001.00", "5.01"]]
-    report = run(formula, "rate,months,principal,payment", rows)
-    assert "payment  half_up, half_ceiling to 2 places" in report, report
+    ordinary = [["6.000", 360, "100000.00", "599.55"], ["6.000", 999999999, "1001.00", "5.01"]]
+    many_places = [ordinary[0], ["6.000" + "0" * 20, *ordinary[1][1:]]]
 
-    # A long cell sends each row to be replayed at full length.
-    rows[1][0] += "0" * 20
-    assert "payment  half_up, half_ceiling to 2 places" in run(formula, "rate,months,principal,payment", rows)
+    # No word can hold these principals, so each row is replayed at full length. A test in
+    # src/solve.tests checks that such rows still go to the plain search.
+    too_large = [
+        ["6.000", 360, "100000000000000000000000.00", "599550525152752394591.46"],
+        ["6.000", 999999999, "100000000000000000001001.00", "500000000000000000005.01"],
+    ]
+    for rows in [ordinary, many_places, too_large]:
+        report = run(formula, "rate,months,principal,payment", rows)
+        assert "payment  half_up, half_ceiling to 2 places" in report, report
 
 
 def one_wild_term_among_good_loans():
