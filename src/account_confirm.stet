@@ -9,7 +9,7 @@ import ./number
 import ./plan { Plan }
 import ./ranking { Fit, Miss }
 import ./samples { Samples }
-import ./suggest { Outcome }
+import ./suggestion { Outcome }
 import ./value { Value }
 import ./witness
 

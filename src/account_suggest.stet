@@ -1,7 +1,4 @@
 // Looks for a new account on whose last row the surviving explanations disagree.
-//
-// As in ./suggest, the search is random and may try just some of the explanations, but what's
-// reported comes from replaying the account under every one of them.
 import parallel
 import random { Rng }
 import ./account_bounds { Bounds }
@@ -13,15 +10,7 @@ import ./ledger { Inputs, Ledger }
 import ./number { Number }
 import ./plan { Plan }
 import ./samples { Samples }
-import ./suggest { Outcome, Trial }
-
-// The outcomes are those of the last row, and are as a suggested input's are.
-pub data Suggestion {
-  rows: Inputs,
-  places: List<Size>,
-  is_beyond_samples: Bool,
-  outcomes: List<Outcome>,
-}
+import ./suggestion { Found, Outcome, Proposal, Suggestion, rounds_per_wave }
 
 // `count` accounts to try, whose lengths rise evenly from `shortest` to `longest`.
 data Band { shortest: Size, longest: Size, count: Size }
@@ -45,10 +34,7 @@ fn bands(longest: Size, tries: Size) -> List<Band> {
   all
 }
 
-// A round has its own random numbers. The search ends with the first wave of rounds that finds
-// anything.
 const rows_per_round = lane_count
-const rounds_per_wave = 16
 
 // Bounds only save replaying accounts that have one answer. With none, the suggestion is the same.
 data Hunt {
@@ -62,43 +48,34 @@ data Hunt {
   ledger: Ledger,
 }
 
-// Spends half of the tries in the inputs' usual ranges, and then the rest in wider ones.
 pub fn find(plan: Plan, samples: Samples, survivors: [Family], tries: Size) -> Suggestion? {
   claim if succeeds and result is some(found) {
     account_confirm.tell_apart(found.outcomes, plan, found.rows)
   }
 
   bounds = Bounds.new(plan, samples, samples.accounts)
-  found = try find_with(bounds, plan, samples, survivors, tries)
+  found = try Hunt.new(plan, samples, survivors, bounds).run(tries)
   account_confirm.outcomes(found.outcomes, plan, found.rows)
   found
 }
 
-fn find_with(
-  take bounds: Bounds?,
-  plan: Plan,
-  samples: Samples,
-  survivors: [Family],
-  tries: Size,
-) -> Suggestion? {
+fn Hunt.new(plan: Plan, samples: Samples, survivors: [Family], take bounds: Bounds?) -> Hunt {
   var ledger = Ledger.new(plan)
   ledger.stops_at_long_number = true
-  hunt = Hunt {
+  Hunt {
     plan,
     samples,
     survivors,
     hull: family.hull(plan.formula, survivors),
-    is_probed_whole: suggest.are_few(plan.formula, survivors),
+    is_probed_whole: suggestion.are_few(plan.formula, survivors),
     is_fixed: fixed_inputs(samples),
     bounds,
     ledger,
   }
+}
 
-  usual = domain.usual_domains(plan.formula, samples)
-  wider = domain.wider_domains(plan.formula, usual)
-  (rows, outcomes) = try (hunt.search(usual, tries - tries / 2) else hunt.search(wider, tries / 2))
-  is_beyond_samples = rows.any(inputs => inputs.size.any_below(i => not usual[i].has(inputs[i])))
-  Suggestion { rows, places: usual.map(range => range.places), is_beyond_samples, outcomes }
+fn Hunt.run(self, tries: Size) -> Suggestion? {
+  suggestion.search_ranges(@plan.formula, @samples, tries, (ranges, part) => @search(ranges, part))
 }
 
 fn fixed_inputs(samples: Samples) -> List<Bool> {
@@ -115,7 +92,7 @@ fn fixed_inputs(samples: Samples) -> List<Bool> {
   is_fixed
 }
 
-fn Hunt.search(self, domains: [Domain], tries: Size) -> (Inputs, List<Outcome>)? {
+fn Hunt.search(self, domains: [Domain], tries: Size) -> Found? {
   longest = @samples.accounts.map(account => account.size).max() else panic("there's an account")
   var rounds_done = 0
   for band in bands(longest, tries) {
@@ -137,27 +114,28 @@ fn Hunt.search(self, domains: [Domain], tries: Size) -> (Inputs, List<Outcome>)?
 }
 
 // Returns the accounts that tell some probes apart.
-fn Hunt.run_round(self, domains: [Domain], lengths: [Size], start: Rng) -> List<(Inputs, Trial)> {
-  var rng = copy start, ledger = copy @ledger, trials = List<(Inputs, Trial)>()
+fn Hunt.run_round(self, domains: [Domain], lengths: [Size], start: Rng) -> List<Proposal> {
+  var rng = copy start, ledger = copy @ledger, proposals = List<Proposal>()
   probes = if @is_probed_whole {
     copy @survivors
   } else {
-    suggest.pick_probes(@plan.formula, @survivors, edit rng)
+    suggestion.pick_probes(@plan.formula, @survivors, edit rng)
   }
 
   tried = lengths.map(length => @draw_account(domains, length, edit rng))
   open = @bounds?.might_differ(@hull, tried) else lanes.first_lanes(tried.size)
   for lane, rows in tried {
     if not is_in(open, lane) { continue }
-    shares = (outcomes_of(edit ledger, @plan, probes, rows) else []).map(one => one.size(@plan))
-    if Trial.of(rows.flatten(), shares) is some(trial) { trials.push((rows, trial)) }
+    shares = suggestion.shares_of(@plan, outcomes_of(edit ledger, @plan, probes, rows))
+    if Proposal.of(rows, shares) is some(proposal) { proposals.push(proposal) }
   }
 
-  trials
+  proposals
 }
 
 fn Hunt.draw_account(self, domains: [Domain], length: Size, edit rng: Rng) -> Inputs {
-  var rows: Inputs = List.filled_by(length, _ => suggest.draw_inputs(@samples, domains, edit rng))
+  var rows: Inputs =
+    List.filled_by(length, _ => suggestion.draw_inputs(@samples, domains, edit rng))
   for row in 1..length {
     for i, is_fixed in @is_fixed {
       if is_fixed { rows[row][i] = rows[0][i] }
@@ -167,10 +145,10 @@ fn Hunt.draw_account(self, domains: [Domain], length: Size, edit rng: Rng) -> In
   rows
 }
 
-fn Hunt.best_of(self, take trials: List<(Inputs, Trial)>) -> (Inputs, List<Outcome>)? {
-  trials.sort_by(((rows, trial)) => (rows.size, trial.overlap, trial.length))
+fn Hunt.best_of(self, take proposals: List<Proposal>) -> Found? {
+  suggestion.sort_best_first(edit proposals)
   var ledger = copy @ledger
-  for (rows, _) in trials {
+  for Proposal { rows, .. } in proposals {
     if @samples.has_account(rows) { continue }
     outcomes = outcomes_of(edit ledger, @plan, @survivors, rows) else continue
     return (
@@ -202,7 +180,7 @@ fn outcomes_of(
       }
     }
 
-    suggest.add_outcome(edit outcomes, answers, part)
+    suggestion.add_outcome(edit outcomes, answers, part)
   }
 
   outcomes

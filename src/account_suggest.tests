@@ -1,8 +1,7 @@
 import ./account_search
 import ./digits
-import ./helpers { load_accounts }
+import ./helpers { describe_suggestion, load_accounts }
 import ./model
-import ./plain { value_of }
 
 test "short accounts come first, and each row that's tried is a try" (longest: u16, tries: u16) {
   limit = 1 + Int(longest)
@@ -16,19 +15,13 @@ test "the usual tries reach every length up to 64, and the longest loan" {
   expect 64.all_below(i => lengths.has(i + 1)) and lengths.last() == 360
 }
 
-fn describe(found: Suggestion?) -> Text {
-  suggestion = found else return "none"
-  rows = suggestion.rows.map(inputs => inputs.map(n => value_of(n)))
-  "{rows} {suggestion.outcomes.map(one => (one.answers.map(n => value_of(n)), one.families))}"
-}
-
 test "bounds lead to the same account as the ledger alone" (seed: Int, tries: u8) {
   set_time_limit(120s)
   (plan, rows) = model.random_accounts(seed, 0.0).load()
   survivors = account_search.survivors(plan, rows)
   if survivors.is_empty() { return }
-  expect describe(find(plan, rows, survivors, tries))
-    == describe(find_with(none, plan, rows, survivors, tries))
+  expect describe_suggestion(find(plan, rows, survivors, tries))
+    == describe_suggestion(Hunt.new(plan, rows, survivors, none).run(tries))
 }
 
 // Returns the inputs of the account that's suggested, as in "1,2; 1,3".

@@ -7,7 +7,7 @@ import ./plan { Plan, needed_nodes }
 import ./ranking { Fit, Miss }
 import ./ratio
 import ./samples { Samples }
-import ./suggest { Outcome }
+import ./suggestion { Outcome }
 import ./value { Value }
 import ./witness { Question }
 

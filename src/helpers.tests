@@ -8,6 +8,7 @@ import ./plan { Plan }
 import ./ranking { Fit }
 import ./rounding { Mode }
 import ./samples { Samples }
+import ./suggestion { Suggestion }
 import ./value { Value }
 
 // Reads a formula and its samples, as the command would with `--by` this column or without it.
@@ -56,6 +57,13 @@ fn describe_value(got: Value) -> Text {
     :number(number) => "{plain.value_of(number)}"
     :undefined(fault) => fault.message
   }
+}
+
+pub fn describe_suggestion(found: Suggestion?) -> Text {
+  Suggestion { rows, is_beyond_samples, outcomes, .. } = found else return "none"
+  inputs = rows.map(row => row.map(n => plain.value_of(n)))
+  answers = outcomes.map(one => (one.answers.map(n => plain.value_of(n)), one.families))
+  "{inputs} {is_beyond_samples} {answers}"
 }
 
 const examples = embed "../examples/"

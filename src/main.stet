@@ -129,7 +129,7 @@ fn explain_accounts(options: Options, plan: Plan, rows: Samples, writer: Report)
   // What's put into words is just what was confirmed.
   claim before Report.survivors(_, families) { account_confirm.survivors(families) returned _ }
   claim before Report.closest(_, fits) { account_confirm.closest(fits) returned _ }
-  claim before Report.suggested_account(_, suggestion, _) {
+  claim before Report.suggestion(_, suggestion, _) {
     last account_suggest.find returned some(found) and found == suggestion
   }
 
@@ -146,7 +146,7 @@ fn explain_accounts(options: Options, plan: Plan, rows: Samples, writer: Report)
   if not wants_suggestion(options, plan, survivors) { return :explained }
 
   io.write_stdout(match account_suggest.find(plan, rows, survivors, options.tries) {
-    some(suggestion) => writer.suggested_account(suggestion, survivors)
+    some(suggestion) => writer.suggestion(suggestion, survivors)
     none => report.no_suggestion(options.tries)
   })
 

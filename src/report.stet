@@ -1,7 +1,6 @@
 // Puts what was found into words.
 import big { Nat }
 import unicode
-import ./account_suggest
 import ./choices
 import ./digits
 import ./family { Family }
@@ -9,7 +8,7 @@ import ./formula { Formula, Step }
 import ./number { Number }
 import ./ranking { Fit, Miss }
 import ./samples { Samples }
-import ./suggest { Outcome, Suggestion }
+import ./suggestion { Outcome, Suggestion }
 
 // Unless the user asks for everything, a list stops after this many items.
 const usual_list_size = 10
@@ -20,10 +19,10 @@ pub fn Report.heading(self) -> Text {
   candidates = family.candidate_count(@formula, [family.every_candidate(@formula)])
   results = @samples.result_count().with_noun("result")
   rows = @samples.row_count().with_noun("row")
-  accounts = if @samples.accounts.is_empty() {
-    ""
-  } else {
+  accounts = if @samples.has_accounts() {
     " of {@samples.accounts.size.with_noun("account")}"
+  } else {
+    ""
   }
 
   "Replayed {counted(candidates, "candidate")} against {results} in {rows}{accounts}.\n"
@@ -44,27 +43,17 @@ pub fn Report.survivors(self, families: [Family]) -> Text {
 }
 
 pub fn Report.suggestion(self, suggestion: Suggestion, survivors: [Family]) -> Text {
-  var text = "\nTo tell them apart, run the old system on this input:\n"
-  text.add("  {@input_list(suggestion.inputs, suggestion.places)}\n")
-  if suggestion.is_beyond_samples { text.add(beyond_samples) }
-  text + @outcome_list("it", suggestion.outcomes, survivors)
-}
-
-pub fn Report.suggested_account(
-  self,
-  suggestion: account_suggest.Suggestion,
-  survivors: [Family],
-) -> Text {
-  var text = "\nTo tell them apart, run the old system on this account:\n"
+  is_account = @samples.has_accounts()
+  (kind, giver) = if is_account { ("account", "its last row") } else { ("input", "it") }
+  var text = "\nTo tell them apart, run the old system on this {kind}:\n"
   for index, inputs in suggestion.rows {
-    text.add("  row {index + 1}: {@input_list(inputs, suggestion.places)}\n")
+    label = if is_account { "row {index + 1}: " } else { "" }
+    text.add("  {label}{@input_list(inputs, suggestion.places)}\n")
   }
 
-  if suggestion.is_beyond_samples { text.add(beyond_samples) }
-  text + @outcome_list("its last row", suggestion.outcomes, survivors)
+  if suggestion.is_beyond_samples { text.add("  This is outside the range of the samples.\n") }
+  text + @outcome_list(giver, suggestion.outcomes, survivors)
 }
-
-const beyond_samples = "  This is outside the range of the samples.\n"
 
 fn Report.outcome_list(self, giver: Str, all: [Outcome], survivors: [Family]) -> Text {
   // Only the steps that are still in doubt are worth repeating.

@@ -45,6 +45,8 @@ const rows_per_page = 4096
 
 pub fn Samples.row_count(self) -> Size { @starts[@pages.size] }
 
+pub fn Samples.has_accounts(self) -> Bool { not @accounts.is_empty() }
+
 pub fn Samples.result_count(self) -> Size {
   @pages.sum(page => {
     page.columns[@input_columns.size..].sum(cells => page.row_count - cells.blank_count())

@@ -1,5 +1,5 @@
 import ./formula
-import ./helpers { load }
+import ./helpers { describe_suggestion, load }
 import ./model
 import ./plain { Fraction, value_of }
 import ./search
@@ -8,21 +8,21 @@ test "each explanation really gives the answers of the outcome that it's in" (se
   case = model.random_case(seed, 0.0)
   (plan, rows) = case.load()
   survivors = search.survivors(plan, rows)
-  suggestion = find(plan, rows, survivors, 16) else return
+  suggested = find(plan, rows, survivors, 16) else return
 
   // The model's inputs are v0 and v1, which the formula may mention in either order.
   inputs = ["v0", "v1"].map(name => {
     at = plan.formula.inputs.find_where(input => input.name == name) else panic("no {name}")
-    value_of(suggestion.inputs[at])
+    value_of(suggested.rows[0][at])
   })
 
-  answers = suggestion.outcomes.map(outcome => outcome.answers.map(n => some(value_of(n))))
+  answers = suggested.outcomes.map(outcome => outcome.answers.map(n => some(value_of(n))))
   expect answers.size >= 2 and answers.all(one => answers.count(other => other == one) == 1)
   expect case.rows.all(row => row.inputs != inputs)
-  expect suggestion.outcomes.all(outcome => not outcome.families.is_empty())
+  expect suggested.outcomes.all(outcome => not outcome.families.is_empty())
   for candidate in case.candidates() {
     is_survivor = case.misses(candidate).is_empty()
-    for i, outcome in suggestion.outcomes {
+    for i, outcome in suggested.outcomes {
       belongs = is_survivor and case.answers(candidate, inputs) == answers[i]
       expect model.holders(plan.formula, outcome.families, candidate) == Int(belongs)
     }
@@ -57,7 +57,7 @@ test "the search goes beyond the samples only if it has to" {
 test "down and floor are told apart only if negative inputs are allowed" {
   step = "y = x / 7 round down, floor to 1 place"
   expect suggestion_for(step, "x,y\n7,1\n") is none
-  expect suggestion_for("input x from -9 to 9\n{step}", "x,y\n7,1\n")?.inputs[0].sign() == -1
+  expect suggestion_for("input x from -9 to 9\n{step}", "x,y\n7,1\n")?.rows[0][0].sign() == -1
 }
 
 test "a difference that the old system doesn't print is no use" {
@@ -68,7 +68,7 @@ test "a difference that the old system doesn't print is no use" {
 
 test "a sample whose result is blank isn't suggested as new" {
   halves = "input x from 1 to 2\ny = x / 2 round down, up to 0 places"
-  expect suggestion_for(halves, "x,y\n2,1\n")?.inputs[0].equals(Number.whole(1)) == true
+  expect suggestion_for(halves, "x,y\n2,1\n")?.rows[0][0].equals(Number.whole(1)) == true
   expect suggestion_for(halves, "x,y\n2,1\n1,\n") is none
 }
 
@@ -86,13 +86,6 @@ test "the outcomes cover every explanation, when only a few are probed" {
   expect family.hull(parsed, all) == family.every_candidate(parsed)
 }
 
-fn describe(found: Suggestion?) -> Text {
-  suggestion = found else return "none"
-  outcomes =
-    suggestion.outcomes.map(outcome => (outcome.answers.map(n => value_of(n)), outcome.families))
-  "{suggestion.inputs.map(n => value_of(n))} {suggestion.is_beyond_samples} {outcomes}"
-}
-
 test "lanes lead to the same suggestion as Numbers do" (seed: Int, tries: u8, has_doubts: Bool) {
   style = model.Style {
     max_steps: 4,
@@ -102,8 +95,8 @@ test "lanes lead to the same suggestion as Numbers do" (seed: Int, tries: u8, ha
 
   (plan, rows) = model.random_case(seed, 0.0, style).load()
   survivors = search.survivors(plan, rows)
-  expect describe(find(plan, rows, survivors, tries))
-    == describe(find_with(none, plan, rows, survivors, tries))
+  expect describe_suggestion(find(plan, rows, survivors, tries))
+    == describe_suggestion(Hunt.new(plan, rows, survivors, none).run(tries))
 }
 
 test "a range in the formula is kept to, in lanes as with Numbers" (seed: Int, tries: u8) {
@@ -115,13 +108,14 @@ test "a range in the formula is kept to, in lanes as with Numbers" (seed: Int, t
   (plan, rows) = load("input v0 from {low} to {high}\n{case.formula_text()}", case.csv_text())
   survivors = search.survivors(plan, rows)
   found = find(plan, rows, survivors, tries)
-  expect describe(found) == describe(find_with(none, plan, rows, survivors, tries))
+  expect describe_suggestion(found)
+    == describe_suggestion(Hunt.new(plan, rows, survivors, none).run(tries))
 
-  suggestion = found else return
+  suggested = found else return
   index =
     plan.formula.inputs.find_where(input => input.name == "v0") else panic("the first step uses v0")
   range = plan.formula.inputs[index].range else panic("v0 has a range")
-  value = value_of(suggestion.inputs[index])
+  value = value_of(suggested.rows[0][index])
   expect value_of(range.low).compare(value) <= 0 and value.compare(value_of(range.high)) <= 0
   expect value.rounded(plain.fraction(1, 10.pow(range.places)), :down) == value
 }
@@ -132,8 +126,8 @@ test "lanes lead to the same suggestion when only a few are probed" {
     "x,b\n21,1\n210,10\n",
   )
   survivors = search.survivors(plan, rows)
-  expect describe(find(plan, rows, survivors, 100))
-    == describe(find_with(none, plan, rows, survivors, 100))
+  expect describe_suggestion(find(plan, rows, survivors, 100))
+    == describe_suggestion(Hunt.new(plan, rows, survivors, none).run(100))
 }
 
 // What becomes of a power whose exponent is x, or else is x under one explanation and x + 1 under
@@ -163,7 +157,7 @@ test "an input is passed over if it would take an exponent over 2,000 in size" (
   (plan, rows) = load("{ranges}\n{power.steps} round up, down to 0 places", "x,k,y\n12,2,1\n")
   survivors = search.survivors(plan, rows)
   expect (find(plan, rows, survivors, 4) is not none) == is_suggested
-  expect (find_with(none, plan, rows, survivors, 4) is not none) == is_suggested
+  expect (Hunt.new(plan, rows, survivors, none).run(4) is not none) == is_suggested
 }
 
 test "an input is passed over if a short exponent would still make a very long power" {
@@ -200,6 +194,7 @@ test "an input that's passed over doesn't hide the others that were tried with i
   (plan, rows) = load("input x from 0 to 9999\n{step}", "x,y\n12,1\n")
   survivors = search.survivors(plan, rows)
   found = find(plan, rows, survivors, 4000)
-  expect found?.inputs[0].to_integer()?.to_int() is some(x) and 1500 < x <= 2000
-  expect describe(found) == describe(find_with(none, plan, rows, survivors, 4000))
+  expect found?.rows[0][0].to_integer()?.to_int() is some(x) and 1500 < x <= 2000
+  expect describe_suggestion(found)
+    == describe_suggestion(Hunt.new(plan, rows, survivors, none).run(4000))
 }
