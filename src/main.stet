@@ -12,10 +12,12 @@ import ./family { Family }
 import ./formula { Formula }
 import ./pieces
 import ./plan { Plan }
+import ./ranking { Fit }
 import ./report { Report }
 import ./samples { Samples }
 import ./solve
 import ./suggest
+import ./suggestion { Suggestion }
 
 // Works out where and how an old system rounded, from its formula and a CSV file of its results.
 // The formula has a step on each line, with the roundings that it might have used:
@@ -90,67 +92,84 @@ fn run(options: Options) -> Exit {
   (plan, rows) = load(options)
   writer = Report { formula: plan.formula, samples: rows, shows_all: options.all }
   io.write_stdout(writer.heading())
-  if rows.accounts.is_empty() {
-    explain_rows(options, plan, rows, writer)
-  } else {
-    explain_accounts(options, plan, rows, writer)
-  }
+  explain(options, plan, rows, writer)
 }
 
-fn explain_rows(options: Options, plan: Plan, rows: Samples, writer: Report) -> Exit {
-  // What's put into words is just what the witness was asked about.
-  claim before Report.survivors(_, families) { confirm.survivors(families) returned _ }
-  claim before Report.closest(_, fits) { confirm.closest(fits) returned _ }
-  claim before Report.suggestion(_, suggestion, _) {
-    last suggest.find returned some(found) and found == suggestion
-  }
-
-  survivors = solve.survivors(plan, rows)
-  if survivors.is_empty() {
-    fits = solve.closest(plan, rows, options.closest)
-    confirm.closest(fits, plan, rows)
-    io.write_stdout(writer.closest(fits))
-    return :unexplained
-  }
-
-  _ = confirm.survivors(survivors, plan, rows)
-  io.write_stdout(writer.survivors(survivors))
-  if not wants_suggestion(options, plan, survivors) { return :explained }
-
-  io.write_stdout(match suggest.find(plan, rows, survivors, options.tries) {
-    some(suggestion) => writer.suggestion(suggestion, survivors)
-    none => report.no_suggestion(options.tries)
-  })
-
-  :explained
-}
-
-fn explain_accounts(options: Options, plan: Plan, rows: Samples, writer: Report) -> Exit {
+fn explain(options: Options, plan: Plan, rows: Samples, writer: Report) -> Exit {
   // What's put into words is just what was confirmed.
-  claim before Report.survivors(_, families) { account_confirm.survivors(families) returned _ }
-  claim before Report.closest(_, fits) { account_confirm.closest(fits) returned _ }
-  claim before Report.suggestion(_, suggestion, _) {
-    last account_suggest.find returned some(found) and found == suggestion
+  claim before Report.survivors(_, families) {
+    if rows.has_accounts() {
+      account_confirm.survivors(families) returned _
+    } else {
+      confirm.survivors(families) returned _
+    }
   }
 
-  survivors = account_search.survivors(plan, rows)
+  claim before Report.closest(_, fits) {
+    if rows.has_accounts() {
+      account_confirm.closest(fits) returned _
+    } else {
+      confirm.closest(fits) returned _
+    }
+  }
+
+  claim before Report.suggestion(_, suggestion, _) {
+    if rows.has_accounts() {
+      last account_suggest.find returned some(found) and found == suggestion
+    } else {
+      last suggest.find returned some(found) and found == suggestion
+    }
+  }
+
+  survivors = find_survivors(plan, rows)
   if survivors.is_empty() {
-    fits = account_search.closest(plan, rows, options.closest)
-    account_confirm.closest(fits, plan, rows)
-    io.write_stdout(writer.closest(fits))
+    io.write_stdout(writer.closest(find_closest(plan, rows, options.closest)))
     return :unexplained
   }
 
-  _ = account_confirm.survivors(survivors, plan, rows)
   io.write_stdout(writer.survivors(survivors))
   if not wants_suggestion(options, plan, survivors) { return :explained }
 
-  io.write_stdout(match account_suggest.find(plan, rows, survivors, options.tries) {
+  io.write_stdout(match find_suggestion(plan, rows, survivors, options.tries) {
     some(suggestion) => writer.suggestion(suggestion, survivors)
     none => report.no_suggestion(options.tries)
   })
 
   :explained
+}
+
+// Rows that stand alone have one set of searches and checks, and accounts have another. These three
+// choose between them.
+fn find_survivors(plan: Plan, rows: Samples) -> List<Family> {
+  if rows.has_accounts() {
+    found = account_search.survivors(plan, rows)
+    if not found.is_empty() { _ = account_confirm.survivors(found, plan, rows) }
+    found
+  } else {
+    found = solve.survivors(plan, rows)
+    if not found.is_empty() { _ = confirm.survivors(found, plan, rows) }
+    found
+  }
+}
+
+fn find_closest(plan: Plan, rows: Samples, count: Positive) -> List<Fit> {
+  if rows.has_accounts() {
+    fits = account_search.closest(plan, rows, count)
+    account_confirm.closest(fits, plan, rows)
+    fits
+  } else {
+    fits = solve.closest(plan, rows, count)
+    confirm.closest(fits, plan, rows)
+    fits
+  }
+}
+
+fn find_suggestion(plan: Plan, rows: Samples, survivors: [Family], tries: Size) -> Suggestion? {
+  if rows.has_accounts() {
+    account_suggest.find(plan, rows, survivors, tries)
+  } else {
+    suggest.find(plan, rows, survivors, tries)
+  }
 }
 
 fn wants_suggestion(options: Options, plan: Plan, survivors: [Family]) -> Bool {
