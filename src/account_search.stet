@@ -10,12 +10,10 @@ import ./block { Block }
 import ./family { Family }
 import ./lanes { is_in, lane_count }
 import ./ledger { Ledger }
-import ./number { Number }
 import ./plan { Plan }
-import ./ranking { Fit, Miss, Ranking }
+import ./ranking { Fit, Miss, Ranking, Score }
 import ./samples { Account, Samples }
 import ./splitter { Split }
-import ./value { Value }
 
 // Returns the candidates that reproduce every result. No two of the families overlap.
 pub fn survivors(plan: Plan, samples: Samples) -> List<Family> {
@@ -27,26 +25,6 @@ pub fn closest(plan: Plan, samples: Samples, fit_count: Size) -> List<Fit> {
   require fit_count > 0
 
   Search.new(plan, samples).run(fit_count, samples.row_count())
-}
-
-// How far some candidates are from the results, as a Fit measures it.
-data Score { failing_rows: Size = 0, worst_miss: Value = :number(Number.whole(0)) }
-
-fn Score.compare(self, other: Score) -> Int {
-  if @failing_rows != other.failing_rows { return (@failing_rows - other.failing_rows).sign() }
-  @worst_miss.compare(other.worst_miss)
-}
-
-fn Score.add(edit self, other: Score) {
-  @failing_rows += other.failing_rows
-  if other.worst_miss.compare(@worst_miss) > 0 { @worst_miss = other.worst_miss }
-}
-
-// The misses have to be in order.
-fn Score.of(misses: [Miss], samples: Samples) -> Score {
-  var score = Score { failing_rows: misses.chunks_by(miss => miss.row).size }
-  for miss in misses { score.add(Score { worst_miss: miss.size(samples) }) }
-  score
 }
 
 // An account in which a lead's candidates may not all have the same misses. They all fail at least
@@ -80,7 +58,8 @@ fn Lead.reopen(edit self) {
 
 // Takes in a better score for an account that was in doubt.
 fn Lead.rescore(edit self, doubt: Doubt, score: Score) {
-  @score.add(Score { ..score, failing_rows: score.failing_rows - doubt.failing_rows })
+  @score.failing_rows += score.failing_rows - doubt.failing_rows
+  @score.allow_for(score.worst_miss)
 }
 
 // Of leads with the same score, the newest comes first, which keeps the queue short.
@@ -145,8 +124,7 @@ fn Search.run(self, fit_count: Size, max_failures: Size) -> List<Fit> {
 fn Search.next_wave(self, edit queue: Heap<Queued>, bar: read Fit?) -> List<Lead> {
   var wave = List<Lead>()
   while wave.size < jobs_per_wave * leads_per_job and queue.peek() is some(Queued { lead, .. }) {
-    Score { failing_rows, worst_miss } = lead.score
-    if Fit { misses: [], failing_rows, worst_miss, families: [] }.is_beyond(bar) { break }
+    if lead.score.is_beyond(bar) { break }
 
     // Listing a lead's misses can take long, so that waits until no other lead could be closer.
     if @is_done(lead) and wave.first() is some(best) and best.score.compare(lead.score) < 0 {
@@ -276,12 +254,7 @@ fn Search.misses_in(
 
   var misses = List<Miss>()
   for at, row in account {
-    for column, result in @samples.results_of(row) {
-      got = ledger.answer(at, @plan.result_slots[column])
-      if result is some(expected) and not got.is_number(expected) {
-        misses.push(Miss { row, column, got })
-      }
-    }
+    misses.append(ranking.misses_of(@plan, @samples, row, slot => ledger.answer(at, slot)))
   }
 
   misses
@@ -295,6 +268,5 @@ fn Search.fit_of(self, edit ledger: Ledger, lead: Lead) -> Fit {
   }
 
   misses.sort_by_int(miss => miss.row)
-  Score { failing_rows, worst_miss } = lead.score
-  Fit { misses, failing_rows, worst_miss, families: [lead.family] }
+  Fit { misses, score: lead.score, families: [lead.family] }
 }

@@ -48,7 +48,7 @@ pub fn ten_halves() -> Text {
 pub fn describe_fits(fits: [Fit]) -> List<Text> {
   fits.map(fit => {
     misses = fit.misses.map(miss => (miss.row, miss.column, describe_value(miss.got)))
-    "{fit.failing_rows} {describe_value(fit.worst_miss)} {misses} {fit.families}"
+    "{fit.score.failing_rows} {describe_value(fit.score.worst_miss)} {misses} {fit.families}"
   })
 }
 

@@ -1,24 +1,47 @@
 // Keeps the candidates that come closest to the known results.
+import ./expression { Slot }
 import ./family { Family }
 import ./meaning { agree }
 import ./number { Number }
 import ./plan { Plan }
 import ./ratio
-import ./replay { Batch, Part, Replay, Row }
+import ./replay { Batch, Replay, Row }
 import ./samples { Samples }
 import ./value { Value }
 
 // A known result that wasn't reproduced, and what came out instead.
 pub data Miss { row: Size, column: Size, got: Value }
 
+// How far some candidates are from the results.
+pub data Score { failing_rows: Size = 0, worst_miss: Value = :number(Number.whole(0)) }
+
+// The misses have to be in the order of the file.
+pub fn Score.of(misses: [Miss], samples: Samples) -> Score {
+  var score = Score { failing_rows: misses.chunks_by(miss => miss.row).size }
+  for miss in misses { score.allow_for(miss.size(samples)) }
+  score
+}
+
+// Keeps the worse of the two misses.
+pub fn Score.allow_for(edit self, miss_size: Value) {
+  if miss_size.compare(@worst_miss) > 0 { @worst_miss = miss_size }
+}
+
+// The closer score comes first.
+pub fn Score.compare(self, other: Score) -> Int {
+  if @failing_rows != other.failing_rows { return (@failing_rows - other.failing_rows).sign() }
+  @worst_miss.compare(other.worst_miss)
+}
+
 // Candidates that all have exactly these misses, which are in the order of the file. The survivors
 // are a Fit with none.
-pub data Fit { misses: List<Miss>, failing_rows: Size, worst_miss: Value, families: List<Family> }
+pub data Fit { misses: List<Miss>, score: Score, families: List<Family> }
 
 // Fewer failing rows are closer, and then a smaller worst miss.
 pub spec fn Fit.is_closer(self, other: Fit) -> Bool {
-  @failing_rows < other.failing_rows
-    or (@failing_rows == other.failing_rows and @worst_miss.is_below(other.worst_miss))
+  (a, b) = (@score, other.score)
+  a.failing_rows < b.failing_rows
+    or (a.failing_rows == b.failing_rows and a.worst_miss.is_below(b.worst_miss))
 }
 
 // The closest fits come first.
@@ -58,7 +81,7 @@ pub fn Ranking.is_full(self) -> Bool { @fits.size == @capacity }
 
 // Says how many rows a candidate can fail and still get in, or none while there's room for any.
 pub fn Ranking.max_failures(self) -> Size? {
-  if @is_full() { @fits.last()?.failing_rows } else { none }
+  if @is_full() { @fits.last()?.score.failing_rows } else { none }
 }
 
 // Returns the fit that a new one has to match or beat, or none while there's room for any.
@@ -68,11 +91,14 @@ pub fn Ranking.bar(self) -> read Fit? {
 
 pub fn Fit.is_beyond(self, bar: read Fit?) -> Bool { bar is some(fit) and compare(self, fit) > 0 }
 
-// Says whether only the misses themselves could tell the two apart.
-pub fn Fit.ties_with(self, bar: read Fit?) -> Bool {
-  bar is some(fit)
-    and @failing_rows == fit.failing_rows
-    and @worst_miss.compare(fit.worst_miss) == 0
+// Says whether a fit with this score would be beyond the bar, whatever its misses.
+pub fn Score.is_beyond(self, bar: read Fit?) -> Bool {
+  bar is some(fit) and @compare(fit.score) > 0
+}
+
+// Says whether only the misses themselves could tell such a fit from the bar.
+pub fn Score.ties_with(self, bar: read Fit?) -> Bool {
+  bar is some(fit) and @compare(fit.score) == 0
 }
 
 // Adds families that have been through every row, so that each one's candidates all behave alike.
@@ -85,7 +111,7 @@ pub fn Ranking.add_batch(edit self, plan: Plan, samples: Samples, batch: Batch) 
     // If it fails as many rows as a fit does, and those rows in the same way, it fails no others.
     single = Batch.of(plan, [copy batch.family(index)])
     twin = @fits.find_where(fit => {
-      fit.failing_rows == failures and fit.misses.chunks_by(miss => miss.row).all(misses => {
+      fit.score.failing_rows == failures and fit.misses.chunks_by(miss => miss.row).all(misses => {
         compare_misses(misses_in_row(edit replay, plan, samples, single, misses[0].row), misses)
           == 0
       })
@@ -145,9 +171,8 @@ fn compare(a: Fit, b: Fit) -> Int {
   claim (result < 0 or not a.is_closer(b)) and (result > 0 or not b.is_closer(a))
   claim if result == 0 { are_alike(a.misses, b.misses) }
 
-  if a.failing_rows != b.failing_rows { return (a.failing_rows - b.failing_rows).sign() }
-  by_size = a.worst_miss.compare(b.worst_miss)
-  if by_size != 0 { by_size } else { compare_misses(a.misses, b.misses) }
+  by_score = a.score.compare(b.score)
+  if by_score != 0 { by_score } else { compare_misses(a.misses, b.misses) }
 }
 
 fn compare_misses(a: [Miss], b: [Miss]) -> Int {
@@ -171,7 +196,7 @@ fn measure(
   single: Batch,
   failing_rows: Size,
 ) -> Fit {
-  var misses = List<Miss>(), rows_left = failing_rows, worst_miss = Value.number(Number.whole(0))
+  var misses = List<Miss>(), rows_left = failing_rows
   for row in 0..samples.row_count() {
     if rows_left == 0 { break }
     found = misses_in_row(edit replay, plan, samples, single, row)
@@ -179,12 +204,7 @@ fn measure(
     misses.append(found)
   }
 
-  for miss in misses {
-    size = miss.size(samples)
-    if size.compare(worst_miss) > 0 { worst_miss = size }
-  }
-
-  Fit { misses, failing_rows, worst_miss, families: [copy single.family(0)] }
+  Fit { score: Score.of(misses, samples), misses, families: [copy single.family(0)] }
 }
 
 fn misses_in_row(
@@ -200,15 +220,21 @@ fn misses_in_row(
     plan,
     single,
     Row { inputs },
-    part => misses.append(misses_of(part, plan, samples, row)),
+    part => misses.append(misses_of(plan, samples, row, slot => part.values[slot])),
   )
   misses
 }
 
-pub fn misses_of(part: Part, plan: Plan, samples: Samples, row: Size) -> List<Miss> {
+// `value_in` gives what came out for a slot on this row.
+pub inline fn misses_of(
+  plan: Plan,
+  samples: Samples,
+  row: Size,
+  value_in: fn(Slot) -> read Value,
+) -> List<Miss> {
   var misses = List<Miss>()
   for column, result in samples.results_of(row) {
-    got = part.values[plan.result_slots[column]]
+    got = value_in(plan.result_slots[column])
     if result is some(expected) and not got.is_number(expected) {
       misses.push(Miss { row, column, got })
     }

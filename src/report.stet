@@ -96,7 +96,7 @@ pub fn Report.closest(self, fits: [Fit]) -> Text {
   for index, fit in fits {
     count = family.candidate_count(@formula, fit.families)
     verb = if is_one(count) { "fails" } else { "fail" }
-    rows = "{fit.failing_rows.with_commas()} of {@samples.row_count().with_noun("row")}"
+    rows = "{fit.score.failing_rows.with_commas()} of {@samples.row_count().with_noun("row")}"
     text.add("\n{index + 1}. {counted(count, "candidate")} {verb} {rows}:\n")
     text.add(@family_list(fit.families, @rounded_steps()))
     text.add("\n{@miss_table(fit.misses)}")

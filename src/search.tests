@@ -40,7 +40,7 @@ test "the closest fits have their real misses, and nothing else is closer" (seed
       alike = all.filter(((_, misses)) => misses == shown[i])
       expect alike.all(((one, _)) => model.holders(plan.formula, fit.families, one) == 1)
       expect family.candidate_count(plan.formula, fit.families).to_u64() == u64(alike.size)
-      expect fit.failing_rows == Set.of(shown[i].map(miss => miss.row)).size
+      expect fit.score.failing_rows == Set.of(shown[i].map(miss => miss.row)).size
       expect shown[i + 1..].all(later => later != shown[i] and not case.is_closer(later, shown[i]))
     }
 
@@ -56,7 +56,7 @@ test "the closest candidate is found even if it fails many rows" {
   (plan, rows) =
     load("y = x round down, up to 0 places", "x,y\n{"0.5,0\n".repeat(50)}{"0.5,1\n".repeat(51)}")
   fits = closest(plan, rows, 3)
-  expect fits.map(fit => fit.failing_rows) == [50, 51]
+  expect fits.map(fit => fit.score.failing_rows) == [50, 51]
   expect family.describe(plan.formula, fits[0].families[0], plan.formula.steps[0])
     == "up to 0 places"
 }
@@ -66,7 +66,7 @@ test "a full ranking narrows the search without losing any of a fit's candidates
   fits = closest(plan, rows, 3, chunk_size: 1)
 
   // In these fits three, seven and then five of the ten steps round up.
-  expect fits.map(fit => fit.failing_rows) == [1, 2, 3]
+  expect fits.map(fit => fit.score.failing_rows) == [1, 2, 3]
   expect fits.map(fit => family.candidate_count(plan.formula, fit.families).decimal())
     == ["120", "120", "252"]
 }

@@ -5,22 +5,19 @@ import ./block { Block }
 import ./engine { Engine, Rows }
 import ./family { Family }
 import ./lanes { Mask, for_each_in, is_in, lane_count }
-import ./number { Number }
-import ./ranking { Fit, Miss, Ranking }
+import ./ranking { Fit, Miss, Ranking, Score }
 import ./replay { Batch }
 import ./samples { Samples }
 import ./scout { Finalist, Scout }
-import ./value { Value }
 import ./splitter { Split }
 import ./rounding { Modes }
 
-// A family, and the failing rows in which its answers may yet differ. No candidate in it has a
-// smaller worst miss than `worst`. `replayed` has its misses in the rows that took Numbers to
-// settle.
+// A family, and the failing rows in which its answers may yet differ. No candidate in it is
+// closer than `score`. `replayed` has its misses in the rows that took Numbers to settle.
 data Entry {
   family: Family,
   open: List<Size>,
-  worst: Value = :number(Number.whole(0)),
+  score: Score,
   replayed: List<Miss> = [],
   split: Split? = none,
 }
@@ -74,33 +71,28 @@ fn weigh(
   bar: read Fit?,
   edit found: Ranking,
 ) {
-  var entries: List<Entry> = [Entry { family, open: rows }]
+  var entries: List<Entry> = [
+    Entry { family, open: rows, score: Score { failing_rows: rows.size } },
+  ]
   tighten(scout, edit engine.walk.block, edit entries[0])
   while entries.pop() is some(entry) {
-    var best_case = Fit {
-      misses: [],
-      failing_rows: rows.size,
-      worst_miss: entry.worst,
-      families: [],
-    }
-
-    if best_case.is_beyond(bar) or best_case.is_beyond(found.bar()) { continue }
+    score = entry.score
+    if score.is_beyond(bar) or score.is_beyond(found.bar()) { continue }
 
     // A list of misses is long, and is only needed to break a tie or to be reported.
-    if entry.open.is_empty() or best_case.ties_with(bar) or best_case.ties_with(found.bar()) {
-      best_case.misses = lowest_misses(scout, edit engine, entry, rows) else []
+    if entry.open.is_empty() or score.ties_with(bar) or score.ties_with(found.bar()) {
+      misses = lowest_misses(scout, edit engine, entry, rows) else []
+      best_case = Fit { misses, score, families: [entry.family] }
       if best_case.is_beyond(bar) or best_case.is_beyond(found.bar()) { continue }
-    }
-
-    if entry.open.is_empty() {
-      best_case.families.push(entry.family)
-      found.add(best_case)
-      continue
+      if entry.open.is_empty() {
+        found.add(best_case)
+        continue
+      }
     }
 
     var parts = divide(scout, edit engine, entry)
     for edit part in parts { tighten(scout, edit engine.walk.block, edit part) }
-    parts.sort_with((a, b) => a.worst.compare(b.worst) > 0)
+    parts.sort_with((a, b) => a.score.compare(b.score) > 0)
     entries.append(parts)
   }
 }
@@ -141,7 +133,7 @@ fn outcomes_of(scout: Scout, edit engine: Engine, family: Family, row: Size) -> 
     batch,
     Rows { first: row, max_failures: 1 },
     part => {
-      misses = ranking.misses_of(part, scout.plan, scout.samples, row)
+      misses = ranking.misses_of(scout.plan, scout.samples, row, slot => part.values[slot])
       outcomes.push(Outcome { family: part.family, misses })
     },
   )
@@ -150,12 +142,8 @@ fn outcomes_of(scout: Scout, edit engine: Engine, family: Family, row: Size) -> 
 }
 
 fn Entry.settle(edit self, misses: [Miss], samples: Samples) {
-  for miss in misses { @allow_for(miss.size(samples)) }
+  for miss in misses { @score.allow_for(miss.size(samples)) }
   @replayed.extend(misses)
-}
-
-fn Entry.allow_for(edit self, take miss_size: Value) {
-  if miss_size.compare(@worst) > 0 { @worst = miss_size }
 }
 
 // For each result column, the lanes that surely miss it. In the `unsure` lanes there may be other
@@ -184,7 +172,8 @@ fn tighten(scout: Scout, edit block: Block, edit entry: Entry) {
     for column, missed in survey.missed {
       if missed == 0 { continue }
       got = block.spans[scout.plan.result_slots[column]]
-      entry.allow_for(:number(block.least_worst_miss(scout.samples, rows, column, got, missed)))
+      miss = block.least_worst_miss(scout.samples, rows, column, got, missed)
+      entry.score.allow_for(:number(miss))
     }
 
     for_each_in(survey.open, k => entry.open.push(rows[k]))
