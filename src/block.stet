@@ -1,11 +1,10 @@
 // Up to 64 rows, with a span for each of the formula's nodes.
 import cpu/simd512
-import ./cells { Packed, tens, tens_are_powers }
 import ./choices { Choice }
+import ./columns { Run }
 import ./expression { Slot }
 import ./formula { Step }
 import ./lanes { Groups, Lane, Magnitude, Mask, is_in, lane_count, mask_where }
-import ./long_cells
 import ./number { Number }
 import ./plan { Plan, Stage }
 import ./ratio { Ratio }
@@ -78,18 +77,7 @@ pub fn Block.load_run(edit self, plan: Plan, samples: Samples, first: Size, coun
     return @load(plan, samples, List.filled_by(count, k => first + k))
   }
 
-  offset = first - samples.starts[page]
-  @load_columns(plan, count, (column, edit out) => {
-    if samples.pages[page].columns[column] is :packed(packed) {
-      start_column(edit out, packed.places)
-      if add_cells(edit out, packed, 0, count, k => offset + k) {
-        return blank_lanes(packed, 0, count, k => offset + k)
-      }
-    }
-
-    set_long_cells(edit out, samples, column, List.filled_by(count, k => first + k))
-  })
-
+  @load_columns(plan, samples, [Run { page, end: count }], count, k => first + k)
   @compute(plan, plan.first_nodes)
 }
 
@@ -100,169 +88,28 @@ pub fn Block.load(edit self, plan: Plan, samples: Samples, rows: [Size]) {
 
 // Loads these samples and their results, but works nothing out.
 pub fn Block.load_inputs(edit self, plan: Plan, samples: Samples, rows: [Size]) {
-  // Each run is a page, and the lane after its last row.
-  var runs = List<(Size, Size)>(), done = 0
-  while done < rows.size {
-    page = samples.page_of(rows[done])
-    (first, end) = (samples.starts[page], samples.starts[page + 1])
-    while done < rows.size and first <= rows[done] < end { done += 1 }
-    runs.push((page, done))
-  }
-
-  @load_columns(plan, rows.size, (column, edit out) => {
-    var places = 0, blanks: Mask = 0, start = 0
-    for (page, _) in runs {
-      :packed(packed) = samples.pages[page].columns[column]
-        else return set_long_cells(edit out, samples, column, rows)
-      places = max(places, packed.places)
-    }
-
-    start_column(edit out, places)
-    for (page, end) in runs {
-      :packed(packed) = samples.pages[page].columns[column] else panic("these pages are packed")
-      first_row = samples.starts[page]
-      if not add_cells(edit out, packed, start, end, k => rows[k] - first_row) {
-        return set_long_cells(edit out, samples, column, rows)
-      }
-
-      blanks |= blank_lanes(packed, start, end, k => rows[k] - first_row)
-      start = end
-    }
-
-    blanks
-  })
+  @load_columns(plan, samples, columns.runs_of(samples, rows), rows.size, k => rows[k])
 }
 
-inline fn start_column(edit out: Span, places: Int) {
-  out.top = 0
-  out.describe(places, 1, 0, 0)
-}
-
-// The cell that goes in a lane, as it was read.
-spec data Cell { lane: Lane, units: Int, places: Size }
-
-spec fn Cell.number(self) -> Ratio { Ratio { top: @units, bottom: 10.power(@places) } }
-
-// Puts cells in the lanes `start..end`, with the span's places. Returns false if that would make
-// one too long.
-inline fn add_cells(
-  edit out: Span,
-  packed: Packed,
-  start: Size,
-  end: Size,
-  index: fn(Size) -> Size,
-) -> Bool {
-  spec before = old out
-  spec is_column = before.top == 0 and before.divisor == 1 and not before.is_constant
-  claim every cell: Cell {
-    if result
-        and is_column
-        and start <= cell.lane < end
-        and packed.has(index(cell.lane), cell.units, cell.places) {
-      out.holds(cell.lane, cell.number(), true)
-    }
-  }
-
-  claim every lane: Lane, x: Ratio {
-    if result and is_column and lane < start and before.holds(lane, x, true) {
-      out.holds(lane, x, true)
-    }
-  }
-
-  factor = tens[out.places - packed.places]
-  proof tens_are_powers(out.places - packed.places)
-  size = Magnitude.of(i128(max(-packed.least, packed.most)) * factor) else return false
-  out.size = max(out.size, size)
-  for k in start..end {
-    invariant every j in 0..lane_count {
-      out.ends[0][j]
-        == if start <= j < k { packed.units(index(j)) *% factor } else { before.ends[0][j] }
-    }
-
-    out.ends[0][k] = packed.units(index(k)) *% factor
-  }
-
-  prove every cell: Cell {
-    if is_column
-        and start <= cell.lane < end
-        and packed.has(index(cell.lane), cell.units, cell.places) {
-      out.holds(cell.lane, cell.number(), true)
-    }
-  } by {
-    cell_is_held(
-      out,
-      cell,
-      packed.units(index(cell.lane)),
-      packed.places,
-      max(-packed.least, packed.most),
-      factor,
-    )
-  }
-
-  true
-}
-
-proof fn cell_is_held(out: Span, cell: Cell, stored: Int, places: Int, size: Int, factor: Int) {
-  require out.top == 0,
-    out.divisor == 1,
-    not out.is_constant,
-    out.low(cell.lane) == stored *% factor
-  require cell.places <= places <= out.places, factor == 10.power(out.places - places)
-  require stored == cell.units * 10.power(places - cell.places),
-    -size <= stored <= size,
-    size * factor <= out.size
-  claim out.holds(cell.lane, cell.number(), true)
-
-  ratio.exact_rescaled(
-    cell.number(),
-    cell.units,
-    stored,
-    10.power(places - cell.places),
-    1,
-    (cell.places, 1),
-    (places, 1),
-  )
-  ratio.exact_rescaled(
-    cell.number(),
-    stored,
-    stored * factor,
-    factor,
-    1,
-    (places, 1),
-    (out.places, 1),
-  )
-}
-
-// Returns the blank lanes. A result that's lost counts as known, so that its row gets replayed.
-fn set_long_cells(edit out: Span, samples: Samples, column: Size, rows: [Size]) -> Mask {
-  numbers = rows.map(row => samples.cell(row, column))
-  out = long_cells.span_of(numbers)
-  var blanks: Mask = 0
-  for k, number in numbers { blanks |= u64(number is none) << k }
-  blanks
-}
-
-inline fn blank_lanes(packed: Packed, start: Size, end: Size, index: fn(Size) -> Size) -> Mask {
-  var blanks: Mask = 0
-  if packed.blanks.is_empty() { return blanks }
-  for k in start..end { blanks |= u64(packed.is_blank(index(k))) << k }
-  blanks
-}
-
-// `read` fills the lanes of a page's column, and returns those that are blank.
+// `row` says which sample goes in each of the first `count` lanes, which the runs have to cover.
 inline fn Block.load_columns(
   edit self,
   plan: Plan,
+  samples: Samples,
+  runs: [Run],
   count: Size,
-  read: fn(Size, edit Span) -> Mask,
+  row: fn(Size) -> Size,
 ) {
   for i in 0..@expected.size {
-    blanks = read(plan.formula.inputs.size + i, edit @expected[i])
+    column = plan.formula.inputs.size + i
+    blanks = columns.load(edit @expected[i], samples, column, runs, count, row)
     @known[i] = lanes.first_lanes(count) & ~blanks
   }
 
   @is_checked = true
-  @set_inputs(plan, count, (i, edit out) => { _ = read(i, edit out) })
+  @set_inputs(plan, count, (i, edit out) => {
+    _ = columns.load(edit out, samples, i, runs, count, row)
+  })
 }
 
 // Loads rows that have no results. `read` fills the first `count` lanes of an input.
