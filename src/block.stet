@@ -1,17 +1,17 @@
-// Up to 64 rows, with a span for each of the formula's nodes.
-import cpu/simd512
+// Up to 64 rows, with a span for each of the formula's nodes. ./columns puts their cells in lanes,
+// and ./verdict compares a span with their results.
 import ./choices { Choice }
 import ./columns { Run }
+import ./cut
 import ./expression { Slot }
 import ./formula { Step }
-import ./lanes { Groups, Lane, Magnitude, Mask, is_in, lane_count, mask_where }
+import ./lanes { Groups, Mask, is_in, lane_count }
 import ./number { Number }
 import ./plan { Plan, Stage }
-import ./ratio { Ratio }
-import ./rounding { Mode, Modes }
+import ./rounding { Modes }
 import ./samples { Samples }
-import ./span { CommonScale, Span, Trial, Trimmed }
-import ./cut
+import ./span { Span, Trial, Trimmed }
+import ./verdict { Verdict }
 
 // What one of the formula's choices rounds to. `ticks` is the unit, counted in the last place of
 // the step's finest unit. If `is_nested`, the unit is a multiple of each finer one.
@@ -159,106 +159,21 @@ inline fn with_spans(earlier: [Span], edit out: Span, source: Slot, set: fn(Span
   set(earlier[source], edit out)
 }
 
-// The lanes that surely miss a result, and those that might.
-pub data Verdict { missed: Mask = 0, unsure: Mask = 0 }
-
-// `t.x` is the value in a lane, and `t.y` is the result there.
-spec fn Verdict.is_fair(self, value: Span, t: Trial) -> Bool {
-  is_in(@unsure, t.lane)
-    or (not is_in(value.lost, t.lane) and is_in(@missed, t.lane) != t.x.equals(t.y))
-}
-
-// A result is one number, so it's at neither of its ends unless they're the same.
-spec fn are_held(t: Trial, value: Span, expected: Span, groups: Groups) -> Bool {
-  lanes.nearest_works()
-    and t.lane < 8 * groups
-    and value.holds(t.lane, t.x, t.is_strict)
-    and expected.holds(t.lane, t.y, true)
-}
-
 pub inline fn Block.judge(self, column: Size, value: Span) -> Verdict {
   claim (result.missed | result.unsure) & ~@known[column] == 0
     and result.missed & result.unsure == 0
   claim every t: Trial {
-    if is_in(@known[column], t.lane) and are_held(t, value, @expected[column], @groups) {
+    if is_in(@known[column], t.lane) and verdict.are_held(t, value, @expected[column], @groups) {
       result.is_fair(value, t)
     }
   }
 
-  judge(value, @expected[column], @known[column], @groups)
-}
-
-simd fn judge(value: Span, expected: Span, known: Mask, groups: Groups) -> Verdict {
-  claim (result.missed | result.unsure) & ~known == 0 and result.missed & result.unsure == 0
-  claim every t: Trial {
-    if is_in(known, t.lane) and are_held(t, value, expected, groups) { result.is_fair(value, t) }
-  }
-
-  simd512.enable()
-  if known == 0 { return Verdict {} }
-  scale = span.common_scale(value, expected) else {
-    // Stray digits in one result can give them all too many places for the value.
-    if expected.places <= max(value.places, 0) { return Verdict { unsure: known } }
-    return judge(value, expected.shortened(groups), known, groups)
-  }
-
-  apart = if expected.top == 0 {
-    mask_where(groups, k => is_apart(value, scale, k, expected.low(k), expected.low(k)))
-  } else {
-    mask_where(groups, k => is_apart(value, scale, k, expected.low(k), expected.high(k)))
-  }
-
-  missed = known & apart & ~value.lost & ~expected.lost
-  unsure = known & ~missed & (value.inexact(groups) | expected.inexact(groups))
-  verdict = Verdict { missed, unsure }
-  prove every t: Trial {
-    if is_in(known, t.lane) and are_held(t, value, expected, groups) { verdict.is_fair(value, t) }
-  } by {
-    if not is_in(value.lost, t.lane) and not is_in(expected.lost, t.lane) {
-      ends_decide_match(value, expected, scale, t)
-    }
-  }
-
-  verdict
-}
-
-inline fn is_apart(value: Span, scale: CommonScale, lane: Lane, low: Int, high: Int) -> Bool {
-  inset = Int(low != high)
-  (value.high(lane) *% scale.a_factor < low *% scale.b_factor +% inset)
-    | (value.low(lane) *% scale.a_factor > high *% scale.b_factor -% inset)
-}
-
-proof fn ends_decide_match(value: Span, expected: Span, scale: CommonScale, t: Trial) {
-  spec k = t.lane
-
-  require scale.serves(value, expected),
-    value.holds(k, t.x, t.is_strict),
-    expected.holds(k, t.y, true)
-  require not is_in(value.lost, k), not is_in(expected.lost, k)
-
-  claim if is_apart(value, scale, k, expected.low(k), expected.high(k)) {
-    not t.x.equals(t.y)
-  } else if value.is_exact(k) and expected.is_exact(k) {
-    t.x.equals(t.y)
-  }
-
-  span.holds_on_scale(value, k, t.x, t.is_strict, scale.a_factor, scale.places, scale.divisor)
-  span.holds_on_scale(expected, k, t.y, true, scale.b_factor, scale.places, scale.divisor)
-  ratio.scale_keeps_order(t.x, t.y, scale.places, scale.divisor)
-  (x, y) = (t.x.on_scale(scale.places, scale.divisor), t.y.on_scale(scale.places, scale.divisor))
-  if x.equals(y) {
-    ratio.equal_ones_lie_alike(
-      x,
-      y,
-      value.low(k) * scale.a_factor,
-      value.high(k) * scale.a_factor,
-      t.is_strict,
-    )
-  }
+  verdict.judge(value, @expected[column], @known[column], @groups)
 }
 
 // Returns the most that the value is sure to miss a result by, in lanes that `judge` says it
-// misses. Where the value is exact, so is its miss. `rows` are those that were loaded.
+// misses. Where the value is exact, so is its miss. `rows` are those that were loaded, in case
+// their results are too long for lanes.
 pub fn Block.least_worst_miss(
   self,
   samples: Samples,
@@ -267,32 +182,10 @@ pub fn Block.least_worst_miss(
   value: Span,
   missed: Mask,
 ) -> Number {
-  expected = @expected[column]
-  if expected.top == 0 and span.common_scale(value, expected) is some(scale) {
-    var worst = 0
-    lanes.for_each_in(missed, k => {
-      wanted = expected.low(k) * scale.b_factor
-      worst = max(
-        worst,
-        max(value.low(k) * scale.a_factor - wanted, wanted - value.high(k) * scale.a_factor),
-      )
+  verdict.worst_miss_in_lanes(value, @expected[column], missed)
+    else verdict.worst_miss_on_numbers(value, missed, k => {
+      samples.results_of(rows[k])[column] else panic("only a known result can be missed")
     })
-
-    return span.number_on_scale(worst, scale.places, scale.divisor)
-  }
-
-  var worst = Number.whole(0)
-  lanes.for_each_in(missed, k => {
-    wanted = samples.results_of(rows[k])[column] else panic("only a known result can be missed")
-    for miss in [
-      value.number(value.low(k)).minus(wanted),
-      wanted.minus(value.number(value.high(k))),
-    ] {
-      if miss.compare(worst) > 0 { worst = miss }
-    }
-  })
-
-  worst
 }
 
 // Bounds each step from `first_stage` on, for all of the family's candidates at once.

@@ -50,7 +50,7 @@ inline fn load_packed(
     places = max(places, packed.places)
   }
 
-  out.top = 0
+  out.top = 0  // Only the low ends are filled in, and they serve as the high ones too.
   out.describe(places, 1, 0, 0)
   for Run { page, end } in runs {
     :packed(packed) = samples.pages[page].columns[column] else panic("these pages are packed")
@@ -94,7 +94,7 @@ inline fn add_cells(
   index: fn(Size) -> Size,
 ) -> Bool {
   spec before = old out
-  spec is_column = before.top == 0 and before.divisor == 1 and not before.is_constant
+  spec is_column = before.has_same_ends() and before.divisor == 1 and not before.is_constant
   claim every cell: Cell {
     if result
         and is_column
@@ -144,7 +144,7 @@ inline fn add_cells(
 }
 
 proof fn cell_is_held(out: Span, cell: Cell, stored: Int, places: Int, size: Int, factor: Int) {
-  require out.top == 0,
+  require out.has_same_ends(),
     out.divisor == 1,
     not out.is_constant,
     out.low(cell.lane) == stored *% factor

@@ -137,7 +137,7 @@ inline fn Division.mark(self, value: Span, edit all_floors: Lanes, groups: Group
     marks.past_half = with_group(marks.past_half, group, group_bits(k => rests[k] > half))
     marks.tied = with_group(marks.tied, group, group_bits(k => rests[k] +% rests[k] == divisor))
     marks.negative = with_group(marks.negative, group, group_bits(k => floors[k] < 0))
-    if value.top != 0 {
+    if not value.has_same_ends() {
       marks.crossing =
         with_group(marks.crossing, group, crossing_bits(value, group, rests, divisor))
     }

@@ -100,6 +100,10 @@ pub inline fn Span.low(self, lane: Lane) -> Int { @ends[0][lane] }
 
 pub inline fn Span.high(self, lane: Lane) -> Int { @ends[@top][lane] }
 
+// Says that each lane's two ends are the same, so that every lane is exact unless it's lost. They
+// may happen to be the same when this is false, too.
+pub inline fn Span.has_same_ends(self) -> Bool { @top == 0 }
+
 // Returns the number that these units stand for.
 pub fn Span.number(self, units: Int) -> Number { number_on_scale(units, @places, @divisor) }
 
@@ -127,7 +131,7 @@ pub fn number_on_scale(units: Int, places: Int, divisor: Factor) -> Number {
 pub inline fn Span.inexact(self, groups: Groups) -> Mask {
   claim every k in 0..8 * groups { is_in(result, k) == (is_in(@lost, k) or @low(k) != @high(k)) }
 
-  if @top == 0 { @lost } else { @lost | mask_where(groups, k => @ends[0][k] != @ends[1][k]) }
+  if @has_same_ends() { @lost } else { @lost | mask_where(groups, k => @ends[0][k] != @ends[1][k]) }
 }
 
 inline fn Span.is_never_negative(self, groups: Groups) -> Bool {
@@ -248,7 +252,7 @@ pub simd fn Span.enclose(edit self, groups: Groups) {
   }
 
   simd512.enable()
-  if @top == 0 { return }
+  if @has_same_ends() { return }
   size = Magnitude.of(@size + 1) else return @lose()
   for k in 0..8 * groups {
     invariant every j in 0..lane_count {

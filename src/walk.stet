@@ -138,7 +138,8 @@ inline fn Walk.push_members(edit self, stage: Stage, family: [Modes]) {
     var modes = family[choice]
     if modes == 0 { continue }
     grain = if stage.is_needed { @block.grains[choice] } else { none }
-    if grain is some(Grain { unit, .. }) and not (value.top == 0 and cut.is_multiple(value, unit)) {
+    if grain is some(Grain { unit, .. })
+        and not (value.has_same_ends() and cut.is_multiple(value, unit)) {
       edit found = @cuts[choice]
       if not @is_current[choice] {
         @is_current[choice] = true
@@ -146,7 +147,7 @@ inline fn Walk.push_members(edit self, stage: Stage, family: [Modes]) {
         @unsure |= found.unsure & @block.live
         if stage.column is some(column) and @block.known[column] != 0 {
           expected = @block.expected[column]
-          @matches[choice] = if expected.top == 0 {
+          @matches[choice] = if expected.has_same_ends() {
             found.matches(expected, @block.groups)
           } else {
             none
