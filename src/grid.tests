@@ -1,9 +1,11 @@
 import ./formula
 import ./plain { value_of }
+import ./sample_reader
 
 // Reads rows of a note, an input and a result.
 fn page_of(text: Str) -> Page? {
-  layout = samples.read_rows("note,x,y", formula.parse("y = x"), ["note"])
+  options = sample_reader.Options { ignored: ["note"] }
+  layout = sample_reader.read_rows("note,x,y", formula.parse("y = x"), options)
   zeros = List.filled(margin, u8(0))
   read(concat([zeros, text, zeros]), layout)
 }

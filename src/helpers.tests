@@ -7,6 +7,7 @@ import ./plain
 import ./plan { Plan }
 import ./ranking { Fit }
 import ./rounding { Mode }
+import ./sample_reader
 import ./samples { Samples }
 import ./suggestion { Suggestion }
 import ./value { Value }
@@ -14,7 +15,7 @@ import ./value { Value }
 // Reads a formula and its samples, as the command would with `--by` this column or without it.
 pub fn load(formula_text: Str, csv: Str, account_column: Text? = none) -> (Plan, Samples) {
   parsed = formula.parse(formula_text, account_column is not none)
-  rows = samples.parse(csv, parsed, [], account_column)
+  rows = sample_reader.parse(csv, parsed, sample_reader.Options { account_column })
   (Plan.new(parsed, rows.result_columns), rows)
 }
 

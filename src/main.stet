@@ -14,6 +14,7 @@ import ./pieces
 import ./plan { Plan }
 import ./ranking { Fit }
 import ./report { Report }
+import ./sample_reader
 import ./samples { Samples }
 import ./solve
 import ./suggest
@@ -65,7 +66,13 @@ fn read_text(file: cli.File) -> Text {
 
 fn read_whole(options: Options, parsed: Formula) -> Samples {
   text = read_text(options.samples)
-  samples.parse(text, parsed, options.ignore, options.account_column, options.ditto) catch e {
+  reading = sample_reader.Options {
+    ignored: options.ignore,
+    account_column: options.account_column,
+    has_ditto: options.ditto,
+  }
+
+  sample_reader.parse(text, parsed, reading) catch e {
     fail BadInput { message: "{options.samples.text()}:{e.line}: {e.message}" }
   }
 }

@@ -6,6 +6,7 @@ import cores
 import io
 import ./formula { Formula }
 import ./grid
+import ./sample_reader
 import ./samples { Page, Samples }
 
 const usual_piece_size = 128 << 10
@@ -19,7 +20,7 @@ data Source {
   header: Str,
   layout: read Samples,
   formula: read Formula,
-  ignored: [Text],
+  options: sample_reader.Options,
 }
 
 // The pages' lines are numbered as if the piece came just after the header.
@@ -50,9 +51,10 @@ fn read_file(file: io.File, formula: Formula, ignored: [Text], piece_size: Size)
   size = file.size()
   first_line = file.read_exact(0, line_end(file, size, 0)) else fail Unreadable {}
   header = first_line.utf8() else fail Unreadable {}
-  layout = samples.read_rows(header, formula, ignored)
+  options = sample_reader.Options { ignored }
+  layout = sample_reader.read_rows(header, formula, options)
   var all = copy layout, lines_before = 0
-  source = Source { file, size, header, layout, formula, ignored }
+  source = Source { file, size, header, layout, formula, options }
   starts =
     List.filled_by((size - header.size).ceil_div(piece_size), i => header.size + i * piece_size)
   for piece in take cores.map(
@@ -92,6 +94,6 @@ fn Source.read_piece(self, from: Size, to: Size) -> Piece {
   }
 
   text = padded[grid.margin..text_end].utf8() else fail Unreadable {}
-  pages = samples.read_rows("{@header}{text}", @formula, @ignored).pages
+  pages = sample_reader.read_rows("{@header}{text}", @formula, @options).pages
   Piece { pages, line_count: text.count("\n") }
 }

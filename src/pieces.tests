@@ -20,7 +20,8 @@ fn both_ways(text: Str, piece_size: Size) -> (Text?, Text?) {
   parsed = formula.parse("net = price * count\ntotal = net * 1.2")
   io.save("s", text)
   in_pieces = read("s", parsed, ["note"], piece_size).map(rows => describe(rows))
-  whole = samples.parse(text, parsed, ["note"]) catch _ { return (in_pieces, none) }
+  options = sample_reader.Options { ignored: ["note"] }
+  whole = sample_reader.parse(text, parsed, options) catch _ { return (in_pieces, none) }
   (in_pieces, describe(whole))
 }
 

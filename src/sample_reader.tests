@@ -1,4 +1,5 @@
 import random
+import ./number { Number }
 
 fn invoice() -> Formula { formula.parse("net = price * count\ntotal = net * 1.2") }
 
@@ -13,7 +14,8 @@ test "columns are found by name, and a blank result is unknown" {
 }
 
 test "an ignored column may hold anything" {
-  samples = parse("id,price,count,net,total\nA-1,1,2,n/a,3", invoice(), ["id", "net"])
+  samples =
+    parse("id,price,count,net,total\nA-1,1,2,n/a,3", invoice(), Options { ignored: ["id", "net"] })
   expect samples.result_columns.map(column => column.index) == [1]
 }
 
@@ -77,13 +79,19 @@ test "with a stray quote on any lines, the file is refused or all of its results
 
     text = lines.join(["\n", "\r\n"][rng.below(2)])
     column: Text? = if rng.chance(0.5) { "id" } else { none }
-    samples = parse(text, invoice(), ["id", "note"], column, rng.chance(0.5)) catch _ { continue }
+    options = Options {
+      ignored: ["id", "note"],
+      account_column: column,
+      has_ditto: rng.chance(0.5),
+    }
+
+    samples = parse(text, invoice(), options) catch _ { continue }
     expect samples.result_count() == row_count
   }
 }
 
 fn stray_quote_in(text: Str, steps: Str = "y = x") -> Int? {
-  _ = parse(text, formula.parse(steps), [""]) catch Mistake(e) {
+  _ = parse(text, formula.parse(steps), Options { ignored: [""] }) catch Mistake(e) {
     expect e.message.contains("a stray or a ditto mark")
     return e.line
   }
@@ -118,8 +126,13 @@ test "a stray quote is named in a header, a blank row, a number or a row of the 
   expect stray_quote_in("x,y\n1,1\n\",2\n3,\"\n") == 3
 }
 
+fn by_id_with_ditto() -> Options { Options { account_column: "id", has_ditto: true } }
+
 fn accounts_in(text: Str, column: Text = "id") -> Text {
-  samples = parse(text, invoice(), [], column) catch Mistake(e) { return "{e.line}: {e.message}" }
+  samples = parse(text, invoice(), Options { account_column: column }) catch Mistake(e) {
+    return "{e.line}: {e.message}"
+  }
+
   "{samples.accounts}"
 }
 
@@ -145,15 +158,22 @@ test "whatever makes a cell blank is dropped from around a name, and counts insi
       "é{space}é",
     ]
     text = "id,price,count,total\n{names.map(name => "\"{name}\",1,1,1\n").join("")}"
-    expect parse(text, invoice(), [], "id", has_ditto).accounts == [[0, 1, 2, 3], [4], [5]]
+    expect parse(text, invoice(), Options { account_column: "id", has_ditto }).accounts
+      == [[0, 1, 2, 3], [4], [5]]
   }
+}
+
+test "only ASCII spaces are dropped from around a number or a column's name" {
+  (space, is_dropped) = each((" ", true), ("\t", true), ("\u{a0}", false), ("\u{200b}", false))
+  expect (mistake_in("price,count,total\n1{space},2,3") == "none") == is_dropped
+  expect (mistake_in("price,{space}count,total\n1,2,3") == "none") == is_dropped
 }
 
 test "an account cell of any such spaces is blank" {
   for space in all_spaces() {
     text = "id,price,count,total\nA,1,1,1\n\"{space} {space}\",1,1,1\n"
     expect accounts_in(text) == "3: id is blank, so this row has no account"
-    expect parse(text, invoice(), [], "id", has_ditto: true).accounts == [[0, 1]]
+    expect parse(text, invoice(), by_id_with_ditto()).accounts == [[0, 1]]
   }
 }
 
@@ -176,9 +196,8 @@ test "the accounts' column has to be there, and can't be an input or a step" {
 
 // Gives each row's line, inputs and total, as they're read with --ditto.
 fn repeated(text: Str, column: Text? = none) -> Text {
-  samples = parse(text, invoice(), ["note"], column, has_ditto: true) catch Mistake(e) {
-    return "{e.line}: {e.message}"
-  }
+  options = Options { ignored: ["note"], account_column: column, has_ditto: true }
+  samples = parse(text, invoice(), options) catch Mistake(e) { return "{e.line}: {e.message}" }
 
   List
     .filled_by(samples.row_count(), row => {
@@ -224,7 +243,7 @@ test "any kind of blank continues the account of the row above, even one that wa
   blank = each("", "  ", "\t", `""`, "\u{a0}")
   header = "id,price,count,total"
   text = "{header}\nA,1,2,3\nB,4,5,\n{blank},,6,\nA,,,\n,,,\n{blank},7,,\n"
-  expect parse(text, invoice(), [], "id", has_ditto: true).accounts == [[0, 3, 4], [1, 2]]
+  expect parse(text, invoice(), by_id_with_ditto()).accounts == [[0, 3, 4], [1, 2]]
   expect repeated(text, "id") == "2: 1 2 3; 3: 4 5 ?; 4: 4 6 ?; 5: 1 2 ?; 7: 7 2 ?"
   expect repeated("{header}\n,,,\n{blank},1,2,3\n", "id")
     == "3: id is blank, so this row has no account"
@@ -232,6 +251,6 @@ test "any kind of blank continues the account of the row above, even one that wa
 
 test "a blank account continues across pages" {
   text = "id,price,count,total\nA,1,1,1\nB,2,2,\n{",,,3\n".repeat(rows_per_page)}"
-  accounts = parse(text, invoice(), [], "id", has_ditto: true).accounts
+  accounts = parse(text, invoice(), by_id_with_ditto()).accounts
   expect accounts.map(rows => rows.size) == [1, rows_per_page + 1]
 }
