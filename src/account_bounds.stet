@@ -88,7 +88,7 @@ fn passes_for(plan: Plan) -> List<Pass>? {
     if nodes[slot] is :last(running) { some((Slot(slot), running)) } else { none }
   })
 
-  if sums.size > max_sums or plan.stages.size > engine.max_steps { return none }
+  if sums.size > max_sums or plan.stages.size > engine.max_steps_in_lanes { return none }
   var passes = List<Pass>()
   for index in 0..=sums.size {
     sum = sums.get(index)

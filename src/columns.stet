@@ -51,7 +51,7 @@ inline fn load_packed(
   }
 
   out.top = 0  // Only the low ends are filled in, and they serve as the high ones too.
-  out.describe(places, 1, 0, 0)
+  out.set_scale(places, 1, 0, 0)
   for Run { page, end } in runs {
     :packed(packed) = samples.pages[page].columns[column] else panic("these pages are packed")
     first_row = samples.starts[page]

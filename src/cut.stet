@@ -123,7 +123,7 @@ data Marks {
 }
 
 inline fn Division.mark(self, value: Span, edit all_floors: Lanes, groups: Groups) -> Marks {
-  claim every k in 0..8 * groups { result.describe(k, self, value, all_floors[k]) }
+  claim every k in 0..8 * groups { result.are_right(k, self, value, all_floors[k]) }
 
   (divisor, half) = (@divisor.value, @divisor.value / 2)
   var marks = Marks {}
@@ -142,11 +142,13 @@ inline fn Division.mark(self, value: Span, edit all_floors: Lanes, groups: Group
         with_group(marks.crossing, group, crossing_bits(value, group, rests, divisor))
     }
 
-    prove every k in 0..8 * group { marks.describe(k, self, value, all_floors[k]) } by {
-      unfold earlier.describe(k, self, value, earlier_floors[k])
+    prove every k in 0..8 * group { marks.are_right(k, self, value, all_floors[k]) } by {
+      unfold earlier.are_right(k, self, value, earlier_floors[k])
     }
 
-    prove every k in 8 * group..8 * group + 8 { marks.describe(k, self, value, all_floors[k]) } by {
+    prove every k in 8 * group..8 * group + 8 {
+      marks.are_right(k, self, value, all_floors[k])
+    } by {
       prove @gives(value.low(k), floors[k - 8 * group], rests[k - 8 * group])
       unfold @gives(value.low(k), floors[k - 8 * group], rests[k - 8 * group])
     }
@@ -331,7 +333,7 @@ pub simd fn Cut.round(self, rising: Mask, edit out: Span, groups: Groups) {
   }
 
   out.top = 0
-  out.describe(@unit.places, 1, @size, @unsure)
+  out.set_scale(@unit.places, 1, @size, @unsure)
 }
 
 inline fn store_multiples(edit out: Lanes, group: Int, counts: [Int; 8], unit: Int) {
@@ -410,7 +412,7 @@ pub simd fn bound(value: Span, unit: Trimmed, modes: Modes, edit out: Span, grou
   division.lean_all(value.ends[0], lowest, unit.units, edit out.ends[0], groups)
   division.lean_all(value.ends[value.top], highest, unit.units, edit out.ends[1], groups)
   out.top = Int(lanes.mask_where(groups, k => out.ends[0][k] != out.ends[1][k]) != 0)
-  out.describe(unit.places, 1, division.size, value.lost)
+  out.set_scale(unit.places, 1, division.size, value.lost)
   prove every r: Rounding {
     if nearest_works()
         and r.lane < 8 * groups

@@ -184,8 +184,6 @@ pub fn format_exact(number: Number, min_places: Size = 0) -> Text {
   format(number, min_places, number.to_long().scale.magnitude.bit_length())
 }
 
-pub fn Written.text(self) -> Text { format(@number, @places, @places) }
-
 const usual_extra_places = 10
 
 // Writes numbers that all differ, with enough places that no two look the same.

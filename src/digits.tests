@@ -2,6 +2,8 @@ import ./plain { fraction, value_of }
 
 fn read(text: Str) -> Number { (parse(text) else panic("{text} isn't a number")).number }
 
+fn Written.text(self) -> Text { format(@number, @places, @places) }
+
 fn ratio(top: Int, bottom: Int) -> Number {
   Number.whole(top).times(Number.whole(bottom).reciprocal() else panic("a zero denominator"))
 }

@@ -19,7 +19,7 @@ pub type Engine { pub walk: Walk, replay: Replay }
 // The search for the closest mostly needs to know that a row is missed, which bounds can show
 // though they don't settle it. So there, as many as half of the rows may have only bounds.
 pub fn Engine.new(plan: Plan, samples: Samples, is_for_closest: Bool = false) -> Engine? {
-  if plan.stages.size > max_steps { return none }
+  if plan.stages.size > max_steps_in_lanes { return none }
   var walk = Walk.new(try Block.new(plan)), rng = random.new(0)
   var tried = 0, unsure = 0, lost = 0
   all = family.every_candidate(plan.formula)
@@ -50,7 +50,7 @@ fn lost_rows(plan: Plan, edit block: Block, candidate: [Modes]) -> Mask {
 
 // A Walk takes more stack and memory for each step than a Replay, so longer formulas are left to
 // that.
-pub const max_steps = 10_000
+pub const max_steps_in_lanes = 10_000
 
 const trial_candidates = 8
 const trial_blocks = 4

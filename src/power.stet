@@ -589,7 +589,7 @@ inline fn Span.set_between(
   scale = tens[places]
   proof tens_are_powers(places)
   @top = 1
-  @describe(places, 1, (most + 2) * scale, lost)
+  @set_scale(places, 1, (most + 2) * scale, lost)
   for group in 0..groups {
     invariant every k in 0..8 * group {
       is_low_end(@ends[0][k], lane_of(lows, k), scale)

@@ -76,10 +76,6 @@ pub data Row {
 // `failures` includes this row.
 pub data Part { family: [Modes], values: [Value], failures: Size }
 
-pub fn Part.answers(self, plan: Plan) -> List<Value> {
-  plan.result_slots.map(slot => @values[slot])
-}
-
 // The modes of one choice that give this value.
 data Piece { value: Value, choice: Size, modes: Modes }
 

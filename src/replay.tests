@@ -2,6 +2,8 @@ import random { Rng }
 import ./digits
 import ./helpers { load }
 
+fn Part.answers(self, plan: Plan) -> List<Value> { plan.result_slots.map(slot => @values[slot]) }
+
 // Replays the first row under every candidate, and describes each part in a line.
 fn parts(formula_text: Str, csv: Str, max_failures: Size) -> List<Text> {
   (plan, rows) = load(formula_text, csv)

@@ -142,11 +142,12 @@ pub fn Span.lose(edit self) {
   claim @lost == u64.max_value()
   claim every lane: Lane, x: Ratio, is_strict: Bool { @holds(lane, x, is_strict) }
 
-  @describe(0, 1, 0, u64.max_value())
+  @set_scale(0, 1, 0, u64.max_value())
   @top = 0
 }
 
-pub inline fn Span.describe(edit self, places: Int, divisor: Factor, size: Magnitude, lost: Mask) {
+// Says how the ends are to be read, and leaves them as they are.
+pub inline fn Span.set_scale(edit self, places: Int, divisor: Factor, size: Magnitude, lost: Mask) {
   (@places, @divisor, @size, @lost, @is_constant) = (places, divisor, size, lost, false)
 }
 
@@ -185,7 +186,7 @@ pub inline fn Span.set_copy(edit self, a: Span, groups: Groups) {
   fill(edit @ends[0], groups, k => a.ends[0][k])
   if a.top == 1 { fill(edit @ends[1], groups, k => a.ends[1][k]) }
   @top = a.top
-  @describe(a.places, a.divisor, a.size, a.lost)
+  @set_scale(a.places, a.divisor, a.size, a.lost)
 }
 
 // Loses the other lanes, and brings `size` down to what these hold. Each operation only adds to the
@@ -225,7 +226,7 @@ pub fn Span.widen(edit self, units: Magnitude, groups: Groups) {
   }
 
   @top = 1
-  @describe(@places, @divisor, size, @lost)
+  @set_scale(@places, @divisor, size, @lost)
   prove every t: Trial {
     if t.lane < 8 * groups
         and before.holds(t.lane, t.x, false)
@@ -264,7 +265,7 @@ pub simd fn Span.enclose(edit self, groups: Groups) {
     (@ends[0][k], @ends[1][k]) = (@ends[0][k] -% slack, @ends[1][k] +% slack)
   }
 
-  @describe(@places, @divisor, size, @lost)
+  @set_scale(@places, @divisor, size, @lost)
 }
 
 // Returns wider bounds, with at least one digit fewer.
@@ -282,7 +283,7 @@ pub simd fn Span.shortened(self, groups: Groups) -> Span {
   dropped = max(excess, 1)
   divisor = Divisor.new(tens[dropped])
   var short = Span { top: 1 }
-  short.describe(@places - dropped, @divisor, @size / divisor.value + 1, @lost)
+  short.set_scale(@places - dropped, @divisor, @size / divisor.value + 1, @lost)
   fill_pair(
     edit short.ends,
     groups,
@@ -462,7 +463,7 @@ inline fn Span.set_sum(
   }
 
   @top = max(a.top, b.top)
-  @describe(scale.places, scale.divisor, scale.size, a.lost | b.lost)
+  @set_scale(scale.places, scale.divisor, scale.size, a.lost | b.lost)
   fill(edit @ends[0], groups, k => a.low(k) *% x +% b.ends[first][k] *% y)
   if @top == 1 {
     fill(edit @ends[1], groups, k => a.high(k) *% x +% b.ends[second][k] *% y)
@@ -492,9 +493,9 @@ inline fn Span.set_compared(
   (x, y) = (scale.a_factor, scale.b_factor)
   @top = max(a.top, b.top)
   if operator is :min | :max {
-    @describe(scale.places, scale.divisor, scale.size, a.lost | b.lost)
+    @set_scale(scale.places, scale.divisor, scale.size, a.lost | b.lost)
   } else {
-    @describe(0, 1, 1, a.lost | b.lost)
+    @set_scale(0, 1, 1, a.lost | b.lost)
   }
 
   fill_pair(edit @ends, groups, k => {
@@ -578,7 +579,7 @@ pub simd fn Span.set_choice(edit self, condition: Span, a: Span, b: Span, groups
   may_hold = mask_where(groups, k => condition.high(k) != 0)
   may_fail = mask_where(groups, k => condition.low(k) == 0)
   @top = max(condition.top, max(a.top, b.top))
-  @describe(
+  @set_scale(
     scale.places,
     scale.divisor,
     scale.size,
@@ -657,7 +658,7 @@ simd fn Span.set_product(edit self, a: Span, b: Span, groups: Groups) {
   places = a.places + b.places
   if places.abs() > max_places { return @lose() }
   if size <= max_size {
-    @describe(places, divisor, Int(size), lost)
+    @set_scale(places, divisor, Int(size), lost)
     if a.top + b.top != 0 {
       @set_by_corners(a, b, 0, groups, (x, y) => (x *% y, x *% y))
     } else {
@@ -681,7 +682,7 @@ simd fn Span.set_product(edit self, a: Span, b: Span, groups: Groups) {
   }
 
   shift = Divisor.new(power)
-  @describe(places - dropped, divisor, Int(quotient_size(size, power)), lost)
+  @set_scale(places - dropped, divisor, Int(quotient_size(size, power)), lost)
   @set_by_corners(a, b, 0, groups, (x, y) => shift.bracket(x, y))
   prove every t: Trial {
     if t.is_held(a, b, groups) { @holds_product(t) }
@@ -707,7 +708,7 @@ simd fn Span.set_quotient(edit self, a: Span, b: Span, groups: Groups) {
   if (a.places - b.places).abs() > max_places { return @lose() }
   if b.is_constant and b.low(0) > 0 and lane_product(a.divisor, b.low(0)) is some(divisor) {
     @set_copy(a, groups)
-    @describe(a.places - b.places, divisor, a.size, a.lost | b.lost)
+    @set_scale(a.places - b.places, divisor, a.size, a.lost | b.lost)
     prove every t: Trial {
       if t.is_held(a, b, groups) { @holds_quotient(t) }
     } by {
@@ -721,7 +722,7 @@ simd fn Span.set_quotient(edit self, a: Span, b: Span, groups: Groups) {
   if lost == u64.max_value() { return @lose() }
   least = b.least_gap(lost, groups)
   scale = quotient_scale(a, b, least) else return @set_quotient(a.shortened(groups), b, groups)
-  @describe(scale.places, a.divisor, scale.size, lost)
+  @set_scale(scale.places, a.divisor, scale.size, lost)
   @set_by_corners(a, b, 1, groups, (x, y) => scale.bracket(x, y))
   prove every t: Trial {
     if t.is_held(a, b, groups) { @holds_quotient(t) }

@@ -92,7 +92,7 @@ test "a power holds the exact answer" (seed: Int) {
   var base = any_sample(edit rng, groups)
   if rng.chance(0.7) {
     // These are near 1, so that high powers of them fit.
-    base.span.describe(12, 3, 4 * tens[12], 0)
+    base.span.set_scale(12, 3, 4 * tens[12], 0)
     for lane in 0..8 * groups {
       low = 3 * 10.pow(12) + rng.below(10.pow(11)) - 10.pow(10)
       (base.span.ends[0][lane], base.span.ends[1][lane]) = (low, low + 2)

@@ -32,7 +32,7 @@ pub fn any_sample(edit rng: Rng, groups: Groups, is_strict: Bool = true) -> Samp
   size = 1 << [4, 11, 31, 1 + rng.below(58) + 3, 49, 50, 60, 61][rng.below(8)]
   var span = Span { ..rubbish(edit rng), top: Int(rng.chance(0.4)) }, numbers = List<Number>()
   lost = if rng.chance(0.2) { rng.next() & rng.next() & rng.next() } else { 0 }
-  span.describe(rng.below(18) - 2, [1, 1, 3, 365][rng.below(4)], size, lost)
+  span.set_scale(rng.below(18) - 2, [1, 1, 3, 365][rng.below(4)], size, lost)
   is_signed = rng.chance(0.4)
   for lane in 0..8 * groups {
     units = any_units(edit rng, size - 7)

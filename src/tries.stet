@@ -60,7 +60,7 @@ pub fn Tries.inputs(self, lane: Size) -> List<Number> {
 fn Tries.load(self, plan: Plan, edit walk: Walk) {
   walk.block.load_unchecked(plan, @count, (i, edit out) => {
     out.ends[0] = @units[i]
-    out.describe(@domains[i].places, 1, @domains[i].size(), 0)
+    out.set_scale(@domains[i].places, 1, @domains[i].size(), 0)
   })
 }
 

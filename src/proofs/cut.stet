@@ -32,7 +32,7 @@ spec fn Marks.lack(self, lane: Lane) -> Bool {
     and not is_in(@crossing, lane)
 }
 
-spec fn Marks.describe(self, lane: Lane, division: Division, value: Span, floor: Int) -> Bool {
+spec fn Marks.are_right(self, lane: Lane, division: Division, value: Span, floor: Int) -> Bool {
   opaque
   divisor = division.divisor.value
   rest = value.low(lane) * division.factor - floor * divisor
@@ -125,7 +125,7 @@ proof fn lane_is_located(
     value.holds(lane, x, true),
     division.serves(value, found.unit),
     found.size == division.size
-  require marks.describe(lane, division, value, floor)
+  require marks.are_right(lane, division, value, floor)
   require is_in(found.unsure, lane)
     == (is_in(value.lost, lane)
       or if division.factor == 1 { is_in(marks.crossing, lane) } else { is_inexact })
@@ -143,7 +143,7 @@ proof fn lane_is_located(
 
   if is_in(found.unsure, lane) { return }
   unfold value.holds(lane, x, true)
-  unfold marks.describe(lane, division, value, floor)
+  unfold marks.are_right(lane, division, value, floor)
   floor_fits(division, value, found.unit, value.low(lane), floor)
   (units, divisor) = (value.units(x), division.divisor.value)
   quotient = units.scaled(division.factor, divisor)
