@@ -40,10 +40,57 @@ simd fn Span.set_power(edit self, base: Span, exponent: Span, groups: Groups) {
   simd512.enable()
   scale = base.as_fraction() else return @lose()
   var counts = [0; lane_count]
+  unusable = base.lost
+    | exponent.whole_numbers(edit counts, groups)
+    | mask_where(groups, k => base.low(k) <= 0)
+  @bound_power(base, scale, counts, unusable, groups)
+  @settle_ones(base, scale, counts, groups)
+  @settle_short_powers(base, scale, counts, groups)
+  prove every t: Trial {
+    if t.is_held(base, exponent, groups) { @holds_power(t) }
+  } by {
+    if not is_in(@lost, t.lane) { prove t.is_power(base, counts, groups) }
+  }
+}
+
+// The base holds `x`, and `y` is the lane's count.
+spec fn Trial.is_power(self, base: Span, counts: Lanes, groups: Groups) -> Bool {
+  nearest_works()
+    and @lane < 8 * groups
+    and base.holds(@lane, @x, @is_strict)
+    and @y.equals(ratio.whole(counts[@lane]))
+}
+
+// Each lane has a usable count, and a positive base unless it's skipped.
+spec fn can_raise(base: Span, counts: Lanes, skipped: Mask, groups: Groups) -> Bool {
+  base.lost & ~skipped == 0 and every k in 0..8 * groups {
+    is_within(counts[k], max_exponent) and (is_in(skipped, k) or base.low(k) > 0)
+  }
+}
+
+// The span has two ends, and is a count of some decimal place with room for 1.
+spec fn Span.has_power_scale(self) -> Bool {
+  @divisor == 1 and @top == 1 and not @is_constant and 0 <= @places <= 18 and tens[@places] <= @size
+}
+
+// Gives each lane two ends that its power lies strictly between.
+inline fn Span.bound_power(
+  edit self,
+  base: Span,
+  scale: FractionScale,
+  counts: Lanes,
+  unusable: Mask,
+  groups: Groups,
+) {
+  proved require scale.serves(base), can_raise(base, counts, unusable, groups)
+  claim @loses(unusable) and @has_power_scale()
+  claim every t: Trial {
+    if t.is_power(base, counts, groups) { @holds_power(t) }
+  }
+
   var powers = [[zero; 8]; 2]
   var bases = [zero; 8]
   var overflows = [[u64(0); 8]; 8]
-  unusable = exponent.whole_numbers(edit counts, groups) | mask_where(groups, k => base.low(k) <= 0)
   for end in 0..base.top + 1 {
     invariant every done in 0..end, k in 0..8 * groups {
       is_raised(
@@ -62,27 +109,15 @@ simd fn Span.set_power(edit self, base: Span, exponent: Span, groups: Groups) {
     raise(edit powers[end], bases, counts, edit overflows, groups, proof_only(given))
   }
 
-  lost = base.lost | unusable | overflowed(overflows, groups)
+  lost = unusable | overflowed(overflows, groups)
   @set_between(powers[0], powers[base.top], counts, lost, groups)
-
-  // A rate of zero, or a term of zero, is common enough to be worth an exact answer.
-  spec bounds = self
-  ones = mask_where(groups, k => {
-    (counts[k] == 0)
-      | ((base.low(k) *% scale.shift == scale.bottom)
-        & (base.high(k) *% scale.shift == scale.bottom))
-  })
-
-  @set_lanes(ones, tens[@places])
   prove every t: Trial {
-    if t.is_held(base, exponent, groups) { @holds_power(t) }
+    if t.is_power(base, counts, groups) { @holds_power(t) }
   } by {
     k = t.lane
     if not is_in(lost, k) {
-      prove t.y.equals(ratio.whole(counts[k]))
       power_holds(
         self,
-        bounds,
         base,
         scale,
         t,
@@ -93,17 +128,64 @@ simd fn Span.set_power(edit self, base: Span, exponent: Span, groups: Groups) {
       )
     }
   }
+}
 
-  // Bounds can't settle how a short decimal rounds, such as a year or two of growth. They leave it
-  // just between their ends.
-  var short = mask_where(groups, k => @high(k) -% @low(k) == 2) & ~base.inexact(groups) & ~lost
+// A rate of zero, or a term of zero, is common enough to be worth an exact answer.
+inline fn Span.settle_ones(
+  edit self,
+  base: Span,
+  scale: FractionScale,
+  counts: Lanes,
+  groups: Groups,
+) {
+  spec before = old self
+  proved require scale.serves(base), can_raise(base, counts, @lost, groups), @has_power_scale()
+  claim @lost == before.lost and @has_power_scale()
+  claim every t: Trial {
+    if t.is_power(base, counts, groups) and before.holds_power(t) { @holds_power(t) }
+  }
+
+  ones = mask_where(groups, k => {
+    (counts[k] == 0)
+      | ((base.low(k) *% scale.shift == scale.bottom)
+        & (base.high(k) *% scale.shift == scale.bottom))
+  })
+
+  @set_lanes(ones, tens[@places])
+  proof tens_are_powers(@places)
+  prove every t: Trial {
+    if t.is_power(base, counts, groups) and before.holds_power(t) { @holds_power(t) }
+  } by {
+    if is_in(ones, t.lane) and not is_in(@lost, t.lane) {
+      one_holds(self, base, scale, t, counts[t.lane])
+    }
+  }
+}
+
+// Bounds can't settle how a short decimal rounds, such as a year or two of growth. They leave it
+// just between their ends, so those lanes are worked out exactly.
+inline fn Span.settle_short_powers(
+  edit self,
+  base: Span,
+  scale: FractionScale,
+  counts: Lanes,
+  groups: Groups,
+) {
+  spec before = old self
+  proved require scale.serves(base), can_raise(base, counts, @lost, groups), @has_power_scale()
+  claim @lost == before.lost
+  claim every t: Trial {
+    if t.is_power(base, counts, groups) and before.holds_power(t) { @holds_power(t) }
+  }
+
+  var short = mask_where(groups, k => @high(k) -% @low(k) == 2) & ~base.inexact(groups) & ~@lost
   while short != 0 {
     invariant every k in 0..lane_count {
-      if is_in(short, k) { k < 8 * groups and base.is_exact(k) and not is_in(lost, k) }
+      if is_in(short, k) { k < 8 * groups and base.is_exact(k) and not is_in(@lost, k) }
     }
 
     invariant every t: Trial {
-      if t.is_held(base, exponent, groups) { @holds_power(t) }
+      if t.is_power(base, counts, groups) and before.holds_power(t) { @holds_power(t) }
     }
 
     k = lanes.first_in(short)
@@ -112,13 +194,9 @@ simd fn Span.set_power(edit self, base: Span, exponent: Span, groups: Groups) {
     if not 0 <= units <= @size { continue }
     (@ends[0][k], @ends[1][k]) = (units, units)
     prove every t: Trial {
-      if t.is_held(base, exponent, groups) { @holds_power(t) }
+      if t.is_power(base, counts, groups) and before.holds_power(t) { @holds_power(t) }
     } by {
-      if t.lane == k {
-        prove base.is_exact(k) and not is_in(unusable, k)
-        prove t.y.equals(ratio.whole(counts[k]))
-        short_power_holds(self, base, scale, t, counts[k])
-      }
+      if t.lane == k { short_power_holds(self, base, scale, t, counts[k]) }
     }
   }
 }
@@ -561,7 +639,7 @@ inline fn Span.set_between(
   lost: Mask,
   groups: Groups,
 ) {
-  claim @lost == lost and @divisor == 1 and @top == 1 and not @is_constant and 0 <= @places <= 18
+  claim @lost == lost and @has_power_scale()
   claim every k in 0..8 * groups {
     is_in(lost, k)
       or not is_within(counts[k], max_exponent)

@@ -336,7 +336,6 @@ proof fn exponent_is_whole(
 
 proof fn power_holds(
   out: Span,
-  bounds: Span,
   base: Span,
   scale: FractionScale,
   t: Trial,
@@ -347,8 +346,6 @@ proof fn power_holds(
 ) {
   spec (k, n) = (t.lane, count.abs())
   spec (least, most) = (scale.end_of(base, 0, count, k), scale.end_of(base, base.top, count, k))
-  spec is_one = count == 0
-    or (base.low(k) *% scale.shift == scale.bottom and base.high(k) *% scale.shift == scale.bottom)
 
   require nearest_works(),
     base.holds(k, t.x, t.is_strict),
@@ -358,18 +355,8 @@ proof fn power_holds(
   require t.y.equals(ratio.whole(count)), is_within(count, max_exponent), overflow < limb_base
   require is_raised(low, overflow, least, n),
     is_raised(high, overflow, most, n),
-    bounds.encloses(k, low, high, n)
-  require out.places == bounds.places,
-    out.places >= 0,
-    out.size == bounds.size,
-    out.divisor == 1,
-    not out.is_constant
-  require (out.low(k), out.high(k))
-    == if is_one {
-      (10.power(out.places), 10.power(out.places))
-    } else {
-      (bounds.low(k), bounds.high(k))
-    }
+    out.encloses(k, low, high, n)
+  require out.places >= 0, out.divisor == 1, not out.is_constant
 
   claim out.holds_power(t)
 
@@ -385,21 +372,38 @@ proof fn power_holds(
   ratio.powers_keep_order(x, last, n)
   (exact, units) = (x.power(n), 10.power(out.places))
   prove out.units(exact) == exact.scaled(units, 1)
-  if is_one {
-    prove exact.top == exact.bottom by {
-      if count != 0 { prove x.top == x.bottom }
-    }
-  } else {
-    is_below_high_end(last.power(n), value_of(high), Int(high.0), n, units, bounds.high(k))
-    (floor, ceiling) = (
-      Ratio { top: value_of(low), bottom: fixed_one },
-      Ratio { top: bounds.high(k), bottom: units },
-    )
-    ratio.order_is_transitive(floor, first.power(n), exact)
-    ratio.order_is_transitive(floor, exact, last.power(n))
-    ratio.order_is_transitive(floor, last.power(n), ratio.whole(Int(high.0) + 2))
-    ratio.order_is_transitive(Ratio { top: bounds.low(k), bottom: units }, floor, exact)
-    order_is_kept(bounds.low(k), bounds.high(k), exact.bottom)
+  is_below_high_end(last.power(n), value_of(high), Int(high.0), n, units, out.high(k))
+  (floor, ceiling) =
+    (Ratio { top: value_of(low), bottom: fixed_one }, Ratio { top: out.high(k), bottom: units })
+  ratio.order_is_transitive(floor, first.power(n), exact)
+  ratio.order_is_transitive(floor, exact, last.power(n))
+  ratio.order_is_transitive(floor, last.power(n), ratio.whole(Int(high.0) + 2))
+  ratio.order_is_transitive(Ratio { top: out.low(k), bottom: units }, floor, exact)
+  order_is_kept(out.low(k), out.high(k), exact.bottom)
+}
+
+proof fn one_holds(out: Span, base: Span, scale: FractionScale, t: Trial, count: Int) {
+  spec k = t.lane
+
+  require base.holds(k, t.x, t.is_strict),
+    not is_in(base.lost, k),
+    base.low(k) > 0,
+    scale.serves(base)
+  require t.y.equals(ratio.whole(count)), is_within(count, max_exponent)
+  require count == 0
+    or (base.low(k) *% scale.shift == scale.bottom and base.high(k) *% scale.shift == scale.bottom)
+  require out.places >= 0, out.divisor == 1, not out.is_constant
+  require out.low(k) == 10.power(out.places), out.high(k) == out.low(k), out.low(k) <= out.size
+
+  claim out.holds_power(t)
+
+  fraction_lies(base, k, t.x, t.is_strict, scale)
+  prove t.x.top > 0 and t.y.top % t.y.bottom == 0 and t.y.top / t.y.bottom == count
+  x = if count < 0 { t.x.inverse() } else { t.x }
+  exact = x.power(count.abs())
+  prove out.units(exact) == exact.scaled(10.power(out.places), 1)
+  prove exact.top == exact.bottom by {
+    if count != 0 { prove x.top == x.bottom }
   }
 }
 
