@@ -130,7 +130,6 @@ inline fn Division.mark(self, value: Span, edit all_floors: Lanes, groups: Group
   for group in 0..groups {
     invariant every k in 8 * group..lane_count { marks.lack(k) }
 
-    spec (earlier, earlier_floors) = (marks, all_floors)
     (floors, rests) = @of(value.ends[0], group)
     store(edit all_floors, group, floors)
     marks.between = with_group(marks.between, group, group_bits(k => rests[k] != 0))
@@ -142,15 +141,12 @@ inline fn Division.mark(self, value: Span, edit all_floors: Lanes, groups: Group
         with_group(marks.crossing, group, crossing_bits(value, group, rests, divisor))
     }
 
-    prove every k in 0..8 * group { marks.are_right(k, self, value, all_floors[k]) } by {
-      unfold earlier.are_right(k, self, value, earlier_floors[k])
-    }
+    prove every k in 0..8 * group { marks.are_right(k, self, value, all_floors[k]) }
 
     prove every k in 8 * group..8 * group + 8 {
       marks.are_right(k, self, value, all_floors[k])
     } by {
       prove @gives(value.low(k), floors[k - 8 * group], rests[k - 8 * group])
-      unfold @gives(value.low(k), floors[k - 8 * group], rests[k - 8 * group])
     }
   }
 

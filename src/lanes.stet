@@ -73,13 +73,6 @@ pub inline fn fill_pair(edit out: [Lanes; 2], groups: Groups, value: fn(Lane) ->
       (firsts[k], seconds[k]) = value(8 * group + k)
     }
 
-    prove every k in 8 * group..8 * group + 8 {
-      firsts[k - 8 * group] == value(k).0 and seconds[k - 8 * group] == value(k).1
-    } by {
-      j = k - 8 * group
-      prove (firsts[j], seconds[j]) == value(8 * group + j)
-    }
-
     store(edit out[0], group, firsts)
     store(edit out[1], group, seconds)
   }

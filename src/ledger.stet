@@ -337,7 +337,6 @@ proof fn step_is_rounded(
   claim agree(s.at(row, formula.steps[index].slot), rounded)
 
   step = formula.steps[index]
-  prove s.rows[row].rounds_step(formula, index) and s.rows[row].candidate == s.candidate
   pick = s.candidate.picks[index]
   precision = formula.choices[pick.choice].precision
   prove every other: Value {
@@ -449,12 +448,6 @@ proof fn sharing_keeps_all(
     Parts { family: whole, others },
     formula,
   )
-
-  prove every c: Candidate {
-    if are_separate(formula.steps) {
-      c.is_in(formula, whole) == (c.is_in(formula, kept) or c.is_in(formula, parted))
-    }
-  }
 }
 
 fn without_step(family: [Modes], step: Step) -> Family {

@@ -101,7 +101,6 @@ inline fn Span.bound_power(
       )
     }
 
-    spec earlier = overflows
     var fraction = [[0; lane_count]; 2]
     fill_pair(edit fraction, groups, k => scale.end_of(base, end, counts[k], k))
     spec given = fraction
@@ -152,7 +151,6 @@ inline fn Span.settle_ones(
   })
 
   @set_lanes(ones, tens[@places])
-  proof tens_are_powers(@places)
   prove every t: Trial {
     if t.is_power(base, counts, groups) and before.holds_power(t) { @holds_power(t) }
   } by {
@@ -180,10 +178,6 @@ inline fn Span.settle_short_powers(
 
   var short = mask_where(groups, k => @high(k) -% @low(k) == 2) & ~base.inexact(groups) & ~@lost
   while short != 0 {
-    invariant every k in 0..lane_count {
-      if is_in(short, k) { k < 8 * groups and base.is_exact(k) and not is_in(@lost, k) }
-    }
-
     invariant every t: Trial {
       if t.is_power(base, counts, groups) and before.holds_power(t) { @holds_power(t) }
     }
@@ -679,9 +673,6 @@ inline fn Span.set_between(
       invariant every j in 0..k { is_low_end(firsts[j], limbs_in(lows[group], j), scale) }
 
       firsts[k] = low_end(limbs_in(lows[group], k), scale)
-      proof {
-        unfold is_low_end(firsts[k], limbs_in(lows[group], k), scale)
-      }
     }
 
     for k in 0..8 {
@@ -691,17 +682,10 @@ inline fn Span.set_between(
 
       (x, count) = (limbs_in(highs[group], k), counts[8 * group + k])
       seconds[k] = high_end(x, scale, count)
-      proof { unfold is_high_end(seconds[k], x, scale, count) }
     }
 
     lanes.store(edit @ends[0], group, firsts)
     lanes.store(edit @ends[1], group, seconds)
-    prove every k in 8 * group..8 * group + 8 {
-      is_low_end(@ends[0][k], lane_of(lows, k), scale)
-        and is_high_end(@ends[1][k], lane_of(highs, k), scale, counts[k])
-    } by {
-      prove k / 8 == group and k == 8 * group + k % 8
-    }
   }
 
   prove every k in 0..8 * groups {

@@ -179,14 +179,8 @@ pub proof fn scales_divide(x: Ratio, y: Ratio, p: Int, d: Int, q: Int, e: Int) {
     .scaled(e, 1)
     .equals(x.times(y.inverse()).on_scale(p - q, d))
 
-  (units, inverse) = (x.on_scale(p, d), y.on_scale(q, e).inverse())
   scales_invert(y, q, e)
   scales_multiply(x, y.inverse(), p, d, -q, 1)
-  equals_is_transitive(
-    units.times(inverse).scaled(e, 1),
-    units.times(y.inverse().on_scale(-q, 1)),
-    x.times(y.inverse()).on_scale(p - q, d),
-  )
 }
 
 pub proof fn equal_factors(x: Ratio, y: Ratio, factor: Ratio) {
@@ -244,8 +238,6 @@ pub proof fn scale_keeps_order(x: Ratio, y: Ratio, places: Int, divisor: Int) {
 
   claim a.is_below(b) == x.is_below(y) and b.is_below(a) == y.is_below(x)
   claim a.equals(b) == x.equals(y)
-
-  unfold x.on_scale(places, divisor)
 }
 
 pub proof fn scale_keeps_sums(x: Ratio, y: Ratio, places: Int, divisor: Int) {

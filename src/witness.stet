@@ -205,7 +205,6 @@ fn Question.values_of(self, index: Size, values: [Value?]) -> List<Value?> {
         is_among(run.at(step.slot), found)
       }
     } by {
-      step_is_rounded(self, run, index)
       is_covered(
         found,
         exact,
@@ -218,14 +217,6 @@ fn Question.values_of(self, index: Size, values: [Value?]) -> List<Value?> {
   }
 
   found
-}
-
-proof fn step_is_rounded(question: Question, run: Run, index: Int) {
-  require 0 <= index < question.formula.steps.size
-  claim if question.fits(run) {
-    run.rounds_step(question.formula, index)
-      and run.candidate.picks[index].is_in(question.family, question.formula.steps[index])
-  }
 }
 
 spec fn covers(found: [Value?], exact: Value, precision: Precision, mode: Mode) -> Bool {

@@ -265,8 +265,6 @@ proof fn quotient_corner(scale: QuotientScale, x: Int, y: Int, x_size: Magnitude
 
   claim is_bracket(scale.bracket(x, y), sign * x * factor, sign * y)
   claim -scale.size <= scale.bracket(x, y).0 <= scale.bracket(x, y).1 <= scale.size
-
-  bracket_is_within(scale.bracket(x, y), sign * x * factor, sign * y, scale.size)
 }
 
 proof fn quotient_holds(

@@ -20,8 +20,6 @@ proof fn division_is_given(division: Division, units: Int, floor: Int, rest: Int
   }
 
   claim division.gives(units, floor, rest)
-
-  prove division.count * divisor <= limit * divisor
 }
 
 spec fn Marks.lack(self, lane: Lane) -> Bool {
@@ -106,8 +104,6 @@ proof fn floor_fits(division: Division, value: Span, unit: Trimmed, units: Int, 
   claim if 0 <= units * division.factor - floor * divisor < divisor {
     -division.size <= floor * unit.units and (floor + 1) * unit.units <= division.size
   }
-
-  order_is_kept(floor, division.count, divisor)
 }
 
 proof fn lane_is_located(
@@ -156,9 +152,6 @@ proof fn lane_is_located(
 
   division_counts_units(division, value, found.unit, x)
   equal_ones_share_a_spot(spot, quotient, in_units(x, found.unit), floor)
-  prove every mode: Mode {
-    rounds(mode, x, found.unit, found.count(lane, found.risings[Int(mode)]))
-  }
 }
 
 proof fn stays_in_its_half(x: Ratio, low: Int, high: Int, floor: Int, divisor: Int) {
@@ -303,7 +296,6 @@ proof fn rounding_is_bounded(
 
   claim out.holds(k, r.y, false)
 
-  unfold out.holds(k, r.y, false)
   if is_in(out.lost, k) { return }
   divisor = division.divisor.value
   (low, high) = (value.low(k) * division.factor, value.high(k) * division.factor)
@@ -326,7 +318,6 @@ proof fn rounding_is_bounded(
   )
   count_is_bounded(in_units(r.x, unit), r.mode, r.count, low, high, divisor, lowest, highest)
   (least, most) = (lean_count(lowest, low, divisor), lean_count(highest, high, divisor))
-  order_is_kept(least, r.count, unit.units)
   order_is_kept(r.count, most, unit.units)
   order_is_kept(most, high.floor_div(divisor) + 1, unit.units)
   ratio.equal_ones_lie_alike(

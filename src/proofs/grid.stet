@@ -158,11 +158,6 @@ proof fn word_spells(text: [u8], last: u64, earlier: u64, units: u64, places: u6
   }
 
   eight_digits(all)
-  prove are_digits(whole) and are_digits(fraction)
-  prove text == if has_point { whole + ['.'] + fraction } else { whole }
-  prove text[0] != '-' and text[0] != '+'
-  prove digits.unsigned_part(text) == text
-  prove digits.whole_part(text) == whole and fraction_part(text) == fraction
 }
 
 spec fn digit_at(all: [u8], power: Int) -> u8 {

@@ -61,14 +61,7 @@ proof fn fractions_are_equal(operator: Operator, a: Number, b: Number, c: Number
   ratio.both_sides_times(b.top() * d.bottom(), d.top() * b.bottom(), a.bottom() * c.bottom())
   ratio.order_is_kept(z, w, common)
   prove (x < y) == (z < w) and (x > y) == (z > w)
-  if operator is :multiply {
-    prove (a.top() * c.bottom()) * (b.top() * d.bottom())
-      == (c.top() * a.bottom()) * (d.top() * b.bottom())
-  } else if operator is :divide {
-    prove (a.top() * c.bottom()) * (d.top() * b.bottom())
-      == (c.top() * a.bottom()) * (b.top() * d.bottom())
-    prove (y == 0) == (w == 0)
-  }
+  if operator is :divide { prove (y == 0) == (w == 0) }
 }
 
 proof fn fractions_agree(first: Value, one: (Int, Int), second: Value, other: (Int, Int)) {

@@ -54,19 +54,6 @@ spec fn is_screened(top: Int, bottom: Int, inverse: F64, overflow: u64) -> Bool 
 proof fn whole_part_fits(top: Int, bottom: Int, overflow: u64) {
   require overflow >= limb_base or F64(top) * (1.0 / F64(bottom)) < F64(limb_base - 1)
   claim is_screened(top, bottom, 1.0 / F64(bottom), overflow)
-
-  unfold is_screened(top, bottom, 1.0 / F64(bottom), overflow)
-  if 1 <= top <= max_size and 1 <= bottom <= max_size and overflow < limb_base {
-    estimate_bounds_quotient(top, bottom)
-  }
-}
-
-// The estimate is off by far less than 1, so one that's below the largest limb is safe.
-proof fn estimate_bounds_quotient(top: Int, bottom: Int) {
-  require 1 <= top <= max_size,
-    1 <= bottom <= max_size,
-    F64(top) * (1.0 / F64(bottom)) < 1_073_741_823.0
-  claim top < limb_base * bottom
 }
 
 spec fn is_next_limb(
@@ -110,14 +97,6 @@ proof fn long_division_is_near(
   require is_next_limb(x.2, rests.3, rests.2, limb_base, bottom, inverse)
   require is_next_limb(x.3, rests.4, rests.3, limb_base, bottom, inverse)
   claim is_raised(x, overflow, (rests.0, bottom), 1)
-
-  if overflow >= limb_base
-      or not (nearest_works() and 1 <= rests.0 <= max_size and 1 <= bottom <= max_size) {
-    return
-  }
-
-  prove rests.0 * fixed_one - value_of(x) * bottom == rests.4
-  prove rests.0.power(1) == rests.0 and bottom.power(1) == bottom
 }
 
 proof fn one_is_raised(overflow: u64, fraction: (Int, Int)) {
@@ -219,9 +198,9 @@ proof fn errors_add(a: Int, x: Ratio, d: Int, b: Int, y: Ratio, e: Int, product:
   product_grows(x.top, x_most, q, e * y_most)
   product_grows(b * y.bottom, y_most * fixed_one, p, d * x_most)
   product_grows(a * b - product * fixed_one, loss * fixed_one, bottom, most)
+  shortfall = x.top * y.top * fixed_one - product * bottom
 
   // The shortfall is each factor's error times the other factor, plus what the product cut off.
-  shortfall = x.top * y.top * fixed_one - product * bottom
   prove shortfall * fixed_one
     == x.top * q * fixed_one + b * y.bottom * p + (a * b - product * fixed_one) * bottom
 }
@@ -253,14 +232,8 @@ proof fn units_are_counted(x: Limbs, scale: u64) {
     and found.1 < limb_base
   claim Int(found.0) < (Int(x.0) + 1) * scale or scale == 0
 
-  (upper, lower) = (scale >> limb_bits, scale & limb_mask)
-  limbs_multiply(upper, x)
-  (x0, x1, x2, x3, u, l) = (Int(x.0), Int(x.1), Int(x.2), Int(x.3), Int(upper), Int(lower))
-  prove value_of(x) * scale
-    == x0 * scale * fixed_one
-      + ((x1 * u * limb_base + x1 * l + x2 * u) * limb_base + x2 * l + x3 * u) * limb_base
-      + x3 * l
-  product_grows(value_of(x), (x0 + 1) * fixed_one - 1, scale, scale)
+  limbs_multiply(scale >> limb_bits, x)
+  product_grows(value_of(x), (Int(x.0) + 1) * fixed_one - 1, scale, scale)
 }
 
 spec fn is_low_end(end: Int, x: Limbs, scale: Int) -> Bool {
@@ -398,13 +371,10 @@ proof fn one_holds(out: Span, base: Span, scale: FractionScale, t: Trial, count:
   claim out.holds_power(t)
 
   fraction_lies(base, k, t.x, t.is_strict, scale)
-  prove t.x.top > 0 and t.y.top % t.y.bottom == 0 and t.y.top / t.y.bottom == count
   x = if count < 0 { t.x.inverse() } else { t.x }
   exact = x.power(count.abs())
   prove out.units(exact) == exact.scaled(10.power(out.places), 1)
-  prove exact.top == exact.bottom by {
-    if count != 0 { prove x.top == x.bottom }
-  }
+  prove exact.top == exact.bottom
 }
 
 spec fn is_short_power(units: Int, fraction: (Int, Int), n: Int, places: Int) -> Bool {
@@ -456,7 +426,6 @@ proof fn is_below_high_end(exact: Ratio, fixed: Int, whole: Int, n: Int, scale: 
   claim exact.is_below(ratio.whole(whole + 2)) and exact.is_below(Ratio { top: end, bottom: scale })
 
   most = max(exact.top, exact.bottom)
-  product_grows(max(5 * n - 4, 0), 5 * n, most, most)
   product_grows(most, (whole + 2) * exact.bottom, scale, scale)
   product_grows(5 * n, 5 * n, most * scale, max_size * exact.bottom)
   order_is_kept(exact.top * fixed_one - fixed * exact.bottom, 5 * n * most, scale)

@@ -158,14 +158,11 @@ proof fn compared_holds(
 
   claim out.holds_linear(operator, t)
 
-  unfold out.holds(k, t.x, t.is_strict)
-  unfold out.holds(k, t.y, t.is_strict)
   if is_in(out.lost, k) { return }
   holds_on_scale(a, k, t.x, t.is_strict, x_factor, scale.places, scale.divisor)
   holds_on_scale(b, k, t.y, t.is_strict, y_factor, scale.places, scale.divisor)
   ratio.scale_keeps_order(t.x, t.y, scale.places, scale.divisor)
   box = scale.box(a, b, k, t.is_strict)
-  prove if out.top == 0 { box.x_low == box.x_high and box.y_low == box.y_high }
   ends_compare(
     operator,
     box,
@@ -258,7 +255,6 @@ pub proof fn between_is_held(span: Span, lane: Lane, low: Ratio, x: Ratio, high:
   claim span.holds(lane, x, false)
 
   if is_in(span.lost, lane) { return }
-  ratio.scale_keeps_order(high, x, span.places, span.divisor)
   ratio.order_is_transitive(ratio.whole(span.low(lane)), span.units(low), span.units(x))
   ratio.order_is_transitive(span.units(x), span.units(high), ratio.whole(span.high(lane)))
 }
