@@ -1,21 +1,29 @@
 # whichround
 
-Works out where and how an old system rounded. Give it the formula, the roundings that might have
-happened at each step, and some of the system's results. It replays every combination in exact
-arithmetic, lists those that reproduce all the results, and looks for a new input that would tell
-them apart. If none fits, it shows the closest, with their failing rows.
+whichround works out where and how an old system rounded. It's for an auditor who has a fee formula,
+and a pile of printed results that differ from their own by a cent.
+
+You give it the formula, the roundings that might have happened at each step, and some of the old
+system's results. Each choice of one rounding for every step is a *candidate*. The program replays
+the candidates in exact arithmetic, and one that reproduces all of your results is an *explanation*.
+If there are several, it looks for a new input that would tell them apart. If there are none, it
+shows the closest candidates, with the rows that they fail.
+
+## Running it
+From the top of this project, build the program, and run it on a formula and a file of samples:
 
     stet build -o tmp/whichround
     tmp/whichround examples/late_fee.formula examples/late_fee.csv
 
-That formula is:
+The formula has a step on each line, with the roundings to try:
 
     # Interest on an overdue balance, plus tax.
     daily    = rate / 100 / 365        round none or half_up, down to 5..8 places
     interest = balance * daily * days  round none or any to 2 places
     fee      = interest * 1.2          round any to 2 places
 
-The samples have the columns `balance,rate,days,fee`, and the report is:
+The samples have the columns `balance,rate,days,fee`, which are the three inputs and the result that
+the old system printed. The report is:
 
     Replayed 648 candidates against 12 results in 12 rows.
 
@@ -35,15 +43,13 @@ The samples have the columns `balance,rate,days,fee`, and the report is:
       interest  half_up, half_ceiling to 2 places
       fee       half_up, half_down, half_even, half_ceiling to 2 places
 
-An explanation is one rounding from each line. Where not every combination fits, the report has
-several groups. Add the old system's answer to the samples, and run the command again.
+Any one rounding from each line of a list makes an explanation. Where not every combination fits,
+the report has several groups of such lines. To narrow them down, run the old system on the
+suggested input, add that row to the samples, and run the command again.
 
-The search for an input passes over any that would take a long number under one of the explanations,
-and counts that as a try. A long number is a product, a quotient or a power of more than 2,000,000
-bits (about 600,000 digits), or a power whose exponent is more than 2,000 in size. The bits are
-counted as fractions, before anything cancels: the lengths of the two operands together, or the
-exponent times the length of the base. A power that's never worked out, in a branch that isn't taken
-or beyond the limit on exponents, doesn't count.
+When nothing fits, the closest candidates are those that fail the fewest rows, and then those whose
+worst miss is smallest. A number that goes on is cut off and ends with `...`, and is never rounded
+for display.
 
 | Option | What it does |
 |-|-|
@@ -56,6 +62,8 @@ or beyond the limit on exponents, doesn't count.
 
 The exit code is 0 if something fits, 1 if nothing does, 2 for a mistake in the command or a file,
 and 3 if the report couldn't be written. A bug in the program gives 101.
+
+[NOTES.md](NOTES.md) has the finer rules that this page leaves out.
 
 ## The formula
 Each line is a step, `NAME = EXPRESSION`, which can end with `round` and its choices. A step with no
@@ -87,37 +95,15 @@ that isn't a step is an input, and `#` begins a comment.
 `any` is all eight. Errors from binary floating point aren't modeled.
 
 ## The samples
-A CSV file with a header. It has a column for each input, and one for each step that the system
-printed, which can include steps in the middle. A blank result is unknown. Numbers are plain
-decimals of any length, such as `-1234.50`.
+The samples are a CSV file with a header. It has a column for each input, and one for each step that
+the system printed, which can include steps in the middle. A blank result is unknown. Numbers are
+plain decimals of any length, such as `-1234.50`.
 
 A cell may be quoted. But two stray quotes, such as ditto marks (`"`), would make one cell of the
 rows between them. So a quoted cell is refused if it holds a line break and also at least as many
 commas as separate the header's columns. That goes for any column, with any options, and the refusal
 gives the line where the quote opens. Other quoted cells are read as they stand, so if lines with
 stray quotes also lack some of their commas, check the count of rows in the report's heading.
-
-### Values that are printed once
-A blank input is refused, unless `--ditto` says that it hasn't changed. That works with or without
-`--by`. This file is read with `--ditto --by loan --ignore month`:
-
-    loan,month,principal,rate,paid,shown
-    L2,Jan,5133.40,5.90,250.00,4908.64
-    ,Feb,,,,
-    ,Mar,,,,4455.80
-    L2,Apr,,6.15,,4228.63
-
-- **A blank input** keeps the value that it last had. With `--by`, that's its last value in the same
-  account, so an account's first row needs every input. A cell of only spaces is blank, and 0 is a
-  value like any other.
-- **A blank account** continues the account of the row above.
-- **A blank result** is still unknown.
-- **A row that's all blank** is skipped, and doesn't interrupt the repeating. One that has only an
-  ignored cell, like February, is a row, and counts in sums and carries.
-
-A blank input or account with nothing to repeat is refused, with its line. The report is the one for
-the same file with every value written out: failing rows show the repeated values, under the file's
-own line numbers, and suggestions are printed in full.
 
 ## Accounts
 With `--by COLUMN`, rows that have the same text there, apart from spaces around it, form one
@@ -180,6 +166,8 @@ numbers and undefined answers apply to every row, and each row counts as a try.
 ### A loan
     tmp/whichround examples/loan.formula examples/loan.csv --by loan
 
+The formula, the samples and the report are:
+
     # Was the balance rounded before it was carried forward?
     opening  = previous(balance, principal)
     interest = opening * rate / 1200      round half_up, down to 2, 4 places
@@ -202,15 +190,61 @@ numbers and undefined answers apply to every row, and each row counts as a try.
       balance   none
       shown     half_up to 2 places
 
+## Values that are printed once
+A blank input is refused, unless `--ditto` says that it hasn't changed. That works with or without
+`--by`. This command uses the loan's formula again:
+
+    tmp/whichround examples/loan.formula examples/loan_ditto.csv --ditto --by loan --ignore month
+
+Its samples are:
+
+    loan,month,principal,rate,paid,shown
+    L2,Jan,5133.40,5.90,250.00,4908.64
+    ,Feb,,,,
+    ,Mar,,,,4455.80
+    L2,Apr,,6.15,,4228.63
+
+- **A blank input** keeps the value that it last had. With `--by`, that's its last value in the same
+  account, so an account's first row needs every input. A cell of only spaces is blank, and 0 is a
+  value like any other.
+- **A blank account** continues the account of the row above.
+- **A blank result** is still unknown.
+- **A row that's all blank** is skipped, and doesn't interrupt the repeating. One that has only an
+  ignored cell, like February, is a row, and counts in sums and carries.
+
+A blank input or account with nothing to repeat is refused, with its line. The report is the one for
+the same file with every value written out: failing rows show the repeated values, under the file's
+own line numbers, and suggestions are printed in full.
+
+## Things to watch for
+- **With `--ditto`, a total on a line of its own repeats the last item,** which then counts twice.
+  Write 0 for that line's price.
+- **A comma in a formula always separates,** so `multiples of 2,500` means 2 and 500. Write `2500`.
+- **The search for a new input can miss one.** It tries inputs at random, though they're the same
+  ones on every run. If it finds none, there may still be one.
+- **That search passes over any input that would take a long number** under one of the explanations,
+  and counts it as a try. A long number is a product, a quotient or a power of more than 2,000,000
+  bits (about 600,000 digits), or a power whose exponent is more than 2,000 in size. The bits are
+  counted as fractions, before anything cancels: the lengths of the two operands together, or the
+  exponent times the length of the base. A power that's never worked out, in a branch that isn't
+  taken or beyond the limit on exponents, doesn't count.
+- **The report doesn't say when inputs were passed over,** as they all are for ten years of daily
+  compounding. It says to raise `--tries`, which then can't help.
+- **A sample row is never suggested, even if its result is blank** and it's the one input that would
+  help. Fill in the blank results that you can get.
+- **A step's column counts as printed even if it's all blank,** so a suggestion may differ only in a
+  value that the old system doesn't show. Name that column with `--ignore`.
+
 ## Speed
-Rows are replayed 64 at a time, as scaled integers in machine words, on all cores. A number that's
-too long for a word is held between two such integers, and its row is replayed at full length if
-they don't settle how it rounds. Bounds on what a whole family of candidates can give rule out most
-of them without trying each one.
+The program rules out whole groups of candidates at once, and uses all cores. It works on 64 rows at
+a time in the processor's own integers, which is called the *quick arithmetic* here. If that can't
+settle how a row rounds, the row is worked out again *at full length*, with as many digits as it
+takes.
 
-`bench/day.py` writes and times these jobs. The times are for four cores with AVX-512.
+`bench/day.py` writes and times these jobs. The times are for four cores with AVX-512. The last
+column is for an earlier version, which did everything at full length.
 
-| Candidates | Rows | Time | Memory | Before tuning |
+| Candidates | Rows | Time | Memory | Earlier version |
 |-|-|-:|-:|-:|
 | 927 million, for interest and tax | 1,000,000 that fit | 35 ms | 18 MB | 1.0 s, 235 MB |
 | | 5,000, with 10 mistyped | 10 ms | 5 MB | 2.5 s, 6 MB |
@@ -220,16 +254,15 @@ of them without trying each one.
 | | 10,000, with 10 mistyped | 16 ms | 5 MB | 5.9 s, 7 MB |
 
 It takes longer when many explanations are left, since each is checked against every row. A million
-rows from a system that rounded only its last step, which left 1,916, took 2 s. If words would often
-fail to settle a row, as with results of more than 16 digits, the whole job goes to the plain search,
-at about the speed in the last column. Cells with a spreadsheet's stray digits, such as
-55.3100000000001, keep their exact values, and a few of them cost little time.
+rows from a system that rounded only its last step, which left 1,916, took 2 s. If the quick
+arithmetic would often fail to settle a row, as with results of more than 16 digits, the whole job
+is done at full length, at about the speed in the last column. Cells with a spreadsheet's stray
+digits, such as 55.3100000000001, keep their exact values, and a few of them cost little time.
 
 If many rows fail, the time to find the closest grows in proportion to them. With the wrong year in
 the interest formula, 100,000 rows take 0.4 s and 85 MB, and a million take 6 s and 700 MB.
 
-Accounts go through the words 64 at a time, side by side, and one that they don't settle is replayed
-at full length. `bench/accounts.py` times jobs of about 10,000 candidates:
+`bench/accounts.py` times jobs with accounts, which have about 10,000 candidates each:
 
 | Accounts | If they fit | With one result mistyped |
 |-|-:|-:|
@@ -238,8 +271,8 @@ at full length. `bench/accounts.py` times jobs of about 10,000 candidates:
 | The same, with a power on every row | 0.2 s | 1 to 2.5 s |
 
 A million rows take 1 or 2 s in accounts of 20. As one account they take 6 s, or 33 s and 3 GB with
-one result mistyped. If words can't hold the inputs, or a formula has more than 32 sums, accounts
-are replayed at full length, and those 100 loans can take half a minute.
+one result mistyped. If the inputs are too long for the quick arithmetic, or a formula has more than
+32 sums, accounts are worked out at full length, and those 100 loans can take half a minute.
 
 With `--ditto` the file is read on one core, as it is with `--by`. A million rows of fees then take
 0.2 s, and a million months under examples/loan.formula take 0.3 s in loans of 360, or 2 s with one
@@ -250,135 +283,103 @@ No job is refused or timed out for being slow, and these things can make one so:
   ways that few candidates are ruled out early. The tax on 10 invoice lines, each with 25 roundings,
   takes 3 s, and each further line multiplies that by about four. List fewer roundings, or give the
   steps in the middle a column.
-- **Long powers.** A row's power may be worked out in full for each rounding of its base. One loan of
-  90,000 months, with the 42,632 candidates above, takes 17 s. A search for an input that finds none
-  can take as long, if most of its powers are just short enough to be tried.
+- **Long powers.** A row's power may be worked out in full for each rounding of its base. One loan
+  of 90,000 months, with the 42,632 candidates above, takes 17 s. A search for an input that finds
+  none can take as long, if most of its powers are just short enough to be tried.
 - **A mistyped result, where a balance that may be unrounded grows very long.** For a credit line
   whose rate depends on its balance, the closest take over five minutes for 24 months. For 100
   adjustable mortgages they take about a minute. `--closest 1` helps with both, and ends at once. If
-  such a credit line really is never rounded, a search for an input that finds none takes about 10 s.
-- **Numbers that words can't settle, when nothing fits.** With millions of candidates, the closest
-  can take minutes, and gigabytes with `--by`. That can happen if nearly every result has stray
-  digits, if one input is many million times the others in its column, or if more than one row in 16
-  divides by zero or raises a negative number to a power.
+  such a credit line really is never rounded, a search for an input that finds none takes about
+  10 s.
+- **Numbers that the quick arithmetic can't settle, when nothing fits.** With millions of
+  candidates, the closest can take minutes, and gigabytes with `--by`. That can happen if nearly
+  every result has stray digits, if one input is many million times the others in its column, or if
+  more than one row in 16 divides by zero or raises a negative number to a power.
 
-## Things to watch for
-- **With `--ditto`, a total on a line of its own repeats the last item,** which then counts twice.
-  Write 0 for that line's price.
-- **`multiples of 2,500` means 2 and 500.** Write `2500`.
-- **The report doesn't say when inputs were passed over** for a long number, as they all are for ten
-  years of daily compounding. It says to raise `--tries`, which then can't help.
-- **A sample row is never suggested, even if its result is blank** and it's the one input that would
-  help. Fill in the blank results that you can get.
-- **A step's column counts as printed even if it's all blank,** so a suggestion may differ only in a
-  value that the old system doesn't show. Name that column with `--ignore`.
-
-## What's proved, and what's tested
-The arithmetic is proved, and so is the slow way of replaying an account. The searches that use them
-aren't. So it isn't proved that the list of explanations is right or complete, or that the closest
-are the closest. Part of each report is checked as the program runs, and the rest is tested.
+## What's proved, and what's only tested
+In short, each operation of the arithmetic is proved, and the searches that use it are only tested.
+So it isn't proved that the list of explanations is right or complete, or that the closest are the
+closest. To guard against a mistake there, the program checks every suggestion in full before it
+prints it, and checks as much of the rest as it has time for.
 
 ### Proved
-**Numbers at full length**
-- Adding, subtracting, multiplying, dividing, whole powers, `min`, `max`, comparing and `if` are
-  exact, and are undefined just where they should be. For a power, that includes every exponent of
-  more than 100,000 in size. Long numbers are reduced by a common divisor from the library, which is
-  checked on every call.
-- Each of the eight modes rounds a number as the table says, to any unit.
+**Arithmetic at full length is exact.** Adding, subtracting, multiplying, dividing, whole powers,
+`min`, `max`, comparing and `if` give the exact answer. They're undefined just where they should be,
+as for an exponent of more than 100,000 in size. Each of the eight modes rounds as its table says,
+to any unit. Long fractions are shortened with a library's help, which is checked on every call.
 
-**Numbers in machine words,** which decide nearly every row. Each is held as a low and a high bound.
-- If an operation's operands are within their bounds, then so is its exact answer, or else the row is
-  marked as unsure. So an overflow can't give a wrong number.
-- Unless a row is marked as unsure, what its bounds say about how a mode rounds it, or whether it
-  matches a result, is true of the exact number.
-- A step's bounds hold what any of its modes would give, to its unit, a finer one or none.
-- A cell that's put in a word keeps its value, even beside cells with more places. One that's too
-  long for that lies strictly between its bounds, or else is marked as having none.
+**No single operation of the quick arithmetic gives a wrong answer,** even if a number overflows. It
+keeps a lowest and a highest value for each number. Either the exact number is within those, or the
+row is marked to be worked out again. That holds for loading a cell, for each operator, and for
+rounding in several ways at once. Unless a row is marked, it's also judged rightly how a number
+rounds, and whether it matches a result. These proofs rely on one fact about the processor's
+floating point, which is only tested.
 
-Each of these is about one operation. It's only tested that the operations are chained in the right
-order, that the right units count as finer, and that an unsure row is rare and is replayed at full
-length. The proofs also suppose one fact about floats, which is only tested: that `lanes.nearest`
-gives the nearest integer.
+**An account that's worked out at full length gets its true values.** They come from the account's
+own inputs, in their order, with one rounding for a step on all rows, and never from a printed
+result. `previous` is the rounded value on the row before, or FIRST on the first row. Where
+candidates give different values they're split up, and none is lost or added.
 
-**An account that's replayed at full length**
-- Each value is the true one for every candidate that it's given for. It comes from the account's
-  own inputs, in their order, with one rounding for a step on all rows, and never from a printed
-  result. `previous` is the rounded value on the row before, or FIRST on the first row.
-- Where candidates give different values, the replay splits them up, and neither loses one nor adds
-  one.
+**A number keeps its value when it's read or written.** A cell is read as exactly the decimal that
+it holds, and no other text is taken for a number. A number is written either exactly, or as its
+true first digits and then `...`.
 
-Most accounts are settled in machine words instead, and there carries and sums are only tested.
-Either way, it's only tested that the right rows form an account, that a sum adds up all of them,
-and that the replay reaches every result.
+**`--ditto` fills in only blanks.** An input or an account that's written is never replaced. A blank
+input gets the last value that was kept for that input in that account, and is refused just if
+there's none. Keeping a value changes none for another input or account. A blank account, unless
+it's refused, stays the one that was found last. A blank result is unknown, and any other is the
+number in its cell. Like the proofs on reading, these are about one cell at a time.
 
-**Reading and writing numbers**
-- A number that's read has the exact value of its cell's text. The general reader takes a cell if and
-  only if it's a decimal. The quick one, for plain files, may hand a file back to the general one.
-- A number is written either exactly, or as its true first digits and then `...`. That enough digits
-  are asked for, to give an input whole or to tell two answers apart, is only tested.
+**Merging groups of candidates neither loses one nor adds one,** and nor does dividing a group by a
+step's roundings.
 
-**Repeated values**
-- An input or an account that's written is never replaced: unless it's refused, it's read as its text.
-  Dropping the spaces around an account's name is only tested.
-- With `--ditto`, a blank input gets the last value that was kept for that input in that account, and
-  is refused just if there's none. Keeping a value changes none for another input or account. A blank
-  account, unless it's refused, stays the one that was found last.
-- A blank result is read as unknown, and any other as the number in its cell.
+**The list of the closest is kept in order** of failing rows and then of worst miss. It drops an
+entry only when it's full of ones that are at least as close.
 
-The rules on reading and repeating are about one cell at a time. It's only tested that cells are
-found, read in the file's order and put in the right row and column, and that none is refused without
-cause. So is that the report with `--ditto` is the one for the values written out.
+### Checked on every run
+Before the program prints a finding, it works some or all of it out again at full length. It's
+proved that where this check agrees, each candidate really gives those answers, as src/meaning.stet
+defines them. If it disagrees, which takes a bug, the program stops with exit code 101 and doesn't
+print that finding.
 
-**Groups and ranks**
-- Merging groups of candidates, or dividing one by a step's roundings, neither loses a candidate nor
-  adds one. Splitting a group by its answers on a row is only tested, apart from the replay of an
-  account above, and so is regrouping what's found for accounts. So are the printed counts, which
-  rely on no candidate being in two groups.
-- The list of the closest is in order of failing rows and then of worst miss, and drops an entry only
-  when it's full of ones that are at least as close. Working out those two figures is only tested.
+- **A suggested input or account is always checked in full.** There are at least two outcomes, their
+  answers differ, and each explanation gives the answers that it's listed under. For an account,
+  those are the answers on its last row.
+- **The explanations are checked against the first rows,** for about half a millisecond, or against
+  the first accounts, for about 10 ms. That covers the examples above, but little or none of a large
+  job.
+- **The closest are checked within the same time.** Their first failing results really fail, with
+  the answers that are shown. In each account that's reached, they have no other misses.
 
-### Checked as the program runs
-Before a finding is printed, a witness works some or all of it out again, at full length. For a large
-job, only the suggestion is sure to be checked. It's proved that where the witness agrees, each
-candidate really gives those answers, as src/meaning.stet defines that. If it disagrees, which takes
-a bug, the program stops with exit code 101.
-
-| What's printed | What the witness checks |
-|-|-|
-| A suggested input | Always, in full: there are at least two outcomes, their answers differ, and each explanation gives the answers that it's listed under. |
-| The explanations | That they all reproduce the first rows, as far as about half a millisecond goes. That covers the example above, but few rows of a large job, or none. |
-| The closest | That their first failing results really fail, with the answers shown, within the same time. |
-
-The witness starts from the formula and samples as they were read, and doesn't see the report's
+The check starts from the formula and the samples as they were read, and doesn't see the report's
 text. It can't notice a candidate that was left out.
 
-With `--by`, the proved replay of an account is the witness, and has the same limits.
-
-| What's printed | What's replayed |
-|-|-|
-| A suggested account | Always, in full: there are at least two outcomes, their answers differ, and each explanation gives, on the last row, the answers that it's listed under. |
-| The explanations | That they all reproduce the first accounts, as far as about 10 ms goes. That covers the examples above, but few accounts of a large job, or none. |
-| The closest | That they have just the misses that are shown, in the accounts that they fail and then in others, within the same time. |
-
 ### Only tested
-- The explanations reproduce the rows that the witness doesn't reach, and none is left out. Every one
-  of them is under one of a suggested input's outcomes.
-- For accounts too, that an explanation is listed if and only if it reproduces every result. So are
-  the rules on which accounts may be suggested, and the refusals.
-- Nothing is closer than the closest, and they fail no other rows than those shown.
-- Reading formulas, the rule on stray quotes, and the words of the report.
-- How long a job takes, that fractions stay short, and that a power isn't worked out in a branch
-  that isn't taken.
-- Which inputs the search passes over, and that one core gives the same report as several.
+- The explanations reproduce the rows and accounts that the check doesn't reach, and none is left
+  out. Every one of them is under one of a suggestion's outcomes.
+- Nothing is closer than the closest, they fail no other rows than those shown, and their failing
+  rows and worst misses are counted rightly.
+- The quick arithmetic's operations are applied in the right order and with the right units. A
+  marked row is rare, and is really worked out again.
+- The right rows form an account, a sum adds up all of them, and every result is reached. Most
+  accounts are settled by the quick arithmetic, where `previous` is only tested too.
+- No candidate is lost when a group is split by its answers on a row, or when groups are rearranged
+  for accounts. None is in two groups, which the printed counts rely on.
+- Formulas are read rightly. Cells are found, read in order and put in the right row and column,
+  and spaces are dropped from around an account's name. A file is refused when it should be, as for
+  stray quotes, and never without cause.
+- With `--ditto`, the whole report is the one for the values written out.
+- The report's words are right, and it has enough digits to give an input whole and to tell two
+  answers apart.
+- The search keeps to its rules on which inputs and accounts to suggest or pass over.
+- One core gives the same report as several, and jobs don't take too long. Fractions stay short, and
+  a power isn't worked out in a branch that isn't taken.
 
-For the answers, the real command is run on generated jobs. Its printed report is read back, and
-compared with a plain model that tries one candidate at a time. The jobs have every operation, up to
-7 steps, 300 candidates and thousands of lines, and include numbers that fill or overflow a word and
-rows that words can't settle. The quick search is also compared with the plain one, down to its
-groups. Jobs with accounts have sums and carries anywhere in up to 4 steps, and up to 100 accounts
-whose rows are mixed together. Jobs of both kinds are also run with `--ditto` and their repeated
-values left blank, as are two files of a million rows. Both kinds are run with stray digits in their
-cells too. Jobs with billions of candidates are spot-checked against Python's `decimal`, and so are
-2,000 invoices and 100 loans.
+The main tests run the real command on generated jobs, read its report back, and compare that with a
+simple model that tries one candidate at a time. The jobs have every operation, up to 7 steps, 300
+candidates and thousands of lines, and include very long numbers, stray digits and `--ditto`. Jobs
+with accounts have up to 4 steps and 100 accounts, whose rows are mixed together. The quick search
+is also compared with the one at full length, down to its groups. Jobs with billions of candidates,
+a million rows, 2,000 invoices or 100 loans are spot-checked against Python's `decimal`.
 
-The search for a new input is a seeded random one. If it finds none, there may still be one.
+To run the proofs and the tests, use `stet prove --thorough` and `stet test --thorough --scripts`.
