@@ -300,7 +300,7 @@ No job is refused or timed out for being slow, and these things can make one so:
 In short, each operation of the arithmetic is proved, and the searches that use it are only tested.
 So it isn't proved that the list of explanations is right or complete, or that the closest are the
 closest. To guard against a mistake there, the program checks every suggestion in full before it
-prints it, and checks as much of the rest as it has time for.
+prints it, and checks the first rows of its other findings.
 
 ### Proved
 **Arithmetic at full length is exact.** Adding, subtracting, multiplying, dividing, whole powers,
