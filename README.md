@@ -230,6 +230,10 @@ own line numbers, and suggestions are printed in full.
   taken or beyond the limit on exponents, doesn't count.
 - **The report doesn't say when inputs were passed over,** as they all are for ten years of daily
   compounding. It says to raise `--tries`, which then can't help.
+- **A known bug affects an input that has both a range in the formula and stray digits in a cell,**
+  such as 2.5000000000001. Without `--by`, the search for a new input may then miss good ones, or
+  stop with exit code 101. The explanations aren't affected, and a suggestion that's printed is
+  still right. Leave out the range, or pass `--tries 0`.
 - **A sample row is never suggested, even if its result is blank** and it's the one input that would
   help. Fill in the blank results that you can get.
 - **A step's column counts as printed even if it's all blank,** so a suggestion may differ only in a

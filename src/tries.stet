@@ -57,6 +57,9 @@ pub fn Tries.inputs(self, lane: Size) -> List<Number> {
   List.filled_by(@domains.size, i => @domains[i].number(@units[i][lane]))
 }
 
+// This has the known bug that the README warns of. It doesn't set `top` to 0, so if the block last
+// held a cell with stray digits, the high ends are left over from that. Mending it changes which
+// inputs are suggested.
 fn Tries.load(self, plan: Plan, edit walk: Walk) {
   walk.block.load_unchecked(plan, @count, (i, edit out) => {
     out.ends[0] = @units[i]
